@@ -1,0 +1,14 @@
+# Notes
+
+## Open questions
+- **What is the laboratory's layout?** SPEC.md calls the format invented, and gives no bytes. This program assumes an 84-byte header and then 50 bytes for each triangle, as README.md sets out, which is also how binary STL is laid out. A file in another layout is still restored exactly, but hardly shrinks.
+- **How large is a crown?** SPEC.md asks that files reopen within a second, and gives no size. This program takes that to cover a million triangles (50 MB), several times a usual crown.
+
+## Rules that must always hold
+1. I get back exactly the file that I packed, with its triangles in the same order and the same corner first in each.
+2. Two corners count as one only when all their bits match, so 0 and -0 stay apart.
+3. My normals are stored by the recipe that needs the fewest correction bits, and meaningless ones survive too.
+4. A damaged packed file is refused. It never gives me a wrong model.
+5. A run that fails never harms a file that I already have.
+6. A file that I pack today opens on any machine, and with every later version.
+7. A crown shrinks many times over, and reopens within a second.
