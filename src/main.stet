@@ -1,0 +1,54 @@
+// The command line, and all reading and writing of files.
+import cli
+import io
+import system
+import ./archive
+import ./damage { Damage }
+
+// Packs files of loose triangles, and restores them byte for byte.
+type Command =
+  | pack(original: cli.File, packed: cli.File, Saving)    // compress a file
+  | unpack(packed: cli.File, original: cli.File, Saving)  // restore a packed file
+
+data Saving {
+  force: Bool,  // replace the output file if it exists
+}
+
+Command is cli.Cli
+Saving is cli.Cli { force as "-f --force" }
+
+type OutputIsInput {}
+
+fn run(command: Command) {
+  match command {
+    :pack(original, packed, saving) => {
+      convert(original.path(), packed.path(), saving, bytes => archive.pack(bytes))
+    }
+    :unpack(packed, original, saving) => {
+      convert(packed.path(), original.path(), saving, bytes => archive.unpack(bytes))
+    }
+  }
+}
+
+// The output is worked out in full and then saved in one step, so a failure leaves no part of it.
+fn convert<E>(from: Path, to: Path, saving: Saving, transform: fn([u8]) -> List<u8> fails E) {
+  claim if not saving.force { io.save never called }
+
+  input = io.read(from)
+  if io.is_same_file(from, to) { fail OutputIsInput {} }
+  output = transform(input)
+  if saving.force { io.save(to, output) } else { io.save_new(to, output) }
+}
+
+fn main() -> u8 {
+  command = cli.read<Command>("tripack") catch e { return cli.report(e) }
+  run(command) catch failure {
+    return match failure {
+      Damage(damage) => io.report(1, "tripack: {system.unquoted_line(damage.message)}")
+      OutputIsInput(_) => io.report(2, "tripack: the output is the same file as the input")
+      io.Error(e) => io.report(2, "tripack: {e}")
+    }
+  }
+
+  0
+}

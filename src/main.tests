@@ -1,0 +1,52 @@
+// These tests run the real main on a simulated machine.
+import server/scenarios {
+  CommandResult, check_all_or_nothing, check_concurrent, read_file, read_file_bytes, run_command,
+  write_file,
+}
+
+fn with_tool(scene: fn()) {
+  scenarios.run(main, autostart: false, files: [("a", "one crown"), ("b", "another")], scene)
+}
+
+fn refusal(exit_code: Int, message: Str) -> CommandResult {
+  CommandResult { exit_code, stderr: "tripack: {message}\n" }
+}
+
+test "a file is packed and restored" with scenarios {
+  with_tool(() => {
+    expect run_command("pack a packed") == CommandResult {}
+    expect run_command("unpack packed restored") == CommandResult {}
+    expect read_file("restored") == "one crown" and read_file("a") == "one crown"
+  })
+}
+
+test "a file is only replaced with --force, and the input never is" with scenarios {
+  with_tool(() => {
+    expect run_command("pack a b") == refusal(2, "\"b\": it already exists")
+    expect read_file("b") == "another"
+    expect run_command("pack --force a ./a")
+      == refusal(2, "the output is the same file as the input")
+    expect read_file("a") == "one crown"
+    expect run_command("pack --force a b") == CommandResult {}
+    expect read_file_bytes("b") == archive.pack("one crown")
+  })
+}
+
+test "input that's missing, foreign or damaged leaves the output alone" with scenarios {
+  with_tool(() => {
+    write_file("cut", archive.pack("one crown")[..20])
+    expect run_command("unpack -f x b") == refusal(2, "\"x\": no such file or folder")
+    expect run_command("unpack -f a b") == refusal(1, "the input isn't a packed triangle file")
+    expect run_command("unpack -f cut b")
+      == refusal(1, "the input is damaged: its checksum doesn't match")
+    expect read_file("b") == "another"
+  })
+}
+
+test "whatever fails, the output is the old file or the new one" with scenarios {
+  with_tool(() => check_all_or_nothing("pack --force a b"))
+}
+
+test "two runs with one output act as if one ran after the other" with scenarios {
+  with_tool(() => check_concurrent("pack a packed", each("pack b packed", "unpack packed c")))
+}
