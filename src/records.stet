@@ -1,0 +1,59 @@
+// The laboratory's format: a header, and then a record for each triangle. All of it is
+// little-endian.
+//
+//   12 bytes  the normal, as three 32-bit floats
+//   36 bytes  three corners, each as three 32-bit floats
+//    2 bytes  a tag, which some programs use for a color
+import vectors { Vec3, vec3 }
+
+pub const header_size = 84
+pub const record_size = 50
+const corners_start = 12
+const tag_start = 48
+
+// The bits of x, y and z. Floats are kept as bits, because == on floats takes -0 for 0, and
+// because arithmetic may alter a NaN.
+pub type Bits = [u32; 3]
+
+pub type Place = Int where 0 <= it < 3
+
+pub data Triangle { normal: Bits, corners: [Bits; 3], tag: u16 }
+
+pub inline fn count(records: [u8]) -> Size { records.size / record_size }
+
+pub inline fn corner(records: [u8], index: Size, place: Place) -> Bits {
+  load_bits(records, index * record_size + corners_start + 12 * place)
+}
+
+pub inline fn load(records: [u8], index: Size) -> Triangle {
+  record = records[index * record_size..][..record_size]
+  Triangle {
+    normal: load_bits(record, 0),
+    corners: [corner(record, 0, 0), corner(record, 0, 1), corner(record, 0, 2)],
+    tag: record.load_le16(tag_start),
+  }
+}
+
+pub inline fn store(edit records: [u8], index: Size, triangle: Triangle) {
+  edit record = records[index * record_size..][..record_size]
+  store_bits(edit record, 0, triangle.normal)
+  for place in 0..3 {
+    store_bits(edit record, corners_start + 12 * place, triangle.corners[place])
+  }
+
+  record.store_le16(tag_start, triangle.tag)
+}
+
+pub inline fn to_floats(bits: Bits) -> Vec3<F32> {
+  vec3(F32.from_bits(bits[0]), F32.from_bits(bits[1]), F32.from_bits(bits[2]))
+}
+
+pub inline fn to_bits(v: Vec3<F32>) -> Bits { [v.x.bits(), v.y.bits(), v.z.bits()] }
+
+inline fn load_bits(bytes: [u8], at: Int) -> Bits {
+  [bytes.load_le32(at), bytes.load_le32(at + 4), bytes.load_le32(at + 8)]
+}
+
+inline fn store_bits(edit bytes: [u8], at: Int, bits: Bits) {
+  for axis in 0..3 { bytes.store_le32(at + 4 * axis, bits[axis]) }
+}

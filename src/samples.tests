@@ -1,0 +1,76 @@
+// Triangles for the other tests.
+import math { pi, tau }
+import random
+import vectors { Vec3, vec3 }
+import ./records { Bits, Triangle }
+
+pub fn records_of(triangles: [Triangle]) -> List<u8> {
+  var bytes = List.filled(triangles.size * records.record_size, u8(0))
+  for index, triangle in triangles { records.store(edit bytes, index, triangle) }
+  bytes
+}
+
+// A bumpy dome that's open at the bottom. Its vertices are unevenly spaced and its quads are cut
+// either way, as in a scan. It has about 4 * rings * rings triangles.
+pub fn crown(rings: Int) -> List<Triangle> {
+  var rng = random.new(1), points = List<Vec3<F32>>(), triangles = List<Triangle>()
+  around = 2 * rings
+  for ring in 0..rings {
+    for step in 0..around {
+      down = (F64(ring + 1) + 0.4 * rng.float()) / F64(rings) * pi / 2.0
+      turn = (F64(step) + 0.4 * rng.float()) / F64(around) * tau
+      radius = 5.0 + 0.3 * (4.0 * turn).cos() * down.sin()
+      direction = vec3(down.sin() * turn.cos(), down.sin() * turn.sin(), down.cos())
+      points.push((direction.scale(radius) + vec3(12.0, -3.0, 20.0)).to_f32())
+    }
+  }
+
+  for step in 0..around {
+    triangles.push(facing([vec3(12.0, -3.0, 25.0), points[step], points[(step + 1) % around]]))
+  }
+
+  for ring in 0..rings - 1 {
+    for step in 0..around {
+      (left, right) = (ring * around + step, ring * around + (step + 1) % around)
+      quad = [points[left], points[left + around], points[right + around], points[right]]
+      first = rng.below(2)
+      triangles.push(facing([quad[first], quad[first + 1], quad[first + 2]]))
+      triangles.push(facing([quad[first], quad[first + 2], quad[(first + 3) % 4]]))
+    }
+  }
+
+  triangles
+}
+
+// Gives a triangle its normal in the commonest way, all in single precision.
+fn facing(corners: [Vec3<F32>; 3]) -> Triangle {
+  [a, b, c] = corners
+  n = (b - a).cross(c - a)
+  length = (n.x * n.x + n.y * n.y + n.z * n.z).sqrt()
+  Triangle {
+    normal: records.to_bits(vec3(n.x / length, n.y / length, n.z / length)),
+    corners: [records.to_bits(a), records.to_bits(b), records.to_bits(c)],
+    tag: 0,
+  }
+}
+
+// With so few points, generated triangles often repeat, collapse or crowd around one edge.
+pub table OddPoint | bits: Bits {
+  zero             | [0, 0, 0]
+  negative_zero    | [0, 0, 0x8000_0000]
+  one              | [0x3f80_0000, 0, 0]
+  just_over_one    | [0x3f80_0001, 0, 0]
+  ordinary         | [0x4020_0000, 0xc0a1_2345, 0x3e00_0000]
+  extremes         | [0x7f7f_ffff, 0x0000_0001, 0xff80_0000]
+  nan              | [0x7fc0_0000, 0xffc0_0000, 0x7f80_0001]
+  other_nan        | [0x7fc0_0001, 0xffc0_0000, 0x7f80_0001]
+}
+
+pub data OddTriangle { normal: OddPoint, corners: [OddPoint; 3], tag: u16 }
+
+pub fn tangle(odd: [OddTriangle]) -> List<Triangle> {
+  odd.map(triangle => {
+    [a, b, c] = triangle.corners
+    Triangle { normal: triangle.normal.bits, corners: [a.bits, b.bits, c.bits], tag: triangle.tag }
+  })
+}
