@@ -29,3 +29,18 @@ test "0 and -0 are two vertices, and a NaN is one" {
 test "a crown's vertices are all found" {
   expect weld(records_of(crown(10))).points.size == 10 * 20 + 1
 }
+
+test "paired edges run opposite ways between the same vertices" (odd: List<OddTriangle>) {
+  mesh = weld(records_of(tangle(odd)))
+  across = mesh.pair_edges()
+  for edge, other in across {
+    if other == absent { continue }
+    expect across[other] == edge
+    expect mesh.vertices[edge] == mesh.vertices[next(other)]
+    expect mesh.vertices[next(u32(edge))] == mesh.vertices[other]
+  }
+}
+
+test "only the rim of a crown is left unpaired" {
+  expect weld(records_of(crown(10))).pair_edges().count(other => other == absent) == 20
+}
