@@ -74,3 +74,28 @@ pub fn tangle(odd: [OddTriangle]) -> List<Triangle> {
     Triangle { normal: triangle.normal.bits, corners: [a.bits, b.bits, c.bits], tag: triangle.tag }
   })
 }
+
+// The same triangles in a random order, each starting at a random corner.
+pub fn shuffled(take triangles: List<Triangle>) -> List<Triangle> {
+  var rng = random.new(2)
+  rng.shuffle(edit triangles)
+  for edit triangle in triangles { triangle.corners.rotate_left(rng.below(3)) }
+  triangles
+}
+
+// The same triangles, with some left out, some repeated and some turned over.
+pub fn battered(triangles: [Triangle], seed: u64) -> List<Triangle> {
+  var rng = random.new(seed), result = List<Triangle>()
+  for triangle in triangles {
+    [a, b, c] = triangle.corners
+    match rng.below(16) {
+      0 => {}
+      1 => result.extend([triangle, triangle])
+      2 => result.push(Triangle { ..triangle, corners: [a, c, b] })
+      3 => result.extend([triangle, Triangle { ..triangle, corners: [b, a, a] }])
+      else => result.push(triangle)
+    }
+  }
+
+  result
+}
