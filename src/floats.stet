@@ -7,8 +7,8 @@ const sign_bit: u32 = 1 << 31
 // Returns a code for how many floats lie between a prediction and the actual value. Both are given
 // as bits. It's 0 for an exact prediction, and 1 or 2 for one that's off in its last bit.
 pub inline fn correction(actual: u32, predicted: u32) -> u32 {
-  claim corrected(predicted, result) == actual by bits
-  claim (result == 0) == (actual == predicted) by bits
+  claim corrected(predicted, result) == actual
+  claim (result == 0) == (actual == predicted)
 
   difference(to_rank(actual), to_rank(predicted))
 }
@@ -33,5 +33,10 @@ pub inline fn longest_last(v: Vec3<F64>) -> [Axis; 3] {
 }
 
 // Numbers the floats in ascending order, with -0 just below 0 and the NaNs at both ends.
-inline fn to_rank(bits: u32) -> u32 { bits ^ (u32.wrap(i32.wrap(bits) >> 31) | sign_bit) }
+inline fn to_rank(bits: u32) -> u32 {
+  claim from_rank(result) == bits by bits
+
+  bits ^ (u32.wrap(i32.wrap(bits) >> 31) | sign_bit)
+}
+
 inline fn from_rank(rank: u32) -> u32 { rank ^ (u32.wrap(i32.wrap(~rank) >> 31) | sign_bit) }

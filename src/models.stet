@@ -54,6 +54,7 @@ pub inline fn Numbers.read(edit self, edit decoder: Decoder) -> u32 {
 // have the codes 0, 1, 2, 3… The subtraction wraps, so that every pair of numbers has a code.
 pub inline fn difference(actual: u32, expected: u32) -> u32 {
   claim add_difference(expected, result) == actual by bits
+  claim (result == 0) == (actual == expected) by bits
 
   signed = i32.wrap(actual -% expected)
   (u32.wrap(signed) <<% 1) ^ u32.wrap(signed >> 31)
