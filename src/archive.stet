@@ -4,10 +4,11 @@
 //   1 byte    the version
 //   4 bytes   the checksum of the original file
 //   1 byte    the method
-//   any size  the body, which for the method `stored` is the original file
+//   any size  the body, which is the original file, or its triangles as layout.stet codes them
 //   4 bytes   the checksum of all the bytes above
 import crc
 import ./damage { Damage }
+import ./layout
 
 const magic = "TRPK"
 const version = 1
@@ -15,7 +16,7 @@ const checksum_size = 4
 const body_start = 10
 
 // A method is written as its position here.
-type Method = stored
+type Method = stored | triangles
 
 data Contents { original_checksum: u32, method: Method, body: [u8] }
 
@@ -23,8 +24,15 @@ data Contents { original_checksum: u32, method: Method, body: [u8] }
 // returned.
 pub fn pack(original: [u8]) -> List<u8> {
   claim restores(result, original)
+  claim result.size <= original.size + 14
 
-  packed = seal(Contents { original_checksum: checksum(original), method: :stored, body: original })
+  original_checksum = checksum(original)
+  packed = match layout.encode(original) {
+    some(body) if body.size < original.size =>
+      seal(Contents { original_checksum, method: :triangles, body })
+    else => seal(Contents { original_checksum, method: :stored, body: original })
+  }
+
   if not restores(packed, original) { panic("the packed file doesn't restore the original") }
   packed
 }
@@ -33,6 +41,7 @@ pub fn unpack(packed: [u8]) -> List<u8> {
   contents = open(packed)
   original = match contents.method {
     :stored => copy contents.body
+    :triangles => layout.parse(contents.body).decode()
   }
 
   if checksum(original) != contents.original_checksum { fail Damage.wrong_result }

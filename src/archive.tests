@@ -1,3 +1,6 @@
+import random
+import ./samples { battered, crown, file_of, shuffled }
+
 // Gives altered bytes a checksum that matches, as a forger would.
 fn resealed(take packed: List<u8>) -> List<u8> {
   end = packed.size - checksum_size
@@ -35,4 +38,45 @@ fn forged(at: Int) -> List<u8> {
   var packed = pack("a crown")
   packed[at] ^= 0x80
   resealed(packed)
+}
+
+test "a crown shrinks many times over, even if it's shuffled" {
+  triangles = crown(30)
+  original = file_of(triangles)
+  expect 12 * pack(original).size < original.size
+  expect 7 * pack(file_of(shuffled(triangles))).size < original.size
+}
+
+test "noise is stored as it is" {
+  var rng = random.new(4)
+  noise = rng.bytes(2_000)
+  expect pack(noise).size == noise.size + 14
+}
+
+// This has every kind of step, route and correction.
+fn varied_file() -> List<u8> {
+  var triangles = battered(crown(4), 1) + shuffled(crown(3))
+  triangles[5].tag = 0x1234
+  file_of(triangles) + "tail".bytes
+}
+
+const varied: List<u8> = varied_file()
+
+test "a file that's forged in many places never crashes the decoder or gives a wrong result" (
+  changes: List<(u16, u8)>,
+) {
+  var packed = pack(varied)
+  for (at, byte) in changes { packed[Int(at) % packed.size] = byte }
+  restored = unpack(resealed(packed)) catch _ { return }
+  expect restored == varied
+}
+
+test "a forged bit is refused, in whichever byte it is" {
+  set_time_limit(120s)
+  packed = pack(varied)
+  for at in 0..packed.size - checksum_size {
+    var forgery = copy packed
+    forgery[at] ^= u8(1) << (at % 8)
+    expect unpack(resealed(forgery)) fails :not_packed | :wrong_version | :malformed | :wrong_result
+  }
 }

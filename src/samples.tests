@@ -99,3 +99,9 @@ pub fn battered(triangles: [Triangle], seed: u64) -> List<Triangle> {
 
   result
 }
+
+pub fn file_of(triangles: [Triangle]) -> List<u8> {
+  var header = "a crown".pad_end(80).into_bytes()
+  header.put_le32(u32(triangles.size))
+  header + records_of(triangles)
+}
