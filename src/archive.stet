@@ -8,7 +8,7 @@
 //   4 bytes   the checksum of all the bytes above
 import crc
 import ./damage { Damage }
-import ./layout
+import ./layout { Layout }
 
 const magic = "TRPK"
 const version = 1
@@ -46,6 +46,12 @@ pub fn unpack(packed: [u8]) -> List<u8> {
 
   if checksum(original) != contents.original_checksum { fail Damage.wrong_result }
   original
+}
+
+// Returns the parts of a packed file without decoding them, or none if it was only stored.
+pub fn layout_of(packed: [u8]) -> Layout? {
+  contents = open(packed)
+  if contents.method is :triangles { layout.parse(contents.body) } else { none }
 }
 
 fn restores(packed: [u8], original: [u8]) -> Bool {

@@ -56,7 +56,7 @@ fn encode_shape(triangles: [u8]) -> [List<u8>; 3] {
   [topology_stream, geometry_stream, order_stream]
 }
 
-pub data Run { normals: [u8], tags: [u8] }
+pub data Run { triangle_count: Size, normals: [u8], tags: [u8] }
 
 pub data Block {
   triangle_count: Size,
@@ -74,8 +74,12 @@ pub fn parse(bytes: [u8]) -> Block {
   topology_stream = input.length_prefixed()
   geometry_stream = input.length_prefixed()
   order_stream = input.length_prefixed()
-  for _ in 0..triangle_count.ceil_div(run_size) {
-    runs.push(Run { normals: input.length_prefixed(), tags: input.length_prefixed() })
+  for first in 0..triangle_count by run_size {
+    runs.push(Run {
+      triangle_count: min(run_size, triangle_count - first),
+      normals: input.length_prefixed(),
+      tags: input.length_prefixed(),
+    })
   }
 
   if not input.is_at_end() { fail Damage.malformed }
@@ -106,12 +110,8 @@ pub fn Block.restore(self, shape: Shape, edit triangles: [u8]) {
 
   triangles.parallel_chunks(run_size * record_size, (start, edit part) => {
     first = start / record_size
-    restore_run(
-      @runs[first / run_size],
-      shape,
-      shape.firsts[first..][..records.count(part)],
-      edit part,
-    )
+    run = @runs[first / run_size]
+    restore_run(run, shape, shape.firsts[first..][..run.triangle_count], edit part)
   })
 }
 

@@ -4,11 +4,13 @@ import io
 import system
 import ./archive
 import ./damage { Damage }
+import ./summary
 
 // Packs files of loose triangles, and restores them byte for byte.
 type Command =
-  | pack(original: cli.File, packed: cli.File, Saving)    // compress a file
+  | pack(original: cli.File, packed: cli.File, Saving)  // compress a file
   | unpack(packed: cli.File, original: cli.File, Saving)  // restore a packed file
+  | info(packed: cli.File)  // show where a packed file's bytes go, and its normals' recipes
 
 data Saving {
   force: Bool,  // replace the output file if it exists
@@ -27,6 +29,7 @@ fn run(command: Command) {
     :unpack(packed, original, saving) => {
       convert(packed.path(), original.path(), saving, bytes => archive.unpack(bytes))
     }
+    :info(packed) => io.write_stdout(summary.describe(io.read(packed.path())))
   }
 }
 

@@ -3,6 +3,7 @@ import server/scenarios {
   CommandResult, check_all_or_nothing, check_concurrent, read_file, read_file_bytes, run_command,
   write_file,
 }
+import ./samples { crown, file_of }
 
 fn with_tool(scene: fn()) {
   scenarios.run(main, autostart: false, files: [("a", "one crown"), ("b", "another")], scene)
@@ -49,4 +50,29 @@ test "whatever fails, the output is the old file or the new one" with scenarios 
 
 test "two runs with one output act as if one ran after the other" with scenarios {
   with_tool(() => check_concurrent("pack a packed", each("pack b packed", "unpack packed c")))
+}
+
+test "info shows the sizes and the recipe" with scenarios {
+  with_tool(() => {
+    write_file("crown", file_of(crown(10)))
+    expect run_command("pack crown packed") == CommandResult {}
+    expect run_command("info packed").stdout == """
+      380 triangles, 19,084 bytes packed into 1,978 (9.6 to 1)
+
+      bits per triangle
+             1.43  shared corners
+            35.54  positions
+             2.02  order
+             0.19  normals
+             0.17  tags
+
+      normals by recipe
+              380  (b - a) x (c - a) in single precision, divided by its length
+
+      """
+    expect run_command("pack a stored") == CommandResult {}
+    expect run_command("info stored").stdout
+      == "23 bytes, stored as it was: it didn't shrink as triangles\n"
+    expect run_command("info a") == refusal(1, "the input isn't a packed triangle file")
+  })
 }
