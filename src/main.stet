@@ -21,6 +21,12 @@ Saving is cli.Cli { force as "-f --force" }
 
 type OutputIsInput {}
 
+fn Command.input(self) -> cli.File {
+  match self {
+    :pack(file, _, _) | :unpack(file, _, _) | :info(file) => file
+  }
+}
+
 fn run(command: Command) {
   match command {
     :pack(original, packed, saving) => {
@@ -35,7 +41,10 @@ fn run(command: Command) {
 
 // The output is worked out in full and then saved in one step, so a failure leaves no part of it.
 fn convert<E>(from: Path, to: Path, saving: Saving, transform: fn([u8]) -> List<u8> fails E) {
+  // Nothing is replaced without --force, and the input never is.
   claim if not saving.force { io.save never called }
+  claim before io.save(path, _, _) { io.is_same_file(from, path) returned false }
+  claim never uses files except [io.read, io.is_same_file, io.save, io.save_new, transform]
 
   input = io.read(from)
   if io.is_same_file(from, to) { fail OutputIsInput {} }
@@ -47,7 +56,9 @@ fn main() -> u8 {
   command = cli.read<Command>("tripack") catch e { return cli.report(e) }
   run(command) catch failure {
     return match failure {
-      Damage(damage) => io.report(1, "tripack: {system.unquoted_line(damage.message)}")
+      Damage(damage) => {
+        io.report(1, "tripack: {command.input()}: {system.unquoted_line(damage.message)}")
+      }
       OutputIsInput(_) => io.report(2, "tripack: the output is the same file as the input")
       io.Error(e) => io.report(2, "tripack: {e}")
     }

@@ -37,9 +37,9 @@ test "input that's missing, foreign or damaged leaves the output alone" with sce
   with_tool(() => {
     write_file("cut", archive.pack("one crown")[..20])
     expect run_command("unpack -f x b") == refusal(2, "\"x\": no such file or folder")
-    expect run_command("unpack -f a b") == refusal(1, "the input isn't a packed triangle file")
+    expect run_command("unpack -f a b") == refusal(1, "a: it isn't a packed triangle file")
     expect run_command("unpack -f cut b")
-      == refusal(1, "the input is damaged: its checksum doesn't match")
+      == refusal(1, "cut: it's damaged: its checksum doesn't match")
     expect read_file("b") == "another"
   })
 }
@@ -73,6 +73,6 @@ test "info shows the sizes and the recipe" with scenarios {
     expect run_command("pack a stored") == CommandResult {}
     expect run_command("info stored").stdout
       == "23 bytes, stored as it was: it didn't shrink as triangles\n"
-    expect run_command("info a") == refusal(1, "the input isn't a packed triangle file")
+    expect run_command("info a") == refusal(1, "a: it isn't a packed triangle file")
   })
 }
