@@ -80,3 +80,12 @@ test "a forged bit is refused, in whichever byte it is" {
     expect unpack(resealed(forgery)) fails :not_packed | :wrong_version | :malformed | :wrong_result
   }
 }
+
+// This was packed by version 1, and must never be packed again. It holds a run of a flat grid, a
+// half-shuffled crown with holes and unrounded normals, some NaNs, and four bytes at the end.
+const version1: [u8] = embed "golden/version1.trp"
+
+test "a file that version 1 packed still opens" {
+  original = unpack(version1)
+  expect original.size == 1656688 and crc.crc32(0, original) == 0xdd3ee2f5
+}
