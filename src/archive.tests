@@ -87,5 +87,5 @@ const version1: [u8] = embed "golden/version1.trp"
 
 test "a file that version 1 packed still opens" {
   original = unpack(version1)
-  expect original.size == 1656688 and crc.crc32(0, original) == 0xdd3ee2f5
+  expect original.size == 1_656_688 and crc.crc32(0, original) == 0xdd3e_e2f5
 }

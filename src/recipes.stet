@@ -188,7 +188,7 @@ inline fn Scaling.of_double(self, n: Vec3<F64>) -> Vec3<F32> {
   match self {
     :divided => unit(n).to_f32()
     :reciprocal => n.scale(1.0 / squared_length(n).sqrt()).to_f32()
-    :other_length => over(n.to_f32(), F32(squared_length(n).sqrt()))
+    :other_length => over(n, F64(F32(squared_length(n).sqrt()))).to_f32()
     :converted => unit(n.to_f32())
     :unscaled => n.to_f32()
   }

@@ -47,5 +47,5 @@ test "what the recipes predict never changes" {
     }
   }
 
-  expect crc.crc32c(0, predictions) == 0x9c43_e7b9
+  expect crc.crc32c(0, predictions) == 0xe35a_0299
 }
