@@ -1,4 +1,5 @@
 // Finds the corners and edges that triangles share.
+import xxh
 import ./records { Bits }
 
 // Triangle t has the corners 3t, 3t + 1 and 3t + 2. `vertices` gives each corner's index in
@@ -12,6 +13,10 @@ pub const absent = u32.max_value()
 pub fn weld(triangles: [u8]) -> Mesh {
   corner_count = 3 * records.count(triangles)
 
+  // With a fixed hash, a file could be made in which every corner collides. The result doesn't
+  // depend on the seed.
+  seed = xxh.xxh64(triangles)
+
   // The table is at most two thirds full, even if no corner repeats.
   slot_bits = (corner_count + corner_count / 2 + 1).bit_width()
   var slots = List.filled(1 << slot_bits, absent)
@@ -19,7 +24,7 @@ pub fn weld(triangles: [u8]) -> Mesh {
   for triangle in 0..records.count(triangles) {
     for place in 0..3 {
       point = records.corner(triangles, triangle, place)
-      var slot = Int(hash(point) >> (64 - slot_bits))
+      var slot = Int(hash(point, seed) >> (64 - slot_bits))
       while slots[slot] != absent and points[slots[slot]] != point {
         slot = (slot + 1) & (slots.size - 1)
       }
@@ -37,8 +42,8 @@ pub fn weld(triangles: [u8]) -> Mesh {
 }
 
 // The high bits of the result depend on every bit of the point.
-inline fn hash(point: Bits) -> u64 {
-  mixed = ((u64(point[0]) << 32) | u64(point[1])) *% 0x9e37_79b9_7f4a_7c15
+inline fn hash(point: Bits, seed: u64) -> u64 {
+  mixed = (((u64(point[0]) << 32) | u64(point[1])) ^ seed) *% 0x9e37_79b9_7f4a_7c15
   (mixed.rotate_left(32) ^ u64(point[2])) *% 0xd6e8_feb8_6659_fd93
 }
 
