@@ -12,3 +12,10 @@
 5. A run that fails never harms a file that I already have.
 6. A file that I pack today opens on any machine, and with every later version.
 7. A crown shrinks many times over, and reopens within a second.
+
+## Other rules
+- The file's size says how many triangles it has. The count in its header is kept, but not trusted.
+- Corners and edges are only found to be shared within a block. A file of more than 2,097,152 triangles is cut into blocks of equal size.
+- A recipe is chosen for each run of 32,768 triangles, over all of them and not from a sample.
+- A normal's correction bits are the binary digits of its three differences from the recipe's prediction, counted in floats, with the sign folded in. If recipes tie, any of them may be chosen.
+- Only a file's contents are packed, and not its name, times or permissions.
