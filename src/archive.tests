@@ -89,3 +89,9 @@ test "a file that version 1 packed still opens" {
   original = unpack(version1)
   expect original.size == 1_656_688 and crc.crc32(0, original) == 0xdd3e_e2f5
 }
+
+test "the check that pack makes rejects a wrong or unreadable result" {
+  packed = pack("a crown")
+  expect restores(packed, "a crown")
+  expect not restores(packed, "a clown") and not restores(packed[1..], "a crown")
+}

@@ -62,3 +62,7 @@ test "a stream of the wrong length is refused" {
   for size in 0..stream.size { expect decoded(stream[..size], bits.size) fails :malformed }
   expect decoded(stream + [0], bits.size) fails :malformed
 }
+
+test "a fraction that no encoder could write is refused" {
+  expect decoded(List.filled(8, u8(255)), 1) fails :malformed
+}
