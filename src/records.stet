@@ -8,8 +8,8 @@ import vectors { Vec3, vec3 }
 
 pub const header_size = 84
 pub const record_size = 50
-const corners_start = 12
-const tag_start = 48
+pub const corners_start = 12
+pub const tag_start = 48
 
 // The bits of x, y and z. Floats are kept as bits, because == on floats takes -0 for 0, and
 // because arithmetic may alter a NaN.
