@@ -7,31 +7,31 @@ import ./floats { bits_if_finite, corrected, correction, longest_last }
 import ./records { Bits, to_floats }
 
 // The corner at which a cross product's two edges meet. The corners are a, b and c.
-table Pivot | words: Str {
-  first     | "(b - a) x (c - a)"
-  second    | "(b - a) x (c - b)"
-  third     | "(a - c) x (b - c)"
+pub table Pivot | words: Str {
+  first         | "(b - a) x (c - a)"
+  second        | "(b - a) x (c - b)"
+  third         | "(a - c) x (b - c)"
 }
 
-table Precision | words: Str {
-  single        | "single precision"
-  fused         | "single precision with fused multiply-adds"
-  mixed         | "double precision from single-precision edges"
-  double        | "double precision"
+pub table Precision | words: Str {
+  single            | "single precision"
+  fused             | "single precision with fused multiply-adds"
+  mixed             | "double precision from single-precision edges"
+  double            | "double precision"
 }
 
 // How a vector at right angles to the triangle is found.
-type Product = cross(Pivot, Precision) | single_newell | double_newell
+pub type Product = cross(Pivot, Precision) | single_newell | double_newell
 
-table Scaling  | words: Str {
-  divided      | "divided by its length"
-  reciprocal   | "times the reciprocal of its length"
-  other_length | "divided by a length that's kept in the other precision"
-  converted    | "converted to the other precision and divided by its length"
-  unscaled     | "not scaled"
+pub table Scaling | words: Str {
+  divided         | "divided by its length"
+  reciprocal      | "times the reciprocal of its length"
+  other_length    | "divided by a length that's kept in the other precision"
+  converted       | "converted to the other precision and divided by its length"
+  unscaled        | "not scaled"
 }
 
-pub type Formula { product: Product, scaling: Scaling, is_reversed: Bool }
+pub data Formula { product: Product, scaling: Scaling, is_reversed: Bool }
 
 pub type Recipe =
   | repeated  // The normal before, or zero at first. This suits normals that mean nothing.
@@ -89,12 +89,26 @@ pub inline fn Recipe.predict(self, corners: [Bits; 3], before: Bits) -> Bits {
   formula = match self {
     :repeated => return before
     :computed(formula) => formula
-    :unrounded(is_reversed) => {
-      Formula { product: :cross(:first, :double), scaling: :divided, is_reversed }
-    }
+    :unrounded(is_reversed) => exact_formula(is_reversed)
   }
 
-  n = formula.normal(to_floats(corners[0]), to_floats(corners[1]), to_floats(corners[2]))
+  normal = if formula.product.is_single() {
+    (n, squared) = formula.product.in_single(corners)
+    formula.scaling.of_single(n, squared)
+  } else {
+    formula.scaling.of_double(formula.product.in_double(corners))
+  }
+
+  formula.finish(normal)
+}
+
+// This is the nearest that rounded corners come to a normal from unrounded ones.
+pub inline fn exact_formula(is_reversed: Bool) -> Formula {
+  Formula { product: :cross(:first, :double), scaling: :divided, is_reversed }
+}
+
+pub inline fn Formula.finish(self, normal: Vec3<F32>) -> Bits {
+  n = if @is_reversed { -normal } else { normal }
 
   // Most programs write zeros for a triangle that has collapsed.
   [bits_if_finite(n.x, 0), bits_if_finite(n.y, 0), bits_if_finite(n.z, 0)]
@@ -131,50 +145,85 @@ pub inline fn Recipe.axes(self, predicted: Bits) -> [Axis; 3] {
 // A normal from unrounded corners can't be recomputed exactly, but its length is still 1. So once
 // its two shorter components are known, they give the longest.
 inline fn Recipe.predict_last(self, predicted: u32, first: u32, second: u32) -> u32 {
-  if self is not :unrounded(_) or predicted == 0 { return predicted }
-  (x, y) = (F64(F32.from_bits(first)), F64(F32.from_bits(second)))
-  bits_if_finite(F32((1.0 - x * x - y * y).sqrt()).copysign(F32.from_bits(predicted)), predicted)
+  if self is :unrounded(_) { from_unit_length(predicted, first, second) } else { predicted }
 }
 
-inline fn Formula.normal(self, a: Vec3<F32>, b: Vec3<F32>, c: Vec3<F32>) -> Vec3<F32> {
-  normal = match @product {
+pub inline fn from_unit_length(predicted: u32, first: u32, second: u32) -> u32 {
+  (x, y) = (F64(F32.from_bits(first)), F64(F32.from_bits(second)))
+  last = F32((1.0 - x * x - y * y).sqrt()).copysign(F32.from_bits(predicted))
+  if predicted == 0 { 0 } else { bits_if_finite(last, predicted) }
+}
+
+pub inline fn Product.is_single(self) -> Bool {
+  self is :cross(_, :single | :fused) | :single_newell
+}
+
+// Returns a product in single precision, and its squared length as its recipes add that up. One
+// that's computed in double precision is rounded.
+pub inline fn Product.in_single(self, corners: [Bits; 3]) -> (Vec3<F32>, F32) {
+  (a, b, c) = (to_floats(corners[0]), to_floats(corners[1]), to_floats(corners[2]))
+  n = match self {
     :cross(pivot, :single) => {
       (u, v) = pivot.edges(a, b, c)
-      n = cross(u, v)
-      @scaling.of_single(n, squared_length(n))
+      cross(u, v)
     }
     :cross(pivot, :fused) => {
       (u, v) = pivot.edges(a, b, c)
-      n = fused_cross(u, v)
-      @scaling.of_single(n, n.z.mul_add(n.z, n.x.mul_add(n.x, n.y * n.y)))
+      fused = fused_cross(u, v)
+      return (fused, fused_squared_length(fused))
     }
-    :cross(pivot, :mixed) => {
-      (u, v) = pivot.edges(a, b, c)
-      @scaling.of_double(cross(u.to_f64(), v.to_f64()))
-    }
-    :cross(pivot, :double) => {
-      (u, v) = pivot.edges(a.to_f64(), b.to_f64(), c.to_f64())
-      @scaling.of_double(cross(u, v))
-    }
-    :single_newell => {
-      n = newell(a, b, c)
-      @scaling.of_single(n, squared_length(n))
-    }
-    :double_newell => @scaling.of_double(newell(a.to_f64(), b.to_f64(), c.to_f64()))
+    :single_newell => newell(a, b, c)
+    else => @in_double(corners).to_f32()
   }
 
-  if @is_reversed { -normal } else { normal }
+  (n, squared_length(n))
+}
+
+// This is for the products that aren't single.
+pub inline fn Product.in_double(self, corners: [Bits; 3]) -> Vec3<F64> {
+  (a, b, c) = (to_floats(corners[0]), to_floats(corners[1]), to_floats(corners[2]))
+  match self {
+    :cross(pivot, :mixed) => {
+      (u, v) = pivot.edges(a, b, c)
+      cross(u.to_f64(), v.to_f64())
+    }
+    :cross(pivot, _) => {
+      (u, v) = pivot.edges(a.to_f64(), b.to_f64(), c.to_f64())
+      cross(u, v)
+    }
+    else => newell(a.to_f64(), b.to_f64(), c.to_f64())
+  }
 }
 
 inline fn Pivot.edges<T: Float>(self, a: Vec3<T>, b: Vec3<T>, c: Vec3<T>) -> (Vec3<T>, Vec3<T>) {
+  (is_first, is_third) = (self is :first, self is :third)
+  (
+    either(is_third, a, b) - either(is_third, c, a),
+    either(is_third, b, c) - either(is_third, c, either(is_first, a, b)),
+  )
+}
+
+// Vectors can choose between values, but can't take a `match`'s branches.
+inline fn either<T: Float>(is_first: Bool, first: Vec3<T>, second: Vec3<T>) -> Vec3<T> {
+  vec3(
+    if is_first { first.x } else { second.x },
+    if is_first { first.y } else { second.y },
+    if is_first { first.z } else { second.z },
+  )
+}
+
+// Calls `f` with this scaling as a constant, so that a loop in `f` is compiled for each.
+pub inline fn Scaling.specialize(self, f: fn(Scaling)) {
   match self {
-    :first => (b - a, c - a)
-    :second => (b - a, c - b)
-    :third => (a - c, b - c)
+    :divided => f(:divided)
+    :reciprocal => f(:reciprocal)
+    :other_length => f(:other_length)
+    :converted => f(:converted)
+    :unscaled => f(:unscaled)
   }
 }
 
-inline fn Scaling.of_single(self, n: Vec3<F32>, squared: F32) -> Vec3<F32> {
+pub inline fn Scaling.of_single(self, n: Vec3<F32>, squared: F32) -> Vec3<F32> {
   match self {
     :divided => over(n, squared.sqrt())
     :reciprocal => n.scale(1.0 / squared.sqrt())
@@ -184,7 +233,7 @@ inline fn Scaling.of_single(self, n: Vec3<F32>, squared: F32) -> Vec3<F32> {
   }
 }
 
-inline fn Scaling.of_double(self, n: Vec3<F64>) -> Vec3<F32> {
+pub inline fn Scaling.of_double(self, n: Vec3<F64>) -> Vec3<F32> {
   match self {
     :divided => unit(n).to_f32()
     :reciprocal => n.scale(1.0 / squared_length(n).sqrt()).to_f32()
@@ -205,6 +254,10 @@ inline fn fused_cross(u: Vec3<F32>, v: Vec3<F32>) -> Vec3<F32> {
     u.z.mul_add(v.x, -(u.x * v.z)),
     u.x.mul_add(v.y, -(u.y * v.x)),
   )
+}
+
+inline fn fused_squared_length(n: Vec3<F32>) -> F32 {
+  n.z.mul_add(n.z, n.x.mul_add(n.x, n.y * n.y))
 }
 
 inline fn newell<T: Float>(a: Vec3<T>, b: Vec3<T>, c: Vec3<T>) -> Vec3<T> {

@@ -1,0 +1,236 @@
+// Triangles in columns, so that a recipe can be worked out for many of them at once.
+import vectors { vec3 }
+import cpu/simd512
+import ../floats { correction }
+import ../recipes { Formula, Product, Recipe, exact_formula, from_unit_length }
+import ../records { Bits, record_size }
+
+pub const batch_size = 128
+pub const batch_bytes = batch_size * record_size
+
+pub type Column = [u32; batch_size]
+pub type Columns = [Column; 3]
+
+pub const blank: Columns = [[0; batch_size]; 3]
+
+const lanes = 16
+
+// `columns` has the twelve floats of a record. Past `count`, they're 0. `before` is the normal of
+// the triangle that comes before the batch.
+pub type Batch {
+  columns: [Column; 12] = [[0; batch_size]; 12],
+  pub readonly count: Int = 0,
+  before: Bits = [0; 3],
+}
+
+pub fn Batch.new() -> Batch { Batch {} }
+
+pub fn count_in(triangles: [u8]) -> Size { triangles.size.ceil_div(batch_bytes) }
+
+// Loads the batch of that number.
+pub fn Batch.load(edit self, triangles: [u8], number: Size) {
+  part = triangles.chunk_up_to(number, batch_bytes)
+  @count = records.count(part)
+  @before = if number == 0 {
+    [0; 3]
+  } else {
+    records.load(triangles, number * batch_size - 1).normal
+  }
+
+  if part.size == batch_bytes {
+    transpose(part, edit @columns)
+  } else {
+    var padded = [u8(0); batch_bytes]
+    padded[..part.size].copy_from(part)
+    transpose(padded, edit @columns)
+  }
+}
+
+simd fn transpose(triangles: [u8], edit columns: [Column; 12]) {
+  require triangles.size == batch_bytes
+
+  simd512.enable()
+  for first in 0..batch_size by lanes {
+    part = triangles[first * record_size..][..lanes * record_size]
+    for quad in 0..3 {
+      rows = quads_to_rows((lane, i) => part.load_le32(lane * record_size + 16 * quad + 4 * i))
+      for i in 0..4 {
+        for k in 0..lanes { columns[4 * quad + i][first + k] = rows[i][k] }
+      }
+    }
+  }
+}
+
+// Returns `item(lane, i)` in row i. Where a lane's four items lie side by side, this compiles to a
+// load for each lane and eight shuffles.
+pub inline fn quads_to_rows(item: fn(Int, Int) -> u32) -> [[u32; lanes]; 4] {
+  var quads = [[u32(0); lanes]; 4], pairs = [[u32(0); lanes]; 4], rows = [[u32(0); lanes]; 4]
+  for i in 0..4 {
+    for k in 0..lanes { quads[i][k] = item(k / 4 * 4 + i, k % 4) }
+  }
+
+  for i in 0..4 {
+    for k in 0..lanes {
+      pairs[i][k] = quads[i / 2 * 2 + k % 2][k / 4 * 4 + i % 2 * 2 + k % 4 / 2]
+    }
+  }
+
+  for i in 0..4 {
+    for k in 0..lanes {
+      rows[i][k] = pairs[i / 2 + k % 4 / 2 * 2][k / 4 * 4 + i % 2 * 2 + k % 2]
+    }
+  }
+
+  rows
+}
+
+pub inline fn Batch.normal(self, k: Int) -> Bits { @bits_at(0, k) }
+
+pub inline fn Batch.corners(self, k: Int) -> [Bits; 3] {
+  [@bits_at(3, k), @bits_at(6, k), @bits_at(9, k)]
+}
+
+inline fn Batch.bits_at(self, column: Int, k: Int) -> Bits {
+  [@columns[column][k], @columns[column + 1][k], @columns[column + 2][k]]
+}
+
+pub inline fn at(columns: Columns, k: Int) -> Bits { [columns[0][k], columns[1][k], columns[2][k]] }
+
+pub inline fn put(edit columns: Columns, k: Int, bits: Bits) {
+  columns[0][k] = bits[0]
+  columns[1][k] = bits[1]
+  columns[2][k] = bits[2]
+}
+
+// Does what `Recipe.predict` does, for each triangle.
+pub simd fn Batch.predict(self, recipe: Recipe, edit predicted: Columns) {
+  simd512.enable()
+  formula = match recipe {
+    :repeated => {
+      put(edit predicted, 0, @before)
+      for k in 1..batch_size { put(edit predicted, k, @normal(k - 1)) }
+      return
+    }
+    :computed(formula) => formula
+    :unrounded(is_reversed) => exact_formula(is_reversed)
+  }
+
+  if formula.product.is_single() {
+    @predict_in_single(formula, edit predicted)
+  } else {
+    @predict_in_double(formula, edit predicted)
+  }
+}
+
+// Each arm below is a loop of its own, since a loop is only vectorized if it has no choice to make.
+simd fn Batch.predict_in_single(self, formula: Formula, edit predicted: Columns) {
+  simd512.enable()
+  var products = [[F32(0); batch_size]; 4]
+  match formula.product {
+    :cross(pivot, :fused) => @multiply_in_single(:cross(pivot, :fused), edit products)
+    :cross(pivot, _) => @multiply_in_single(:cross(pivot, :single), edit products)
+    else => @multiply_in_single(:single_newell, edit products)
+  }
+
+  formula.scaling.specialize(scaling => {
+    for k in 0..batch_size {
+      n = vec3(products[0][k], products[1][k], products[2][k])
+      put(edit predicted, k, formula.finish(scaling.of_single(n, products[3][k])))
+    }
+  })
+}
+
+inline fn Batch.multiply_in_single(self, product: Product, edit out: [[F32; batch_size]; 4]) {
+  for k in 0..batch_size {
+    (n, squared) = product.in_single(@corners(k))
+    (out[0][k], out[1][k], out[2][k], out[3][k]) = (n.x, n.y, n.z, squared)
+  }
+}
+
+simd fn Batch.predict_in_double(self, formula: Formula, edit predicted: Columns) {
+  simd512.enable()
+  var products = [[0.0; batch_size]; 3]
+  match formula.product {
+    :cross(pivot, :mixed) => @multiply_in_double(:cross(pivot, :mixed), edit products)
+    :cross(pivot, _) => @multiply_in_double(:cross(pivot, :double), edit products)
+    else => @multiply_in_double(:double_newell, edit products)
+  }
+
+  formula.scaling.specialize(scaling => {
+    for k in 0..batch_size {
+      n = vec3(products[0][k], products[1][k], products[2][k])
+      put(edit predicted, k, formula.finish(scaling.of_double(n)))
+    }
+  })
+}
+
+inline fn Batch.multiply_in_double(self, product: Product, edit out: [[F64; batch_size]; 3]) {
+  for k in 0..batch_size {
+    n = product.in_double(@corners(k))
+    (out[0][k], out[1][k], out[2][k]) = (n.x, n.y, n.z)
+  }
+}
+
+// A batch's normals and their predictions, with the axes in the order of `Recipe.axes`. Past the
+// batch's count, the codes are 0.
+pub data Corrections { actual: Columns = blank, predicted: Columns = blank, codes: Columns = blank }
+
+// Does what `Recipe.corrections` does, for each triangle. Returns the number of correction bits.
+pub simd fn Batch.correct(self, recipe: Recipe, edit out: Corrections) -> u32 {
+  simd512.enable()
+  @predict(recipe, edit out.predicted)
+  if recipe is :unrounded(_) {
+    for k in 0..batch_size {
+      guess = at(out.predicted, k)
+      (turned, normal) = (longest_last(guess, guess), longest_last(@normal(k), guess))
+      last = from_unit_length(turned[2], normal[0], normal[1])
+      put(edit out.predicted, k, [turned[0], turned[1], last])
+      put(edit out.actual, k, normal)
+    }
+  } else {
+    for axis in 0..3 { out.actual[axis] = @columns[axis] }
+  }
+
+  var total = u32(0)
+  for axis in 0..3 {
+    for k in 0..batch_size {
+      code = correction(out.actual[axis][k], out.predicted[axis][k])
+      out.codes[axis][k] = if u32(k) < u32.wrap(@count) { code } else { 0 }
+      total = total +% u32(out.codes[axis][k].bit_width())
+    }
+  }
+
+  total
+}
+
+// Turns a vector's axes until the last is the one along which `guess`, which is finite, is longest.
+pub inline fn longest_last(v: Bits, guess: Bits) -> Bits {
+  (is_x, is_y) = longest(guess)
+  [
+    pick(is_x, v[1], is_y, v[2], v[0]),
+    pick(is_x, v[2], is_y, v[0], v[1]),
+    pick(is_x, v[0], is_y, v[1], v[2]),
+  ]
+}
+
+pub inline fn turned_back(v: Bits, guess: Bits) -> Bits {
+  (is_x, is_y) = longest(guess)
+  [
+    pick(is_x, v[2], is_y, v[1], v[0]),
+    pick(is_x, v[0], is_y, v[2], v[1]),
+    pick(is_x, v[1], is_y, v[0], v[2]),
+  ]
+}
+
+inline fn longest(v: Bits) -> (Bool, Bool) {
+  (x, y, z) = (magnitude(v[0]), magnitude(v[1]), magnitude(v[2]))
+  (x > max(y, z), y > z)
+}
+
+inline fn pick(is_x: Bool, for_x: u32, is_y: Bool, for_y: u32, for_z: u32) -> u32 {
+  other = if is_y { for_y } else { for_z }
+  if is_x { for_x } else { other }
+}
+
+// A float's bits without its sign. They're in the same order as the floats, with NaNs at the top.
+pub inline fn magnitude(bits: u32) -> u32 { bits & 0x7fff_ffff }
