@@ -20,7 +20,7 @@ pub fn choose_recipe(triangles: [u8]) -> Int {
 
 // Returns a candidate whose costs add up to the least. It always goes on with the one that has cost
 // the least so far. So the first to finish is the winner, and most of the others are hardly tried.
-fn cheapest(candidate_count: Size, batch_count: Size, cost: pure fn(Int, Int) -> u32) -> Int {
+pub fn cheapest(candidate_count: Size, batch_count: Size, cost: pure fn(Int, Int) -> u32) -> Int {
   require candidate_count > 0
 
   claim 0 <= result < candidate_count

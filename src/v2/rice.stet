@@ -11,6 +11,7 @@
 import cursor { Cursor }
 import cpu/simd512
 import ../damage { Damage }
+import ../floats { exponent }
 import ../models { add_difference, difference }
 import ./bits
 
@@ -25,6 +26,12 @@ const escape: u32 = 13
 
 // Numbers that aren't corrections are given this exponent.
 const plain_exponents: Row = [1; group_size]
+
+pub inline fn row_of(item: fn(Int) -> u32) -> Row {
+  var row = [u32(0); group_size]
+  for k in 0..group_size { row[k] = item(k) }
+  row
+}
 
 inline fn low_bit_count(level: u32, exponent: u32) -> Int {
   Int((i32.wrap(level) -% i32.wrap(exponent)).clamp(0, 31))
@@ -82,6 +89,47 @@ pub simd fn Writer.add(edit self, level: Level, codes: Row, exponents: Row, coun
       }
     }
   })
+}
+
+// Adds codes that correct the predicted floats to the actual ones, at a level that suits them.
+pub inline fn Writer.add_corrections(
+  edit self,
+  codes: Row,
+  actual: Row,
+  predicted: Row,
+  count: Count,
+) {
+  var exponents = [u32(0); group_size], errors = [F32(0); group_size]
+  var any_code = u32(0), worst = u32(0)
+  for k in 0..group_size {
+    exponents[k] = u32(exponent(predicted[k]))
+    error = (F32.from_bits(actual[k]) - F32.from_bits(predicted[k])).abs()
+    errors[k] = if codes[k] == 0 { 0.0 } else { error }
+    worst = max(worst, errors[k].bits())
+    any_code |= codes[k]
+  }
+
+  if any_code == 0 {
+    @add_zeros()
+    return
+  }
+
+  // One error that dwarfs the others is better escaped than allowed for.
+  total = row_total(errors)
+  without_worst = 2.0 * (total - F32.from_bits(worst))
+  mean = (if without_worst < total { without_worst } else { total }) / F32(count)
+
+  // A float's last bit is 23 places below its exponent. The factor makes quotients of about 1.
+  @add(u32(exponent((1.9 * mean).bits())) + 23, codes, exponents, count)
+}
+
+// Adds by halves, so that the additions don't wait for each other.
+pub inline fn row_total(row: [F32; group_size]) -> F32 {
+  var half = [F32(0); 16], quarter = [F32(0); 8], eighth = [F32(0); 4]
+  for k in 0..16 { half[k] = row[k] + row[k + 16] }
+  for k in 0..8 { quarter[k] = half[k] + half[k + 8] }
+  for k in 0..4 { eighth[k] = quarter[k] + quarter[k + 4] }
+  (eighth[0] + eighth[2]) + (eighth[1] + eighth[3])
 }
 
 // A level is written as its change, in Elias's gamma code.

@@ -1,0 +1,68 @@
+import random
+import ../records { Triangle, to_bits }
+import ../samples { OddTriangle, crown, records_of, tangle }
+
+fn batch_of(triangles: [Triangle]) -> Batch {
+  var batch = Batch()
+  batch.load(records_of(triangles), 0)
+  batch
+}
+
+// Gives the triangles each recipe's own normals, for which its family's bound has to be 0.
+fn expect_predictions_covered(triangles: [Triangle]) {
+  var scratch = Corrections {}
+  for recipe in recipes.all {
+    if recipe is not :computed(_) { continue }
+    exported = triangles.map(t => Triangle { ..t, normal: recipe.predict(t.corners, [0; 3]) })
+    expect family_of(recipe).least_cost(batch_of(exported), edit scratch) == 0
+  }
+}
+
+fn expect_below_every_cost(triangles: [Triangle]) {
+  batch = batch_of(triangles)
+  var scratch = Corrections {}
+  for recipe in recipes.all {
+    bound = family_of(recipe).least_cost(batch, edit scratch)
+    expect bound <= batch.correct(recipe, edit scratch)
+  }
+}
+
+// Triangles of any size and thinness, at any distance from the origin.
+fn any_shapes(seed: u64) -> List<Triangle> {
+  var rng = random.new(seed)
+  List.filled_by(batch_size, _ => {
+    reach = F32(1.0).ldexp(if rng.chance(0.7) { rng.below(8) } else { rng.below(270) - 145 })
+    size = reach.ldexp(-rng.below(20))
+    (a, along) = (any_vector(edit rng, reach), any_vector(edit rng, size))
+    c = a + along.scale(F32(rng.float())) + any_vector(edit rng, size.ldexp(-rng.below(12)))
+    Triangle { normal: [0; 3], corners: [to_bits(a), to_bits(a + along), to_bits(c)], tag: 0 }
+  })
+}
+
+fn any_vector(edit rng: random.Rng, size: F32) -> Vec3<F32> {
+  vec3(rng.float() - 0.5, rng.float() - 0.5, rng.float() - 0.5).to_f32().scale(size)
+}
+
+test "a family's bound allows for each of its recipes' predictions" (seed: u64) {
+  expect_predictions_covered(any_shapes(seed))
+}
+
+test "so it does for corners with any bits" (triangles: [Triangle; 8], odd: [OddTriangle; 8]) {
+  expect_predictions_covered(triangles.list() + tangle(odd))
+}
+
+test "no bound is above a cost" (triangle: Triangle, odd: OddTriangle, nudges: [i8; 3]) {
+  var near = copy crown(2)[5]
+  for axis, nudge in nudges { near.normal[axis] = near.normal[axis] +% u32.wrap(nudge) }
+  for one in [triangle, near, tangle([odd])[0]] { expect_below_every_cost([one]) }
+}
+
+test least_bits {
+  -5 => 0
+  0  => 0
+  1  => 1
+  2  => 2
+  3  => 3
+  4  => 3
+  5  => 4
+}
