@@ -43,7 +43,7 @@ pub fn cheapest(candidate_count: Size, batch_count: Size, cost: pure fn(Int, Int
   }
 }
 
-fn correction_bits(recipe: Recipe, triangles: [u8], start: Int, end: Int) -> u32 {
+pub fn correction_bits(recipe: Recipe, triangles: [u8], start: Int, end: Int) -> u32 {
   var total = 0
   var before = if start == 0 { [u32(0); 3] } else { records.load(triangles, start - 1).normal }
   for index in start..end {

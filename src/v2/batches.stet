@@ -29,19 +29,23 @@ pub fn count_in(triangles: [u8]) -> Size { triangles.size.ceil_div(batch_bytes) 
 
 // Loads the batch of that number.
 pub fn Batch.load(edit self, triangles: [u8], number: Size) {
-  part = triangles.chunk_up_to(number, batch_bytes)
-  @count = records.count(part)
   @before = if number == 0 {
     [0; 3]
   } else {
     records.load(triangles, number * batch_size - 1).normal
   }
 
-  if part.size == batch_bytes {
-    transpose(part, edit @columns)
+  @load_records(triangles.chunk_up_to(number, batch_bytes))
+}
+
+// Loads at most a batch of records, and leaves `before` as it was.
+pub fn Batch.load_records(edit self, triangles: [u8]) {
+  @count = records.count(triangles)
+  if triangles.size == batch_bytes {
+    transpose(triangles, edit @columns)
   } else {
     var padded = [u8(0); batch_bytes]
-    padded[..part.size].copy_from(part)
+    padded[..triangles.size].copy_from(triangles)
     transpose(padded, edit @columns)
   }
 }
@@ -58,6 +62,16 @@ simd fn transpose(triangles: [u8], edit columns: [Column; 12]) {
         for k in 0..lanes { columns[4 * quad + i][first + k] = rows[i][k] }
       }
     }
+  }
+}
+
+// Writes normals into at most a batch of records.
+pub fn store_normals(normals: Columns, edit triangles: [u8]) {
+  require triangles.size <= batch_bytes
+
+  for k in 0..records.count(triangles) {
+    edit record = triangles[k * record_size..][..record_size]
+    for axis in 0..3 { record.store_le32(4 * axis, normals[axis][k]) }
   }
 }
 

@@ -1,0 +1,220 @@
+// Codes a run's normals as last-bit corrections to the recipe that needs the fewest of them.
+//
+//   1 byte  the recipe's position in `recipes.all`
+//   unless there's nothing to correct, Rice codes for each of a normal's three corrections
+import cursor
+import cpu/simd512
+import ../damage { Damage }
+import ../floats { corrected, exponent }
+import ../normals as plain
+import ../recipes { Recipe, from_unit_length }
+import ../records { Bits, record_size }
+import ./batches { Batch, Columns, Corrections, batch_bytes, batch_size, blank }
+import ./bounds { Family, family_of }
+import ./rice { Row, group_size, row_of }
+
+const unrounded = recipes.all.find(:unrounded(false)) else panic("it's a recipe")
+
+const positions: List<Int> = List.filled_by(recipes.all.size, position => position)
+const families: List<Family> = list_families()
+
+// Each recipe's family, as its position in `families`.
+const family_positions: List<Int> =
+  recipes.all.map(recipe => families.find(family_of(recipe)) else panic("every family is listed"))
+
+fn list_families() -> List<Family> {
+  var list = List<Family>()
+  for recipe in recipes.all { list.push_unique(family_of(recipe)) }
+  list
+}
+
+// One run's recipe nearly always suits the next, so `likely` is tried first, and kept if it ties.
+pub type Encoder {
+  likely: Int? = none,
+  batch: Batch = Batch(),
+  corrections: Corrections = Corrections {},
+}
+
+pub fn Encoder.new() -> Encoder { Encoder {} }
+
+// A recipe's cost and corrections. No recipe costs less than its family's entry in `floors`.
+type Attempt { cost: Int = 0, writers: [rice.Writer; 3], floors: List<Int> }
+
+pub fn Encoder.encode(edit self, triangles: [u8]) -> List<u8> {
+  var chosen = @likely else @first_guess(triangles)
+  var attempt = @attempt(triangles, chosen)
+  if attempt.floors.any(floor => floor < attempt.cost) {
+    rivals = positions.filter(
+      rival => rival != chosen and attempt.floors[family_positions[rival]] < attempt.cost
+    )
+    best = cheapest_of([chosen] + rivals, triangles)
+    if best != chosen { (chosen, attempt) = (best, @attempt(triangles, best)) }
+  }
+
+  @likely = chosen
+  var stream: List<u8> = [u8(chosen)]
+  if attempt.cost > 0 {
+    for writer in attempt.writers { writer.finish(edit stream) }
+  }
+
+  stream
+}
+
+fn Encoder.first_guess(edit self, triangles: [u8]) -> Int {
+  @batch.load(triangles, 0)
+  cost = @batch.correct(recipes.all[unrounded], edit @corrections)
+  if cost < Family.double.least_cost(@batch, edit @corrections) { return unrounded }
+  cheapest_of(positions, triangles.first_items(batch_bytes))
+}
+
+fn Encoder.attempt(edit self, triangles: [u8], position: Int) -> Attempt {
+  recipe = recipes.all[position]
+  var attempt = Attempt {
+    writers: [rice.Writer(), rice.Writer(), rice.Writer()],
+    floors: List.filled(families.size, 0),
+  }
+
+  for number in 0..batches.count_in(triangles) {
+    @batch.load(triangles, number)
+    cost = Int(@batch.correct(recipe, edit @corrections))
+    if attempt.cost + cost == 0 { continue }
+    if attempt.cost == 0 {
+      for edit writer in attempt.writers {
+        for _ in 0..number * batch_size / group_size { writer.add_zeros() }
+      }
+    }
+
+    attempt.cost += cost
+    write(@corrections, @batch.count, edit attempt.writers)
+    if recipe is not :unrounded(_) { continue }
+
+    // A bound for some of the batches holds for the whole run, so a family that's well behind can
+    // skip this one. The margin is there in case the last batch goes its way.
+    for i, edit floor in attempt.floors {
+      if i != family_positions[position] and floor < attempt.cost + cost / 2 {
+        floor += families[i].least_cost(@batch, edit @corrections)
+      }
+    }
+  }
+
+  if recipe is :unrounded(_) { attempt.floors[family_positions[position]] = attempt.cost }
+  attempt
+}
+
+// Takes and returns positions in `recipes.all`.
+fn cheapest_of(candidates: [Int], triangles: [u8]) -> Int {
+  var loaded = List.filled(batches.count_in(triangles), Batch())
+  for number, edit batch in loaded { batch.load(triangles, number) }
+  winner = plain.cheapest(candidates.size, loaded.size, (candidate, number) => {
+    var corrections = Corrections {}
+    loaded[number].correct(recipes.all[candidates[candidate]], edit corrections)
+  })
+
+  candidates[winner]
+}
+
+simd fn write(corrections: Corrections, count: Int, edit writers: [rice.Writer; 3]) {
+  require 0 <= count <= batch_size
+
+  simd512.enable()
+  for turn in 0..3 {
+    for group in 0..count.ceil_div(group_size) {
+      first = group * group_size
+      writers[turn].add_corrections(
+        row_of(k => corrections.codes[turn][first + k]),
+        row_of(k => corrections.actual[turn][first + k]),
+        row_of(k => corrections.predicted[turn][first + k]),
+        min(group_size, count - first),
+      )
+    }
+  }
+}
+
+// Fills in the normals of records whose corners are in place.
+pub fn restore(stream: [u8], edit triangles: [u8]) {
+  recipe = plain.recipe_of(stream)
+  var input = cursor.new(stream[1..]), readers = List<rice.Reader>()
+  if not input.is_at_end() { readers = List.filled_by(3, _ => rice.Reader(edit input)) }
+  if not input.is_at_end() { fail Damage.malformed }
+
+  if recipe is :repeated {
+    restore_repeated(edit readers, edit triangles)
+  } else {
+    var batch = Batch(), normals = blank
+    for first in 0..triangles.size by batch_bytes {
+      edit part = triangles[first..].first_items(batch_bytes)
+      batch.load_records(part)
+      batch.predict(recipe, edit normals)
+      if not readers.is_empty() { apply(edit readers, recipe, batch.count, edit normals) }
+      batches.store_normals(normals, edit part)
+    }
+  }
+
+  for reader in readers { reader.finish() }
+}
+
+// Turns a batch's predictions into its normals.
+simd fn apply(edit readers: [rice.Reader], recipe: Recipe, count: Int, edit normals: Columns) {
+  require readers.size == 3, 0 <= count <= batch_size
+
+  simd512.enable()
+  if recipe is not :unrounded(_) {
+    for axis in 0..3 { correct(edit readers[axis], count, edit normals[axis]) }
+    return
+  }
+
+  var turned = blank
+  for k in 0..batch_size {
+    batches.put(
+      edit turned,
+      k,
+      batches.longest_last(batches.at(normals, k), batches.at(normals, k)),
+    )
+  }
+
+  correct(edit readers[0], count, edit turned[0])
+  correct(edit readers[1], count, edit turned[1])
+  for k in 0..batch_size {
+    turned[2][k] = from_unit_length(turned[2][k], turned[0][k], turned[1][k])
+  }
+
+  correct(edit readers[2], count, edit turned[2])
+  for k in 0..batch_size {
+    batches.put(edit normals, k, batches.turned_back(batches.at(turned, k), batches.at(normals, k)))
+  }
+}
+
+simd fn correct(edit reader: rice.Reader, count: Int, edit column: batches.Column) {
+  require 0 <= count <= batch_size
+
+  simd512.enable()
+  var codes: Row = [0; group_size]
+  for group in 0..count.ceil_div(group_size) {
+    first = group * group_size
+    exponents = row_of(k => u32(exponent(column[first + k])))
+    reader.next(exponents, min(group_size, count - first), edit codes)
+    for k in 0..group_size { column[first + k] = corrected(column[first + k], codes[k]) }
+  }
+}
+
+// Each prediction is the normal before, so these are restored one at a time.
+fn restore_repeated(edit readers: [rice.Reader], edit triangles: [u8]) {
+  count = records.count(triangles)
+  if readers.is_empty() {
+    for index in 0..count { triangles[index * record_size..][..12].fill(0) }
+  }
+
+  for axis, edit reader in readers {
+    var value = u32(0)
+    for first in 0..count by group_size {
+      reader.open()
+      var group = reader.group()
+      for k in 0..min(group_size, count - first) {
+        value = corrected(value, group.next(k, u32(exponent(value))))
+        triangles.store_le32((first + k) * record_size + 4 * axis, value)
+      }
+
+      reader.close(group.position())
+    }
+  }
+}
