@@ -1,0 +1,125 @@
+// The vertices of one piece of surface, and the triangles of a run as their numbers.
+import ../records { Bits, corners_start }
+
+// A piece is coded this many triangles at a time, so that all the work on them stays in the cache.
+pub const run_size = 1 << 12
+
+// Vertices are numbered from 1 in the order that they're first used. Number 0 is the origin.
+pub const max_vertices = 1 << 16
+
+// A point takes 16 bytes, so that one load moves it. Its last four bytes are spare.
+pub const point_size = 16
+
+pub type Points = Box<[u8; max_vertices * point_size]>
+
+pub fn new_points() -> Points { Box.of([u8(0); max_vertices * point_size]) }
+
+// There's room for vector code to look a few triangles before and after a run.
+pub const margin = 32
+
+pub type Lane = [u16; run_size + 2 * margin]
+
+// Triangle t's corners are in `corners[place][margin + t]`. `unused[margin + t]` is the first
+// vertex that no earlier triangle has, and the entry after the last triangle's follows that rule.
+pub data Run { count: RunCount = 0, corners: [Lane; 3] = [blank; 3], unused: Lane = blank }
+
+pub type RunCount = Int where 0 <= it <= run_size
+
+const blank: Lane = [0; run_size + 2 * margin]
+
+pub inline fn Run.first_new(self) -> u16 { @unused[margin] }
+pub inline fn Run.end_of_new(self) -> u16 { @unused[margin + @count] }
+
+// Ends the run after `count` triangles, and clears what a longer one left just beyond them.
+pub inline fn Run.end(edit self, count: RunCount, unused: u16) {
+  @count = count
+  @unused[margin + count] = unused
+  for edit lane in @corners { lane[margin + count] = 0 }
+}
+
+const head_bits = 16
+
+// A file could be made in which every corner collides. So a corner that's this far down a chain
+// counts as new, which only costs space.
+const max_probes = 24
+
+// Finds repeated corners by hashing their bits. `heads` has the latest vertex with each hash, and a
+// point's spare bytes have the one before it.
+pub type Welder {
+  pub readonly points: Points = new_points(),
+  heads: Box<[u16; 1 << head_bits]> = Box.of([0; 1 << head_bits]),
+  pub readonly unused: u16 = 1,
+}
+
+pub fn Welder.new() -> Welder { Welder {} }
+
+pub fn Welder.reset(edit self) {
+  if @unused > 1 { @heads.fill(0) }
+  @unused = 1
+}
+
+pub fn Welder.has_room_for(self, triangle_count: Size) -> Bool {
+  @unused + 3 * triangle_count < max_vertices
+}
+
+// Numbers the corners of a run of records.
+pub fn Welder.weld_run(edit self, triangles: [u8], edit run: Run) {
+  require records.count(triangles) <= run_size, @has_room_for(records.count(triangles))
+
+  count = records.count(triangles)
+  var unused = @unused
+  for t in 0..count {
+    record = triangles[t * records.record_size..][..records.record_size]
+    run.unused[margin + t] = unused
+    for place in 0..3 {
+      corner = record[corners_start + 12 * place..][..12]
+      run.corners[place][margin + t] = find_or_add(edit @points, edit @heads, edit unused, corner)
+    }
+  }
+
+  @unused = unused
+  run.end(count, unused)
+}
+
+inline fn find_or_add(
+  edit points: [u8; max_vertices * point_size],
+  edit heads: [u16; 1 << head_bits],
+  edit unused: u16,
+  corner: [u8],
+) -> u16 {
+  (xy, z) = (corner.load_le64(0), corner.load_le32(8))
+  hash = ((xy +% u64(z) *% 0x9e37_79b9_7f4a_7c15) *% 0xd6e8_feb8_6659_fd93) >> (64 - head_bits)
+  head = heads[Int(hash)]
+  var vertex = head, probes = 0
+  while vertex != 0 {
+    at = Int(vertex) * point_size
+    if points.load_le64(at) == xy and points.load_le32(at + 8) == z { return vertex }
+    probes += 1
+    vertex = if probes < max_probes { points.load_le16(at + 12) } else { 0 }
+  }
+
+  added = unused
+  points.store_le64(Int(added) * point_size, xy)
+  points.store_le64(Int(added) * point_size + 8, u64(z) | (u64(head) << 32))
+  heads[Int(hash)] = added
+  unused += 1
+  added
+}
+
+pub inline fn point_at(points: [u8], vertex: u16) -> Bits {
+  at = Int(vertex) * point_size
+  [points.load_le32(at), points.load_le32(at + 4), points.load_le32(at + 8)]
+}
+
+// Fills in the corners of a run's records.
+pub fn Run.store(self, points: [u8; max_vertices * point_size], edit triangles: [u8]) {
+  require triangles.size == @count * records.record_size
+
+  for t in 0..@count {
+    edit record = triangles[t * records.record_size..][..records.record_size]
+    (a, b, c) = (@corners[0][margin + t], @corners[1][margin + t], @corners[2][margin + t])
+    record[corners_start..][..16].copy_from(points[Int(a) * point_size..][..16])
+    record[corners_start + 12..][..16].copy_from(points[Int(b) * point_size..][..16])
+    record[corners_start + 24..][..12].copy_from(points[Int(c) * point_size..][..12])
+  }
+}
