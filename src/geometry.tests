@@ -1,7 +1,6 @@
-import vectors { vec3 }
 import ./mesh { weld }
-import ./records { Triangle, to_bits }
-import ./samples { OddTriangle, battered, crown, records_of, shuffled, tangle }
+import ./records { Triangle }
+import ./samples { OddTriangle, battered, crown, records_of, shuffled, slope, tangle }
 import ./topology
 
 // Returns the bits that the stream takes for each vertex.
@@ -22,27 +21,6 @@ test "NaNs and infinities come back, even as a parallelogram's corners" (odd: Li
 
 test "a crown with holes and faults comes back" (seed: u64) {
   _ = expect_round_trip(battered(crown(6), seed))
-}
-
-// A sloping plane, cut into triangles. Each vertex is moved within the plane by up to `jitter`.
-fn slope(jitter: Int) -> List<Triangle> {
-  var triangles = List<Triangle>()
-  for row in 0..30 {
-    for column in 0..30 {
-      [a, b, c, d] = [(0, 0), (1, 0), (1, 1), (0, 1)].map(((right, up)) => {
-        (i, j) = (column + right, row + up)
-        x = 4096 * i + (7919 * i * i + 104_729 * j) % jitter
-        y = 4096 * j + (6007 * j * j + 130_363 * i) % jitter
-        to_bits(vec3(F32(9_000_000 + x), F32(9_000_000 + y), F32(9_000_000 + (x + y) / 2)))
-      }) else panic("a quad has four corners")
-
-      for corners in [[a, b, c], [a, c, d]] {
-        triangles.push(Triangle { normal: [0; 3], corners, tag: 0 })
-      }
-    }
-  }
-
-  triangles
 }
 
 test "vertices that complete their parallelograms cost almost nothing" {

@@ -54,6 +54,27 @@ fn facing(corners: [Vec3<F32>; 3]) -> Triangle {
   }
 }
 
+// A sloping plane, cut into triangles. Each vertex is moved within the plane by up to `jitter`.
+pub fn slope(jitter: Int) -> List<Triangle> {
+  var triangles = List<Triangle>()
+  for row in 0..30 {
+    for column in 0..30 {
+      [a, b, c, d] = [(0, 0), (1, 0), (1, 1), (0, 1)].map(((right, up)) => {
+        (i, j) = (column + right, row + up)
+        x = 4096 * i + (7919 * i * i + 104_729 * j) % jitter
+        y = 4096 * j + (6007 * j * j + 130_363 * i) % jitter
+        records.to_bits(vec3(F32(9_000_000 + x), F32(9_000_000 + y), F32(9_000_000 + (x + y) / 2)))
+      }) else panic("a quad has four corners")
+
+      for corners in [[a, b, c], [a, c, d]] {
+        triangles.push(Triangle { normal: [0; 3], corners, tag: 0 })
+      }
+    }
+  }
+
+  triangles
+}
+
 // With so few points, generated triangles often repeat, collapse or crowd around one edge.
 pub table OddPoint | bits: Bits {
   zero             | [0, 0, 0]

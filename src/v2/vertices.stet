@@ -10,9 +10,9 @@ pub const max_vertices = 1 << 16
 // A point takes 16 bytes, so that one load moves it. Its last four bytes are spare.
 pub const point_size = 16
 
-pub type Points = Box<[u8; max_vertices * point_size]>
+pub type PointBytes = [u8; max_vertices * point_size]
 
-pub fn new_points() -> Points { Box.of([u8(0); max_vertices * point_size]) }
+pub fn new_points() -> Box<PointBytes> { Box.of([u8(0); max_vertices * point_size]) }
 
 // There's room for vector code to look a few triangles before and after a run.
 pub const margin = 32
@@ -46,7 +46,7 @@ const max_probes = 24
 // Finds repeated corners by hashing their bits. `heads` has the latest vertex with each hash, and a
 // point's spare bytes have the one before it.
 pub type Welder {
-  pub readonly points: Points = new_points(),
+  pub readonly points: Box<PointBytes> = new_points(),
   heads: Box<[u16; 1 << head_bits]> = Box.of([0; 1 << head_bits]),
   pub readonly unused: u16 = 1,
 }
@@ -82,7 +82,7 @@ pub fn Welder.weld_run(edit self, triangles: [u8], edit run: Run) {
 }
 
 inline fn find_or_add(
-  edit points: [u8; max_vertices * point_size],
+  edit points: PointBytes,
   edit heads: [u16; 1 << head_bits],
   edit unused: u16,
   corner: [u8],
@@ -112,7 +112,7 @@ pub inline fn point_at(points: [u8], vertex: u16) -> Bits {
 }
 
 // Fills in the corners of a run's records.
-pub fn Run.store(self, points: [u8; max_vertices * point_size], edit triangles: [u8]) {
+pub fn Run.store(self, points: PointBytes, edit triangles: [u8]) {
   require triangles.size == @count * records.record_size
 
   for t in 0..@count {

@@ -1,0 +1,92 @@
+// Finds, for each new vertex of a run, a shared edge to predict it across.
+//
+// Each triangle offers its highest vertex the edge that faces it, if a triangle close by in the run
+// has that edge too, and only has lower vertices. In a strip there's nearly always such an offer.
+import cpu/simd512
+import ./vertices { Run, margin, run_size }
+
+// The vertex is predicted at start + end - opposite.
+pub data Parallelogram { start: u16, end: u16, opposite: u16 }
+
+const lanes = 32
+
+// An offer is a Parallelogram's three fields, from the low bits up. There's one for each new vertex
+// of the run, a margin, and last of all a place for offers that are of no use.
+const offer_count = 3 * run_size + margin + 1
+
+pub type Offers { offers: Box<[u64; offer_count]> = Box.of([0; offer_count]) }
+
+pub fn Offers.new() -> Offers { Offers {} }
+
+// `index` counts from the run's first new vertex.
+pub inline fn Offers.at(self, index: Int) -> Parallelogram {
+  offer = @offers[index]
+  Parallelogram {
+    start: u16.wrap(offer),
+    end: u16.wrap(offer >> 16),
+    opposite: u16.wrap(offer >> 32),
+  }
+}
+
+// Returns how many vertices had no offer.
+pub simd fn Offers.collect(edit self, run: Run) -> Int {
+  simd512.enable()
+  first_new = run.first_new()
+  new_count = Int(run.end_of_new() - first_new)
+  @offers[..new_count + margin].fill(0)
+  for first in 0..run.count by lanes {
+    var offers = [u64(0); lanes], places = [u16(0); lanes]
+    var starts = [u16(0); lanes], ends = [u16(0); lanes], opposites = [u16(0); lanes]
+    for k in 0..lanes {
+      t = margin + first + k
+      (low, middle, high) = sorted(run, t)
+      var opposite = across(run, t + 1, low, middle, high, 0)
+      opposite = across(run, t - 3, low, middle, high, opposite)
+      opposite = across(run, t - 2, low, middle, high, opposite)
+      opposite = across(run, t - 1, low, middle, high, opposite)
+      is_useful = (opposite != 0) & (middle < high) & (high >= first_new)
+      places[k] = if is_useful { high -% first_new } else { u16(offer_count - 1) }
+      (starts[k], ends[k], opposites[k]) = (middle, low, opposite)
+    }
+
+    for k in 0..lanes {
+      offers[k] = u64(starts[k]) | (u64(ends[k]) << 16) | (u64(opposites[k]) << 32)
+    }
+
+    for k in 0..min(lanes, run.count - first) { @offers[places[k]] = offers[k] }
+  }
+
+  var unoffered = 0
+  for first in 0..new_count by lanes {
+    var least = u64.max_value()
+    for k in 0..lanes { least = min(least, @offers[first + k]) }
+    if least != 0 { continue }
+    for index in first..min(first + lanes, new_count) {
+      if @offers[index] != 0 { continue }
+      @offers[index] = u64(stand_in(run, first_new + u16(index))) * 0x1_0001_0001
+      unoffered += 1
+    }
+  }
+
+  unoffered
+}
+
+// Without an edge, the parallelogram shrinks to the lowest corner of the vertex's first triangle,
+// or if that's all new, to the vertex before.
+fn stand_in(run: Run, vertex: u16) -> u16 {
+  t = run.unused[margin + 1..][..run.count].partition_point(unused => unused <= vertex)
+  min(sorted(run, margin + t).0, vertex - 1)
+}
+
+inline fn sorted(run: Run, t: Int) -> (u16, u16, u16) {
+  (a, b, c) = (run.corners[0][t], run.corners[1][t], run.corners[2][t])
+  (min(min(a, b), c), max(min(a, b), min(max(a, b), c)), max(max(a, b), c))
+}
+
+// Returns the third vertex of triangle t, if that has the edge and is all below `high`.
+inline fn across(run: Run, t: Int, low: u16, middle: u16, high: u16, otherwise: u16) -> u16 {
+  (a, b, c) = (run.corners[0][t], run.corners[1][t], run.corners[2][t])
+  misses = min(a ^ low, min(b ^ low, c ^ low)) | min(a ^ middle, min(b ^ middle, c ^ middle))
+  third = a ^ b ^ c ^ low ^ middle
+  if (misses == 0) & (third < high) { third } else { otherwise }
+}

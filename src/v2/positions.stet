@@ -1,0 +1,187 @@
+// Codes where a run's new vertices are, as corrections to the parallelograms that they complete.
+//
+// On a scan, the guess is much further off along the surface than above or below it. So the axis
+// that the surface faces most is coded last, as a height, after sliding the guess along the earlier
+// triangle's plane to where the other two axes turned out to be.
+//
+//   for each group of 32 vertices, how far its axes are turned from the last one's, as Rice codes
+//   Rice codes for the corrections to the first axis, the second axis and the height
+//
+// Packed files depend on the order of every operation in the two predictions. A prediction may be a
+// NaN, but `bits()` gives the same for every NaN on every machine.
+import cursor
+import vectors { Vec3, vec3 }
+import cpu/simd512
+import ../damage { Damage }
+import ../floats { exponent }
+import ../models { add_difference, difference }
+import ./batches { quads_to_rows }
+import ./parallelograms { Offers, Parallelogram }
+import ./rice { Row, group_size, row_of, row_total }
+import ./vertices { PointBytes, Run, point_size }
+
+inline fn guess(start: F32, end: F32, opposite: F32) -> F32 { start + (end - opposite) }
+
+// The points' axes are in the order that they're coded, and x and y are the new vertex's.
+inline fn height(start: Vec3<F32>, end: Vec3<F32>, opposite: Vec3<F32>, x: F32, y: F32) -> F32 {
+  (u, v) = (start - opposite, end - opposite)
+  (dx, dy) = (x - (start.x + v.x), y - (start.y + v.y))
+  area = u.x * v.y - u.y * v.x
+  (along_u, along_v) = (dx * v.y - dy * v.x, u.x * dy - u.y * dx)
+
+  // A sliver's plane says little about a point that's far from it.
+  is_near = along_u.abs() + along_v.abs() < 4.0 * area.abs()
+  slide = (along_u * u.z + along_v * v.z) * (1.0 / area)
+  (start.z + v.z) + if is_near { slide } else { 0.0 }
+}
+
+// A row for each axis.
+type Rows = [Row; 3]
+
+pub simd fn encode(run: Run, offers: Offers, points: PointBytes) -> List<u8> {
+  simd512.enable()
+  var writers = [rice.Writer(), rice.Writer(), rice.Writer()], turns = List<u16>(), axis = 0
+  new_count = Int(run.end_of_new() - run.first_new())
+  for first in 0..new_count by group_size {
+    count = min(group_size, new_count - first)
+    starts = gather(points, k => offers.at(first + k).start)
+    ends = gather(points, k => offers.at(first + k).end)
+    opposites = gather(points, k => offers.at(first + k).opposite)
+    actual = gather(points, k => run.first_new() +% u16.wrap(first + k))
+    x = (facing_axis(starts, ends, opposites) + 1) % 3
+    (y, z) = ((x + 1) % 3, (x + 2) % 3)
+    turns.push(u16((3 + x - axis) % 3))
+    axis = x
+
+    for turn, along in [x, y] {
+      predicted = row_of(k => {
+        guess(float(starts[along][k]), float(ends[along][k]), float(opposites[along][k])).bits()
+      })
+
+      write(edit writers[turn], actual[along], predicted, count)
+    }
+
+    heights = row_of(k => {
+      (start, end) = (point(starts, x, y, z, k), point(ends, x, y, z, k))
+      height(start, end, point(opposites, x, y, z, k), float(actual[x][k]), float(actual[y][k]))
+        .bits()
+    })
+
+    write(edit writers[2], actual[z], heights, count)
+  }
+
+  var stream = List<u8>()
+  rice.write_numbers(turns, edit stream)
+  for writer in writers { writer.finish(edit stream) }
+  stream
+}
+
+inline fn write(edit writer: rice.Writer, actual: Row, predicted: Row, count: rice.Count) {
+  codes = row_of(k => if u32(k) < u32(count) { difference(actual[k], predicted[k]) } else { 0 })
+  writer.add_corrections(codes, actual, predicted, count)
+}
+
+inline fn gather(points: PointBytes, vertex: fn(Int) -> u16) -> Rows {
+  var rows = [[u32(0); group_size]; 3]
+  for first in 0..group_size by 16 {
+    part =
+      quads_to_rows((k, axis) => points.load_le32(Int(vertex(first + k)) * point_size + 4 * axis))
+    for axis in 0..3 {
+      for k in 0..16 { rows[axis][first + k] = part[axis][k] }
+    }
+  }
+
+  rows
+}
+
+// Returns the axis that a group's earlier triangles face most, by area.
+inline fn facing_axis(starts: Rows, ends: Rows, opposites: Rows) -> Int {
+  var areas = [[F32(0); group_size]; 3]
+  for k in 0..group_size {
+    opposite = point(opposites, 0, 1, 2, k)
+    n = (point(starts, 0, 1, 2, k) - opposite).cross(point(ends, 0, 1, 2, k) - opposite)
+    (areas[0][k], areas[1][k], areas[2][k]) = (n.x.abs(), n.y.abs(), n.z.abs())
+  }
+
+  (x, y, z) = (row_total(areas[0]), row_total(areas[1]), row_total(areas[2]))
+  if x > y and x > z { 0 } else if y > z { 1 } else { 2 }
+}
+
+inline fn float(bits: u32) -> F32 { F32.from_bits(bits) }
+
+inline fn point(rows: Rows, x: Int, y: Int, z: Int, k: Int) -> Vec3<F32> {
+  vec3(float(rows[x][k]), float(rows[y][k]), float(rows[z][k]))
+}
+
+// Adds the run's new vertices to `points`.
+pub fn decode(stream: [u8], run: Run, offers: Offers, edit points: PointBytes) {
+  var input = cursor.new(stream), axis = 0
+  new_count = Int(run.end_of_new() - run.first_new())
+  turns = rice.read_numbers(edit input, new_count.ceil_div(group_size))
+  var xs = rice.Reader(edit input), ys = rice.Reader(edit input), zs = rice.Reader(edit input)
+  if not input.is_at_end() { fail Damage.malformed }
+
+  for number, turn in turns {
+    if turn > 2 { fail Damage.malformed }
+    axis = (axis + turn) % 3
+    first = number * group_size
+    span = Span { first, count: min(group_size, new_count - first), first_new: run.first_new() }
+    decode_group(edit xs, edit ys, edit zs, axis, span, offers, edit points)
+  }
+
+  xs.finish()
+  ys.finish()
+  zs.finish()
+}
+
+// `count` new vertices, from the one that's `first` among a run's.
+data Span { first: Size, count: rice.Count, first_new: u16 }
+
+// Each vertex is predicted from the one before, so these are restored one at a time.
+simd fn decode_group(
+  edit xs: rice.Reader,
+  edit ys: rice.Reader,
+  edit zs: rice.Reader,
+  axis: Int,
+  span: Span,
+  offers: Offers,
+  edit points: PointBytes,
+) {
+  require 0 <= axis < 3
+
+  xs.open()
+  ys.open()
+  zs.open()
+  var x_codes = xs.group(), y_codes = ys.group(), z_codes = zs.group()
+  (x_at, y_at, z_at) = (4 * axis, 4 * ((axis + 1) % 3), 4 * ((axis + 2) % 3))
+  for k in 0..span.count {
+    Parallelogram { start, end, opposite } = offers.at(span.first + k)
+    a = load(points, start, x_at, y_at, z_at)
+    b = load(points, end, x_at, y_at, z_at)
+    c = load(points, opposite, x_at, y_at, z_at)
+    x = corrected(guess(a.x, b.x, c.x), edit x_codes, k)
+    y = corrected(guess(a.y, b.y, c.y), edit y_codes, k)
+    z = corrected(height(a, b, c, float(x), float(y)), edit z_codes, k)
+    at = Int(span.first_new +% u16.wrap(span.first + k)) * point_size
+    points.store_le32(at + x_at, x)
+    points.store_le32(at + y_at, y)
+    points.store_le32(at + z_at, z)
+  }
+
+  xs.close(x_codes.position())
+  ys.close(y_codes.position())
+  zs.close(z_codes.position())
+}
+
+inline fn load(points: PointBytes, vertex: u16, x_at: Int, y_at: Int, z_at: Int) -> Vec3<F32> {
+  at = Int(vertex) * point_size
+  vec3(
+    float(points.load_le32(at + x_at)),
+    float(points.load_le32(at + y_at)),
+    float(points.load_le32(at + z_at)),
+  )
+}
+
+inline fn corrected(predicted: F32, edit codes: rice.Group, k: Int) -> u32 {
+  add_difference(predicted.bits(), codes.next(k, u32(exponent(predicted.bits()))))
+}
