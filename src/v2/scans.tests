@@ -1,0 +1,64 @@
+import tasks
+import ../samples { battered, crown, file_of, shuffled }
+import ./blocks { Misfit }
+import ./vertices
+
+fn body_of(original: [u8], block_size: Size = max_block_size) -> List<u8> {
+  var body = List<u8>()
+  encode(
+    original.size,
+    block_size,
+    (at, edit part) => part.copy_from(original[at..][..part.size]),
+    edit body,
+  )
+  body
+}
+
+locked type Pieces { written: List<(Size, List<u8>)> = [] }
+
+fn Pieces.add(edit self, at: Size, part: [u8]) { @written.push((at, copy part)) }
+fn Pieces.joined(self) -> List<u8> { @written.sorted().flat_map(piece => copy piece.1) }
+
+locked port Output = Pieces { add, joined }
+
+// Returns how many times smaller the file is.
+fn expect_round_trip(original: [u8], block_size: Size = max_block_size) -> F64 {
+  body = body_of(original, block_size)
+  scan = parse(body)
+  expect scan.decode() == original
+  with Output = Pieces {} {
+    scan.restore((at, part) => Output.add(at, part), () => { _ = tasks.sleep(1ms) })
+    expect Output.joined() == original
+  }
+
+  F64(original.size) / F64(body.size)
+}
+
+test "a crown comes back in blocks of any size, with any bytes after it" (
+  tail: [u8; 49],
+  size: u8,
+) {
+  _ = expect_round_trip(file_of(crown(12)) + tail[..size % 50], Int(size) + 1)
+}
+
+test "a block that fills a run exactly, or just spills over, comes back" {
+  _ = expect_round_trip(file_of(crown(33)[..each(vertices.run_size, vertices.run_size + 1)]))
+}
+
+test "a crown shrinks as much as it does in version 1" {
+  expect expect_round_trip(file_of(crown(30))) > 12.0
+}
+
+test "triangles that aren't in strips are left to version 1" {
+  expect body_of(file_of(shuffled(crown(10)))) fails Misfit {}
+}
+
+test block_size_for {
+  1         => 1
+  32_767    => 32_767
+  32_768    => 16_384
+  100_000   => 25_000
+  262_144   => 65_536
+  300_000   => 37_500
+  1_000_000 => 62_500
+}
