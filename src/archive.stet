@@ -1,22 +1,32 @@
 // A packed file. Its numbers are little-endian, and its checksums are CRC-32C.
 //
 //   4 bytes   "TRPK"
-//   1 byte    the version
-//   4 bytes   the checksum of the original file
+//   1 byte    the version that brought in the method
+//   4 bytes   the checksum of the original file, or for a scan, of its parts
 //   1 byte    the method
-//   any size  the body, which is the original file, or its triangles as layout.stet codes them
+//   any size  the body: the original file, or its triangles as layout.stet or v2/scans.stet codes them
 //   4 bytes   the checksum of all the bytes above
 import crc
 import ./damage { Damage }
 import ./layout { Layout }
+import ./records
+import ./v2/blocks { Misfit, Mismatch }
+import ./v2/scans { Scan }
 
 const magic = "TRPK"
-const version = 1
+const latest_version = 2
 const checksum_size = 4
 const body_start = 10
 
+// Version 1 packs a smaller file in a few milliseconds, and a little more tightly.
+const least_scan_size = 400_000
+
 // A method is written as its position here.
-type Method = stored | triangles
+table Method | version: u8 {
+  stored     | 1
+  triangles  | 1
+  scan       | 2
+}
 
 data Contents { original_checksum: u32, method: Method, body: [u8] }
 
@@ -37,9 +47,27 @@ pub fn pack(original: [u8]) -> List<u8> {
   packed
 }
 
+// Packs a file of this size as a scan, which is far quicker, or returns none if it isn't one.
+// `read` fills a buffer from a place in the file. This too unpacks all that it codes, and fails
+// with Mismatch if that's not what it read.
+pub fn pack_scan<E: Copy>(size: Size, read: concurrent fn(Size, edit [u8]) fails E) -> List<u8>? {
+  claim if succeeds and result is some(packed) { packed.size <= size }
+
+  if size < least_scan_size { return none }
+  var packed = start(:scan, 0)
+  block_size = scans.block_size_for((size - records.header_size) / records.record_size)
+  scans.encode(size, block_size, read, edit packed) catch Misfit(_) { return none }
+  scan = scans.parse(packed[body_start..]) catch _ { fail Mismatch {} }
+  original_checksum = scan.checksum()
+  packed.store_le32(5, original_checksum)
+  packed.put_le32(checksum(packed))
+  if packed.size <= size { packed } else { none }
+}
+
 pub fn unpack(packed: [u8]) -> List<u8> {
   contents = open(packed)
   original = match contents.method {
+    :scan => return contents.scan().decode()
     :stored => copy contents.body
     :triangles => layout.parse(contents.body).decode()
   }
@@ -48,10 +76,22 @@ pub fn unpack(packed: [u8]) -> List<u8> {
   original
 }
 
-// Returns the parts of a packed file without decoding them, or none if it was only stored.
-pub fn layout_of(packed: [u8]) -> Layout? {
+pub type Parts = stored | triangles(Layout) | scan(Scan)
+
+// Finds the parts of a packed file, without decoding them.
+pub fn parts_of(packed: [u8]) -> Parts {
   contents = open(packed)
-  if contents.method is :triangles { layout.parse(contents.body) } else { none }
+  match contents.method {
+    :stored => :stored
+    :triangles => :triangles(layout.parse(contents.body))
+    :scan => :scan(contents.scan())
+  }
+}
+
+fn Contents.scan(self) -> Scan {
+  scan = scans.parse(@body)
+  if scan.checksum() != @original_checksum { fail Damage.wrong_result }
+  scan
 }
 
 fn restores(packed: [u8], original: [u8]) -> Bool {
@@ -61,11 +101,16 @@ fn restores(packed: [u8], original: [u8]) -> Bool {
 
 fn checksum(bytes: [u8]) -> u32 { crc.crc32c(0, bytes) }
 
-fn seal(contents: Contents) -> List<u8> {
+fn start(method: Method, original_checksum: u32) -> List<u8> {
   var packed = copy magic.bytes
-  packed.push(version)
-  packed.put_le32(contents.original_checksum)
-  packed.push(u8(contents.method))
+  packed.push(method.version)
+  packed.put_le32(original_checksum)
+  packed.push(u8(method))
+  packed
+}
+
+fn seal(contents: Contents) -> List<u8> {
+  var packed = start(contents.method, contents.original_checksum)
   packed.extend(contents.body)
   packed.put_le32(checksum(packed))
   packed
@@ -79,7 +124,8 @@ fn open(packed: [u8]) -> Contents {
     fail Damage.bad_checksum
   }
 
-  if packed[4] != version { fail Damage.wrong_version }
+  if not (1 <= packed[4] <= latest_version) { fail Damage.wrong_version }
   method = Method.all.get(packed[9]) else fail Damage.malformed
+  if method.version != packed[4] { fail Damage.malformed }
   Contents { original_checksum: packed.load_le32(5), method, body: packed[body_start..end] }
 }

@@ -4,7 +4,10 @@ import io
 import system
 import ./archive
 import ./damage { Damage }
+import ./drafts { Draft }
 import ./summary
+import ./v2/blocks { Mismatch }
+import ./v2/scans { Scan }
 
 // Packs files of loose triangles, and restores them byte for byte.
 type Command =
@@ -29,27 +32,76 @@ fn Command.input(self) -> cli.File {
 
 fn run(command: Command) {
   match command {
-    :pack(original, packed, saving) => {
-      convert(original.path(), packed.path(), saving, bytes => archive.pack(bytes))
-    }
-    :unpack(packed, original, saving) => {
-      convert(packed.path(), original.path(), saving, bytes => archive.unpack(bytes))
-    }
+    :pack(original, packed, saving) => pack(original.path(), packed.path(), saving)
+    :unpack(packed, original, saving) => unpack(packed.path(), original.path(), saving)
     :info(packed) => io.write_stdout(summary.describe(io.read(packed.path())))
   }
 }
 
 // The output is worked out in full and then saved in one step, so a failure leaves no part of it.
-fn convert<E>(from: Path, to: Path, saving: Saving, transform: fn([u8]) -> List<u8> fails E) {
+fn pack(from: Path, to: Path, saving: Saving) {
   // Nothing is replaced without --force, and the input never is.
   claim if not saving.force { io.save never called }
   claim before io.save(path, _, _) { io.is_same_file(from, path) returned false }
-  claim never uses files except [io.read, io.is_same_file, io.save, io.save_new, transform]
+  claim never uses files except [files.read, io.save, io.save_new]
 
-  input = io.read(from)
   if io.is_same_file(from, to) { fail OutputIsInput {} }
-  output = transform(input)
-  if saving.force { io.save(to, output) } else { io.save_new(to, output) }
+  packed = pack_as_scan(from) else archive.pack(io.read(from))
+  if saving.force { io.save(to, packed) } else { io.save_new(to, packed) }
+}
+
+// Reads a scan a piece at a time. Returns none for any other file, and for one that changes
+// meanwhile.
+fn pack_as_scan(from: Path) -> List<u8>? {
+  stat = try io.stat(from)
+  if stat.kind is not :file { return none }
+  file = io.open(from)
+  before = file.stat()
+  packed = archive.pack_scan(before.size, (at, edit part) => {
+    if file.read_at(at, edit part) < part.size { fail file.error(:changed) }
+  }) catch failure {
+    if file.stat() != before { return none }
+    match failure {
+      io.Error(e) => if e.reason is :changed { return none } else { fail e }
+      Mismatch(_) => panic("the packed file doesn't restore the original")
+    }
+  }
+
+  if file.stat() == before { packed } else { none }
+}
+
+// A scan is written as it's restored, to a draft that only gets its name once all of it has passed
+// its checksums. Any other file is restored in full and then saved.
+fn unpack(from: Path, to: Path, saving: Saving) {
+  // Nothing is replaced without --force, and the input never is.
+  claim if not saving.force { io.save never called }
+  claim before drafts.begin(_, may_replace, _) { saving.force or not may_replace }
+  claim before io.save(path, _, _) { io.is_same_file(from, path) returned false }
+  claim before drafts.begin(path, _, _) { io.is_same_file(from, path) returned false }
+  claim never uses files except [files.read, io.save, io.save_new, drafts.begin, fill_and_publish]
+
+  packed = io.read(from)
+  if io.is_same_file(from, to) { fail OutputIsInput {} }
+  if archive.parts_of(packed) is :scan(scan)
+      and drafts.begin(to, saving.force, scan.original_size()) is some(draft) {
+    fill_and_publish(draft, scan)
+    return
+  }
+
+  original = archive.unpack(packed)
+  if saving.force { io.save(to, original) } else { io.save_new(to, original) }
+}
+
+fn fill_and_publish(draft: Draft, scan: Scan) {
+  claim before Draft.publish(_) { Scan.restore returned _ }
+
+  {
+    scan.restore((at, part) => draft.write(at, part), () => draft.sync_so_far())
+    draft.publish()
+  } catch failure {
+    draft.discard()
+    fail failure
+  }
 }
 
 fn main() -> u8 {

@@ -1,7 +1,8 @@
 // These tests run the real main on a simulated machine.
+import crc
 import server/scenarios {
-  CommandResult, check_all_or_nothing, check_concurrent, read_file, read_file_bytes, run_command,
-  write_file,
+  CommandResult, main_host, check_all_or_nothing, check_concurrent, read_file, read_file_bytes,
+  run_command, write_file,
 }
 import ./samples { crown, file_of }
 
@@ -75,4 +76,57 @@ test "info shows the sizes and the recipe" with scenarios {
       == "23 bytes, stored as it was: it didn't shrink as triangles\n"
     expect run_command("info a") == refusal(1, "a: it isn't a packed triangle file")
   })
+}
+
+// This is just large enough to be packed as a scan.
+const scan: List<u8> = file_of(crown(45))
+
+fn with_packed_scan(scene: fn()) {
+  with_tool(() => {
+    write_file("scan", scan)
+    expect run_command("pack scan packed") == CommandResult {}
+    scene()
+  })
+}
+
+test "a scan is packed in version 2, and only restored over a file with --force" with scenarios {
+  with_packed_scan(() => {
+    expect read_file_bytes("packed").map(packed => packed[4]) == 2
+    expect run_command("unpack packed restored") == CommandResult {}
+    expect read_file_bytes("restored") == scan
+    expect run_command("unpack packed b") == refusal(2, "\"b\": it already exists")
+    expect read_file("b") == "another"
+    expect run_command("unpack -f packed ./packed")
+      == refusal(2, "the output is the same file as the input")
+    expect run_command("unpack -f packed b") == CommandResult {}
+    expect read_file_bytes("b") == scan
+  })
+}
+
+test "a scan that turns out to be forged leaves the output alone, and no draft" with scenarios {
+  with_packed_scan(() => {
+    var packed = read_file_bytes("packed") else panic("it was just packed")
+    end = packed.size - 4
+    packed[end - 100] ^= 1
+    packed.store_le32(end, crc.crc32c(0, packed[..end]))
+    write_file("packed", packed)
+    expect run_command("unpack -f packed b")
+      == refusal(1, "packed: it didn't unpack to the file that was packed")
+    expect read_file("b") == "another"
+    main_host().edit_disk(disk => {
+      // The fake disk keeps a removed file under a name that starts with NUL.
+      names = disk.files.keys().filter(name => name[0] != 0)
+      expect names.sorted() == ["a", "b", "packed", "scan"]
+    })
+  })
+}
+
+test "whatever fails, a restored scan is the old file or the new one" with scenarios {
+  set_time_limit(120s)
+  with_packed_scan(() => check_all_or_nothing("unpack --force packed b"))
+}
+
+test "two runs that restore a scan to one name act as if one ran after the other" with scenarios {
+  set_time_limit(120s)
+  with_packed_scan(() => check_concurrent("unpack packed c", each("unpack packed c", "pack a c")))
 }
