@@ -98,6 +98,13 @@ pub inline fn quads_to_rows(item: fn(Int, Int) -> u32) -> [[u32; lanes]; 4] {
   rows
 }
 
+// Calls `f` with each place in a batch, in loops that are each one vector long.
+pub inline fn each_lane(f: fn(Int)) {
+  for first in 0..batch_size by lanes {
+    for k in 0..lanes { f(first + k) }
+  }
+}
+
 pub inline fn Batch.normal(self, k: Int) -> Bits { @bits_at(0, k) }
 
 pub inline fn Batch.corners(self, k: Int) -> [Bits; 3] {
@@ -147,18 +154,18 @@ simd fn Batch.predict_in_single(self, formula: Formula, edit predicted: Columns)
   }
 
   formula.scaling.specialize(scaling => {
-    for k in 0..batch_size {
+    each_lane(k => {
       n = vec3(products[0][k], products[1][k], products[2][k])
       put(edit predicted, k, formula.finish(scaling.of_single(n, products[3][k])))
-    }
+    })
   })
 }
 
 inline fn Batch.multiply_in_single(self, product: Product, edit out: [[F32; batch_size]; 4]) {
-  for k in 0..batch_size {
+  each_lane(k => {
     (n, squared) = product.in_single(@corners(k))
     (out[0][k], out[1][k], out[2][k], out[3][k]) = (n.x, n.y, n.z, squared)
-  }
+  })
 }
 
 simd fn Batch.predict_in_double(self, formula: Formula, edit predicted: Columns) {
@@ -171,18 +178,18 @@ simd fn Batch.predict_in_double(self, formula: Formula, edit predicted: Columns)
   }
 
   formula.scaling.specialize(scaling => {
-    for k in 0..batch_size {
+    each_lane(k => {
       n = vec3(products[0][k], products[1][k], products[2][k])
       put(edit predicted, k, formula.finish(scaling.of_double(n)))
-    }
+    })
   })
 }
 
 inline fn Batch.multiply_in_double(self, product: Product, edit out: [[F64; batch_size]; 3]) {
-  for k in 0..batch_size {
+  each_lane(k => {
     n = product.in_double(@corners(k))
     (out[0][k], out[1][k], out[2][k]) = (n.x, n.y, n.z)
-  }
+  })
 }
 
 // A batch's normals and their predictions, with the axes in the order of `Recipe.axes`. Past the
@@ -194,24 +201,24 @@ pub simd fn Batch.correct(self, recipe: Recipe, edit out: Corrections) -> u32 {
   simd512.enable()
   @predict(recipe, edit out.predicted)
   if recipe is :unrounded(_) {
-    for k in 0..batch_size {
+    each_lane(k => {
       guess = at(out.predicted, k)
       (turned, normal) = (longest_last(guess, guess), longest_last(@normal(k), guess))
       last = from_unit_length(turned[2], normal[0], normal[1])
       put(edit out.predicted, k, [turned[0], turned[1], last])
       put(edit out.actual, k, normal)
-    }
+    })
   } else {
     for axis in 0..3 { out.actual[axis] = @columns[axis] }
   }
 
   var total = u32(0)
   for axis in 0..3 {
-    for k in 0..batch_size {
+    each_lane(k => {
       code = correction(out.actual[axis][k], out.predicted[axis][k])
       out.codes[axis][k] = if u32(k) < u32.wrap(@count) { code } else { 0 }
       total = total +% u32(out.codes[axis][k].bit_width())
-    }
+    })
   }
 
   total

@@ -11,31 +11,37 @@ import vectors { Vec3, vec3 }
 import cpu/simd512
 import ../recipes { Formula, Product, Recipe }
 import ../records { Bits, to_floats }
-import ./batches { Batch, Corrections, batch_size, magnitude }
+import ./batches { each_lane, Batch, Corrections, batch_size, magnitude }
 
+// A narrow family leaves out the `converted` scaling, which rounds least like the others, so its
+// bound is tighter.
 pub type Family =
   | single(Product)  // The scaled recipes that have this product, which is in single precision.
   | double           // The scaled recipes whose products are in double precision.
   | unscaled
   | only(Recipe)
+  | narrow_single(Product)
+  | narrow_double
 
 pub fn family_of(recipe: Recipe) -> Family {
   :computed(formula) = recipe else return :only(recipe)
   if formula.scaling is :unscaled { return :unscaled }
-  match formula.product {
-    :cross(_, :single | :fused) | :single_newell => :single(formula.product)
-    :cross(_, :mixed | :double) | :double_newell => :double
-  }
+  if formula.product.is_single() { :single(formula.product) } else { :double }
+}
+
+pub fn narrow_family_of(recipe: Recipe) -> Family? {
+  :computed(formula) = recipe else return none
+  if formula.scaling is :unscaled | :converted { return none }
+  if formula.product.is_single() { :narrow_single(formula.product) } else { :narrow_double }
 }
 
 // No recipe of the family needs fewer correction bits than this for the batch.
-pub simd fn Family.least_cost(self, batch: Batch, edit scratch: Corrections) -> u32 {
-  simd512.enable()
+pub fn Family.least_cost(self, batch: Batch, edit scratch: Corrections) -> u32 {
   match self {
-    :single(:cross(pivot, :fused)) => single_bound(batch, :cross(pivot, :fused))
-    :single(:cross(pivot, _)) => single_bound(batch, :cross(pivot, :single))
-    :single(_) => single_bound(batch, :single_newell)
+    :single(product) => single_bound(batch, product, 4)
+    :narrow_single(product) => single_bound(batch, product, 2)
     :double => double_bound(batch)
+    :narrow_double => narrow_double_bound(batch)
     :unscaled => unscaled_bound(batch)
     :only(recipe) => batch.correct(recipe, edit scratch)
   }
@@ -43,63 +49,91 @@ pub simd fn Family.least_cost(self, batch: Batch, edit scratch: Corrections) -> 
 
 // Adds up `bound` over the batch. Past its count, the normals and corners are 0, and so are bounds.
 inline fn total(batch: Batch, bound: fn(Bits, [Bits; 3]) -> u32) -> u32 {
-  var sum = u32(0)
-  for k in 0..batch_size { sum = sum +% bound(batch.normal(k), batch.corners(k)) }
+  var bounds = [u32(0); batch_size], sum = u32(0)
+  each_lane(k => { bounds[k] = bound(batch.normal(k), batch.corners(k)) })
+  for k in 0..batch_size { sum = sum +% bounds[k] }
   sum
 }
 
-// A squared length is off by at most 3u, so its root by 1.5u, and rounding the root and its
-// reciprocal adds 2u. So the `reciprocal` scaling is within 3.5u of the `converted` one, and nearer
-// to those that share its squared length. With each one's last rounding, that's under 5 floats.
-inline fn single_bound(batch: Batch, product: Product) -> u32 {
+// This measures from the `reciprocal` scaling. Rounding the root and its reciprocal puts that
+// within 2u of the others that share its squared length. The squared length is off by at most 3u,
+// and so its root by 1.5u, which puts it within 3.5u of `converted`. That's 2 floats, or 4.
+simd fn single_bound(batch: Batch, product: Product, radius: u32) -> u32 {
+  simd512.enable()
+  match product {
+    :cross(pivot, :fused) => near_single(batch, :cross(pivot, :fused), radius)
+    :cross(pivot, _) => near_single(batch, :cross(pivot, :single), radius)
+    else => near_single(batch, :single_newell, radius)
+  }
+}
+
+inline fn near_single(batch: Batch, product: Product, radius: u32) -> u32 {
   total(batch, (normal, corners) => {
     (n, squared) = product.in_single(corners)
-    near_unit(normal, n, squared, 4)
+    bits_beyond(normal, n.scale(1.0 / squared.sqrt()), radius) & in_range(squared)
   })
 }
 
 // Where the edges are exact, double precision has room for every product and sum, so all seven
 // products are the same vector. Rounding that here adds 2u to the 3.5u above, and the recipe that
-// rounds its length adds 1u. With two roundings by half a float, that's under 8.
-inline fn double_bound(batch: Batch) -> u32 {
+// rounds its length adds 1u. That's 7 floats.
+simd fn double_bound(batch: Batch) -> u32 {
+  simd512.enable()
   total(batch, (normal, corners) => {
     (n, squared) = Product.cross(:first, :mixed).in_single(corners)
-    [a, b, c] = corners
-    is_exact =
-      are_close(a[0], b[0], c[0]) & are_close(a[1], b[1], c[1]) & are_close(a[2], b[2], c[2])
-    bound = near_unit(normal, n, squared, 7)
-    if is_exact { bound } else { 0 }
+    bits_beyond(normal, n.scale(1.0 / squared.sqrt()), 7)
+      & in_range(squared)
+      & has_exact_edges(corners)
   })
 }
 
-// Whether three floats have one sign and are within a factor of 2, so their differences are exact.
-inline fn are_close(a: u32, b: u32, c: u32) -> Bool {
-  max(a, max(b, c)) -% min(a, min(b, c)) < 1 << 23
+// Measured in double precision, only that 1u is left.
+simd fn narrow_double_bound(batch: Batch) -> u32 {
+  simd512.enable()
+  total(batch, (normal, corners) => {
+    n = Product.cross(:first, :mixed).in_double(corners)
+    squared = n.dot(n)
+    unit = n.scale(1.0 / squared.sqrt()).to_f32()
+    bits_beyond(normal, unit, 1) & in_range(F32(squared)) & has_exact_edges(corners)
+  })
 }
 
-// For predictions that are at most `radius` floats from `n` over its length. Outside this range of
-// lengths, the squares overflow or lose their precision.
-inline fn near_unit(normal: Bits, n: Vec3<F32>, squared: F32, radius: u32) -> u32 {
-  unit = n.scale(1.0 / squared.sqrt())
-  bound = bits_beyond(normal[0], unit.x, radius)
-    +% bits_beyond(normal[1], unit.y, radius)
-    +% bits_beyond(normal[2], unit.z, radius)
-  if (squared > 1e-30) & (squared < 1e30) { bound } else { 0 }
+// This and `in_range` return all ones for yes. Floats that have one sign, and are within a factor
+// of 2, have exact differences.
+inline fn has_exact_edges(corners: [Bits; 3]) -> u32 {
+  [a, b, c] = corners
+  widest = spread(a[0], b[0], c[0]) | spread(a[1], b[1], c[1]) | spread(a[2], b[2], c[2])
+  if widest < 1 << 23 { u32.max_value() } else { 0 }
 }
 
-inline fn bits_beyond(actual: u32, center: F32, radius: u32) -> u32 {
-  distance = i32.wrap(magnitude(actual) -% magnitude(center.bits()))
-  least_bits(max(distance, 0 -% distance) -% i32.wrap(radius))
+inline fn spread(a: u32, b: u32, c: u32) -> u32 { max(a, max(b, c)) -% min(a, min(b, c)) }
+
+// Outside this range, squares overflow or lose their precision.
+inline fn in_range(squared: F32) -> u32 {
+  if (squared > 1e-30) & (squared < 1e30) { u32.max_value() } else { 0 }
+}
+
+// For predictions whose components are at most `radius` floats from the center's.
+inline fn bits_beyond(normal: Bits, center: Vec3<F32>, radius: u32) -> u32 {
+  bits_to(normal[0], center.x, radius)
+    +% bits_to(normal[1], center.y, radius)
+    +% bits_to(normal[2], center.z, radius)
+}
+
+inline fn bits_to(actual: u32, center: F32, radius: u32) -> u32 {
+  (a, b) = (magnitude(actual), magnitude(center.bits()))
+  least_bits(i32.wrap(max(a, b) -% min(a, b) -% radius))
 }
 
 // A correction by this many floats or more, either way, has a code of at least twice that less 1.
 inline fn least_bits(distance: i32) -> u32 {
-  u32(u32.wrap(max(distance, 1) -% 1).bit_width()) + u32(distance > 0)
+  u32((max(u32.wrap(max(distance, 0)) <<% 1, 1) -% 1).bit_width())
 }
 
 // No component of a product is over twice the square of the edges' largest, before rounding.
 // Rounding adds most to Newell's sums, and there under 64u times that edge and the largest corner.
-inline fn unscaled_bound(batch: Batch) -> u32 {
+simd fn unscaled_bound(batch: Batch) -> u32 {
+  simd512.enable()
   total(batch, (normal, corners) => {
     (a, b, c) = (to_floats(corners[0]), to_floats(corners[1]), to_floats(corners[2]))
     edge = F32.from_bits(max(largest(b - a), largest(c - a)))

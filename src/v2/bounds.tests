@@ -8,13 +8,19 @@ fn batch_of(triangles: [Triangle]) -> Batch {
   batch
 }
 
+fn families_of(recipe: Recipe) -> List<Family> {
+  [family_of(recipe), narrow_family_of(recipe) else family_of(recipe)]
+}
+
 // Gives the triangles each recipe's own normals, for which its family's bound has to be 0.
 fn expect_predictions_covered(triangles: [Triangle]) {
   var scratch = Corrections {}
   for recipe in recipes.all {
     if recipe is not :computed(_) { continue }
     exported = triangles.map(t => Triangle { ..t, normal: recipe.predict(t.corners, [0; 3]) })
-    expect family_of(recipe).least_cost(batch_of(exported), edit scratch) == 0
+    for family in families_of(recipe) {
+      expect family.least_cost(batch_of(exported), edit scratch) == 0
+    }
   }
 }
 
@@ -22,8 +28,8 @@ fn expect_below_every_cost(triangles: [Triangle]) {
   batch = batch_of(triangles)
   var scratch = Corrections {}
   for recipe in recipes.all {
-    bound = family_of(recipe).least_cost(batch, edit scratch)
-    expect bound <= batch.correct(recipe, edit scratch)
+    cost = batch.correct(recipe, edit scratch)
+    for family in families_of(recipe) { expect family.least_cost(batch, edit scratch) <= cost }
   }
 }
 

@@ -9,8 +9,8 @@ import ../floats { corrected, exponent }
 import ../normals as plain
 import ../recipes { Recipe, from_unit_length }
 import ../records { Bits, record_size }
-import ./batches { Batch, Columns, Corrections, batch_bytes, batch_size, blank }
-import ./bounds { Family, family_of }
+import ./batches { each_lane, Batch, Columns, Corrections, batch_bytes, batch_size, blank }
+import ./bounds { Family, family_of, narrow_family_of }
 import ./rice { Row, group_size, row_of }
 
 const unrounded = recipes.all.find(:unrounded(false)) else panic("it's a recipe")
@@ -44,10 +44,16 @@ pub fn Encoder.encode(edit self, triangles: [u8]) -> List<u8> {
   var chosen = @likely else @first_guess(triangles)
   var attempt = @attempt(triangles, chosen)
   if attempt.floors.any(floor => floor < attempt.cost) {
-    rivals = positions.filter(
-      rival => rival != chosen and attempt.floors[family_positions[rival]] < attempt.cost
-    )
-    best = cheapest_of([chosen] + rivals, triangles)
+    loaded = load_all(triangles)
+    var rivals = positions.filter(rival => {
+      rival != chosen and attempt.floors[family_positions[rival]] < attempt.cost
+    })
+
+    if recipes.all[chosen] is :unrounded(_) {
+      @rule_out_narrowly(edit rivals, loaded, attempt.cost)
+    }
+
+    best = cheapest_of([chosen] + rivals, loaded)
     if best != chosen { (chosen, attempt) = (best, @attempt(triangles, best)) }
   }
 
@@ -64,7 +70,7 @@ fn Encoder.first_guess(edit self, triangles: [u8]) -> Int {
   @batch.load(triangles, 0)
   cost = @batch.correct(recipes.all[unrounded], edit @corrections)
   if cost < Family.double.least_cost(@batch, edit @corrections) { return unrounded }
-  cheapest_of(positions, triangles.first_items(batch_bytes))
+  cheapest_of(positions, [@batch])
 }
 
 fn Encoder.attempt(edit self, triangles: [u8], position: Int) -> Attempt {
@@ -101,10 +107,27 @@ fn Encoder.attempt(edit self, triangles: [u8], position: Int) -> Attempt {
   attempt
 }
 
-// Takes and returns positions in `recipes.all`.
-fn cheapest_of(candidates: [Int], triangles: [u8]) -> Int {
+fn load_all(triangles: [u8]) -> List<Batch> {
   var loaded = List.filled(batches.count_in(triangles), Batch())
   for number, edit batch in loaded { batch.load(triangles, number) }
+  loaded
+}
+
+// Drops the rivals whose narrow families can't cost less than `cost`.
+fn Encoder.rule_out_narrowly(edit self, edit rivals: List<Int>, loaded: [Batch], cost: Int) {
+  var tried = List<Family>()
+  for rival in copy rivals {
+    family = narrow_family_of(recipes.all[rival]) else continue
+    if tried.has(family) { continue }
+    tried.push(family)
+    if loaded.sum(batch => Int(family.least_cost(batch, edit @corrections))) >= cost {
+      rivals.retain(other => narrow_family_of(recipes.all[other]) != family)
+    }
+  }
+}
+
+// Takes and returns positions in `recipes.all`.
+fn cheapest_of(candidates: [Int], loaded: [Batch]) -> Int {
   winner = plain.cheapest(candidates.size, loaded.size, (candidate, number) => {
     var corrections = Corrections {}
     loaded[number].correct(recipes.all[candidates[candidate]], edit corrections)
@@ -164,24 +187,24 @@ simd fn apply(edit readers: [rice.Reader], recipe: Recipe, count: Int, edit norm
   }
 
   var turned = blank
-  for k in 0..batch_size {
+  each_lane(k => {
     batches.put(
       edit turned,
       k,
       batches.longest_last(batches.at(normals, k), batches.at(normals, k)),
     )
-  }
+  })
 
   correct(edit readers[0], count, edit turned[0])
   correct(edit readers[1], count, edit turned[1])
-  for k in 0..batch_size {
+  each_lane(k => {
     turned[2][k] = from_unit_length(turned[2][k], turned[0][k], turned[1][k])
-  }
+  })
 
   correct(edit readers[2], count, edit turned[2])
-  for k in 0..batch_size {
+  each_lane(k => {
     batches.put(edit normals, k, batches.turned_back(batches.at(turned, k), batches.at(normals, k)))
-  }
+  })
 }
 
 simd fn correct(edit reader: rice.Reader, count: Int, edit column: batches.Column) {
