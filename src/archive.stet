@@ -10,7 +10,8 @@ import crc
 import ./damage { Damage }
 import ./layout { Layout }
 import ./records
-import ./v2/blocks { Misfit, Mismatch }
+import ./v2/blocks { Mismatch }
+import ./v2/shapes { Misfit }
 import ./v2/scans { Scan }
 
 const magic = "TRPK"

@@ -42,8 +42,8 @@ fn tally_scan(scan: Scan) -> Tally {
   var tally = Tally { tail: scan.tail.size }
   for block in scan.blocks {
     for run in block.runs {
-      tally.shared_corners += run.patterns.size
-      tally.positions += run.positions.size
+      tally.shared_corners += run.strips.patterns.size
+      tally.positions += run.strips.positions.size
       tally.add_run(run.triangle_count, run.normals, run.tags)
     }
   }

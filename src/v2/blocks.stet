@@ -11,15 +11,12 @@ import ../damage { Damage }
 import ../records { record_size }
 import ./normals
 import ./parallelograms { Offers }
-import ./shapes
+import ./shapes { Misfit, Strips }
 import ./tags
 import ./vertices { RunCount, Welder, run_size }
 
 // A closed surface has half as many vertices as triangles, so these have room to spare.
 pub const max_block_size = 1 << 16
-
-// The triangles aren't arranged as this way of coding them needs.
-pub data Misfit {}
 
 // What was coded doesn't restore what was read.
 pub data Mismatch {}
@@ -27,13 +24,7 @@ pub data Mismatch {}
 // `count` records, from the byte of the file that's `at`.
 pub data Span { at: Size, count: Size }
 
-pub data Run {
-  triangle_count: RunCount,
-  patterns: [u8],
-  positions: [u8],
-  normals: [u8],
-  tags: [u8],
-}
+pub data Run { triangle_count: RunCount, strips: Strips, normals: [u8], tags: [u8] }
 
 pub data Block { triangle_count: Size, checksum: u32, runs: List<Run> }
 
@@ -53,8 +44,7 @@ pub fn parse(bytes: [u8]) -> Block {
 fn parse_run(edit input: cursor.Cursor, triangle_count: RunCount) -> Run {
   Run {
     triangle_count,
-    patterns: input.length_prefixed(),
-    positions: input.length_prefixed(),
+    strips: shapes.parse(edit input),
     normals: input.length_prefixed(),
     tags: input.length_prefixed(),
   }
@@ -87,22 +77,13 @@ pub fn Packer.pack<E>(edit self, span: Span, read: fn(Size, edit [u8]) fails E) 
     checksum = crc.crc32c(checksum, original)
     if not @welder.has_room_for(count) { fail Misfit {} }
     @welder.weld_run(original, edit @run)
-    shape = shapes.encode(@run, @welder.points, edit @offers)
+    start = block.size
+    misfits += shapes.encode(@run, @welder.points, edit @offers, edit block)
 
     // A block's first row may fit badly, since it has no row before it.
-    misfits += shape.misfits
-    if misfits > min(first / 8 + run_size, span.count / 6 + 256) { fail Misfit {} }
-
-    start = block.size
-    for stream in [
-      shape.patterns,
-      shape.positions,
-      normal_encoder.encode(original),
-      tags.encode(original),
-    ] {
-      cursor.put_length_prefixed(edit block, stream)
-    }
-
+    if misfits > min(first / 8 + run_size, shapes.most_misfits(span.count)) { fail Misfit {} }
+    cursor.put_length_prefixed(edit block, normal_encoder.encode(original))
+    cursor.put_length_prefixed(edit block, tags.encode(original))
     if not @checker.restores(block[start..], original) { fail Mismatch {} }
   }
 
@@ -134,7 +115,7 @@ pub fn Unpacker.unpack<E>(edit self, block: Block, write: fn(Size, [u8]) fails E
 
 fn Unpacker.restore(edit self, run: Run) {
   edit triangles = @restored[..run.triangle_count * record_size]
-  @shapes.next(run.patterns, run.positions, run.triangle_count)
+  @shapes.next(run.strips, run.triangle_count)
   @shapes.run.store(@shapes.points, edit triangles)
   normals.restore(run.normals, edit triangles)
   tags.restore(run.tags, edit triangles)

@@ -1,6 +1,6 @@
 import tasks
 import ../samples { battered, crown, file_of, shuffled }
-import ./blocks { Misfit }
+import ./shapes { Misfit }
 import ./vertices
 
 fn body_of(original: [u8], block_size: Size = max_block_size) -> List<u8> {

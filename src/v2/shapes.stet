@@ -1,21 +1,31 @@
 // Codes the corners of a piece of surface, a run at a time.
+import cursor { Cursor }
 import ./parallelograms { Offers }
 import ./patterns
 import ./positions
 import ./vertices { PointBytes, Run, RunCount, new_points }
 
-// `misfits` counts the corners that strips didn't explain, each of which costs two bytes or so.
-pub data Coded { patterns: List<u8>, positions: List<u8>, misfits: Size }
+// The triangles aren't arranged as this way of coding them needs.
+pub data Misfit {}
 
-pub fn encode(run: Run, points: PointBytes, edit offers: Offers) -> Coded {
+// A run's two streams, each of which comes after its size, as a varint.
+pub data Strips { patterns: [u8], positions: [u8] }
+
+pub fn parse(edit input: Cursor) -> Strips {
+  Strips { patterns: input.length_prefixed(), positions: input.length_prefixed() }
+}
+
+// Returns the number of misfits: corners that strips didn't explain, which cost two bytes or so.
+pub fn encode(run: Run, points: PointBytes, edit offers: Offers, edit out: List<u8>) -> Size {
   (pattern_stream, strays) = patterns.encode(run)
   unoffered = offers.collect(run)
-  Coded {
-    patterns: pattern_stream,
-    positions: positions.encode(run, offers, points),
-    misfits: strays + unoffered,
-  }
+  cursor.put_length_prefixed(edit out, pattern_stream)
+  cursor.put_length_prefixed(edit out, positions.encode(run, offers, points))
+  strays + unoffered
 }
+
+// With more misfits than this, version 1 would pack a piece much more tightly.
+pub fn most_misfits(triangle_count: Size) -> Size { triangle_count / 6 + 256 }
 
 // Holds the latest run, and the points of all the runs so far.
 pub type Decoder {
@@ -30,9 +40,9 @@ pub fn Decoder.new() -> Decoder { Decoder {} }
 // Starts on another piece.
 pub fn Decoder.reset(edit self) { @unused = 1 }
 
-pub fn Decoder.next(edit self, pattern_stream: [u8], position_stream: [u8], count: RunCount) {
-  patterns.decode(pattern_stream, count, @unused, edit @run)
+pub fn Decoder.next(edit self, strips: Strips, count: RunCount) {
+  patterns.decode(strips.patterns, count, @unused, edit @run)
   _ = @offers.collect(@run)
-  positions.decode(position_stream, @run, @offers, edit @points)
+  positions.decode(strips.positions, @run, @offers, edit @points)
   @unused = @run.end_of_new()
 }

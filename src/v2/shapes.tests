@@ -8,8 +8,11 @@ fn expect_round_trip(triangles: [Triangle], size: RunCount = vertices.run_size) 
   for part in triangles.chunks(size) {
     original = records_of(part)
     welder.weld_run(original, edit run)
-    coded = encode(run, welder.points, edit offers)
-    decoder.next(coded.patterns, coded.positions, part.size)
+    var stream = List<u8>()
+    _ = encode(run, welder.points, edit offers, edit stream)
+    var input = cursor.new(stream)
+    coded = parse(edit input)
+    decoder.next(coded, part.size)
     var restored = records_of(part.map(triangle => Triangle { ..triangle, corners: [[1; 3]; 3] }))
     decoder.run.store(decoder.points, edit restored)
     expect restored == original

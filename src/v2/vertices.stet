@@ -81,6 +81,24 @@ pub fn Welder.weld_run(edit self, triangles: [u8], edit run: Run) {
   run.end(count, unused)
 }
 
+// Numbers the corners of triangles that are given as nothing but those, and adds them to a list.
+pub fn Welder.weld_corners(edit self, corners: [u8], edit triangles: List<[u16; 3]>) {
+  require @has_room_for(corners.size / 36)
+
+  start = triangles.size
+  triangles.grow_by(corners.size / 36, [0; 3])
+  var unused = @unused
+  for t, edit triangle in triangles[start..] {
+    record = corners[t * 36..][..36]
+    for place in 0..3 {
+      triangle[place] =
+        find_or_add(edit @points, edit @heads, edit unused, record[12 * place..][..12])
+    }
+  }
+
+  @unused = unused
+}
+
 inline fn find_or_add(
   edit points: PointBytes,
   edit heads: [u16; 1 << head_bits],
