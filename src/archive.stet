@@ -57,7 +57,10 @@ pub fn pack_scan<E: Copy>(size: Size, read: concurrent fn(Size, edit [u8]) fails
   if size < least_scan_size { return none }
   var packed = start(:scan, 0)
   block_size = scans.block_size_for((size - records.header_size) / records.record_size)
-  scans.encode(size, block_size, read, edit packed) catch Misfit(_) { return none }
+  scans.encode(size, scans.Sizes { block: block_size }, read, edit packed) catch Misfit(_) {
+    return none
+  }
+
   scan = scans.parse(packed[body_start..]) catch _ { fail Mismatch {} }
   original_checksum = scan.checksum()
   packed.store_le32(5, original_checksum)

@@ -4,6 +4,7 @@ import ./layout { Layout }
 import ./normals
 import ./records { header_size, record_size }
 import ./v2/scans { Scan }
+import ./v2/shapes { Strips }
 
 // The bytes that each kind of stream takes, and how many triangles each recipe is used for.
 type Tally {
@@ -40,15 +41,28 @@ fn tally_layout(layout: Layout) -> Tally {
 
 fn tally_scan(scan: Scan) -> Tally {
   var tally = Tally { tail: scan.tail.size }
+  for cell in scan.cells {
+    tally.order += cell.shuffle.size
+    for strips in cell.runs { tally.add_strips(strips) }
+  }
+
   for block in scan.blocks {
     for run in block.runs {
-      tally.shared_corners += run.strips.patterns.size
-      tally.positions += run.strips.positions.size
+      match run.corners {
+        :strips(strips) => tally.add_strips(strips)
+        :choices(_, stream) => tally.order += stream.size
+      }
+
       tally.add_run(run.triangle_count, run.normals, run.tags)
     }
   }
 
   tally
+}
+
+fn Tally.add_strips(edit self, strips: Strips) {
+  @shared_corners += strips.patterns.size
+  @positions += strips.positions.size
 }
 
 fn Tally.add_run(edit self, count: Int, normal_stream: [u8], tag_stream: [u8]) {

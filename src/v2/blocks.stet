@@ -3,12 +3,17 @@
 //
 //   the number of triangles
 //   4 bytes  the checksum of their records
-//   for each run: its patterns, its positions, its normals and its tags
+//   for each run:
+//     its patterns and its positions, or if the file has cells, its choices of those
+//     its normals and its tags
+//   if the file has cells, how many of the block's triangles each one has
 import crc
 import cursor
 import leb128
 import ../damage { Damage }
 import ../records { record_size }
+import ./cells { Decoded }
+import ./dealing { Choices, Dealt, Depth, Tree }
 import ./normals
 import ./parallelograms { Offers }
 import ./shapes { Misfit, Strips }
@@ -24,34 +29,100 @@ pub data Mismatch {}
 // `count` records, from the byte of the file that's `at`.
 pub data Span { at: Size, count: Size }
 
-pub data Run { triangle_count: RunCount, strips: Strips, normals: [u8], tags: [u8] }
+pub type Corners = strips(Strips) | choices(Depth, [u8])
 
-pub data Block { triangle_count: Size, checksum: u32, runs: List<Run> }
+pub data Run { triangle_count: RunCount, corners: Corners, normals: [u8], tags: [u8] }
 
-pub fn parse(bytes: [u8]) -> Block {
+pub data Block { triangle_count: Size, checksum: u32, runs: List<Run>, shares: List<Size> }
+
+// `depth` is that of the file's cells, if it has any.
+pub fn parse(bytes: [u8], depth: Depth?) -> Block {
   var input = cursor.new(bytes), runs = List<Run>()
   triangle_count = input.varint_size()
   if not (1 <= triangle_count <= max_block_size) { fail Damage.malformed }
   checksum = input.u32(:little)
   for first in 0..triangle_count by run_size {
-    runs.push(parse_run(edit input, min(run_size, triangle_count - first)))
+    runs.push(parse_run(edit input, min(run_size, triangle_count - first), depth))
   }
 
-  if not input.is_at_end() { fail Damage.malformed }
-  Block { triangle_count, checksum, runs }
+  shares = List.filled_by(depth.map(bits => 1 << bits) else 0, _ => input.varint_size())
+  if not input.is_at_end() or shares.any(share => share > triangle_count) { fail Damage.malformed }
+  Block { triangle_count, checksum, runs, shares }
 }
 
-fn parse_run(edit input: cursor.Cursor, triangle_count: RunCount) -> Run {
-  Run {
-    triangle_count,
-    strips: shapes.parse(edit input),
-    normals: input.length_prefixed(),
-    tags: input.length_prefixed(),
+fn parse_run(edit input: cursor.Cursor, triangle_count: RunCount, depth: Depth?) -> Run {
+  corners: Corners = match depth {
+    some(bits) => :choices(bits, input.length_prefixed())
+    none => :strips(shapes.parse(edit input))
   }
+
+  Run { triangle_count, corners, normals: input.length_prefixed(), tags: input.length_prefixed() }
+}
+
+pub fn new_buffer() -> List<u8> { List.filled(run_size * record_size, 0) }
+
+// Reads a span's runs into the buffer in turn, and codes all but their corners. `add_corners` does
+// those, and `check` is then given the run's streams. `read` fills a buffer from a place in the
+// file.
+inline fn code_runs<E>(
+  span: Span,
+  edit buffer: [u8],
+  read: fn(Size, edit [u8]) fails E,
+  add_corners: fn([u8], edit List<u8>) fails E,
+  check: fn([u8], [u8]) fails E,
+) -> List<u8> {
+  var block = List<u8>(), checksum = u32(0), normal_encoder = normals.Encoder()
+  block.reserve(8 * span.count)
+  leb128.put(edit block, u64(span.count))
+  checksum_at = block.size
+  block.put_le32(0)
+  for first in 0..span.count by run_size {
+    edit original = buffer[..min(run_size, span.count - first) * record_size]
+    read(span.at + first * record_size, edit original)
+    checksum = crc.crc32c(checksum, original)
+    start = block.size
+    add_corners(original, edit block)
+    cursor.put_length_prefixed(edit block, normal_encoder.encode(original))
+    cursor.put_length_prefixed(edit block, tags.encode(original))
+    check(original, block[start..])
+  }
+
+  block.store_le32(checksum_at, checksum)
+  block
+}
+
+// Codes a block of a shuffled file, and returns its runs' corners for the cells to code.
+pub fn deal<E>(
+  span: Span,
+  tree: Tree,
+  edit buffer: [u8],
+  read: fn(Size, edit [u8]) fails E,
+) -> (List<u8>, List<Dealt>) {
+  var choices: Choices = [0; run_size], dealt = List<Dealt>()
+  var block = code_runs(
+    span,
+    edit buffer,
+    read,
+    (original, edit out) => {
+      tree.choose(original, edit choices)
+      cursor.put_length_prefixed(
+        edit out,
+        dealing.write_choices(choices, records.count(original), tree.depth),
+      )
+      dealt.push(dealing.deal(original, choices, tree.depth))
+    },
+    (_, _) => {},
+  )
+
+  for cell in 0..1 << tree.depth {
+    leb128.put(edit block, u64(dealt.sum(run => run.of_cell(cell).size) / dealing.corners_size))
+  }
+
+  (block, dealt)
 }
 
 pub type Packer {
-  original: List<u8> = List.filled(run_size * record_size, 0),
+  buffer: List<u8> = new_buffer(),
   welder: Welder = Welder(),
   run: vertices.Run = vertices.Run {},
   offers: Offers = Offers(),
@@ -60,51 +131,54 @@ pub type Packer {
 
 pub fn Packer.new() -> Packer { Packer {} }
 
-// Each run is unpacked and compared with the original as soon as it's coded, while that's still in
-// the cache. `read` fills a buffer from a place in the file.
+// Codes a block in strips. Each run is unpacked and compared with the original as soon as it's
+// coded, while that's still in the cache.
 pub fn Packer.pack<E>(edit self, span: Span, read: fn(Size, edit [u8]) fails E) -> List<u8> {
-  var block = List<u8>(), checksum = u32(0), misfits = 0, normal_encoder = normals.Encoder()
-  block.reserve(8 * span.count)
-  leb128.put(edit block, u64(span.count))
-  checksum_at = block.size
-  block.put_le32(0)
+  var done = 0, misfits = 0
   @welder.reset()
   @checker.shapes.reset()
-  for first in 0..span.count by run_size {
-    count = min(run_size, span.count - first)
-    edit original = @original[..count * record_size]
-    read(span.at + first * record_size, edit original)
-    checksum = crc.crc32c(checksum, original)
-    if not @welder.has_room_for(count) { fail Misfit {} }
-    @welder.weld_run(original, edit @run)
-    start = block.size
-    misfits += shapes.encode(@run, @welder.points, edit @offers, edit block)
+  code_runs(
+    span,
+    edit @buffer,
+    read,
+    (original, edit out) => {
+      if not @welder.has_room_for(records.count(original)) { fail Misfit {} }
+      @welder.weld_run(original, edit @run)
+      misfits += shapes.encode(@run, @welder.points, edit @offers, edit out)
 
-    // A block's first row may fit badly, since it has no row before it.
-    if misfits > min(first / 8 + run_size, shapes.most_misfits(span.count)) { fail Misfit {} }
-    cursor.put_length_prefixed(edit block, normal_encoder.encode(original))
-    cursor.put_length_prefixed(edit block, tags.encode(original))
-    if not @checker.restores(block[start..], original) { fail Mismatch {} }
-  }
-
-  block.store_le32(checksum_at, checksum)
-  block
+      // A block's first row may fit badly, since it has no row before it.
+      if misfits > min(done / 8 + run_size, shapes.most_misfits(span.count)) { fail Misfit {} }
+      done += @run.count
+    },
+    (original, coded) => {
+      if not @checker.restores(coded, original) { fail Mismatch {} }
+    },
+  )
 }
 
+// `cursors` has the next triangle of each cell.
 pub type Unpacker {
   shapes: shapes.Decoder = shapes.Decoder(),
-  restored: List<u8> = List.filled(run_size * record_size, 0),
+  cursors: [Size; 256] = [0; 256],
+  restored: List<u8> = new_buffer(),
 }
 
 pub fn Unpacker.new() -> Unpacker { Unpacker {} }
 
 // Passes each run's records to `write`, with their offset in the block. They can't be trusted until
-// this has returned.
-pub fn Unpacker.unpack<E>(edit self, block: Block, write: fn(Size, [u8]) fails E) {
+// this has returned. `starts` says how many of each cell's triangles come before the block.
+pub fn Unpacker.unpack<E>(
+  edit self,
+  block: Block,
+  decoded: [Decoded],
+  starts: [Size],
+  write: fn(Size, [u8]) fails E,
+) {
   var checksum = u32(0)
   @shapes.reset()
+  @cursors[..starts.size].copy_from(starts)
   for number, run in block.runs {
-    @restore(run) catch cursor.Error(_) { fail Damage.malformed }
+    @restore(run, decoded) catch cursor.Error(_) { fail Damage.malformed }
     triangles = @restored[..run.triangle_count * record_size]
     checksum = crc.crc32c(checksum, triangles)
     write(number * run_size * record_size, triangles)
@@ -113,16 +187,26 @@ pub fn Unpacker.unpack<E>(edit self, block: Block, write: fn(Size, [u8]) fails E
   if checksum != block.checksum { fail Damage.wrong_result }
 }
 
-fn Unpacker.restore(edit self, run: Run) {
+fn Unpacker.restore(edit self, run: Run, decoded: [Decoded]) {
   edit triangles = @restored[..run.triangle_count * record_size]
-  @shapes.next(run.strips, run.triangle_count)
-  @shapes.run.store(@shapes.points, edit triangles)
+  match run.corners {
+    :strips(strips) => {
+      @shapes.next(strips, run.triangle_count)
+      @shapes.run.store(@shapes.points, edit triangles)
+    }
+    :choices(depth, stream) => {
+      var choices: Choices = [0; run_size]
+      dealing.read_choices(stream, run.triangle_count, depth, edit choices)
+      cells.collect(decoded, choices, edit @cursors, edit triangles)
+    }
+  }
+
   normals.restore(run.normals, edit triangles)
   tags.restore(run.tags, edit triangles)
 }
 
 fn Unpacker.restores(edit self, coded: [u8], original: [u8]) -> Bool {
   var input = cursor.new(coded)
-  @restore(parse_run(edit input, records.count(original))) catch _ { return false }
+  @restore(parse_run(edit input, records.count(original), none), []) catch _ { return false }
   @restored[..original.size] == original
 }

@@ -7,7 +7,8 @@
 import cursor
 import leb128
 import ../damage { Damage }
-import ./dealing { corners_size }
+import ../records { record_size }
+import ./dealing { Choices, corners_size }
 import ./parallelograms { Offers }
 import ./shapes { Misfit, Strips }
 import ./shuffles
@@ -85,10 +86,29 @@ pub fn Cell.decode(self, edit decoder: shapes.Decoder) -> Decoded {
   decoder.reset()
   for number, strips in @runs {
     count = min(run_size, @triangle_count - number * run_size)
-    decoder.next(strips, count)
+    decoder.next(strips, count) catch cursor.Error(_) { fail Damage.malformed }
     shuffle.place(count, (t, place) => decoder.run.corners[place][margin + t], edit triangles)
   }
 
   shuffle.finish()
   Decoded { points: copy decoder.points[..Int(decoder.unused) * point_size], triangles }
+}
+
+// Fills in the corners of a run's records, each from the next triangle of its cell.
+pub simd fn collect(
+  decoded: [Decoded],
+  choices: Choices,
+  edit cursors: [Size; 256],
+  edit triangles: [u8],
+) {
+  for index, choice in choices[..records.count(triangles)] {
+    cell = decoded[choice]
+    corners = cell.triangles.get(cursors[choice]) else fail Damage.malformed
+    cursors[choice] += 1
+    vertices.store_corners(
+      cell.points,
+      corners,
+      edit triangles[index * record_size..][..record_size],
+    )
+  }
 }

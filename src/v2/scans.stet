@@ -3,13 +3,19 @@
 //
 //   84 bytes  the file's header, as it was
 //   the size and the bytes of what follows the last whole record, which is usually nothing
+//   the number of cells, which is 0 unless the file is shuffled, and then is a power of two
+//   for each cell, its size and its bytes
 //   for each block, its size and its bytes
 import crc
 import cursor
+import leb128
 import ../damage { Damage }
 import ../records { header_size, record_size }
 import ./blocks { Block, Mismatch, Packer, Span, Unpacker, max_block_size }
+import ./cells { Cell, Decoded }
 import ./crew
+import ./dealing { Depth, Tree }
+import ./shapes { Misfit }
 
 // Each block has to repeat the row of vertices before it, so a block is never much less than this.
 const least_block_size = 1 << 14
@@ -17,7 +23,10 @@ const least_block_size = 1 << 14
 // Blocks come in multiples of this, so that the usual numbers of cores are kept equally busy.
 const usual_cores = 4
 
-pub data Scan { header: [u8], tail: [u8], blocks: List<Block> }
+pub data Scan { header: [u8], tail: [u8], cells: List<Cell>, blocks: List<Block> }
+
+// The most triangles that a block may have, and that the average cell should.
+pub data Sizes { block: Size, cell: Size = 1 << 15 }
 
 pub fn block_size_for(count: Size) -> Size {
   require count > 0
@@ -30,43 +39,124 @@ pub fn block_size_for(count: Size) -> Size {
 // fills a buffer from a place in that.
 pub fn encode<E: Copy>(
   size: Size,
-  block_size: Size,
+  sizes: Sizes,
   read: concurrent fn(Size, edit [u8]) fails E,
   edit out: List<u8>,
 ) {
-  require size >= header_size + record_size, 1 <= block_size <= max_block_size
+  require size >= header_size + record_size, 1 <= sizes.block <= max_block_size, sizes.cell >= 1
 
   count = (size - header_size) / record_size
   end = header_size + count * record_size
   var header = List.filled(header_size, u8(0)), tail = List.filled(size - end, u8(0))
   read(0, edit header)
   read(end, edit tail)
-  spans = List.filled_by(count.ceil_div(block_size), number => {
-    first = number * block_size
-    Span { at: header_size + first * record_size, count: min(block_size, count - first) }
+  spans = List.filled_by(count.ceil_div(sizes.block), number => {
+    first = number * sizes.block
+    Span { at: header_size + first * record_size, count: min(sizes.block, count - first) }
   })
 
-  coded = crew.map(spans.size, Packer.new, (edit packer, job) => packer.pack(spans[job], read))
+  (coded_cells, coded_blocks) = if is_shuffled(count, read) {
+    encode_shuffled(spans, count.ceil_div(sizes.cell), read)
+  } else {
+    (
+      List<List<u8>>(),
+      crew.map(spans.size, Packer.new, (edit packer, job) => packer.pack(spans[job], read)),
+    )
+  }
+
   start = out.size
-  out.reserve_exact(256 + coded.sum(block => block.size + 4))
+  out.reserve_exact(
+    256 + coded_cells.sum(cell => cell.size + 4) + coded_blocks.sum(block => block.size + 4)
+  )
   out.extend(header)
   cursor.put_length_prefixed(edit out, tail)
-  for block in coded { cursor.put_length_prefixed(edit out, block) }
+  leb128.put(edit out, u64(coded_cells.size))
+  for cell in coded_cells { cursor.put_length_prefixed(edit out, cell) }
+  for block in coded_blocks { cursor.put_length_prefixed(edit out, block) }
 
-  // The blocks have been checked, so what's left is how they were put together.
   scan = parse(out[start..]) catch _ { fail Mismatch {} }
-  is_same = scan.header == header
-    and scan.tail == tail
-    and scan.original_size() == size
-    and scan.blocks == (coded.map(block => blocks.parse(block)) catch _ { fail Mismatch {} })
-  if not is_same { fail Mismatch {} }
+  if scan.header != header or scan.tail != tail or scan.original_size() != size { fail Mismatch {} }
+  if scan.cells.is_empty() {
+    // These blocks have been checked, so what's left is how they were put together.
+    checked = coded_blocks.map(block => blocks.parse(block, none)) catch _ { fail Mismatch {} }
+    if scan.blocks != checked { fail Mismatch {} }
+  } else {
+    scan.compare(read) catch Damage(_) { fail Mismatch {} }
+  }
+}
+
+// Whether hardly any triangle touches the one or two before it, in stretches all through the file.
+fn is_shuffled<E>(count: Size, read: fn(Size, edit [u8]) fails E) -> Bool {
+  var stretch = List.filled(min(count, 64) * record_size, u8(0))
+  stretch_count = records.count(stretch)
+  for quarter in 0..=4 {
+    read(header_size + (count - stretch_count) * quarter / 4 * record_size, edit stretch)
+    var touching = 0
+    for index in 2..stretch_count {
+      corners = records.load(stretch, index).corners
+      touching += Int(
+        [1, 2].any(
+          back => records.load(stretch, index - back).corners.any(corner => corners.has(corner))
+        )
+      )
+    }
+
+    if 4 * touching >= stretch_count { return false }
+  }
+
+  true
+}
+
+// Returns the cells and the blocks.
+fn encode_shuffled<E: Copy>(
+  spans: [Span],
+  least_cells: Size,
+  read: concurrent fn(Size, edit [u8]) fails E,
+) -> (List<List<u8>>, List<List<u8>>) {
+  depth = Depth.of((least_cells - 1).bit_width()) else fail Misfit {}
+
+  // In a shuffled file, the first triangles are a fair sample of them all.
+  var sample =
+    List.filled(min(spans.sum(span => span.count), max(1024, 32 << depth)) * record_size, u8(0))
+  read(header_size, edit sample)
+  if records.count(sample) < 1 << depth { fail Misfit {} }
+  tree = Tree(sample, depth)
+  dealt = crew.map(
+    spans.size,
+    blocks.new_buffer,
+    (edit buffer, job) => blocks.deal(spans[job], tree, edit buffer, read),
+  )
+
+  coded_cells = crew.map(1 << depth, cells.Packer.new, (edit packer, cell) => {
+    var parts = List<[u8]>()
+    for (_, runs) in dealt {
+      for run in runs { parts.push(run.of_cell(cell)) }
+    }
+
+    packer.pack(parts)
+  })
+
+  (coded_cells, dealt.map(((block, _)) => copy block))
 }
 
 pub fn parse(body: [u8]) -> Scan {
   var input = cursor.new(body)
   {
-    var scan = Scan { header: input.bytes(header_size), tail: input.length_prefixed(), blocks: [] }
-    while not input.is_at_end() { scan.blocks.push(blocks.parse(input.length_prefixed())) }
+    var scan = Scan {
+      header: input.bytes(header_size),
+      tail: input.length_prefixed(),
+      cells: [],
+      blocks: [],
+    }
+
+    cell_count = input.varint_size()
+    depth = Depth.of(cell_count.bit_width() - 1)
+    if cell_count != (depth.map(bits => 1 << bits) else 0) { fail Damage.malformed }
+    for _ in 0..cell_count { scan.cells.push(cells.parse(input.length_prefixed())) }
+    while not input.is_at_end() {
+      scan.blocks.push(blocks.parse(input.length_prefixed(), depth))
+    }
+
     scan
   } catch cursor.Error(_) {
     fail Damage.malformed
@@ -80,19 +170,27 @@ pub fn Scan.checksum(self) -> u32 {
   crc.crc32c(0, covered)
 }
 
-// Where each block starts in the original, and then where the tail does.
-fn Scan.bounds(self) -> List<Int> {
-  var bounds: List<Int> = [header_size], end = header_size
-  for block in @blocks {
-    end += block.triangle_count * record_size
-    bounds.push(end)
-  }
-
-  bounds
-}
-
 pub fn Scan.original_size(self) -> Size {
   header_size + @blocks.sum(block => block.triangle_count) * record_size + @tail.size
+}
+
+// Where a block starts: in the original, and in each cell.
+data Start { at: Size, in_cells: List<Size> }
+
+fn Scan.starts(self) -> List<Start> {
+  var start = Start { at: header_size, in_cells: List.filled(@cells.size, 0) }
+  var starts = List<Start>()
+  for block in @blocks {
+    starts.push(start)
+    start.at += block.triangle_count * record_size
+    for cell, share in block.shares { start.in_cells[cell] += share }
+  }
+
+  starts
+}
+
+fn Scan.decode_cells(self) -> List<Decoded> {
+  crew.map(@cells.size, shapes.Decoder.new, (edit decoder, job) => @cells[job].decode(edit decoder))
 }
 
 // Passes the original to `write` in pieces, from several cores, each with its place in the file.
@@ -102,25 +200,52 @@ pub fn Scan.restore<E: Copy>(
   write: concurrent fn(Size, [u8]) fails E,
   meanwhile: concurrent fn() fails E,
 ) {
-  bounds = @bounds()
+  (starts, decoded) = (@starts(), @decode_cells())
   write(0, @header)
-  write(bounds[@blocks.size], @tail)
+  write(@original_size() - @tail.size, @tail)
   crew.each_while(
     @blocks.size,
     Unpacker.new,
-    (edit unpacker, job) => unpacker.unpack(
-      @blocks[job],
-      (at, part) => write(bounds[job] + at, part),
-    ),
+    (edit unpacker, job) => {
+      unpacker.unpack(
+        @blocks[job],
+        decoded,
+        starts[job].in_cells,
+        (at, part) => write(starts[job].at + at, part),
+      )
+    },
     () => meanwhile(),
   )
 }
 
-// Restores the original in memory.
+// Restores the triangles as `restore` does, and fails with Mismatch unless they're what `read`
+// gives.
+fn Scan.compare<E: Copy>(self, read: concurrent fn(Size, edit [u8]) fails E) {
+  (starts, decoded) = (@starts(), @decode_cells())
+  _ = crew.map(
+    @blocks.size,
+    () => (Unpacker(), blocks.new_buffer()),
+    (edit workspace, job) => {
+      workspace.0.unpack(@blocks[job], decoded, starts[job].in_cells, (at, part) => {
+        edit original = workspace.1[..part.size]
+        read(starts[job].at + at, edit original)
+        if part != original { fail Mismatch {} }
+      })
+    },
+  )
+}
+
+// Restores the original in memory, on one core.
 pub fn Scan.decode(self) -> List<u8> {
+  var decoder = shapes.Decoder(), unpacker = Unpacker()
+  decoded = @cells.map(cell => cell.decode(edit decoder))
+
   // This grows as blocks are decoded, so memory is only taken for triangles that are really there.
-  var original = copy @header, unpacker = Unpacker()
-  for block in @blocks { unpacker.unpack(block, (_, part) => original.extend(part)) }
+  var original = copy @header
+  for number, start in @starts() {
+    unpacker.unpack(@blocks[number], decoded, start.in_cells, (_, part) => original.extend(part))
+  }
+
   original.extend(@tail)
   original
 }

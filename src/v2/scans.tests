@@ -3,11 +3,11 @@ import ../samples { battered, crown, file_of, shuffled }
 import ./shapes { Misfit }
 import ./vertices
 
-fn body_of(original: [u8], block_size: Size = max_block_size) -> List<u8> {
+fn body_of(original: [u8], sizes: Sizes = Sizes { block: max_block_size }) -> List<u8> {
   var body = List<u8>()
   encode(
     original.size,
-    block_size,
+    sizes,
     (at, edit part) => part.copy_from(original[at..][..part.size]),
     edit body,
   )
@@ -22,8 +22,8 @@ fn Pieces.joined(self) -> List<u8> { @written.sorted().flat_map(piece => copy pi
 locked port Output = Pieces { add, joined }
 
 // Returns how many times smaller the file is.
-fn expect_round_trip(original: [u8], block_size: Size = max_block_size) -> F64 {
-  body = body_of(original, block_size)
+fn expect_round_trip(original: [u8], sizes: Sizes = Sizes { block: max_block_size }) -> F64 {
+  body = body_of(original, sizes)
   scan = parse(body)
   expect scan.decode() == original
   with Output = Pieces {} {
@@ -38,7 +38,7 @@ test "a crown comes back in blocks of any size, with any bytes after it" (
   tail: [u8; 49],
   size: u8,
 ) {
-  _ = expect_round_trip(file_of(crown(12)) + tail[..size % 50], Int(size) + 1)
+  _ = expect_round_trip(file_of(crown(12)) + tail[..size % 50], Sizes { block: Int(size) + 1 })
 }
 
 test "a block that fills a run exactly, or just spills over, comes back" {
@@ -49,8 +49,32 @@ test "a crown shrinks as much as it does in version 1" {
   expect expect_round_trip(file_of(crown(30))) > 12.0
 }
 
-test "triangles that aren't in strips are left to version 1" {
-  expect body_of(file_of(shuffled(crown(10)))) fails Misfit {}
+test "a shuffled crown with holes and faults comes back, in cells of any size" (
+  seed: u64,
+  block: u8,
+  cell: u8,
+) {
+  original = file_of(shuffled(battered(crown(9), seed)))
+  sizes = Sizes { block: Int(block) + 20, cell: Int(cell) % 40 + 5 }
+  _ = expect_round_trip(original, sizes)
+  expect parse(body_of(original, sizes)).cells.size >= 8
+}
+
+test "a shuffled crown shrinks many times over" {
+  expect expect_round_trip(file_of(shuffled(crown(30)))) > 7.0
+}
+
+test "triangles that are neither in strips nor shuffled are left to version 1" {
+  triangles = crown(20)
+  expect body_of(file_of(triangles[..500] + shuffled(triangles[500..]))) fails Misfit {}
+}
+
+test "the check on a shuffled file finds any byte that differs" (at: u16) {
+  var original = file_of(shuffled(crown(9)))
+  body = body_of(original)
+  original[header_size + Int(at) % (original.size - header_size)] ^= 1
+  expect parse(body)
+    .compare((from, edit part) => part.copy_from(original[from..][..part.size])) fails Mismatch {}
 }
 
 test block_size_for {

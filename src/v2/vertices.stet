@@ -134,10 +134,15 @@ pub fn Run.store(self, points: PointBytes, edit triangles: [u8]) {
   require triangles.size == @count * records.record_size
 
   for t in 0..@count {
-    edit record = triangles[t * records.record_size..][..records.record_size]
-    (a, b, c) = (@corners[0][margin + t], @corners[1][margin + t], @corners[2][margin + t])
-    record[corners_start..][..16].copy_from(points[Int(a) * point_size..][..16])
-    record[corners_start + 12..][..16].copy_from(points[Int(b) * point_size..][..16])
-    record[corners_start + 24..][..12].copy_from(points[Int(c) * point_size..][..12])
+    corners = [@corners[0][margin + t], @corners[1][margin + t], @corners[2][margin + t]]
+    store_corners(points, corners, edit triangles[t * records.record_size..][..records.record_size])
   }
+}
+
+// Each point's spare bytes are written over by the next.
+pub inline fn store_corners(points: [u8], corners: [u16; 3], edit record: [u8]) {
+  [a, b, c] = corners
+  record[corners_start..][..16].copy_from(points[Int(a) * point_size..][..16])
+  record[corners_start + 12..][..16].copy_from(points[Int(b) * point_size..][..16])
+  record[corners_start + 24..][..12].copy_from(points[Int(c) * point_size..][..12])
 }
