@@ -8,6 +8,7 @@ import ./drafts { Draft }
 import ./summary
 import ./v2/blocks { Mismatch }
 import ./v2/scans { Scan }
+import ./v2/crew
 
 // Packs files of loose triangles, and restores them byte for byte.
 type Command =
@@ -31,6 +32,7 @@ fn Command.input(self) -> cli.File {
 }
 
 fn run(command: Command) {
+  crew.spread_out()
   match command {
     :pack(original, packed, saving) => pack(original.path(), packed.path(), saving)
     :unpack(packed, original, saving) => unpack(packed.path(), original.path(), saving)

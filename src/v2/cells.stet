@@ -13,7 +13,7 @@ import ./parallelograms { Offers }
 import ./shapes { Misfit, Strips }
 import ./shuffles
 import ./spirals { Corners, Spiral, max_triangles }
-import ./vertices { PointBytes, Run, Welder, margin, new_points, point_size, run_size }
+import ./vertices { Points, Run, Welder, margin, new_points, point_size, run_size }
 
 pub data Cell { triangle_count: Size, shuffle: [u8], runs: List<Strips> }
 
@@ -32,7 +32,7 @@ pub type Packer {
   welder: Welder = Welder(),
   triangles: List<Corners> = [],
   spiral: Spiral = Spiral(),
-  points: Box<PointBytes> = new_points(),
+  points: Points = new_points(),
   run: Run = Run {},
   offers: Offers = Offers(),
 }

@@ -1,6 +1,7 @@
 // Shares numbered jobs among the cores. Each core keeps one workspace for all its jobs, because
 // touching fresh memory costs about as much as the work that's done in it.
 import cores
+import unix { Process, ProcessControl }
 
 locked type Queue { count: Size, taken: Size = 0, finished: Size = 0 }
 
@@ -17,6 +18,16 @@ fn Queue.is_finished(self) -> Bool { @finished == @count }
 fn Queue.cut_short(edit self) { @count = @taken }
 
 locked port Jobs = Queue { next, finish_one, is_finished, cut_short }
+
+// Starts the threads, and moves each to a processor of its own. The system often starts one on its
+// parent's, where it waits for much of a short run. They're free to move again afterward.
+pub fn spread_out() {
+  cpus = Process.cpus()
+  cores.each(min(cores.count(), cpus.size), core => {
+    _ = ProcessControl.set_affinity([cpus[core]])
+    _ = ProcessControl.set_affinity(cpus)
+  })
+}
 
 // Returns the jobs' results in order. After a failure, no more jobs start.
 pub inline fn map<W, R: Copy + Owned, E: Copy>(

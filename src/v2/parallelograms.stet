@@ -14,7 +14,7 @@ const lanes = 32
 // of the run, a margin, and last of all a place for offers that are of no use.
 const offer_count = 3 * run_size + margin + 1
 
-pub type Offers { offers: Box<[u64; offer_count]> = Box.of([0; offer_count]) }
+pub type Offers { offers: List<u64> = List.filled(offer_count, 0) } where offers.size == offer_count
 
 pub fn Offers.new() -> Offers { Offers {} }
 

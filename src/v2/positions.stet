@@ -18,7 +18,7 @@ import ../models { add_difference, difference }
 import ./batches { quads_to_rows }
 import ./parallelograms { Offers, Parallelogram }
 import ./rice { Row, group_size, row_of, row_total }
-import ./vertices { PointBytes, Run, point_size }
+import ./vertices { points_size, Run, point_size }
 
 inline fn guess(start: F32, end: F32, opposite: F32) -> F32 { start + (end - opposite) }
 
@@ -38,7 +38,9 @@ inline fn height(start: Vec3<F32>, end: Vec3<F32>, opposite: Vec3<F32>, x: F32, 
 // A row for each axis.
 type Rows = [Row; 3]
 
-pub simd fn encode(run: Run, offers: Offers, points: PointBytes) -> List<u8> {
+pub simd fn encode(run: Run, offers: Offers, points: [u8]) -> List<u8> {
+  require points.size == points_size
+
   simd512.enable()
   var writers = [rice.Writer(), rice.Writer(), rice.Writer()], turns = List<u16>(), axis = 0
   new_count = Int(run.end_of_new() - run.first_new())
@@ -81,7 +83,7 @@ inline fn write(edit writer: rice.Writer, actual: Row, predicted: Row, count: ri
   writer.add_corrections(codes, actual, predicted, count)
 }
 
-inline fn gather(points: PointBytes, vertex: fn(Int) -> u16) -> Rows {
+inline fn gather(points: [u8], vertex: fn(Int) -> u16) -> Rows {
   var rows = [[u32(0); group_size]; 3]
   for first in 0..group_size by 16 {
     part =
@@ -114,7 +116,7 @@ inline fn point(rows: Rows, x: Int, y: Int, z: Int, k: Int) -> Vec3<F32> {
 }
 
 // Adds the run's new vertices to `points`.
-pub fn decode(stream: [u8], run: Run, offers: Offers, edit points: PointBytes) {
+pub fn decode(stream: [u8], run: Run, offers: Offers, edit points: [u8]) {
   var input = cursor.new(stream), axis = 0
   new_count = Int(run.end_of_new() - run.first_new())
   turns = rice.read_numbers(edit input, new_count.ceil_div(group_size))
@@ -145,9 +147,9 @@ simd fn decode_group(
   axis: Int,
   span: Span,
   offers: Offers,
-  edit points: PointBytes,
+  edit points: [u8],
 ) {
-  require 0 <= axis < 3
+  require 0 <= axis < 3, points.size == points_size
 
   xs.open()
   ys.open()
@@ -173,7 +175,7 @@ simd fn decode_group(
   zs.close(z_codes.position())
 }
 
-inline fn load(points: PointBytes, vertex: u16, x_at: Int, y_at: Int, z_at: Int) -> Vec3<F32> {
+inline fn load(points: [u8], vertex: u16, x_at: Int, y_at: Int, z_at: Int) -> Vec3<F32> {
   at = Int(vertex) * point_size
   vec3(
     float(points.load_le32(at + x_at)),

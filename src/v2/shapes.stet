@@ -3,7 +3,7 @@ import cursor { Cursor }
 import ./parallelograms { Offers }
 import ./patterns
 import ./positions
-import ./vertices { PointBytes, Run, RunCount, new_points }
+import ./vertices { Points, Run, RunCount, new_points }
 
 // The triangles aren't arranged as this way of coding them needs.
 pub data Misfit {}
@@ -16,7 +16,7 @@ pub fn parse(edit input: Cursor) -> Strips {
 }
 
 // Returns the number of misfits: corners that strips didn't explain, which cost two bytes or so.
-pub fn encode(run: Run, points: PointBytes, edit offers: Offers, edit out: List<u8>) -> Size {
+pub fn encode(run: Run, points: [u8], edit offers: Offers, edit out: List<u8>) -> Size {
   (pattern_stream, strays) = patterns.encode(run)
   unoffered = offers.collect(run)
   cursor.put_length_prefixed(edit out, pattern_stream)
@@ -30,7 +30,7 @@ pub fn most_misfits(triangle_count: Size) -> Size { triangle_count / 6 + 256 }
 // Holds the latest run, and the points of all the runs so far.
 pub type Decoder {
   pub readonly run: Run = Run {},
-  pub readonly points: Box<PointBytes> = new_points(),
+  pub readonly points: Points = new_points(),
   pub readonly unused: u16 = 1,
   offers: Offers = Offers(),
 }

@@ -10,9 +10,12 @@ pub const max_vertices = 1 << 16
 // A point takes 16 bytes, so that one load moves it. Its last four bytes are spare.
 pub const point_size = 16
 
-pub type PointBytes = [u8; max_vertices * point_size]
+pub const points_size = max_vertices * point_size
 
-pub fn new_points() -> Box<PointBytes> { Box.of([u8(0); max_vertices * point_size]) }
+pub type Points = List<u8> where it.size == points_size
+
+// Only the pages that get used take any memory.
+pub fn new_points() -> Points { List.filled(points_size, 0) }
 
 // There's room for vector code to look a few triangles before and after a run.
 pub const margin = 32
@@ -46,7 +49,7 @@ const max_probes = 24
 // Finds repeated corners by hashing their bits. `heads` has the latest vertex with each hash, and a
 // point's spare bytes have the one before it.
 pub type Welder {
-  pub readonly points: Box<PointBytes> = new_points(),
+  pub readonly points: Points = new_points(),
   heads: Box<[u16; 1 << head_bits]> = Box.of([0; 1 << head_bits]),
   pub readonly unused: u16 = 1,
 }
@@ -100,7 +103,7 @@ pub fn Welder.weld_corners(edit self, corners: [u8], edit triangles: List<[u16; 
 }
 
 inline fn find_or_add(
-  edit points: PointBytes,
+  edit points: [u8],
   edit heads: [u16; 1 << head_bits],
   edit unused: u16,
   corner: [u8],
@@ -130,8 +133,8 @@ pub inline fn point_at(points: [u8], vertex: u16) -> Bits {
 }
 
 // Fills in the corners of a run's records.
-pub fn Run.store(self, points: PointBytes, edit triangles: [u8]) {
-  require triangles.size == @count * records.record_size
+pub fn Run.store(self, points: [u8], edit triangles: [u8]) {
+  require triangles.size == @count * records.record_size, points.size == points_size
 
   for t in 0..@count {
     corners = [@corners[0][margin + t], @corners[1][margin + t], @corners[2][margin + t]]
