@@ -196,23 +196,23 @@ pub inline fn Product.in_double(self, corners: [Bits; 3]) -> Vec3<F64> {
 }
 
 inline fn Pivot.edges<T: Float>(self, a: Vec3<T>, b: Vec3<T>, c: Vec3<T>) -> (Vec3<T>, Vec3<T>) {
-  (is_first, is_third) = (self is :first, self is :third)
-  (
-    either(is_third, a, b) - either(is_third, c, a),
-    either(is_third, b, c) - either(is_third, c, either(is_first, a, b)),
-  )
+  match self {
+    :first => (b - a, c - a)
+    :second => (b - a, c - b)
+    :third => (a - c, b - c)
+  }
 }
 
-// Vectors can choose between values, but can't take a `match`'s branches.
-inline fn either<T: Float>(is_first: Bool, first: Vec3<T>, second: Vec3<T>) -> Vec3<T> {
-  vec3(
-    if is_first { first.x } else { second.x },
-    if is_first { first.y } else { second.y },
-    if is_first { first.z } else { second.z },
-  )
+// Calls `f` with this pivot as a constant, so that a loop in `f` is compiled for each.
+pub inline fn Pivot.specialize(self, f: fn(Pivot)) {
+  match self {
+    :first => f(:first)
+    :second => f(:second)
+    :third => f(:third)
+  }
 }
 
-// Calls `f` with this scaling as a constant, so that a loop in `f` is compiled for each.
+// Does the same for a scaling.
 pub inline fn Scaling.specialize(self, f: fn(Scaling)) {
   match self {
     :divided => f(:divided)

@@ -100,8 +100,11 @@ pub inline fn quads_to_rows(item: fn(Int, Int) -> u32) -> [[u32; lanes]; 4] {
 
 // Calls `f` with each place in a batch, in loops that are each one vector long.
 pub inline fn each_lane(f: fn(Int)) {
-  for first in 0..batch_size by lanes {
+  // A `for` would be unrolled, and the code is large enough already.
+  var first = 0
+  while first <= batch_size - lanes {
     for k in 0..lanes { f(first + k) }
+    first += lanes
   }
 }
 
@@ -148,8 +151,10 @@ simd fn Batch.predict_in_single(self, formula: Formula, edit predicted: Columns)
   simd512.enable()
   var products = [[F32(0); batch_size]; 4]
   match formula.product {
-    :cross(pivot, :fused) => @multiply_in_single(:cross(pivot, :fused), edit products)
-    :cross(pivot, _) => @multiply_in_single(:cross(pivot, :single), edit products)
+    :cross(pivot, :fused) =>
+      pivot.specialize(known => @multiply_in_single(:cross(known, :fused), edit products))
+    :cross(pivot, _) =>
+      pivot.specialize(known => @multiply_in_single(:cross(known, :single), edit products))
     else => @multiply_in_single(:single_newell, edit products)
   }
 
@@ -172,8 +177,10 @@ simd fn Batch.predict_in_double(self, formula: Formula, edit predicted: Columns)
   simd512.enable()
   var products = [[0.0; batch_size]; 3]
   match formula.product {
-    :cross(pivot, :mixed) => @multiply_in_double(:cross(pivot, :mixed), edit products)
-    :cross(pivot, _) => @multiply_in_double(:cross(pivot, :double), edit products)
+    :cross(pivot, :mixed) =>
+      pivot.specialize(known => @multiply_in_double(:cross(known, :mixed), edit products))
+    :cross(pivot, _) =>
+      pivot.specialize(known => @multiply_in_double(:cross(known, :double), edit products))
     else => @multiply_in_double(:double_newell, edit products)
   }
 

@@ -10,6 +10,7 @@
 import crc
 import cursor
 import leb128
+import cpu/simd512
 import ../damage { Damage }
 import ../records { record_size }
 import ./cells { Decoded }
@@ -208,5 +209,17 @@ fn Unpacker.restore(edit self, run: Run, decoded: [Decoded]) {
 fn Unpacker.restores(edit self, coded: [u8], original: [u8]) -> Bool {
   var input = cursor.new(coded)
   @restore(parse_run(edit input, records.count(original), none), []) catch _ { return false }
-  @restored[..original.size] == original
+  are_same(@restored[..original.size], original)
+}
+
+// This is twice as quick as ==, which is ready to stop early.
+pub simd fn are_same(first: [u8], second: [u8]) -> Bool {
+  require first.size == second.size
+
+  tested claim result == (first == second)
+
+  simd512.enable()
+  var differences = u8(0)
+  for i in 0..first.size { differences |= first[i] ^ second[i] }
+  differences == 0
 }

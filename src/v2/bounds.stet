@@ -60,11 +60,16 @@ inline fn total(batch: Batch, bound: fn(Bits, [Bits; 3]) -> u32) -> u32 {
 // and so its root by 1.5u, which puts it within 3.5u of `converted`. That's 2 floats, or 4.
 simd fn single_bound(batch: Batch, product: Product, radius: u32) -> u32 {
   simd512.enable()
+  var bound = u32(0)
   match product {
-    :cross(pivot, :fused) => near_single(batch, :cross(pivot, :fused), radius)
-    :cross(pivot, _) => near_single(batch, :cross(pivot, :single), radius)
-    else => near_single(batch, :single_newell, radius)
+    :cross(pivot, :fused) =>
+      pivot.specialize(known => { bound = near_single(batch, :cross(known, :fused), radius) })
+    :cross(pivot, _) =>
+      pivot.specialize(known => { bound = near_single(batch, :cross(known, :single), radius) })
+    else => bound = near_single(batch, :single_newell, radius)
   }
+
+  bound
 }
 
 inline fn near_single(batch: Batch, product: Product, radius: u32) -> u32 {

@@ -44,14 +44,15 @@ pub fn Packer.pack(edit self, parts: [[u8]]) -> List<u8> {
   count = parts.sum(part => part.size) / corners_size
   if count > max_triangles { fail Misfit {} }
   @welder.reset()
-  @triangles.clear()
-  @triangles.reserve(count)
+  @triangles.grow_to(count, [0; 3])
+  var done = 0
   for part in parts {
     if not @welder.has_room_for(part.size / corners_size) { fail Misfit {} }
-    @welder.weld_corners(part, edit @triangles)
+    @welder.weld_corners(part, edit @triangles[done..][..part.size / corners_size])
+    done += part.size / corners_size
   }
 
-  @spiral.grow(@triangles, @welder.unused)
+  @spiral.grow(@triangles[..count], @welder.unused)
   for vertex, source in @spiral.sources {
     @points[vertex * point_size..][..point_size].copy_from(
       @welder.points[Int(source) * point_size..][..point_size]

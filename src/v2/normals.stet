@@ -147,6 +147,7 @@ simd fn write(corrections: Corrections, count: Int, edit writers: [rice.Writer; 
         row_of(k => corrections.codes[turn][first + k]),
         row_of(k => corrections.actual[turn][first + k]),
         row_of(k => corrections.predicted[turn][first + k]),
+        row_of(k => u32(exponent(corrections.predicted[turn][first + k]))),
         min(group_size, count - first),
       )
     }

@@ -19,8 +19,11 @@ pub type Offers { offers: List<u64> = List.filled(offer_count, 0) } where offers
 pub fn Offers.new() -> Offers { Offers {} }
 
 // `index` counts from the run's first new vertex.
-pub inline fn Offers.at(self, index: Int) -> Parallelogram {
-  offer = @offers[index]
+pub inline fn Offers.at(self, index: Int) -> Parallelogram { unpack(@offers[index]) }
+
+pub inline fn Offers.span(self, first: Int, count: Int) -> [u64] { @offers[first..][..count] }
+
+pub inline fn unpack(offer: u64) -> Parallelogram {
   Parallelogram {
     start: u16.wrap(offer),
     end: u16.wrap(offer >> 16),

@@ -13,12 +13,13 @@
 //   how many strays there are, as a varint
 //   how far each is below the first unused vertex, as Rice codes
 import cursor
+import hint
 import leb128
 import cpu/simd512
 import ../damage { Damage }
 import ./rice
 import ./symbols
-import ./vertices { Run, RunCount, margin, max_vertices, run_size }
+import ./vertices { Lane, Run, RunCount, margin, run_size }
 
 const near_offset = 5
 const far_offset = 11
@@ -80,6 +81,7 @@ inline fn stray_marks(half: u16) -> u16 { half & (half >> 1) & (half >> 2) & (ha
 
 // `first_new` is the first vertex that no earlier run has.
 pub simd fn decode(stream: [u8], count: RunCount, first_new: u16, edit run: Run) {
+  simd512.enable()
   var input = cursor.new(stream)
   patterns = symbols.read(edit input, count.ceil_div(2))
   stray_count = input.varint_size()
@@ -87,27 +89,91 @@ pub simd fn decode(stream: [u8], count: RunCount, first_new: u16, edit run: Run)
   strays = rice.read_numbers(edit input, stray_count)
   if not input.is_at_end() { fail Damage.malformed }
 
-  var unused = Int(first_new), lowest = 0, strays_used = 0
-  for t in 0..count {
-    half = Int(patterns[t / 2]) >> (12 * (t % 2))
-    var corners = [0; 3]
-    for place in 0..3 {
-      code = (half >> (4 * place)) & 15
-      corners[place] = code +% if code < 8 { unused -% near_offset } else { lowest -% far_offset }
-      if code == stray {
-        corners[place] = unused -% (strays.get(strays_used) else fail Damage.malformed)
-        strays_used += 1
-      }
-
-      run.corners[place][margin + t] = u16.wrap(corners[place])
-    }
-
-    run.unused[margin + t] = u16.wrap(unused)
-    lowest = min(corners[0], min(corners[1], corners[2]))
-    unused = max(unused, max(corners[0], max(corners[1], corners[2])) +% 1)
-    if lowest < 1 { fail Damage.malformed }
+  // Only `follow` has to take the triangles one at a time, so all else is done before or after it.
+  var halves = [u16(0); run_size], lowests = [u16(0); run_size], placed = List<Placed>()
+  for i, pattern in patterns {
+    (halves[2 * i], halves[2 * i + 1]) = (u16.wrap(pattern & 0xfff), u16.wrap(pattern >> 12))
   }
 
-  if unused >= max_vertices or strays_used != strays.size { fail Damage.malformed }
-  run.end(count, u16(unused))
+  unused = follow(halves, count, first_new, strays, edit run.unused, edit lowests, edit placed)
+  for first in 0..count by lanes {
+    for place in 0..3 {
+      for k in 0..lanes {
+        t = first + k
+        code = (halves[t] >> (4 * place)) & 15
+        (near, far) = (run.unused[margin + t] -% near_offset, lowests[t] -% far_offset)
+        run.corners[place][margin + t] = code +% if code < 8 { near } else { far }
+      }
+    }
+  }
+
+  for Placed { triangle, place, vertex } in placed {
+    run.corners[place][margin + triangle] = vertex
+  }
+
+  for lane in run.corners {
+    var highest = u16(0)
+    for vertex in lane[margin..][..count] { highest = max(highest, vertex -% 1) }
+    if count > 0 and Int(highest) + 1 >= unused { fail Damage.malformed }
+  }
+
+  run.end(count, unused)
+}
+
+// A stray, and the corner that it's for.
+data Placed { triangle: Int, place: Int, vertex: u16 }
+
+// This is further from any vertex than a near or a far one is.
+const nowhere: i32 = 1 << 20
+
+// Works out, for each triangle, the first unused vertex and the lowest of the triangle before.
+// Returns the first vertex that's unused after them all.
+simd fn follow(
+  halves: [u16; run_size],
+  count: RunCount,
+  first_new: u16,
+  strays: [u16],
+  edit unuseds: Lane,
+  edit lowests: [u16; run_size],
+  edit placed: List<Placed>,
+) -> u16 {
+  simd512.enable()
+  var unused = i32(first_new), lowest = i32(0)
+  var new_counts = [i32(0); lanes], least_nears = [i32(0); lanes], least_fars = [i32(0); lanes]
+  for first in 0..count by lanes {
+    var marks = u16(0)
+    for k in 0..lanes {
+      var highest = i32(0), least_near = nowhere, least_far = nowhere
+      for place in 0..3 {
+        code = i32((halves[first + k] >> (4 * place)) & 15)
+        highest = max(highest, if code < 8 { code - near_offset + 1 } else { 0 })
+        least_near = min(least_near, if code < 8 { code - near_offset } else { nowhere })
+        least_far =
+          min(least_far, if (code >= 8) & (code < stray) { code - far_offset } else { nowhere })
+      }
+
+      (new_counts[k], least_nears[k], least_fars[k]) = (highest, least_near, least_far)
+    }
+
+    for k in 0..lanes { marks |= stray_marks(halves[first + k]) }
+    for k in 0..min(lanes, count - first) {
+      t = first + k
+      (unuseds[margin + t], lowests[t]) = (u16.wrap(unused), u16.wrap(lowest))
+      lowest = min(unused +% least_nears[k], lowest +% least_fars[k])
+      if marks != 0 and stray_marks(halves[t]) != 0 {
+        hint.cold_path()
+        for place in 0..3 {
+          if (halves[t] >> (4 * place)) & 15 != stray { continue }
+          vertex = u16.wrap(unused) -% (strays.get(placed.size) else fail Damage.malformed)
+          placed.push(Placed { triangle: t, place, vertex })
+          lowest = min(lowest, i32(vertex))
+        }
+      }
+
+      unused = unused +% new_counts[k]
+    }
+  }
+
+  if placed.size != strays.size { fail Damage.malformed }
+  u16.of(unused) else fail Damage.malformed
 }

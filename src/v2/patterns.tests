@@ -9,7 +9,12 @@ fn expect_round_trip(triangles: [Triangle], size: RunCount = run_size) -> F64 {
     welder.weld_run(records_of(part), edit run)
     (stream, _) = encode(run)
     decode(stream, run.count, run.first_new(), edit decoded)
-    expect decoded == run
+    expect decoded.count == run.count
+    expect decoded.unused[..margin + run.count + 1] == run.unused[..margin + run.count + 1]
+    for place, lane in run.corners {
+      expect decoded.corners[place][..margin + run.count + 1] == lane[..margin + run.count + 1]
+    }
+
     total += stream.size
   }
 

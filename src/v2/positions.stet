@@ -31,8 +31,23 @@ inline fn height(start: Vec3<F32>, end: Vec3<F32>, opposite: Vec3<F32>, x: F32, 
 
   // A sliver's plane says little about a point that's far from it.
   is_near = along_u.abs() + along_v.abs() < 4.0 * area.abs()
-  slide = (along_u * u.z + along_v * v.z) * (1.0 / area)
-  (start.z + v.z) + if is_near { slide } else { 0.0 }
+  (scaled_u, scaled_v) = (along_u * (1.0 / area), along_v * (1.0 / area))
+  (weight_u, weight_v) =
+    (if is_near { scaled_u } else { 0.0 }, if is_near { scaled_v } else { 0.0 })
+  (start.z + v.z) + (weight_u * u.z + weight_v * v.z)
+}
+
+// A correction's length depends on its float's exponent. The exponents are taken from nearby
+// vertices that come before the group, so that all its corrections can be read before any is
+// applied.
+inline fn nearby_exponents(points: [u8], offers: Offers, first: Int, first_new: u16) -> Rows {
+  last_known = first_new +% u16.wrap(first) -% 1
+  var rows = gather(points, k => min(offers.at(first + k).end, last_known))
+  for axis in 0..3 {
+    for k in 0..group_size { rows[axis][k] = u32(exponent(rows[axis][k])) }
+  }
+
+  rows
 }
 
 // A row for each axis.
@@ -50,6 +65,7 @@ pub simd fn encode(run: Run, offers: Offers, points: [u8]) -> List<u8> {
     ends = gather(points, k => offers.at(first + k).end)
     opposites = gather(points, k => offers.at(first + k).opposite)
     actual = gather(points, k => run.first_new() +% u16.wrap(first + k))
+    exponents = nearby_exponents(points, offers, first, run.first_new())
     x = (facing_axis(starts, ends, opposites) + 1) % 3
     (y, z) = ((x + 1) % 3, (x + 2) % 3)
     turns.push(u16((3 + x - axis) % 3))
@@ -60,7 +76,7 @@ pub simd fn encode(run: Run, offers: Offers, points: [u8]) -> List<u8> {
         guess(float(starts[along][k]), float(ends[along][k]), float(opposites[along][k])).bits()
       })
 
-      write(edit writers[turn], actual[along], predicted, count)
+      write(edit writers[turn], actual[along], predicted, exponents[along], count)
     }
 
     heights = row_of(k => {
@@ -69,7 +85,7 @@ pub simd fn encode(run: Run, offers: Offers, points: [u8]) -> List<u8> {
         .bits()
     })
 
-    write(edit writers[2], actual[z], heights, count)
+    write(edit writers[2], actual[z], heights, exponents[z], count)
   }
 
   var stream = List<u8>()
@@ -78,9 +94,15 @@ pub simd fn encode(run: Run, offers: Offers, points: [u8]) -> List<u8> {
   stream
 }
 
-inline fn write(edit writer: rice.Writer, actual: Row, predicted: Row, count: rice.Count) {
+inline fn write(
+  edit writer: rice.Writer,
+  actual: Row,
+  predicted: Row,
+  exponents: Row,
+  count: rice.Count,
+) {
   codes = row_of(k => if u32(k) < u32(count) { difference(actual[k], predicted[k]) } else { 0 })
-  writer.add_corrections(codes, actual, predicted, count)
+  writer.add_corrections(codes, actual, predicted, exponents, count)
 }
 
 inline fn gather(points: [u8], vertex: fn(Int) -> u16) -> Rows {
@@ -116,63 +138,55 @@ inline fn point(rows: Rows, x: Int, y: Int, z: Int, k: Int) -> Vec3<F32> {
 }
 
 // Adds the run's new vertices to `points`.
-pub fn decode(stream: [u8], run: Run, offers: Offers, edit points: [u8]) {
-  var input = cursor.new(stream), axis = 0
+pub simd fn decode(stream: [u8], run: Run, offers: Offers, edit points: [u8]) {
+  require points.size == points_size
+
+  simd512.enable()
+  var input = cursor.new(stream), axis = 0, codes: Rows = [[0; group_size]; 3]
   new_count = Int(run.end_of_new() - run.first_new())
   turns = rice.read_numbers(edit input, new_count.ceil_div(group_size))
-  var xs = rice.Reader(edit input), ys = rice.Reader(edit input), zs = rice.Reader(edit input)
+  var readers = [rice.Reader(edit input), rice.Reader(edit input), rice.Reader(edit input)]
   if not input.is_at_end() { fail Damage.malformed }
 
   for number, turn in turns {
     if turn > 2 { fail Damage.malformed }
     axis = (axis + turn) % 3
     first = number * group_size
-    span = Span { first, count: min(group_size, new_count - first), first_new: run.first_new() }
-    decode_group(edit xs, edit ys, edit zs, axis, span, offers, edit points)
+    count = min(group_size, new_count - first)
+    exponents = nearby_exponents(points, offers, first, run.first_new())
+    for i in 0..3 {
+      readers[i].next(exponents[(axis + i) % 3], count, edit codes[i])
+    }
+
+    place(codes, axis, offers.span(first, count), run.first_new() + u16(first), edit points)
   }
 
-  xs.finish()
-  ys.finish()
-  zs.finish()
+  for reader in readers { reader.finish() }
 }
 
-// `count` new vertices, from the one that's `first` among a run's.
-data Span { first: Size, count: rice.Count, first_new: u16 }
+// Each vertex is predicted from the one before, so a group's are placed one at a time.
+simd fn place(codes: Rows, axis: Int, offers: [u64], first_vertex: u16, edit points: [u8]) {
+  require 0 <= axis < 3, offers.size <= group_size, points.size == points_size
 
-// Each vertex is predicted from the one before, so these are restored one at a time.
-simd fn decode_group(
-  edit xs: rice.Reader,
-  edit ys: rice.Reader,
-  edit zs: rice.Reader,
-  axis: Int,
-  span: Span,
-  offers: Offers,
-  edit points: [u8],
-) {
-  require 0 <= axis < 3, points.size == points_size
+  var changes = [[u32(0); group_size]; 3]
+  for i in 0..3 {
+    for k in 0..group_size { changes[i][k] = add_difference(0, codes[i][k]) }
+  }
 
-  xs.open()
-  ys.open()
-  zs.open()
-  var x_codes = xs.group(), y_codes = ys.group(), z_codes = zs.group()
   (x_at, y_at, z_at) = (4 * axis, 4 * ((axis + 1) % 3), 4 * ((axis + 2) % 3))
-  for k in 0..span.count {
-    Parallelogram { start, end, opposite } = offers.at(span.first + k)
+  for k, offer in offers {
+    Parallelogram { start, end, opposite } = parallelograms.unpack(offer)
     a = load(points, start, x_at, y_at, z_at)
     b = load(points, end, x_at, y_at, z_at)
     c = load(points, opposite, x_at, y_at, z_at)
-    x = corrected(guess(a.x, b.x, c.x), edit x_codes, k)
-    y = corrected(guess(a.y, b.y, c.y), edit y_codes, k)
-    z = corrected(height(a, b, c, float(x), float(y)), edit z_codes, k)
-    at = Int(span.first_new +% u16.wrap(span.first + k)) * point_size
+    x = guess(a.x, b.x, c.x).bits() +% changes[0][k]
+    y = guess(a.y, b.y, c.y).bits() +% changes[1][k]
+    z = height(a, b, c, float(x), float(y)).bits() +% changes[2][k]
+    at = Int(first_vertex +% u16.wrap(k)) * point_size
     points.store_le32(at + x_at, x)
     points.store_le32(at + y_at, y)
     points.store_le32(at + z_at, z)
   }
-
-  xs.close(x_codes.position())
-  ys.close(y_codes.position())
-  zs.close(z_codes.position())
 }
 
 inline fn load(points: [u8], vertex: u16, x_at: Int, y_at: Int, z_at: Int) -> Vec3<F32> {
@@ -182,8 +196,4 @@ inline fn load(points: [u8], vertex: u16, x_at: Int, y_at: Int, z_at: Int) -> Ve
     float(points.load_le32(at + y_at)),
     float(points.load_le32(at + z_at)),
   )
-}
-
-inline fn corrected(predicted: F32, edit codes: rice.Group, k: Int) -> u32 {
-  add_difference(predicted.bits(), codes.next(k, u32(exponent(predicted.bits()))))
 }

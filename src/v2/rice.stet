@@ -97,12 +97,12 @@ pub inline fn Writer.add_corrections(
   codes: Row,
   actual: Row,
   predicted: Row,
+  exponents: Row,
   count: Count,
 ) {
-  var exponents = [u32(0); group_size], errors = [F32(0); group_size]
+  var errors = [F32(0); group_size]
   var any_code = u32(0), worst = u32(0)
   for k in 0..group_size {
-    exponents[k] = u32(exponent(predicted[k]))
     error = (F32.from_bits(actual[k]) - F32.from_bits(predicted[k])).abs()
     errors[k] = if codes[k] == 0 { 0.0 } else { error }
     worst = max(worst, errors[k].bits())

@@ -229,7 +229,7 @@ fn Scan.compare<E: Copy>(self, read: concurrent fn(Size, edit [u8]) fails E) {
       workspace.0.unpack(@blocks[job], decoded, starts[job].in_cells, (at, part) => {
         edit original = workspace.1[..part.size]
         read(starts[job].at + at, edit original)
-        if part != original { fail Mismatch {} }
+        if not blocks.are_same(part, original) { fail Mismatch {} }
       })
     },
   )

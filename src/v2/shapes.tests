@@ -37,8 +37,8 @@ test "a crown with holes and faults comes back, shuffled or not" (seed: u64) {
 }
 
 test "vertices that complete their parallelograms cost almost nothing" {
-  // This is nearly all for the start of each row, which has no parallelogram.
-  expect expect_round_trip(samples.slope(1)) < 8.0
+  // This is for the start of each row, which has no parallelogram, and for the first group.
+  expect expect_round_trip(samples.slope(1)) < 10.0
 }
 
 test "uneven vertices in a plane only pay for two of their three axes" {

@@ -42,6 +42,9 @@ pub inline fn Run.end(edit self, count: RunCount, unused: u16) {
 
 const head_bits = 16
 
+// This many triangles are hashed at a time.
+const look_ahead = 32
+
 // A file could be made in which every corner collides. So a corner that's this far down a chain
 // counts as new, which only costs space.
 const max_probes = 24
@@ -50,7 +53,7 @@ const max_probes = 24
 // point's spare bytes have the one before it.
 pub type Welder {
   pub readonly points: Points = new_points(),
-  heads: Box<[u16; 1 << head_bits]> = Box.of([0; 1 << head_bits]),
+  heads: List<u16> = List.filled(1 << head_bits, 0),
   pub readonly unused: u16 = 1,
 }
 
@@ -66,51 +69,76 @@ pub fn Welder.has_room_for(self, triangle_count: Size) -> Bool {
 }
 
 // Numbers the corners of a run of records.
-pub fn Welder.weld_run(edit self, triangles: [u8], edit run: Run) {
+pub simd fn Welder.weld_run(edit self, triangles: [u8], edit run: Run) {
   require records.count(triangles) <= run_size, @has_room_for(records.count(triangles))
 
   count = records.count(triangles)
-  var unused = @unused
-  for t in 0..count {
-    record = triangles[t * records.record_size..][..records.record_size]
+  @weld(triangles, records.record_size, corners_start, (t, unused, corners) => {
     run.unused[margin + t] = unused
-    for place in 0..3 {
-      corner = record[corners_start + 12 * place..][..12]
-      run.corners[place][margin + t] = find_or_add(edit @points, edit @heads, edit unused, corner)
-    }
-  }
+    for place in 0..3 { run.corners[place][margin + t] = corners[place] }
+  })
 
-  @unused = unused
-  run.end(count, unused)
+  run.end(count, @unused)
 }
 
-// Numbers the corners of triangles that are given as nothing but those, and adds them to a list.
-pub fn Welder.weld_corners(edit self, corners: [u8], edit triangles: List<[u16; 3]>) {
-  require @has_room_for(corners.size / 36)
+// Numbers the corners of triangles that are given as nothing but those.
+pub simd fn Welder.weld_corners(edit self, corners: [u8], edit triangles: [[u16; 3]]) {
+  require corners.size == 36 * triangles.size, @has_room_for(triangles.size)
 
-  start = triangles.size
-  triangles.grow_by(corners.size / 36, [0; 3])
-  var unused = @unused
-  for t, edit triangle in triangles[start..] {
-    record = corners[t * 36..][..36]
-    for place in 0..3 {
-      triangle[place] =
-        find_or_add(edit @points, edit @heads, edit unused, record[12 * place..][..12])
+  @weld(corners, 36, 0, (t, _, numbers) => { triangles[t] = numbers })
+}
+
+// Each triangle takes `stride` bytes, and has its corners `start` bytes in. `found` is given its
+// position, the first vertex that was unused before it, and its vertices.
+inline fn Welder.weld(
+  edit self,
+  triangles: [u8],
+  stride: Int,
+  start: Int,
+  found: fn(Int, u16, [u16; 3]),
+) {
+  edit points = @points[..points_size]
+  edit heads = @heads[..1 << head_bits]
+  var unused = @unused, hashes = [u16(0); 3 * look_ahead]
+  count = triangles.size / stride
+  for first in 0..count by look_ahead {
+    part = triangles[first * stride..][..min(look_ahead, count - first) * stride]
+
+    // The heads are fetched beforehand, or each wrong guess at a branch would wait for one.
+    for t in 0..min(look_ahead, count - first) {
+      corners = part[t * stride + start..][..36]
+      for place in 0..3 {
+        hashes[3 * t + place] = hash_of(corners[12 * place..][..12])
+        heads.prefetch(hashes[3 * t + place])
+      }
+    }
+
+    for t in 0..min(look_ahead, count - first) {
+      (corners, before) = (part[t * stride + start..][..36], unused)
+      a = find_or_add(edit points, edit heads, edit unused, hashes[3 * t], corners[..12])
+      b = find_or_add(edit points, edit heads, edit unused, hashes[3 * t + 1], corners[12..24])
+      c = find_or_add(edit points, edit heads, edit unused, hashes[3 * t + 2], corners[24..])
+      found(first + t, before, [a, b, c])
     }
   }
 
   @unused = unused
+}
+
+inline fn hash_of(corner: [u8]) -> u16 {
+  mixed = corner.load_le64(0) ^ corner.load_le64(4).rotate_left(21)
+  u16((mixed *% 0xd6e8_feb8_6659_fd93) >> (64 - head_bits))
 }
 
 inline fn find_or_add(
   edit points: [u8],
-  edit heads: [u16; 1 << head_bits],
+  edit heads: [u16],
   edit unused: u16,
+  hash: u16,
   corner: [u8],
 ) -> u16 {
   (xy, z) = (corner.load_le64(0), corner.load_le32(8))
-  hash = ((xy +% u64(z) *% 0x9e37_79b9_7f4a_7c15) *% 0xd6e8_feb8_6659_fd93) >> (64 - head_bits)
-  head = heads[Int(hash)]
+  head = heads[hash]
   var vertex = head, probes = 0
   while vertex != 0 {
     at = Int(vertex) * point_size
@@ -122,7 +150,7 @@ inline fn find_or_add(
   added = unused
   points.store_le64(Int(added) * point_size, xy)
   points.store_le64(Int(added) * point_size + 8, u64(z) | (u64(head) << 32))
-  heads[Int(hash)] = added
+  heads[hash] = added
   unused += 1
   added
 }
