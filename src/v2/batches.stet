@@ -1,8 +1,8 @@
 // Triangles in columns, so that a recipe can be worked out for many of them at once.
-import vectors { vec3 }
+import vectors { Vec3, vec3 }
 import cpu/simd512
 import ../floats { correction }
-import ../recipes { Formula, Product, Recipe, exact_formula, from_unit_length }
+import ../recipes { Formula, Product, Recipe, Scaling, exact_formula, from_unit_length }
 import ../records { Bits, record_size }
 
 pub const batch_size = 128
@@ -161,7 +161,7 @@ simd fn Batch.predict_in_single(self, formula: Formula, edit predicted: Columns)
   formula.scaling.specialize(scaling => {
     each_lane(k => {
       n = vec3(products[0][k], products[1][k], products[2][k])
-      put(edit predicted, k, formula.finish(scaling.of_single(n, products[3][k])))
+      put(edit predicted, k, formula.finish(scale_single(scaling, n, products[3][k])))
     })
   })
 }
@@ -187,7 +187,7 @@ simd fn Batch.predict_in_double(self, formula: Formula, edit predicted: Columns)
   formula.scaling.specialize(scaling => {
     each_lane(k => {
       n = vec3(products[0][k], products[1][k], products[2][k])
-      put(edit predicted, k, formula.finish(scaling.of_double(n)))
+      put(edit predicted, k, formula.finish(scale_double(scaling, n)))
     })
   })
 }
@@ -197,6 +197,41 @@ inline fn Batch.multiply_in_double(self, product: Product, edit out: [[F64; batc
     n = product.in_double(@corners(k))
     (out[0][k], out[1][k], out[2][k]) = (n.x, n.y, n.z)
   })
+}
+
+// These two give what `Scaling.of_single` and `of_double` do, with fewer divisions.
+inline fn scale_single(scaling: Scaling, n: Vec3<F32>, squared: F32) -> Vec3<F32> {
+  match scaling {
+    :other_length => over(n.to_f64(), F64(squared).sqrt())
+    :converted => scale_double(:divided, n.to_f64())
+    else => scaling.of_single(n, squared)
+  }
+}
+
+inline fn scale_double(scaling: Scaling, n: Vec3<F64>) -> Vec3<F32> {
+  length = (n.x * n.x + n.y * n.y + n.z * n.z).sqrt()
+  match scaling {
+    :divided => over(n, length)
+    :other_length => over(n, F64(F32(length)))
+    else => scaling.of_double(n)
+  }
+}
+
+inline fn over(n: Vec3<F64>, length: F64) -> Vec3<F32> {
+  inverse = 1.0 / length
+  vec3(
+    quotient(n.x, length, inverse),
+    quotient(n.y, length, inverse),
+    quotient(n.z, length, inverse),
+  )
+}
+
+// Multiplying by the inverse, and correcting that once, rounds just as dividing does (Markstein).
+// Nothing that comes from floats can overflow here, but the length may be infinite.
+inline fn quotient(x: F64, length: F64, inverse: F64) -> F32 {
+  rough = x * inverse
+  corrected = (-rough.mul_add(length, -x)).mul_add(inverse, rough)
+  F32(if inverse == 0.0 { rough } else { corrected })
 }
 
 // A batch's normals and their predictions, with the axes in the order of `Recipe.axes`. Past the
@@ -216,7 +251,7 @@ pub simd fn Batch.correct(self, recipe: Recipe, edit out: Corrections) -> u32 {
       put(edit out.actual, k, normal)
     })
   } else {
-    for axis in 0..3 { out.actual[axis] = @columns[axis] }
+    each_lane(k => put(edit out.actual, k, @normal(k)))
   }
 
   var total = u32(0)

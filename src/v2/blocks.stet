@@ -157,39 +157,49 @@ pub fn Packer.pack<E>(edit self, span: Span, read: fn(Size, edit [u8]) fails E) 
   )
 }
 
+// Writes that end at a multiple of this cost the system less, most of all while it's syncing.
+const write_unit = 1 << 16
+
 // `cursors` has the next triangle of each cell.
 pub type Unpacker {
   shapes: shapes.Decoder = shapes.Decoder(),
   cursors: [Size; 256] = [0; 256],
-  restored: List<u8> = new_buffer(),
+  restored: List<u8> = List.filled(run_size * record_size + write_unit, 0),
 }
 
 pub fn Unpacker.new() -> Unpacker { Unpacker {} }
 
-// Passes each run's records to `write`, with their offset in the block. They can't be trusted until
-// this has returned. `starts` says how many of each cell's triangles come before the block.
+// Where a block starts: in the original, and in each cell.
+pub data Start { at: Size, in_cells: List<Size> }
+
+// Passes the block's records to `write` in pieces, each with its place in the original. They can't
+// be trusted until this has returned.
 pub fn Unpacker.unpack<E>(
   edit self,
   block: Block,
+  start: Start,
   decoded: [Decoded],
-  starts: [Size],
   write: fn(Size, [u8]) fails E,
 ) {
-  var checksum = u32(0)
+  var checksum = u32(0), at = start.at, held = 0
   @shapes.reset()
-  @cursors[..starts.size].copy_from(starts)
+  @cursors[..start.in_cells.size].copy_from(start.in_cells)
   for number, run in block.runs {
-    @restore(run, decoded) catch cursor.Error(_) { fail Damage.malformed }
-    triangles = @restored[..run.triangle_count * record_size]
-    checksum = crc.crc32c(checksum, triangles)
-    write(number * run_size * record_size, triangles)
+    @restore(run, decoded, held) catch cursor.Error(_) { fail Damage.malformed }
+    size = held + run.triangle_count * record_size
+    checksum = crc.crc32c(checksum, @restored[held..size])
+    held = if number + 1 == block.runs.size { 0 } else { (at + size) % write_unit }
+    write(at, @restored[..size - held])
+    @restored.copy_items(size - held, 0, held)
+    at += size - held
   }
 
   if checksum != block.checksum { fail Damage.wrong_result }
 }
 
-fn Unpacker.restore(edit self, run: Run, decoded: [Decoded]) {
-  edit triangles = @restored[..run.triangle_count * record_size]
+// Puts the run's records in `restored`, from the byte that's `at`.
+fn Unpacker.restore(edit self, run: Run, decoded: [Decoded], at: Size) {
+  edit triangles = @restored[at..][..run.triangle_count * record_size]
   match run.corners {
     :strips(strips) => {
       @shapes.next(strips, run.triangle_count)
@@ -208,7 +218,7 @@ fn Unpacker.restore(edit self, run: Run, decoded: [Decoded]) {
 
 fn Unpacker.restores(edit self, coded: [u8], original: [u8]) -> Bool {
   var input = cursor.new(coded)
-  @restore(parse_run(edit input, records.count(original), none), []) catch _ { return false }
+  @restore(parse_run(edit input, records.count(original), none), [], 0) catch _ { return false }
   are_same(@restored[..original.size], original)
 }
 

@@ -102,14 +102,21 @@ pub simd fn collect(
   edit cursors: [Size; 256],
   edit triangles: [u8],
 ) {
-  for index, choice in choices[..records.count(triangles)] {
-    cell = decoded[choice]
-    corners = cell.triangles.get(cursors[choice]) else fail Damage.malformed
-    cursors[choice] += 1
-    vertices.store_corners(
-      cell.points,
-      corners,
-      edit triangles[index * record_size..][..record_size],
-    )
+  // The points are all over memory, so they're fetched some triangles before they're needed.
+  var found = [[u16(0); 3]; 32]
+  count = records.count(triangles)
+  for first in 0..count by found.size {
+    part = choices[first..min(first + found.size, count)]
+    for k, choice in part {
+      cell = decoded[choice]
+      found[k] = cell.triangles.get(cursors[choice]) else fail Damage.malformed
+      cursors[choice] += 1
+      for vertex in found[k] { cell.points.prefetch(Int(vertex) * point_size) }
+    }
+
+    for k, choice in part {
+      edit record = triangles[(first + k) * record_size..][..record_size]
+      vertices.store_corners(decoded[choice].points, found[k], edit record)
+    }
   }
 }

@@ -11,7 +11,7 @@ import cursor
 import leb128
 import ../damage { Damage }
 import ../records { header_size, record_size }
-import ./blocks { Block, Mismatch, Packer, Span, Unpacker, max_block_size }
+import ./blocks { Block, Mismatch, Packer, Span, Start, Unpacker, max_block_size }
 import ./cells { Cell, Decoded }
 import ./crew
 import ./dealing { Depth, Tree }
@@ -174,9 +174,6 @@ pub fn Scan.original_size(self) -> Size {
   header_size + @blocks.sum(block => block.triangle_count) * record_size + @tail.size
 }
 
-// Where a block starts: in the original, and in each cell.
-data Start { at: Size, in_cells: List<Size> }
-
 fn Scan.starts(self) -> List<Start> {
   var start = Start { at: header_size, in_cells: List.filled(@cells.size, 0) }
   var starts = List<Start>()
@@ -206,14 +203,7 @@ pub fn Scan.restore<E: Copy>(
   crew.each_while(
     @blocks.size,
     Unpacker.new,
-    (edit unpacker, job) => {
-      unpacker.unpack(
-        @blocks[job],
-        decoded,
-        starts[job].in_cells,
-        (at, part) => write(starts[job].at + at, part),
-      )
-    },
+    (edit unpacker, job) => unpacker.unpack(@blocks[job], starts[job], decoded, write),
     () => meanwhile(),
   )
 }
@@ -224,11 +214,12 @@ fn Scan.compare<E: Copy>(self, read: concurrent fn(Size, edit [u8]) fails E) {
   (starts, decoded) = (@starts(), @decode_cells())
   _ = crew.map(
     @blocks.size,
-    () => (Unpacker(), blocks.new_buffer()),
+    () => (Unpacker(), List<u8>()),
     (edit workspace, job) => {
-      workspace.0.unpack(@blocks[job], decoded, starts[job].in_cells, (at, part) => {
+      workspace.0.unpack(@blocks[job], starts[job], decoded, (at, part) => {
+        workspace.1.grow_to(part.size, 0)
         edit original = workspace.1[..part.size]
-        read(starts[job].at + at, edit original)
+        read(at, edit original)
         if not blocks.are_same(part, original) { fail Mismatch {} }
       })
     },
@@ -243,7 +234,7 @@ pub fn Scan.decode(self) -> List<u8> {
   // This grows as blocks are decoded, so memory is only taken for triangles that are really there.
   var original = copy @header
   for number, start in @starts() {
-    unpacker.unpack(@blocks[number], decoded, start.in_cells, (_, part) => original.extend(part))
+    unpacker.unpack(@blocks[number], start, decoded, (_, part) => original.extend(part))
   }
 
   original.extend(@tail)
