@@ -107,11 +107,14 @@ pub inline fn exact_formula(is_reversed: Bool) -> Formula {
   Formula { product: :cross(:first, :double), scaling: :divided, is_reversed }
 }
 
-pub inline fn Formula.finish(self, normal: Vec3<F32>) -> Bits {
-  n = if @is_reversed { -normal } else { normal }
+pub inline fn Formula.finish(self, n: Vec3<F32>) -> Bits {
+  flip = u32(@is_reversed) << 31
+  [finished(n.x, flip), finished(n.y, flip), finished(n.z, flip)]
+}
 
-  // Most programs write zeros for a triangle that has collapsed.
-  [bits_if_finite(n.x, 0), bits_if_finite(n.y, 0), bits_if_finite(n.z, 0)]
+// Most programs write zeros for a triangle that has collapsed.
+inline fn finished(component: F32, flip: u32) -> u32 {
+  if component.is_finite() { component.bits() ^ flip } else { 0 }
 }
 
 // Returns the last-bit differences that turn a prediction into the actual normal.

@@ -4,10 +4,12 @@ import cpu/simd512
 import ../floats { correction }
 import ../recipes { Formula, Product, Recipe, Scaling, exact_formula, from_unit_length }
 import ../records { Bits, record_size }
+import ./rice { group_size }
 
 pub const batch_size = 128
 pub const batch_bytes = batch_size * record_size
 
+pub type Count = Int where 0 <= it <= batch_size
 pub type Column = [u32; batch_size]
 pub type Columns = [Column; 3]
 
@@ -19,7 +21,7 @@ const lanes = 16
 // the triangle that comes before the batch.
 pub type Batch {
   columns: [Column; 12] = [[0; batch_size]; 12],
-  pub readonly count: Int = 0,
+  pub readonly count: Count = 0,
   before: Bits = [0; 3],
 }
 
@@ -98,13 +100,16 @@ pub inline fn quads_to_rows(item: fn(Int, Int) -> u32) -> [[u32; lanes]; 4] {
   rows
 }
 
-// Calls `f` with each place in a batch, in loops that are each one vector long.
-pub inline fn each_lane(f: fn(Int)) {
-  // A `for` would be unrolled, and the code is large enough already.
-  var first = 0
-  while first <= batch_size - lanes {
-    for k in 0..lanes { f(first + k) }
-    first += lanes
+// Calls `f` with the first `count` places of a batch, and any more that fill a group of Rice codes.
+// Each inner loop is one vector long.
+pub inline fn each_lane(count: Int, f: fn(Int)) { each_by(lanes, count, f) }
+
+// A vector holds half as many doubles.
+inline fn each_double(count: Int, f: fn(Int)) { each_by(lanes / 2, count, f) }
+
+inline fn each_by(width: Int, count: Int, f: fn(Int)) {
+  for vector in 0..min(count.round_up(group_size), batch_size) / width {
+    for k in 0..width { f(vector * width + k) }
   }
 }
 
@@ -159,7 +164,7 @@ simd fn Batch.predict_in_single(self, formula: Formula, edit predicted: Columns)
   }
 
   formula.scaling.specialize(scaling => {
-    each_lane(k => {
+    each_by(if scaling is :other_length | :converted { lanes / 2 } else { lanes }, @count, k => {
       n = vec3(products[0][k], products[1][k], products[2][k])
       put(edit predicted, k, formula.finish(scale_single(scaling, n, products[3][k])))
     })
@@ -167,7 +172,7 @@ simd fn Batch.predict_in_single(self, formula: Formula, edit predicted: Columns)
 }
 
 inline fn Batch.multiply_in_single(self, product: Product, edit out: [[F32; batch_size]; 4]) {
-  each_lane(k => {
+  each_lane(@count, k => {
     (n, squared) = product.in_single(@corners(k))
     (out[0][k], out[1][k], out[2][k], out[3][k]) = (n.x, n.y, n.z, squared)
   })
@@ -185,7 +190,7 @@ simd fn Batch.predict_in_double(self, formula: Formula, edit predicted: Columns)
   }
 
   formula.scaling.specialize(scaling => {
-    each_lane(k => {
+    each_double(@count, k => {
       n = vec3(products[0][k], products[1][k], products[2][k])
       put(edit predicted, k, formula.finish(scale_double(scaling, n)))
     })
@@ -193,7 +198,7 @@ simd fn Batch.predict_in_double(self, formula: Formula, edit predicted: Columns)
 }
 
 inline fn Batch.multiply_in_double(self, product: Product, edit out: [[F64; batch_size]; 3]) {
-  each_lane(k => {
+  each_double(@count, k => {
     n = product.in_double(@corners(k))
     (out[0][k], out[1][k], out[2][k]) = (n.x, n.y, n.z)
   })
@@ -243,7 +248,7 @@ pub simd fn Batch.correct(self, recipe: Recipe, edit out: Corrections) -> u32 {
   simd512.enable()
   @predict(recipe, edit out.predicted)
   if recipe is :unrounded(_) {
-    each_lane(k => {
+    each_lane(@count, k => {
       guess = at(out.predicted, k)
       (turned, normal) = (longest_last(guess, guess), longest_last(@normal(k), guess))
       last = from_unit_length(turned[2], normal[0], normal[1])
@@ -251,12 +256,12 @@ pub simd fn Batch.correct(self, recipe: Recipe, edit out: Corrections) -> u32 {
       put(edit out.actual, k, normal)
     })
   } else {
-    each_lane(k => put(edit out.actual, k, @normal(k)))
+    each_lane(@count, k => put(edit out.actual, k, @normal(k)))
   }
 
   var total = u32(0)
   for axis in 0..3 {
-    each_lane(k => {
+    each_lane(@count, k => {
       code = correction(out.actual[axis][k], out.predicted[axis][k])
       out.codes[axis][k] = if u32(k) < u32.wrap(@count) { code } else { 0 }
       total = total +% u32(out.codes[axis][k].bit_width())

@@ -35,6 +35,14 @@ pub inline fn Writer.batch(edit self, f: fn(fn(u64, Int))) {
 
 pub fn Writer.add(edit self, field: u64, width: Width) { @batch(add => add(field, width)) }
 
+pub data Fields<count> { values: [u64; count], widths: [u64; count] }
+
+pub inline fn Writer.add_all<count>(edit self, fields: Fields<count>) {
+  @batch(add => {
+    for k in 0..count { add(fields.values[k], Int(fields.widths[k] & 63)) }
+  })
+}
+
 pub fn Writer.written(self) -> [u8] { @bytes[..@cursor.at + Int(@cursor.filled > 0)] }
 
 // `padded` has zeros after the stream's `size` bytes. `position` counts bits.

@@ -9,19 +9,19 @@
 // to it. A relative change of u moves a number by at most one float.
 import vectors { Vec3, vec3 }
 import cpu/simd512
-import ../recipes { Formula, Product, Recipe }
+import ../recipes { Formula, Product, Recipe, Scaling }
 import ../records { Bits, to_floats }
 import ./batches { each_lane, Batch, Corrections, batch_size, magnitude }
 
-// A narrow family leaves out the `converted` scaling, which rounds least like the others, so its
-// bound is tighter.
+// Each recipe is in one of the first four. The others are narrower, so their bounds are tighter.
 pub type Family =
   | single(Product)  // The scaled recipes that have this product, which is in single precision.
   | double           // The scaled recipes whose products are in double precision.
   | unscaled
   | only(Recipe)
-  | narrow_single(Product)
-  | narrow_double
+  | unconverted(Product)  // The scaled recipes that have this product, apart from `converted`.
+  | unconverted_double
+  | converted_double
 
 pub fn family_of(recipe: Recipe) -> Family {
   :computed(formula) = recipe else return :only(recipe)
@@ -29,28 +29,35 @@ pub fn family_of(recipe: Recipe) -> Family {
   if formula.product.is_single() { :single(formula.product) } else { :double }
 }
 
-pub fn narrow_family_of(recipe: Recipe) -> Family? {
-  :computed(formula) = recipe else return none
-  if formula.scaling is :unscaled | :converted { return none }
-  if formula.product.is_single() { :narrow_single(formula.product) } else { :narrow_double }
+// The widest come first.
+pub fn narrow_families_of(recipe: Recipe) -> List<Family> {
+  :computed(Formula { product, scaling, .. }) = recipe else return []
+  match scaling {
+    :unscaled => []
+    :converted => if product.is_single() { [] } else { [:converted_double] }
+    _ if product.is_single() => [:unconverted(product)]
+    else => [:unconverted_double, :unconverted(product)]
+  }
 }
 
 // No recipe of the family needs fewer correction bits than this for the batch.
 pub fn Family.least_cost(self, batch: Batch, edit scratch: Corrections) -> u32 {
   match self {
     :single(product) => single_bound(batch, product, 4)
-    :narrow_single(product) => single_bound(batch, product, 2)
     :double => double_bound(batch)
-    :narrow_double => narrow_double_bound(batch)
     :unscaled => unscaled_bound(batch)
     :only(recipe) => batch.correct(recipe, edit scratch)
+    :unconverted(product) if product.is_single() => single_bound(batch, product, 2)
+    :unconverted(product) => unconverted_double_bound(batch, product)
+    :unconverted_double => shared_double_bound(batch)
+    :converted_double => converted_double_bound(batch)
   }
 }
 
 // Adds up `bound` over the batch. Past its count, the normals and corners are 0, and so are bounds.
 inline fn total(batch: Batch, bound: fn(Bits, [Bits; 3]) -> u32) -> u32 {
   var bounds = [u32(0); batch_size], sum = u32(0)
-  each_lane(k => { bounds[k] = bound(batch.normal(k), batch.corners(k)) })
+  each_lane(batch.count, k => { bounds[k] = bound(batch.normal(k), batch.corners(k)) })
   for k in 0..batch_size { sum = sum +% bounds[k] }
   sum
 }
@@ -92,15 +99,48 @@ simd fn double_bound(batch: Batch) -> u32 {
   })
 }
 
-// Measured in double precision, only that 1u is left.
-simd fn narrow_double_bound(batch: Batch) -> u32 {
+// Where the edges are exact, these recipes all predict the same.
+simd fn converted_double_bound(batch: Batch) -> u32 {
   simd512.enable()
   total(batch, (normal, corners) => {
-    n = Product.cross(:first, :mixed).in_double(corners)
-    squared = n.dot(n)
-    unit = n.scale(1.0 / squared.sqrt()).to_f32()
-    bits_beyond(normal, unit, 1) & in_range(F32(squared)) & has_exact_edges(corners)
+    (n, squared) = Product.cross(:first, :mixed).in_single(corners)
+    unit = Scaling.divided.of_single(n, squared)
+    bits_beyond(normal, unit, 0) & in_range(squared) & has_exact_edges(corners)
   })
+}
+
+// Measured from the `reciprocal` scaling in double precision, only that 1u is left.
+simd fn unconverted_double_bound(batch: Batch, product: Product) -> u32 {
+  simd512.enable()
+  var bound = u32(0)
+  match product {
+    :cross(pivot, :mixed) =>
+      pivot.specialize(known => { bound = near_double(batch, :cross(known, :mixed)) })
+    :cross(pivot, _) =>
+      pivot.specialize(known => { bound = near_double(batch, :cross(known, :double)) })
+    else => bound = near_double(batch, :double_newell)
+  }
+
+  bound
+}
+
+simd fn shared_double_bound(batch: Batch) -> u32 {
+  simd512.enable()
+  total(
+    batch,
+    (normal, corners) => beyond_double(:cross(:first, :mixed), normal, corners)
+      & has_exact_edges(corners),
+  )
+}
+
+inline fn near_double(batch: Batch, product: Product) -> u32 {
+  total(batch, (normal, corners) => beyond_double(product, normal, corners))
+}
+
+inline fn beyond_double(product: Product, normal: Bits, corners: [Bits; 3]) -> u32 {
+  n = product.in_double(corners)
+  squared = n.dot(n)
+  bits_beyond(normal, n.scale(1.0 / squared.sqrt()).to_f32(), 1) & in_range(F32(squared))
 }
 
 // This and `in_range` return all ones for yes. Floats that have one sign, and are within a factor

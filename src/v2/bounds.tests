@@ -8,9 +8,7 @@ fn batch_of(triangles: [Triangle]) -> Batch {
   batch
 }
 
-fn families_of(recipe: Recipe) -> List<Family> {
-  [family_of(recipe), narrow_family_of(recipe) else family_of(recipe)]
-}
+fn families_of(recipe: Recipe) -> List<Family> { [family_of(recipe)] + narrow_families_of(recipe) }
 
 // Gives the triangles each recipe's own normals, for which its family's bound has to be 0.
 fn expect_predictions_covered(triangles: [Triangle]) {

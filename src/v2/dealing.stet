@@ -73,14 +73,14 @@ pub simd fn Tree.choose(self, triangles: [u8], edit choices: Choices) {
   var batch = Batch(), keys = batches.blank, nodes = [u32(0); batch_size]
   for number in 0..batches.count_in(triangles) {
     batch.load(triangles, number)
-    each_lane(k => {
+    each_lane(batch.count, k => {
       corners = batch.corners(k)
       batches.put(edit keys, k, [key(corners, 0), key(corners, 1), key(corners, 2)])
       nodes[k] = 1
     })
 
     for _ in 0..@depth {
-      each_lane(k => {
+      each_lane(batch.count, k => {
         node = @nodes[Int(nodes[k] & 255)]
         (x, y, z) = (keys[0][k], keys[1][k], keys[2][k])
         y_or_z = if node & 1 == 1 { y } else { z }
@@ -91,7 +91,7 @@ pub simd fn Tree.choose(self, triangles: [u8], edit choices: Choices) {
 
     first_leaf = u32(1) << @depth
     edit part = choices[number * batch_size..][..batch_size]
-    each_lane(k => { part[k] = u8.wrap(nodes[k] -% first_leaf) })
+    each_lane(batch.count, k => { part[k] = u8.wrap(nodes[k] -% first_leaf) })
   }
 }
 

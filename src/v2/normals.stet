@@ -10,7 +10,7 @@ import ../normals as plain
 import ../recipes { Recipe, from_unit_length }
 import ../records { Bits, record_size }
 import ./batches { each_lane, Batch, Columns, Corrections, batch_bytes, batch_size, blank }
-import ./bounds { Family, family_of, narrow_family_of }
+import ./bounds { Family, family_of, narrow_families_of }
 import ./rice { Row, group_size, row_of }
 
 const unrounded = recipes.all.find(:unrounded(false)) else panic("it's a recipe")
@@ -115,15 +115,20 @@ fn load_all(triangles: [u8]) -> List<Batch> {
 
 // Drops the rivals whose narrow families can't cost less than `cost`.
 fn Encoder.rule_out_narrowly(edit self, edit rivals: List<Int>, loaded: [Batch], cost: Int) {
-  var tried = List<Family>()
-  for rival in copy rivals {
-    family = narrow_family_of(recipes.all[rival]) else continue
-    if tried.has(family) { continue }
-    tried.push(family)
-    if loaded.sum(batch => Int(family.least_cost(batch, edit @corrections))) >= cost {
-      rivals.retain(other => narrow_family_of(recipes.all[other]) != family)
+  var tried = List<Family>(), ruled_out = List<Family>()
+  rivals.retain(rival => {
+    for family in narrow_families_of(recipes.all[rival]) {
+      if not tried.has(family) {
+        tried.push(family)
+        floor = loaded.sum(batch => Int(family.least_cost(batch, edit @corrections)))
+        if floor >= cost { ruled_out.push(family) }
+      }
+
+      if ruled_out.has(family) { return false }
     }
-  }
+
+    true
+  })
 }
 
 // Takes and returns positions in `recipes.all`.
@@ -188,7 +193,7 @@ simd fn apply(edit readers: [rice.Reader], recipe: Recipe, count: Int, edit norm
   }
 
   var turned = blank
-  each_lane(k => {
+  each_lane(count, k => {
     batches.put(
       edit turned,
       k,
@@ -198,12 +203,12 @@ simd fn apply(edit readers: [rice.Reader], recipe: Recipe, count: Int, edit norm
 
   correct(edit readers[0], count, edit turned[0])
   correct(edit readers[1], count, edit turned[1])
-  each_lane(k => {
+  each_lane(count, k => {
     turned[2][k] = from_unit_length(turned[2][k], turned[0][k], turned[1][k])
   })
 
   correct(edit readers[2], count, edit turned[2])
-  each_lane(k => {
+  each_lane(count, k => {
     batches.put(edit normals, k, batches.turned_back(batches.at(turned, k), batches.at(normals, k)))
   })
 }

@@ -13,7 +13,7 @@ import cpu/simd512
 import ../damage { Damage }
 import ../floats { exponent }
 import ../models { add_difference, difference }
-import ./bits
+import ./bits { Fields }
 
 pub const group_size = 32
 
@@ -52,43 +52,56 @@ pub simd fn Writer.add(edit self, level: Level, codes: Row, exponents: Row, coun
   if level == 0 { return }
 
   var lengths = [u32(0); group_size], lows = [u32(0); group_size], widths = [u32(0); group_size]
-  var any_width = u32(0)
   for k in 0..group_size {
     shift = low_bit_count(level, exponents[k])
     is_escaped = codes[k] >> shift >= escape
     lengths[k] = min(codes[k] >> shift, escape) + 1
     lows[k] = if is_escaped { codes[k] } else { codes[k] & low_mask(shift) }
     widths[k] = if u32(k) >= u32(count) { 0 } else if is_escaped { 32 } else { u32(shift) }
-    any_width |= widths[k]
   }
 
   // Neighbors are joined in vectors, so that fewer fields have to be added one after another.
-  var unary = [u32(0); group_size / 2], unary_widths = [u32(0); group_size / 2]
-  for k in 0..group_size / 2 {
-    (first, second) = (lengths[2 * k], lengths[2 * k + 1])
-    unary_widths[k] = first +% second
-    unary[k] = ((u32(1) << Int(first & 31)) | (u32(1) << Int(unary_widths[k] & 31))) >> 1
+  ones = row_of(k => u32(1) << Int((lengths[k] -% 1) & 31))
+  @quotients.add_all(joined(pairs_of(ones, lengths)))
+  widest = widest_pair(widths)
+  if widest == 0 { return }
+  pairs = pairs_of(lows, widths)
+  if 2 * widest <= bits.max_width {
+    @rest.add_all(joined(pairs))
+  } else if widest <= bits.max_width {
+    @rest.add_all(pairs)
+  } else {
+    for k in 0..group_size { @rest.add(lows[k], widths[k]) }
+  }
+}
+
+const pair_count = group_size / 2
+
+inline fn widest_pair(widths: Row) -> u32 {
+  var widest = u32(0)
+  for k in 0..pair_count { widest = max(widest, widths[2 * k] +% widths[2 * k + 1]) }
+  widest
+}
+
+inline fn pairs_of(values: Row, widths: Row) -> Fields<pair_count> {
+  var pairs = Fields { values: [u64(0); pair_count], widths: [u64(0); pair_count] }
+  for k in 0..pair_count {
+    pairs.values[k] = u64(values[2 * k]) | (u64(values[2 * k + 1]) <<% Int(widths[2 * k] & 63))
+    pairs.widths[k] = u64(widths[2 * k] +% widths[2 * k + 1])
   }
 
-  @quotients.batch(add => {
-    for k in 0..group_size / 4 {
-      (first, second) = (Int(unary_widths[2 * k] & 31), Int(unary_widths[2 * k + 1]))
-      add(u64(unary[2 * k]) | (u64(unary[2 * k + 1]) << first), first + second)
-    }
-  })
+  pairs
+}
 
-  if any_width == 0 { return }
-  @rest.batch(add => {
-    for k in 0..group_size / 2 {
-      (first, second) = (Int(widths[2 * k]), Int(widths[2 * k + 1]))
-      if first + second <= bits.max_width {
-        add(u64(lows[2 * k]) | (u64(lows[2 * k + 1]) <<% first), first + second)
-      } else {
-        add(u64(lows[2 * k]), first)
-        add(u64(lows[2 * k + 1]), second)
-      }
-    }
-  })
+inline fn joined(pairs: Fields<pair_count>) -> Fields<8> {
+  var quads = Fields { values: [u64(0); 8], widths: [u64(0); 8] }
+  for k in 0..8 {
+    quads.values[k] =
+      pairs.values[2 * k] | (pairs.values[2 * k + 1] <<% Int(pairs.widths[2 * k] & 63))
+    quads.widths[k] = pairs.widths[2 * k] +% pairs.widths[2 * k + 1]
+  }
+
+  quads
 }
 
 // Adds codes that correct the predicted floats to the actual ones, at a level that suits them.
@@ -193,7 +206,7 @@ pub simd fn Reader.next(edit self, exponents: Row, count: Count, edit codes: Row
   simd512.enable()
   @open()
   group = @group()
-  var widths = [u32(0); group_size], any_width = u32(0)
+  var widths = [u32(0); group_size]
   for k in 0..group_size {
     shift = u32(low_bit_count(group.level, exponents[k]))
     widths[k] = if u32(k) >= u32(count) {
@@ -203,12 +216,23 @@ pub simd fn Reader.next(edit self, exponents: Row, count: Count, edit codes: Row
     } else {
       shift
     }
-
-    any_width |= widths[k]
   }
 
   var lows = [u32(0); group_size], position = group.position
-  if any_width != 0 {
+  widest = widest_pair(widths)
+  if 0 < widest <= bits.max_width {
+    var pairs = [u64(0); pair_count], pair_widths = [u32(0); pair_count]
+    for k in 0..pair_count { pair_widths[k] = (widths[2 * k] +% widths[2 * k + 1]) & 63 }
+    for k in 0..pair_count {
+      pairs[k] = bits.peek_at(group.low_bits, position)
+      position += pair_widths[k]
+    }
+
+    for k in 0..pair_count {
+      lows[2 * k] = u32.wrap(pairs[k])
+      lows[2 * k + 1] = u32.wrap(pairs[k] >> Int(widths[2 * k] & 63))
+    }
+  } else if widest > 0 {
     for k in 0..group_size {
       lows[k] = u32.wrap(bits.peek_at(group.low_bits, position))
       position += widths[k]
@@ -217,8 +241,8 @@ pub simd fn Reader.next(edit self, exponents: Row, count: Count, edit codes: Row
 
   for k in 0..group_size {
     shift = Int(widths[k] & 31)
-    joined = (u32(group.quotients[k]) <<% shift) | (lows[k] & low_mask(shift))
-    codes[k] = if widths[k] == 32 { lows[k] } else { joined }
+    whole = (u32(group.quotients[k]) <<% shift) | (lows[k] & low_mask(shift))
+    codes[k] = if widths[k] == 32 { lows[k] } else { whole }
   }
 
   @close(position)
