@@ -17,8 +17,9 @@ import ./crew
 import ./dealing { Depth, Tree }
 import ./shapes { Misfit }
 
-// Each block has to repeat the row of vertices before it, so a block is never much less than this.
-const least_block_size = 1 << 14
+// Each block has to repeat the row of vertices before it, which adds about 1% to a small crown. So
+// a file isn't cut into blocks of less than this.
+const least_block_size = 36_000
 
 // Blocks come in multiples of this, so that the usual numbers of cores are kept equally busy.
 const usual_cores = 4

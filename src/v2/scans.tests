@@ -79,9 +79,10 @@ test "the check on a shuffled file finds any byte that differs" (at: u16) {
 
 test block_size_for {
   1         => 1
-  32_767    => 32_767
-  32_768    => 16_384
-  100_000   => 25_000
+  71_999    => 71_999
+  72_000    => 36_000
+  100_000   => 50_000
+  144_000   => 36_000
   262_144   => 65_536
   300_000   => 37_500
   1_000_000 => 62_500
