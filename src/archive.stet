@@ -20,7 +20,7 @@ const checksum_size = 4
 const body_start = 10
 
 // Version 1 packs a smaller file in a few milliseconds, and a little more tightly.
-const least_scan_size = 400_000
+pub const least_scan_size = 400_000
 
 // A method is written as its position here.
 table Method | version: u8 {

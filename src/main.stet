@@ -32,7 +32,6 @@ fn Command.input(self) -> cli.File {
 }
 
 fn run(command: Command) {
-  crew.spread_out()
   match command {
     :pack(original, packed, saving) => pack(original.path(), packed.path(), saving)
     :unpack(packed, original, saving) => unpack(packed.path(), original.path(), saving)
@@ -56,7 +55,8 @@ fn pack(from: Path, to: Path, saving: Saving) {
 // meanwhile.
 fn pack_as_scan(from: Path) -> List<u8>? {
   stat = try io.stat(from)
-  if stat.kind is not :file { return none }
+  if stat.kind is not :file or stat.size < archive.least_scan_size { return none }
+  crew.spread_out()
   file = io.open(from)
   before = file.stat()
   packed = archive.pack_scan(before.size, (at, edit part) => {
@@ -86,6 +86,7 @@ fn unpack(from: Path, to: Path, saving: Saving) {
   if io.is_same_file(from, to) { fail OutputIsInput {} }
   if archive.parts_of(packed) is :scan(scan)
       and drafts.begin(to, saving.force, scan.original_size()) is some(draft) {
+    crew.spread_out()
     fill_and_publish(draft, scan)
     return
   }
