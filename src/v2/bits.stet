@@ -67,12 +67,6 @@ pub inline fn Reader.window(self) -> [u8] {
 
 pub inline fn Reader.peek(self) -> u64 { peek_at(@window(), @position & 7) }
 
-pub inline fn Reader.next(edit self, width: Width) -> u64 {
-  field = @peek() & ((u64(1) << width) - 1)
-  @position += width
-  field
-}
-
 // Fails unless the position is in the stream's last byte.
 pub fn Reader.finish(self) {
   if @position.ceil_div(8) != @size { fail Damage.malformed }

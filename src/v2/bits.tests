@@ -1,3 +1,9 @@
+fn Reader.next(edit self, width: Width) -> u64 {
+  field = @peek() & ((u64(1) << width) - 1)
+  @position += width
+  field
+}
+
 test "fields are read back as they were written" (fields: List<(u64, Width)>) {
   var writer = Writer()
   for (field, width) in fields { writer.add(field % (u64(1) << width), width) }

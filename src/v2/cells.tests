@@ -1,5 +1,10 @@
-import ../records { Triangle, corners_start, record_size }
+import ../records { Bits, Triangle, corners_start, record_size }
 import ../samples { OddTriangle, battered, crown, records_of, shuffled, tangle }
+
+fn point_at(points: [u8], vertex: u16) -> Bits {
+  at = Int(vertex) * point_size
+  [points.load_le32(at), points.load_le32(at + 4), points.load_le32(at + 8)]
+}
 
 fn corners_of(triangles: [Triangle]) -> List<u8> {
   records_of(triangles)
@@ -16,8 +21,7 @@ fn expect_round_trip(triangles: [Triangle]) -> F64 {
   decoded = parse(bytes).decode(edit decoder)
   expect decoded.triangles.size == triangles.size
   for t, triangle in triangles {
-    expect decoded.triangles[t].map(vertex => vertices.point_at(decoded.points, vertex))
-      == triangle.corners
+    expect decoded.triangles[t].map(vertex => point_at(decoded.points, vertex)) == triangle.corners
   }
 
   F64(8 * bytes.size) / F64(triangles.size)

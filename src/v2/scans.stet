@@ -72,7 +72,7 @@ pub fn encode<E: Copy>(
   out.extend(header)
   cursor.put_length_prefixed(edit out, tail)
   leb128.put(edit out, u64(coded_cells.size))
-  for cell in coded_cells { cursor.put_length_prefixed(edit out, cell) }
+  for cell in take coded_cells { cursor.put_length_prefixed(edit out, cell) }
   for block in coded_blocks { cursor.put_length_prefixed(edit out, block) }
 
   scan = parse(out[start..]) catch _ { fail Mismatch {} }
@@ -137,7 +137,9 @@ fn encode_shuffled<E: Copy>(
     packer.pack(parts)
   })
 
-  (coded_cells, dealt.map(((block, _)) => copy block))
+  var coded_blocks = List<List<u8>>()
+  for (block, _) in take dealt { coded_blocks.push(block) }
+  (coded_cells, coded_blocks)
 }
 
 pub fn parse(body: [u8]) -> Scan {

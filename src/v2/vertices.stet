@@ -1,5 +1,5 @@
 // The vertices of one piece of surface, and the triangles of a run as their numbers.
-import ../records { Bits, corners_start }
+import ../records { corners_start }
 
 // A piece is coded this many triangles at a time, so that all the work on them stays in the cache.
 pub const run_size = 1 << 12
@@ -153,11 +153,6 @@ inline fn find_or_add(
   heads[hash] = added
   unused += 1
   added
-}
-
-pub inline fn point_at(points: [u8], vertex: u16) -> Bits {
-  at = Int(vertex) * point_size
-  [points.load_le32(at), points.load_le32(at + 4), points.load_le32(at + 8)]
 }
 
 // Fills in the corners of a run's records.
