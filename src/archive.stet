@@ -12,7 +12,7 @@ import ./layout { Layout }
 import ./records
 import ./v2/blocks { Mismatch }
 import ./v2/shapes { Misfit }
-import ./v2/scans { Scan }
+import ./v2/scans { Scan, Sizes }
 
 const magic = "TRPK"
 const latest_version = 2
@@ -55,17 +55,23 @@ pub fn pack_scan<E: Copy>(size: Size, read: concurrent fn(Size, edit [u8]) fails
   claim if succeeds and result is some(packed) { packed.size <= size }
 
   if size < least_scan_size { return none }
-  var packed = start(:scan, 0)
-  block_size = scans.block_size_for((size - records.header_size) / records.record_size)
-  scans.encode(size, scans.Sizes { block: block_size }, read, edit packed) catch Misfit(_) {
-    return none
-  }
+  block = scans.block_size_for((size - records.header_size) / records.record_size)
+  packed = seal_scan(size, Sizes { block }, read) catch Misfit(_) { return none }
+  if packed.size <= size { packed } else { none }
+}
 
+fn seal_scan<E: Copy>(
+  size: Size,
+  sizes: Sizes,
+  read: concurrent fn(Size, edit [u8]) fails E,
+) -> List<u8> {
+  var packed = start(:scan, 0)
+  scans.encode(size, sizes, read, edit packed)
   scan = scans.parse(packed[body_start..]) catch _ { fail Mismatch {} }
   original_checksum = scan.checksum()
   packed.store_le32(5, original_checksum)
   packed.put_le32(checksum(packed))
-  if packed.size <= size { packed } else { none }
+  packed
 }
 
 pub fn unpack(packed: [u8]) -> List<u8> {

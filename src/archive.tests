@@ -95,3 +95,56 @@ test "the check that pack makes rejects a wrong or unreadable result" {
   expect restores(packed, "a crown")
   expect not restores(packed, "a clown") and not restores(packed[1..], "a crown")
 }
+
+// These were packed by version 2, and must never be packed again. The first two hold a small crown
+// in five blocks, each with its own recipe, and with NaNs, meaningless normals and colors. The
+// shuffled one has four cells. The third is a flat grid, in a block of two runs.
+const swept: [u8] = embed "golden/version2_swept.trp"
+const dealt: [u8] = embed "golden/version2_shuffled.trp"
+const grid: [u8] = embed "golden/version2_grid.trp"
+
+test "files that version 2 packed still open" {
+  for (packed, size, expected) in [
+    (swept, 73_838, 0x43f4_fc5b),
+    (dealt, 73_834, 0xaf08_0d13),
+    (grid, 225_084, 0xed84_0367),
+  ] {
+    original = unpack(packed)
+    expect original.size == size and crc.crc32(0, original) == expected
+  }
+}
+
+// Some bits only pad a stream, so a forgery needn't be refused.
+fn expect_harmless(forgery: List<u8>, original: [u8]) {
+  restored = unpack(resealed(forgery)) catch _ { return }
+  expect restored == original
+}
+
+test "a scan that's forged in many places never crashes the decoder or gives a wrong result" (
+  is_shuffled: Bool,
+  changes: List<(u16, u8)>,
+) {
+  var packed = copy if is_shuffled { dealt } else { swept }
+  original = unpack(packed)
+  for (at, byte) in changes { packed[Int(at) % packed.size] = byte }
+  expect_harmless(packed, original)
+}
+
+test "a scan with a forged byte never crashes the decoder or gives a wrong result, wherever it is" {
+  set_time_limit(120s)
+  var triangles = each(battered(crown(4), 1), shuffled(battered(crown(4), 1)))
+  triangles[5].tag = 0x1234
+  triangles[9].normal = [1, 2, 3]
+  original = file_of(triangles)
+  packed = seal_scan(original.size, Sizes { block: 40, cell: 40 }, (at, edit part) => {
+    part.copy_from(original[at..][..part.size])
+  })
+
+  expect unpack(packed) == original
+  is_one_bit = each(true, false)
+  for at in 0..packed.size - checksum_size {
+    var forgery = copy packed
+    forgery[at] ^= if is_one_bit { u8(1) << (at % 8) } else { 0xff }
+    expect_harmless(forgery, original)
+  }
+}
