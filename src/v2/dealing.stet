@@ -2,7 +2,6 @@
 //
 // A triangle's cell takes as many bits as are then saved by only placing it among its cell's. They
 // are written for 64 triangles at a time, as a word for each bit.
-import arrays
 import masks
 import cpu/simd
 import cpu/simd512
@@ -53,10 +52,12 @@ fn Tree.split(edit self, node: Int, edit centers: [[u32; 3]]) {
     }
   }
 
-  [x, y, z] = arrays.map(
-    [0, 1, 2],
-    axis => F32.from_ordered_bits(highs[axis]) - F32.from_ordered_bits(lows[axis]),
-  )
+  var widths = [F32(0); 3]
+  for axis in 0..3 {
+    widths[axis] = F32.from_ordered_bits(highs[axis]) - F32.from_ordered_bits(lows[axis])
+  }
+
+  [x, y, z] = widths
   axis = if x > y and x > z { 0 } else if y > z { 1 } else { 2 }
   centers.sort_by_int(center => Int(center[axis]))
   half = centers.size / 2

@@ -13,7 +13,6 @@
 //   how many strays there are, as a varint
 //   how far each is below the first unused vertex, as Rice codes
 import cursor
-import hint
 import leb128
 import cpu/simd512
 import ../damage { Damage }
@@ -161,7 +160,6 @@ simd fn follow(
       (unuseds[margin + t], lowests[t]) = (u16.wrap(unused), u16.wrap(lowest))
       lowest = min(unused +% least_nears[k], lowest +% least_fars[k])
       if marks != 0 and stray_marks(halves[t]) != 0 {
-        hint.cold_path()
         for place in 0..3 {
           if (halves[t] >> (4 * place)) & 15 != stray { continue }
           vertex = u16.wrap(unused) -% (strays.get(placed.size) else fail Damage.malformed)
