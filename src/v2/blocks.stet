@@ -226,7 +226,7 @@ fn Unpacker.restores(edit self, coded: [u8], original: [u8]) -> Bool {
 pub simd fn are_same(first: [u8], second: [u8]) -> Bool {
   require first.size == second.size
 
-  tested claim result == (first == second)
+  claim result == (first == second)
 
   simd512.enable()
   var differences = u8(0)
