@@ -35,3 +35,14 @@ code=0
 
 echo "no draft is left behind"
 [ "$(echo $(ls -A out))" = "link private target" ]
+
+echo "sizes on either side of each change in the number of runs, blocks or cells come back"
+for order in rings shuffled; do
+  python3 "$(dirname "$0")/make_crown.py" whole 145000 single $order
+  for count in 7998 7999 8192 8193 32768 32769 65536 65537 71999 72000 131073 144000; do
+    head -c $((84 + 50 * count)) whole > part
+    "$PROGRAM" pack --force part packed
+    "$PROGRAM" unpack --force packed restored
+    cmp part restored
+  done
+done

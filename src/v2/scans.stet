@@ -18,7 +18,7 @@ import ./dealing { Depth, Tree }
 import ./shapes { Misfit }
 
 // Each block has to repeat the row of vertices before it, which adds about 1% to a small crown. So
-// a file isn't cut into blocks of less than this.
+// a file isn't cut into blocks of less than this just to keep more cores busy.
 const least_block_size = 36_000
 
 // Blocks come in multiples of this, so that the usual numbers of cores are kept equally busy.
@@ -32,8 +32,10 @@ pub data Sizes { block: Size, cell: Size = 1 << 15 }
 pub fn block_size_for(count: Size) -> Size {
   require count > 0
 
-  enough = count.ceil_div(max_block_size).round_up(usual_cores)
-  count.ceil_div((count / least_block_size).clamp(1, enough))
+  claim 1 <= result <= max_block_size
+
+  fewest = count.ceil_div(max_block_size)
+  count.ceil_div((count / least_block_size).clamp(fewest, fewest.round_up(usual_cores)))
 }
 
 // Adds the body of a packed file to `out`, having checked that it restores the original. `read`

@@ -79,7 +79,9 @@ test "the check on a shuffled file finds any byte that differs" (at: u16) {
 
 test block_size_for {
   1         => 1
-  71_999    => 71_999
+  65_536    => 65_536
+  65_537    => 32_769
+  71_999    => 36_000
   72_000    => 36_000
   100_000   => 50_000
   144_000   => 36_000
