@@ -4,7 +4,7 @@
 //   1 byte    the version that brought in the method
 //   4 bytes   the checksum of the original file, or for a scan, of its parts
 //   1 byte    the method
-//   any size  the body: the original file, or its triangles as layout.stet or v2/scans.stet codes them
+//   any size  the body: the original file, or what layout.stet or v2/scans.stet makes of it
 //   4 bytes   the checksum of all the bytes above
 import crc
 import ./damage { Damage }
