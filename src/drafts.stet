@@ -12,6 +12,16 @@ pub type Draft { path: Path, folder: OpenFile, file: OpenFile }
 pub fn begin(path: Path, may_replace: Bool, size: Size) -> Draft? {
   claim before Disk.draft(_, _, overwrite, _) { may_replace or overwrite is :nothing }
 
+  // The draft takes the place of the very file that the path leads to, so what the caller has found
+  // out about the path is true of that file.
+  claim before Disk.draft(_, name, _, _) {
+    not path.bytes.ends_with("/")
+      and (path.name() is some(last_name) and name == last_name.bytes)
+      and FileInfo.open_parent(path, _) returned :ok(_)
+  }
+
+  // A lookup finds nothing at crown/ if crown is a file, yet that path's last name is crown.
+  if path.encoded().ends_with("/") { return none }
   found = io.stat_no_follow(path) catch _ { return none }
   if found is some(stat) and (not may_replace or stat.kind is not :file) { return none }
   name = try path.name()

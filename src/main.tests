@@ -103,6 +103,26 @@ test "a scan is packed in version 2, and only restored over a file with --force"
   })
 }
 
+fn file_names() -> List<Text> {
+  // The fake disk keeps a removed file under a name that starts with NUL.
+  main_host().edit_disk(disk => disk.files.keys().filter(name => name[0] != 0).sorted())
+}
+
+test "an output that ends with a slash is refused" with scenarios {
+  with_packed_scan(() => {
+    packed = read_file_bytes("packed")
+    for output in ["packed/", "packed//", "./packed/", "b/", "restored/"] {
+      for command in ["unpack packed", "unpack -f packed"] {
+        expect run_command("{command} {output}").exit_code == 2
+      }
+    }
+
+    expect run_command("pack -f scan scan/").exit_code == 2
+    expect read_file_bytes("packed") == packed and read_file_bytes("scan") == scan
+    expect read_file("b") == "another" and file_names() == ["a", "b", "packed", "scan"]
+  })
+}
+
 test "a scan that turns out to be forged leaves the output alone, and no draft" with scenarios {
   with_packed_scan(() => {
     var packed = read_file_bytes("packed") else panic("it was just packed")
@@ -112,12 +132,7 @@ test "a scan that turns out to be forged leaves the output alone, and no draft" 
     write_file("packed", packed)
     expect run_command("unpack -f packed b")
       == refusal(1, "packed: it didn't unpack to the file that was packed")
-    expect read_file("b") == "another"
-    main_host().edit_disk(disk => {
-      // The fake disk keeps a removed file under a name that starts with NUL.
-      names = disk.files.keys().filter(name => name[0] != 0)
-      expect names.sorted() == ["a", "b", "packed", "scan"]
-    })
+    expect read_file("b") == "another" and file_names() == ["a", "b", "packed", "scan"]
   })
 }
 
