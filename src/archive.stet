@@ -10,7 +10,7 @@ import crc
 import ./damage { Damage }
 import ./layout { Layout }
 import ./records
-import ./v2/blocks { Mismatch }
+import ./v2/checking { Mismatch }
 import ./v2/shapes { Misfit }
 import ./v2/scans { Scan, Sizes }
 
@@ -49,15 +49,29 @@ pub fn pack(original: [u8]) -> List<u8> {
 }
 
 // Packs a file of this size as a scan, which is far quicker, or returns none if it isn't one.
-// `read` fills a buffer from a place in the file. This too unpacks all that it codes, and fails
-// with Mismatch if that's not what it read.
+// `read` fills a buffer from a place in the file. This too unpacks its result, and fails with
+// Mismatch unless that's what a second reading gives.
 pub fn pack_scan<E: Copy>(size: Size, read: concurrent fn(Size, edit [u8]) fails E) -> List<u8>? {
   claim if succeeds and result is some(packed) { packed.size <= size }
+  claim if succeeds and result is some(packed) { check_scan(packed, size, _) returned _ }
 
   if size < least_scan_size { return none }
   block = scans.block_size_for((size - records.header_size) / records.record_size)
   packed = seal_scan(size, Sizes { block }, read) catch Misfit(_) { return none }
-  if packed.size <= size { packed } else { none }
+  if packed.size > size { return none }
+  check_scan(packed, size, read)
+  packed
+}
+
+fn check_scan<E: Copy>(packed: [u8], size: Size, read: concurrent fn(Size, edit [u8]) fails E) {
+  claim if succeeds {
+    any parts_of(opened) returned parts {
+      opened == packed and parts is :scan(scan) and checking.compare(scan, size, _) returned _
+    }
+  }
+
+  :scan(scan) = (parts_of(packed) catch _ { fail Mismatch.broken }) else fail Mismatch.broken
+  checking.compare(scan, size, read)
 }
 
 fn seal_scan<E: Copy>(
@@ -67,7 +81,7 @@ fn seal_scan<E: Copy>(
 ) -> List<u8> {
   var packed = start(:scan, 0)
   scans.encode(size, sizes, read, edit packed)
-  scan = scans.parse(packed[body_start..]) catch _ { fail Mismatch {} }
+  scan = scans.parse(packed[body_start..]) catch _ { fail Mismatch.broken }
   original_checksum = scan.checksum()
   packed.store_le32(5, original_checksum)
   packed.put_le32(checksum(packed))
@@ -104,7 +118,7 @@ fn Contents.scan(self) -> Scan {
   scan
 }
 
-fn restores(packed: [u8], original: [u8]) -> Bool {
+pub fn restores(packed: [u8], original: [u8]) -> Bool {
   restored = unpack(packed) catch _ { return false }
   restored == original
 }

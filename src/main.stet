@@ -6,7 +6,7 @@ import ./archive
 import ./damage { Damage }
 import ./drafts { Draft }
 import ./summary
-import ./v2/blocks { Mismatch }
+import ./v2/checking { Mismatch }
 import ./v2/scans { Scan }
 import ./v2/crew
 
@@ -46,9 +46,19 @@ fn pack(from: Path, to: Path, saving: Saving) {
   claim before io.save(path, _, _) { io.is_same_file(from, path) returned false }
   claim never uses files except [files.read, io.save, io.save_new]
 
+  // Only bytes that have been unpacked and compared are saved.
+  claim before io.save(_, bytes, _) { was_checked(from, bytes) }
+  claim before io.save_new(_, bytes, _) { was_checked(from, bytes) }
+
   if io.is_same_file(from, to) { fail OutputIsInput {} }
   packed = pack_as_scan(from) else archive.pack(io.read(from))
   if saving.force { io.save(to, packed) } else { io.save_new(to, packed) }
+}
+
+spec fn was_checked(from: Path, packed: [u8]) -> Bool {
+  archive.check_scan(packed, _, _) returned _ or any io.read(path, _) returned original {
+    path == from and archive.restores(packed, original)
+  }
 }
 
 // Reads a scan a piece at a time. Returns none for any other file, and for one that changes
@@ -65,7 +75,9 @@ fn pack_as_scan(from: Path) -> List<u8>? {
     if file.stat() != before { return none }
     match failure {
       io.Error(e) => if e.reason is :changed { return none } else { fail e }
-      Mismatch(_) => panic("the packed file doesn't restore the original")
+      // A write within a tick of the disk's clock, or through a mapping, leaves the time as it was.
+      Mismatch(:different) => return none
+      Mismatch(:broken) => panic("the packed file doesn't restore the original")
     }
   }
 

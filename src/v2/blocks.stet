@@ -10,7 +10,6 @@
 import crc
 import cursor
 import leb128
-import cpu/simd512
 import ../damage { Damage }
 import ../records { record_size }
 import ./cells { Decoded }
@@ -23,9 +22,6 @@ import ./vertices { RunCount, Welder, run_size }
 
 // A closed surface has half as many vertices as triangles, so these have room to spare.
 pub const max_block_size = 1 << 16
-
-// What was coded doesn't restore what was read.
-pub data Mismatch {}
 
 // `count` records, from the byte of the file that's `at`.
 pub data Span { at: Size, count: Size }
@@ -63,14 +59,12 @@ fn parse_run(edit input: cursor.Cursor, triangle_count: RunCount, depth: Depth?)
 pub fn new_buffer() -> List<u8> { List.filled(run_size * record_size, 0) }
 
 // Reads a span's runs into the buffer in turn, and codes all but their corners. `add_corners` does
-// those, and `check` is then given the run's streams. `read` fills a buffer from a place in the
-// file.
+// those. `read` fills a buffer from a place in the file.
 inline fn code_runs<E>(
   span: Span,
   edit buffer: [u8],
   read: fn(Size, edit [u8]) fails E,
   add_corners: fn([u8], edit List<u8>) fails E,
-  check: fn([u8], [u8]) fails E,
 ) -> List<u8> {
   var block = List<u8>(), checksum = u32(0), normal_encoder = normals.Encoder()
   block.reserve(8 * span.count)
@@ -81,11 +75,9 @@ inline fn code_runs<E>(
     edit original = buffer[..min(run_size, span.count - first) * record_size]
     read(span.at + first * record_size, edit original)
     checksum = crc.crc32c(checksum, original)
-    start = block.size
     add_corners(original, edit block)
     cursor.put_length_prefixed(edit block, normal_encoder.encode(original))
     cursor.put_length_prefixed(edit block, tags.encode(original))
-    check(original, block[start..])
   }
 
   block.store_le32(checksum_at, checksum)
@@ -100,20 +92,14 @@ pub fn deal<E>(
   read: fn(Size, edit [u8]) fails E,
 ) -> (List<u8>, List<Dealt>) {
   var choices: Choices = [0; run_size], dealt = List<Dealt>()
-  var block = code_runs(
-    span,
-    edit buffer,
-    read,
-    (original, edit out) => {
-      tree.choose(original, edit choices)
-      cursor.put_length_prefixed(
-        edit out,
-        dealing.write_choices(choices, records.count(original), tree.depth),
-      )
-      dealt.push(dealing.deal(original, choices, tree.depth))
-    },
-    (_, _) => {},
-  )
+  var block = code_runs(span, edit buffer, read, (original, edit out) => {
+    tree.choose(original, edit choices)
+    cursor.put_length_prefixed(
+      edit out,
+      dealing.write_choices(choices, records.count(original), tree.depth),
+    )
+    dealt.push(dealing.deal(original, choices, tree.depth))
+  })
 
   for cell in 0..1 << tree.depth {
     leb128.put(edit block, u64(dealt.sum(run => run.of_cell(cell).size) / dealing.corners_size))
@@ -127,34 +113,23 @@ pub type Packer {
   welder: Welder = Welder(),
   run: vertices.Run = vertices.Run {},
   offers: Offers = Offers(),
-  checker: Unpacker = Unpacker(),
 }
 
 pub fn Packer.new() -> Packer { Packer {} }
 
-// Codes a block in strips. Each run is unpacked and compared with the original as soon as it's
-// coded, while that's still in the cache.
+// Codes a block in strips.
 pub fn Packer.pack<E>(edit self, span: Span, read: fn(Size, edit [u8]) fails E) -> List<u8> {
   var done = 0, misfits = 0
   @welder.reset()
-  @checker.shapes.reset()
-  code_runs(
-    span,
-    edit @buffer,
-    read,
-    (original, edit out) => {
-      if not @welder.has_room_for(records.count(original)) { fail Misfit {} }
-      @welder.weld_run(original, edit @run)
-      misfits += shapes.encode(@run, @welder.points, edit @offers, edit out)
+  code_runs(span, edit @buffer, read, (original, edit out) => {
+    if not @welder.has_room_for(records.count(original)) { fail Misfit {} }
+    @welder.weld_run(original, edit @run)
+    misfits += shapes.encode(@run, @welder.points, edit @offers, edit out)
 
-      // A block's first row may fit badly, since it has no row before it.
-      if misfits > min(done / 8 + run_size, shapes.most_misfits(span.count)) { fail Misfit {} }
-      done += @run.count
-    },
-    (original, coded) => {
-      if not @checker.restores(coded, original) { fail Mismatch {} }
-    },
-  )
+    // A block's first row may fit badly, since it has no row before it.
+    if misfits > min(done / 8 + run_size, shapes.most_misfits(span.count)) { fail Misfit {} }
+    done += @run.count
+  })
 }
 
 // Writes that end at a multiple of this cost the system less, most of all while it's syncing.
@@ -214,22 +189,4 @@ fn Unpacker.restore(edit self, run: Run, decoded: [Decoded], at: Size) {
 
   normals.restore(run.normals, edit triangles)
   tags.restore(run.tags, edit triangles)
-}
-
-fn Unpacker.restores(edit self, coded: [u8], original: [u8]) -> Bool {
-  var input = cursor.new(coded)
-  @restore(parse_run(edit input, records.count(original), none), [], 0) catch _ { return false }
-  are_same(@restored[..original.size], original)
-}
-
-// This is twice as quick as ==, which is ready to stop early.
-pub simd fn are_same(first: [u8], second: [u8]) -> Bool {
-  require first.size == second.size
-
-  claim result == (first == second)
-
-  simd512.enable()
-  var differences = u8(0)
-  for i in 0..first.size { differences |= first[i] ^ second[i] }
-  differences == 0
 }

@@ -11,7 +11,7 @@ import cursor
 import leb128
 import ../damage { Damage }
 import ../records { header_size, record_size }
-import ./blocks { Block, Mismatch, Packer, Span, Start, Unpacker, max_block_size }
+import ./blocks { Block, Packer, Span, Start, Unpacker, max_block_size }
 import ./cells { Cell, Decoded }
 import ./crew
 import ./dealing { Depth, Tree }
@@ -38,8 +38,7 @@ pub fn block_size_for(count: Size) -> Size {
   count.ceil_div((count / least_block_size).clamp(fewest, fewest.round_up(usual_cores)))
 }
 
-// Adds the body of a packed file to `out`, having checked that it restores the original. `read`
-// fills a buffer from a place in that.
+// Adds the body of a packed file to `out`. `read` fills a buffer from a place in the original.
 pub fn encode<E: Copy>(
   size: Size,
   sizes: Sizes,
@@ -67,7 +66,6 @@ pub fn encode<E: Copy>(
     )
   }
 
-  start = out.size
   out.reserve_exact(
     256 + coded_cells.sum(cell => cell.size + 4) + coded_blocks.sum(block => block.size + 4)
   )
@@ -75,17 +73,7 @@ pub fn encode<E: Copy>(
   cursor.put_length_prefixed(edit out, tail)
   leb128.put(edit out, u64(coded_cells.size))
   for cell in take coded_cells { cursor.put_length_prefixed(edit out, cell) }
-  for block in coded_blocks { cursor.put_length_prefixed(edit out, block) }
-
-  scan = parse(out[start..]) catch _ { fail Mismatch {} }
-  if scan.header != header or scan.tail != tail or scan.original_size() != size { fail Mismatch {} }
-  if scan.cells.is_empty() {
-    // These blocks have been checked, so what's left is how they were put together.
-    checked = coded_blocks.map(block => blocks.parse(block, none)) catch _ { fail Mismatch {} }
-    if scan.blocks != checked { fail Mismatch {} }
-  } else {
-    scan.compare(read) catch Damage(_) { fail Mismatch {} }
-  }
+  for block in take coded_blocks { cursor.put_length_prefixed(edit out, block) }
 }
 
 // Whether hardly any triangle touches the one or two before it, in stretches all through the file.
@@ -210,24 +198,6 @@ pub fn Scan.restore<E: Copy>(
     Unpacker.new,
     (edit unpacker, job) => unpacker.unpack(@blocks[job], starts[job], decoded, write),
     () => meanwhile(),
-  )
-}
-
-// Restores the triangles as `restore` does, and fails with Mismatch unless they're what `read`
-// gives.
-fn Scan.compare<E: Copy>(self, read: concurrent fn(Size, edit [u8]) fails E) {
-  (starts, decoded) = (@starts(), @decode_cells())
-  _ = crew.map(
-    @blocks.size,
-    () => (Unpacker(), List<u8>()),
-    (edit workspace, job) => {
-      workspace.0.unpack(@blocks[job], starts[job], decoded, (at, part) => {
-        workspace.1.grow_to(part.size, 0)
-        edit original = workspace.1[..part.size]
-        read(at, edit original)
-        if not blocks.are_same(part, original) { fail Mismatch {} }
-      })
-    },
   )
 }
 

@@ -69,14 +69,6 @@ test "triangles that are neither in strips nor shuffled are left to version 1" {
   expect body_of(file_of(triangles[..500] + shuffled(triangles[500..]))) fails Misfit {}
 }
 
-test "the check on a shuffled file finds any byte that differs" (at: u16) {
-  var original = file_of(shuffled(crown(9)))
-  body = body_of(original)
-  original[header_size + Int(at) % (original.size - header_size)] ^= 1
-  expect parse(body)
-    .compare((from, edit part) => part.copy_from(original[from..][..part.size])) fails Mismatch {}
-}
-
 test block_size_for {
   1         => 1
   65_536    => 65_536
