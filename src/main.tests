@@ -1,10 +1,11 @@
 // These tests run the real main on a simulated machine.
 import crc
+import sim
 import server/scenarios {
   CommandResult, main_host, check_all_or_nothing, check_concurrent, read_file, read_file_bytes,
   run_command, write_file,
 }
-import ./samples { crown, file_of }
+import ./samples { crown, file_of, shuffled }
 
 fn with_tool(scene: fn()) {
   scenarios.run(main, autostart: false, files: [("a", "one crown"), ("b", "another")], scene)
@@ -144,4 +145,97 @@ test "whatever fails, a restored scan is the old file or the new one" with scena
 test "two runs that restore a scan to one name act as if one ran after the other" with scenarios {
   set_time_limit(120s)
   with_packed_scan(() => check_concurrent("unpack packed c", each("unpack packed c", "pack a c")))
+}
+
+const shuffled_scan: List<u8> = file_of(shuffled(crown(45)))
+
+type Change = rewritten | rewritten_in_the_same_tick | cut_short | added_to
+
+// A rewrite changes the header and every triangle, so that no mixture is the old file or the new.
+fn changed(take original: List<u8>, change: Change) -> List<u8> {
+  match change {
+    :cut_short => original.truncate(original.size - 1_000)
+    :added_to => original.grow_by(1_000, 7)
+    else => for at in 82..original.size by 50 { original[at] ^= 1 }
+  }
+
+  original
+}
+
+test "a scan that changes while it's packed is packed as it was before or after" with scenarios {
+  set_time_limit(120s)
+  before = each(scan, shuffled_scan)
+  change = each(Change.all)
+  after = changed(before, change)
+  with_tool(() => {
+    main_host().edit_disk(disk => { disk.files["scan"] = before })
+    operation = each(1..=45)
+    (outcome, meddling) = sim.pause_at_file_operation(
+      operation,
+      1m,
+      () => run_command("pack scan packed"),
+      _ => main_host().edit_disk(disk => {
+        if change is :rewritten_in_the_same_tick {
+          disk.files["scan"] = after
+        } else {
+          disk.write_file("scan", after)
+        }
+      }),
+    )
+
+    if operation == 45 { expect meddling is none }  // So no operation was left out.
+    expect outcome == CommandResult {}
+    restored = archive.unpack(read_file_bytes("packed") else panic("it was just packed"))
+    expect restored == before or restored == after
+  })
+}
+
+test "whatever fails, a packed scan is the old file or the new one" with scenarios {
+  set_time_limit(120s)
+  with_tool(() => {
+    write_file("scan", scan)
+    check_all_or_nothing("pack --force scan b")
+  })
+}
+
+// Fails each of a command's calls to the disk in turn, even those that only read. It writes to b.
+fn fail_each_call(verb: Str, input: Str) {
+  (given, command) = (read_file_bytes(input), "{verb} --force {input} b")
+  expect run_command(command) == CommandResult {}
+  complete = read_file_bytes("b")
+  var failed_reads = 0
+  for call in 0..1000 {
+    write_file("b", "another")
+    main_host().edit_disk(disk => { disk.failing_calls = [call] })
+    outcome = run_command(command)
+    expect read_file_bytes(input) == given
+    if outcome == refusal(2, "\"{input}\": the system reported an error") {
+      expect read_file("b") == "another"
+      failed_reads += 1
+    } else if outcome == refusal(2, "\"b\": the system reported an error") {
+      // The folder is synced after the output has its name.
+      expect read_file("b") == "another" or read_file_bytes("b") == complete
+    } else {
+      expect outcome == CommandResult {} and read_file_bytes("b") == complete
+    }
+
+    if main_host().edit_disk(disk => replace(edit disk.failing_calls, [])) == [] { continue }
+    expect failed_reads > 0 and outcome == CommandResult {}
+    return
+  }
+
+  panic("the command never got to its end")
+}
+
+test "if a call to the disk fails, a scan is packed as usual or not at all" with scenarios {
+  set_time_limit(120s)
+  with_tool(() => {
+    write_file("scan", each(scan, shuffled_scan))
+    fail_each_call("pack", "scan")
+  })
+}
+
+test "if a call to the disk fails, a scan is restored as usual or not at all" with scenarios {
+  set_time_limit(120s)
+  with_packed_scan(() => fail_each_call("unpack", "packed"))
 }
