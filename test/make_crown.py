@@ -3,8 +3,10 @@
 usage: make_crown.py FILE [TRIANGLES [EXPORTER [ORDER]]]
 
 EXPORTER says how the normals are computed: single, reciprocal, double, unrounded, zero or noise.
-ORDER is rings or shuffled.
+ORDER is rings, shuffled, or cubes for a crown that's meshed cube by cube through a grid.
 """
+import functools
+import itertools
 import math
 import random
 import struct
@@ -28,26 +30,34 @@ def normal(a, b, c, rounded, by_reciprocal=False):
     x, y, z = rounded(p[0] - p[1], p[2] - p[3], p[4] - p[5])
     xx, yy, zz = rounded(x * x, y * y, z * z)
     length, = rounded(math.sqrt(rounded(rounded(xx + yy)[0] + zz)[0]))
+    if length == 0:
+        return 0, 0, 0
     if by_reciprocal:
         scale, = rounded(1 / length)
         return x * scale, y * scale, z * scale
     return x / length, y / length, z / length
 
 
-def point(down, turn):
+LOWEST = 0.62 * math.pi
+
+
+def molar(down, turn):
     """A molar about 10 mm wide, with four cusps, a hollow between them and a scanner's noise."""
-    radius = (5 + 0.9 * math.cos(4 * turn) * math.sin(down) ** 2 * math.exp(-4 * (down - 0.7) ** 2)
-              - 1.2 * math.exp(-6 * down * down) + random.gauss(0, 0.001))
+    return (5 + 0.9 * math.cos(4 * turn) * math.sin(down) ** 2 * math.exp(-4 * (down - 0.7) ** 2)
+            - 1.2 * math.exp(-6 * down * down) + random.gauss(0, 0.001))
+
+
+def point(down, turn):
+    radius = molar(down, turn)
     across = radius * math.sin(down)
     return 1.5 + across * math.cos(turn), -2 + 1.1 * across * math.sin(turn), 4 + radius * math.cos(down)
 
 
 def crown(count):
     """Joins rings of unevenly spaced points, each ring with as many as its length calls for."""
-    lowest = 0.62 * math.pi
-    spacing = math.sqrt(4 * math.pi * (1 - math.cos(lowest)) / count)
+    spacing = math.sqrt(4 * math.pi * (1 - math.cos(LOWEST)) / count)
     points, triangles, above = [point(0, 0)], [], [(0, 0)]
-    for ring in range(1, round(lowest / spacing) + 1):
+    for ring in range(1, round(LOWEST / spacing) + 1):
         size = round(math.tau * math.sin(ring * spacing) / spacing)
         below = []
         for step in range(size):
@@ -68,9 +78,73 @@ def crown(count):
     return points, triangles
 
 
+CORNERS = list(itertools.product((0, 1), repeat=3))
+
+# Each face's corners, counterclockwise from outside, as positions in CORNERS.
+FACES = [(0, 1, 3, 2), (4, 6, 7, 5), (0, 4, 5, 1), (2, 3, 7, 6), (0, 2, 6, 4), (1, 5, 7, 3)]
+
+
+@functools.cache
+def cut_cube(is_inside):
+    """Marching cubes' table. Returns triangles, as the edges of the cube that their corners are on."""
+    following, triangles = {}, []
+    for face in FACES:
+        crossed = [(a, b) for a, b in zip(face, face[1:] + face[:1]) if is_inside[a] != is_inside[b]]
+        for (a, b), after in zip(crossed, crossed[1:] + crossed[:1]):
+            if is_inside[b]:
+                following[min(a, b), max(a, b)] = min(after), max(after)
+    while following:
+        polygon = [min(following)]
+        while (edge := following.pop(polygon[-1])) != polygon[0]:
+            polygon.append(edge)
+        triangles += [(polygon[0], *pair) for pair in zip(polygon[1:], polygon[2:])]
+    return triangles
+
+
+def crown_by_cubes(count):
+    """Meshes the same molar by marching cubes, a layer of the grid at a time."""
+    side = math.sqrt(680 / count)
+    bottom = round(5 * math.cos(LOWEST) / side)
+
+    @functools.cache
+    def height(i, j, k):
+        x, y, z = i * side, j * side / 1.1, k * side
+        return math.hypot(x, y, z) - molar(math.atan2(math.hypot(x, y), z), math.atan2(y, x))
+
+    def nodes_of(cube):
+        return [(cube[0] + i, cube[1] + j, cube[2] + k) for i, j, k in CORNERS]
+
+    # The cubes that the surface passes through are found by spreading out from one at the top.
+    waiting = [(0, 0, next(k for k in itertools.count() if height(0, 0, k + 1) >= 0))]
+    cubes = {}
+    while waiting:
+        cube = waiting.pop()
+        if cube in cubes or cube[2] < bottom:
+            continue
+        is_inside = cubes[cube] = tuple(height(*node) < 0 for node in nodes_of(cube))
+        for number, (a, b, c, d) in enumerate(FACES):
+            if not is_inside[a] == is_inside[b] == is_inside[c] == is_inside[d]:
+                neighbor = list(cube)
+                neighbor[number // 2] += 1 if number % 2 else -1
+                waiting.append(tuple(neighbor))
+
+    points, triangles = [], []
+
+    @functools.cache
+    def vertex(start, end):
+        along = height(*start) / (height(*start) - height(*end))
+        points.append([shift + side * (a + along * (b - a)) for shift, a, b in zip((1.5, -2, 4), start, end)])
+        return len(points) - 1
+
+    for cube in sorted(cubes, key=lambda cube: cube[::-1]):
+        nodes = nodes_of(cube)
+        triangles += [[vertex(nodes[a], nodes[b]) for a, b in edges] for edges in cut_cube(cubes[cube])]
+    return points, triangles
+
+
 def main(path, count="200000", exporter="single", order="rings"):
     random.seed(1)
-    exact, triangles = crown(int(count))
+    exact, triangles = (crown_by_cubes if order == "cubes" else crown)(int(count))
     stored = [single(*p) for p in exact]
     if order == "shuffled":
         random.shuffle(triangles)
