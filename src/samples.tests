@@ -75,6 +75,22 @@ pub fn slope(jitter: Int) -> List<Triangle> {
   triangles
 }
 
+// Each axis has a scale of its own, so one component of a product can be too small for a float to
+// hold well, while its length is ordinary. Along some axes, the corners don't differ at all.
+pub fn lopsided(count: Size, seed: u64) -> List<Triangle> {
+  var rng = random.new(seed)
+  List.filled_by(count, _ => {
+    var corners = [[u32(0); 3]; 3]
+    for axis in 0..3 {
+      base = u32(rng.below(1 << 23)) | (u32(rng.below(255)) << 23) | (u32(rng.below(2)) << 31)
+      reach = 1 << rng.below(28)
+      for edit corner in corners { corner[axis] = base +% u32(rng.below(reach)) }
+    }
+
+    Triangle { normal: [0; 3], corners, tag: 0 }
+  })
+}
+
 // With so few points, generated triangles often repeat, collapse or crowd around one edge.
 pub table OddPoint | bits: Bits {
   zero             | [0, 0, 0]

@@ -96,6 +96,7 @@ simd fn double_bound(batch: Batch) -> u32 {
     bits_beyond(normal, n.scale(1.0 / squared.sqrt()), 7)
       & in_range(squared)
       & has_exact_edges(corners)
+      & has_full_precision(n)
   })
 }
 
@@ -143,8 +144,8 @@ inline fn beyond_double(product: Product, normal: Bits, corners: [Bits; 3]) -> u
   bits_beyond(normal, n.scale(1.0 / squared.sqrt()).to_f32(), 1) & in_range(F32(squared))
 }
 
-// This and `in_range` return all ones for yes. Floats that have one sign, and are within a factor
-// of 2, have exact differences.
+// This and the two tests below return all ones for yes. Floats that have one sign, and are within a
+// factor of 2, have exact differences.
 inline fn has_exact_edges(corners: [Bits; 3]) -> u32 {
   [a, b, c] = corners
   widest = spread(a[0], b[0], c[0]) | spread(a[1], b[1], c[1]) | spread(a[2], b[2], c[2])
@@ -156,6 +157,12 @@ inline fn spread(a: u32, b: u32, c: u32) -> u32 { max(a, max(b, c)) -% min(a, mi
 // Outside this range, squares overflow or lose their precision.
 inline fn in_range(squared: F32) -> u32 {
   if (squared > 1e-30) & (squared < 1e30) { u32.max_value() } else { 0 }
+}
+
+// Rounding changes a component by far more than u if it leaves it subnormal, or 0.
+inline fn has_full_precision(n: Vec3<F32>) -> u32 {
+  least = min(magnitude(n.x.bits()), min(magnitude(n.y.bits()), magnitude(n.z.bits())))
+  if least >= 1 << 23 { u32.max_value() } else { 0 }
 }
 
 // For predictions whose components are at most `radius` floats from the center's.
@@ -183,7 +190,9 @@ simd fn unscaled_bound(batch: Batch) -> u32 {
     (a, b, c) = (to_floats(corners[0]), to_floats(corners[1]), to_floats(corners[2]))
     edge = F32.from_bits(max(largest(b - a), largest(c - a)))
     corner = F32.from_bits(max(largest(a), max(largest(b), largest(c))))
-    limit = magnitude((2.5 * edge * edge + 1e-5 * edge * corner + 1e-30).bits())
+
+    // A tiny edge has to meet a huge corner before it's made any smaller, or it could vanish.
+    limit = magnitude((2.5 * edge * edge + 1e-5 * (edge * corner) + 1e-30).bits())
     least_bits(i32.wrap(magnitude(normal[0]) -% limit))
       +% least_bits(i32.wrap(magnitude(normal[1]) -% limit))
       +% least_bits(i32.wrap(magnitude(normal[2]) -% limit))

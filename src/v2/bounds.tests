@@ -1,6 +1,6 @@
 import random
 import ../records { Triangle, to_bits }
-import ../samples { OddTriangle, crown, records_of, tangle }
+import ../samples { OddTriangle, crown, lopsided, records_of, tangle }
 
 fn batch_of(triangles: [Triangle]) -> Batch {
   var batch = Batch()
@@ -49,6 +49,27 @@ fn any_vector(edit rng: random.Rng, size: F32) -> Vec3<F32> {
 
 test "a family's bound allows for each of its recipes' predictions" (seed: u64) {
   expect_predictions_covered(any_shapes(seed))
+}
+
+test "so it does for triangles with another scale on each axis" (seed: u64) {
+  expect_predictions_covered(lopsided(batch_size, seed))
+}
+
+test "so it does for a product with a subnormal component, and a tiny edge far from the origin" {
+  corners: [Bits; 3] = each(
+    [
+      [0x51b4_59f7, 0x9ef8_2e95, 0x1e6b_9d64],
+      [0x51b5_20d4, 0x9ee7_f8b0, 0x1e6b_9d52],
+      [0x51b4_b6db, 0x9f2f_7950, 0x1e6b_9d69],
+    ],
+    [
+      [0x0211_80ee, 0x6071_37bd, 0x5822_58a2],
+      [0x0211_7fed, 0x6071_37bd, 0x5822_58a2],
+      [0x0211_8119, 0x6071_37bd, 0x5822_58a2],
+    ],
+  )
+
+  expect_predictions_covered([Triangle { normal: [0; 3], corners, tag: 0 }])
 }
 
 test "so it does for corners with any bits" (triangles: [Triangle; 8], odd: [OddTriangle; 8]) {

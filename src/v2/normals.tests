@@ -1,6 +1,6 @@
 import random
 import ../records { Triangle, to_bits, to_floats }
-import ../samples { OddTriangle, crown, records_of, tangle }
+import ../samples { OddTriangle, crown, lopsided, records_of, tangle }
 
 // Returns the size of the stream. `likely` is the recipe that the run before is taken to have had.
 fn expect_round_trip(triangles: [Triangle], likely: Int? = none) -> Size {
@@ -71,6 +71,14 @@ test "a recipe that only suits the start of a run doesn't win" {
 test "bounds don't rule out the best recipe, however near the normals are to computed ones" {
   triangles = tilted(crown(8), each(0.0, 1e-7, 1e-6, 1e-5, 1e-3, 1.0))
   _ = expect_round_trip(triangles, unrounded)
+  expect_fewest_bits(triangles, unrounded)
+}
+
+test "nor do they for lopsided triangles, whichever recipe exported them" (
+  seed: u64,
+  position: u8,
+) {
+  triangles = exported_by(recipes.all[Int(position) % recipes.all.size], lopsided(4, seed))
   expect_fewest_bits(triangles, unrounded)
 }
 
