@@ -1,7 +1,7 @@
 // Triangles in columns, so that a recipe can be worked out for many of them at once.
 import vectors { Vec3, vec3 }
 import cpu/simd512
-import ../floats { correction }
+import ../floats { corrected, correction }
 import ../recipes { Formula, Product, Recipe, Scaling, exact_formula, from_unit_length }
 import ../records { Bits, record_size }
 import ./rice { group_size }
@@ -55,8 +55,12 @@ pub fn Batch.load_records(edit self, triangles: [u8]) {
 simd fn transpose(triangles: [u8], edit columns: [Column; 12]) {
   require triangles.size == batch_bytes
 
+  claim every column in 0..12 { has_column(columns[column], triangles, column, batch_size) }
+
   simd512.enable()
   for first in 0..batch_size by lanes {
+    invariant every column in 0..12 { has_column(columns[column], triangles, column, first) }
+
     part = triangles[first * record_size..][..lanes * record_size]
     for quad in 0..3 {
       rows = quads_to_rows((lane, i) => part.load_le32(lane * record_size + 16 * quad + 4 * i))
@@ -64,6 +68,14 @@ simd fn transpose(triangles: [u8], edit columns: [Column; 12]) {
         for k in 0..lanes { columns[4 * quad + i][first + k] = rows[i][k] }
       }
     }
+  }
+}
+
+spec fn has_column(values: Column, triangles: [u8], column: Int, count: Int) -> Bool {
+  require triangles.size == batch_bytes, 0 <= column < 12, count <= batch_size
+
+  every k in 0..count {
+    values[k] == triangles.load_le32(k * record_size + 4 * column)
   }
 }
 
@@ -80,6 +92,10 @@ pub fn store_normals(normals: Columns, edit triangles: [u8]) {
 // Returns `item(lane, i)` in row i. Where a lane's four items lie side by side, this compiles to a
 // load for each lane and eight shuffles.
 pub inline fn quads_to_rows(item: fn(Int, Int) -> u32) -> [[u32; lanes]; 4] {
+  claim every i in 0..4 {
+    every lane in 0..lanes { result[i][lane] == item(lane, i) }
+  }
+
   var quads = [[u32(0); lanes]; 4], pairs = [[u32(0); lanes]; 4], rows = [[u32(0); lanes]; 4]
   for i in 0..4 {
     for k in 0..lanes { quads[i][k] = item(k / 4 * 4 + i, k % 4) }
@@ -131,8 +147,29 @@ pub inline fn put(edit columns: Columns, k: Int, bits: Bits) {
   columns[2][k] = bits[2]
 }
 
+pub spec fn Batch.prediction(self, recipe: Recipe, k: Int) -> Bits {
+  require 0 <= k < batch_size
+
+  match recipe {
+    :repeated => if k == 0 { @before } else { @normal(k - 1) }
+    :computed(formula) => computed(formula, @corners(k))
+    :unrounded(is_reversed) => computed(exact_formula(is_reversed), @corners(k))
+  }
+}
+
+spec fn computed(formula: Formula, corners: [Bits; 3]) -> Bits {
+  if formula.product.is_single() {
+    (n, squared) = formula.product.in_single(corners)
+    formula.finish(scale_single(formula.scaling, n, squared))
+  } else {
+    formula.finish(scale_double(formula.scaling, formula.product.in_double(corners)))
+  }
+}
+
 // Does what `Recipe.predict` does, for each triangle.
 pub simd fn Batch.predict(self, recipe: Recipe, edit predicted: Columns) {
+  claim every k in 0..@count { at(predicted, k) == @prediction(recipe, k) }
+
   simd512.enable()
   formula = match recipe {
     :repeated => {
@@ -153,6 +190,9 @@ pub simd fn Batch.predict(self, recipe: Recipe, edit predicted: Columns) {
 
 // Each arm below is a loop of its own, since a loop is only vectorized if it has no choice to make.
 simd fn Batch.predict_in_single(self, formula: Formula, edit predicted: Columns) {
+  proved require formula.product.is_single()
+  claim every k in 0..@count { at(predicted, k) == computed(formula, @corners(k)) }
+
   simd512.enable()
   var products = [[F32(0); batch_size]; 4]
   match formula.product {
@@ -165,6 +205,8 @@ simd fn Batch.predict_in_single(self, formula: Formula, edit predicted: Columns)
 
   formula.scaling.specialize(scaling => {
     each_by(if scaling is :other_length | :converted { lanes / 2 } else { lanes }, @count, k => {
+      invariant every j in 0..min(k, @count) { at(predicted, j) == computed(formula, @corners(j)) }
+
       n = vec3(products[0][k], products[1][k], products[2][k])
       put(edit predicted, k, formula.finish(scale_single(scaling, n, products[3][k])))
     })
@@ -172,6 +214,10 @@ simd fn Batch.predict_in_single(self, formula: Formula, edit predicted: Columns)
 }
 
 inline fn Batch.multiply_in_single(self, product: Product, edit out: [[F32; batch_size]; 4]) {
+  claim every k in 0..@count {
+    identical((vec3(out[0][k], out[1][k], out[2][k]), out[3][k]), product.in_single(@corners(k)))
+  }
+
   each_lane(@count, k => {
     (n, squared) = product.in_single(@corners(k))
     (out[0][k], out[1][k], out[2][k], out[3][k]) = (n.x, n.y, n.z, squared)
@@ -179,6 +225,9 @@ inline fn Batch.multiply_in_single(self, product: Product, edit out: [[F32; batc
 }
 
 simd fn Batch.predict_in_double(self, formula: Formula, edit predicted: Columns) {
+  proved require not formula.product.is_single()
+  claim every k in 0..@count { at(predicted, k) == computed(formula, @corners(k)) }
+
   simd512.enable()
   var products = [[0.0; batch_size]; 3]
   match formula.product {
@@ -191,6 +240,8 @@ simd fn Batch.predict_in_double(self, formula: Formula, edit predicted: Columns)
 
   formula.scaling.specialize(scaling => {
     each_double(@count, k => {
+      invariant every j in 0..min(k, @count) { at(predicted, j) == computed(formula, @corners(j)) }
+
       n = vec3(products[0][k], products[1][k], products[2][k])
       put(edit predicted, k, formula.finish(scale_double(scaling, n)))
     })
@@ -198,6 +249,10 @@ simd fn Batch.predict_in_double(self, formula: Formula, edit predicted: Columns)
 }
 
 inline fn Batch.multiply_in_double(self, product: Product, edit out: [[F64; batch_size]; 3]) {
+  claim every k in 0..@count {
+    identical(vec3(out[0][k], out[1][k], out[2][k]), product.in_double(@corners(k)))
+  }
+
   each_double(@count, k => {
     n = product.in_double(@corners(k))
     (out[0][k], out[1][k], out[2][k]) = (n.x, n.y, n.z)
@@ -235,20 +290,70 @@ inline fn over(n: Vec3<F64>, length: F64) -> Vec3<F32> {
 // Nothing that comes from floats can overflow here, but the length may be infinite.
 inline fn quotient(x: F64, length: F64, inverse: F64) -> F32 {
   rough = x * inverse
-  corrected = (-rough.mul_add(length, -x)).mul_add(inverse, rough)
-  F32(if inverse == 0.0 { rough } else { corrected })
+  refined = (-rough.mul_add(length, -x)).mul_add(inverse, rough)
+  F32(if inverse == 0.0 { rough } else { refined })
 }
 
 // A batch's normals and their predictions, with the axes in the order of `Recipe.axes`. Past the
 // batch's count, the codes are 0.
 pub data Corrections { actual: Columns = blank, predicted: Columns = blank, codes: Columns = blank }
 
+pub spec fn Batch.codes(self, recipe: Recipe, k: Int) -> Bits {
+  require 0 <= k < batch_size
+
+  codes_for(recipe, @prediction(recipe, k), @normal(k))
+}
+
+pub spec fn codes_for(recipe: Recipe, guess: Bits, normal: Bits) -> Bits {
+  claim restored(recipe, guess, result) == normal
+
+  if recipe is not :unrounded(_) {
+    return [
+      correction(normal[0], guess[0]),
+      correction(normal[1], guess[1]),
+      correction(normal[2], guess[2]),
+    ]
+  }
+
+  ([x, y, z], turned) = (longest_last(normal, guess), longest_last(guess, guess))
+  [
+    correction(x, turned[0]),
+    correction(y, turned[1]),
+    correction(z, from_unit_length(turned[2], x, y)),
+  ]
+}
+
+// The normal that the decoder makes of a prediction and its corrections.
+pub spec fn restored(recipe: Recipe, guess: Bits, codes: Bits) -> Bits {
+  if recipe is not :unrounded(_) {
+    return [
+      corrected(guess[0], codes[0]),
+      corrected(guess[1], codes[1]),
+      corrected(guess[2], codes[2]),
+    ]
+  }
+
+  turned = longest_last(guess, guess)
+  (x, y) = (corrected(turned[0], codes[0]), corrected(turned[1], codes[1]))
+  turned_back([x, y, corrected(from_unit_length(turned[2], x, y), codes[2])], guess)
+}
+
 // Does what `Recipe.corrections` does, for each triangle. Returns the number of correction bits.
 pub simd fn Batch.correct(self, recipe: Recipe, edit out: Corrections) -> u32 {
+  claim every k in 0..@count { at(out.codes, k) == @codes(recipe, k) }
+
+  // Every normal survives under every recipe, however meaningless it is.
+  claim every k in 0..@count {
+    restored(recipe, @prediction(recipe, k), at(out.codes, k)) == @normal(k)
+  }
+
   simd512.enable()
   @predict(recipe, edit out.predicted)
   if recipe is :unrounded(_) {
     each_lane(@count, k => {
+      invariant every j in 0..min(k, @count) { is_ready(out, j, @codes(recipe, j)) }
+      invariant every j in k..@count { at(out.predicted, j) == @prediction(recipe, j) }
+
       guess = at(out.predicted, k)
       (turned, normal) = (longest_last(guess, guess), longest_last(@normal(k), guess))
       last = from_unit_length(turned[2], normal[0], normal[1])
@@ -259,9 +364,15 @@ pub simd fn Batch.correct(self, recipe: Recipe, edit out: Corrections) -> u32 {
     each_lane(@count, k => put(edit out.actual, k, @normal(k)))
   }
 
+  prove every j in 0..@count { is_ready(out, j, @codes(recipe, j)) }
   var total = u32(0)
   for axis in 0..3 {
     each_lane(@count, k => {
+      invariant every j in 0..min(k, @count) { out.codes[axis][j] == @codes(recipe, j)[axis] }
+      invariant every done in 0..axis {
+        every j in 0..@count { out.codes[done][j] == @codes(recipe, j)[done] }
+      }
+
       code = correction(out.actual[axis][k], out.predicted[axis][k])
       out.codes[axis][k] = if u32(k) < u32.wrap(@count) { code } else { 0 }
       total = total +% u32(out.codes[axis][k].bit_width())
@@ -271,8 +382,18 @@ pub simd fn Batch.correct(self, recipe: Recipe, edit out: Corrections) -> u32 {
   total
 }
 
+spec fn is_ready(out: Corrections, k: Int, codes: Bits) -> Bool {
+  require 0 <= k < batch_size
+
+  every axis in 0..3 {
+    correction(out.actual[axis][k], out.predicted[axis][k]) == codes[axis]
+  }
+}
+
 // Turns a vector's axes until the last is the one along which `guess`, which is finite, is longest.
 pub inline fn longest_last(v: Bits, guess: Bits) -> Bits {
+  claim turned_back(result, guess) == v
+
   (is_x, is_y) = longest(guess)
   [
     pick(is_x, v[1], is_y, v[2], v[0]),

@@ -9,7 +9,10 @@ import ../floats { corrected, exponent }
 import ../normals as plain
 import ../recipes { Recipe, from_unit_length }
 import ../records { Bits, record_size }
-import ./batches { each_lane, Batch, Columns, Corrections, batch_bytes, batch_size, blank }
+import ./batches {
+  at, each_lane, longest_last, put, turned_back, Batch, Column, Columns, Corrections, batch_bytes,
+  batch_size, blank,
+}
 import ./bounds { Family, family_of, narrow_families_of }
 import ./rice { Row, group_size, row_of }
 
@@ -169,12 +172,15 @@ pub fn restore(stream: [u8], edit triangles: [u8]) {
   if recipe is :repeated {
     restore_repeated(edit readers, edit triangles)
   } else {
-    var batch = Batch(), normals = blank
+    var batch = Batch(), normals = blank, codes = blank
     for first in 0..triangles.size by batch_bytes {
       edit part = triangles[first..].first_items(batch_bytes)
       batch.load_records(part)
       batch.predict(recipe, edit normals)
-      if not readers.is_empty() { apply(edit readers, recipe, batch.count, edit normals) }
+      if not readers.is_empty() {
+        apply(edit readers, recipe, batch.count, edit normals, edit codes)
+      }
+
       batches.store_normals(normals, edit part)
     }
   }
@@ -182,47 +188,88 @@ pub fn restore(stream: [u8], edit triangles: [u8]) {
   for reader in readers { reader.finish() }
 }
 
-// Turns a batch's predictions into its normals.
-simd fn apply(edit readers: [rice.Reader], recipe: Recipe, count: Int, edit normals: Columns) {
+// Turns a batch's predictions into its normals. `codes` is given the corrections that are read.
+simd fn apply(
+  edit readers: [rice.Reader],
+  recipe: Recipe,
+  count: Int,
+  edit normals: Columns,
+  edit codes: Columns,
+) {
   require readers.size == 3, 0 <= count <= batch_size
+
+  claim if succeeds {
+    every k in 0..count {
+      at(normals, k) == batches.restored(recipe, at(old normals, k), at(codes, k))
+    }
+  }
 
   simd512.enable()
   if recipe is not :unrounded(_) {
-    for axis in 0..3 { correct(edit readers[axis], count, edit normals[axis]) }
+    for axis in 0..3 {
+      correct(edit readers[axis], count, edit normals[axis], edit codes[axis])
+    }
+
     return
   }
 
   var turned = blank
-  each_lane(count, k => {
-    batches.put(
-      edit turned,
-      k,
-      batches.longest_last(batches.at(normals, k), batches.at(normals, k)),
-    )
-  })
+  each_lane(count, k => put(edit turned, k, longest_last(at(normals, k), at(normals, k))))
+  spec guesses = turned
+  prove every j in 0..count {
+    at(guesses, j) == longest_last(at(normals, j), at(normals, j))
+  }
 
-  correct(edit readers[0], count, edit turned[0])
-  correct(edit readers[1], count, edit turned[1])
+  correct(edit readers[0], count, edit turned[0], edit codes[0])
+  correct(edit readers[1], count, edit turned[1], edit codes[1])
+  spec shorter = turned
   each_lane(count, k => {
+    invariant turned[0] == shorter[0] and turned[1] == shorter[1]
+    invariant every j in 0..count {
+      turned[2][j]
+        == if j < k {
+          from_unit_length(guesses[2][j], turned[0][j], turned[1][j])
+        } else {
+          guesses[2][j]
+        }
+    }
+
     turned[2][k] = from_unit_length(turned[2][k], turned[0][k], turned[1][k])
   })
 
-  correct(edit readers[2], count, edit turned[2])
+  correct(edit readers[2], count, edit turned[2], edit codes[2])
+  prove every j in 0..count {
+    turned_back(at(turned, j), at(normals, j))
+      == batches.restored(recipe, at(normals, j), at(codes, j))
+  }
+
   each_lane(count, k => {
-    batches.put(edit normals, k, batches.turned_back(batches.at(turned, k), batches.at(normals, k)))
+    invariant every j in 0..count {
+      at(normals, j)
+        == if j < k { turned_back(at(turned, j), at(old normals, j)) } else { at(old normals, j) }
+    }
+
+    put(edit normals, k, turned_back(at(turned, k), at(normals, k)))
   })
 }
 
-simd fn correct(edit reader: rice.Reader, count: Int, edit column: batches.Column) {
+simd fn correct(edit reader: rice.Reader, count: Int, edit column: Column, edit codes: Column) {
   require 0 <= count <= batch_size
 
+  claim if succeeds {
+    every k in 0..count { column[k] == corrected((old column)[k], codes[k]) }
+  }
+
   simd512.enable()
-  var codes: Row = [0; group_size]
+  var row: Row = [0; group_size]
   for group in 0..count.ceil_div(group_size) {
     first = group * group_size
     exponents = row_of(k => u32(exponent(column[first + k])))
-    reader.next(exponents, min(group_size, count - first), edit codes)
-    for k in 0..group_size { column[first + k] = corrected(column[first + k], codes[k]) }
+    reader.next(exponents, min(group_size, count - first), edit row)
+    for k in 0..group_size {
+      codes[first + k] = row[k]
+      column[first + k] = corrected(column[first + k], row[k])
+    }
   }
 }
 
