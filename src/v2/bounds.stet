@@ -9,6 +9,7 @@
 // to it. A relative change of u moves a number by at most one float.
 import vectors { Vec3, vec3 }
 import cpu/simd512
+import ../floats
 import ../recipes { Formula, Product, Recipe, Scaling }
 import ../records { Bits, to_floats }
 import ./batches { each_lane, Batch, Corrections, batch_size, magnitude }
@@ -177,8 +178,36 @@ inline fn bits_to(actual: u32, center: F32, radius: u32) -> u32 {
   least_bits(i32.wrap(max(a, b) -% min(a, b) -% radius))
 }
 
+// If a prediction is as near the center as its family's bound supposes, its correction has at
+// least the bits that the bound counts. That it's so near is only tested.
+pub proof fn bits_to_is_a_bound(actual: u32, predicted: u32, center: F32, radius: u32) {
+  require radius < 1 << 31
+  require (Int(magnitude(predicted)) - Int(magnitude(center.bits()))).abs() <= radius
+
+  claim bits_to(actual, center, radius) <= floats.correction(actual, predicted).bit_width()
+
+  distance = (Int(magnitude(actual)) - Int(magnitude(predicted))).abs()
+  far_floats_have_large_codes(actual, predicted)
+  prove i32.wrap(
+    max(magnitude(actual), magnitude(center.bits()))
+      -% min(magnitude(actual), magnitude(center.bits()))
+      -% radius
+  ) <= distance
+}
+
+proof fn far_floats_have_large_codes(actual: u32, predicted: u32) {
+  claim 2 * Int(magnitude(actual))
+    <= floats.correction(actual, predicted) + 2 * Int(magnitude(predicted)) + 1 by bits
+  claim 2 * Int(magnitude(predicted))
+    <= floats.correction(actual, predicted) + 2 * Int(magnitude(actual)) + 1 by bits
+}
+
 // A correction by this many floats or more, either way, has a code of at least twice that less 1.
 inline fn least_bits(distance: i32) -> u32 {
+  claim every code: u32 {
+    if code >= 2 * Int(distance) - 1 { result <= code.bit_width() }
+  }
+
   u32((max(u32.wrap(max(distance, 0)) <<% 1, 1) -% 1).bit_width())
 }
 
