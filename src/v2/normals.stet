@@ -1,7 +1,7 @@
 // Codes a run's normals as last-bit corrections to the recipe that needs the fewest of them.
 //
 //   1 byte  the recipe's position in `recipes.all`
-//   unless there's nothing to correct, Rice codes for each of a normal's three corrections
+//   unless each normal is its prediction, Rice codes for each of a normal's three corrections
 import cursor
 import cpu/simd512
 import ../damage { Damage }
@@ -62,12 +62,16 @@ pub fn Encoder.encode(edit self, triangles: [u8]) -> List<u8> {
 
   @likely = chosen
   var stream: List<u8> = [u8(chosen)]
-  if attempt.cost > 0 {
+  if not is_exact(recipes.all[chosen], attempt.cost) {
     for writer in attempt.writers { writer.finish(edit stream) }
   }
 
   stream
 }
+
+// Whether each normal is its prediction. An unrounded one needn't be, even at no cost, since its
+// longest component is worked out from the other two.
+fn is_exact(recipe: Recipe, cost: Int) -> Bool { cost == 0 and recipe is not :unrounded(_) }
 
 fn Encoder.first_guess(edit self, triangles: [u8]) -> Int {
   @batch.load(triangles, 0)
@@ -86,8 +90,8 @@ fn Encoder.attempt(edit self, triangles: [u8], position: Int) -> Attempt {
   for number in 0..batches.count_in(triangles) {
     @batch.load(triangles, number)
     cost = Int(@batch.correct(recipe, edit @corrections))
-    if attempt.cost + cost == 0 { continue }
-    if attempt.cost == 0 {
+    if is_exact(recipe, attempt.cost + cost) { continue }
+    if is_exact(recipe, attempt.cost) {
       for edit writer in attempt.writers {
         for _ in 0..number * batch_size / group_size { writer.add_zeros() }
       }

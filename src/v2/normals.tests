@@ -60,6 +60,17 @@ test "each recipe's normals are found to need no corrections" {
   }
 }
 
+test "an unrounded normal whose corrections are all 0 survives, though it isn't the prediction" {
+  triangle = crown(3)[12]
+  predicted = recipes.all[unrounded].predict(triangle.corners, [0; 3])
+  normal = recipes.all[unrounded].restore(predicted, [0; 3])
+  expect normal != predicted
+  _ = expect_round_trip(
+    List.filled(each(1, batch_size + 1), Triangle { ..triangle, normal }),
+    unrounded,
+  )
+}
+
 test "a recipe that only suits the start of a run doesn't win" {
   triangles = crown(11)
   split = each(batch_size, 3 * batch_size)
