@@ -1,4 +1,5 @@
 // Triangles in columns, so that a recipe can be worked out for many of them at once.
+import arrays
 import vectors { Vec3, vec3 }
 import cpu/simd512
 import ../floats { corrected, correction }
@@ -29,8 +30,28 @@ pub fn Batch.new() -> Batch { Batch {} }
 
 pub fn count_in(triangles: [u8]) -> Size { triangles.size.ceil_div(batch_bytes) }
 
-// Loads the batch of that number.
+// The four bytes from `at`. Any that lie outside the records count as 0.
+spec fn word(triangles: [u8], at: Int) -> u32 {
+  if 0 <= at and at + 4 <= triangles.size { triangles.load_le32(at) } else { 0 }
+}
+
+// A run's batch of that number.
+pub spec fn batch_at(triangles: [u8], number: Int) -> Batch {
+  first = number * batch_size
+  Batch {
+    columns: arrays.filled_by(
+      column => arrays.filled_by(k => word(triangles, (first + k) * record_size + 4 * column))
+    ),
+    count: (triangles.size / record_size - first).clamp(0, batch_size),
+    before: arrays.filled_by(axis => word(triangles, (first - 1) * record_size + 4 * axis)),
+  }
+}
+
 pub fn Batch.load(edit self, triangles: [u8], number: Size) {
+  claim if triangles.size % record_size == 0 and number * batch_bytes < triangles.size {
+    self == batch_at(triangles, number)
+  }
+
   @before = if number == 0 {
     [0; 3]
   } else {
@@ -42,6 +63,15 @@ pub fn Batch.load(edit self, triangles: [u8], number: Size) {
 
 // Loads at most a batch of records, and leaves `before` as it was.
 pub fn Batch.load_records(edit self, triangles: [u8]) {
+  claim @count == triangles.size / record_size and @before == old @before
+  claim if triangles.size % record_size == 0 {
+    every column in 0..12 {
+      every k in 0..batch_size {
+        @columns[column][k] == word(triangles, k * record_size + 4 * column)
+      }
+    }
+  }
+
   @count = records.count(triangles)
   if triangles.size == batch_bytes {
     transpose(triangles, edit @columns)
@@ -304,6 +334,20 @@ pub spec fn Batch.codes(self, recipe: Recipe, k: Int) -> Bits {
   codes_for(recipe, @prediction(recipe, k), @normal(k))
 }
 
+pub spec fn Batch.cost(self, recipe: Recipe) -> Int {
+  @cost_of_first(recipe, 0, @count)
+    + @cost_of_first(recipe, 1, @count)
+    + @cost_of_first(recipe, 2, @count)
+}
+
+spec fn Batch.cost_of_first(self, recipe: Recipe, axis: Int, count: Int) -> Int {
+  require 0 <= axis < 3, 0 <= count <= batch_size
+
+  claim 0 <= result <= 32 * count
+
+  range_list(0, count).sum(k => @codes(recipe, k)[axis].bit_width())
+}
+
 pub spec fn codes_for(recipe: Recipe, guess: Bits, normal: Bits) -> Bits {
   claim restored(recipe, guess, result) == normal
 
@@ -341,6 +385,7 @@ pub spec fn restored(recipe: Recipe, guess: Bits, codes: Bits) -> Bits {
 // Does what `Recipe.corrections` does, for each triangle. Returns the number of correction bits.
 pub simd fn Batch.correct(self, recipe: Recipe, edit out: Corrections) -> u32 {
   claim every k in 0..@count { at(out.codes, k) == @codes(recipe, k) }
+  claim result == @cost(recipe)
 
   // Every normal survives under every recipe, however meaningless it is.
   claim every k in 0..@count {
@@ -373,6 +418,11 @@ pub simd fn Batch.correct(self, recipe: Recipe, edit out: Corrections) -> u32 {
         every j in 0..@count { out.codes[done][j] == @codes(recipe, j)[done] }
       }
 
+      invariant total
+        == (if axis > 0 { @cost_of_first(recipe, 0, @count) } else { 0 })
+          + (if axis > 1 { @cost_of_first(recipe, 1, @count) } else { 0 })
+          + @cost_of_first(recipe, axis, min(k, @count))
+
       code = correction(out.actual[axis][k], out.predicted[axis][k])
       out.codes[axis][k] = if u32(k) < u32.wrap(@count) { code } else { 0 }
       total = total +% u32(out.codes[axis][k].bit_width())
@@ -380,6 +430,15 @@ pub simd fn Batch.correct(self, recipe: Recipe, edit out: Corrections) -> u32 {
   }
 
   total
+}
+
+pub fn Batch.count_bits(self, recipe: Recipe) -> u32 {
+  claim result == @cost(recipe)
+  claim never panics
+  claim terminates
+
+  var corrections = Corrections {}
+  @correct(recipe, edit corrections)
 }
 
 spec fn is_ready(out: Corrections, k: Int, codes: Bits) -> Bool {

@@ -12,7 +12,7 @@ import cpu/simd512
 import ../floats
 import ../recipes { Formula, Product, Recipe, Scaling }
 import ../records { Bits, to_floats }
-import ./batches { each_lane, Batch, Corrections, batch_size, magnitude }
+import ./batches { each_lane, Batch, batch_size, magnitude }
 
 // Each recipe is in one of the first four. The others are narrower, so their bounds are tighter.
 pub type Family =
@@ -24,7 +24,32 @@ pub type Family =
   | unconverted_double
   | converted_double
 
+pub spec fn Family.has(self, recipe: Recipe) -> Bool {
+  :computed(Formula { product, scaling, .. }) = recipe else return self == :only(recipe)
+  match self {
+    :unscaled => scaling is :unscaled
+    _ if scaling is :unscaled => false
+    :single(shared) => product == shared and product.is_single()
+    :double => not product.is_single()
+    :only(_) => false
+    :unconverted(shared) => product == shared and scaling is not :converted
+    :unconverted_double => not product.is_single() and scaling is not :converted
+    :converted_double => not product.is_single() and scaling is :converted
+  }
+}
+
+// That this is true of every batch rests on how floats round, and is only tested.
+pub spec fn hold_for(batch: Batch) -> Bool {
+  every family: Family {
+    every recipe: Recipe {
+      if family.has(recipe) { family.least_cost(batch) <= batch.cost(recipe) }
+    }
+  }
+}
+
 pub fn family_of(recipe: Recipe) -> Family {
+  claim result.has(recipe)
+
   :computed(formula) = recipe else return :only(recipe)
   if formula.scaling is :unscaled { return :unscaled }
   if formula.product.is_single() { :single(formula.product) } else { :double }
@@ -32,6 +57,11 @@ pub fn family_of(recipe: Recipe) -> Family {
 
 // The widest come first.
 pub fn narrow_families_of(recipe: Recipe) -> List<Family> {
+  // The tests of the bounds rely on these two functions naming all of a recipe's families.
+  claim every family: Family {
+    family.has(recipe) == (family == family_of(recipe) or result.has(family))
+  }
+
   :computed(Formula { product, scaling, .. }) = recipe else return []
   match scaling {
     :unscaled => []
@@ -42,12 +72,12 @@ pub fn narrow_families_of(recipe: Recipe) -> List<Family> {
 }
 
 // No recipe of the family needs fewer correction bits than this for the batch.
-pub fn Family.least_cost(self, batch: Batch, edit scratch: Corrections) -> u32 {
+pub fn Family.least_cost(self, batch: Batch) -> u32 {
   match self {
     :single(product) => single_bound(batch, product, 4)
     :double => double_bound(batch)
     :unscaled => unscaled_bound(batch)
-    :only(recipe) => batch.correct(recipe, edit scratch)
+    :only(recipe) => batch.count_bits(recipe)
     :unconverted(product) if product.is_single() => single_bound(batch, product, 2)
     :unconverted(product) => unconverted_double_bound(batch, product)
     :unconverted_double => shared_double_bound(batch)

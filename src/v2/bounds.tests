@@ -12,22 +12,18 @@ fn families_of(recipe: Recipe) -> List<Family> { [family_of(recipe)] + narrow_fa
 
 // Gives the triangles each recipe's own normals, for which its family's bound has to be 0.
 fn expect_predictions_covered(triangles: [Triangle]) {
-  var scratch = Corrections {}
   for recipe in recipes.all {
     if recipe is not :computed(_) { continue }
     exported = triangles.map(t => Triangle { ..t, normal: recipe.predict(t.corners, [0; 3]) })
-    for family in families_of(recipe) {
-      expect family.least_cost(batch_of(exported), edit scratch) == 0
-    }
+    for family in families_of(recipe) { expect family.least_cost(batch_of(exported)) == 0 }
   }
 }
 
 fn expect_below_every_cost(triangles: [Triangle]) {
   batch = batch_of(triangles)
-  var scratch = Corrections {}
   for recipe in recipes.all {
-    cost = batch.correct(recipe, edit scratch)
-    for family in families_of(recipe) { expect family.least_cost(batch, edit scratch) <= cost }
+    cost = batch.count_bits(recipe)
+    for family in families_of(recipe) { expect family.least_cost(batch) <= cost }
   }
 }
 

@@ -13,23 +13,13 @@ import ./batches {
   at, each_lane, longest_last, put, turned_back, Batch, Column, Columns, Corrections, batch_bytes,
   batch_size, blank,
 }
-import ./bounds { Family, family_of, narrow_families_of }
+import ./bounds { Family }
 import ./rice { Row, group_size, row_of }
+import ./rivals { are_floors, batch_count, bounds_hold, cost_of_batches, families, run_cost }
 
 const unrounded = recipes.all.find(:unrounded(false)) else panic("it's a recipe")
 
 const positions: List<Int> = List.filled_by(recipes.all.size, position => position)
-const families: List<Family> = list_families()
-
-// Each recipe's family, as its position in `families`.
-const family_positions: List<Int> =
-  recipes.all.map(recipe => families.find(family_of(recipe)) else panic("every family is listed"))
-
-fn list_families() -> List<Family> {
-  var list = List<Family>()
-  for recipe in recipes.all { list.push_unique(family_of(recipe)) }
-  list
-}
 
 // One run's recipe nearly always suits the next, so `likely` is tried first, and kept if it ties.
 pub type Encoder {
@@ -44,20 +34,22 @@ pub fn Encoder.new() -> Encoder { Encoder {} }
 type Attempt { cost: Int = 0, writers: [rice.Writer; 3], floors: List<Int> }
 
 pub fn Encoder.encode(edit self, triangles: [u8]) -> List<u8> {
+  require triangles.size % record_size == 0
+
+  claim result.size > 0 and result[0] < recipes.all.size
+
+  // No recipe needs fewer bits than the one that's written, even one that was never tried.
+  claim if bounds_hold(triangles) {
+    every other in 0..recipes.all.size {
+      run_cost(result[0], triangles) <= run_cost(other, triangles)
+    }
+  }
+
   var chosen = @likely else @first_guess(triangles)
   var attempt = @attempt(triangles, chosen)
   if attempt.floors.any(floor => floor < attempt.cost) {
-    loaded = load_all(triangles)
-    var rivals = positions.filter(rival => {
-      rival != chosen and attempt.floors[family_positions[rival]] < attempt.cost
-    })
-
-    if recipes.all[chosen] is :unrounded(_) {
-      @rule_out_narrowly(edit rivals, loaded, attempt.cost)
-    }
-
-    best = cheapest_of([chosen] + rivals, loaded)
-    if best != chosen { (chosen, attempt) = (best, @attempt(triangles, best)) }
+    winner = rivals.best(triangles, chosen, attempt.cost, attempt.floors)
+    if winner != chosen { (chosen, attempt) = (winner, @attempt(triangles, winner)) }
   }
 
   @likely = chosen
@@ -76,18 +68,26 @@ fn is_exact(recipe: Recipe, cost: Int) -> Bool { cost == 0 and recipe is not :un
 fn Encoder.first_guess(edit self, triangles: [u8]) -> Int {
   @batch.load(triangles, 0)
   cost = @batch.correct(recipes.all[unrounded], edit @corrections)
-  if cost < Family.double.least_cost(@batch, edit @corrections) { return unrounded }
-  cheapest_of(positions, [@batch])
+  if cost < Family.double.least_cost(@batch) { return unrounded }
+  rivals.cheapest_of(positions, [@batch])
 }
 
 fn Encoder.attempt(edit self, triangles: [u8], position: Int) -> Attempt {
-  recipe = recipes.all[position]
+  require triangles.size % record_size == 0
+
+  claim 0 <= position < recipes.all.size and result.cost == run_cost(position, triangles)
+  claim are_floors(result.floors, triangles, batch_count(triangles))
+
+  (recipe, own) = (recipes.all[position], rivals.family_position(position))
   var attempt = Attempt {
     writers: [rice.Writer(), rice.Writer(), rice.Writer()],
     floors: List.filled(families.size, 0),
   }
 
   for number in 0..batches.count_in(triangles) {
+    invariant attempt.cost == cost_of_batches(recipe, triangles, number)
+    invariant are_floors(attempt.floors, triangles, number)
+
     @batch.load(triangles, number)
     cost = Int(@batch.correct(recipe, edit @corrections))
     if is_exact(recipe, attempt.cost + cost) { continue }
@@ -104,48 +104,12 @@ fn Encoder.attempt(edit self, triangles: [u8], position: Int) -> Attempt {
     // A bound for some of the batches holds for the whole run, so a family that's well behind can
     // skip this one. The margin is there in case the last batch goes its way.
     for i, edit floor in attempt.floors {
-      if i != family_positions[position] and floor < attempt.cost + cost / 2 {
-        floor += families[i].least_cost(@batch, edit @corrections)
-      }
+      if i != own and floor < attempt.cost + cost / 2 { floor += families[i].least_cost(@batch) }
     }
   }
 
-  if recipe is :unrounded(_) { attempt.floors[family_positions[position]] = attempt.cost }
+  if recipe is :unrounded(_) { attempt.floors[own] = attempt.cost }
   attempt
-}
-
-fn load_all(triangles: [u8]) -> List<Batch> {
-  var loaded = List.filled(batches.count_in(triangles), Batch())
-  for number, edit batch in loaded { batch.load(triangles, number) }
-  loaded
-}
-
-// Drops the rivals whose narrow families can't cost less than `cost`.
-fn Encoder.rule_out_narrowly(edit self, edit rivals: List<Int>, loaded: [Batch], cost: Int) {
-  var tried = List<Family>(), ruled_out = List<Family>()
-  rivals.retain(rival => {
-    for family in narrow_families_of(recipes.all[rival]) {
-      if not tried.has(family) {
-        tried.push(family)
-        floor = loaded.sum(batch => Int(family.least_cost(batch, edit @corrections)))
-        if floor >= cost { ruled_out.push(family) }
-      }
-
-      if ruled_out.has(family) { return false }
-    }
-
-    true
-  })
-}
-
-// Takes and returns positions in `recipes.all`.
-fn cheapest_of(candidates: [Int], loaded: [Batch]) -> Int {
-  winner = plain.cheapest(candidates.size, loaded.size, (candidate, number) => {
-    var corrections = Corrections {}
-    loaded[number].correct(recipes.all[candidates[candidate]], edit corrections)
-  })
-
-  candidates[winner]
 }
 
 simd fn write(corrections: Corrections, count: Int, edit writers: [rice.Writer; 3]) {
