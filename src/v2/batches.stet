@@ -334,6 +334,10 @@ pub spec fn Batch.codes(self, recipe: Recipe, k: Int) -> Bits {
   codes_for(recipe, @prediction(recipe, k), @normal(k))
 }
 
+pub spec fn Batch.is_predicted_by(self, recipe: Recipe) -> Bool {
+  every k in 0..@count { @normal(k) == @prediction(recipe, k) }
+}
+
 pub spec fn Batch.cost(self, recipe: Recipe) -> Int {
   @cost_of_first(recipe, 0, @count)
     + @cost_of_first(recipe, 1, @count)
@@ -344,6 +348,9 @@ spec fn Batch.cost_of_first(self, recipe: Recipe, axis: Int, count: Int) -> Int 
   require 0 <= axis < 3, 0 <= count <= batch_size
 
   claim 0 <= result <= 32 * count
+  claim if result == 0 {
+    every k in 0..count { @codes(recipe, k)[axis] == 0 }
+  }
 
   range_list(0, count).sum(k => @codes(recipe, k)[axis].bit_width())
 }
@@ -386,6 +393,7 @@ pub spec fn restored(recipe: Recipe, guess: Bits, codes: Bits) -> Bits {
 pub simd fn Batch.correct(self, recipe: Recipe, edit out: Corrections) -> u32 {
   claim every k in 0..@count { at(out.codes, k) == @codes(recipe, k) }
   claim result == @cost(recipe)
+  claim if result == 0 and recipe is not :unrounded(_) { @is_predicted_by(recipe) }
 
   // Every normal survives under every recipe, however meaningless it is.
   claim every k in 0..@count {

@@ -45,6 +45,13 @@ pub fn Encoder.encode(edit self, triangles: [u8]) -> List<u8> {
     }
   }
 
+  // Without corrections, the decoder takes each prediction as it is.
+  claim if result.size == 1 {
+    every number in 0..batch_count(triangles) {
+      batches.batch_at(triangles, number).is_predicted_by(recipes.all[result[0]])
+    }
+  }
+
   var chosen = @likely else @first_guess(triangles)
   var attempt = @attempt(triangles, chosen)
   if attempt.floors.any(floor => floor < attempt.cost) {
@@ -77,6 +84,11 @@ fn Encoder.attempt(edit self, triangles: [u8], position: Int) -> Attempt {
 
   claim 0 <= position < recipes.all.size and result.cost == run_cost(position, triangles)
   claim are_floors(result.floors, triangles, batch_count(triangles))
+  claim if is_exact(recipes.all[position], result.cost) {
+    every number in 0..batch_count(triangles) {
+      batches.batch_at(triangles, number).is_predicted_by(recipes.all[position])
+    }
+  }
 
   (recipe, own) = (recipes.all[position], rivals.family_position(position))
   var attempt = Attempt {
@@ -87,6 +99,10 @@ fn Encoder.attempt(edit self, triangles: [u8], position: Int) -> Attempt {
   for number in 0..batches.count_in(triangles) {
     invariant attempt.cost == cost_of_batches(recipe, triangles, number)
     invariant are_floors(attempt.floors, triangles, number)
+    invariant attempt.cost >= 0
+    invariant if is_exact(recipe, attempt.cost) {
+      every done in 0..number { batches.batch_at(triangles, done).is_predicted_by(recipe) }
+    }
 
     @batch.load(triangles, number)
     cost = Int(@batch.correct(recipe, edit @corrections))
