@@ -8,6 +8,10 @@ import ./vertices { Run, margin, run_size }
 // The vertex is predicted at start + end - opposite.
 pub data Parallelogram { start: u16, end: u16, opposite: u16 }
 
+pub spec fn Parallelogram.is_before(self, vertex: Int) -> Bool {
+  @start < vertex and @end < vertex and @opposite < vertex
+}
+
 const lanes = 32
 
 // An offer is a Parallelogram's three fields, from the low bits up. There's one for each new vertex
