@@ -27,6 +27,12 @@ pub inline fn Offers.at(self, index: Int) -> Parallelogram { unpack(@offers[inde
 
 pub inline fn Offers.span(self, first: Int, count: Int) -> [u64] { @offers[first..][..count] }
 
+inline fn pack(start: u16, end: u16, opposite: u16) -> u64 {
+  claim unpack(result) == Parallelogram { start, end, opposite }
+
+  u64(start) | (u64(end) << 16) | (u64(opposite) << 32)
+}
+
 pub inline fn unpack(offer: u64) -> Parallelogram {
   Parallelogram {
     start: u16.wrap(offer),
@@ -37,14 +43,30 @@ pub inline fn unpack(offer: u64) -> Parallelogram {
 
 // Returns how many vertices had no offer.
 pub simd fn Offers.collect(edit self, run: Run) -> Int {
+  // No vertex is predicted from one that the decoder doesn't have yet.
+  claim if run.first_new() > 0 and run.end_of_new() - run.first_new() <= 3 * run_size {
+    every index in 0..run.end_of_new() - run.first_new() {
+      @at(index).is_before(run.first_new() + index)
+    }
+  }
+
   simd512.enable()
   first_new = run.first_new()
   new_count = Int(run.end_of_new() - first_new)
   @offers[..new_count + margin].fill(0)
   for first in 0..run.count by lanes {
+    invariant @are_early(first_new, new_count)
+
     var offers = [u64(0); lanes], places = [u16(0); lanes]
     var starts = [u16(0); lanes], ends = [u16(0); lanes], opposites = [u16(0); lanes]
     for k in 0..lanes {
+      invariant every j in 0..k {
+        places[j] == offer_count - 1
+          or Parallelogram { start: starts[j], end: ends[j], opposite: opposites[j] }.is_before(
+            first_new + places[j]
+          )
+      }
+
       t = margin + first + k
       (low, middle, high) = sorted(run, t)
       var opposite = across(run, t + 1, low, middle, high, 0)
@@ -56,26 +78,43 @@ pub simd fn Offers.collect(edit self, run: Run) -> Int {
       (starts[k], ends[k], opposites[k]) = (middle, low, opposite)
     }
 
-    for k in 0..lanes {
-      offers[k] = u64(starts[k]) | (u64(ends[k]) << 16) | (u64(opposites[k]) << 32)
+    for k in 0..lanes { offers[k] = pack(starts[k], ends[k], opposites[k]) }
+
+    prove every j in 0..lanes {
+      places[j] == offer_count - 1 or unpack(offers[j]).is_before(first_new + places[j])
     }
 
-    for k in 0..min(lanes, run.count - first) { @offers[places[k]] = offers[k] }
+    for k in 0..min(lanes, run.count - first) {
+      invariant @are_early(first_new, new_count)
+
+      @offers[places[k]] = offers[k]
+    }
   }
 
   var unoffered = 0
   for first in 0..new_count by lanes {
+    invariant @are_early(first_new, new_count)
+
     var least = u64.max_value()
     for k in 0..lanes { least = min(least, @offers[first + k]) }
     if least != 0 { continue }
     for index in first..min(first + lanes, new_count) {
+      invariant @are_early(first_new, new_count)
+
       if @offers[index] != 0 { continue }
-      @offers[index] = u64(stand_in(run, first_new + u16(index))) * 0x1_0001_0001
+      corner = stand_in(run, first_new + u16(index))
+      @offers[index] = pack(corner, corner, corner)
       unoffered += 1
     }
   }
 
   unoffered
+}
+
+spec fn Offers.are_early(self, first_new: Int, new_count: Int) -> Bool {
+  if first_new > 0 and new_count <= 3 * run_size {
+    every index in 0..new_count { unpack(@offers[index]).is_before(first_new + index) }
+  }
 }
 
 // Without an edge, the parallelogram shrinks to the lowest corner of the vertex's first triangle,
