@@ -11,6 +11,9 @@ pub const absent = u32.max_value()
 
 // Gives corners the same vertex exactly when their bits match.
 pub fn weld(triangles: [u8]) -> Mesh {
+  // Each corner's vertex has that corner's very bits, so no two that differ can share one.
+  claim has_corners(result.points, result.vertices, triangles, 3 * records.count(triangles))
+
   corner_count = 3 * records.count(triangles)
 
   // With a fixed hash, a file could be made in which every corner collides. The result doesn't
@@ -22,7 +25,11 @@ pub fn weld(triangles: [u8]) -> Mesh {
   var slots = List.filled(1 << slot_bits, absent)
   var points = List<Bits>(), vertices = List.filled(corner_count, absent)
   for triangle in 0..records.count(triangles) {
+    invariant has_corners(points, vertices, triangles, 3 * triangle)
+
     for place in 0..3 {
+      invariant has_corners(points, vertices, triangles, 3 * triangle + place)
+
       point = records.corner(triangles, triangle, place)
       var slot = Int(hash(point, seed) >> (64 - slot_bits))
       while slots[slot] != absent and points[slots[slot]] != point {
@@ -39,6 +46,15 @@ pub fn weld(triangles: [u8]) -> Mesh {
   }
 
   Mesh { points, vertices }
+}
+
+spec fn has_corners(points: [Bits], vertices: [u32], triangles: [u8], count: Int) -> Bool {
+  require count <= 3 * records.count(triangles)
+
+  count <= vertices.size and every corner in 0..count {
+    vertices[corner] < points.size
+      and points[vertices[corner]] == records.corner(triangles, corner / 3, corner % 3)
+  }
 }
 
 // The high bits of the result depend on every bit of the point.

@@ -137,6 +137,13 @@ inline fn find_or_add(
   hash: u16,
   corner: [u8],
 ) -> u16 {
+  // A corner is only given a vertex that has its very bits.
+  claim points.load_le64(result * point_size) == corner.load_le64(0)
+  claim points.load_le32(result * point_size + 8) == corner.load_le32(8)
+
+  // No vertex that's in use is moved.
+  claim every at in 0..min(old unused * point_size, points.size) { points[at] == (old points)[at] }
+
   (xy, z) = (corner.load_le64(0), corner.load_le32(8))
   head = heads[hash]
   var vertex = head, probes = 0
