@@ -1,3 +1,4 @@
+import arrays
 import random
 import ../records { Triangle, to_bits, to_floats }
 import ../samples { OddTriangle, crown, lopsided, records_of, tangle }
@@ -69,6 +70,32 @@ test "an unrounded normal whose corrections are all 0 survives, though it isn't 
     List.filled(each(1, batch_size + 1), Triangle { ..triangle, normal }),
     unrounded,
   )
+}
+
+// Each stretch has a count, and the corrections that all its normals need. So whole groups and
+// batches often need none, and runs end at any place in one.
+type Stretch { count: u8, is_exact: Bool, codes: [u8; 3] }
+
+const dome: List<Triangle> = crown(14)
+
+test "normals survive that are at or near a recipe's predictions, in stretches" (
+  stretches: [Stretch; 3],
+  position: u8,
+  is_unrounded: Bool,
+) {
+  likely = if is_unrounded { unrounded } else { Int(position) % recipes.all.size }
+  var triangles = List<Triangle>()
+  for stretch in stretches {
+    codes = arrays.map(stretch.codes, code => if stretch.is_exact { 0 } else { u32(code) })
+    for triangle in dome[triangles.size..][..Int(stretch.count) % 160 + 1] {
+      predicted =
+        recipes.all[likely].predict(triangle.corners, triangles.last()?.normal else [0; 3])
+      triangles.push(Triangle { ..triangle, normal: recipes.all[likely].restore(predicted, codes) })
+    }
+  }
+
+  _ = expect_round_trip(triangles, likely)
+  expect_fewest_bits(triangles, likely)
 }
 
 test "a recipe that only suits the start of a run doesn't win" {
