@@ -32,6 +32,9 @@ fn Command.input(self) -> cli.File {
 }
 
 fn run(command: Command) {
+  // A command that's added later can't get round the rules on these two.
+  claim never uses files except [files.read, pack, unpack]
+
   match command {
     :pack(original, packed, saving) => pack(original.path(), packed.path(), saving)
     :unpack(packed, original, saving) => unpack(packed.path(), original.path(), saving)
@@ -109,6 +112,7 @@ fn unpack(from: Path, to: Path, saving: Saving) {
 
 fn fill_and_publish(draft: Draft, scan: Scan) {
   claim before Draft.publish(_) { Scan.restore returned _ }
+  claim never uses files except [Draft.write, Draft.sync_so_far, Draft.publish, Draft.discard]
 
   {
     scan.restore((at, part) => draft.write(at, part), () => draft.sync_so_far())
