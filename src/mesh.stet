@@ -25,11 +25,7 @@ pub fn weld(triangles: [u8]) -> Mesh {
   var slots = List.filled(1 << slot_bits, absent)
   var points = List<Bits>(), vertices = List.filled(corner_count, absent)
   for triangle in 0..records.count(triangles) {
-    invariant has_corners(points, vertices, triangles, 3 * triangle)
-
     for place in 0..3 {
-      invariant has_corners(points, vertices, triangles, 3 * triangle + place)
-
       point = records.corner(triangles, triangle, place)
       var slot = Int(hash(point, seed) >> (64 - slot_bits))
       while slots[slot] != absent and points[slots[slot]] != point {

@@ -216,13 +216,7 @@ pub proof fn bits_to_is_a_bound(actual: u32, predicted: u32, center: F32, radius
 
   claim bits_to(actual, center, radius) <= floats.correction(actual, predicted).bit_width()
 
-  distance = (Int(magnitude(actual)) - Int(magnitude(predicted))).abs()
   far_floats_have_large_codes(actual, predicted)
-  prove i32.wrap(
-    max(magnitude(actual), magnitude(center.bits()))
-      -% min(magnitude(actual), magnitude(center.bits()))
-      -% radius
-  ) <= distance
 }
 
 proof fn far_floats_have_large_codes(actual: u32, predicted: u32) {

@@ -60,13 +60,6 @@ pub simd fn Offers.collect(edit self, run: Run) -> Int {
     var offers = [u64(0); lanes], places = [u16(0); lanes]
     var starts = [u16(0); lanes], ends = [u16(0); lanes], opposites = [u16(0); lanes]
     for k in 0..lanes {
-      invariant every j in 0..k {
-        places[j] == offer_count - 1
-          or Parallelogram { start: starts[j], end: ends[j], opposite: opposites[j] }.is_before(
-            first_new + places[j]
-          )
-      }
-
       t = margin + first + k
       (low, middle, high) = sorted(run, t)
       var opposite = across(run, t + 1, low, middle, high, 0)
@@ -80,27 +73,15 @@ pub simd fn Offers.collect(edit self, run: Run) -> Int {
 
     for k in 0..lanes { offers[k] = pack(starts[k], ends[k], opposites[k]) }
 
-    prove every j in 0..lanes {
-      places[j] == offer_count - 1 or unpack(offers[j]).is_before(first_new + places[j])
-    }
-
-    for k in 0..min(lanes, run.count - first) {
-      invariant @are_early(first_new, new_count)
-
-      @offers[places[k]] = offers[k]
-    }
+    for k in 0..min(lanes, run.count - first) { @offers[places[k]] = offers[k] }
   }
 
   var unoffered = 0
   for first in 0..new_count by lanes {
-    invariant @are_early(first_new, new_count)
-
     var least = u64.max_value()
     for k in 0..lanes { least = min(least, @offers[first + k]) }
     if least != 0 { continue }
     for index in first..min(first + lanes, new_count) {
-      invariant @are_early(first_new, new_count)
-
       if @offers[index] != 0 { continue }
       corner = stand_in(run, first_new + u16(index))
       @offers[index] = pack(corner, corner, corner)

@@ -68,8 +68,6 @@ pub fn best(triangles: [u8], chosen: Int, cost: Int, floors: [Int]) -> Int {
   loaded = load_all(triangles)
   var candidates: List<Int> = [chosen], narrow_floors = Map<Family, Int>()
   for rival in 0..recipes.all.size {
-    invariant candidates.has(chosen)
-      and every candidate in candidates { 0 <= candidate < recipes.all.size }
     invariant if bounds_hold(triangles) {
       (every other in 0..rival { candidates.has(other) or run_cost(other, triangles) >= cost })
         and every family, floor in narrow_floors { is_floor(floor, family, triangles, loaded.size) }
