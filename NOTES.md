@@ -3,7 +3,7 @@
 ## Open questions
 - **What is the laboratory's layout?** SPEC.md calls the format invented, and gives no bytes. This program assumes an 84-byte header and then 50 bytes for each triangle, as README.md sets out, which is also how binary STL is laid out. A file in another layout is still restored exactly, but hardly shrinks.
 - **How large is a crown?** SPEC.md asks that files reopen within a second, and gives no size. This program takes that to cover a million triangles (50 MB), several times a usual crown.
-- **Is speed worth 5% of the packed size?** TICKET.md asks for time and then memory, and SPEC.md only for files that shrink many times over. So scans are packed in version 2 of the format, which is about ten times as quick as version 1, and leaves a day's crowns 5% larger, and some of them 10%. A program from before version 2 refuses those files.
+- **Is speed worth 5% of the packed size?** The ticket for the tuning asked for time and then memory, and SPEC.md only for files that shrink many times over. So scans are packed in version 2 of the format, which is about ten times as quick as version 1, and leaves a day's crowns 5% larger, and some of them 10%. A program from before version 2 refuses those files.
 
 ## Rules that must always hold
 1. I get back exactly the file that I packed, with its triangles in the same order and the same corner first in each.
@@ -21,4 +21,6 @@
 - A file that doesn't suit version 2 is packed in version 1, without a message. That includes a shuffled one of more than about 8 million triangles, and one that changes while it's read.
 - A recipe is chosen for each run of triangles, over all of them and not from a sample. A run has 32,768 in version 1, and 4,096 in version 2.
 - A normal's correction bits are the binary digits of its three differences from the recipe's prediction, counted in floats, with the sign folded in. If recipes tie, any of them may be chosen.
+- An output that ends with a slash is refused.
+- If the disk fails at the very last step, which syncs the output's folder, the exit code is 2 although the new output is complete and in place.
 - Only a file's contents are packed, and not its name, times or permissions.

@@ -25,7 +25,7 @@ These are made-up crowns of a million triangles (50 MB), on four cores. `xz -9` 
 
 A laboratory's day of 60 crowns and 895 MB is packed in 1.0 s, and unpacked in 0.8 s. bench/time_day.py says how to make and time one.
 
-Those are all scans: files of at least 400 KB whose triangles either come in strips or are shuffled throughout. A scan is read and written in pieces, in version 2 of the format. Any other file, and a pipe, is packed in version 1, which takes about ten times as long and holds the file in memory: three times its size or more to pack, and about twice to unpack.
+Those are all scans: files of at least 400 KB whose triangles either come in strips or are shuffled throughout. A scan is read and written in pieces, in version 2 of the format. Any other file, such as a crown that's meshed cube by cube, and any pipe, is packed in version 1, which takes about ten times as long and holds the file in memory: three times its size or more to pack, and about twice to unpack.
 
 ## How it works
 | In src/ | Job |
@@ -43,30 +43,37 @@ Those are all scans: files of at least 400 KB whose triangles either come in str
 | range_coder, models | Turn all those choices into bits |
 | **Version 2, in v2/** | |
 | scans, blocks, crew | The format, from the outside in, and a block for each core |
+| checking | Restores a packed scan, and compares it with the original |
 | vertices | Hashes corners to find repeats, a run of 4,096 triangles at a time |
 | shapes, patterns | Say which vertices the triangles of a strip use |
 | parallelograms, positions | Predict each new corner across a shared edge |
 | dealing, cells, spirals, shuffles | Deal a shuffled file into cells of space, put each in strips, and keep the way back |
-| normals, batches, bounds | Work out recipes in vectors, and rule out whole families of them |
+| normals, batches, rivals, bounds | Work out recipes in vectors, and rule out whole families of them |
 | tags | Keeps the tags, which may be colors |
 | rice, symbols, bits | Turn all those choices into bits |
 
 ## What's proved, checked and tested
 **Proved**
-- In version 1, any normal, however meaningless, comes back from its corrections under every recipe, given the same prediction. So does any coordinate. That version 2's vector code does the same is only tested.
-- The search for a recipe ends on one with the lowest total cost among those that it's given, though it gives up early on most. That the cost is the number of correction bits is only tested. So is that the recipes which version 2 rules out beforehand couldn't have won.
+- Any normal, however meaningless, comes back from its corrections under every recipe, given the same prediction. That covers version 2's vector loops, which only leave a run's corrections out if each normal is its prediction. Version 2's loop that restores "the same as the normal before" is only tested.
+- Any coordinate comes back from its correction. In version 2, a group of 32 vertices is placed exactly, given its corrections, its parallelograms and the earlier vertices. A parallelogram only uses earlier vertices.
+- Those proofs stop at the corrections. Turning them into bits and back, and putting groups, runs and blocks together, is checked on every run.
+- A corner is only given a vertex that has its very bits. In version 1 that's proved for a whole block, and in version 2 for each lookup, which also leaves the vertices in use alone.
+- Version 2 writes the recipe that needs the fewest correction bits of all 143, including those that it rules out untried, provided that its bounds hold. They do if a family's predictions are as close together as src/v2/bounds.stet says, which rests on how floats round, and is only tested.
+- Version 1's search ends on the recipe with the lowest total cost, though it gives up early on most. That its cost is the number of correction bits is only tested.
 - A packed file is at most 14 bytes larger than its original.
-- Packing and unpacking never call for a file to be replaced without `--force`, or before finding that it isn't the input.
+- `pack` only saves bytes that have passed the check below.
+- Packing and unpacking never call for a file to be replaced without `--force`, or before finding that it isn't the input. That the lookup and the save take a path to mean the same file is only tested, on 288 spellings. The one kind that they're known to disagree on, with a slash at its end, is proved never to be saved as a scan.
 - A scan is restored into a hidden file, which is only given its name after the decoder has finished without an error and a sync has succeeded.
 
 **Checked on every run**
-- `pack` unpacks its own result and compares it with the original, byte for byte, before it saves anything. For a scan in strips, it does so as each run is coded, and then checks that the packed file holds those runs.
+- `pack` unpacks its own result and compares it with the original, byte for byte, before it saves anything. A scan is opened and restored by the calls that `unpack` makes for a file, checksums and all, and compared with a second reading of the original. It's proved that the recorded pieces only pass if they fill the file and none differed. Reading and recording them is only tested.
 - `unpack` tests a 32-bit checksum of the packed file, and others of all that it restored, before the output appears.
 
 **Only tested**
-- The round trip of whole files, including ones with holes, repeated and collapsed triangles, NaNs and stray bytes.
-- Corners are shared only when their bits match.
+- That `pack` passes its own check, including on files with holes, repeated and collapsed triangles, NaNs and stray bytes.
+- Repeated corners are found, and version 2's vector recipes give the same bits as the plain ones.
 - Damaged and forged files are refused without a crash.
 - A kill, a power cut or a failing disk leaves the old output or the new one.
-- Files that version 1 and version 2 packed still open. This has only been tried on x86-64.
-- The ratios, and that a million triangles reopen within a second. No real scan was at hand to try.
+- A scan that changes while it's packed is packed as it was before or after, and not as a mixture.
+- Files that version 1 and version 2 packed still open, including ones with several blocks and with full ones. This has only been tried on x86-64.
+- The ratios, and that a million triangles reopen within a second, in both versions. No real scan was at hand to try.

@@ -1,4 +1,4 @@
-// Writes the load of TICKET.md, a laboratory's day of crowns, into the current folder. It's in C
+// Writes the load that it was tuned on, a laboratory's day, into the current folder. It's in C
 // because Python takes minutes over 18 million triangles. Build it with -ffp-contract=off.
 #include <math.h>
 #include <stdint.h>
