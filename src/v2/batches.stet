@@ -1,5 +1,4 @@
 // Triangles in columns, so that a recipe can be worked out for many of them at once.
-import arrays
 import vectors { Vec3, vec3 }
 import cpu/simd512
 import ../floats { corrected, correction }
@@ -38,13 +37,37 @@ spec fn word(triangles: [u8], at: Int) -> u32 {
 // A run's batch of that number.
 pub spec fn batch_at(triangles: [u8], number: Int) -> Batch {
   first = number * batch_size
+  before = (first - 1) * record_size
   Batch {
-    columns: arrays.filled_by(
-      column => arrays.filled_by(k => word(triangles, (first + k) * record_size + 4 * column))
-    ),
+    columns: columns_from(triangles, first),
     count: (triangles.size / record_size - first).clamp(0, batch_size),
-    before: arrays.filled_by(axis => word(triangles, (first - 1) * record_size + 4 * axis)),
+    before: [word(triangles, before), word(triangles, before + 4), word(triangles, before + 8)],
   }
+}
+
+spec fn columns_from(triangles: [u8], first: Int) -> [Column; 12] {
+  claim every column in 0..12 {
+    every k in 0..batch_size {
+      result[column][k] == word(triangles, (first + k) * record_size + 4 * column)
+    }
+  }
+
+  var columns = [[u32(0); batch_size]; 12]
+  for column in 0..12 { columns[column] = column_from(triangles, first, column) }
+  columns
+}
+
+spec fn column_from(triangles: [u8], first: Int, column: Int) -> Column {
+  claim every k in 0..batch_size {
+    result[k] == word(triangles, (first + k) * record_size + 4 * column)
+  }
+
+  var values = [u32(0); batch_size]
+  for k in 0..batch_size {
+    values[k] = word(triangles, (first + k) * record_size + 4 * column)
+  }
+
+  values
 }
 
 pub fn Batch.load(edit self, triangles: [u8], number: Size) {

@@ -1,4 +1,3 @@
-import arrays
 import ../records { header_size, record_size }
 import ../samples { crown, file_of, shuffled }
 import ./scans { Sizes }
@@ -70,8 +69,9 @@ test "a file that's longer or shorter than the scan is found" {
 }
 
 test "pieces have to fill the file" {
-  [first, second, third] =
-    arrays.map([(0, 4), (4, 9), (9, 10)], ((start, end)) => Piece { start, end, is_same: true })
+  first = Piece { start: 0, end: 4, is_same: true }
+  second = Piece { start: 4, end: 9, is_same: true }
+  third = Piece { start: 9, end: 10, is_same: true }
   expect judge([first, second, third], 10) succeeds
   expect judge([second, third], 10) fails Mismatch.broken
   expect judge([first, third], 10) fails Mismatch.broken

@@ -1,4 +1,3 @@
-import arrays
 import random
 import ../records { Triangle, to_bits, to_floats }
 import ../samples { OddTriangle, crown, lopsided, records_of, tangle }
@@ -74,7 +73,7 @@ test "an unrounded normal whose corrections are all 0 survives, though it isn't 
 
 // Each stretch has a count, and the corrections that all its normals need. So whole groups and
 // batches often need none, and runs end at any place in one.
-type Stretch { count: u8, is_exact: Bool, codes: [u8; 3] }
+type Stretch { count: u8, is_exact: Bool, codes: (u8, u8, u8) }
 
 const dome: List<Triangle> = crown(14)
 
@@ -86,7 +85,8 @@ test "normals survive that are at or near a recipe's predictions, in stretches" 
   likely = if is_unrounded { unrounded } else { Int(position) % recipes.all.size }
   var triangles = List<Triangle>()
   for stretch in stretches {
-    codes = arrays.map(stretch.codes, code => if stretch.is_exact { 0 } else { u32(code) })
+    (x, y, z) = stretch.codes
+    codes: Bits = if stretch.is_exact { [0; 3] } else { [x, y, z] }
     for triangle in dome[triangles.size..][..Int(stretch.count) % 160 + 1] {
       predicted =
         recipes.all[likely].predict(triangle.corners, triangles.last()?.normal else [0; 3])
