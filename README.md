@@ -55,7 +55,7 @@ Those are all scans: files of at least 400 KB whose triangles either come in str
 ## What's proved, checked and tested
 **Proved**
 - Any normal, however meaningless, comes back from its corrections under every recipe, given the same prediction. That covers version 2's vector loops, which only leave a run's corrections out if each normal is its prediction. Version 2's loop that restores "the same as the normal before" is only tested.
-- Any coordinate comes back from its correction. In version 2, a group of 32 vertices is placed exactly, given its corrections, its parallelograms and the earlier vertices. A parallelogram only uses earlier vertices.
+- Any coordinate comes back from its correction. In version 2, a group of 32 vertices is placed exactly, given its corrections, its parallelograms and the earlier vertices. A parallelogram only uses earlier vertices, given that vertices are numbered from 1 and a run adds at most 12,288, which is only tested.
 - Those proofs stop at the corrections. Turning them into bits and back, and putting groups, runs and blocks together, is checked on every run.
 - A corner is only given a vertex that has its very bits. In version 1 that's proved for a whole block, and in version 2 for each lookup, which also leaves the vertices in use alone.
 - Version 2 writes the recipe that needs the fewest correction bits of all 143, including those that it rules out untried, provided that its bounds hold. They do if a family's predictions are as close together as src/v2/bounds.stet says, which rests on how floats round, and is only tested.
