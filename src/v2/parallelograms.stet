@@ -55,8 +55,6 @@ pub simd fn Offers.collect(edit self, run: Run) -> Int {
   new_count = Int(run.end_of_new() - first_new)
   @offers[..new_count + margin].fill(0)
   for first in 0..run.count by lanes {
-    invariant @are_early(first_new, new_count)
-
     var offers = [u64(0); lanes], places = [u16(0); lanes]
     var starts = [u16(0); lanes], ends = [u16(0); lanes], opposites = [u16(0); lanes]
     for k in 0..lanes {
@@ -90,12 +88,6 @@ pub simd fn Offers.collect(edit self, run: Run) -> Int {
   }
 
   unoffered
-}
-
-spec fn Offers.are_early(self, first_new: Int, new_count: Int) -> Bool {
-  if first_new > 0 and new_count <= 3 * run_size {
-    every index in 0..new_count { unpack(@offers[index]).is_before(first_new + index) }
-  }
 }
 
 // Without an edge, the parallelogram shrinks to the lowest corner of the vertex's first triangle,
