@@ -1,6 +1,7 @@
 // These tests run the real main on a simulated machine.
 import crc
 import sim
+import tasks
 import server/scenarios {
   CommandResult, main_host, check_all_or_nothing, check_concurrent, read_file, read_file_bytes,
   run_command, write_file,
@@ -187,6 +188,60 @@ test "a scan that changes while it's packed is packed as it was before or after"
     expect outcome == CommandResult {}
     restored = archive.unpack(read_file_bytes("packed") else panic("it was just packed"))
     expect restored == before or restored == after
+  })
+}
+
+// Packs the file a to b, while another program takes a step at every second call on that file.
+// `step` is told how many steps there have been.
+fn pack_while(step: concurrent fn(Int)) -> CommandResult {
+  (outcome, _) = tasks.all(
+    () => run_command("pack --force a b"),
+    () => {
+      var done = 0
+      while step_at_next_operation(() => step(done)) { done += 1 }
+    },
+  )
+
+  outcome
+}
+
+// Returns false if there's no next operation. The file is stalled from the end of one pause to the
+// start of the next, or the program would run on in between.
+fn step_at_next_operation(step: concurrent fn()) -> Bool {
+  (_, taken) = sim.pause_at_file_operation(
+    1,
+    1m,
+    () => {
+      _ = main_host().edit_disk(disk => disk.stall(none))
+      tasks.sleep(1s)
+    },
+    _ => {
+      step()
+      expect main_host().edit_disk(disk => disk.stall("a"))
+    },
+  )
+
+  taken is not none
+}
+
+const still_changing = refusal(2, "\"a\": it has changed since it was read")
+
+test "a scan that's still being exported is refused" with scenarios {
+  with_tool(() => {
+    outcome = pack_while(done => write_file("a", scan[..400_000 + 10 * done]))
+    expect outcome == still_changing and read_file("b") == "another"
+  })
+}
+
+test "a scan that's still being rewritten through a mapping is refused" with scenarios {
+  with_tool(() => {
+    write_file("a", scan)
+    outcome = pack_while(done => main_host().edit_disk(disk => {
+      edit contents = disk.files.get("a") else panic("it was just written")
+      contents[82 + 50 * done] ^= 1
+    }))
+
+    expect outcome == still_changing and read_file("b") == "another"
   })
 }
 
