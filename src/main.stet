@@ -53,6 +53,10 @@ fn pack(from: Path, to: Path, saving: Saving) {
   claim before io.save(_, bytes, _) { was_checked(from, bytes) }
   claim before io.save_new(_, bytes, _) { was_checked(from, bytes) }
 
+  // What's saved isn't a glimpse of a file that's still being written.
+  claim before io.save(_, _, _) { stayed_the_same(from) }
+  claim before io.save_new(_, _, _) { stayed_the_same(from) }
+
   if io.is_same_file(from, to) { fail OutputIsInput {} }
   packed = pack_as_scan(from) else archive.pack(io.read(from))
   if saving.force { io.save(to, packed) } else { io.save_new(to, packed) }
@@ -61,6 +65,15 @@ fn pack(from: Path, to: Path, saving: Saving) {
 spec fn was_checked(from: Path, packed: [u8]) -> Bool {
   archive.check_scan(packed, _, _) returned _ or any io.read(path, _) returned original {
     path == from and archive.restores(packed, original)
+  }
+}
+
+// Whether a file that was packed whole was found to hold the same afterward. Only a pipe or a
+// device is let off, since it can't be read twice. A scan's check reads the file again in any case.
+spec fn stayed_the_same(from: Path) -> Bool {
+  after archive.pack(original) returned _ {
+    (any io.read(path, _) returned again { path == from and again == original })
+      or any io.stat(path) returned some(stat) { path == from and stat.kind is not :file }
   }
 }
 

@@ -245,6 +245,46 @@ test "a scan that's still being rewritten through a mapping is refused" with sce
   })
 }
 
+type Writing = in_place | through_a_mapping | from_empty
+
+// What the file holds after `done` of the `steps` that turn it from `before` into `after`.
+fn partly_written(before: [u8], after: [u8], writing: Writing, done: Int, steps: Int) -> List<u8> {
+  end = after.size * done / steps
+  concat([after[..end], if writing is :from_empty { before[..0] } else { before[end..] }])
+}
+
+test "a file that's written in any steps is packed as it was before or after, or refused" (
+  writing: Writing,
+  start: u8,
+  length: u8,
+) with scenarios {
+  set_time_limit(120s)
+  before = each(scan, shuffled_scan, file_of(crown(3)))
+  (after, first, steps) = (changed(before, :rewritten), Int(start) % 16, Int(length) % 24 + 1)
+  with_tool(() => {
+    write_file("a", before)
+    outcome = pack_while(done => {
+      if not (first <= done < first + steps) { return }
+      contents = partly_written(before, after, writing, done - first + 1, steps)
+      main_host().edit_disk(disk => {
+        if writing is :through_a_mapping {
+          disk.files["a"] = contents
+        } else {
+          disk.write_file("a", contents)
+        }
+      })
+    })
+
+    if outcome == still_changing {
+      expect read_file("b") == "another" and read_file_bytes("a") != before
+    } else {
+      expect outcome == CommandResult {}
+      restored = archive.unpack(read_file_bytes("b") else panic("it was just packed"))
+      expect restored == before or restored == after
+    }
+  })
+}
+
 test "whatever fails, a packed scan is the old file or the new one" with scenarios {
   set_time_limit(120s)
   with_tool(() => {
