@@ -245,6 +245,14 @@ test "a scan that's still being rewritten through a mapping is refused" with sce
   })
 }
 
+test "a scan that's emptied while it's read is refused, even if it stays empty" with scenarios {
+  with_tool(() => {
+    write_file("a", scan)
+    outcome = pack_while(done => if done == 4 { write_file("a", "") })
+    expect outcome == still_changing and read_file("b") == "another"
+  })
+}
+
 type Writing = in_place | through_a_mapping | from_empty
 
 // What the file holds after `done` of the `steps` that turn it from `before` into `after`.
