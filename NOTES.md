@@ -18,7 +18,8 @@
 - The file's size says how many triangles it has. The count in its header is kept, but not trusted.
 - Corners and edges are only found to be shared within a block. In version 1, a file of more than 2,097,152 triangles is cut into blocks of equal size. In version 2, a block, or a cell of a shuffled file, has at most 65,536.
 - In version 2, a corner is only compared with the latest 24 that have its hash. A repeat that's missed costs space, and nothing else.
-- A file that doesn't suit version 2 is packed in version 1, without a message. That includes a shuffled one of more than about 8 million triangles, and one that changes while it's read.
+- A file that doesn't suit version 2 is packed in version 1, without a message. That includes a shuffled one of more than about 8 million triangles.
+- A file counts as having changed while it's packed if it's replaced, if its size or time changes, or if a second reading differs from the first. A pipe is only read once.
 - A recipe is chosen for each run of triangles, over all of them and not from a sample. A run has 32,768 in version 1, and 4,096 in version 2.
 - A normal's correction bits are the binary digits of its three differences from the recipe's prediction, counted in floats, with the sign folded in. If recipes tie, any of them may be chosen.
 - An output that ends with a slash is refused.

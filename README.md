@@ -9,7 +9,7 @@ A byte-exact compressor for files of loose triangles, such as a dental laborator
     tmp/main unpack tmp/crown.trp tmp/restored.tri
     cmp tmp/crown.tri tmp/restored.tri
 
-An output that exists is only replaced with `--force`. The exit code is 1 if a packed file is refused, and 2 for a wrong command line or a file that can't be read or written.
+An output that exists is only replaced with `--force`. The exit code is 1 if a packed file is refused, and 2 for a wrong command line or a file that can't be read or written, such as one that changes while it's packed.
 
 ## The files that it packs
 An 84-byte header is followed by 50 bytes for each triangle: a normal and three corners, each as three little-endian 32-bit floats, and then a 2-byte tag. Binary STL has the same layout. Any other file is restored exactly too, but may not shrink.
@@ -61,7 +61,7 @@ Those are all scans: files of at least 400 KB whose triangles either come in str
 - Version 2 writes the recipe that needs the fewest correction bits of all 143, including those that it rules out untried, provided that its bounds hold. They do if a family's predictions are as close together as src/v2/bounds.stet says, which rests on how floats round, and is only tested.
 - Version 1's search ends on the recipe with the lowest total cost, though it gives up early on most. That its cost is the number of correction bits is only tested.
 - A packed file is at most 14 bytes larger than its original.
-- `pack` only saves bytes that have passed the check below.
+- `pack` only saves bytes that have passed the check below. In version 1, it also reads the original again after packing it, unless that's a pipe or a device, and saves nothing if the bytes differ.
 - Packing and unpacking never call for a file to be replaced without `--force`, or before finding that it isn't the input. That the lookup and the save take a path to mean the same file is only tested, on 288 spellings. The one kind that they're known to disagree on, with a slash at its end, is proved never to be saved as a scan.
 - A scan is restored into a hidden file, which is only given its name after the decoder has finished without an error and a sync has succeeded.
 
@@ -74,6 +74,6 @@ Those are all scans: files of at least 400 KB whose triangles either come in str
 - Repeated corners are found, and version 2's vector recipes give the same bits as the plain ones.
 - Damaged and forged files are refused without a crash.
 - A kill, a power cut or a failing disk leaves the old output or the new one.
-- A scan that changes while it's packed is packed as it was before or after, and not as a mixture.
+- A file that changes while it's packed is refused. But if its writer pauses for as long as the packing takes, the part that's been written is taken for the whole.
 - Files that version 1 and version 2 packed still open, including ones with several blocks and with full ones. This has only been tried on x86-64.
 - The ratios, and that a million triangles reopen within a second, in both versions. No real scan was at hand to try.

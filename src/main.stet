@@ -58,7 +58,7 @@ fn pack(from: Path, to: Path, saving: Saving) {
   claim before io.save_new(_, _, _) { stayed_the_same(from) }
 
   if io.is_same_file(from, to) { fail OutputIsInput {} }
-  packed = pack_as_scan(from) else archive.pack(io.read(from))
+  packed = read_and_pack(from)
   if saving.force { io.save(to, packed) } else { io.save_new(to, packed) }
 }
 
@@ -71,33 +71,41 @@ spec fn was_checked(from: Path, packed: [u8]) -> Bool {
 // Whether a file that was packed whole was found to hold the same afterward. Only a pipe or a
 // device is let off, since it can't be read twice. A scan's check reads the file again in any case.
 spec fn stayed_the_same(from: Path) -> Bool {
-  after archive.pack(original) returned _ {
-    (any io.read(path, _) returned again { path == from and again == original })
-      or any io.stat(path) returned some(stat) { path == from and stat.kind is not :file }
-  }
+  (any io.stat(path) returned some(stat) { path == from and stat.kind is not :file })
+    or after archive.pack(original) returned _ {
+      any io.read(path, _) returned again { path == from and again == original }
+    }
 }
 
-// Reads a scan a piece at a time. Returns none for any other file, and for one that changes
-// meanwhile.
-fn pack_as_scan(from: Path) -> List<u8>? {
-  stat = try io.stat(from)
-  if stat.kind is not :file or stat.size < archive.least_scan_size { return none }
+// A file that changes meanwhile is refused, since there's no telling whether its writer has
+// finished. A write within a tick of the disk's clock, or through a mapping, leaves the time as it
+// was. So the bytes are compared too, with a second reading.
+fn read_and_pack(from: Path) -> List<u8> {
+  before = io.stat(from) else fail io.error(from, :missing)
+  if before.kind is not :file { return archive.pack(io.read(from)) }
+  packed = pack_as_scan(from, before.size) else pack_whole(from)
+  if io.stat(from) != before { fail io.error(from, :changed) }
+  packed
+}
+
+fn pack_whole(from: Path) -> List<u8> {
+  original = io.read(from)
+  packed = archive.pack(original)
+  if io.read(from) != original { fail io.error(from, :changed) }
+  packed
+}
+
+// Reads a scan a piece at a time. Returns none for any other file.
+fn pack_as_scan(from: Path, size: Size) -> List<u8>? {
+  if size < archive.least_scan_size { return none }
   crew.spread_out()
   file = io.open(from)
-  before = file.stat()
-  packed = archive.pack_scan(before.size, (at, edit part) => {
+  archive.pack_scan(size, (at, edit part) => {
     if file.read_at(at, edit part) < part.size { fail file.error(:changed) }
-  }) catch failure {
-    if file.stat() != before { return none }
-    match failure {
-      io.Error(e) => if e.reason is :changed { return none } else { fail e }
-      // A write within a tick of the disk's clock, or through a mapping, leaves the time as it was.
-      Mismatch(:different) => return none
-      Mismatch(:broken) => panic("the packed file doesn't restore the original")
-    }
+  }) catch Mismatch(mismatch) {
+    if mismatch is :broken { panic("the packed file doesn't restore the original") }
+    fail file.error(:changed)
   }
-
-  if file.stat() == before { packed } else { none }
 }
 
 // A scan is written as it's restored, to a draft that only gets its name once all of it has passed

@@ -163,31 +163,52 @@ fn changed(take original: List<u8>, change: Change) -> List<u8> {
   original
 }
 
-test "a scan that changes while it's packed is packed as it was before or after" with scenarios {
+const still_changing = refusal(2, "\"a\": it has changed since it was read")
+
+type Fate = packed_as_before | packed_as_after | refused
+
+// Says how packing the file a to b went, and fails the test if it went any other way.
+fn fate_of(outcome: CommandResult, before: [u8], after: [u8]) -> Fate {
+  if outcome == still_changing {
+    expect read_file("b") == "another"
+    return :refused
+  }
+
+  expect outcome == CommandResult {}
+  restored = archive.unpack(read_file_bytes("b") else panic("it was just packed"))
+  expect restored == before or restored == after
+  if restored == before { :packed_as_before } else { :packed_as_after }
+}
+
+test "a scan that changes is refused, unless that's before or after it's read" with scenarios {
   set_time_limit(120s)
   before = each(scan, shuffled_scan)
   change = each(Change.all)
   after = changed(before, change)
   with_tool(() => {
-    main_host().edit_disk(disk => { disk.files["scan"] = before })
-    operation = each(1..=45)
-    (outcome, meddling) = sim.pause_at_file_operation(
-      operation,
-      1m,
-      () => run_command("pack scan packed"),
-      _ => main_host().edit_disk(disk => {
-        if change is :rewritten_in_the_same_tick {
-          disk.files["scan"] = after
-        } else {
-          disk.write_file("scan", after)
-        }
-      }),
-    )
+    var fates = List<Fate>()
+    for operation in 1..=45 {
+      write_file("a", before)
+      write_file("b", "another")
+      (outcome, meddling) = sim.pause_at_file_operation(
+        operation,
+        1m,
+        () => run_command("pack --force a b"),
+        _ => main_host().edit_disk(disk => {
+          if change is :rewritten_in_the_same_tick {
+            disk.files["a"] = after
+          } else {
+            disk.write_file("a", after)
+          }
+        }),
+      )
 
-    if operation == 45 { expect meddling is none }  // So no operation was left out.
-    expect outcome == CommandResult {}
-    restored = archive.unpack(read_file_bytes("packed") else panic("it was just packed"))
-    expect restored == before or restored == after
+      if operation == 45 { expect meddling is none }  // So no operation was left out.
+      fates.push(fate_of(outcome, before, after))
+    }
+
+    fates.dedup()
+    expect fates == [:packed_as_after, :refused, :packed_as_before]
   })
 }
 
@@ -223,8 +244,6 @@ fn step_at_next_operation(step: concurrent fn()) -> Bool {
 
   taken is not none
 }
-
-const still_changing = refusal(2, "\"a\": it has changed since it was read")
 
 test "a scan that's still being exported is refused" with scenarios {
   with_tool(() => {
@@ -283,13 +302,7 @@ test "a file that's written in any steps is packed as it was before or after, or
       })
     })
 
-    if outcome == still_changing {
-      expect read_file("b") == "another" and read_file_bytes("a") != before
-    } else {
-      expect outcome == CommandResult {}
-      restored = archive.unpack(read_file_bytes("b") else panic("it was just packed"))
-      expect restored == before or restored == after
-    }
+    if fate_of(outcome, before, after) is :refused { expect read_file_bytes("a") != before }
   })
 }
 
