@@ -49,6 +49,13 @@ test "a crown shrinks as much as it does in version 1" {
   expect expect_round_trip(file_of(crown(30))) > 12.0
 }
 
+test "a crown still shrinks many times over if one normal in 30 is meaningless" {
+  var triangles = crown(30)
+  bits: u32 = each(0xffc0_0000, 0, 0x7f00_1234)
+  for index in 0..triangles.size by 30 { triangles[index].normal = [bits; 3] }
+  expect expect_round_trip(file_of(triangles)) > 9.0
+}
+
 test "a shuffled crown with holes and faults comes back, in cells of any size" (
   seed: u64,
   block: u8,
