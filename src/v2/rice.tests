@@ -1,4 +1,5 @@
 import random
+import ../floats
 
 // Returns the size of the stream.
 fn expect_round_trip(numbers: [u16]) -> Size {
@@ -61,4 +62,54 @@ test "any bytes are read or refused" (quotients: List<u8>, rest: List<u8>, count
   var input = cursor.new(stream)
   numbers = read_numbers(edit input, count) catch _ { return }
   expect numbers.size == count
+}
+
+fn size_of(writer: Writer) -> Size {
+  var stream = List<u8>()
+  writer.finish(edit stream)
+  stream.size
+}
+
+// Tries every level. A group may take 3 more bits for each number, and a few bytes more for its
+// level, for its streams' sizes and for their last bytes.
+fn expect_near_the_least(size: Size, codes: Row, exponents: Row, count: Count) {
+  for level in 1..512 {
+    var writer = Writer()
+    writer.add(u32(level), codes, exponents, count)
+    expect size <= size_of(writer) + 3 * group_size / 8 + 5
+  }
+}
+
+// Floats whose exponents lie in a drawn range, which may include 0 and the NaNs.
+fn any_floats(edit rng: random.Rng) -> Row {
+  (lowest, spread) = (rng.below(256), 1 << rng.below(9))
+  row_of(
+    _ => (u32.wrap(rng.next()) & 0x807f_ffff) | (u32((lowest + rng.below(spread)) % 256) << 23)
+  )
+}
+
+test "corrections take nearly the fewest bits that they could, however many are wild" (
+  seed: u64,
+  wild: List<(u8, u32)>,
+  count: Count,
+) {
+  var rng = random.new(seed)
+  predicted = if rng.chance(0.2) { row_of(_ => 0) } else { any_floats(edit rng) }
+  reach = 1 << rng.below(24)
+  var actual = row_of(k => floats.corrected(predicted[k], u32(rng.below(reach))))
+  for (k, bits) in wild { actual[Int(k) % group_size] = bits }
+  codes = row_of(k => if k < count { floats.correction(actual[k], predicted[k]) } else { 0 })
+  exponents = row_of(k => u32(exponent(predicted[k])))
+  var writer = Writer()
+  writer.add_corrections(codes, actual, predicted, exponents, count)
+  expect_near_the_least(size_of(writer), codes, exponents, count)
+}
+
+test "so do plain numbers" (seed: u64, wild: List<(u8, u16)>) {
+  var rng = random.new(seed), stream = List<u8>()
+  reach = 1 << rng.below(17)
+  var numbers = List.filled_by(group_size, _ => u16(rng.below(reach)))
+  for (k, number) in wild { numbers[Int(k) % group_size] = number }
+  write_numbers(numbers, edit stream)
+  expect_near_the_least(stream.size, row_of(k => numbers[k]), plain_exponents, group_size)
 }
