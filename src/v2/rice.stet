@@ -51,14 +51,7 @@ pub simd fn Writer.add(edit self, level: Level, codes: Row, exponents: Row, coun
   @add_level(level)
   if level == 0 { return }
 
-  var lengths = [u32(0); group_size], lows = [u32(0); group_size], widths = [u32(0); group_size]
-  for k in 0..group_size {
-    shift = low_bit_count(level, exponents[k])
-    is_escaped = codes[k] >> shift >= escape
-    lengths[k] = min(codes[k] >> shift, escape) + 1
-    lows[k] = if is_escaped { codes[k] } else { codes[k] & low_mask(shift) }
-    widths[k] = if u32(k) >= u32(count) { 0 } else if is_escaped { 32 } else { u32(shift) }
-  }
+  (lengths, lows, widths) = split(level, codes, exponents, count)
 
   // Neighbors are joined in vectors, so that fewer fields have to be added one after another.
   ones = row_of(k => u32(1) << Int((lengths[k] -% 1) & 31))
@@ -73,6 +66,20 @@ pub simd fn Writer.add(edit self, level: Level, codes: Row, exponents: Row, coun
   } else {
     for k in 0..group_size { @rest.add(lows[k], widths[k]) }
   }
+}
+
+// Returns the lengths of the codes' quotients in unary, their low bits, and how many those are.
+inline fn split(level: Level, codes: Row, exponents: Row, count: Count) -> (Row, Row, Row) {
+  var lengths = [u32(0); group_size], lows = [u32(0); group_size], widths = [u32(0); group_size]
+  for k in 0..group_size {
+    shift = low_bit_count(level, exponents[k])
+    is_escaped = codes[k] >> shift >= escape
+    lengths[k] = min(codes[k] >> shift, escape) + 1
+    lows[k] = if is_escaped { codes[k] } else { codes[k] & low_mask(shift) }
+    widths[k] = if u32(k) >= u32(count) { 0 } else if is_escaped { 32 } else { u32(shift) }
+  }
+
+  (lengths, lows, widths)
 }
 
 const pair_count = group_size / 2
@@ -133,7 +140,42 @@ pub inline fn Writer.add_corrections(
   mean = (if without_worst < total { without_worst } else { total }) / F32(count)
 
   // A float's last bit is 23 places below its exponent. The factor makes quotients of about 1.
-  @add(u32(exponent((1.9 * mean).bits())) + 23, codes, exponents, count)
+  guess = u32(exponent((1.9 * mean).bits())) + 23
+  @add(checked_level(guess, codes, exponents, count), codes, exponents, count)
+}
+
+// A well-chosen level takes about one bit for each number beyond its digits and its quotient's 1.
+const most_spare_bits = 3 * group_size
+
+// A guess from a group's mean is quick, and nearly always good. But a NaN, or a few wild numbers,
+// can make it far too high for the rest. This returns the guess unless it may waste many bits.
+inline fn checked_level(guess: Level, codes: Row, exponents: Row, count: Count) -> Level {
+  var least = u32(group_size)
+  for code in codes { least = least +% u32(code.bit_width()) }
+  if bits_at(guess, codes, exponents, count) <= least +% most_spare_bits { return guess }
+  search_levels(guess, codes, exponents, count)
+}
+
+// The best level is the lowest, or close to one that gives some number a quotient of 1.
+simd fn search_levels(guess: Level, codes: Row, exponents: Row, count: Count) -> Level {
+  simd512.enable()
+  var best =
+    min((bits_at(guess, codes, exponents, count), guess), (bits_at(1, codes, exponents, count), 1))
+  for k, code in codes {
+    if code == 0 { continue }
+    level = max(exponents[k] + u32(code.bit_width()) - 1, 1)
+    best = min(best, (bits_at(level, codes, exponents, count), level))
+  }
+
+  best.1
+}
+
+// How many bits `Writer.add` takes for the codes, leaving out the level.
+inline fn bits_at(level: Level, codes: Row, exponents: Row, count: Count) -> u32 {
+  (lengths, _, widths) = split(level, codes, exponents, count)
+  var total = u32(0)
+  for k in 0..group_size { total = total +% lengths[k] +% widths[k] }
+  total
 }
 
 // Adds by halves, so that the additions don't wait for each other.
@@ -313,7 +355,8 @@ pub simd fn write_numbers(numbers: [u16], edit out: List<u8>) {
     } else {
       // Another low bit pays for itself once the mean quotient is over about 1.5.
       shift = ((Int(total) * group_size / part.size + 14) / 64).bit_width()
-      writer.add(u32(shift + 1), codes, plain_exponents, part.size)
+      level = checked_level(u32(shift + 1), codes, plain_exponents, part.size)
+      writer.add(level, codes, plain_exponents, part.size)
     }
   }
 
