@@ -25,7 +25,7 @@ These are made-up crowns of a million triangles (50 MB), on four cores. `xz -9` 
 
 A laboratory's day of 60 crowns and 895 MB is packed in 1.0 s, and unpacked in 0.8 s. bench/time_day.py says how to make and time one.
 
-Those are all scans: files of at least 400 KB whose triangles either come in strips or are shuffled throughout. A scan is read and written in pieces, in version 2 of the format. Any other file, such as a crown that's meshed cube by cube, and any pipe, is packed in version 1, which takes about ten times as long and holds the file in memory: three times its size or more to pack, and about twice to unpack.
+Those are all scans: files of at least 400 KB whose triangles either come in strips or are shuffled throughout. A scan is packed in version 2 of the format. It's read and written in pieces, except that it's restored in memory if the output is a link or a device. Any other file, such as a crown that's meshed cube by cube, and any pipe, is packed in version 1, which takes about ten times as long and holds the file in memory: three times its size or more to pack, and about twice to unpack.
 
 ## How it works
 | In src/ | Job |
@@ -59,11 +59,11 @@ Those are all scans: files of at least 400 KB whose triangles either come in str
 - Those proofs stop at the corrections. Turning them into bits and back, and putting groups, runs and blocks together, is checked on every run.
 - A corner is only given a vertex that has its very bits. In version 1 that's proved for a whole block, and in version 2 for each lookup, which also leaves the vertices in use alone.
 - Version 2 writes the recipe that needs the fewest correction bits of all 143, including those that it rules out untried, provided that its bounds hold. They do if a family's predictions are as close together as src/v2/bounds.stet says, which rests on how floats round, and is only tested.
-- Version 1's search ends on the recipe with the lowest total cost, though it gives up early on most. That its cost is the number of correction bits is only tested.
-- A packed file is at most 14 bytes larger than its original.
-- `pack` only saves bytes that have passed the check below. In version 1, it also reads the original again after packing it, unless that's a pipe or a device, and saves nothing if the bytes differ.
+- Version 1's search ends on the recipe with the lowest total cost, though it gives up early on most. That it's given every recipe and every triangle, and that its cost is the number of correction bits, is only tested.
+- A packed file is at most 14 bytes larger than its original. Nothing else is proved about its size: a recipe's correction bits are a count for choosing it, and not the bits that are written.
+- `pack` only saves bytes that have passed the check below. In version 1, it only saves once it has read the original again and found the same bytes, unless that's a pipe or a device.
 - Packing and unpacking never call for a file to be replaced without `--force`, or before finding that it isn't the input. That the lookup and the save take a path to mean the same file is only tested, on 288 spellings. The one kind that they're known to disagree on, with a slash at its end, is proved never to be saved as a scan.
-- A scan is restored into a hidden file, which is only given its name after the decoder has finished without an error and a sync has succeeded.
+- When a scan is restored in pieces, they go to a hidden file, which is only given its name after the decoder has finished without an error and a sync has succeeded.
 
 **Checked on every run**
 - `pack` unpacks its own result and compares it with the original, byte for byte, before it saves anything. A scan is opened and restored by the calls that `unpack` makes for a file, checksums and all, and compared with a second reading of the original. It's proved that the recorded pieces only pass if they fill the file and none differed. Reading and recording them is only tested.
@@ -76,4 +76,5 @@ Those are all scans: files of at least 400 KB whose triangles either come in str
 - A kill, a power cut or a failing disk leaves the old output or the new one.
 - A file that changes while it's packed is refused. But if its writer pauses for as long as the packing takes, the part that's been written is taken for the whole.
 - Files that version 1 and version 2 packed still open, including ones with several blocks and with full ones. This has only been tried on x86-64.
+- A few meaningless normals don't spoil the packing of the others.
 - The ratios, and that a million triangles reopen within a second, in both versions. No real scan was at hand to try.
