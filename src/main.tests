@@ -272,6 +272,14 @@ test "a scan that's emptied while it's read is refused, even if it stays empty" 
   })
 }
 
+test "a file that's being written is refused, even if its bytes are the same so far"
+    with scenarios {
+  with_tool(() => {
+    outcome = pack_while(_ => main_host().edit_disk(disk => disk.write_file("a", "one crown")))
+    expect outcome == still_changing and read_file("b") == "another"
+  })
+}
+
 type Writing = in_place | through_a_mapping | from_empty
 
 // What the file holds after `done` of the `steps` that turn it from `before` into `after`.
@@ -292,6 +300,7 @@ test "a file that's written in any steps is packed as it was before or after, or
     write_file("a", before)
     outcome = pack_while(done => {
       if not (first <= done < first + steps) { return }
+      write_file("started", "")
       contents = partly_written(before, after, writing, done - first + 1, steps)
       main_host().edit_disk(disk => {
         if writing is :through_a_mapping {
@@ -302,7 +311,7 @@ test "a file that's written in any steps is packed as it was before or after, or
       })
     })
 
-    if fate_of(outcome, before, after) is :refused { expect read_file_bytes("a") != before }
+    if fate_of(outcome, before, after) is :refused { expect read_file("started") is not none }
   })
 }
 
