@@ -27,6 +27,10 @@ A laboratory's day of 60 crowns and 895 MB is packed in 1.0 s, and unpacked in 0
 
 Those are all scans: files of at least 400 KB whose triangles either come in strips or are shuffled throughout. A scan is packed in version 2 of the format. It's read and written in pieces, except that it's restored in memory if the output is a link or a device. Any other file, such as a crown that's meshed cube by cube, and any pipe, is packed in version 1, which takes about ten times as long and holds the file in memory: three times its size or more to pack, and about twice to unpack.
 
+Version 2's speed costs some space. A day's crowns are 5% larger than in version 1, a mesh on a regular grid up to 25%, and a flat one three times as large. A program from before version 2 refuses its files.
+
+A huge shuffled file shrinks poorly. Above about 8 million triangles, or 2 million from a pipe, it's cut into blocks that share few corners. With 8 million it shrinks 8 times, and with 9 million, 2.6 times.
+
 ## How it works
 | In src/ | Job |
 |-|-|
