@@ -150,6 +150,28 @@ test "two runs that restore a scan to one name act as if one ran after the other
 
 const shuffled_scan: List<u8> = file_of(shuffled(crown(45)))
 
+fn incomplete(detail: Str) -> CommandResult {
+  refusal(2, "a: it's incomplete: {detail}. To pack it anyway, use --as-is")
+}
+
+test "half a crown is refused, even with --force" with scenarios {
+  with_tool(() => {
+    write_file("a", file_of(crown(10))[..10_000])
+    expect run_command(each("pack a packed", "pack --force a b"))
+      == incomplete("it has 198 of the 380 triangles in its header's count")
+    expect read_file("b") == "another" and file_names() == ["a", "b"]
+  })
+}
+
+test "so is a scan that lacks only its last byte" with scenarios {
+  with_tool(() => {
+    write_file("a", scan[..scan.size - 1])
+    expect run_command("pack a packed")
+      == incomplete("it has 8009 of the 8010 triangles in its header's count")
+    expect file_names() == ["a", "b"]
+  })
+}
+
 type Change = rewritten | rewritten_in_the_same_tick | cut_short | added_to
 
 // A rewrite changes the header and every triangle, so that no mixture is the old file or the new.
