@@ -5,6 +5,7 @@ import system
 import ./archive
 import ./damage { Damage }
 import ./drafts { Draft }
+import ./records
 import ./summary
 import ./v2/checking { Mismatch }
 import ./v2/scans { Scan }
@@ -57,6 +58,10 @@ fn pack(from: Path, to: Path, saving: Saving) {
   claim before io.save(_, _, _) { stayed_the_same(from) }
   claim before io.save_new(_, _, _) { stayed_the_same(from) }
 
+  // Nor is it only the start of a file.
+  claim before io.save(_, bytes, _) { holds_a_whole_file(bytes) }
+  claim before io.save_new(_, bytes, _) { holds_a_whole_file(bytes) }
+
   if io.is_same_file(from, to) { fail OutputIsInput {} }
   packed = read_and_pack(from)
   if saving.force { io.save(to, packed) } else { io.save_new(to, packed) }
@@ -74,6 +79,18 @@ spec fn stayed_the_same(from: Path) -> Bool {
   (any io.stat(path) returned some(stat) { path == from and stat.kind is not :file })
     or after archive.pack(original) returned _ {
       any io.read(path, _) returned again { path == from and again == original }
+    }
+}
+
+// This goes by the header and the size that were packed, and not by another look at the input.
+spec fn holds_a_whole_file(packed: [u8]) -> Bool {
+  (any archive.parts_of(opened) returned parts {
+    opened == packed
+      and parts is :scan(scan)
+      and records.is_whole(scan.header, scan.original_size())
+  })
+    or any io.read(_, _) returned original {
+      archive.restores(packed, original) and records.is_whole(original, original.size)
     }
 }
 

@@ -172,6 +172,26 @@ test "so is a scan that lacks only its last byte" with scenarios {
   })
 }
 
+test "a file is refused just if it's short of its header's count" (surplus: i8, cut: u8)
+    with scenarios {
+  set_time_limit(120s)
+  whole = each(scan, shuffled_scan, file_of(crown(3)))
+  var original = copy whole[..whole.size - Int(cut)]
+  (found, stated) = ((original.size - 84) / 50, (whole.size - 84) / 50 - Int(surplus) % 8)
+  original.store_le32(80, u32(stated))
+  with_tool(() => {
+    write_file("a", original)
+    outcome = run_command("pack --force a b")
+    if found < stated {
+      expect outcome == incomplete("it has {found} of the {stated} triangles in its header's count")
+      expect read_file("b") == "another"
+    } else {
+      expect outcome == CommandResult {}
+      expect read_file_bytes("b").map(packed => archive.restores(packed, original)) == true
+    }
+  })
+}
+
 type Change = rewritten | rewritten_in_the_same_tick | cut_short | added_to
 
 // A rewrite changes the header and every triangle, so that no mixture is the old file or the new.

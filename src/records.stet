@@ -21,6 +21,14 @@ pub data Triangle { normal: Bits, corners: [Bits; 3], tag: u16 }
 
 pub inline fn count(records: [u8]) -> Size { records.size / record_size }
 
+// Whether a file that starts so, and has this size, has a header and all the triangles in its
+// count.
+pub spec fn is_whole(start: [u8], size: Int) -> Bool {
+  start.le32(80) is some(stated)
+    and size >= 84
+    and (stated > 100_000_000 or size >= 84 + 50 * stated)
+}
+
 pub inline fn corner(records: [u8], index: Size, place: Place) -> Bits {
   load_bits(records, index * record_size + corners_start + 12 * place)
 }
