@@ -1,7 +1,6 @@
 # Notes
 
 ## Open questions
-- **Should a file with fewer triangles than its header says be refused?** It's packed as it is, without a message, since some exporters get the count wrong. But a copy that has stalled looks just the same, and a laboratory that then deletes its original has lost the rest. A warning or a refusal would catch that.
 - **Should a private file stay private?** Permissions aren't packed. So a crown that only its owner may read gives a packed file, and a restored one, that anyone may read under the usual umask. The output could take the input's permissions instead.
 
 ## Rules that must always hold
@@ -12,9 +11,10 @@
 5. A run that fails never harms a file that I already have. The one exception is a disk that fails at the very last step, which syncs the output's folder. The exit code is then 2, although the new output is complete and in place.
 6. A file that I pack today opens on any machine, and with every later version.
 7. A crown shrinks many times over, and one of up to a million triangles reopens within a second.
+8. Without `--as-is`, a file that's short of its header's count is never packed.
 
 ## Other rules
-- The file's size says how many triangles it has. The count in its header is kept, but not trusted.
+- The file's size says how many triangles it has. The count in its header is kept, and only used to tell whether the file is incomplete.
 - Corners and edges are only found to be shared within a block. In version 1, a file of more than 2,097,152 triangles is cut into blocks of equal size. In version 2, a block, or a cell of a shuffled file, has at most 65,536.
 - In version 2, a corner is only compared with the latest 24 that have its hash. A repeat that's missed costs space, and nothing else.
 - A file that doesn't suit version 2 is packed in version 1, without a message. That includes a shuffled one of more than about 8 million triangles.

@@ -9,10 +9,12 @@ A byte-exact compressor for files of loose triangles, such as a dental laborator
     tmp/main unpack tmp/crown.trp tmp/restored.tri
     cmp tmp/crown.tri tmp/restored.tri
 
-An output that exists is only replaced with `--force`. The exit code is 1 if a packed file is refused, and 2 for a wrong command line or a file that can't be read or written, such as one that changes while it's packed.
+An output that exists is only replaced with `--force`. The exit code is 1 if a packed file is refused, and 2 for a wrong command line or a file that can't be read or written, such as one that's incomplete or changes while it's packed.
 
 ## The files that it packs
 An 84-byte header is followed by 50 bytes for each triangle: a normal and three corners, each as three little-endian 32-bit floats, and then a 2-byte tag. Binary STL has the same layout. Any other file is restored exactly too, but may not shrink.
+
+`pack` refuses an incomplete file or pipe, such as a copy that's still arriving, unless you give it `--as-is`. That's one with fewer than 84 bytes, or with fewer whole triangles than the count in bytes 80 to 83. A number there above 100,000,000, as a text file has, is no count, and extra triangles or stray bytes are fine. This misses a writer that reserves the full size first, or writes the count last.
 
 These are made-up crowns of a million triangles (50 MB), on four cores. `xz -9` makes the first 3.1 times smaller.
 
@@ -66,6 +68,7 @@ A huge shuffled file shrinks poorly. Above about 8 million triangles, or 2 milli
 - Version 1's search ends on the recipe with the lowest total cost, though it gives up early on most. That it's given every recipe and every triangle, and that its cost is the number of correction bits, is only tested.
 - A packed file is at most 14 bytes larger than its original. Nothing else is proved about its size: a recipe's correction bits are a count for choosing it, and not the bits that are written.
 - `pack` only saves bytes that have passed the check below. In version 1, it only saves once it has read the original again and found the same bytes, unless that's a pipe or a device.
+- Without `--as-is`, `pack` only saves a file that has a header and all the triangles in its count, going by the header and the size that were packed. The test for that refuses no other file.
 - Packing and unpacking never call for a file to be replaced without `--force`, or before finding that it isn't the input. That the lookup and the save take a path to mean the same file is only tested, on 288 spellings. The one kind that they're known to disagree on, with a slash at its end, is proved never to be saved as a scan.
 - When a scan is restored in pieces, they go to a hidden file, which is only given its name after the decoder has finished without an error and a sync has succeeded.
 
@@ -78,7 +81,7 @@ A huge shuffled file shrinks poorly. Above about 8 million triangles, or 2 milli
 - Repeated corners are found, and version 2's vector recipes give the same bits as the plain ones.
 - Damaged and forged files are refused without a crash.
 - A kill, a power cut or a failing disk leaves the old output or the new one.
-- A file that changes while it's packed is refused. But if its writer pauses for as long as the packing takes, the part that's been written is taken for the whole.
+- A file that changes while it's packed is refused. But if its writer pauses for as long as the packing takes, only the header's count can show that it isn't finished.
 - Files that version 1 and version 2 packed still open, including ones with several blocks and with full ones. This has only been tried on x86-64.
 - A few meaningless normals don't spoil the packing of the others.
 - The ratios, and that a million triangles reopen within a second, in both versions. No real scan was at hand to try.

@@ -5,7 +5,7 @@ import system
 import ./archive
 import ./damage { Damage }
 import ./drafts { Draft }
-import ./records
+import ./records { Incomplete }
 import ./summary
 import ./v2/checking { Mismatch }
 import ./v2/scans { Scan }
@@ -13,15 +13,21 @@ import ./v2/crew
 
 // Packs files of loose triangles, and restores them byte for byte.
 type Command =
-  | pack(original: cli.File, packed: cli.File, Saving)  // compress a file
+  | pack(original: cli.File, packed: cli.File, Packing)  // compress a file
   | unpack(packed: cli.File, original: cli.File, Saving)  // restore a packed file
   | info(packed: cli.File)  // show where a packed file's bytes go, and its normals' recipes
+
+data Packing {
+  force: Bool,  // replace the output file if it exists
+  as_is: Bool,  // pack the file even if it's incomplete
+}
 
 data Saving {
   force: Bool,  // replace the output file if it exists
 }
 
 Command is cli.Cli
+Packing is cli.Cli { force as "-f --force" }
 Saving is cli.Cli { force as "-f --force" }
 
 type OutputIsInput {}
@@ -37,16 +43,16 @@ fn run(command: Command) {
   claim never uses files except [files.read, pack, unpack]
 
   match command {
-    :pack(original, packed, saving) => pack(original.path(), packed.path(), saving)
+    :pack(original, packed, packing) => pack(original.path(), packed.path(), packing)
     :unpack(packed, original, saving) => unpack(packed.path(), original.path(), saving)
     :info(packed) => io.write_stdout(summary.describe(io.read(packed.path())))
   }
 }
 
 // The output is worked out in full and then saved in one step, so a failure leaves no part of it.
-fn pack(from: Path, to: Path, saving: Saving) {
+fn pack(from: Path, to: Path, packing: Packing) {
   // Nothing is replaced without --force, and the input never is.
-  claim if not saving.force { io.save never called }
+  claim if not packing.force { io.save never called }
   claim before io.save(path, _, _) { io.is_same_file(from, path) returned false }
   claim never uses files except [files.read, io.save, io.save_new]
 
@@ -58,13 +64,13 @@ fn pack(from: Path, to: Path, saving: Saving) {
   claim before io.save(_, _, _) { stayed_the_same(from) }
   claim before io.save_new(_, _, _) { stayed_the_same(from) }
 
-  // Nor is it only the start of a file.
-  claim before io.save(_, bytes, _) { holds_a_whole_file(bytes) }
-  claim before io.save_new(_, bytes, _) { holds_a_whole_file(bytes) }
+  // Nor is it only the start of a file, unless the user asked for that.
+  claim before io.save(_, bytes, _) { packing.as_is or holds_a_complete_file(bytes) }
+  claim before io.save_new(_, bytes, _) { packing.as_is or holds_a_complete_file(bytes) }
 
   if io.is_same_file(from, to) { fail OutputIsInput {} }
-  packed = read_and_pack(from)
-  if saving.force { io.save(to, packed) } else { io.save_new(to, packed) }
+  packed = read_and_pack(from, packing.as_is)
+  if packing.force { io.save(to, packed) } else { io.save_new(to, packed) }
 }
 
 spec fn was_checked(from: Path, packed: [u8]) -> Bool {
@@ -83,46 +89,60 @@ spec fn stayed_the_same(from: Path) -> Bool {
 }
 
 // This goes by the header and the size that were packed, and not by another look at the input.
-spec fn holds_a_whole_file(packed: [u8]) -> Bool {
+spec fn holds_a_complete_file(packed: [u8]) -> Bool {
   (any archive.parts_of(opened) returned parts {
     opened == packed
       and parts is :scan(scan)
-      and records.is_whole(scan.header, scan.original_size())
+      and records.is_complete(scan.header, scan.original_size())
   })
     or any io.read(_, _) returned original {
-      archive.restores(packed, original) and records.is_whole(original, original.size)
+      archive.restores(packed, original) and records.is_complete(original, original.size)
     }
 }
 
 // A file that changes meanwhile is refused, since there's no telling whether its writer has
 // finished. A write within a tick of the disk's clock, or through a mapping, leaves the time as it
 // was. So the bytes are compared too, with a second reading.
-fn read_and_pack(from: Path) -> List<u8> {
+fn read_and_pack(from: Path, as_is: Bool) -> List<u8> {
   before = io.stat(from) else fail io.error(from, :missing)
-  if before.kind is not :file { return archive.pack(io.read(from)) }
-  packed = pack_as_scan(from, before.size) else pack_whole(from)
+  if before.kind is not :file { return archive.pack(read_original(from, as_is)) }
+  packed = pack_as_scan(from, before.size, as_is) else pack_whole(from, as_is)
   if io.stat(from) != before { fail io.error(from, :changed) }
   packed
 }
 
-fn pack_whole(from: Path) -> List<u8> {
+fn read_original(from: Path, as_is: Bool) -> List<u8> {
   original = io.read(from)
+  if not as_is { records.check_complete(original, original.size) }
+  original
+}
+
+fn pack_whole(from: Path, as_is: Bool) -> List<u8> {
+  original = read_original(from, as_is)
   packed = archive.pack(original)
   if io.read(from) != original { fail io.error(from, :changed) }
   packed
 }
 
 // Reads a scan a piece at a time. Returns none for any other file.
-fn pack_as_scan(from: Path, size: Size) -> List<u8>? {
+fn pack_as_scan(from: Path, size: Size, as_is: Bool) -> List<u8>? {
   if size < archive.least_scan_size { return none }
   crew.spread_out()
   file = io.open(from)
-  archive.pack_scan(size, (at, edit part) => {
+  packed = archive.pack_scan(size, (at, edit part) => {
     if file.read_at(at, edit part) < part.size { fail file.error(:changed) }
   }) catch Mismatch(mismatch) {
     if mismatch is :broken { panic("the packed file doesn't restore the original") }
     fail file.error(:changed)
   }
+
+  // The header is taken from the result, since the file's own may have changed since it was read.
+  if not as_is and packed is some(bytes) {
+    :scan(scan) = archive.parts_of(bytes) else panic("it was packed as a scan")
+    records.check_complete(scan.header, scan.original_size())
+  }
+
+  packed
 }
 
 // A scan is written as it's restored, to a draft that only gets its name once all of it has passed
@@ -167,6 +187,13 @@ fn main() -> u8 {
     return match failure {
       Damage(damage) => {
         io.report(1, "tripack: {command.input()}: {system.unquoted_line(damage.message)}")
+      }
+      Incomplete(incomplete) => {
+        detail = system.unquoted_line(incomplete.detail())
+        io.report(
+          2,
+          "tripack: {command.input()}: it's incomplete: {detail}. To pack it anyway, use --as-is",
+        )
       }
       OutputIsInput(_) => io.report(2, "tripack: the output is the same file as the input")
       io.Error(e) => io.report(2, "tripack: {e}")

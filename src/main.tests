@@ -8,8 +8,11 @@ import server/scenarios {
 }
 import ./samples { crown, file_of, shuffled }
 
+// This is long enough to have a header, and what it has there is no count.
+const one_crown: Text = "one crown".pad_end(84)
+
 fn with_tool(scene: fn()) {
-  scenarios.run(main, autostart: false, files: [("a", "one crown"), ("b", "another")], scene)
+  scenarios.run(main, autostart: false, files: [("a", one_crown), ("b", "another")], scene)
 }
 
 fn refusal(exit_code: Int, message: Str) -> CommandResult {
@@ -20,7 +23,7 @@ test "a file is packed and restored" with scenarios {
   with_tool(() => {
     expect run_command("pack a packed") == CommandResult {}
     expect run_command("unpack packed restored") == CommandResult {}
-    expect read_file("restored") == "one crown" and read_file("a") == "one crown"
+    expect read_file("restored") == one_crown and read_file("a") == one_crown
   })
 }
 
@@ -30,15 +33,15 @@ test "a file is only replaced with --force, and the input never is" with scenari
     expect read_file("b") == "another"
     expect run_command("pack --force a ./a")
       == refusal(2, "the output is the same file as the input")
-    expect read_file("a") == "one crown"
+    expect read_file("a") == one_crown
     expect run_command("pack --force a b") == CommandResult {}
-    expect read_file_bytes("b") == archive.pack("one crown")
+    expect read_file_bytes("b") == archive.pack(one_crown)
   })
 }
 
 test "input that's missing, foreign or damaged leaves the output alone" with scenarios {
   with_tool(() => {
-    write_file("cut", archive.pack("one crown")[..20])
+    write_file("cut", archive.pack(one_crown)[..20])
     expect run_command("unpack -f x b") == refusal(2, "\"x\": no such file or folder")
     expect run_command("unpack -f a b") == refusal(1, "a: it isn't a packed triangle file")
     expect run_command("unpack -f cut b")
@@ -52,7 +55,9 @@ test "whatever fails, the output is the old file or the new one" with scenarios 
 }
 
 test "two runs with one output act as if one ran after the other" with scenarios {
-  with_tool(() => check_concurrent("pack a packed", each("pack b packed", "unpack packed c")))
+  with_tool(
+    () => check_concurrent("pack a packed", each("pack --as-is b packed", "unpack packed c"))
+  )
 }
 
 test "info shows the sizes and the recipe" with scenarios {
@@ -73,9 +78,9 @@ test "info shows the sizes and the recipe" with scenarios {
               380  (b - a) x (c - a) in single precision, divided by its length
 
       """
-    expect run_command("pack a stored") == CommandResult {}
+    expect run_command("pack --as-is b stored") == CommandResult {}
     expect run_command("info stored").stdout
-      == "23 bytes, stored as it was: it didn't shrink as triangles\n"
+      == "21 bytes, stored as it was: it didn't shrink as triangles\n"
     expect run_command("info a") == refusal(1, "a: it isn't a packed triangle file")
   })
 }
@@ -172,6 +177,53 @@ test "so is a scan that lacks only its last byte" with scenarios {
   })
 }
 
+fn with_count(count: u32, size: Size) -> List<u8> {
+  digits = "0123456789".repeat(11)
+  concat(["crown".pad_end(80), count.le_bytes(), digits[..size - 84]])
+}
+
+test "an incomplete file is packed with --as-is, and comes back" with scenarios {
+  (original, detail) = each(
+    (with_count(2, 182), "it has 1 of the 2 triangles in its header's count"),
+    (with_count(0x0500_0000, 184), "it has 2 of the 83886080 triangles in its header's count"),
+    (with_count(1, 84), "it has 0 of the 1 triangles in its header's count"),
+    (copy scan[..400_084], "it has 8000 of the 8010 triangles in its header's count"),
+    (copy scan[..83], "it's shorter than the 84 bytes of a header"),
+    ([], "it's shorter than the 84 bytes of a header"),
+  )
+
+  with_tool(() => {
+    write_file("a", original)
+    expect run_command("pack --force a b") == incomplete(detail) and read_file("b") == "another"
+    expect run_command("pack --as-is a b") == refusal(2, "\"b\": it already exists")
+    expect run_command("pack --as-is a packed") == CommandResult {}
+    expect run_command("info packed").exit_code == 0
+    expect run_command("unpack packed restored") == CommandResult {}
+    expect read_file_bytes("restored") == original
+  })
+}
+
+test "a text is packed, and so is a file with all its triangles or more" with scenarios {
+  text = """
+    solid crown
+     facet normal 0 0 1
+      outer loop
+       vertex 0 0 0
+       vertex 1 0 0
+       vertex 0 1 0
+      endloop
+     endfacet
+    endsolid crown
+
+    """
+  original = each(copy text.bytes, with_count(0, 84), with_count(2, 184), with_count(1, 191))
+  with_tool(() => {
+    write_file("a", original)
+    expect run_command("pack a packed") == CommandResult {}
+    expect read_file_bytes("packed") == archive.pack(original)
+  })
+}
+
 test "a file is refused just if it's short of its header's count" (surplus: i8, cut: u8)
     with scenarios {
   set_time_limit(120s)
@@ -235,7 +287,7 @@ test "a scan that changes is refused, unless that's before or after it's read" w
       (outcome, meddling) = sim.pause_at_file_operation(
         operation,
         1m,
-        () => run_command("pack --force a b"),
+        () => run_command("pack --force --as-is a b"),
         _ => main_host().edit_disk(disk => {
           if change is :rewritten_in_the_same_tick {
             disk.files["a"] = after
@@ -256,9 +308,9 @@ test "a scan that changes is refused, unless that's before or after it's read" w
 
 // Packs the file a to b, while another program takes a step at every second call on that file.
 // `step` is told how many steps there have been.
-fn pack_while(step: concurrent fn(Int)) -> CommandResult {
+fn pack_while(options: Str = "--as-is", step: concurrent fn(Int)) -> CommandResult {
   (outcome, _) = tasks.all(
-    () => run_command("pack --force a b"),
+    () => run_command("pack --force {options} a b"),
     () => {
       var done = 0
       while step_at_next_operation(() => step(done)) { done += 1 }
@@ -294,6 +346,15 @@ test "a scan that's still being exported is refused" with scenarios {
   })
 }
 
+test "without --as-is, it's refused as incomplete" with scenarios {
+  with_tool(() => {
+    write_file("a", scan[..400_084])
+    outcome = pack_while("", done => write_file("a", scan[..400_084 + done / 2]))
+    expect outcome == incomplete("it has 8000 of the 8010 triangles in its header's count")
+    expect read_file("b") == "another"
+  })
+}
+
 test "a scan that's still being rewritten through a mapping is refused" with scenarios {
   with_tool(() => {
     write_file("a", scan)
@@ -317,7 +378,10 @@ test "a scan that's emptied while it's read is refused, even if it stays empty" 
 test "a file that's being written is refused, even if its bytes are the same so far"
     with scenarios {
   with_tool(() => {
-    outcome = pack_while(_ => main_host().edit_disk(disk => disk.write_file("a", "one crown")))
+    outcome = pack_while(each("", "--as-is"), _ => {
+      main_host().edit_disk(disk => disk.write_file("a", one_crown))
+    })
+
     expect outcome == still_changing and read_file("b") == "another"
   })
 }

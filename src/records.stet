@@ -11,6 +11,10 @@ pub const record_size = 50
 pub const corners_start = 12
 pub const tag_start = 48
 
+// The header ends with a count of the triangles. A larger number there, as in a text, is no count.
+const count_start = 80
+const max_count = 100_000_000
+
 // The bits of x, y and z. Floats are kept as bits, because == on floats takes -0 for 0, and
 // because arithmetic may alter a NaN.
 pub type Bits = [u32; 3]
@@ -20,14 +24,6 @@ pub type Place = Int where 0 <= it < 3
 pub data Triangle { normal: Bits, corners: [Bits; 3], tag: u16 }
 
 pub inline fn count(records: [u8]) -> Size { records.size / record_size }
-
-// Whether a file that starts so, and has this size, has a header and all the triangles in its
-// count.
-pub spec fn is_whole(start: [u8], size: Int) -> Bool {
-  start.le32(80) is some(stated)
-    and size >= 84
-    and (stated > 100_000_000 or size >= 84 + 50 * stated)
-}
 
 pub inline fn corner(records: [u8], index: Size, place: Place) -> Bits {
   load_bits(records, index * record_size + corners_start + 12 * place)
@@ -57,6 +53,34 @@ pub inline fn to_floats(bits: Bits) -> Vec3<F32> {
 }
 
 pub inline fn to_bits(v: Vec3<F32>) -> Bits { [v.x.bits(), v.y.bits(), v.z.bits()] }
+
+pub type Incomplete = no_header | too_few(found: Size, stated: u32)
+
+pub fn Incomplete.detail(self) -> Text {
+  match self {
+    :no_header => "it's shorter than the {header_size} bytes of a header"
+    :too_few(found, stated) => "it has {found} of the {stated} triangles in its header's count"
+  }
+}
+
+// Whether a file that starts so, and has this size, has a header and all the triangles in its
+// count.
+pub spec fn is_complete(start: [u8], size: Int) -> Bool {
+  start.le32(80) is some(stated)
+    and size >= 84
+    and (stated > 100_000_000 or size >= 84 + 50 * stated)
+}
+
+// `start` is the file's header, or all of the file.
+pub fn check_complete(start: [u8], size: Size) {
+  require start.size <= size
+
+  claim succeeds == is_complete(start, size)
+
+  stated = start.le32(count_start) else fail Incomplete.no_header
+  found = (size - header_size) / record_size
+  if found < stated <= max_count { fail Incomplete.too_few(found, stated) }
+}
 
 inline fn load_bits(bytes: [u8], at: Int) -> Bits {
   [bytes.load_le32(at), bytes.load_le32(at + 4), bytes.load_le32(at + 8)]

@@ -12,3 +12,10 @@ test "a triangle is loaded as it was stored" (triangle: Triangle) {
   expect load(bytes, 1) == triangle
   expect bytes[..record_size].all(byte => byte == 0)
 }
+
+test "a count of up to 100,000,000 is believed" {
+  header = concat([List.filled(80, u8(0)), u32(100_000_000).le_bytes()])
+  expect check_complete(header, 5_000_000_083) fails :too_few(99_999_999, 100_000_000)
+  expect check_complete(header, 5_000_000_084) succeeds
+  expect check_complete(concat([header[..80], u32(100_000_001).le_bytes()]), 84) succeeds
+}

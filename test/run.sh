@@ -19,7 +19,9 @@ expect_text() {
 }
 
 printf 'not even triangles' > original
-expect_exit 0 "$PROGRAM" pack original packed
+expect_exit 2 "$PROGRAM" pack original packed
+expect_text err 'incomplete'
+expect_exit 0 "$PROGRAM" pack --as-is original packed
 expect_exit 0 "$PROGRAM" unpack packed restored
 cmp original restored
 
@@ -27,7 +29,7 @@ expect_exit 2 "$PROGRAM" unpack packed restored
 expect_text err 'exists'
 
 ln -s original link
-expect_exit 2 "$PROGRAM" pack --force original link
+expect_exit 2 "$PROGRAM" pack --force --as-is original link
 cmp original restored
 
 expect_exit 1 "$PROGRAM" unpack original other

@@ -15,6 +15,14 @@ cat crown | "$PROGRAM" pack /dev/stdin piped
 "$PROGRAM" unpack piped from_pipe
 cmp crown from_pipe
 
+echo "a pipe that ends early is only packed with --as-is"
+code=0
+head -c 500084 crown | "$PROGRAM" pack /dev/stdin cut 2> err || code=$?
+[ "$code" = 2 ]
+[ ! -e cut ]
+grep -q 'incomplete: it has 10000 of the' err
+head -c 500084 crown | "$PROGRAM" pack --as-is /dev/stdin cut
+
 echo "a replaced file keeps its permissions"
 mkdir out
 echo old > out/private
@@ -43,7 +51,7 @@ echo "no draft is left behind"
 
 echo "sizes on either side of each change in the number of runs, blocks or cells come back"
 round_trip() {
-  "$PROGRAM" pack --force part packed
+  "$PROGRAM" pack --force --as-is part packed
   "$PROGRAM" unpack --force packed restored
   cmp part restored
 }
