@@ -1,5 +1,6 @@
 // These tests run the real main on a simulated machine.
 import crc
+import file_details
 import sim
 import tasks
 import server/scenarios {
@@ -469,4 +470,23 @@ test "if a call to the disk fails, a scan is packed as usual or not at all" with
 test "if a call to the disk fails, a scan is restored as usual or not at all" with scenarios {
   set_time_limit(120s)
   with_packed_scan(() => fail_each_call("unpack", "packed"))
+}
+
+fn set_mode(path: Path, mode: Int) {
+  main_host().run_function(() => file_details.chmod(path, mode) catch e { panic("{e}") })
+}
+
+fn mode_of(path: Path) -> Int? {
+  main_host().run_function(() => (file_details.metadata(path, true) catch e { panic("{e}") })?.mode)
+}
+
+test "a private crown stays private" with scenarios {
+  (given, expected) = each((0o600, 0o600), (0o640, 0o640), (0o666, 0o644), (0o400, 0o600))
+  with_tool(() => {
+    write_file("a", each(scan, file_of(crown(3))))
+    set_mode("a", given)
+    expect run_command("pack a packed") == CommandResult {} and mode_of("packed") == expected
+    set_mode("packed", given)
+    expect run_command("unpack packed c") == CommandResult {} and mode_of("c") == expected
+  })
 }
