@@ -1,6 +1,7 @@
 // These tests run the real main on a simulated machine.
 import crc
 import file_details
+import io
 import sim
 import tasks
 import server/scenarios {
@@ -472,13 +473,12 @@ test "if a call to the disk fails, a scan is restored as usual or not at all" wi
   with_packed_scan(() => fail_each_call("unpack", "packed"))
 }
 
-fn set_mode(path: Path, mode: Int) {
-  main_host().run_function(() => file_details.chmod(path, mode) catch e { panic("{e}") })
+fn on_machine<T>(work: fn() -> T fails io.Error) -> T {
+  main_host().run_function(() => work() catch e { panic("{e}") })
 }
 
-fn mode_of(path: Path) -> Int? {
-  main_host().run_function(() => (file_details.metadata(path, true) catch e { panic("{e}") })?.mode)
-}
+fn set_mode(path: Path, mode: Int) { on_machine(() => file_details.chmod(path, mode)) }
+fn mode_of(path: Path) -> Int? { on_machine(() => file_details.metadata(path, true))?.mode }
 
 test "a private crown stays private" with scenarios {
   (given, expected) = each((0o600, 0o600), (0o640, 0o640), (0o666, 0o644), (0o400, 0o600))
@@ -488,5 +488,74 @@ test "a private crown stays private" with scenarios {
     expect run_command("pack a packed") == CommandResult {} and mode_of("packed") == expected
     set_mode("packed", given)
     expect run_command("unpack packed c") == CommandResult {} and mode_of("c") == expected
+  })
+}
+
+type Output = fresh | replaced | linked | broken_link
+
+// Puts an input in a, and returns a command that writes to b, or through a link to it.
+fn prepare(verb: Str, original: [u8], output: Output, old_mode: Int) -> Text {
+  on_machine(() => for name in file_names() + ["link"] { io.remove("./{name}") })
+  write_file("a", original)
+  if verb == "unpack" {
+    expect run_command("pack a b") == CommandResult {}
+    on_machine(() => io.rename("b", "a"))
+  }
+
+  if output is :replaced | :linked {
+    write_file("b", "another")
+    set_mode("b", old_mode)
+  }
+
+  on_machine(() => file_details.make_symlink("b", "link"))
+  match output {
+    :fresh => "{verb} a b"
+    :replaced => "{verb} --force a b"
+    :linked | :broken_link => "{verb} --force a link"
+  }
+}
+
+test "an output has its usual mode, less what the input withholds from its group and others" (
+  output: Output,
+  modes: [u16; 3],
+) with scenarios {
+  set_time_limit(120s)
+  input_mode = (Int(modes[0]) & 0o777) | 0o400
+  (old_mode, umask) = ((Int(modes[1]) & 0o777) | 0o200, Int(modes[2]) & 0o077)
+  with_tool(() => {
+    main_host().edit_disk(disk => { disk.default_umask = umask })
+    command = prepare(each("pack", "unpack"), each(scan, file_of(crown(3))), output, old_mode)
+    set_mode("a", input_mode)
+    expect run_command(command) == CommandResult {}
+    usual = if output is :replaced | :linked { old_mode } else { 0o666 & ~umask }
+    expect mode_of("b") == (usual & (input_mode | 0o700)) and mode_of("a") == input_mode
+  })
+}
+
+test "at no moment does an output or its draft allow more than the input" with scenarios {
+  set_time_limit(120s)
+  (verb, original, output) =
+    (each("pack", "unpack"), each(scan, file_of(crown(3))), each(Output.all))
+  with_tool(() => {
+    var drafts_seen = 0
+    for operation in 1..1000 {
+      command = prepare(verb, original, output, 0o666)
+      set_mode("a", 0o640)
+      (outcome, seen) = sim.pause_at_file_operation(
+        operation,
+        1m,
+        () => run_command(command),
+        _ => file_names().map(name => (name, mode_of("./{name}"), read_file(name) == "another")),
+      )
+
+      expect outcome == CommandResult {} and mode_of("b") == 0o640
+      files = seen else break
+      for (name, mode, is_old_output) in files {
+        expect if is_old_output { mode == 0o666 } else { mode is 0o600 | 0o640 }
+        drafts_seen += Int(name.starts_with("."))
+      }
+    }
+
+    expect drafts_seen > 0
   })
 }
