@@ -1,7 +1,7 @@
 # Notes
 
 ## Open questions
-- **Should a private file stay private?** Permissions aren't packed. So a crown that only its owner may read gives a packed file, and a restored one, that anyone may read under the usual umask. The output could take the input's permissions instead.
+- **Should a disk that ignores modes be refused as an output?** FAT, exFAT and many network shares give every file one mode, often 0755 or 0777. Rule 9 can't be kept there unless the input allows as much, so the run is refused, even for an input of 0644. The hidden file has the disk's mode until then, but is empty. Piping the input in gets round it. The refusal could be kept just for outputs that more people could read.
 
 ## Rules that must always hold
 1. I get back exactly the file that I packed, with its triangles in the same order and the same corner first in each.
@@ -12,6 +12,8 @@
 6. A file that I pack today opens on any machine, and with every later version.
 7. A crown shrinks many times over, and one of up to a million triangles reopens within a second.
 8. Without `--as-is`, a file that's short of its header's count is never packed.
+9. No output's mode, even for a moment, gives group or others a permission that its input file's doesn't.
+10. A refused run leaves my files, and their permissions, as they were.
 
 ## Other rules
 - The file's size says how many triangles it has. The count in its header is kept, and only used to tell whether the file is incomplete.
@@ -23,4 +25,6 @@
 - A normal's correction bits are the binary digits of its three differences from the recipe's prediction, counted in floats, with the sign folded in. If recipes tie, any of them may be chosen.
 - An output that ends with a slash is refused. So is a named pipe or a shell's `>(…)`, and /dev/stdout needs `--force`.
 - A run that's interrupted or killed while it writes may leave a hidden file beside the output, until the next run that saves to that name.
-- Only a file's contents are packed, and not its name, times or permissions.
+- Only a file's contents are packed, and not its name, times or permissions. So a restored file's mode is limited by the packed file's, and not by the original's.
+- The input's mode is looked at before and after it's read, and the output loses what it lacked at either time.
+- /dev/stdin and /dev/stdout count as files if the shell has redirected them to files. Such an output loses its permissions just before it's written in place, and doesn't get them back if the write fails.

@@ -11,6 +11,8 @@ A byte-exact compressor for files of loose triangles, such as a dental laborator
 
 An output that exists is only replaced with `--force`. The exit code is 1 if a packed file is refused, and 2 for a wrong command line or a file that can't be read or written, such as one that's incomplete or changes while it's packed.
 
+A private crown stays private. The output, and the hidden file that it's first written to, loses each permission for its group and for others that the input file lacks. Otherwise a new output follows the umask, and a replaced one keeps its mode. Only mode bits count, so the output's group may be another than the input's. A pipe or a device as input restricts nothing, and a device as output keeps its mode. An output is refused if its disk would give it such a permission anyway, as FAT may.
+
 ## The files that it packs
 An 84-byte header is followed by 50 bytes for each triangle: a normal and three corners, each as three little-endian 32-bit floats, and then a 2-byte tag. Binary STL has the same layout. Any other file is restored exactly too, but may not shrink.
 
@@ -27,7 +29,7 @@ These are made-up crowns of a million triangles (50 MB), on four cores. `xz -9` 
 
 A laboratory's day of 60 crowns and 895 MB is packed in 1.0 s, and unpacked in 0.8 s. bench/time_day.py says how to make and time one.
 
-Those are all scans: files of at least 400 KB whose triangles either come in strips or are shuffled throughout. A scan is packed in version 2 of the format. It's read and written in pieces, except that it's restored in memory if the output is a link or a device. Any other file, such as a crown that's meshed cube by cube, and any pipe, is packed in version 1, which takes about ten times as long and holds the file in memory: three times its size or more to pack, and about twice to unpack.
+Those are all scans: files of at least 400 KB whose triangles either come in strips or are shuffled throughout. A scan is packed in version 2 of the format. It's read and written in pieces, except that it's restored in memory if the output is a device or /dev/stdout. Any other file, such as a crown that's meshed cube by cube, and any pipe, is packed in version 1, which takes about ten times as long and holds the file in memory: three times its size or more to pack, and about twice to unpack.
 
 Version 2's speed costs some space. A day's crowns are 5% larger than in version 1, a mesh on a regular grid up to 25%, and a flat one three times as large. A program from before version 2 refuses its files.
 
@@ -37,6 +39,7 @@ A huge shuffled file shrinks poorly. Above about 8 million triangles, or 2 milli
 | In src/ | Job |
 |-|-|
 | main, drafts | Read and write the files |
+| permissions | Keeps an output as private as its input |
 | archive | Wraps either version in checksums |
 | recipes | The 143 recipes for normals |
 | **Version 1** | |
@@ -69,18 +72,21 @@ A huge shuffled file shrinks poorly. Above about 8 million triangles, or 2 milli
 - A packed file is at most 14 bytes larger than its original. Nothing else is proved about its size: a recipe's correction bits are a count for choosing it, and not the bits that are written.
 - `pack` only saves bytes that have passed the check below. In version 1, it only saves once it has read the original again and found the same bytes, unless that's a pipe or a device.
 - Without `--as-is`, `pack` only saves a file that has a header and all the triangles in its count, going by the header and the size that were packed. The test for that refuses no other file.
-- Packing and unpacking never call for a file to be replaced without `--force`, or before finding that it isn't the input. That the lookup and the save take a path to mean the same file is only tested, on 288 spellings. The one kind that they're known to disagree on, with a slash at its end, is proved never to be saved as a scan.
+- Packing and unpacking never call for a file to be replaced without `--force`, or before finding that it isn't the input. That the lookup and the save take a path to mean the same file is only tested, on 288 spellings. The one kind that they're known to disagree on, with a slash at its end, is proved never to be saved as a file.
+- Packing and unpacking never ask for a hidden file with a permission for group or others that the input file lacked when it was looked at, nor for one that inherits such a permission from the file that it replaces. A mode that's set on it afterward has none either. What the system makes of those calls, and of an access list, is only tested.
 - When a scan is restored in pieces, they go to a hidden file, which is only given its name after the decoder has finished without an error and a sync has succeeded.
 
 **Checked on every run**
 - `pack` unpacks its own result and compares it with the original, byte for byte, before it saves anything. A scan is opened and restored by the calls that `unpack` makes for a file, checksums and all, and compared with a second reading of the original. It's proved that the recorded pieces only pass if they fill the file and none differed. Reading and recording them is only tested.
 - `unpack` tests a 32-bit checksum of the packed file, and others of all that it restored, before the output appears.
+- Before anything is written to an output file, its real mode is found to have no permission that the input withholds.
 
 **Only tested**
 - That `pack` passes its own check, including on files with holes, repeated and collapsed triangles, NaNs and stray bytes.
 - Repeated corners are found, and version 2's vector recipes give the same bits as the plain ones.
 - Damaged and forged files are refused without a crash.
 - A kill, a power cut or a failing disk leaves the old output or the new one.
+- An output loses no other permission, and a replaced one keeps its owner, group and attributes. A refused run leaves every mode as it was.
 - A file that changes while it's packed is refused. But if its writer pauses for as long as the packing takes, only the header's count can show that it isn't finished.
 - Files that version 1 and version 2 packed still open, including ones with several blocks and with full ones. This has only been tried on x86-64.
 - A few meaningless normals don't spoil the packing of the others.

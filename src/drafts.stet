@@ -1,37 +1,159 @@
-// Saves a file that several cores write at once. As with `io.save`, the bytes go to a hidden file
-// beside it, which only takes its name once it's complete and synced.
+// Saves an output. As with `io.save`, the bytes go to a hidden file beside it, which only takes its
+// name once it's complete and synced. But several cores can write that file at once, and it never
+// has a permission that the input withholds.
+import file_details
 import io
 import system { Disk, OpenFile }
 import tasks
 import unix { FileInfo }
+import ./permissions { Withheld, keeps_to }
 
-pub type Draft { path: Path, folder: OpenFile, file: OpenFile }
+pub data Output { path: Path, may_replace: Bool, withheld: Withheld }
 
-// Returns none for anything out of the ordinary, such as a link, a device or a name that's taken.
-// `io.save` and `io.save_new` know what to do, or to say, about those.
-pub fn begin(path: Path, may_replace: Bool, size: Size) -> Draft? {
-  claim before Disk.draft(_, _, overwrite, _) { may_replace or overwrite is :nothing }
+// `path` is the output as the user named it, and `target` is where any link there leads.
+pub type Draft { path: Path, target: Path, folder: OpenFile, file: OpenFile }
+
+pub fn save(output: Output, bytes: [u8]) {
+  // These bytes and no others go to this output, and it's only replaced if it may be.
+  claim before begin(begun, _) { begun == output }
+  claim before Draft.write(_, at, written) { at == 0 and written == bytes }
+  claim before Draft.publish(_) { Draft.write returned _ }
+  claim before io.save(path, written, _) {
+    output.may_replace and path == output.path and written == bytes
+  }
+
+  claim never uses files except [begin, Draft.write, Draft.publish, Draft.discard, write_in_place]
+
+  draft = begin(output, bytes.size) else return write_in_place(output, bytes)
+  {
+    draft.write(0, bytes)
+    draft.publish()
+  } catch failure {
+    draft.discard()
+    fail failure
+  }
+}
+
+// `io.save` writes to a device, and refuses a folder or a pipe. But a name such as /dev/stdout may
+// stand for a plain file that the shell has opened.
+fn write_in_place(output: Output, bytes: [u8]) {
+  claim before io.save(path, _, _) {
+    permissions.narrow(path, output.withheld) returned _
+      or any file_details.metadata(seen, follows) returned some(found) {
+        seen == path
+          and follows
+          and (found.kind is not :file or keeps_to(found.mode, output.withheld))
+      }
+  }
+
+  claim never uses files except [files.read, permissions.narrow, io.save]
+
+  found = file_details.metadata(output.path, true) else fail io.error(output.path, :missing)
+  if found.kind is :file and not keeps_to(found.mode, output.withheld) {
+    permissions.narrow(output.path, output.withheld)
+  }
+
+  io.save(output.path, bytes)
+}
+
+// Returns none if the output may be replaced, but isn't a plain file.
+pub fn begin(output: Output, size: Size) -> Draft? {
+  claim if succeeds and result is none { output.may_replace }
+  claim before Disk.draft(_, _, overwrite, _) { output.may_replace or overwrite is :nothing }
 
   // The draft takes the place of the very file that the path leads to, so what the caller has found
   // out about the path is true of that file.
   claim before Disk.draft(_, name, _, _) {
-    not path.bytes.ends_with("/")
-      and (path.name() is some(last_name) and name == last_name.bytes)
-      and FileInfo.open_parent(path, _) returned :ok(_)
+    any FileInfo.open_parent(target, _) returned :ok(_) {
+      (target == output.path or file_details.resolve_link(output.path) returned target)
+        and not target.bytes.ends_with("/")
+        and (target.name() is some(last_name) and name == last_name.bytes)
+    }
   }
 
+  // No call asks for a permission that's withheld, or inherits one from the file that's replaced.
+  claim before Disk.draft(_, _, overwrite, mode) {
+    mode is some(bits)
+      and keeps_to(bits, output.withheld)
+      and (overwrite is :nothing | :any_file
+        or last file_details.metadata(_, _) returned some(replaced)
+          and keeps_to(replaced.mode, output.withheld))
+  }
+
+  claim before permissions.inherit(_, _, withheld) { withheld == output.withheld }
+
+  // Whatever the disk made of that, the draft's mode is looked at before it holds anything.
+  claim if succeeds and result is not none { permissions.check(_, output.withheld) returned _ }
+
+  claim never uses files except [
+    files.read,
+    Disk.draft,
+    permissions.inherit,
+    Disk.reserve,
+    Disk.unlink,
+  ]
+
+  begin_at(output, size) catch io.Error(e) { fail io.error(output.path, e.reason) }
+}
+
+fn begin_at(output: Output, size: Size) -> Draft? {
+  Output { path, may_replace, withheld } = output
+  target = if may_replace { file_details.resolve_link(path) } else { path }
+  found = file_details.metadata(target, false)
+  if found is not none and not may_replace { fail io.error(path, :exists) }
+
   // A lookup finds nothing at crown/ if crown is a file, yet that path's last name is crown.
-  if path.encoded().ends_with("/") { return none }
-  found = io.stat_no_follow(path) catch _ { return none }
-  if found is some(stat) and (not may_replace or stat.kind is not :file) { return none }
-  name = try path.name()
-  :ok(folder) = FileInfo.open_parent(path, :manage) else return none
-  overwrite: system.Overwrite = if may_replace { :writable } else { :nothing }
-  :ok(file) = Disk.draft(folder, name.bytes, overwrite, none) else return none
+  if target.encoded().ends_with("/") { fail io.error(path, :invalid) }
+  name = target.name() else fail io.error(path, :invalid)
+  if found is some(other) and other.kind is not :file { return none }
+  folder = match FileInfo.open_parent(target, :manage) {
+    :ok(opened) => opened
+    :failed(reason) => fail io.error(path, reason)
+  }
+
+  // Only `:writable` inherits the old file's permissions. If those are too wide, someone could open
+  // the draft before they were narrowed, and read it later. So then it starts out private.
+  is_too_open = found is some(replaced) and not keeps_to(replaced.mode, withheld)
+  overwrite: system.Overwrite = if not may_replace {
+    :nothing
+  } else if found is none or is_too_open {
+    :any_file
+  } else {
+    :writable
+  }
+
+  mode = if is_too_open { 0o600 } else { 0o666 & ~withheld }
+  file = create(path, folder, name.bytes, overwrite, mode)
+  {
+    if is_too_open { permissions.inherit(file, target, withheld) }
+    permissions.check(file, withheld)
+  } catch failure {
+    _ = Disk.unlink(file)
+    fail failure
+  }
 
   // This only makes the writes quicker. If the disk is full, they'll say so.
   if size > 0 { _ = Disk.reserve(file, 0, size) }
-  Draft { path, folder, file }
+  Draft { path, target, folder, file }
+}
+
+// Like `io.save_new`, this waits for another run that's saving to a name that has to be new.
+fn create(
+  path: Path,
+  folder: OpenFile,
+  name: [u8],
+  overwrite: system.Overwrite,
+  mode: Int,
+) -> OpenFile {
+  loop {
+    match Disk.draft(folder, name, overwrite, mode) {
+      :ok(file) => return file
+      :failed(:busy) if overwrite is :nothing => {
+        if tasks.sleep(10ms) is not :woke { fail io.error(path, :canceled) }
+      }
+      :failed(reason) => fail io.error(path, reason)
+    }
+  }
 }
 
 pub fn Draft.write(self, at: Size, bytes: [u8]) {
@@ -49,7 +171,7 @@ pub fn Draft.publish(self) {
 
   if Disk.sync(@file, true) is :failed(reason) { fail io.error(@path, reason) }
   match Disk.publish(@file, false, false) {
-    :done => io.sync_parent(@path)
+    :done => io.sync_parent(@target) catch e { fail io.error(@path, e.reason) }
     :failed(reason) => fail io.error(@path, reason)
     :canceled => fail io.error(@path, :canceled)
     else => fail io.error(@path, :busy)

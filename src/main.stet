@@ -5,6 +5,7 @@ import system
 import ./archive
 import ./damage { Damage }
 import ./drafts { Draft }
+import ./permissions { TooOpen, Withheld, withheld_by }
 import ./records { Incomplete }
 import ./summary
 import ./v2/checking { Mismatch }
@@ -52,25 +53,40 @@ fn run(command: Command) {
 // The output is worked out in full and then saved in one step, so a failure leaves no part of it.
 fn pack(from: Path, to: Path, packing: Packing) {
   // Nothing is replaced without --force, and the input never is.
-  claim if not packing.force { io.save never called }
-  claim before io.save(path, _, _) { io.is_same_file(from, path) returned false }
-  claim never uses files except [files.read, io.save, io.save_new]
+  claim before drafts.save(output, _) { may_write(output, from, packing.force) }
+  claim never uses files except [files.read, drafts.save]
+
+  // The output lacks all that the input does.
+  claim before drafts.save(output, _) { is_as_private(output, from) }
 
   // Only bytes that have been unpacked and compared are saved.
-  claim before io.save(_, bytes, _) { was_checked(from, bytes) }
-  claim before io.save_new(_, bytes, _) { was_checked(from, bytes) }
+  claim before drafts.save(_, bytes) { was_checked(from, bytes) }
 
   // What's saved isn't a glimpse of a file that's still being written.
-  claim before io.save(_, _, _) { stayed_the_same(from) }
-  claim before io.save_new(_, _, _) { stayed_the_same(from) }
+  claim before drafts.save(_, _) { stayed_the_same(from) }
 
   // Nor is it only the start of a file, unless the user asked for that.
-  claim before io.save(_, bytes, _) { packing.as_is or holds_a_complete_file(bytes) }
-  claim before io.save_new(_, bytes, _) { packing.as_is or holds_a_complete_file(bytes) }
+  claim before drafts.save(_, bytes) { packing.as_is or holds_a_complete_file(bytes) }
 
   if io.is_same_file(from, to) { fail OutputIsInput {} }
+  withheld = withheld_by(from)
   packed = read_and_pack(from, packing.as_is)
-  if packing.force { io.save(to, packed) } else { io.save_new(to, packed) }
+  drafts.save(output_for(from, to, packing.force, withheld), packed)
+}
+
+// `withheld` is from before the input was read. It's looked at again, since it may have been made
+// private meanwhile, or replaced just before the reading.
+fn output_for(from: Path, to: Path, force: Bool, withheld: Withheld) -> drafts.Output {
+  drafts.Output { path: to, may_replace: force, withheld: withheld | withheld_by(from) }
+}
+
+spec fn may_write(output: drafts.Output, from: Path, force: Bool) -> Bool {
+  (force or not output.may_replace) and io.is_same_file(from, output.path) returned false
+}
+
+spec fn is_as_private(output: drafts.Output, from: Path) -> Bool {
+  withheld_by(from) returned _
+    and every withheld_by(_) returned withheld { (withheld & ~output.withheld) == 0 }
 }
 
 spec fn was_checked(from: Path, packed: [u8]) -> Bool {
@@ -149,23 +165,26 @@ fn pack_as_scan(from: Path, size: Size, as_is: Bool) -> List<u8>? {
 // its checksums. Any other file is restored in full and then saved.
 fn unpack(from: Path, to: Path, saving: Saving) {
   // Nothing is replaced without --force, and the input never is.
-  claim if not saving.force { io.save never called }
-  claim before drafts.begin(_, may_replace, _) { saving.force or not may_replace }
-  claim before io.save(path, _, _) { io.is_same_file(from, path) returned false }
-  claim before drafts.begin(path, _, _) { io.is_same_file(from, path) returned false }
-  claim never uses files except [files.read, io.save, io.save_new, drafts.begin, fill_and_publish]
+  claim before drafts.save(output, _) { may_write(output, from, saving.force) }
+  claim before drafts.begin(output, _) { may_write(output, from, saving.force) }
+  claim never uses files except [files.read, drafts.save, drafts.begin, fill_and_publish]
 
+  // The output lacks all that the input does.
+  claim before drafts.save(output, _) { is_as_private(output, from) }
+  claim before drafts.begin(output, _) { is_as_private(output, from) }
+
+  withheld = withheld_by(from)
   packed = io.read(from)
   if io.is_same_file(from, to) { fail OutputIsInput {} }
+  output = output_for(from, to, saving.force, withheld)
   if archive.parts_of(packed) is :scan(scan)
-      and drafts.begin(to, saving.force, scan.original_size()) is some(draft) {
+      and drafts.begin(output, scan.original_size()) is some(draft) {
     crew.spread_out()
     fill_and_publish(draft, scan)
     return
   }
 
-  original = archive.unpack(packed)
-  if saving.force { io.save(to, original) } else { io.save_new(to, original) }
+  drafts.save(output, archive.unpack(packed))
 }
 
 fn fill_and_publish(draft: Draft, scan: Scan) {
@@ -196,6 +215,7 @@ fn main() -> u8 {
         )
       }
       OutputIsInput(_) => io.report(2, "tripack: the output is the same file as the input")
+      TooOpen(_) => io.report(2, "tripack: the output's disk can't keep it as private as the input")
       io.Error(e) => io.report(2, "tripack: {e}")
     }
   }

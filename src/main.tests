@@ -559,3 +559,120 @@ test "at no moment does an output or its draft allow more than the input" with s
     expect drafts_seen > 0
   })
 }
+
+test "an output is private if its input was, at either end of the reading" with scenarios {
+  (verb, (first, second)) = (each("pack", "unpack"), each((0o600, 0o644), (0o644, 0o600)))
+  with_tool(() => {
+    command = prepare(verb, file_of(crown(3)), :fresh, 0)
+    set_mode("a", first)
+    (outcome, _) =
+      sim.pause_at_file_operation(5, 1m, () => run_command(command), _ => set_mode("a", second))
+    expect outcome == CommandResult {} and mode_of("b") == 0o600
+  })
+}
+
+// The file b is anyone's to read, and the command replaces it with something private.
+fn prepare_narrowing(original: [u8] = one_crown) -> Text {
+  command = prepare(each("pack", "unpack"), original, each(:replaced, :linked), 0o644)
+  set_mode("a", 0o600)
+  command
+}
+
+test "a narrowed output keeps its owner and group, and its other names their mode" with scenarios {
+  with_tool(() => {
+    command = prepare_narrowing()
+    on_machine(() => {
+      file_details.chown("b", 5, 6)
+      file_details.make_hard_link("b", "twin")
+    })
+
+    expect run_command(command) == CommandResult {}
+    found = on_machine(() => file_details.metadata("b", false)) else panic("it was just saved")
+    expect (found.user, found.group, found.mode) == (5, 6, 0o600)
+    expect read_file("twin") == "another" and mode_of("twin") == 0o644
+  })
+}
+
+test "an output that's read-only is refused, and keeps its mode" with scenarios {
+  with_tool(() => {
+    command = prepare_narrowing()
+    set_mode("b", 0o444)
+    expect run_command(command)
+      == refusal(2, "\"{command.cut_last(' ').1 else ""}\": access is denied")
+    expect read_file("b") == "another" and mode_of("b") == 0o444 and file_names() == ["a", "b"]
+  })
+}
+
+test "so is another user's file in a folder such as /tmp" with scenarios {
+  with_tool(() => {
+    write_file("/tmp/planted", "another")
+    set_mode("/tmp", 0o1777)
+    set_mode("/tmp/planted", 0o666)
+    on_machine(() => file_details.chown("/tmp/planted", 5, 5))
+    set_mode("a", each(0o600, 0o666))
+    expect run_command("pack --force a /tmp/planted").exit_code == 2
+    expect read_file("/tmp/planted") == "another" and mode_of("/tmp/planted") == 0o666
+  })
+}
+
+test "so is an output on a disk that can't keep it private" with scenarios {
+  with_tool(() => {
+    command = prepare(each("pack", "unpack"), one_crown, each(Output.all), 0o644)
+    set_mode("a", 0o600)
+    before = (file_names(), read_file("b"), mode_of("b"))
+    main_host().edit_disk(disk => { disk.fixed_mode = 0o644 })
+    expect run_command(command)
+      == refusal(2, "the output's disk can't keep it as private as the input")
+    expect (file_names(), read_file("b"), mode_of("b")) == before
+  })
+}
+
+test "if a call to the disk fails, the output is as it was or private" with scenarios {
+  set_time_limit(120s)
+  with_tool(() => {
+    command = prepare_narrowing(each(scan, file_of(crown(3))))
+    for call in 0..1000 {
+      write_file("b", "another")
+      set_mode("b", 0o644)
+      main_host().edit_disk(disk => { disk.failing_calls = [call] })
+      outcome = run_command(command)
+      has_failed = main_host().edit_disk(disk => replace(edit disk.failing_calls, [])) == []
+      if read_file("b") == "another" {
+        expect outcome.exit_code == 2 and mode_of("b") == 0o644
+      } else {
+        expect mode_of("b") == 0o600
+      }
+
+      expect file_names().all(name => name == "b" or mode_of("./{name}") == 0o600)
+      if not has_failed { return }
+    }
+
+    panic("the command never got to its end")
+  })
+}
+
+test "whatever fails, a narrowed output is the old file or the new one" with scenarios {
+  with_tool(() => check_all_or_nothing(prepare_narrowing()))
+}
+
+test "two runs that replace one output leave a private crown private" with scenarios {
+  with_tool(() => {
+    output = each(Output.replaced, Output.broken_link)
+    for operation in 1..1000 {
+      command = prepare("pack", one_crown, output, 0o644)
+      set_mode("a", 0o600)
+      write_file("public", file_of(crown(2)))
+      (outcome, other) = sim.pause_at_file_operation(
+        operation,
+        1m,
+        () => run_command(command),
+        _ => run_command("pack --force public b"),
+      )
+
+      expect outcome == CommandResult {}
+      if read_file_bytes("b") == archive.pack(one_crown) { expect mode_of("b") == 0o600 }
+      if other is none { break }
+      expect other == CommandResult {}
+    }
+  })
+}

@@ -1,0 +1,111 @@
+// Keeps an output as private as its input.
+import file_details
+import io
+import system { OpenFile }
+import unix { FileControl, FileInfo }
+
+// The permissions for group and others that an output may not have, as bits of a mode.
+pub type Withheld = Int where 0 <= it <= 0o077
+
+// The output's disk sets modes by itself, as FAT does, and won't withhold what it should.
+pub type TooOpen {}
+
+// A pipe or a device withholds nothing. Nor does a missing file, which can't be read either.
+pub fn withheld_by(input: Path) -> Withheld {
+  claim if succeeds {
+    any file_details.metadata(path, follows) returned found {
+      path == input
+        and follows
+        and if found is some(file) and file.kind is :file {
+          result + file.mode % 0o100 == 0o077
+        } else {
+          result == 0
+        }
+    }
+  }
+
+  found = file_details.metadata(input, true) else return 0
+  if found.kind is :file { ~found.mode & 0o077 } else { 0 }
+}
+
+pub fn keeps_to(mode: Int, withheld: Withheld) -> Bool { (mode & withheld) == 0 }
+
+// Fails unless the file has none of the permissions that are withheld.
+pub fn check(file: OpenFile, withheld: Withheld) {
+  if not keeps_to(file_details.metadata_of(file).mode, withheld) { fail TooOpen {} }
+}
+
+// Narrows the mode of a file that will be written in place.
+pub fn narrow(path: Path, withheld: Withheld) {
+  file = io.open_to_write(path, create: false)
+  file_details.set_metadata(file, mode: file_details.metadata_of(file).mode & ~withheld)
+  check(file.handle, withheld)
+}
+
+// Gives a private draft what `io.save` keeps of the file at `path`, apart from what's withheld.
+// That's its owner, group, mode, access list and other attributes.
+pub fn inherit(draft: OpenFile, path: Path, withheld: Withheld) {
+  claim before file_details.copy_permissions(_, _, mask) { keeps_to(mask, withheld) }
+  claim before file_details.set_metadata(mode: mode) {
+    if mode is some(bits) { keeps_to(bits, withheld) }
+  }
+
+  claim never uses files except [
+    files.read,
+    io.open_to_write,
+    file_details.copy_permissions,
+    file_details.set_metadata,
+    FileControl.set_attribute,
+  ]
+
+  // Nothing is written to the old file. But this refuses what a save does: a file that's read-only,
+  // or that another user may have planted in a folder such as /tmp.
+  replaced = io.open_to_write(path, create: false)
+  names = file_details.attributes(replaced) catch io.Error { reason: :unsupported, .. } { [] }
+  for name in names { copy_attribute(replaced, draft, name) }
+  if not names.has(access_list) {
+    if not file_details.copy_permissions(replaced, draft, 0o777 & ~withheld) {
+      fail replaced.error(:denied)
+    }
+
+    return
+  }
+
+  // `copy_permissions` would set the list as it is, which widens the mode for a moment.
+  found = file_details.metadata_of(replaced)
+  file_details.set_metadata(draft, group: found.group)
+  file_details.set_metadata(draft, user: found.user) catch io.Error { reason: :denied, .. } {}
+  :ok(list) = FileInfo.get_attribute(replaced.handle, access_list) else fail replaced.error(:denied)
+  if FileControl.set_attribute(draft, access_list, closed(list)) is :failed(reason) {
+    fail replaced.error(reason)
+  }
+
+  file_details.set_metadata(draft, mode: found.mode & 0o777 & ~withheld)
+}
+
+// As in `io.save`, an attribute that can't be copied is left out. So are the system's, which can
+// change the mode, and those that vouch for the old contents.
+fn copy_attribute(from: io.File, to: OpenFile, name_bytes: [u8]) {
+  name = name_bytes.utf8() else return
+  if name.starts_with("system.")
+      or name is "security.capability" | "security.evm" | "security.ima" {
+    return
+  }
+
+  if FileInfo.get_attribute(from.handle, name) is :ok(value) {
+    _ = FileControl.set_attribute(to, name, value)
+  }
+}
+
+// Linux keeps an access list as a 4-byte version, and then 8 bytes for each entry: a 2-byte tag, 2
+// bytes of permissions and an id. The tags 0x10 and 0x20 hold the mode's bits for group and others.
+const access_list = "system.posix_acl_access"
+
+// Returns an access list that lets only the owner in, until the file's mode is set.
+fn closed(take list: List<u8>) -> List<u8> {
+  for at in 4..list.size by 8 {
+    if list.load_le16(at) is 0x10 | 0x20 { list.store_le16(at + 2, 0) }
+  }
+
+  list
+}
