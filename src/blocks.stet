@@ -118,6 +118,14 @@ pub fn Block.restore(self, shape: Shape, edit triangles: [u8]) {
 fn restore_run(run: Run, shape: Shape, firsts: [u32], edit triangles: [u8]) {
   var normal_reader = normals.Reader(run.normals), tag_reader = tags.Reader(run.tags)
   for index, first in firsts {
+    // In a shuffled file, each of these lookups would otherwise wait for memory.
+    if firsts.get(index + 16) is some(later) { shape.vertices.prefetch(later) }
+    if firsts.get(index + 8) is some(soon) {
+      for corner in [soon, next(soon), previous(soon)] {
+        shape.points.prefetch(shape.vertices[corner])
+      }
+    }
+
     corners = [shape.point_at(first), shape.point_at(next(first)), shape.point_at(previous(first))]
     triangle = Triangle { normal: normal_reader.next(corners), corners, tag: tag_reader.next() }
     records.store(edit triangles, index, triangle)

@@ -107,7 +107,10 @@ inline fn Model.route_so_far(self) -> Int { (@lead * 3 + @exit) * (max_bends + 1
 // Returns a corner of a triangle that was picked from those left. A neighbor's distance is noted
 // all the same, or a file whose neighbors are all far back would never find a route worth taking.
 inline fn Model.picked(edit self, lineup: Lineup, pick: u32) -> u32 {
+  // These lookups are all over memory. Half of the triangles are still where they started.
+  lineup.across.prefetch(3 * (lineup.placed + pick))
   corner = lineup.firsts[lineup.placed + pick]
+  lineup.positions.prefetch(corner / 3)
   for edge in [corner, next(corner), previous(corner)] {
     other = lineup.across[edge]
     if other != absent and lineup.distance_to(other) > 0 { @far = u32(lineup.distance_to(other)) }
