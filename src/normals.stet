@@ -11,11 +11,71 @@ const batch_size = 128
 
 // Returns the position in `recipes.all` of a recipe that needs the fewest correction bits.
 pub fn choose_recipe(triangles: [u8]) -> Int {
-  count = records.count(triangles)
-  cheapest(recipes.all.size, count.ceil_div(batch_size), (candidate, batch) => {
-    start = batch * batch_size
-    correction_bits(recipes.all[candidate], triangles, start, min(start + batch_size, count))
+  // Every recipe is in the running, and every triangle counts.
+  claim 0 <= result < recipes.all.size
+  claim every other in 0..recipes.all.size {
+    bits_between(recipes.all[result], triangles, 0, triangles.size / 50)
+      <= bits_between(recipes.all[other], triangles, 0, triangles.size / 50)
+  }
+
+  batch_count = records.count(triangles).ceil_div(batch_size)
+  winner = cheapest(recipes.all.size, batch_count, (candidate, batch) => {
+    batch_bits(recipes.all[candidate], triangles, batch)
   })
+
+  prove every other in 0..recipes.all.size {
+    range_list(0, batch_count).sum(batch => batch_bits(recipes.all[other], triangles, batch))
+      == bits_between(recipes.all[other], triangles, 0, triangles.size / 50)
+  } by {
+    batches_add_up(recipes.all[other], triangles, batch_count)
+  }
+
+  winner
+}
+
+fn batch_bits(recipe: Recipe, triangles: [u8], batch: Int) -> u32 {
+  require 0 <= batch < records.count(triangles).ceil_div(batch_size)
+
+  claim result == bits_between(
+    recipe,
+    triangles,
+    batch * batch_size,
+    min((batch + 1) * batch_size, triangles.size / 50),
+  )
+  claim never panics
+  claim terminates
+
+  start = batch * batch_size
+  correction_bits(recipe, triangles, start, min(start + batch_size, records.count(triangles)))
+}
+
+// The binary digits of the corrections that a recipe needs for these triangles' normals.
+pub spec fn bits_between(recipe: Recipe, triangles: [u8], start: Int, end: Int) -> Int {
+  require 0 <= start, end <= triangles.size / 50
+
+  range_list(start, end).sum(index => bits_at(recipe, triangles, index))
+}
+
+spec fn bits_at(recipe: Recipe, triangles: [u8], index: Int) -> Int {
+  require 0 <= index < triangles.size / 50
+
+  triangle = records.load(triangles, index)
+  before = if index == 0 { [u32(0); 3] } else { records.load(triangles, index - 1).normal }
+  codes = recipe.corrections(recipe.predict(triangle.corners, before), triangle.normal)
+  codes[0].bit_width() + codes[1].bit_width() + codes[2].bit_width()
+}
+
+proof fn batches_add_up(recipe: Recipe, triangles: [u8], batches: Int) {
+  require 0 <= batches <= (triangles.size / 50).ceil_div(batch_size)
+  require every batch in 0..batches { batch_bits(recipe, triangles, batch) returns _ }
+
+  claim range_list(0, batches).sum(batch => batch_bits(recipe, triangles, batch))
+    == bits_between(recipe, triangles, 0, min(batches * batch_size, triangles.size / 50))
+
+  if batches > 0 {
+    batches_add_up(recipe, triangles, batches - 1)
+    range_list_join(0, (batches - 1) * batch_size, min(batches * batch_size, triangles.size / 50))
+  }
 }
 
 // Returns a candidate whose costs add up to the least. It always goes on with the one that has cost
@@ -44,9 +104,18 @@ pub fn cheapest(candidate_count: Size, batch_count: Size, cost: pure fn(Int, Int
 }
 
 pub fn correction_bits(recipe: Recipe, triangles: [u8], start: Int, end: Int) -> u32 {
+  require 0 <= start <= end <= records.count(triangles)
+
+  claim result == bits_between(recipe, triangles, start, end)
+
   var total = 0
   var before = if start == 0 { [u32(0); 3] } else { records.load(triangles, start - 1).normal }
   for index in start..end {
+    invariant total == bits_between(recipe, triangles, start, index)
+    invariant 0 <= total <= 96 * (index - start)
+    invariant before
+      == if index == 0 { [u32(0); 3] } else { records.load(triangles, index - 1).normal }
+
     triangle = records.load(triangles, index)
     codes = recipe.corrections(recipe.predict(triangle.corners, before), triangle.normal)
     total += codes[0].bit_width() + codes[1].bit_width() + codes[2].bit_width()
@@ -75,6 +144,8 @@ inline fn Model.code(self, predicted: Bits, turn: Int) -> edit Numbers {
 
 // The stream is the recipe's position, in one byte, and then the corrections.
 pub fn encode(triangles: [u8]) -> List<u8> {
+  claim result.size > 0 and result[0] == choose_recipe(triangles)
+
   chosen = choose_recipe(triangles)
   var encoder = Encoder(), model = Model { recipe: recipes.all[chosen] }
   for index in 0..records.count(triangles) {

@@ -5,17 +5,22 @@ here=$(dirname "$0")
 # usage: check TRIANGLES EXPORTER ORDER LEAST_RATIO RECIPE
 check() {
   python3 "$here/make_crown.py" crown "$1" "$2" "$3"
+  check_crown "$3" "$4" "$5"
+}
+
+# usage: check_crown ORDER LEAST_RATIO RECIPE
+check_crown() {
   "$PROGRAM" pack --force crown from_file
   cat crown | "$PROGRAM" pack --force /dev/stdin from_pipe
   expect_version from_pipe 1
-  if [ "$3" = cubes ]; then expect_version from_file 1; else expect_version from_file 2; fi
+  if [ "$1" = cubes ]; then expect_version from_file 1; else expect_version from_file 2; fi
   for packed in from_file from_pipe; do
     "$PROGRAM" unpack --force $packed restored
     cmp crown restored
     "$PROGRAM" info $packed > $packed.info
     cat $packed.info
-    [ $(($(wc -c < $packed) * $4)) -le "$(wc -c < crown)" ] || { echo "expected $4 to 1"; exit 1; }
-    grep -qF -- "$5" $packed.info || { echo "expected the recipe: $5"; exit 1; }
+    [ $(($(wc -c < $packed) * $2)) -le "$(wc -c < crown)" ] || { echo "expected $2 to 1"; exit 1; }
+    grep -qF -- "$3" $packed.info || { echo "expected the recipe: $3"; exit 1; }
   done
 }
 
