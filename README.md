@@ -67,7 +67,7 @@ A huge shuffled file shrinks poorly. Above about 8 million triangles, or 2 milli
 - Any coordinate comes back from its correction. In version 2, a group of 32 vertices is placed exactly, given its corrections, its parallelograms and the earlier vertices. A parallelogram only uses earlier vertices, given that vertices are numbered from 1 and a run adds at most 12,288, which is only tested.
 - Those proofs stop at the corrections. Turning them into bits and back, and putting groups, runs and blocks together, is checked on every run.
 - A corner is only given a vertex that has its very bits. In version 1 that's proved for a whole block, and in version 2 for each lookup, which also leaves the vertices in use alone.
-- Version 2 writes the recipe that needs the fewest correction bits of all 143, including those that it rules out untried, provided that its bounds hold. They do if a family's predictions are as close together as src/v2/bounds.stet says, which rests on how floats round, and is only tested.
+- Version 2 writes the recipe that needs the fewest correction bits of all 143, including those that it rules out untried, provided that its bounds hold. They do if a family's predictions are as close together as src/v2/bounds.stet says, which rests on how floats round, and is only tested: on odd shapes, 300,000 ordinary triangles, and the worst ones known.
 - Version 1 writes the recipe that needs the fewest correction bits of all 143, over every triangle of a run, though it gives up early on most.
 - A packed file is at most 14 bytes larger than its original. Nothing else is proved about its size: a recipe's correction bits are a count for choosing it, and not the bits that are written.
 - `pack` only saves bytes that have passed the check below. In version 1, it only saves once it has read the original again and found the same bytes, unless that's a pipe or a device.

@@ -11,8 +11,8 @@ fn batch_of(triangles: [Triangle]) -> Batch {
 fn families_of(recipe: Recipe) -> List<Family> { [family_of(recipe)] + narrow_families_of(recipe) }
 
 // Gives the triangles each recipe's own normals, for which its family's bound has to be 0.
-fn expect_predictions_covered(triangles: [Triangle]) {
-  for recipe in recipes.all {
+fn expect_predictions_covered(triangles: [Triangle], tried: [Recipe] = recipes.all) {
+  for recipe in tried {
     if recipe is not :computed(_) { continue }
     exported = triangles.map(t => Triangle { ..t, normal: recipe.predict(t.corners, [0; 3]) })
     for family in families_of(recipe) { expect family.least_cost(batch_of(exported)) == 0 }
@@ -66,6 +66,42 @@ test "so it does for a product with a subnormal component, and a tiny edge far f
   )
 
   expect_predictions_covered([Triangle { normal: [0; 3], corners, tag: 0 }])
+}
+
+fn triangle_at(corners: [[F32; 3]; 3]) -> Triangle {
+  [a, b, c] = corners.map(p => to_bits(vec3(p[0], p[1], p[2]))) else panic("there are three")
+  Triangle { normal: [0; 3], corners: [a, b, c], tag: 0 }
+}
+
+// On the first, a single recipe is 3 floats from its family's center. On the others, a double one
+// is 4 and 5 floats away. No triangle is known that takes either farther.
+test "so it does where the roundings all go one way" {
+  corners: [[F32; 3]; 3] = each(
+    [[6.861, 7.764, 7.0], [5.913, 6.322, 5.423], [6.589, 5.798, 5.969]],
+    [[4.319, 4.193, 7.378], [5.434, 6.279, 5.316], [6.304, 6.635, 7.057]],
+    [[5.737, 7.939, 6.649], [5.141, 5.651, 5.904], [5.546, 7.726, 4.829]],
+  )
+
+  expect_predictions_covered([triangle_at(corners)])
+}
+
+// About one triangle in 100,000 is like the first two above. With coordinates from 4 to 8, all of
+// these have exact edges, so no bound leaves them out.
+test "so it does for enough ordinary triangles to meet rare roundings" {
+  set_time_limit(120s)
+  unreversed = recipes.all.filter(recipe => recipe is :computed(Formula { is_reversed: false, .. }))
+  var rng = random.new(1), corners = [[F32(0.0); 3]; 3]
+  for _ in 0..300_000 / batch_size {
+    triangles = List.filled_by(batch_size, _ => {
+      for edit corner in corners {
+        for edit coordinate in corner { coordinate = F32(4.0 + 4.0 * rng.float()) }
+      }
+
+      triangle_at(corners)
+    })
+
+    expect_predictions_covered(triangles, unreversed)
+  }
 }
 
 test "so it does for corners with any bits" (triangles: [Triangle; 8], odd: [OddTriangle; 8]) {
