@@ -24,6 +24,16 @@ pub fn choose_recipe(triangles: [u8]) -> Int {
   })
 
   prove every other in 0..recipes.all.size {
+    range_list(0, batch_count).sum(batch => batch_bits(recipes.all[winner], triangles, batch))
+      <= range_list(0, batch_count).sum(batch => batch_bits(recipes.all[other], triangles, batch))
+  }
+
+  prove range_list(0, batch_count).sum(batch => batch_bits(recipes.all[winner], triangles, batch))
+      == bits_between(recipes.all[winner], triangles, 0, triangles.size / 50) by {
+    batches_add_up(recipes.all[winner], triangles, batch_count)
+  }
+
+  prove every other in 0..recipes.all.size {
     range_list(0, batch_count).sum(batch => batch_bits(recipes.all[other], triangles, batch))
       == bits_between(recipes.all[other], triangles, 0, triangles.size / 50)
   } by {
@@ -57,6 +67,8 @@ pub spec fn bits_between(recipe: Recipe, triangles: [u8], start: Int, end: Int) 
 }
 
 spec fn bits_at(recipe: Recipe, triangles: [u8], index: Int) -> Int {
+  opaque
+
   require 0 <= index < triangles.size / 50
 
   triangle = records.load(triangles, index)
