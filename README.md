@@ -11,7 +11,7 @@ A byte-exact compressor for files of loose triangles, such as a dental laborator
 
 An output that exists is only replaced with `--force`. The exit code is 1 if a packed file is refused, and 2 for a wrong command line or a file that can't be read or written, such as one that's incomplete or changes while it's packed.
 
-A private crown stays private. The output, and the hidden file that it's first written to, loses each permission for its group and for others that the input file lacks. Otherwise a new output follows the umask, and a replaced one keeps its mode. Only mode bits count, so the output's group may be another than the input's. A pipe or a device as input restricts nothing, and a device as output keeps its mode. An output is refused if its disk would give it such a permission anyway, as FAT may.
+A private crown stays private. The output, and the hidden file that it's first written to, loses each permission for its group and for others that the input file lacks. Otherwise a new output follows the umask, and a replaced one keeps its mode. Only mode bits count, so the output may belong to a different group than the input. A pipe or a device as input restricts nothing, and a device as output keeps its mode. An output is refused if its disk would give it such a permission anyway, as FAT may.
 
 ## The files that it packs
 An 84-byte header is followed by 50 bytes for each triangle: a normal and three corners, each as three little-endian 32-bit floats, and then a 2-byte tag. Binary STL has the same layout. Any other file is restored exactly too, but may not shrink.
@@ -71,7 +71,7 @@ A huge shuffled file shrinks poorly. Above about 8 million triangles, or 2 milli
 - Version 1 writes the recipe that needs the fewest correction bits of all 143, over every triangle of a run, though it gives up early on most.
 - A packed file is at most 14 bytes larger than its original. Nothing else is proved about its size: a recipe's correction bits are a count for choosing it, and not the bits that are written.
 - `pack` only saves bytes that have passed the check below. In version 1, it only saves once it has read the original again and found the same bytes, unless that's a pipe or a device.
-- Without `--as-is`, `pack` only saves a file that has a header and all the triangles in its count, going by the header and the size that were packed. The test for that refuses no other file.
+- Without `--as-is`, `pack` only saves a file that has a header and all the triangles in its count, going by the header and the size that were packed. The test for that is proved to refuse no other file.
 - Packing and unpacking never call for a file to be replaced without `--force`, or before finding that it isn't the input. That the lookup and the save take a path to mean the same file is only tested, on 288 spellings. The one kind that they're known to disagree on, with a slash at its end, is proved never to be saved as a file.
 - Packing and unpacking never ask for a hidden file with a permission for group or others that the input file lacked when it was looked at, nor for one that inherits such a permission from the file that it replaces. A mode that's set on it afterward has none either. What the system makes of those calls, and of an access list, is only tested.
 - When a scan is restored in pieces, they go to a hidden file, which is only given its name after the decoder has finished without an error and a sync has succeeded.
