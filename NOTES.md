@@ -1,7 +1,8 @@
 # Notes
 
 ## Open questions
-- **Should a disk that ignores modes be refused as an output?** FAT, exFAT and many network shares give every file one mode, often 0755 or 0777. Rule 9 can't be kept there unless the input allows as much, so the run is refused, even for an input of 0644. The hidden file has the disk's mode until then, but is empty. Piping the input in gets round it. The refusal could be kept just for outputs that more people could read.
+- **Should a new folder be refused on a disk that ignores modes?** The ticket only lets a *file's* execute permission off. So if a new folder there would give group or others anything that its counterpart lacks, the inputs below it fail. Otherwise a case that's only kept private by its folder would become public. Making the folder by hand gets round it.
+- **Should `--force` let two inputs share one output?** `a.stl.trp` and `a.stl.TRP` both restore to `a.stl`, and on FAT `A.stl` and `a.stl` both pack to one file. The first in the report gets it. The second is `same` or fails, even with `--force`, since the report would otherwise name a crown that isn't there.
 
 ## Rules that must always hold
 1. I get back exactly the file that I packed, with its triangles in the same order and the same corner first in each.
@@ -12,8 +13,10 @@
 6. A file that I pack today opens on any machine, and with every later version.
 7. A crown shrinks many times over, and one of up to a million triangles reopens within a second.
 8. Without `--as-is`, a file that's short of its header's count is never packed.
-9. No output's mode, even for a moment, gives group or others a permission that its input file's doesn't.
-10. A refused run leaves my files, and their permissions, as they were.
+9. No output's mode, even for a moment, gives group or others a permission that its input file's doesn't. The one exception is an execute permission that a disk which ignores modes gives by itself.
+10. A refused run leaves my files, and their permissions, as they were. In a command on a folder, this rule and rule 5 hold for each input separately.
+11. However a run with `--remove` ends, even by a kill or a power cut, each crown that it found is still there: as its original, or as a packed file that restores it exactly.
+12. A link below TO is never followed or replaced.
 
 ## Other rules
 - The file's size says how many triangles it has. The count in its header is kept, and only used to tell whether the file is incomplete.
@@ -25,6 +28,12 @@
 - A normal's correction bits are the binary digits of its three differences from the recipe's prediction, counted in floats, with the sign folded in. If recipes tie, any of them may be chosen.
 - An output that ends with a slash is refused. So is a named pipe or a shell's `>(…)`, and /dev/stdout needs `--force`.
 - A run that's interrupted or killed while it writes may leave a hidden file beside the output, until the next run that saves to that name.
-- Only a file's contents are packed, and not its name, times or permissions. So a restored file's mode is limited by the packed file's, and not by the original's.
+- Only a file's contents are packed, and not its name, times or permissions. So a restored file's mode is limited by the packed file's, and not by the original's. `pack-all` and `unpack-all` carry a date by giving each output its input's modification time, as nearly as the disk can store it. If the disk refuses that, the input fails.
 - The input's mode is looked at before and after it's read, and the output loses what it lacked at either time.
 - /dev/stdin and /dev/stdout count as files if the shell has redirected them to files. Such an output loses its permissions just before it's written in place, and doesn't get them back if the write fails.
+- The report and the failures' reasons are printed when all the work is done.
+- With both `--force` and `--remove`, no original is deleted until every output has been written.
+- An original that fails only at its removal keeps its packed file. One that was removed just before a power cut may come back.
+- An existing output that can't be read counts as different. One that's a folder, a pipe or a device is never replaced or written to by a command on a folder.
+- A subfolder is unreadable if it can't be listed, or its names can't be looked up.
+- FROM, TO and FOLDER may themselves be links. TO's counterpart is FROM. A new folder that's left empty, because its inputs failed, is removed again.
