@@ -11,7 +11,7 @@ A byte-exact compressor for files of loose triangles, such as a dental laborator
 
 An output that exists is only replaced with `--force`. The exit code is 1 if a packed file is refused, and 2 for a wrong command line or a file that can't be read or written, such as one that's incomplete or changes while it's packed.
 
-A private crown stays private. The output, and the hidden file that it's first written to, loses each permission for its group and for others that the input file lacks. Otherwise a new output follows the umask, and a replaced one keeps its mode. Only mode bits count, so the output may belong to a different group than the input. A pipe or a device as input restricts nothing, and a device as output keeps its mode. An output is refused if its disk would give it such a permission anyway, as FAT may.
+A private crown stays private. The output, and the hidden file that it's first written to, loses each permission for its group and for others that the input file lacks. Otherwise a new output follows the umask, and a replaced one keeps its mode. Only mode bits count, so the output may belong to a different group than the input. A pipe or a device as input restricts nothing, and a device as output keeps its mode. An output is refused if its disk would give it such a permission to read or write anyway, as FAT may. An extra permission to execute is let off there.
 
 ## The files that it packs
 An 84-byte header is followed by 50 bytes for each triangle: a normal and three corners, each as three little-endian 32-bit floats, and then a 2-byte tag. Binary STL has the same layout. Any other file is restored exactly too, but may not shrink.
@@ -79,7 +79,7 @@ A huge shuffled file shrinks poorly. Above about 8 million triangles, or 2 milli
 **Checked on every run**
 - `pack` unpacks its own result and compares it with the original, byte for byte, before it saves anything. A scan is opened and restored by the calls that `unpack` makes for a file, checksums and all, and compared with a second reading of the original. It's proved that the recorded pieces only pass if they fill the file and none differed. Reading and recording them is only tested.
 - `unpack` tests a 32-bit checksum of the packed file, and others of all that it restored, before the output appears.
-- Before anything is written to an output file, its real mode is found to have no permission that the input withholds.
+- Before anything is written to an output file, its real mode is found to have no permission to read or write that the input withholds.
 
 **Only tested**
 - That `pack` passes its own check, including on files with holes, repeated and collapsed triangles, NaNs and stray bytes.

@@ -627,6 +627,29 @@ test "so is an output on a disk that can't keep it private" with scenarios {
   })
 }
 
+test "on such a disk, only an extra read or write permission is a reason to refuse" with scenarios {
+  (disk_mode, input_mode, is_saved) = each(
+    (0o755, 0o644, true),
+    (0o777, 0o666, true),
+    (0o711, 0o600, true),
+    (0o755, 0o640, false),
+    (0o777, 0o644, false),
+  )
+
+  with_tool(() => {
+    command =
+      prepare(each("pack", "unpack"), each(scan, with_count(2, 184)), each(Output.all), disk_mode)
+    set_mode("a", input_mode)
+    main_host().edit_disk(disk => { disk.fixed_mode = disk_mode })
+    if is_saved {
+      expect run_command(command) == CommandResult {} and mode_of("b") == disk_mode
+    } else {
+      expect run_command(command)
+        == refusal(2, "the output's disk can't keep it as private as the input")
+    }
+  })
+}
+
 test "if a call to the disk fails, the output is as it was or private" with scenarios {
   set_time_limit(120s)
   with_tool(() => {

@@ -30,17 +30,31 @@ pub fn withheld_by(input: Path) -> Withheld {
 
 pub fn keeps_to(mode: Int, withheld: Withheld) -> Bool { (mode & withheld) == 0 }
 
-// Fails unless the file has none of the permissions that are withheld.
+// A disk that ignores modes may call every file executable, which lets nobody in.
+fn is_private_enough(mode: Int, withheld: Withheld) -> Bool { keeps_to(mode, withheld & 0o066) }
+
+// Fails if the file can be read or written by anyone from whom that's withheld.
 pub fn check(file: OpenFile, withheld: Withheld) {
-  if not keeps_to(file_details.metadata_of(file).mode, withheld) { fail TooOpen {} }
+  claim if succeeds {
+    any file_details.metadata_of(_) returned found { (found.mode & withheld & 0o066) == 0 }
+  }
+
+  if not is_private_enough(file_details.metadata_of(file).mode, withheld) { fail TooOpen {} }
 }
 
 // Narrows the mode of a file that will be written in place.
 pub fn narrow(path: Path, withheld: Withheld) {
   file = io.open_to_write(path, create: false)
-  file_details.set_metadata(file, mode: file_details.metadata_of(file).mode & ~withheld)
+  mode = file_details.metadata_of(file).mode
+  file_details.set_metadata(file, mode: mode & ~withheld) catch e {
+    if not (is_refusal(e) and is_private_enough(mode, withheld)) { fail e }
+  }
+
   check(file.handle, withheld)
 }
+
+// Some disks that ignore modes refuse to set one, and others pretend to.
+fn is_refusal(failure: io.Error) -> Bool { failure.reason is :denied | :unsupported }
 
 // Gives a private draft what `io.save` keeps of the file at `path`, apart from what's withheld.
 // That's its owner, group, mode, access list and other attributes.
@@ -63,7 +77,14 @@ pub fn inherit(draft: OpenFile, path: Path, withheld: Withheld) {
   replaced = io.open_to_write(path, create: false)
   names = file_details.attributes(replaced) catch io.Error { reason: :unsupported, .. } { [] }
   for name in names { copy_attribute(replaced, draft, name) }
-  if not names.has(access_list) {
+  copy_access(replaced, draft, withheld, names.has(access_list)) catch e {
+    // A draft that didn't come out private is on a disk that ignores modes, and `check` judges it.
+    if not is_refusal(e) or keeps_to(file_details.metadata_of(draft).mode, 0o077) { fail e }
+  }
+}
+
+fn copy_access(replaced: io.File, draft: OpenFile, withheld: Withheld, has_list: Bool) {
+  if not has_list {
     if not file_details.copy_permissions(replaced, draft, 0o777 & ~withheld) {
       fail replaced.error(:denied)
     }

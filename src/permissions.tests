@@ -27,3 +27,30 @@ test "an access list is only set with its group and others shut out"
   expect FileControl.set_attribute.calls.map(call => copy call.args.data) == [list_with(0, 0)]
   expect file_details.metadata_of(draft).mode == 0o640
 }
+
+test "a refusal to set a mode is only overlooked on a disk that ignores modes"
+    with Fs, Disk, FileInfo, FileControl = FakeDisk.new() {
+  ignores_modes = each(true, false)
+  if ignores_modes { Fs.fixed_mode = 0o755 }
+  io.save("old", "")
+  io.save_private("draft", "")
+  draft = io.open_to_write("draft")
+  FileControl.chmod_in.answer_next(:failed(:denied))
+  is_overlooked = {
+    inherit(draft.handle, "old", 0o033)
+    true
+  } catch _ {
+    false
+  }
+
+  expect is_overlooked == ignores_modes
+}
+
+test "a file whose mode can't be narrowed may only be too executable"
+    with Fs, Disk, FileInfo, FileControl = FakeDisk.new() {
+  Fs.fixed_mode = 0o755
+  io.save("old", "")
+  for _ in 0..2 { FileControl.chmod_in.answer_next(:failed(:denied)) }
+  expect narrow("old", 0o033) succeeds
+  expect narrow("old", 0o037) fails io.Error { reason: :denied, .. }
+}
