@@ -38,7 +38,8 @@ A huge shuffled file shrinks poorly. Above about 8 million triangles, or 2 milli
 ## How it works
 | In src/ | Job |
 |-|-|
-| main, drafts | Read and write the files |
+| main | The command line |
+| crowns, drafts | Read and write one file |
 | permissions | Keeps an output as private as its input |
 | archive | Wraps either version in checksums |
 | recipes | The 143 recipes for normals |

@@ -8,6 +8,7 @@ import server/scenarios {
   CommandResult, main_host, check_all_or_nothing, check_concurrent, read_file, read_file_bytes,
   run_command, write_file,
 }
+import ./archive
 import ./samples { crown, file_of, shuffled }
 
 // This is long enough to have a header, and what it has there is no count.

@@ -10,6 +10,10 @@ pub type Withheld = Int where 0 <= it <= 0o077
 // The output's disk sets modes by itself, as FAT does, and won't withhold what it should.
 pub type TooOpen {}
 
+pub TooOpen is Shown {
+  fn text(self) -> LogLine { "the output's disk can't keep it as private as the input" }
+}
+
 // A pipe or a device withholds nothing. Nor does a missing file, which can't be read either.
 pub fn withheld_by(input: Path) -> Withheld {
   claim if succeeds {

@@ -56,10 +56,14 @@ pub inline fn to_bits(v: Vec3<F32>) -> Bits { [v.x.bits(), v.y.bits(), v.z.bits(
 
 pub type Incomplete = no_header | too_few(found: Size, stated: u32)
 
-pub fn Incomplete.detail(self) -> Text {
-  match self {
-    :no_header => "it's shorter than the {header_size} bytes of a header"
-    :too_few(found, stated) => "it has {found} of the {stated} triangles in its header's count"
+pub Incomplete is Shown {
+  fn text(self) -> LogLine {
+    detail: LogLine = match self {
+      :no_header => "it's shorter than the {header_size} bytes of a header"
+      :too_few(found, stated) => "it has {found} of the {stated} triangles in its header's count"
+    }
+
+    "it's incomplete: {detail}. To pack it anyway, use --as-is"
   }
 }
 
