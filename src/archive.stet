@@ -100,6 +100,15 @@ pub fn unpack(packed: [u8]) -> List<u8> {
   original
 }
 
+// Fails wherever `unpack` would, but never holds the whole of a scan.
+pub fn verify(packed: [u8]) {
+  if parts_of(packed) is :scan(scan) {
+    scan.restore((_, _) => {})
+  } else {
+    _ = unpack(packed)
+  }
+}
+
 pub type Parts = stored | triangles(Layout) | scan(Scan)
 
 // Finds the parts of a packed file, without decoding them.

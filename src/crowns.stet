@@ -152,11 +152,11 @@ pub fn unpack(from: Path, to: Path, force: Bool) {
 }
 
 fn fill_and_publish(draft: Draft, scan: Scan) {
-  claim before Draft.publish(_) { Scan.restore returned _ }
+  claim before Draft.publish(_) { Scan.restore_while returned _ }
   claim never uses files except [Draft.write, Draft.sync_so_far, Draft.publish, Draft.discard]
 
   {
-    scan.restore((at, part) => draft.write(at, part), () => draft.sync_so_far())
+    scan.restore_while((at, part) => draft.write(at, part), () => draft.sync_so_far())
     draft.publish()
   } catch failure {
     draft.discard()

@@ -4,8 +4,10 @@ import io
 import system
 import ./crowns { OutputIsInput }
 import ./damage { Damage }
+import ./folders
 import ./permissions { TooOpen }
 import ./records { Incomplete }
+import ./report { Report }
 import ./summary
 
 // Packs files of loose triangles, and restores them byte for byte.
@@ -13,6 +15,7 @@ type Command =
   | pack(original: cli.File, packed: cli.File, Packing)  // compress a file
   | unpack(packed: cli.File, original: cli.File, Saving)  // restore a packed file
   | info(packed: cli.File)  // show where a packed file's bytes go, and its normals' recipes
+  | verify(folder: cli.File)  // check each .trp file below a folder
 
 data Packing {
   force: Bool,  // replace the output file if it exists
@@ -29,11 +32,11 @@ Saving is cli.Cli { force as "-f --force" }
 
 fn Command.input(self) -> cli.File {
   match self {
-    :pack(file, _, _) | :unpack(file, _, _) | :info(file) => file
+    :pack(file, _, _) | :unpack(file, _, _) | :info(file) | :verify(file) => file
   }
 }
 
-fn run(command: Command) {
+fn run(command: Command) -> u8 {
   // A command that's added later can't get round the rules on these two.
   claim never uses files except [files.read, crowns.pack, crowns.unpack]
 
@@ -43,13 +46,22 @@ fn run(command: Command) {
     }
     :unpack(packed, original, saving) => crowns.unpack(packed.path(), original.path(), saving.force)
     :info(packed) => io.write_stdout(summary.describe(io.read(packed.path())))
+    :verify(folder) => return print(folders.verify(folder.path()))
   }
+
+  0
 }
 
-fn main() -> u8 {
+fn print(report: Report) -> u8 {
+  for complaint in report.complaints() { io.print_error("tripack: {complaint}") }
+  io.write_stdout(report.text())
+  report.exit_code()
+}
+
+pub fn main() -> u8 {
   command = cli.read<Command>("tripack") catch e { return cli.report(e) }
   run(command) catch failure {
-    return match failure {
+    match failure {
       Damage(damage) => {
         io.report(1, "tripack: {command.input()}: {system.unquoted_line(damage.message)}")
       }
@@ -59,6 +71,4 @@ fn main() -> u8 {
       io.Error(e) => io.report(2, "tripack: {e}")
     }
   }
-
-  0
 }

@@ -1,5 +1,4 @@
 // Checks a packed scan against its original, by restoring it just as `unpack` will.
-import tasks
 import cpu/simd512
 import ../damage { Damage }
 import ./scans { Scan }
@@ -21,19 +20,16 @@ locked port Restored = Ledger { add, in_order }
 // Fails unless the scan restores a file of this size, with the bytes that `read` gives.
 pub fn compare<E: Copy>(scan: Scan, size: Size, read: concurrent fn(Size, edit [u8]) fails E) {
   claim if succeeds {
-    Scan.restore(scan, _, _) returned _ and judge(_, size) returned _
+    Scan.restore(scan, _) returned _ and judge(_, size) returned _
   }
 
   if scan.original_size() != size { fail Mismatch.broken }
   with Restored = Ledger {} {
-    scan.restore(
-      (at, part) => {
-        end = at + part.size
-        if end > size { fail Mismatch.broken }
-        Restored.add(Piece { start: at, end, is_same: is_in_original(at, part, read) })
-      },
-      () => { _ = tasks.sleep(100us) },
-    ) catch Damage(_) {
+    scan.restore((at, part) => {
+      end = at + part.size
+      if end > size { fail Mismatch.broken }
+      Restored.add(Piece { start: at, end, is_same: is_in_original(at, part, read) })
+    }) catch Damage(_) {
       fail Mismatch.broken
     }
 

@@ -35,6 +35,7 @@ pub inline fn map<W, R: Copy + Owned, E: Copy>(
   new_workspace: concurrent fn() -> W,
   work: concurrent fn(edit W, Size) -> R fails E,
 ) -> List<R> {
+  // allow(per-core-state): When each core has a file of its own, it does all that file's jobs.
   with Jobs = Queue { count } {
     shares = cores.map(List.filled(min(count, cores.count()), ()), _ => {
       var share = List<(Size, R)>()

@@ -184,21 +184,37 @@ fn Scan.decode_cells(self) -> List<Decoded> {
 }
 
 // Passes the original to `write` in pieces, from several cores, each with its place in the file.
-// They can't be trusted until this has returned. See `crew.each_while` for `meanwhile`.
-pub fn Scan.restore<E: Copy>(
+// They can't be trusted until this has returned. If other files have the cores, it uses just one.
+pub fn Scan.restore<E: Copy>(self, write: concurrent fn(Size, [u8]) fails E) {
+  (starts, decoded) = @begin_restoring(write)
+  _ = crew.map(
+    @blocks.size,
+    Unpacker.new,
+    (edit unpacker, job) => unpacker.unpack(@blocks[job], starts[job], decoded, write),
+  )
+}
+
+// Does the same, but only in main's own task. See `crew.each_while` for `meanwhile`.
+pub fn Scan.restore_while<E: Copy>(
   self,
   write: concurrent fn(Size, [u8]) fails E,
   meanwhile: concurrent fn() fails E,
 ) {
-  (starts, decoded) = (@starts(), @decode_cells())
-  write(0, @header)
-  write(@original_size() - @tail.size, @tail)
+  (starts, decoded) = @begin_restoring(write)
   crew.each_while(
     @blocks.size,
     Unpacker.new,
     (edit unpacker, job) => unpacker.unpack(@blocks[job], starts[job], decoded, write),
     () => meanwhile(),
   )
+}
+
+// Writes what's outside the blocks, and returns what the blocks need.
+fn Scan.begin_restoring<E>(self, write: fn(Size, [u8]) fails E) -> (List<Start>, List<Decoded>) {
+  decoded = @decode_cells()
+  write(0, @header)
+  write(@original_size() - @tail.size, @tail)
+  (@starts(), decoded)
 }
 
 // Restores the original in memory, on one core.

@@ -27,7 +27,12 @@ fn expect_round_trip(original: [u8], sizes: Sizes = Sizes { block: max_block_siz
   scan = parse(body)
   expect scan.decode() == original
   with Output = Pieces {} {
-    scan.restore((at, part) => Output.add(at, part), () => { _ = tasks.sleep(1ms) })
+    scan.restore((at, part) => Output.add(at, part))
+    expect Output.joined() == original
+  }
+
+  with Output = Pieces {} {
+    scan.restore_while((at, part) => Output.add(at, part), () => { _ = tasks.sleep(1ms) })
     expect Output.joined() == original
   }
 

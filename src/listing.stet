@@ -1,0 +1,59 @@
+// Finds a command's inputs, before any of them is worked on.
+import io
+import ./report { Line }
+
+// `path` is below the folder that was listed.
+pub data Input { path: Text, size: Int }
+
+pub data Listing { inputs: List<Input> = [], unreadable: List<Line> = [], ignored: Size = 0 }
+
+// Lists the files at any depth that have one of the endings. Fails if `top` itself can't be read.
+pub fn list(top: Path, endings: [Str]) -> Listing {
+  root = io.Folder.open_to_read(top)
+  var listing = Listing {}
+  var waiting = listing.add_folder(root, "", endings)
+  while waiting.pop() is some(path) {
+    waiting.append(listing.add_folder(root, path, endings)) catch e {
+      listing.unreadable.push(Line { path, outcome: :failed("{e}") })
+    }
+  }
+
+  listing
+}
+
+// Returns the folder's subfolders. If it fails, it has added nothing.
+fn Listing.add_folder(edit self, root: io.Folder, folder: Str, endings: [Str]) -> List<Text> {
+  var found = Listing {}, subfolders = List<Text>()
+  for name in root.list_names(folder) {
+    if name.starts_with(".") {
+      found.ignored += 1
+      continue
+    }
+
+    path = if folder.is_empty() { copy name } else { "{folder}/{name}" }
+    stat = root.stat(path) catch e {
+      // A folder may let its names be listed, but not looked up.
+      if e.reason is :denied { fail root.error(folder, :denied) }
+      found.unreadable.push(Line { path, outcome: :failed("{e}") })
+      continue
+    }
+
+    // A name that's listed but missing may be a damaged disk's, so it's left to fail in its turn.
+    match stat?.kind {
+      some(:folder) => subfolders.push(path)
+      some(:file) | none if has_ending(name, endings) => {
+        found.inputs.push(Input { path, size: stat?.size else 0 })
+      }
+      else => found.ignored += 1
+    }
+  }
+
+  @inputs.append(take found.inputs)
+  @unreadable.append(take found.unreadable)
+  @ignored += found.ignored
+  subfolders
+}
+
+fn has_ending(name: Str, endings: [Str]) -> Bool {
+  endings.any(ending => name.lower_ascii().ends_with(ending))
+}
