@@ -1,8 +1,10 @@
 // Packs or restores one file.
 import io
 import ./archive
-import ./drafts { Draft }
+import ./drafts { Draft, Output }
 import ./permissions { Withheld, withheld_by }
+import ./damage { Damage }
+import ./places { Place }
 import ./records
 import ./v2/checking { Mismatch }
 import ./v2/scans { Scan }
@@ -15,9 +17,10 @@ pub OutputIsInput is Shown {
 }
 
 // The output is worked out in full and then saved in one step, so a failure leaves no part of it.
-pub fn pack(from: Path, to: Path, force: Bool, as_is: Bool) {
+// `start_cores` is called if the file may be a scan.
+pub fn pack(from: Place, to: Output, as_is: Bool, start_cores: fn()) {
   // Nothing is replaced without --force, and the input never is.
-  claim before drafts.save(output, _) { may_write(output, from, force) }
+  claim before drafts.save(output, _) { may_write(output, from, to) }
   claim never uses files except [files.read, drafts.save]
 
   // The output lacks all that the input does.
@@ -32,39 +35,42 @@ pub fn pack(from: Path, to: Path, force: Bool, as_is: Bool) {
   // Nor is it only the start of a file, unless the user asked for that.
   claim before drafts.save(_, bytes) { as_is or holds_a_complete_file(bytes) }
 
-  if io.is_same_file(from, to) { fail OutputIsInput {} }
+  if from.is_same_file(to.place) { fail OutputIsInput {} }
   withheld = withheld_by(from)
-  packed = read_and_pack(from, as_is)
-  drafts.save(output_for(from, to, force, withheld), packed)
+  packed = read_and_pack(from, as_is, start_cores)
+  drafts.save(output_for(from, to, withheld), packed)
 }
 
 // `withheld` is from before the input was read. It's looked at again, since it may have been made
 // private meanwhile, or replaced just before the reading.
-fn output_for(from: Path, to: Path, force: Bool, withheld: Withheld) -> drafts.Output {
-  drafts.Output { path: to, may_replace: force, withheld: withheld | withheld_by(from) }
+fn output_for(from: Place, to: Output, withheld: Withheld) -> Output {
+  Output { ..to, withheld: withheld | withheld_by(from) }
 }
 
-spec fn may_write(output: drafts.Output, from: Path, force: Bool) -> Bool {
-  (force or not output.may_replace) and io.is_same_file(from, output.path) returned false
+spec fn may_write(output: Output, from: Place, to: Output) -> Bool {
+  output.place == to.place
+    and (to.may_replace or not output.may_replace)
+    and Place.is_same_file(from, output.place) returned false
 }
 
-spec fn is_as_private(output: drafts.Output, from: Path) -> Bool {
+spec fn is_as_private(output: Output, from: Place) -> Bool {
   withheld_by(from) returned _
     and every withheld_by(_) returned withheld { (withheld & ~output.withheld) == 0 }
 }
 
-spec fn was_checked(from: Path, packed: [u8]) -> Bool {
-  archive.check_scan(packed, _, _) returned _ or any io.read(path, _) returned original {
-    path == from and archive.restores(packed, original)
-  }
+spec fn was_checked(from: Place, packed: [u8]) -> Bool {
+  archive.check_scan(packed, _, _) returned _
+    or any Place.read(place) returned original {
+      place == from and archive.restores(packed, original)
+    }
 }
 
 // Whether a file that was packed whole was found to hold the same afterward. Only a pipe or a
 // device is let off, since it can't be read twice. A scan's check reads the file again in any case.
-spec fn stayed_the_same(from: Path) -> Bool {
-  (any io.stat(path) returned some(stat) { path == from and stat.kind is not :file })
+spec fn stayed_the_same(from: Place) -> Bool {
+  (any Place.stat(place) returned some(stat) { place == from and stat.kind is not :file })
     or after archive.pack(original) returned _ {
-      any io.read(path, _) returned again { path == from and again == original }
+      any Place.read(place) returned again { place == from and again == original }
     }
 }
 
@@ -75,7 +81,7 @@ spec fn holds_a_complete_file(packed: [u8]) -> Bool {
       and parts is :scan(scan)
       and records.is_complete(scan.header, scan.original_size())
   })
-    or any io.read(_, _) returned original {
+    or any Place.read(_) returned original {
       archive.restores(packed, original) and records.is_complete(original, original.size)
     }
 }
@@ -83,32 +89,32 @@ spec fn holds_a_complete_file(packed: [u8]) -> Bool {
 // A file that changes meanwhile is refused, since there's no telling whether its writer has
 // finished. A write within a tick of the disk's clock, or through a mapping, leaves the time as it
 // was. So the bytes are compared too, with a second reading.
-fn read_and_pack(from: Path, as_is: Bool) -> List<u8> {
-  before = io.stat(from) else fail io.error(from, :missing)
+fn read_and_pack(from: Place, as_is: Bool, start_cores: fn()) -> List<u8> {
+  before = from.stat() else fail from.error(:missing)
   if before.kind is not :file { return archive.pack(read_original(from, as_is)) }
-  packed = pack_as_scan(from, before.size, as_is) else pack_whole(from, as_is)
-  if io.stat(from) != before { fail io.error(from, :changed) }
+  packed = pack_as_scan(from, before.size, as_is, start_cores) else pack_whole(from, as_is)
+  if from.stat() != before { fail from.error(:changed) }
   packed
 }
 
-fn read_original(from: Path, as_is: Bool) -> List<u8> {
-  original = io.read(from)
+fn read_original(from: Place, as_is: Bool) -> List<u8> {
+  original = from.read()
   if not as_is { records.check_complete(original, original.size) }
   original
 }
 
-fn pack_whole(from: Path, as_is: Bool) -> List<u8> {
+fn pack_whole(from: Place, as_is: Bool) -> List<u8> {
   original = read_original(from, as_is)
   packed = archive.pack(original)
-  if io.read(from) != original { fail io.error(from, :changed) }
+  if from.read() != original { fail from.error(:changed) }
   packed
 }
 
 // Reads a scan a piece at a time. Returns none for any other file.
-fn pack_as_scan(from: Path, size: Size, as_is: Bool) -> List<u8>? {
+fn pack_as_scan(from: Place, size: Size, as_is: Bool, start_cores: fn()) -> List<u8>? {
   if size < archive.least_scan_size { return none }
-  crew.spread_out()
-  file = io.open(from)
+  start_cores()
+  file = from.open()
   packed = archive.pack_scan(size, (at, edit part) => {
     if file.read_at(at, edit part) < part.size { fail file.error(:changed) }
   }) catch Mismatch(mismatch) {
@@ -126,35 +132,37 @@ fn pack_as_scan(from: Path, size: Size, as_is: Bool) -> List<u8>? {
 }
 
 // A scan is written as it's restored, to a draft that only gets its name once all of it has passed
-// its checksums. Any other file is restored in full and then saved.
-pub fn unpack(from: Path, to: Path, force: Bool) {
+// its checksums. Any other file is restored in full and then saved. `finish` fills the draft and
+// publishes it.
+pub fn unpack(from: Place, to: Output, finish: fn(Draft, Scan) fails Damage | io.Error) {
   // Nothing is replaced without --force, and the input never is.
-  claim before drafts.save(output, _) { may_write(output, from, force) }
-  claim before drafts.begin(output, _) { may_write(output, from, force) }
-  claim never uses files except [files.read, drafts.save, drafts.begin, fill_and_publish]
+  claim before drafts.save(output, _) { may_write(output, from, to) }
+  claim before drafts.begin(output, _) { may_write(output, from, to) }
+  claim never uses files except [files.read, drafts.save, drafts.begin, finish]
 
   // The output lacks all that the input does.
   claim before drafts.save(output, _) { is_as_private(output, from) }
   claim before drafts.begin(output, _) { is_as_private(output, from) }
 
   withheld = withheld_by(from)
-  packed = io.read(from)
-  if io.is_same_file(from, to) { fail OutputIsInput {} }
-  output = output_for(from, to, force, withheld)
+  packed = from.read()
+  if from.is_same_file(to.place) { fail OutputIsInput {} }
+  output = output_for(from, to, withheld)
   if archive.parts_of(packed) is :scan(scan)
       and drafts.begin(output, scan.original_size()) is some(draft) {
-    crew.spread_out()
-    fill_and_publish(draft, scan)
+    finish(draft, scan)
     return
   }
 
   drafts.save(output, archive.unpack(packed))
 }
 
-fn fill_and_publish(draft: Draft, scan: Scan) {
+// This is the quickest way, but only main's own task can take it.
+pub fn finish_alone(draft: Draft, scan: Scan) {
   claim before Draft.publish(_) { Scan.restore_while returned _ }
   claim never uses files except [Draft.write, Draft.sync_so_far, Draft.publish, Draft.discard]
 
+  crew.spread_out()
   {
     scan.restore_while((at, part) => draft.write(at, part), () => draft.sync_so_far())
     draft.publish()

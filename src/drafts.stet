@@ -5,13 +5,17 @@ import file_details
 import io
 import system { Disk, OpenFile }
 import tasks
-import unix { FileInfo }
+import unix { FileInfo, Metadata }
 import ./permissions { Withheld, keeps_to }
+import ./places { Place }
 
-pub data Output { path: Path, may_replace: Bool, withheld: Withheld }
+pub data Output { place: Place, may_replace: Bool, withheld: Withheld = 0 }
 
-// `path` is the output as the user named it, and `target` is where any link there leads.
-pub type Draft { path: Path, target: Path, folder: OpenFile, file: OpenFile }
+// `place` is the output as the user named it, and `target` is where any link there leads.
+pub type Draft { place: Place, target: Place, folder: OpenFile, file: OpenFile }
+
+// Where a draft will go, and the file that it will replace.
+type Spot { target: Place, folder: OpenFile, name: List<u8>, replaced: Metadata? }
 
 pub fn save(output: Output, bytes: [u8]) {
   // These bytes and no others go to this output, and it's only replaced if it may be.
@@ -19,7 +23,7 @@ pub fn save(output: Output, bytes: [u8]) {
   claim before Draft.write(_, at, written) { at == 0 and written == bytes }
   claim before Draft.publish(_) { Draft.write returned _ }
   claim before io.save(path, written, _) {
-    output.may_replace and path == output.path and written == bytes
+    output.may_replace and output.place == :named(path) and written == bytes
   }
 
   claim never uses files except [begin, Draft.write, Draft.publish, Draft.discard, write_in_place]
@@ -48,12 +52,13 @@ fn write_in_place(output: Output, bytes: [u8]) {
 
   claim never uses files except [files.read, permissions.narrow, io.save]
 
-  found = file_details.metadata(output.path, true) else fail io.error(output.path, :missing)
+  :named(path) = output.place else fail output.place.error(:not_file)
+  found = file_details.metadata(path, true) else fail io.error(path, :missing)
   if found.kind is :file and not keeps_to(found.mode, output.withheld) {
-    permissions.narrow(output.path, output.withheld)
+    permissions.narrow(path, output.withheld)
   }
 
-  io.save(output.path, bytes)
+  io.save(path, bytes)
 }
 
 // Returns none if the output may be replaced, but isn't a plain file.
@@ -64,10 +69,14 @@ pub fn begin(output: Output, size: Size) -> Draft? {
   // The draft takes the place of the very file that the path leads to, so what the caller has found
   // out about the path is true of that file.
   claim before Disk.draft(_, name, _, _) {
-    any FileInfo.open_parent(target, _) returned :ok(_) {
-      (target == output.path or file_details.resolve_link(output.path) returned target)
-        and not target.bytes.ends_with("/")
-        and (target.name() is some(last_name) and name == last_name.bytes)
+    match output.place {
+      :named(path) => any FileInfo.open_parent(target, _) returned :ok(_) {
+        (target == path or file_details.resolve_link(path) returned target)
+          and not target.bytes.ends_with("/")
+          and (target.name() is some(last_name) and name == last_name.bytes)
+      }
+      :below(top, path) => places.open_folder(top, places.split(path).0) returned _
+        and name == system.raw_name_bytes(places.split(path).1)
     }
   }
 
@@ -77,7 +86,9 @@ pub fn begin(output: Output, size: Size) -> Draft? {
       and keeps_to(bits, output.withheld)
       and (overwrite is :nothing | :any_file
         or last file_details.metadata(_, _) returned some(replaced)
-          and keeps_to(replaced.mode, output.withheld))
+          and keeps_to(replaced.mode, output.withheld)
+        or last file_details.metadata_in(_, _) returned some(entry)
+          and keeps_to(entry.mode, output.withheld))
   }
 
   claim before permissions.inherit(_, _, withheld) { withheld == output.withheld }
@@ -87,17 +98,25 @@ pub fn begin(output: Output, size: Size) -> Draft? {
 
   claim never uses files except [
     files.read,
+    places.open_folder,
     Disk.draft,
     permissions.inherit,
     Disk.reserve,
     Disk.unlink,
   ]
 
-  begin_at(output, size) catch io.Error(e) { fail io.error(output.path, e.reason) }
+  begin_at(output, size) catch io.Error(e) { fail output.place.error(e.reason) }
 }
 
-fn begin_at(output: Output, size: Size) -> Draft? {
-  Output { path, may_replace, withheld } = output
+// Returns none if the output may be replaced, but isn't a plain file.
+fn find_spot(output: Output) -> Spot? {
+  match output.place {
+    :named(path) => spot_at(path, output.may_replace)
+    :below(top, path) => spot_below(top, path, output.may_replace)
+  }
+}
+
+fn spot_at(path: Path, may_replace: Bool) -> Spot? {
   target = if may_replace { file_details.resolve_link(path) } else { path }
   found = file_details.metadata(target, false)
   if found is not none and not may_replace { fail io.error(path, :exists) }
@@ -106,10 +125,36 @@ fn begin_at(output: Output, size: Size) -> Draft? {
   if target.encoded().ends_with("/") { fail io.error(path, :invalid) }
   name = target.name() else fail io.error(path, :invalid)
   if found is some(other) and other.kind is not :file { return none }
-  folder = match FileInfo.open_parent(target, :manage) {
-    :ok(opened) => opened
+  match FileInfo.open_parent(target, :manage) {
+    :ok(folder) => Spot { target: :named(target), folder, name: name.bytes, replaced: found }
     :failed(reason) => fail io.error(path, reason)
   }
+}
+
+// Below a folder, only a plain file is ever replaced.
+fn spot_below(top: Path, path: Str, may_replace: Bool) -> Spot {
+  (parent, name) = places.split(path)
+  folder = places.open_folder(top, parent)
+  found = file_details.metadata_in(folder, name)
+  match found?.kind {
+    none => {}
+    some(:file) => if not may_replace { fail folder.error(name, :exists) }
+    some(:link) => fail folder.error(name, :link)
+    some(:folder) => fail folder.error(name, :is_folder)
+    else => fail folder.error(name, :not_file)
+  }
+
+  Spot {
+    target: :below(top, path),
+    folder: folder.into_handle(),
+    name: system.raw_name_bytes(name),
+    replaced: found,
+  }
+}
+
+fn begin_at(output: Output, size: Size) -> Draft? {
+  Output { place, may_replace, withheld } = output
+  Spot { target, folder, name, replaced: found } = try find_spot(output)
 
   // Only `:writable` inherits the old file's permissions. If those are too wide, someone could open
   // the draft before they were narrowed, and read it later. So then it starts out private.
@@ -123,7 +168,7 @@ fn begin_at(output: Output, size: Size) -> Draft? {
   }
 
   mode = if is_too_open { 0o600 } else { 0o666 & ~withheld }
-  file = create(path, folder, name.bytes, overwrite, mode)
+  file = create(place, folder, name, overwrite, mode)
   {
     if is_too_open { permissions.inherit(file, target, withheld) }
     permissions.check(file, withheld)
@@ -134,12 +179,12 @@ fn begin_at(output: Output, size: Size) -> Draft? {
 
   // This only makes the writes quicker. If the disk is full, they'll say so.
   if size > 0 { _ = Disk.reserve(file, 0, size) }
-  Draft { path, target, folder, file }
+  Draft { place, target, folder, file }
 }
 
 // Like `io.save_new`, this waits for another run that's saving to a name that has to be new.
 fn create(
-  path: Path,
+  place: Place,
   folder: OpenFile,
   name: [u8],
   overwrite: system.Overwrite,
@@ -149,32 +194,32 @@ fn create(
     match Disk.draft(folder, name, overwrite, mode) {
       :ok(file) => return file
       :failed(:busy) if overwrite is :nothing => {
-        if tasks.sleep(10ms) is not :woke { fail io.error(path, :canceled) }
+        if tasks.sleep(10ms) is not :woke { fail place.error(:canceled) }
       }
-      :failed(reason) => fail io.error(path, reason)
+      :failed(reason) => fail place.error(reason)
     }
   }
 }
 
 pub fn Draft.write(self, at: Size, bytes: [u8]) {
-  @file.write_at(at, bytes) catch reason { fail io.error(@path, reason) }
+  @file.write_at(at, bytes) catch reason { fail @place.error(reason) }
 }
 
 // Sends what has been written so far to the disk, so that less is left for `publish` to wait for.
 pub fn Draft.sync_so_far(self) {
   _ = tasks.sleep(100us)
-  if Disk.sync(@file, false) is :failed(reason) { fail io.error(@path, reason) }
+  if Disk.sync(@file, false) is :failed(reason) { fail @place.error(reason) }
 }
 
 pub fn Draft.publish(self) {
   claim before Disk.publish(_, _, _) { Disk.sync returned :done }
 
-  if Disk.sync(@file, true) is :failed(reason) { fail io.error(@path, reason) }
+  if Disk.sync(@file, true) is :failed(reason) { fail @place.error(reason) }
   match Disk.publish(@file, false, false) {
-    :done => io.sync_parent(@target) catch e { fail io.error(@path, e.reason) }
-    :failed(reason) => fail io.error(@path, reason)
-    :canceled => fail io.error(@path, :canceled)
-    else => fail io.error(@path, :busy)
+    :done => @target.sync_parent() catch e { fail @place.error(e.reason) }
+    :failed(reason) => fail @place.error(reason)
+    :canceled => fail @place.error(:canceled)
+    else => fail @place.error(:busy)
   }
 }
 

@@ -5,18 +5,19 @@ import tasks
 import ./archive
 import ./damage { Damage }
 import ./listing { Input, Listing }
+import ./places { Place }
 import ./report { Line, Outcome, Report }
 
 pub fn verify(folder: Path) -> Report {
   claim never uses files except [files.read]
 
   found = listing.list(folder, [".trp"])
-  lines = on_all_cores(found.inputs, path => attempt(() => verify_one(folder, path)))
+  lines = on_all_cores(found.inputs, path => attempt(() => verify_one(:below(folder, path))))
   Report(lines + found.unreadable, found.ignored)
 }
 
-fn verify_one(folder: Path, path: Str) -> Outcome {
-  archive.verify(io.Folder.open_to_read(folder).read(path))
+fn verify_one(packed: Place) -> Outcome {
+  archive.verify(packed.read())
   :ok
 }
 

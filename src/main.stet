@@ -4,11 +4,13 @@ import io
 import system
 import ./crowns { OutputIsInput }
 import ./damage { Damage }
+import ./drafts
 import ./folders
 import ./permissions { TooOpen }
 import ./records { Incomplete }
 import ./report { Report }
 import ./summary
+import ./v2/crew
 
 // Packs files of loose triangles, and restores them byte for byte.
 type Command =
@@ -38,13 +40,17 @@ fn Command.input(self) -> cli.File {
 
 fn run(command: Command) -> u8 {
   // A command that's added later can't get round the rules on these two.
-  claim never uses files except [files.read, crowns.pack, crowns.unpack]
+  claim never uses files except [files.read, crowns.pack, crowns.unpack, crowns.finish_alone]
 
   match command {
     :pack(original, packed, packing) => {
-      crowns.pack(original.path(), packed.path(), packing.force, packing.as_is)
+      to = drafts.Output { place: :named(packed.path()), may_replace: packing.force }
+      crowns.pack(:named(original.path()), to, packing.as_is, () => crew.spread_out())
     }
-    :unpack(packed, original, saving) => crowns.unpack(packed.path(), original.path(), saving.force)
+    :unpack(packed, original, saving) => {
+      to = drafts.Output { place: :named(original.path()), may_replace: saving.force }
+      crowns.unpack(:named(packed.path()), to, (draft, scan) => crowns.finish_alone(draft, scan))
+    }
     :info(packed) => io.write_stdout(summary.describe(io.read(packed.path())))
     :verify(folder) => return print(folders.verify(folder.path()))
   }

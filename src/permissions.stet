@@ -3,6 +3,7 @@ import file_details
 import io
 import system { OpenFile }
 import unix { FileControl, FileInfo }
+import ./places { Place }
 
 // The permissions for group and others that an output may not have, as bits of a mode.
 pub type Withheld = Int where 0 <= it <= 0o077
@@ -15,11 +16,10 @@ pub TooOpen is Shown {
 }
 
 // A pipe or a device withholds nothing. Nor does a missing file, which can't be read either.
-pub fn withheld_by(input: Path) -> Withheld {
+pub fn withheld_by(input: Place) -> Withheld {
   claim if succeeds {
-    any file_details.metadata(path, follows) returned found {
-      path == input
-        and follows
+    any Place.metadata(place) returned found {
+      place == input
         and if found is some(file) and file.kind is :file {
           result + file.mode % 0o100 == 0o077
         } else {
@@ -28,7 +28,7 @@ pub fn withheld_by(input: Path) -> Withheld {
     }
   }
 
-  found = file_details.metadata(input, true) else return 0
+  found = input.metadata() else return 0
   if found.kind is :file { ~found.mode & 0o077 } else { 0 }
 }
 
@@ -60,9 +60,9 @@ pub fn narrow(path: Path, withheld: Withheld) {
 // Some disks that ignore modes refuse to set one, and others pretend to.
 fn is_refusal(failure: io.Error) -> Bool { failure.reason is :denied | :unsupported }
 
-// Gives a private draft what `io.save` keeps of the file at `path`, apart from what's withheld.
+// Gives a private draft what `io.save` keeps of the file at `place`, apart from what's withheld.
 // That's its owner, group, mode, access list and other attributes.
-pub fn inherit(draft: OpenFile, path: Path, withheld: Withheld) {
+pub fn inherit(draft: OpenFile, place: Place, withheld: Withheld) {
   claim before file_details.copy_permissions(_, _, mask) { keeps_to(mask, withheld) }
   claim before file_details.set_metadata(mode: mode) {
     if mode is some(bits) { keeps_to(bits, withheld) }
@@ -70,7 +70,7 @@ pub fn inherit(draft: OpenFile, path: Path, withheld: Withheld) {
 
   claim never uses files except [
     files.read,
-    io.open_to_write,
+    Place.open_to_write,
     file_details.copy_permissions,
     file_details.set_metadata,
     FileControl.set_attribute,
@@ -78,7 +78,7 @@ pub fn inherit(draft: OpenFile, path: Path, withheld: Withheld) {
 
   // Nothing is written to the old file. But this refuses what a save does: a file that's read-only,
   // or that another user may have planted in a folder such as /tmp.
-  replaced = io.open_to_write(path, create: false)
+  replaced = place.open_to_write()
   names = file_details.attributes(replaced) catch io.Error { reason: :unsupported, .. } { [] }
   for name in names { copy_attribute(replaced, draft, name) }
   copy_access(replaced, draft, withheld, names.has(access_list)) catch e {
