@@ -44,6 +44,8 @@ pub fn pack(from: Place, to: Output, as_is: Bool, start_cores: fn()) {
 // `withheld` is from before the input was read. It's looked at again, since it may have been made
 // private meanwhile, or replaced just before the reading.
 fn output_for(from: Place, to: Output, withheld: Withheld) -> Output {
+  // An output is only given the input's time if that's the time of what was read.
+  if to.modified is not none and from.stat()?.modified != to.modified { fail from.error(:changed) }
   Output { ..to, withheld: withheld | withheld_by(from) }
 }
 
@@ -132,13 +134,13 @@ fn pack_as_scan(from: Place, size: Size, as_is: Bool, start_cores: fn()) -> List
 }
 
 // A scan is written as it's restored, to a draft that only gets its name once all of it has passed
-// its checksums. Any other file is restored in full and then saved. `finish` fills the draft and
+// its checksums. Any other file is restored in full and then saved. `complete` fills the draft and
 // publishes it.
-pub fn unpack(from: Place, to: Output, finish: fn(Draft, Scan) fails Damage | io.Error) {
+pub fn unpack(from: Place, to: Output, complete: fn(Draft, Scan) fails Damage | io.Error) {
   // Nothing is replaced without --force, and the input never is.
   claim before drafts.save(output, _) { may_write(output, from, to) }
   claim before drafts.begin(output, _) { may_write(output, from, to) }
-  claim never uses files except [files.read, drafts.save, drafts.begin, finish]
+  claim never uses files except [files.read, drafts.save, drafts.begin, complete]
 
   // The output lacks all that the input does.
   claim before drafts.save(output, _) { is_as_private(output, from) }
@@ -150,21 +152,34 @@ pub fn unpack(from: Place, to: Output, finish: fn(Draft, Scan) fails Damage | io
   output = output_for(from, to, withheld)
   if archive.parts_of(packed) is :scan(scan)
       and drafts.begin(output, scan.original_size()) is some(draft) {
-    finish(draft, scan)
+    complete(draft, scan)
     return
   }
 
   drafts.save(output, archive.unpack(packed))
 }
 
-// This is the quickest way, but only main's own task can take it.
+pub fn finish(draft: Draft, scan: Scan) {
+  claim before Draft.publish(_) { Scan.restore returned _ }
+  claim never uses files except [Draft.write, Draft.publish, Draft.discard]
+
+  publish_after(draft, () => scan.restore((at, part) => draft.write(at, part)))
+}
+
+// This is quicker than `finish`, but only main's own task can call it.
 pub fn finish_alone(draft: Draft, scan: Scan) {
   claim before Draft.publish(_) { Scan.restore_while returned _ }
   claim never uses files except [Draft.write, Draft.sync_so_far, Draft.publish, Draft.discard]
 
   crew.spread_out()
-  {
+  publish_after(draft, () => {
     scan.restore_while((at, part) => draft.write(at, part), () => draft.sync_so_far())
+  })
+}
+
+fn publish_after(draft: Draft, fill: fn() fails Damage | io.Error) {
+  {
+    fill()
     draft.publish()
   } catch failure {
     draft.discard()

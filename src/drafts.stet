@@ -3,16 +3,29 @@
 // has a permission that the input withholds.
 import file_details
 import io
-import system { Disk, OpenFile }
+import system { Disk, FileTime, OpenFile }
 import tasks
 import unix { FileInfo, Metadata }
+import ./destinations { NewFolder }
 import ./permissions { Withheld, keeps_to }
 import ./places { Place }
 
-pub data Output { place: Place, may_replace: Bool, withheld: Withheld = 0 }
+pub data Output {
+  place: Place,
+  may_replace: Bool,
+  withheld: Withheld = 0,
+  modified: FileTime? = none,         // the time to give it, in place of now
+  new_folders: List<NewFolder> = [],  // to be made first, if it's below a folder
+}
 
 // `place` is the output as the user named it, and `target` is where any link there leads.
-pub type Draft { place: Place, target: Place, folder: OpenFile, file: OpenFile }
+pub type Draft {
+  place: Place,
+  target: Place,
+  modified: FileTime?,
+  folder: OpenFile,
+  file: OpenFile,
+}
 
 // Where a draft will go, and the file that it will replace.
 type Spot { target: Place, folder: OpenFile, name: List<u8>, replaced: Metadata? }
@@ -98,6 +111,7 @@ pub fn begin(output: Output, size: Size) -> Draft? {
 
   claim never uses files except [
     files.read,
+    destinations.provide,
     places.open_folder,
     Disk.draft,
     permissions.inherit,
@@ -112,7 +126,10 @@ pub fn begin(output: Output, size: Size) -> Draft? {
 fn find_spot(output: Output) -> Spot? {
   match output.place {
     :named(path) => spot_at(path, output.may_replace)
-    :below(top, path) => spot_below(top, path, output.may_replace)
+    :below(top, path) => {
+      destinations.provide(top, output.new_folders)
+      spot_below(top, path, output.may_replace)
+    }
   }
 }
 
@@ -153,7 +170,7 @@ fn spot_below(top: Path, path: Str, may_replace: Bool) -> Spot {
 }
 
 fn begin_at(output: Output, size: Size) -> Draft? {
-  Output { place, may_replace, withheld } = output
+  Output { place, may_replace, withheld, modified, .. } = output
   Spot { target, folder, name, replaced: found } = try find_spot(output)
 
   // Only `:writable` inherits the old file's permissions. If those are too wide, someone could open
@@ -179,7 +196,7 @@ fn begin_at(output: Output, size: Size) -> Draft? {
 
   // This only makes the writes quicker. If the disk is full, they'll say so.
   if size > 0 { _ = Disk.reserve(file, 0, size) }
-  Draft { place, target, folder, file }
+  Draft { place, target, modified, folder, file }
 }
 
 // Like `io.save_new`, this waits for another run that's saving to a name that has to be new.
@@ -213,6 +230,10 @@ pub fn Draft.sync_so_far(self) {
 
 pub fn Draft.publish(self) {
   claim before Disk.publish(_, _, _) { Disk.sync returned :done }
+
+  if @modified is not none {
+    file_details.set_metadata(@file, modified: @modified) catch e { fail @place.error(e.reason) }
+  }
 
   if Disk.sync(@file, true) is :failed(reason) { fail @place.error(reason) }
   match Disk.publish(@file, false, false) {

@@ -3,15 +3,76 @@ import cores
 import io
 import tasks
 import ./archive
+import ./crowns { OutputIsInput }
 import ./damage { Damage }
+import ./destinations { Destination }
+import ./drafts { Output }
 import ./listing { Input, Listing }
+import ./permissions { TooOpen }
 import ./places { Place }
+import ./records { Incomplete }
 import ./report { Line, Outcome, Report }
+
+const packed_ending = ".trp"
+
+table Direction | endings: [Str] {
+  packing       | [".tri", ".stl"]
+  unpacking     | [".tri.trp", ".stl.trp"]
+}
+
+fn Direction.output_for(self, input: Str) -> Text {
+  match self {
+    :packing => input + packed_ending
+    :unpacking => input[..input.size - packed_ending.size]
+  }
+}
+
+pub fn pack_all(from: Path, to: Path, force: Bool, as_is: Bool) -> Report {
+  convert_all(:packing, from, to, force, (original, output) => {
+    crowns.pack(original, output, as_is, () => {})
+    :packed
+  })
+}
+
+pub fn unpack_all(from: Path, to: Path, force: Bool) -> Report {
+  convert_all(:unpacking, from, to, force, (packed, output) => {
+    crowns.unpack(packed, output, (draft, scan) => crowns.finish(draft, scan))
+    :unpacked
+  })
+}
+
+fn convert_all(
+  direction: Direction,
+  from: Path,
+  to: Path,
+  force: Bool,
+  convert: concurrent fn(
+    Place,
+    Output,
+  ) -> Outcome fails Damage | Incomplete | OutputIsInput | TooOpen | io.Error,
+) -> Report {
+  found = listing.list(from, direction.endings)
+  destination = Destination.open(to, found.folders)
+  lines = on_all_cores(found.inputs, path => attempt(() => {
+    (input, name) = (Place.below(from, path), direction.output_for(path))
+    seen = input.stat() else fail input.error(:missing)
+    convert(input, Output {
+      place: :below(to, name),
+      may_replace: force,
+      modified: seen.modified,
+      new_folders: destination.new_folders_above(name),
+    })
+  }))
+
+  failed = lines.filter(line => line.outcome.reason() is not none)
+  destination.tidy(failed.map(line => direction.output_for(line.path)))
+  Report(lines + found.unreadable, found.ignored)
+}
 
 pub fn verify(folder: Path) -> Report {
   claim never uses files except [files.read]
 
-  found = listing.list(folder, [".trp"])
+  found = listing.list(folder, [packed_ending])
   lines = on_all_cores(found.inputs, path => attempt(() => verify_one(:below(folder, path))))
   Report(lines + found.unreadable, found.ignored)
 }
@@ -21,11 +82,13 @@ fn verify_one(packed: Place) -> Outcome {
   :ok
 }
 
-fn attempt(work: fn() -> Outcome fails Damage | io.Error) -> Outcome {
+fn attempt(
+  work: fn() -> Outcome fails Damage | Incomplete | OutputIsInput | TooOpen | io.Error,
+) -> Outcome {
   work() catch failure {
     match failure {
       Damage(damage) => :refused(damage.message)
-      io.Error(e) => :failed("{e}")
+      else => :failed("{failure}")
     }
   }
 }

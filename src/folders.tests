@@ -1,7 +1,12 @@
 // These tests run the real main on a simulated machine.
+import arrays
 import crc
 import file_details
-import server/scenarios { CommandResult, main_host, run_command, write_file }
+import system { FileTime }
+import unix { Metadata }
+import server/scenarios {
+  CommandResult, main_host, read_file, read_file_bytes, run_command, write_file,
+}
 import ./main
 import ./samples { crown, file_of }
 
@@ -14,6 +19,14 @@ fn on_machine<T>(work: fn() -> T fails io.Error) -> T {
 }
 
 fn set_mode(path: Path, mode: Int) { on_machine(() => file_details.chmod(path, mode)) }
+
+fn details_of(path: Path) -> Metadata? { on_machine(() => file_details.metadata(path, false)) }
+fn mode_of(path: Path) -> Int? { details_of(path)?.mode }
+
+// Every name below a folder, hidden or not.
+fn names_in(folder: Path) -> List<Text> {
+  on_machine(() => io.walk(folder, _ => true)).map(entry => copy entry.name)
+}
 
 // Runs a command, checks its exit code and its report, and returns its standard error.
 fn expect_report(command: Str, exit_code: Int, lines: [Str]) -> Text {
@@ -105,5 +118,156 @@ test "there's no report without a readable folder" with scenarios {
     set_mode("lab", each(0o300, 0o600))
     outcome = run_command("verify {each("lab", "file", "missing")}")
     expect outcome.exit_code == 2 and outcome.stdout == "" and outcome.stderr != ""
+  })
+}
+
+const long_ago = FileTime.from_seconds(1_000_000_000, 123_456_789)
+
+test "a folder is packed and restored, with its dates" with scenarios {
+  with_files([("lab/a.TRI", small), ("lab/b/c/d.stl", scan), ("lab/e/f.xml", "")], () => {
+    on_machine(() => {
+      file_details.set_times("lab/a.TRI", long_ago, long_ago)
+      file_details.set_times("lab/b/c/d.stl", FileTime.from_seconds(-5), long_ago)
+    })
+
+    _ = expect_report("pack-all lab store", 0, [
+      "packed a.TRI",
+      "packed b/c/d.stl",
+      "2 done, 0 same, 0 failed, 1 ignored",
+    ])
+    expect names_in("store") == ["a.TRI.trp", "b", "b/c", "b/c/d.stl.trp"]
+    expect details_of("store/a.TRI.trp")?.modified == long_ago
+    write_file("store/g.trp", packed_scan)
+    _ = expect_report("unpack-all store back", 0, [
+      "unpacked a.TRI.trp",
+      "unpacked b/c/d.stl.trp",
+      "2 done, 0 same, 0 failed, 1 ignored",
+    ])
+    expect read_file_bytes("back/a.TRI") == small and read_file_bytes("back/b/c/d.stl") == scan
+    expect details_of("back/a.TRI")?.modified == long_ago
+    expect details_of("back/b/c/d.stl")?.modified == FileTime.from_seconds(-5)
+  })
+}
+
+test "TO may be FROM, or inside it" with scenarios {
+  with_files([("lab/a.stl", small), ("lab/b/c.stl", small)], () => {
+    to = each("lab", "lab/b", "lab/new", "lab/new/")
+    _ = expect_report("pack-all lab {to}", 0, [
+      "packed a.stl",
+      "packed b/c.stl",
+      "2 done, 0 same, 0 failed, 0 ignored",
+    ])
+    expect names_in("lab").count(name => name.ends_with(".trp")) == 2
+  })
+}
+
+test "there's no report if TO can't be a folder, and no TO if FROM isn't one" with scenarios {
+  with_files([("lab/a.stl", small), ("file", ""), ("locked/b", "")], () => {
+    on_machine(() => file_details.make_symlink("gone", "link"))
+    set_mode("locked", 0o555)
+    before = names_in(".")
+    operands =
+      each("lab file", "lab file/", "lab x/y", "lab link", "lab locked/x", "file x", "gone x")
+    outcome = run_command("{each("pack-all", "unpack-all")} {operands}")
+    expect outcome.exit_code == 2 and outcome.stdout == "" and names_in(".") == before
+  })
+}
+
+test "no folder is left for an input that fails" with scenarios {
+  with_files(
+    [("lab/a/b/c.stl", small[..200]), ("lab/a/b/d.stl.trp", forged(copy packed_scan))],
+    () => {
+      before = names_in(".")
+      errors = expect_report("pack-all lab store", 2, [
+        "failed a/b/c.stl",
+        "0 done, 0 same, 1 failed, 1 ignored",
+      ])
+      expect errors.contains("incomplete")
+      _ = expect_report("unpack-all lab back", 1, [
+        "failed a/b/d.stl.trp",
+        "0 done, 0 same, 1 failed, 1 ignored",
+      ])
+      expect names_in(".") == before
+      expect run_command("pack-all --as-is lab store").exit_code == 0
+    },
+  )
+}
+
+test "a new folder loses what its counterpart lacks, and an old one keeps its mode" (modes: [u8; 4])
+    with scenarios {
+  [top, inner, file, umask] = arrays.map(modes, mode => Int(mode) & 0o077)
+  with_files([("lab/a/b/c.stl", small), ("old/a/d", "")], () => {
+    set_mode("lab", 0o700 | top)
+    set_mode("lab/a/b", 0o500 | inner)
+    set_mode("lab/a/b/c.stl", 0o400 | file)
+    set_mode("old/a", 0o777)
+    main_host().edit_disk(disk => { disk.default_umask = umask })
+    expect run_command("pack-all lab new").exit_code == 0
+    expect mode_of("new") == (0o700 | (top & ~umask)) and mode_of("new/a") == (0o755 & ~umask)
+    expect mode_of("new/a/b/c.stl.trp") == (0o600 | (file & 0o066 & ~umask))
+    expect run_command("pack-all lab old").exit_code == 0
+    expect (mode_of("old"), mode_of("old/a")) == (0o755, 0o777)
+    expect mode_of("old/a/b") == (0o700 | (inner & ~umask))
+  })
+}
+
+test "a disk that ignores modes takes the crowns that aren't private" with scenarios {
+  with_files([("lab/a/b.stl", small), ("lab/c/d.stl", small), ("lab/e/f.stl", small)], () => {
+    set_mode("lab/c/d.stl", 0o600)
+    set_mode("lab/e", 0o700)
+    main_host().edit_disk(disk => { disk.fixed_mode = 0o755 })
+    _ = expect_report("pack-all lab store", 2, [
+      "packed a/b.stl",
+      "failed c/d.stl",
+      "failed e/f.stl",
+      "1 done, 0 same, 2 failed, 0 ignored",
+    ])
+    expect names_in("store") == ["a", "a/b.stl.trp"]
+  })
+}
+
+test "another file is only replaced with --force, and keeps no wider a mode" with scenarios {
+  with_files([("lab/a.stl", small), ("store/a.stl.trp", "old")], () => {
+    set_mode("lab/a.stl", 0o640)
+    set_mode("store/a.stl.trp", 0o664)
+    _ = expect_report("pack-all lab store", 2, [
+      "failed a.stl",
+      "0 done, 0 same, 1 failed, 0 ignored",
+    ])
+    expect read_file("store/a.stl.trp") == "old" and mode_of("store/a.stl.trp") == 0o664
+    _ = expect_report("pack-all -f lab store", 0, [
+      "packed a.stl",
+      "1 done, 0 same, 0 failed, 0 ignored",
+    ])
+    expect read_file_bytes("store/a.stl.trp") == archive.pack(small)
+    expect mode_of("store/a.stl.trp") == 0o640
+  })
+}
+
+type Obstacle = link | broken_link | linked_folder | pipe | folder | file_above | input
+
+test "nothing below TO but a plain file is replaced, and no link is followed" with scenarios {
+  packed = archive.pack(small)
+  with_files([("lab/a/b.stl", small), ("store/c/b.stl.trp", packed)], () => {
+    obstacle = each(Obstacle.all)
+    on_machine(() => {
+      if obstacle is not :linked_folder | :file_above { io.make_folders("store/a") }
+      match obstacle {
+        :link => file_details.make_symlink("../c/b.stl.trp", "store/a/b.stl.trp")
+        :broken_link => file_details.make_symlink("gone", "store/a/b.stl.trp")
+        :linked_folder => file_details.make_symlink("c", "store/a")
+        :pipe => file_details.make_pipe("store/a/b.stl.trp", 0o644)
+        :folder => io.make_folders("store/a/b.stl.trp")
+        :file_above => io.save("store/a", "")
+        :input => file_details.make_hard_link("lab/a/b.stl", "store/a/b.stl.trp")
+      }
+    })
+
+    before = on_machine(() => io.walk(".", _ => true)).map(entry => entry.stat)
+    _ = expect_report("pack-all --force lab store", 2, [
+      "failed a/b.stl",
+      "0 done, 0 same, 1 failed, 0 ignored",
+    ])
+    expect on_machine(() => io.walk(".", _ => true)).map(entry => entry.stat) == before
   })
 }

@@ -1,11 +1,19 @@
 // Finds a command's inputs, before any of them is worked on.
+import file_details
 import io
+import ./permissions { Withheld }
 import ./report { Line }
 
 // `path` is below the folder that was listed.
 pub data Input { path: Text, size: Int }
 
-pub data Listing { inputs: List<Input> = [], unreadable: List<Line> = [], ignored: Size = 0 }
+// `folders` has what each folder withholds, and "" is the top one.
+pub data Listing {
+  inputs: List<Input> = [],
+  folders: Map<Text, Withheld> = Map(),
+  unreadable: List<Line> = [],
+  ignored: Size = 0,
+}
 
 // Lists the files at any depth that have one of the endings. Fails if `top` itself can't be read.
 pub fn list(top: Path, endings: [Str]) -> Listing {
@@ -23,6 +31,7 @@ pub fn list(top: Path, endings: [Str]) -> Listing {
 
 // Returns the folder's subfolders. If it fails, it has added nothing.
 fn Listing.add_folder(edit self, root: io.Folder, folder: Str, endings: [Str]) -> List<Text> {
+  own = file_details.metadata_in(root, folder) else fail root.error(folder, :missing)
   var found = Listing {}, subfolders = List<Text>()
   for name in root.list_names(folder) {
     if name.starts_with(".") {
@@ -48,6 +57,7 @@ fn Listing.add_folder(edit self, root: io.Folder, folder: Str, endings: [Str]) -
     }
   }
 
+  @folders[folder] = permissions.lacking(own.mode)
   @inputs.append(take found.inputs)
   @unreadable.append(take found.unreadable)
   @ignored += found.ignored

@@ -4,6 +4,7 @@ import io
 import system
 import ./crowns { OutputIsInput }
 import ./damage { Damage }
+import ./destinations { Destination }
 import ./drafts
 import ./folders
 import ./permissions { TooOpen }
@@ -17,6 +18,8 @@ type Command =
   | pack(original: cli.File, packed: cli.File, Packing)  // compress a file
   | unpack(packed: cli.File, original: cli.File, Saving)  // restore a packed file
   | info(packed: cli.File)  // show where a packed file's bytes go, and its normals' recipes
+  | pack_all(from: cli.File, to: cli.File, Packing)  // pack each .tri or .stl file below a folder
+  | unpack_all(from: cli.File, to: cli.File, Saving)  // restore each one that's packed
   | verify(folder: cli.File)  // check each .trp file below a folder
 
 data Packing {
@@ -35,12 +38,21 @@ Saving is cli.Cli { force as "-f --force" }
 fn Command.input(self) -> cli.File {
   match self {
     :pack(file, _, _) | :unpack(file, _, _) | :info(file) | :verify(file) => file
+    :pack_all(folder, _, _) | :unpack_all(folder, _, _) => folder
   }
 }
 
 fn run(command: Command) -> u8 {
-  // A command that's added later can't get round the rules on these two.
-  claim never uses files except [files.read, crowns.pack, crowns.unpack, crowns.finish_alone]
+  // A command that's added later can't get round the rules on these.
+  claim never uses files except [
+    files.read,
+    crowns.pack,
+    crowns.unpack,
+    crowns.finish_alone,
+    crowns.finish,
+    Destination.open,
+    Destination.tidy,
+  ]
 
   match command {
     :pack(original, packed, packing) => {
@@ -52,6 +64,12 @@ fn run(command: Command) -> u8 {
       crowns.unpack(:named(packed.path()), to, (draft, scan) => crowns.finish_alone(draft, scan))
     }
     :info(packed) => io.write_stdout(summary.describe(io.read(packed.path())))
+    :pack_all(from, to, packing) => {
+      return print(folders.pack_all(from.path(), to.path(), packing.force, packing.as_is))
+    }
+    :unpack_all(from, to, saving) => {
+      return print(folders.unpack_all(from.path(), to.path(), saving.force))
+    }
     :verify(folder) => return print(folders.verify(folder.path()))
   }
 

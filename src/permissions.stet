@@ -9,7 +9,7 @@ import ./places { Place }
 pub type Withheld = Int where 0 <= it <= 0o077
 
 // The output's disk sets modes by itself, as FAT does, and won't withhold what it should.
-pub type TooOpen {}
+pub data TooOpen {}
 
 pub TooOpen is Shown {
   fn text(self) -> LogLine { "the output's disk can't keep it as private as the input" }
@@ -29,8 +29,10 @@ pub fn withheld_by(input: Place) -> Withheld {
   }
 
   found = input.metadata() else return 0
-  if found.kind is :file { ~found.mode & 0o077 } else { 0 }
+  if found.kind is :file { lacking(found.mode) } else { 0 }
 }
+
+pub fn lacking(mode: Int) -> Withheld { ~mode & 0o077 }
 
 pub fn keeps_to(mode: Int, withheld: Withheld) -> Bool { (mode & withheld) == 0 }
 

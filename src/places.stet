@@ -86,6 +86,16 @@ pub fn split(path: Str) -> (Str, Str) {
   if path.cut_last('/') is (folder, some(name)) { (folder, name) } else { ("", path) }
 }
 
+// For a/b/c, these are "", a and a/b.
+pub fn folders_above(path: Str) -> List<Str> {
+  var folders: List<Str> = [""]
+  for at, byte in path.bytes {
+    if byte == '/' { folders.push(path[..at]) }
+  }
+
+  folders
+}
+
 pub fn open_folder(top: Path, path: Str) -> io.Folder {
   root = io.Folder.open_to_edit(top)
   if path.is_empty() { root } else { root.subfolder(path) }

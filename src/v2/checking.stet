@@ -24,6 +24,8 @@ pub fn compare<E: Copy>(scan: Scan, size: Size, read: concurrent fn(Size, edit [
   }
 
   if scan.original_size() != size { fail Mismatch.broken }
+
+  // allow(per-core-state): When each core has a file of its own, each has a ledger too.
   with Restored = Ledger {} {
     scan.restore((at, part) => {
       end = at + part.size
