@@ -35,5 +35,6 @@
 - With both `--force` and `--remove`, no original is deleted until every output has been written.
 - An original that fails only at its removal keeps its packed file. One that was removed just before a power cut may come back.
 - An existing output that can't be read counts as different. One that's a folder, a pipe or a device is never replaced or written to by a command on a folder.
+- A `same` output keeps its own time. If it has other hard links, they lose the permissions too.
 - A subfolder is unreadable if it can't be listed, or its names can't be looked up.
 - FROM, TO and FOLDER may themselves be links. TO's counterpart is FROM. A new folder that's left empty, because its inputs failed, is removed again.

@@ -55,7 +55,7 @@ pub fn save(output: Output, bytes: [u8]) {
 // stand for a plain file that the shell has opened.
 fn write_in_place(output: Output, bytes: [u8]) {
   claim before io.save(path, _, _) {
-    permissions.narrow(path, output.withheld) returned _
+    narrow(path, output.withheld) returned _
       or any file_details.metadata(seen, follows) returned some(found) {
         seen == path
           and follows
@@ -63,15 +63,19 @@ fn write_in_place(output: Output, bytes: [u8]) {
       }
   }
 
-  claim never uses files except [files.read, permissions.narrow, io.save]
+  claim never uses files except [files.read, narrow, io.save]
 
   :named(path) = output.place else fail output.place.error(:not_file)
   found = file_details.metadata(path, true) else fail io.error(path, :missing)
   if found.kind is :file and not keeps_to(found.mode, output.withheld) {
-    permissions.narrow(path, output.withheld)
+    narrow(path, output.withheld)
   }
 
   io.save(path, bytes)
+}
+
+fn narrow(path: Path, withheld: Withheld) {
+  permissions.narrow(io.open_to_write(path, create: false), withheld)
 }
 
 // Returns none if the output may be replaced, but isn't a plain file.

@@ -3,6 +3,7 @@ import cores
 import io
 import tasks
 import ./archive
+import ./comparing
 import ./crowns { OutputIsInput }
 import ./damage { Damage }
 import ./destinations { Destination }
@@ -29,6 +30,7 @@ fn Direction.output_for(self, input: Str) -> Text {
 
 pub fn pack_all(from: Path, to: Path, force: Bool, as_is: Bool) -> Report {
   convert_all(:packing, from, to, force, (original, output) => {
+    if comparing.keep_if_packed(original, output, as_is) { return :same }
     crowns.pack(original, output, as_is, () => {})
     :packed
   })
@@ -36,6 +38,7 @@ pub fn pack_all(from: Path, to: Path, force: Bool, as_is: Bool) -> Report {
 
 pub fn unpack_all(from: Path, to: Path, force: Bool) -> Report {
   convert_all(:unpacking, from, to, force, (packed, output) => {
+    if comparing.keep_if_unpacked(packed, output) { return :same }
     crowns.unpack(packed, output, (draft, scan) => crowns.finish(draft, scan))
     :unpacked
   })

@@ -271,3 +271,105 @@ test "nothing below TO but a plain file is replaced, and no link is followed" wi
     expect on_machine(() => io.walk(".", _ => true)).map(entry => entry.stat) == before
   })
 }
+
+fn stat_of(path: Path) -> io.Stat? { on_machine(() => io.stat(path)) }
+
+// Packs lab/a.stl into store, and returns the input and the output of a command between the two.
+fn prepare_same(verb: Str) -> (Path, Path, Text) {
+  expect run_command("pack-all --as-is lab store").exit_code == 0
+  if verb == "pack-all" {
+    ("lab/a.stl", "store/a.stl.trp", "{verb} {each("", "--force ")}lab store")
+  } else {
+    ("store/a.stl.trp", "lab/a.stl", "{verb} {each("", "--force ")}store lab")
+  }
+}
+
+test "an output that holds the same crown is only narrowed" with scenarios {
+  with_files([("lab/a.stl", each(small, scan))], () => {
+    (input, output, command) = prepare_same(each("pack-all", "unpack-all"))
+    on_machine(() => file_details.set_times(output, long_ago, long_ago))
+    set_mode(input, 0o640)
+    set_mode(output, 0o465)
+    before = stat_of(output)
+    name = input.display().cut('/').1 else ""
+    _ = expect_report(command, 0, ["same {name}", "0 done, 1 same, 0 failed, 0 ignored"])
+    expect stat_of(output) == before and mode_of(output) == 0o440
+  })
+}
+
+test "so is one that was packed in another version" with scenarios {
+  with_files([("lab/a.stl", scan), ("store/a.stl.trp", archive.pack(scan))], () => {
+    _ = expect_report("pack-all -f lab store", 0, [
+      "same a.stl",
+      "0 done, 1 same, 0 failed, 0 ignored",
+    ])
+  })
+}
+
+test "a crown that differs in any byte, or in its size, isn't the same" with scenarios {
+  original = each(small, scan)
+  with_files([("lab/a.stl", original)], () => {
+    (_, output, command) = prepare_same(each("pack-all", "unpack-all"))
+    var other = copy original
+    match each(0, 1, 2, 3) {
+      0 => other[0] ^= 1
+      1 => other[other.size / 2] ^= 1
+      2 => other[other.size - 1] ^= 1
+      else => other.push(0)
+    }
+
+    write_file("lab/a.stl", other)
+    before = stat_of(output)
+    outcome = run_command(command)
+    if command.contains("--force") {
+      expect outcome.stdout.ends_with("1 done, 0 same, 0 failed, 0 ignored\n")
+      expect read_file_bytes("store/a.stl.trp").map(packed => archive.unpack(packed) catch _ { [] })
+        == read_file_bytes("lab/a.stl")
+    } else {
+      expect outcome.exit_code == 2
+        and outcome.stderr.contains("exists")
+        and stat_of(output) == before
+    }
+  })
+}
+
+test "a damaged file isn't the same, and is only a refusal if it's the input" with scenarios {
+  with_files([("lab/a.stl", each(small, scan))], () => {
+    expect run_command("pack-all lab store").exit_code == 0
+    write_file(
+      "store/a.stl.trp",
+      forged(read_file_bytes("store/a.stl.trp") else panic("it was just packed")),
+    )
+    expect run_command("unpack-all {each("", "-f ")}store lab").exit_code == 1
+    expect run_command("pack-all lab store").exit_code == 2
+    _ = expect_report("pack-all -f lab store", 0, [
+      "packed a.stl",
+      "1 done, 0 same, 0 failed, 0 ignored",
+    ])
+    expect run_command("verify store").exit_code == 0
+  })
+}
+
+test "an incomplete crown still fails, and its packed file keeps its mode" with scenarios {
+  with_files([("lab/a.stl", each(small[..50], small[..200], scan[..400_084]))], () => {
+    (input, output, command) = prepare_same("pack-all")
+    set_mode(input, 0o600)
+    errors = expect_report(command, 2, ["failed a.stl", "0 done, 0 same, 1 failed, 0 ignored"])
+    expect errors.contains("incomplete") and mode_of(output) == 0o644
+    _ = expect_report("{command} --as-is", 0, ["same a.stl", "0 done, 1 same, 0 failed, 0 ignored"])
+  })
+}
+
+test "on a disk that ignores modes, the same crown fails if it's too easy to read" with scenarios {
+  with_files([("lab/a.stl", small)], () => {
+    set_mode("lab/a.stl", 0o644)
+    main_host().edit_disk(disk => { disk.fixed_mode = 0o755 })
+    (_, _, command) = prepare_same("pack-all")
+    _ = expect_report(command, 0, ["same a.stl", "0 done, 1 same, 0 failed, 0 ignored"])
+    main_host().edit_disk(disk => { disk.fixed_mode = none })
+    set_mode("lab/a.stl", 0o600)
+    set_mode("store/a.stl.trp", 0o755)
+    main_host().edit_disk(disk => { disk.fixed_mode = 0o755 })
+    _ = expect_report(command, 2, ["failed a.stl", "0 done, 0 same, 1 failed, 0 ignored"])
+  })
+}

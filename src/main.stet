@@ -2,6 +2,7 @@
 import cli
 import io
 import system
+import ./comparing
 import ./crowns { OutputIsInput }
 import ./damage { Damage }
 import ./destinations { Destination }
@@ -50,6 +51,8 @@ fn run(command: Command) -> u8 {
     crowns.unpack,
     crowns.finish_alone,
     crowns.finish,
+    comparing.keep_if_packed,
+    comparing.keep_if_unpacked,
     Destination.open,
     Destination.tidy,
   ]

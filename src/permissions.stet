@@ -48,10 +48,16 @@ pub fn check(file: OpenFile, withheld: Withheld) {
   if not is_private_enough(file_details.metadata_of(file).mode, withheld) { fail TooOpen {} }
 }
 
-// Narrows the mode of a file that will be written in place.
-pub fn narrow(path: Path, withheld: Withheld) {
-  file = io.open_to_write(path, create: false)
+// Narrows the mode of a file that's kept, or that will be written in place.
+pub fn narrow(file: io.File, withheld: Withheld) {
+  claim before file_details.set_metadata(mode: mode) {
+    mode is some(bits) and keeps_to(bits, withheld)
+  }
+
+  claim never uses files except [files.read, file_details.set_metadata]
+
   mode = file_details.metadata_of(file).mode
+  if keeps_to(mode, withheld) { return }
   file_details.set_metadata(file, mode: mode & ~withheld) catch e {
     if not (is_refusal(e) and is_private_enough(mode, withheld)) { fail e }
   }

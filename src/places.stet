@@ -59,6 +59,12 @@ pub fn Place.open(self) -> io.File {
   }
 }
 
+// Opens a plain file to read it, and to change its mode.
+pub fn Place.open_to_manage(self) -> io.File {
+  :below(top, path) = self else panic("only the commands on folders keep an output")
+  io.Folder.open_to_edit(top).open(path)
+}
+
 // The file has to exist.
 pub fn Place.open_to_write(self) -> io.File {
   match self {

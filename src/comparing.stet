@@ -1,0 +1,64 @@
+// Tells whether an output that exists already holds the input's crown.
+import io
+import ./archive
+import ./damage { Damage }
+import ./drafts { Output }
+import ./permissions { withheld_by }
+import ./places { Place }
+import ./records { Incomplete }
+import ./v2/checking { Mismatch }
+
+// If the output restores the original, this keeps it, and returns true.
+pub fn keep_if_packed(original: Place, output: Output, as_is: Bool) -> Bool {
+  keep_if(original, output, packed => {
+    file = original.open()
+    if not as_is {
+      records.check_complete(file.read_exact(0, records.header_size) else [], file.size())
+    }
+
+    restores_file(packed.read_all(), file) catch Damage(_) { false }
+  })
+}
+
+// Likewise if the output is what the packed file restores.
+pub fn keep_if_unpacked(packed: Place, output: Output) -> Bool {
+  keep_if(packed, output, original => restores_file(packed.read(), original))
+}
+
+// If this returns false it has changed nothing, and saving the output will say what's in its way.
+fn keep_if(
+  input: Place,
+  output: Output,
+  is_same: fn(io.File) -> Bool fails Damage | Incomplete | io.Error,
+) -> Bool {
+  (before, withheld) = (input.stat(), withheld_by(input))
+  file = {
+    existing = output.place.open_to_manage()
+    if input.is_same_file(output.place) or not is_same(existing) { return false }
+    existing
+  } catch io.Error(_) {
+    return false
+  }
+
+  if input.stat() != before { fail input.error(:changed) }
+  permissions.narrow(file, withheld | withheld_by(input))
+  true
+}
+
+// Whether the packed file restores just what this file holds. Fails with Damage as `unpack` would.
+pub fn restores_file(packed: [u8], file: io.File) -> Bool {
+  :scan(scan) = archive.parts_of(packed) else {
+    original = archive.unpack(packed)
+    return file.size() == original.size and file.read_all() == original
+  }
+
+  if file.size() != scan.original_size() { return false }
+  checking.compare(scan, scan.original_size(), (at, edit part) => {
+    if file.read_at(at, edit part) < part.size { fail file.error(:changed) }
+  }) catch Mismatch(mismatch) {
+    if mismatch is :broken { fail Damage.wrong_result }
+    return false
+  }
+
+  true
+}
