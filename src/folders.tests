@@ -373,3 +373,44 @@ test "on a disk that ignores modes, the same crown fails if it's too easy to rea
     _ = expect_report(command, 2, ["failed a.stl", "0 done, 0 same, 1 failed, 0 ignored"])
   })
 }
+
+test "of two inputs with one output, the first has it, even with --force" with scenarios {
+  (first, second) = (archive.pack(small), archive.pack(file_of(crown(4))))
+  with_files(
+    [("store/a.stl.TRP", first), ("store/a.stl.Trp", first), ("store/a.stl.trp", second)],
+    () => {
+      _ = simulate(only: [], () => expect_report("unpack-all {each("", "-f ")}store lab", 2, [
+        "unpacked a.stl.TRP",
+        "same a.stl.Trp",
+        "failed a.stl.trp",
+        "1 done, 1 same, 1 failed, 0 ignored",
+      ]))
+      expect read_file_bytes("lab/a.stl") == small
+    },
+  )
+}
+
+test "so it does if the other needs that name for a folder" with scenarios {
+  with_files([("lab/a.stl", small), ("lab/a.stl.trp/b.stl", file_of(crown(4)))], () => {
+    _ = simulate(only: [], () => expect_report("pack-all -f lab store", 2, [
+      "packed a.stl",
+      "failed a.stl.trp/b.stl",
+      "1 done, 0 same, 1 failed, 0 ignored",
+    ]))
+  })
+}
+
+test "names that differ only in case have an output each" with scenarios {
+  with_files([("lab/A.stl", small), ("lab/a.stl", small), ("store/a.stl.trp", "old")], () => {
+    _ = expect_report("pack-all -f lab store", 0, [
+      "packed A.stl",
+      "packed a.stl",
+      "2 done, 0 same, 0 failed, 0 ignored",
+    ])
+  })
+}
+
+test "but they take turns, in case the disk can't tell them apart" {
+  inputs = ["b/É.stl", "c.stl", "B/é.STL", "b/e\u{301}.stl"].map(path => Input { path, size: 0 })
+  expect batches_of(inputs, :packing).map(batch => batch.size) == [3, 1]
+}
