@@ -33,6 +33,7 @@
 - /dev/stdin and /dev/stdout count as files if the shell has redirected them to files. Such an output loses its permissions just before it's written in place, and doesn't get them back if the write fails.
 - The report and the failures' reasons are printed when all the work is done.
 - With both `--force` and `--remove`, no original is deleted until every output has been written.
+- On a disk that can't sync a folder, `--remove` keeps the originals, and they fail.
 - An original that fails only at its removal keeps its packed file. One that was removed just before a power cut may come back.
 - An existing output that can't be read counts as different. One that's a folder, a pipe or a device is never replaced or written to by a command on a folder.
 - A `same` output keeps its own time. If it has other hard links, they lose the permissions too.

@@ -14,6 +14,7 @@ import ./listing { Input, Listing }
 import ./permissions { TooOpen }
 import ./places { Place }
 import ./records { Incomplete }
+import ./removal { Kept, Pair }
 import ./report { Line, Outcome, Report }
 
 const packed_ending = ".trp"
@@ -30,56 +31,106 @@ fn Direction.output_for(self, input: Str) -> Text {
   }
 }
 
-pub fn pack_all(from: Path, to: Path, force: Bool, as_is: Bool) -> Report {
-  convert_all(:packing, from, to, force, (original, output) => {
-    if comparing.keep_if_packed(original, output, as_is) { return :same }
-    crowns.pack(original, output, as_is, () => {})
-    :packed
-  })
+// What became of an input, and what it was like before it was read, if that went well.
+data Handled { line: Line, seen: io.Stat? = none }
+
+type Run { direction: Direction, from: Path, to: Path, found: Listing, destination: Destination }
+
+pub fn pack_all(from: Path, to: Path, force: Bool, as_is: Bool, remove: Bool) -> Report {
+  run = Run(:packing, from, to)
+  var handled = on_all_cores(run.batches(), (path, earlier) => attempt(path, () => {
+    (original, seen, output) = run.prepare(path, force, earlier)
+    is_same = comparing.keep_if_packed(original, output, as_is)
+    if not is_same {
+      crowns.pack(original, output, as_is, () => {})
+    }
+
+    if remove and not force { return run.remove(path, seen) }
+    Handled { line: Line { path, outcome: if is_same { :same } else { :packed } }, seen }
+  }))
+
+  // A disk may take two names for one in ways that can't be foreseen, and then one input's output
+  // could replace another's. So with --force, nothing is removed until all the replacing is over.
+  if remove and force { handled = run.remove_all(handled) }
+  run.finish(handled)
 }
 
 pub fn unpack_all(from: Path, to: Path, force: Bool) -> Report {
-  convert_all(:unpacking, from, to, force, (packed, output) => {
-    if comparing.keep_if_unpacked(packed, output) { return :same }
-    crowns.unpack(packed, output, (draft, scan) => crowns.finish(draft, scan))
-    :unpacked
+  run = Run(:unpacking, from, to)
+  run.finish(on_all_cores(run.batches(), (path, earlier) => attempt(path, () => {
+    (packed, seen, output) = run.prepare(path, force, earlier)
+    is_same = comparing.keep_if_unpacked(packed, output)
+    if not is_same {
+      crowns.unpack(packed, output, (draft, scan) => crowns.finish(draft, scan))
+    }
+
+    Handled { line: Line { path, outcome: if is_same { :same } else { :unpacked } }, seen }
+  })))
+}
+
+fn Run.new(direction: Direction, from: Path, to: Path) -> Run {
+  found = listing.list(from, direction.endings)
+  Run { direction, from, to, destination: Destination.open(to, found.folders), found }
+}
+
+fn Run.batches(self) -> List<Batch> { batches_of(@found.inputs, @direction) }
+
+// Returns an input, what it's like now, and its output. `earlier` is the rest of its batch so far.
+fn Run.prepare(self, path: Str, force: Bool, earlier: [Handled]) -> (Place, io.Stat, Output) {
+  (input, name) = (Place.below(@from, path), @direction.output_for(path))
+  seen = input.stat() else fail input.error(:missing)
+  place = Place.below(@to, name)
+
+  // Not even --force lets an input replace another's output.
+  is_taken = earlier.any(other => {
+    other.line.outcome.reason() is none
+      and place.is_same_file(:below(@to, @direction.output_for(other.line.path)))
+  })
+
+  new_folders = @destination.new_folders_above(name)
+  (
+    input,
+    seen,
+    Output { place, may_replace: force and not is_taken, modified: seen.modified, new_folders },
+  )
+}
+
+fn Run.remove(self, path: Str, seen: io.Stat) -> Handled {
+  removal.remove(Pair {
+    from: @from,
+    original: path,
+    seen,
+    to: @to,
+    packed: @direction.output_for(path),
+  })
+
+  Handled { line: Line { path, outcome: :removed } }
+}
+
+fn Run.remove_all(self, handled: [Handled]) -> List<Handled> {
+  var failed = List<Handled>(), seen = Map<Text, io.Stat>(), batches = List<Batch>()
+  for input in handled {
+    if input.seen is some(stat) {
+      seen[input.line.path] = stat
+      batches.push([Input { path: input.line.path, size: stat.size }])
+    } else {
+      failed.push(input)
+    }
+  }
+
+  failed + on_all_cores(batches, (path, _) => {
+    attempt(path, () => @remove(path, seen.get(path) else panic("it was just added")))
   })
 }
 
-fn convert_all(
-  direction: Direction,
-  from: Path,
-  to: Path,
-  force: Bool,
-  convert: concurrent fn(
-    Place,
-    Output,
-  ) -> Outcome fails Damage | Incomplete | OutputIsInput | TooOpen | io.Error,
-) -> Report {
-  found = listing.list(from, direction.endings)
-  destination = Destination.open(to, found.folders)
-  lines = on_all_cores(batches_of(found.inputs, direction), (path, earlier) => attempt(() => {
-    (input, name) = (Place.below(from, path), direction.output_for(path))
-    place = Place.below(to, name)
+fn Run.finish(self, handled: [Handled]) -> Report {
+  failed = handled.filter(input => input.line.outcome.reason() is not none)
+  @destination.tidy(failed.map(input => @direction.output_for(input.line.path)))
+  report_on(@found, handled)
+}
 
-    // Not even --force lets an input replace another's output.
-    is_taken = earlier.any(line => {
-      line.outcome.reason() is none
-        and place.is_same_file(:below(to, direction.output_for(line.path)))
-    })
-
-    seen = input.stat() else fail input.error(:missing)
-    convert(input, Output {
-      place,
-      may_replace: force and not is_taken,
-      modified: seen.modified,
-      new_folders: destination.new_folders_above(name),
-    })
-  }))
-
-  failed = lines.filter(line => line.outcome.reason() is not none)
-  destination.tidy(failed.map(line => direction.output_for(line.path)))
-  Report(lines + found.unreadable, found.ignored)
+fn report_on(found: Listing, handled: [Handled]) -> Report {
+  Report(handled.map(input => input.line) + found.unreadable, found.ignored)
 }
 
 // Inputs that are worked on one after another.
@@ -109,41 +160,39 @@ pub fn verify(folder: Path) -> Report {
 
   found = listing.list(folder, [packed_ending])
   batches: List<Batch> = found.inputs.map(input => [input])
-  lines = on_all_cores(batches, (path, _) => attempt(() => verify_one(:below(folder, path))))
-  Report(lines + found.unreadable, found.ignored)
-}
-
-fn verify_one(packed: Place) -> Outcome {
-  archive.verify(packed.read())
-  :ok
+  report_on(found, on_all_cores(batches, (path, _) => attempt(path, () => {
+    archive.verify(Place.below(folder, path).read())
+    Handled { line: Line { path, outcome: :ok } }
+  })))
 }
 
 fn attempt(
-  work: fn() -> Outcome fails Damage | Incomplete | OutputIsInput | TooOpen | io.Error,
-) -> Outcome {
+  path: Str,
+  work: fn() -> Handled fails Damage | Incomplete | Kept | OutputIsInput | TooOpen | io.Error,
+) -> Handled {
   work() catch failure {
-    match failure {
+    outcome: Outcome = match failure {
       Damage(damage) => :refused(damage.message)
       else => :failed("{failure}")
     }
+
+    Handled { line: Line { path, outcome } }
   }
 }
 
-locked type Worklist { waiting: List<Batch>, lines: List<Line> = [] }
+locked type Worklist { waiting: List<Batch>, done: List<Handled> = [] }
 
 fn Worklist.next(edit self) -> Batch? { @waiting.pop() }
-fn Worklist.add(edit self, take lines: List<Line>) { @lines.append(lines) }
-fn Worklist.take_lines(edit self) -> List<Line> { replace(edit @lines, []) }
+fn Worklist.add(edit self, take handled: List<Handled>) { @done.append(handled) }
+fn Worklist.take_done(edit self) -> List<Handled> { replace(edit @done, []) }
 
-locked port Work = Worklist { next, add, take_lines }
+locked port Work = Worklist { next, add, take_done }
 
 // Gives each batch a core. The largest go first, so that no core is left with one at the end.
-// `work` is given an input's path, and the lines of those before it in its batch.
-fn on_all_cores(batches: [Batch], work: concurrent fn(Str, [Line]) -> Outcome) -> List<Line> {
+// `work` is given an input's path, and what became of those before it in its batch.
+fn on_all_cores(batches: [Batch], work: concurrent fn(Str, [Handled]) -> Handled) -> List<Handled> {
   // A single input can use them all by itself.
-  if batches is [[only]] {
-    return [Line { path: only.path, outcome: work(only.path, []) }]
-  }
+  if batches is [[only]] { return [work(only.path, [])] }
 
   // There's a thread to spare, since one is often waiting for the disk.
   threads = min(batches.size, min(cores.count() + 1, 256))
@@ -151,20 +200,20 @@ fn on_all_cores(batches: [Batch], work: concurrent fn(Str, [Line]) -> Outcome) -
     cores.each(
       threads,
       _ => while Work.next() is some(batch) {
-        var lines = List<Line>()
+        var done = List<Handled>()
         for input in batch {
           // Even a file that's too large for memory mustn't stop the rest.
-          outcome = tasks.isolated(() => work(input.path, lines)) catch stop {
-            Outcome.failed("{stop}")
+          handled = tasks.isolated(() => work(input.path, done)) catch stop {
+            Handled { line: Line { path: input.path, outcome: :failed("{stop}") } }
           }
 
-          lines.push(Line { path: input.path, outcome })
+          done.push(handled)
         }
 
-        Work.add(lines)
+        Work.add(done)
       },
     )
 
-    Work.take_lines()
+    Work.take_done()
   }
 }

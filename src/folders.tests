@@ -2,10 +2,11 @@
 import arrays
 import crc
 import file_details
+import sim
 import system { FileTime }
 import unix { Metadata }
 import server/scenarios {
-  CommandResult, main_host, read_file, read_file_bytes, run_command, write_file,
+  CommandResult, main_host, power_loss, read_file, read_file_bytes, run_command, write_file,
 }
 import ./main
 import ./samples { crown, file_of }
@@ -413,4 +414,211 @@ test "names that differ only in case have an output each" with scenarios {
 test "but they take turns, in case the disk can't tell them apart" {
   inputs = ["b/É.stl", "c.stl", "B/é.STL", "b/e\u{301}.stl"].map(path => Input { path, size: 0 })
   expect batches_of(inputs, :packing).map(batch => batch.size) == [3, 1]
+}
+
+fn restores(path: Str, original: [u8]) -> Bool {
+  read_file_bytes(path) is some(packed) and archive.restores(packed, original)
+}
+
+// Whether lab/PATH, or its packed file below `to`, still holds the crown.
+fn is_kept(path: Str, crown: [u8], to: Str = "store") -> Bool {
+  read_file_bytes("lab/{path}").map(held => held == crown) == true
+    or restores("{to}/{path}.trp", crown)
+}
+
+const pack_and_remove = "pack-all --remove lab store"
+
+test "originals are removed if they're packed or the same, and folders stay" with scenarios {
+  files = [
+    ("lab/a/b.stl", scan[..]),
+    ("lab/c.stl", small[..]),
+    ("lab/d.stl", small[..200]),
+    ("store/c.stl.trp", archive.pack(small)[..]),
+  ]
+  with_files(files, () => {
+    on_machine(() => file_details.make_hard_link("lab/c.stl", "lab/e.stl"))
+    _ = expect_report(pack_and_remove + each("", " --force"), 2, [
+      "removed a/b.stl",
+      "removed c.stl",
+      "failed d.stl",
+      "removed e.stl",
+      "3 done, 0 same, 1 failed, 0 ignored",
+    ])
+    expect names_in("lab") == ["a", "d.stl"]
+    expect restores("store/a/b.stl.trp", scan) and restores("store/e.stl.trp", small)
+  })
+}
+
+test "an original stays if it's open for writing" with scenarios {
+  with_files([("lab/a.stl", small)], () => {
+    writer = on_machine(() => io.open_to_write("lab/a.stl"))
+    errors =
+      expect_report(pack_and_remove, 2, ["failed a.stl", "0 done, 0 same, 1 failed, 0 ignored"])
+    expect errors.contains("open for writing") and read_file_bytes("lab/a.stl") == small
+    expect on_machine(() => writer.size()) == small.size
+  })
+}
+
+test "or if its packed file's name can't be made to last" with scenarios {
+  with_files([("lab/a.stl", small)], () => {
+    main_host().edit_disk(disk => { disk.can_sync_folders = false })
+    _ = expect_report(pack_and_remove, 2, ["failed a.stl", "0 done, 0 same, 1 failed, 0 ignored"])
+    expect read_file_bytes("lab/a.stl") == small
+  })
+}
+
+test "whatever fails, each crown is still there" with scenarios {
+  set_time_limit(120s)
+  (other, force) = (file_of(crown(2)), each("", " --force"))
+  with_files([("lab/a/b.stl", small), ("lab/c.stl", other)], () => {
+    if force != "" { write_file("store/c.stl.trp", archive.pack(small)) }
+    _ = simulate(() => run_command(pack_and_remove + force))
+    expect is_kept("a/b.stl", small) and is_kept("c.stl", other)
+
+    // The next run may find what this one left unsynced.
+    expect run_command(pack_and_remove + force).exit_code == 0
+    sync_removals()
+    power_loss()
+    expect restores("store/a/b.stl.trp", small) and restores("store/c.stl.trp", other)
+  })
+}
+
+// The system may write a removal to the disk at any time.
+fn sync_removals() { on_machine(() => io.sync_all(["lab", "lab/a"])) }
+
+test "a packed file that someone else left unsynced outlasts a power cut" (seed: u8)
+    with scenarios {
+  with_files([("lab/a/b.stl", small), ("drive/c", "")], () => {
+    on_machine(() => {
+      io.make_folders("drive/2027/store/a", durable: false)
+      io.save("drive/2027/store/a/b.stl.trp", archive.pack(small), durable: false)
+    })
+
+    expect run_command("pack-all --remove lab drive/2027/store").exit_code == 0
+    sync_removals()
+    main_host().edit_disk(disk => disk.restart(Int(seed)))
+    expect restores("drive/2027/store/a/b.stl.trp", small)
+  })
+}
+
+// No system can look at a file and remove one in a single step. So a change is missed if it comes
+// before one of these last calls: the removal, and the looks that follow the one that would see it.
+table Meddling             | calls_too_late: Size {
+  touch                    | 0  // The crown itself is as it was.
+  rewrite                  | 1
+  spoil_packed             | 3
+  remove_packed            | 3
+  rewrite_in_the_same_tick | 5
+}
+
+test "a change to either file keeps the original, until the last moment" with scenarios {
+  set_time_limit(120s)
+  (meddling, is_packed, force) = (each(Meddling.all), each(false, true), each("", " --force"))
+  var newer = copy small
+  newer[0] ^= 1
+  with_files([], () => {
+    var missed = List<Int>(), kept = 0, last = 0
+    for operation in 1..1000 {
+      on_machine(() => io.remove_tree("store"))
+      write_file("lab/a.stl", small)
+      if is_packed { write_file("store/a.stl.trp", archive.pack(small)) }
+      (outcome, meddled) = sim.pause_at_file_operation(
+        operation,
+        1m,
+        () => run_command(pack_and_remove + force),
+        _ => {
+          if read_file_bytes("lab/a.stl") is none { return false }
+          match meddling {
+            :rewrite => main_host().edit_disk(disk => disk.write_file("lab/a.stl", newer))
+            :rewrite_in_the_same_tick =>
+              main_host().edit_disk(disk => { disk.files["lab/a.stl"] = newer })
+            :touch => on_machine(() => file_details.set_times("lab/a.stl", long_ago, long_ago))
+            :spoil_packed =>
+              main_host().edit_disk(disk => disk.write_file("store/a.stl.trp", archive.pack(newer)))
+            :remove_packed => on_machine(() => io.remove("store/a.stl.trp"))
+          }
+
+          true
+        },
+      )
+
+      is_gone = read_file_bytes("lab/a.stl") is none
+      expect is_gone == (outcome.exit_code == 0)
+      kept += Int(not is_gone)
+      if meddled != true { break }
+      last = operation
+      latest = if meddling is :rewrite | :rewrite_in_the_same_tick { newer } else { small }
+      if not is_kept("a.stl", latest) { missed.push(operation) }
+    }
+
+    expect kept > 0
+    expect missed
+      == List.filled_by(meddling.calls_too_late, i => last - meddling.calls_too_late + 1 + i)
+  })
+}
+
+test "with --force, nothing is removed while anything may yet be replaced" with scenarios {
+  set_time_limit(120s)
+  names = List.filled_by(7, number => "{number}.stl")
+  with_files([], () => {
+    for operation in 1..10_000 by 20 {
+      for name in names {
+        write_file("lab/{name}", small)
+        write_file("store/{name}.trp", "old")
+      }
+
+      (outcome, is_safe) = sim.pause_at_file_operation(
+        operation,
+        1m,
+        () => run_command("{pack_and_remove} --force"),
+        _ => {
+          names.all(name => read_file_bytes("lab/{name}") is not none)
+            or names.all(name => restores("store/{name}.trp", small))
+        },
+      )
+
+      expect outcome.exit_code == 0 and is_safe != false
+      if is_safe is none { break }
+    }
+  })
+}
+
+test "two runs at once lose nothing" with scenarios {
+  set_time_limit(120s)
+  other = file_of(crown(2))
+  with_files([("lab/a/b.stl", small), ("lab/c.stl", other)], () => {
+    commands = [
+      pack_and_remove,
+      each("pack-all --remove --force lab store", "unpack-all --force store lab"),
+    ]
+    outcomes = simulate(only: [], () => tasks.map(commands, command => run_command(command)))
+    expect outcomes.all(outcome => outcome.exit_code is 0 | 2)
+    expect is_kept("a/b.stl", small) and is_kept("c.stl", other)
+  })
+}
+
+test "an original that's only touched after it's packed stays too" with scenarios {
+  with_files([("lab/a.stl", small)], () => {
+    var operation = 0, is_touched = false
+    while not is_touched {
+      operation += 1
+      on_machine(() => io.remove_tree("store"))
+      write_file("lab/a.stl", small)
+      (outcome, touched) = sim.pause_at_file_operation(
+        operation,
+        1m,
+        () => run_command(pack_and_remove),
+        _ => {
+          if read_file_bytes("store/a.stl.trp") is none { return false }
+          on_machine(() => file_details.set_times("lab/a.stl", long_ago, long_ago))
+          true
+        },
+      )
+
+      is_touched = touched else panic("the run ended first")
+      expect outcome.stderr.contains("it has changed since it was read") == is_touched
+    }
+
+    expect read_file_bytes("lab/a.stl") == small
+  })
 }

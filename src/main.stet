@@ -10,6 +10,7 @@ import ./drafts
 import ./folders
 import ./permissions { TooOpen }
 import ./records { Incomplete }
+import ./removal
 import ./report { Report }
 import ./summary
 import ./v2/crew
@@ -19,13 +20,20 @@ type Command =
   | pack(original: cli.File, packed: cli.File, Packing)  // compress a file
   | unpack(packed: cli.File, original: cli.File, Saving)  // restore a packed file
   | info(packed: cli.File)  // show where a packed file's bytes go, and its normals' recipes
-  | pack_all(from: cli.File, to: cli.File, Packing)  // pack each .tri or .stl file below a folder
+  // pack each .tri or .stl file below a folder
+  | pack_all(from: cli.File, to: cli.File, PackingAll)
   | unpack_all(from: cli.File, to: cli.File, Saving)  // restore each one that's packed
-  | verify(folder: cli.File)  // check each .trp file below a folder
+  | verify(folder: cli.File)                          // check each .trp file below a folder
 
 data Packing {
   force: Bool,  // replace the output file if it exists
   as_is: Bool,  // pack the file even if it's incomplete
+}
+
+data PackingAll {
+  force: Bool,   // replace an output file that's different or damaged
+  as_is: Bool,   // pack a file even if it's incomplete
+  remove: Bool,  // delete each original once its packed file is safely on the disk
 }
 
 data Saving {
@@ -34,6 +42,7 @@ data Saving {
 
 Command is cli.Cli
 Packing is cli.Cli { force as "-f --force" }
+PackingAll is cli.Cli { force as "-f --force" }
 Saving is cli.Cli { force as "-f --force" }
 
 fn Command.input(self) -> cli.File {
@@ -53,6 +62,7 @@ fn run(command: Command) -> u8 {
     crowns.finish,
     comparing.keep_if_packed,
     comparing.keep_if_unpacked,
+    removal.remove,
     Destination.open,
     Destination.tidy,
   ]
@@ -68,7 +78,8 @@ fn run(command: Command) -> u8 {
     }
     :info(packed) => io.write_stdout(summary.describe(io.read(packed.path())))
     :pack_all(from, to, packing) => {
-      return print(folders.pack_all(from.path(), to.path(), packing.force, packing.as_is))
+      PackingAll { force, as_is, remove } = packing
+      return print(folders.pack_all(from.path(), to.path(), force, as_is, remove))
     }
     :unpack_all(from, to, saving) => {
       return print(folders.unpack_all(from.path(), to.path(), saving.force))
