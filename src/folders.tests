@@ -420,10 +420,10 @@ fn restores(path: Str, original: [u8]) -> Bool {
   read_file_bytes(path) is some(packed) and archive.restores(packed, original)
 }
 
-// Whether lab/PATH, or its packed file below `to`, still holds the crown.
-fn is_kept(path: Str, crown: [u8], to: Str = "store") -> Bool {
+// Whether lab/PATH, or its packed file in store, still holds the crown.
+fn is_kept(path: Str, crown: [u8]) -> Bool {
   read_file_bytes("lab/{path}").map(held => held == crown) == true
-    or restores("{to}/{path}.trp", crown)
+    or restores("store/{path}.trp", crown)
 }
 
 const pack_and_remove = "pack-all --remove lab store"
@@ -620,5 +620,129 @@ test "an original that's only touched after it's packed stays too" with scenario
     }
 
     expect read_file_bytes("lab/a.stl") == small
+  })
+}
+
+// Two triangles' worth of digits.
+fn digits(ten: Str) -> List<u8> {
+  concat(["crown".pad_end(80), u32(2).le_bytes(), ten.repeat(10)])
+}
+
+test "a laboratory packs, verifies, removes and restores its cases" with scenarios {
+  (up, down) = (digits("0123456789"), digits("9876543210"))
+  files: [(Str, [u8])] = [
+    ("lab/case-1/crown.stl", up),
+    ("lab/case/b/Prep.TRI", down),
+    ("lab/case/cut.stl", up[..183]),
+    ("lab/case/order.xml", "<order/>\n"),
+    ("lab/.trash/old.stl", up),
+    ("lab/.trash/older.stl", down),
+  ]
+
+  with_files(files, () => {
+    errors = expect_report("pack-all lab store", 2, [
+      "packed case-1/crown.stl",
+      "packed case/b/Prep.TRI",
+      "failed case/cut.stl",
+      "2 done, 0 same, 1 failed, 2 ignored",
+    ])
+    expect errors.contains("incomplete")
+    _ = expect_report("verify store", 0, [
+      "ok case-1/crown.stl.trp",
+      "ok case/b/Prep.TRI.trp",
+      "2 done, 0 same, 0 failed, 0 ignored",
+    ])
+    _ = expect_report("unpack-all store lab", 0, [
+      "same case-1/crown.stl.trp",
+      "same case/b/Prep.TRI.trp",
+      "0 done, 2 same, 0 failed, 0 ignored",
+    ])
+    _ = expect_report(pack_and_remove, 2, [
+      "removed case-1/crown.stl",
+      "removed case/b/Prep.TRI",
+      "failed case/cut.stl",
+      "2 done, 0 same, 1 failed, 2 ignored",
+    ])
+    _ = expect_report("unpack-all store lab", 0, [
+      "unpacked case-1/crown.stl.trp",
+      "unpacked case/b/Prep.TRI.trp",
+      "2 done, 0 same, 0 failed, 0 ignored",
+    ])
+    expect files.all(
+      ((path, contents)) => read_file_bytes(path).map(held => held == contents) == true
+    )
+  })
+}
+
+test "a folder is packed in place, past a file that isn't a packed one" with scenarios {
+  with_files(
+    [
+      ("lab/a.stl", digits("0123456789")),
+      ("lab/a.stl.trp", "not a packed file\n"),
+      ("lab/b.stl", digits("9876543210")),
+    ],
+    () => {
+      _ = expect_report("pack-all --remove lab lab", 2, [
+        "failed a.stl",
+        "removed b.stl",
+        "1 done, 0 same, 1 failed, 1 ignored",
+      ])
+      _ = expect_report("verify lab", 1, [
+        "failed a.stl.trp",
+        "ok b.stl.trp",
+        "1 done, 0 same, 1 failed, 1 ignored",
+      ])
+      _ = expect_report("pack-all --force lab lab", 0, [
+        "packed a.stl",
+        "1 done, 0 same, 0 failed, 2 ignored",
+      ])
+    },
+  )
+}
+
+test "if a call to the disk fails, an original is only gone if the report says so" with scenarios {
+  set_time_limit(120s)
+  with_files([], () => {
+    for call in 0..1000 {
+      on_machine(() => io.remove_tree("store"))
+      write_file("lab/a/b.stl", small)
+      main_host().edit_disk(disk => { disk.failing_calls = [call] })
+      outcome = run_command(pack_and_remove)
+      has_failed = main_host().edit_disk(disk => replace(edit disk.failing_calls, [])) == []
+      if read_file_bytes("lab/a/b.stl") is none {
+        expect outcome
+          == CommandResult { stdout: "removed a/b.stl\n1 done, 0 same, 0 failed, 0 ignored\n" }
+        expect restores("store/a/b.stl.trp", small)
+      } else {
+        expect outcome.exit_code == 2 and has_failed
+      }
+
+      if not has_failed { return }
+    }
+
+    panic("the command never got to its end")
+  })
+}
+
+test "a link that arrives at any moment isn't followed" with scenarios {
+  set_time_limit(120s)
+  with_files([("lab/a/b.stl", small), ("store/elsewhere/b.stl.trp", "old")], () => {
+    for operation in 1..1000 {
+      on_machine(() => for name in ["a", "moved"] { io.remove_tree("store/{name}") })
+      write_file("store/a/c", "")
+      (_, swap) = sim.pause_at_file_operation(
+        operation,
+        1m,
+        () => run_command("pack-all --force lab store"),
+        _ => on_machine(() => {
+          io.rename("store/a", "store/moved")
+          file_details.make_symlink("elsewhere", "store/a")
+        }),
+      )
+
+      expect names_in("store/elsewhere") == ["b.stl.trp"]
+        and read_file("store/elsewhere/b.stl.trp") == "old"
+      if swap is none { break }
+    }
   })
 }
