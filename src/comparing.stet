@@ -47,6 +47,15 @@ fn keep_if(
 
 // Whether the packed file restores just what this file holds. Fails with Damage as `unpack` would.
 pub fn restores_file(packed: [u8], file: io.File) -> Bool {
+  claim if succeeds and result {
+    (any io.File.read_all(compared, _) returned bytes {
+      identical(compared, file) and archive.restores(packed, bytes)
+    })
+      or any archive.parts_of(opened) returned parts {
+        opened == packed and parts is :scan(scan) and checking.compare(scan, _, _) returned _
+      }
+  }
+
   :scan(scan) = archive.parts_of(packed) else {
     original = archive.unpack(packed)
     return file.size() == original.size and file.read_all() == original

@@ -37,6 +37,13 @@ data Handled { line: Line, seen: io.Stat? = none }
 type Run { direction: Direction, from: Path, to: Path, found: Listing, destination: Destination }
 
 pub fn pack_all(from: Path, to: Path, force: Bool, as_is: Bool, remove: Bool) -> Report {
+  claim before crowns.pack(_, output, may_be_incomplete, _) {
+    (force or not output.may_replace) and may_be_incomplete == as_is
+  }
+
+  // With --force, the first call of `on_all_cores` does all the packing.
+  claim before removal.remove(_) { remove and (not force or on_all_cores returned _) }
+
   run = Run(:packing, from, to)
   var handled = on_all_cores(run.batches(), (path, earlier) => attempt(path, () => {
     (original, seen, output) = run.prepare(path, force, earlier)
@@ -56,6 +63,9 @@ pub fn pack_all(from: Path, to: Path, force: Bool, as_is: Bool, remove: Bool) ->
 }
 
 pub fn unpack_all(from: Path, to: Path, force: Bool) -> Report {
+  claim before crowns.unpack(_, output, _) { force or not output.may_replace }
+  claim never uses removal.remove
+
   run = Run(:unpacking, from, to)
   run.finish(on_all_cores(run.batches(), (path, earlier) => attempt(path, () => {
     (packed, seen, output) = run.prepare(path, force, earlier)

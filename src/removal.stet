@@ -23,6 +23,39 @@ pub data Pair { from: Path, original: Text, seen: io.Stat, to: Path, packed: Tex
 // This takes nothing on trust from the packing. A file that was found to be the same may never have
 // been synced, and either file may have been changed since.
 pub fn remove(pair: Pair) {
+  // Just the original is removed.
+  claim never uses files except [
+    files.read,
+    places.open_folder,
+    io.File.sync,
+    sync_name,
+    io.Folder.remove,
+  ]
+  claim before io.Folder.remove(folder, name, _) { is_at(folder, name, pair.from, pair.original) }
+
+  // Its packed file has been synced with its name, and read back, and restores it.
+  claim before io.Folder.remove(_, _, _) {
+    sync_name(pair.to, pair.packed) returned _ and any io.File.read_all(packed, _) returned bytes {
+      was_opened(packed, pair.to, pair.packed)
+        and (any io.File.sync(synced) returned _ { identical(synced, packed) })
+        and any comparing.restores_file(compared, original) returned true {
+          compared == bytes and was_opened(original, pair.from, pair.original)
+        }
+    }
+  }
+
+  // Since that comparison, it's been found to be as it was, and to have no writer.
+  claim before io.Folder.remove(folder, name, _) {
+    after comparing.restores_file(_, _) returned _ {
+      (any io.Folder.stat(looked_in, looked_at) returned some(found) {
+        identical(looked_in, folder) and looked_at == name and found == pair.seen
+      })
+        and any io.Folder.is_open_for_writing(asked_in, asked_of) returned answer {
+          identical(asked_in, folder) and asked_of == name and answer != true
+        }
+    }
+  }
+
   // Both folders are held open, so that as few calls as possible follow the last look at each file.
   ((parent, name), (packed_parent, packed_name)) =
     (places.split(pair.original), places.split(pair.packed))
@@ -45,6 +78,18 @@ pub fn remove(pair: Pair) {
 
   // If a power cut brings it back, no harm is done. A sync could only fail with it already gone.
   folder.remove(name, durable: false)
+}
+
+spec fn is_at(folder: io.Folder, name: Str, top: Path, path: Str) -> Bool {
+  name == places.split(path).1 and any places.open_folder(root, parent) returned opened {
+    root == top and parent == places.split(path).0 and identical(opened, folder)
+  }
+}
+
+spec fn was_opened(file: io.File, top: Path, path: Str) -> Bool {
+  any io.Folder.open(folder, name) returned opened {
+    identical(opened, file) and is_at(folder, name, top, path)
+  }
 }
 
 // Syncs each folder on the way to a file, since whoever made one may not have.
