@@ -3,6 +3,7 @@
 ## Open questions
 - **Should a new folder be refused on a disk that ignores modes?** The ticket only lets a *file's* execute permission off. So if a new folder there would give group or others anything that its counterpart lacks, the inputs below it fail. Otherwise a case that's only kept private by its folder would become public. Making the folder by hand gets round it.
 - **Should `--force` let two inputs share one output?** `a.stl.trp` and `a.stl.TRP` both restore to `a.stl`, and on FAT `A.stl` and `a.stl` both pack to one file. The first in the report gets it. The second is `same` or fails, even with `--force`, since the report would otherwise name a crown that isn't there.
+- **Should TO be allowed to be a link that lies inside FROM and leads out of it,** as in `pack-all . archive`, or FROM such a link inside TO? The run is refused with exit code 2, because the limits in package.stet let no link lead out of a folder that the program may edit. Allowing it takes `may edit anything`. Naming the real folder gets round it.
 
 ## Rules that must always hold
 1. I get back exactly the file that I packed, with its triangles in the same order and the same corner first in each.
@@ -31,11 +32,12 @@
 - Only a file's contents are packed, and not its name, times or permissions. So a restored file's mode is limited by the packed file's, and not by the original's. `pack-all` and `unpack-all` carry a date by giving each output its input's modification time, as nearly as the disk can store it. If the disk refuses that, the input fails.
 - The input's mode is looked at before and after it's read, and the output loses what it lacked at either time.
 - /dev/stdin and /dev/stdout count as files if the shell has redirected them to files. Such an output loses its permissions just before it's written in place, and doesn't get them back if the write fails.
+- An input that's too large for memory fails like any other, unless it's the only one. Then the run ends as `pack` does.
 - The report and the failures' reasons are printed when all the work is done.
 - With both `--force` and `--remove`, no original is deleted until every output has been written.
 - On a disk that can't sync a folder, `--remove` keeps the originals, and they fail.
 - An original that fails only at its removal keeps its packed file. One that was removed just before a power cut may come back.
 - An existing output that can't be read counts as different. One that's a folder, a pipe or a device is never replaced or written to by a command on a folder.
-- A `same` output keeps its own time. If it has other hard links, they lose the permissions too.
+- A `same` output keeps its own time. If it has other hard links, they lose the permissions too. If the system refuses to change its mode, it's treated as on a disk that ignores modes.
 - A subfolder is unreadable if it can't be listed, or its names can't be looked up.
-- FROM, TO and FOLDER may themselves be links. TO's counterpart is FROM. A new folder that's left empty, because its inputs failed, is removed again.
+- FROM, TO and FOLDER may themselves be links, but for the case above. TO's counterpart is FROM. A missing TO is made at the start, to find out whether it can be. It's removed again if it's left empty, and so is a new folder whose inputs all failed.
