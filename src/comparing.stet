@@ -31,6 +31,9 @@ fn keep_if(
   output: Output,
   is_same: fn(io.File) -> Bool fails Damage | Incomplete | io.Error,
 ) -> Bool {
+  // An output that's kept only ever loses permissions.
+  claim never uses files except [files.read, Place.open_to_manage, permissions.narrow]
+
   (before, withheld) = (input.stat(), withheld_by(input))
   file = {
     existing = output.place.open_to_manage()

@@ -12,6 +12,8 @@ pub data NewFolder { path: Text, withheld: Withheld }
 // `counterparts` has each of the input's folders. If `top` is missing it's made now, as that's the
 // only way to know that it can be. `tidy` removes it again if it wasn't needed.
 pub fn Destination.open(top: Path, counterparts: Map<Text, Withheld>) -> Destination {
+  claim never uses files except [files.read, make]
+
   var new_folders = copy counterparts
   match io.stat(top) {
     none =>
@@ -38,6 +40,8 @@ pub fn Destination.new_folders_above(self, output: Str) -> List<NewFolder> {
 // Makes the folders, unless another output already has, and fails if any isn't as private as its
 // counterpart.
 pub fn provide(top: Path, folders: [NewFolder]) {
+  claim never uses files except [files.read, make]
+
   for folder in folders {
     place = Place.below(top, folder.path)
     if place.stat() is none { make(top, folder) }

@@ -1,5 +1,4 @@
 // These tests run the real main on a simulated machine.
-import arrays
 import crc
 import file_details
 import sim
@@ -196,7 +195,7 @@ test "no folder is left for an input that fails" with scenarios {
 
 test "a new folder loses what its counterpart lacks, and an old one keeps its mode" (modes: [u8; 4])
     with scenarios {
-  [top, inner, file, umask] = arrays.map(modes, mode => Int(mode) & 0o077)
+  [top, inner, file, umask] = modes.map(mode => Int(mode) & 0o077) else panic("there are four")
   with_files([("lab/a/b/c.stl", small), ("old/a/d", "")], () => {
     set_mode("lab", 0o700 | top)
     set_mode("lab/a/b", 0o500 | inner)

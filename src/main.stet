@@ -52,7 +52,27 @@ fn Command.input(self) -> cli.File {
   }
 }
 
+spec fn has_force(command: Command) -> Bool {
+  match command {
+    :pack(_, _, options) => options.force
+    :pack_all(_, _, options) => options.force
+    :unpack(_, _, options) | :unpack_all(_, _, options) => options.force
+    :info(_) | :verify(_) => false
+  }
+}
+
 fn run(command: Command) -> u8 {
+  // Nothing is replaced, packed incomplete or removed unless the command line asks for it.
+  claim before crowns.pack(_, output, _, _) { has_force(command) or not output.may_replace }
+  claim before crowns.unpack(_, output, _) { has_force(command) or not output.may_replace }
+  claim before crowns.pack(_, _, as_is, _) {
+    not as_is
+      or (command is :pack(_, _, one) and one.as_is)
+      or (command is :pack_all(_, _, all) and all.as_is)
+  }
+
+  claim before removal.remove(_) { command is :pack_all(_, _, options) and options.remove }
+
   // A command that's added later can't get round the rules on these.
   claim never uses files except [
     files.read,
