@@ -1,9 +1,8 @@
 # Notes
 
 ## Open questions
-- **Should a new folder be refused on a disk that ignores modes?** The ticket only lets a *file's* execute permission off. So if a new folder there would give group or others anything that its counterpart lacks, the inputs below it fail. Otherwise a case that's only kept private by its folder would become public. Making the folder by hand gets round it.
-- **Should `--force` let two inputs share one output?** `a.stl.trp` and `a.stl.TRP` both restore to `a.stl`, and on FAT `A.stl` and `a.stl` both pack to one file. The first in the report gets it. The second is `same` or fails, even with `--force`, since the report would otherwise name a crown that isn't there.
-- **Should TO be allowed to be a link that lies inside FROM and leads out of it,** as in `pack-all . archive`, or FROM such a link inside TO? The run is refused with exit code 2, because the limits in package.stet let no link lead out of a folder that the program may edit. Allowing it takes `may edit anything`. Naming the real folder gets round it.
+- **What should `--copy-others --remove` do if TO is FROM?** Each other file is then its own output, and so `same`. The ticket would have it deleted, but that's its only copy, and it may be a packed crown (rule 11). So it stays, and fails. The crowns are packed and removed as usual.
+- **What if FROM lies inside TO, and one input's output is another input?** With `pack-all --copy-others lab/old lab`, `old/a.xml` goes to lab/old/a.xml, which is itself the input `a.xml`. Replacing that file could give its own copy the wrong bytes (rule 13), so it isn't replaced, even with `--force`. And since `--remove` deletes it, an input that's the `same` as it stays, and fails.
 
 ## Rules that must always hold
 1. I get back exactly the file that I packed, with its triangles in the same order and the same corner first in each.
@@ -18,13 +17,16 @@
 10. A refused run leaves my files, and their permissions, as they were. In a command on a folder, this rule and rule 5 hold for each input separately.
 11. However a run with `--remove` ends, even by a kill or a power cut, each crown that it found is still there: as its original, or as a packed file that restores it exactly.
 12. A link below TO is never followed or replaced.
+13. A copy has exactly its original's bytes.
+14. However a run with `--copy-others --remove` ends, each other file that it found is still there: as its original, or as its copy.
+15. Without `--copy-others`, no other file is read, copied or removed as an input.
 
 ## Other rules
 - The file's size says how many triangles it has. The count in its header is kept, and only used to tell whether the file is incomplete.
 - Corners and edges are only found to be shared within a block. In version 1, a file of more than 2,097,152 triangles is cut into blocks of equal size. In version 2, a block, or a cell of a shuffled file, has at most 65,536.
 - In version 2, a corner is only compared with the latest 24 that have its hash. A repeat that's missed costs space, and nothing else.
 - A file that doesn't suit version 2 is packed in version 1, without a message. That includes a shuffled one of more than about 8 million triangles.
-- A file counts as having changed while it's packed if it's replaced, if its size or time changes, or if a second reading differs from the first. A pipe is only read once.
+- A file counts as having changed while it's packed or copied if it's replaced, if its size or time changes, or if a second reading differs from the first. A pipe is only read once.
 - A recipe is chosen for each run of triangles, over all of them and not from a sample. A run has 32,768 in version 1, and 4,096 in version 2.
 - A normal's correction bits are the binary digits of its three differences from the recipe's prediction, counted in floats, with the sign folded in. If recipes tie, any of them may be chosen.
 - An output that ends with a slash is refused. So is a named pipe or a shell's `>(…)`, and /dev/stdout needs `--force`.
@@ -32,12 +34,17 @@
 - Only a file's contents are packed, and not its name, times or permissions. So a restored file's mode is limited by the packed file's, and not by the original's. `pack-all` and `unpack-all` carry a date by giving each output its input's modification time, as nearly as the disk can store it. If the disk refuses that, the input fails.
 - The input's mode is looked at before and after it's read, and the output loses what it lacked at either time.
 - /dev/stdin and /dev/stdout count as files if the shell has redirected them to files. Such an output loses its permissions just before it's written in place, and doesn't get them back if the write fails.
-- An input that's too large for memory fails like any other, unless it's the only one. Then the run ends as `pack` does.
+- A crown or a packed file that's too large for memory fails like any other, unless it's the only input. Then the run ends as `pack` does. A copy is made and compared in pieces, so it may have any size.
+- A copy is a new file like any other output, so it doesn't get its original's permission to execute, its owner or its attributes.
+- With `--copy-others`, `pack-all` copies packed files and `unpack-all` copies unpacked crowns, unchecked, as they do any other file.
+- An output that's a hard link to the file that would be copied is `same`, and `--remove` deletes the name in FROM.
+- Of two inputs with one output, the first in the report gets it. The second is `same` or fails, even with `--force`. That covers `a.stl.trp` and `a.stl.TRP`, `A.stl` and `a.stl` on FAT, and with `--copy-others`, `a.stl` and `a.stl.trp`.
+- On a disk that ignores modes, if a new folder would give group or others anything that its counterpart lacks, the inputs below it fail. Making the folder by hand gets round it.
 - The report and the failures' reasons are printed when all the work is done.
 - With both `--force` and `--remove`, no original is deleted until every output has been written.
 - On a disk that can't sync a folder, `--remove` keeps the originals, and they fail.
-- An original that fails only at its removal keeps its packed file. One that was removed just before a power cut may come back.
+- An original that fails only at its removal keeps its packed file or its copy. One that was removed just before a power cut may come back.
 - An existing output that can't be read counts as different. One that's a folder, a pipe or a device is never replaced or written to by a command on a folder.
 - A `same` output keeps its own time. If it has other hard links, they lose the permissions too. If the system refuses to change its mode, it's treated as on a disk that ignores modes.
 - A subfolder is unreadable if it can't be listed, or its names can't be looked up.
-- FROM, TO and FOLDER may themselves be links, but for the case above. TO's counterpart is FROM. A missing TO is made at the start, to find out whether it can be. It's removed again if it's left empty, and so is a new folder whose inputs all failed.
+- FROM, TO and FOLDER may themselves be links. But if TO or FROM is named through a link that lies inside the other and leads out of it, the run is refused with exit code 2. TO's counterpart is FROM. A missing TO is made at the start, to find out whether it can be. It's removed again if it's left empty, and so is a new folder whose inputs all failed.
