@@ -10,7 +10,7 @@ import ./v2/checking { Mismatch }
 import ./v2/scans { Scan }
 import ./v2/crew
 
-pub type OutputIsInput {}
+pub data OutputIsInput {}
 
 pub OutputIsInput is Shown {
   fn text(self) -> LogLine { "the output is the same file as the input" }
@@ -43,7 +43,7 @@ pub fn pack(from: Place, to: Output, as_is: Bool, start_cores: fn()) {
 
 // `withheld` is from before the input was read. It's looked at again, since it may have been made
 // private meanwhile, or replaced just before the reading.
-fn output_for(from: Place, to: Output, withheld: Withheld) -> Output {
+pub fn output_for(from: Place, to: Output, withheld: Withheld) -> Output {
   // An output is only given the input's time if that's the time of what was read.
   if to.modified is not none and from.stat()?.modified != to.modified { fail from.error(:changed) }
   Output { ..to, withheld: withheld | withheld_by(from) }
@@ -177,7 +177,7 @@ pub fn finish_alone(draft: Draft, scan: Scan) {
   })
 }
 
-fn publish_after(draft: Draft, fill: fn() fails Damage | io.Error) {
+pub fn publish_after<E>(draft: Draft, fill: fn() fails E) {
   {
     fill()
     draft.publish()

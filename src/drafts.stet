@@ -226,6 +226,11 @@ pub fn Draft.write(self, at: Size, bytes: [u8]) {
   @file.write_at(at, bytes) catch reason { fail @place.error(reason) }
 }
 
+// For an input that has been made more private while its output was being written.
+pub fn Draft.narrow(self, withheld: Withheld) {
+  permissions.narrow(@file, withheld) catch io.Error(e) { fail @place.error(e.reason) }
+}
+
 // Sends what has been written so far to the disk, so that less is left for `publish` to wait for.
 pub fn Draft.sync_so_far(self) {
   _ = tasks.sleep(100us)

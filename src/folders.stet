@@ -6,6 +6,7 @@ import tasks
 import unicode
 import ./archive
 import ./comparing
+import ./copies
 import ./crowns { OutputIsInput }
 import ./damage { Damage }
 import ./destinations { Destination }
@@ -24,7 +25,11 @@ table Direction | endings: [Str] {
   unpacking     | [".tri.trp", ".stl.trp"]
 }
 
+// Such an input is only listed with --copy-others.
+fn Direction.is_other(self, input: Str) -> Bool { not listing.has_ending(input, @endings) }
+
 fn Direction.output_for(self, input: Str) -> Text {
+  if @is_other(input) { return input }
   match self {
     :packing => input + packed_ending
     :unpacking => input[..input.size - packed_ending.size]
@@ -36,7 +41,14 @@ data Handled { line: Line, seen: io.Stat? = none }
 
 type Run { direction: Direction, from: Path, to: Path, found: Listing, destination: Destination }
 
-pub fn pack_all(from: Path, to: Path, force: Bool, as_is: Bool, remove: Bool) -> Report {
+pub fn pack_all(
+  from: Path,
+  to: Path,
+  force: Bool,
+  as_is: Bool,
+  remove: Bool,
+  copy_others: Bool,
+) -> Report {
   claim before crowns.pack(_, output, may_be_incomplete, _) {
     (force or not output.may_replace) and may_be_incomplete == as_is
   }
@@ -44,16 +56,20 @@ pub fn pack_all(from: Path, to: Path, force: Bool, as_is: Bool, remove: Bool) ->
   // With --force, the first call of `on_all_cores` does all the packing.
   claim before removal.remove(_) { remove and (not force or on_all_cores returned _) }
 
-  run = Run(:packing, from, to)
+  run = Run(:packing, from, to, copy_others)
   var handled = on_all_cores(run.batches(), (path, earlier) => attempt(path, () => {
     (original, seen, output) = run.prepare(path, force, earlier)
-    is_same = comparing.keep_if_packed(original, output, as_is)
-    if not is_same {
+    outcome: Outcome = if run.direction.is_other(path) {
+      copy_other(original, output)
+    } else if comparing.keep_if_packed(original, output, as_is) {
+      :same
+    } else {
       crowns.pack(original, output, as_is, () => {})
+      :packed
     }
 
     if remove and not force { return run.remove(path, seen) }
-    Handled { line: Line { path, outcome: if is_same { :same } else { :packed } }, seen }
+    Handled { line: Line { path, outcome }, seen }
   }))
 
   // A disk may take two names for one in ways that can't be foreseen, and then one input's output
@@ -62,24 +78,33 @@ pub fn pack_all(from: Path, to: Path, force: Bool, as_is: Bool, remove: Bool) ->
   run.finish(handled)
 }
 
-pub fn unpack_all(from: Path, to: Path, force: Bool) -> Report {
+pub fn unpack_all(from: Path, to: Path, force: Bool, copy_others: Bool) -> Report {
   claim before crowns.unpack(_, output, _) { force or not output.may_replace }
   claim never uses removal.remove
 
-  run = Run(:unpacking, from, to)
+  run = Run(:unpacking, from, to, copy_others)
   run.finish(on_all_cores(run.batches(), (path, earlier) => attempt(path, () => {
-    (packed, seen, output) = run.prepare(path, force, earlier)
-    is_same = comparing.keep_if_unpacked(packed, output)
-    if not is_same {
-      crowns.unpack(packed, output, (draft, scan) => crowns.finish(draft, scan))
+    (input, seen, output) = run.prepare(path, force, earlier)
+    outcome: Outcome = if run.direction.is_other(path) {
+      copy_other(input, output)
+    } else if comparing.keep_if_unpacked(input, output) {
+      :same
+    } else {
+      crowns.unpack(input, output, (draft, scan) => crowns.finish(draft, scan))
+      :unpacked
     }
 
-    Handled { line: Line { path, outcome: if is_same { :same } else { :unpacked } }, seen }
+    Handled { line: Line { path, outcome }, seen }
   })))
 }
 
-fn Run.new(direction: Direction, from: Path, to: Path) -> Run {
-  found = listing.list(from, direction.endings)
+fn copy_other(original: Place, output: Output) -> Outcome {
+  copies.make(original, output)
+  :copied
+}
+
+fn Run.new(direction: Direction, from: Path, to: Path, copy_others: Bool) -> Run {
+  found = listing.list(from, direction.endings, copy_others)
   Run { direction, from, to, destination: Destination.open(to, found.folders), found }
 }
 
@@ -168,7 +193,7 @@ fn batches_of(inputs: [Input], direction: Direction) -> List<Batch> {
 pub fn verify(folder: Path) -> Report {
   claim never uses files except [files.read]
 
-  found = listing.list(folder, [packed_ending])
+  found = listing.list(folder, [packed_ending], takes_others: false)
   batches: List<Batch> = found.inputs.map(input => [input])
   report_on(found, on_all_cores(batches, (path, _) => attempt(path, () => {
     archive.verify(Place.below(folder, path).read())

@@ -745,3 +745,142 @@ test "a link that arrives at any moment isn't followed" with scenarios {
     }
   })
 }
+
+const copy_others = "pack-all --copy-others lab store"
+
+// No two of its pieces are alike.
+fn photograph(size: Size) -> List<u8> { List.filled_by(size, at => u8(at % 251)) }
+
+test "other files are copied there and back, with their bytes, dates and privacy" with scenarios {
+  contents = photograph(each(0, 1, 200, 256 * 1024 - 1, 256 * 1024, 256 * 1024 + 1, 600_000))
+  with_files([("lab/a/b.jpg", contents), ("lab/c.stl", small), ("lab/d.trp", "foreign")], () => {
+    on_machine(() => file_details.set_times("lab/a/b.jpg", long_ago, long_ago))
+    set_mode("lab/a/b.jpg", 0o750)
+    set_mode("lab/a", 0o710)
+    _ = expect_report(copy_others, 0, [
+      "copied a/b.jpg",
+      "packed c.stl",
+      "copied d.trp",
+      "3 done, 0 same, 0 failed, 0 ignored",
+    ])
+    _ = expect_report("unpack-all --copy-others store back", 0, [
+      "copied a/b.jpg",
+      "unpacked c.stl.trp",
+      "copied d.trp",
+      "3 done, 0 same, 0 failed, 0 ignored",
+    ])
+    expect names_in("back") == names_in("lab")
+    top: Path = each("store", "back")
+    expect read_file_bytes("{top}/a/b.jpg") == contents
+    expect details_of("{top}/a/b.jpg")?.modified == long_ago
+    expect (mode_of("{top}/a"), mode_of("{top}/a/b.jpg")) == (0o710, 0o640)
+  })
+}
+
+test "links, pipes and hidden names aren't copied" with scenarios {
+  with_files([("lab/a", ""), ("lab/.b", ""), ("lab/.c/d", ""), ("e/f", "")], () => {
+    on_machine(() => {
+      file_details.make_symlink("a", "lab/link")
+      file_details.make_symlink("../e", "lab/folder")
+      file_details.make_pipe("lab/pipe", 0o644)
+    })
+
+    _ = expect_report("{each("pack-all", "unpack-all")} --copy-others lab store", 0, [
+      "copied a",
+      "1 done, 0 same, 0 failed, 5 ignored",
+    ])
+    expect names_in("store") == ["a"]
+  })
+}
+
+test "no other command takes --copy-others" with scenarios {
+  with_files([("lab/a.trp", packed_scan)], () => {
+    command = each("verify lab", "info lab/a.trp", "pack --as-is lab/a.trp b", "unpack lab/a.trp b")
+    outcome = run_command("{command} --copy-others")
+    expect outcome.exit_code == 2 and outcome.stdout == "" and read_file("b") is none
+  })
+}
+
+test "a damaged packed file isn't copied instead" with scenarios {
+  with_files(
+    [("store/crown.stl.trp", "not a packed file\n"), ("store/order.xml", "<order/>\n")],
+    () => {
+      _ = expect_report("unpack-all --copy-others store lab", 1, [
+        "failed crown.stl.trp",
+        "copied order.xml",
+        "1 done, 0 same, 1 failed, 0 ignored",
+      ])
+      expect names_in("lab") == ["order.xml"]
+    },
+  )
+}
+
+test "a file that changes while it's copied is refused, and never torn" with scenarios {
+  set_time_limit(120s)
+  before = photograph(300_000)
+  after = each(before.reversed(), copy before[..299_999], before + [0])
+  keeps_its_time = each(false, true)
+  with_files([], () => {
+    var fates = List<Text>()
+    for operation in 1..1000 {
+      write_file("lab/a", before)
+      write_file("store/a", "old")
+      (outcome, meddling) = sim.pause_at_file_operation(
+        operation,
+        1m,
+        () => run_command("{copy_others} --force"),
+        _ => main_host().edit_disk(disk => {
+          if keeps_its_time { disk.files["lab/a"] = after } else { disk.write_file("lab/a", after) }
+        }),
+      )
+
+      held = read_file_bytes("store/a") else panic("it's never removed")
+      if outcome.exit_code == 0 {
+        expect held == before or held == after
+        fates.push(if held == before { "before" } else { "after" })
+      } else {
+        expect outcome.stderr.contains("it has changed since it was read") and held == "old".bytes
+        fates.push("refused")
+      }
+
+      expect names_in("store") == ["a"]
+      if meddling is none { break }
+    }
+
+    fates.dedup()
+    expect fates == ["after", "refused", "before"]
+  })
+}
+
+test "a copy is private if its original was, at either end of the reading" with scenarios {
+  (first, second) = each((0o644, 0o600), (0o600, 0o644))
+  with_files([("lab/a", "notes")], () => {
+    for operation in 1..1000 {
+      on_machine(() => io.remove_tree("store"))
+      set_mode("lab/a", first)
+      (outcome, draft) = sim.pause_at_file_operation(
+        operation,
+        1m,
+        () => run_command(copy_others),
+        _ => {
+          set_mode("lab/a", second)
+          main_host().edit_disk(disk => {
+            disk.files.any((name, held) => name.starts_with("store/") and held == "notes".bytes)
+          })
+        },
+      )
+
+      // Only the first pause after the bytes were written comes between the two looks.
+      if draft else panic("the run ended first") {
+        expect outcome.exit_code == 0 and mode_of("store/a") == 0o600
+        return
+      }
+    }
+  })
+}
+
+test "whatever fails, a copy is the old file or the new one" with scenarios {
+  with_files([("lab/a", "new"), ("store/a", "old")], () => {
+    scenarios.check_all_or_nothing("{copy_others} --force")
+  })
+}

@@ -15,13 +15,14 @@ pub data Listing {
   ignored: Size = 0,
 }
 
-// Lists the files at any depth that have one of the endings. Fails if `top` itself can't be read.
-pub fn list(top: Path, endings: [Str]) -> Listing {
+// Lists the files at any depth that have one of the endings, and if asked, the other plain files
+// too. Fails if `top` itself can't be read.
+pub fn list(top: Path, endings: [Str], takes_others: Bool) -> Listing {
   root = io.Folder.open_to_read(top)
   var listing = Listing {}
-  var waiting = listing.add_folder(root, "", endings)
+  var waiting = listing.add_folder(root, "", endings, takes_others)
   while waiting.pop() is some(path) {
-    waiting.append(listing.add_folder(root, path, endings)) catch e {
+    waiting.append(listing.add_folder(root, path, endings, takes_others)) catch e {
       listing.unreadable.push(Line { path, outcome: :failed("{e}") })
     }
   }
@@ -30,7 +31,13 @@ pub fn list(top: Path, endings: [Str]) -> Listing {
 }
 
 // Returns the folder's subfolders. If it fails, it has added nothing.
-fn Listing.add_folder(edit self, root: io.Folder, folder: Str, endings: [Str]) -> List<Text> {
+fn Listing.add_folder(
+  edit self,
+  root: io.Folder,
+  folder: Str,
+  endings: [Str],
+  takes_others: Bool,
+) -> List<Text> {
   own = file_details.metadata_in(root, folder) else fail root.error(folder, :missing)
   var found = Listing {}, subfolders = List<Text>()
   for name in root.list_names(folder) {
@@ -50,7 +57,7 @@ fn Listing.add_folder(edit self, root: io.Folder, folder: Str, endings: [Str]) -
     // A name that's listed but missing may be a damaged disk's, so it's left to fail in its turn.
     match stat?.kind {
       some(:folder) => subfolders.push(path)
-      some(:file) | none if has_ending(name, endings) => {
+      some(:file) | none if takes_others or has_ending(name, endings) => {
         found.inputs.push(Input { path, size: stat?.size else 0 })
       }
       else => found.ignored += 1
@@ -64,6 +71,6 @@ fn Listing.add_folder(edit self, root: io.Folder, folder: Str, endings: [Str]) -
   subfolders
 }
 
-fn has_ending(name: Str, endings: [Str]) -> Bool {
+pub fn has_ending(name: Str, endings: [Str]) -> Bool {
   endings.any(ending => name.lower_ascii().ends_with(ending))
 }

@@ -3,6 +3,7 @@ import cli
 import io
 import system
 import ./comparing
+import ./copies
 import ./crowns { OutputIsInput }
 import ./damage { Damage }
 import ./destinations { Destination }
@@ -22,8 +23,8 @@ type Command =
   | info(packed: cli.File)  // show where a packed file's bytes go, and its normals' recipes
   // pack each .tri or .stl file below a folder
   | pack_all(from: cli.File, to: cli.File, PackingAll)
-  | unpack_all(from: cli.File, to: cli.File, Saving)  // restore each one that's packed
-  | verify(folder: cli.File)                          // check each .trp file below a folder
+  | unpack_all(from: cli.File, to: cli.File, UnpackingAll)  // restore each one that's packed
+  | verify(folder: cli.File)                                // check each .trp file below a folder
 
 data Packing {
   force: Bool,  // replace the output file if it exists
@@ -31,9 +32,15 @@ data Packing {
 }
 
 data PackingAll {
-  force: Bool,   // replace an output file that's different or damaged
-  as_is: Bool,   // pack a file even if it's incomplete
-  remove: Bool,  // delete each original once its packed file is safely on the disk
+  force: Bool,        // replace an output file that's different or damaged
+  as_is: Bool,        // pack a file even if it's incomplete
+  remove: Bool,       // delete each original once its packed file is safely on the disk
+  copy_others: Bool,  // copy the files with other endings too
+}
+
+data UnpackingAll {
+  force: Bool,        // replace the output file if it exists
+  copy_others: Bool,  // copy the files with other endings too
 }
 
 data Saving {
@@ -43,6 +50,7 @@ data Saving {
 Command is cli.Cli
 Packing is cli.Cli { force as "-f --force" }
 PackingAll is cli.Cli { force as "-f --force" }
+UnpackingAll is cli.Cli { force as "-f --force" }
 Saving is cli.Cli { force as "-f --force" }
 
 fn Command.input(self) -> cli.File {
@@ -56,7 +64,8 @@ spec fn has_force(command: Command) -> Bool {
   match command {
     :pack(_, _, options) => options.force
     :pack_all(_, _, options) => options.force
-    :unpack(_, _, options) | :unpack_all(_, _, options) => options.force
+    :unpack(_, _, options) => options.force
+    :unpack_all(_, _, options) => options.force
     :info(_) | :verify(_) => false
   }
 }
@@ -80,6 +89,7 @@ fn run(command: Command) -> u8 {
     crowns.unpack,
     crowns.finish_alone,
     crowns.finish,
+    copies.make,
     comparing.keep_if_packed,
     comparing.keep_if_unpacked,
     removal.remove,
@@ -98,11 +108,12 @@ fn run(command: Command) -> u8 {
     }
     :info(packed) => io.write_stdout(summary.describe(io.read(packed.path())))
     :pack_all(from, to, packing) => {
-      PackingAll { force, as_is, remove } = packing
-      return print(folders.pack_all(from.path(), to.path(), force, as_is, remove))
+      PackingAll { force, as_is, remove, copy_others } = packing
+      return print(folders.pack_all(from.path(), to.path(), force, as_is, remove, copy_others))
     }
-    :unpack_all(from, to, saving) => {
-      return print(folders.unpack_all(from.path(), to.path(), saving.force))
+    :unpack_all(from, to, unpacking) => {
+      UnpackingAll { force, copy_others } = unpacking
+      return print(folders.unpack_all(from.path(), to.path(), force, copy_others))
     }
     :verify(folder) => return print(folders.verify(folder.path()))
   }

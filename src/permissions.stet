@@ -1,5 +1,5 @@
 // Keeps an output as private as its input.
-import file_details
+import file_details { Opened }
 import io
 import system { OpenFile }
 import unix { FileControl, FileInfo }
@@ -40,7 +40,7 @@ pub fn keeps_to(mode: Int, withheld: Withheld) -> Bool { (mode & withheld) == 0 
 fn is_private_enough(mode: Int, withheld: Withheld) -> Bool { keeps_to(mode, withheld & 0o066) }
 
 // Fails if the file can be read or written by anyone from whom that's withheld.
-pub fn check(file: OpenFile, withheld: Withheld) {
+pub fn check(file: any Opened, withheld: Withheld) {
   claim if succeeds {
     any file_details.metadata_of(_) returned found { (found.mode & withheld & 0o066) == 0 }
   }
@@ -48,8 +48,8 @@ pub fn check(file: OpenFile, withheld: Withheld) {
   if not is_private_enough(file_details.metadata_of(file).mode, withheld) { fail TooOpen {} }
 }
 
-// Narrows the mode of a file that's kept, or that will be written in place.
-pub fn narrow(file: io.File, withheld: Withheld) {
+// Narrows the mode of a file that's kept, that will be written in place, or that's a copy's draft.
+pub fn narrow(file: any Opened, withheld: Withheld) {
   claim before file_details.set_metadata(mode: mode) {
     mode is some(bits) and keeps_to(bits, withheld)
   }
@@ -62,7 +62,7 @@ pub fn narrow(file: io.File, withheld: Withheld) {
     if not (is_refusal(e) and is_private_enough(mode, withheld)) { fail e }
   }
 
-  check(file.handle, withheld)
+  check(file, withheld)
 }
 
 // Some disks that ignore modes refuse to set one, and others pretend to.

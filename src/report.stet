@@ -4,6 +4,7 @@ import system
 pub type Outcome =
   | packed
   | unpacked
+  | copied
   | ok
   | same
   | removed
@@ -17,6 +18,7 @@ pub fn Outcome.reason(self) -> Str? {
 table word(outcome: Outcome) -> Str {
   :packed                   => "packed"
   :unpacked                 => "unpacked"
+  :copied                   => "copied"
   :ok                       => "ok"
   :same                     => "same"
   :removed                  => "removed"
