@@ -45,6 +45,6 @@
 - On a disk that can't sync a folder, `--remove` keeps the originals, and they fail.
 - An original that fails only at its removal keeps its packed file or its copy. One that was removed just before a power cut may come back.
 - An existing output that can't be read counts as different. One that's a folder, a pipe or a device is never replaced or written to by a command on a folder.
-- A `same` output keeps its own time. If it has other hard links, they lose the permissions too. If the system refuses to change its mode, it's treated as on a disk that ignores modes.
+- A `same` output keeps its own time, and is only synced with `--remove`. If it has other hard links, they lose the permissions too. If the system refuses to change its mode, it's treated as on a disk that ignores modes.
 - A subfolder is unreadable if it can't be listed, or its names can't be looked up.
 - FROM, TO and FOLDER may themselves be links. But if TO or FROM is named through a link that lies inside the other and leads out of it, the run is refused with exit code 2. TO's counterpart is FROM. A missing TO is made at the start, to find out whether it can be. It's removed again if it's left empty, and so is a new folder whose inputs all failed.

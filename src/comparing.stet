@@ -1,6 +1,7 @@
-// Tells whether an output that exists already holds the input's crown.
+// Tells whether an output that exists already holds the input's crown, or its bytes.
 import io
 import ./archive
+import ./copies { piece_size }
 import ./damage { Damage }
 import ./drafts { Output }
 import ./permissions { withheld_by }
@@ -11,6 +12,7 @@ import ./v2/checking { Mismatch }
 // If the output restores the original, this keeps it, and returns true.
 pub fn keep_if_packed(original: Place, output: Output, as_is: Bool) -> Bool {
   keep_if(original, output, packed => {
+    if original.is_same_file(output.place) { return false }
     file = original.open()
     if not as_is {
       records.check_complete(file.read_exact(0, records.header_size) else [], file.size())
@@ -22,7 +24,14 @@ pub fn keep_if_packed(original: Place, output: Output, as_is: Bool) -> Bool {
 
 // Likewise if the output is what the packed file restores.
 pub fn keep_if_unpacked(packed: Place, output: Output) -> Bool {
-  keep_if(packed, output, original => restores_file(packed.read(), original))
+  keep_if(packed, output, original => {
+    not packed.is_same_file(output.place) and restores_file(packed.read(), original)
+  })
+}
+
+// Likewise if the output has the original's bytes, as it does if the two are one file.
+pub fn keep_if_copied(original: Place, output: Output) -> Bool {
+  keep_if(original, output, existing => have_same_bytes(original.open(), existing))
 }
 
 // If this returns false it has changed nothing, and saving the output will say what's in its way.
@@ -37,7 +46,7 @@ fn keep_if(
   (before, withheld) = (input.stat(), withheld_by(input))
   file = {
     existing = output.place.open_to_manage()
-    if input.is_same_file(output.place) or not is_same(existing) { return false }
+    if not is_same(existing) { return false }
     existing
   } catch io.Error(_) {
     return false
@@ -46,6 +55,19 @@ fn keep_if(
   if input.stat() != before { fail input.error(:changed) }
   permissions.narrow(file, withheld | withheld_by(input))
   true
+}
+
+pub fn have_same_bytes(first: io.File, second: io.File) -> Bool {
+  size = first.size()
+  if second.size() != size { return false }
+  for at in 0..size by piece_size {
+    wanted = min(piece_size, size - at)
+    piece = first.read_exact(at, wanted) else return false
+    if second.read_exact(at, wanted) != piece { return false }
+  }
+
+  // Some disks give a size that's out of date.
+  first.read_exact(size, 1) is none and second.read_exact(size, 1) is none
 }
 
 // Whether the packed file restores just what this file holds. Fails with Damage as `unpack` would.

@@ -6,7 +6,7 @@ import ./drafts { Output }
 import ./permissions { withheld_by }
 import ./places { Place }
 
-const piece_size = 256 * 1024
+pub const piece_size = 256 * 1024
 
 // As in packing, a file that changes meanwhile is refused, and it's read twice to find that out.
 pub fn make(from: Place, to: Output) {

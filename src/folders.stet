@@ -99,6 +99,7 @@ pub fn unpack_all(from: Path, to: Path, force: Bool, copy_others: Bool) -> Repor
 }
 
 fn copy_other(original: Place, output: Output) -> Outcome {
+  if comparing.keep_if_copied(original, output) { return :same }
   copies.make(original, output)
   :copied
 }

@@ -881,6 +881,106 @@ test "a copy is private if its original was, at either end of the reading" with 
 
 test "whatever fails, a copy is the old file or the new one" with scenarios {
   with_files([("lab/a", "new"), ("store/a", "old")], () => {
-    scenarios.check_all_or_nothing("{copy_others} --force")
+    // A second run may find the copy to be the same. As with a crown, only --remove syncs it then.
+    scenarios.check_all_or_nothing("{copy_others} --force", second_run_lasts: false)
+  })
+}
+
+test "a copy that's there already is the same, and another is only replaced with --force"
+    with scenarios {
+  files: [(Str, [u8])] = [
+    ("lab/order.xml", "shade A2\n"),
+    ("store/order.xml", "shade A3\n"),
+    ("lab/notes.txt", "call first\n"),
+    ("store/notes.txt", "call first\n"),
+  ]
+
+  with_files(files, () => {
+    command = "{each("pack-all", "unpack-all")} --copy-others lab store"
+    set_mode("lab/notes.txt", 0o640)
+    before = stat_of("store/notes.txt")
+    _ = expect_report(command, 2, [
+      "same notes.txt",
+      "failed order.xml",
+      "0 done, 1 same, 1 failed, 0 ignored",
+    ])
+    expect read_file("store/order.xml") == "shade A3\n"
+    _ = expect_report("{command} --force", 0, [
+      "same notes.txt",
+      "copied order.xml",
+      "1 done, 1 same, 0 failed, 0 ignored",
+    ])
+    expect read_file("store/order.xml") == "shade A2\n"
+    expect stat_of("store/notes.txt") == before and mode_of("store/notes.txt") == 0o640
+  })
+}
+
+test "a file that differs in any piece, or in its size, isn't the same" with scenarios {
+  original = photograph(600_000)
+  var other = copy original
+  match each(0, 1, 2, 3, 4) {
+    0 => other[0] ^= 1
+    1 => other[256 * 1024] ^= 1
+    2 => other[599_999] ^= 1
+    3 => other.truncate(512 * 1024)
+    else => other.push(0)
+  }
+
+  with_files(
+    [("lab/a", original), ("lab/b", original), ("store/a", other), ("store/b", original)],
+    () => {
+      _ = expect_report(copy_others, 2, [
+        "failed a",
+        "same b",
+        "0 done, 1 same, 1 failed, 0 ignored",
+      ])
+      expect read_file_bytes("store/a") == other
+    },
+  )
+}
+
+test "of a crown and a copy with one output, the first has it, even with --force" with scenarios {
+  (other, force) = (file_of(crown(4)), each("", " --force"))
+  files: [(Str, [u8])] = [
+    ("lab/a.stl", small),
+    ("lab/a.stl.trp", archive.pack(other)),
+    ("lab/b.stl", small),
+    ("lab/b.stl.trp", archive.pack(small)),
+  ]
+
+  with_files(files, () => {
+    _ = simulate(only: [], () => expect_report(copy_others + force, 2, [
+      "packed a.stl",
+      "failed a.stl.trp",
+      "packed b.stl",
+      "same b.stl.trp",
+      "2 done, 1 same, 1 failed, 0 ignored",
+    ]))
+    expect restores("store/a.stl.trp", small)
+    _ = expect_report("unpack-all --copy-others lab back{force}", 2, [
+      "copied a.stl",
+      "failed a.stl.trp",
+      "copied b.stl",
+      "same b.stl.trp",
+      "2 done, 1 same, 1 failed, 0 ignored",
+    ])
+    expect read_file_bytes("back/a.stl") == small
+  })
+}
+
+test "a copy follows and replaces no link below TO" with scenarios {
+  with_files([("lab/a", "new"), ("lab/b/c", "new"), ("store/d/c", each("new", "old"))], () => {
+    on_machine(() => {
+      file_details.make_symlink("d/c", "store/a")
+      file_details.make_symlink("d", "store/b")
+    })
+
+    before = on_machine(() => io.walk(".", _ => true)).map(entry => entry.stat)
+    _ = expect_report("{copy_others} --force", 2, [
+      "failed a",
+      "failed b/c",
+      "0 done, 0 same, 2 failed, 0 ignored",
+    ])
+    expect on_machine(() => io.walk(".", _ => true)).map(entry => entry.stat) == before
   })
 }

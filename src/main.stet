@@ -90,6 +90,7 @@ fn run(command: Command) -> u8 {
     crowns.finish_alone,
     crowns.finish,
     copies.make,
+    comparing.keep_if_copied,
     comparing.keep_if_packed,
     comparing.keep_if_unpacked,
     removal.remove,
