@@ -137,7 +137,8 @@ fn Run.remove(self, path: Str, seen: io.Stat) -> Handled {
     original: path,
     seen,
     to: @to,
-    packed: @direction.output_for(path),
+    output: @direction.output_for(path),
+    is_copy: @direction.is_other(path),
   })
 
   Handled { line: Line { path, outcome: :removed } }

@@ -419,10 +419,18 @@ fn restores(path: Str, original: [u8]) -> Bool {
   read_file_bytes(path) is some(packed) and archive.restores(packed, original)
 }
 
-// Whether lab/PATH, or its packed file in store, still holds the crown.
-fn is_kept(path: Str, crown: [u8]) -> Bool {
-  read_file_bytes("lab/{path}").map(held => held == crown) == true
-    or restores("store/{path}.trp", crown)
+fn holds(path: Str, contents: [u8]) -> Bool {
+  read_file_bytes(path) is some(held) and held == contents
+}
+
+// Whether lab/PATH, or its packed file or copy in store, still holds the original.
+fn is_kept(path: Str, original: [u8]) -> Bool {
+  holds("lab/{path}", original)
+    or if path.ends_with(".stl") {
+      restores("store/{path}.trp", original)
+    } else {
+      holds("store/{path}", original)
+    }
 }
 
 const pack_and_remove = "pack-all --remove lab store"
@@ -982,5 +990,174 @@ test "a copy follows and replaces no link below TO" with scenarios {
       "0 done, 0 same, 2 failed, 0 ignored",
     ])
     expect on_machine(() => io.walk(".", _ => true)).map(entry => entry.stat) == before
+  })
+}
+
+const copy_and_remove = "pack-all --copy-others --remove lab store"
+
+test "a case is archived and restored with its other files" with scenarios {
+  crown_file = digits("0123456789")
+  files: [(Str, [u8])] = [
+    ("lab/case/crown.stl", crown_file),
+    ("lab/case/cut.stl", crown_file[..183]),
+    ("lab/case/order.xml", "<order/>\n"),
+    ("lab/case/talks/notes", ""),
+    ("lab/case/.lock", "busy\n"),
+  ]
+
+  with_files(files, () => {
+    errors = expect_report(copy_others, 2, [
+      "packed case/crown.stl",
+      "failed case/cut.stl",
+      "copied case/order.xml",
+      "copied case/talks/notes",
+      "3 done, 0 same, 1 failed, 1 ignored",
+    ])
+    expect errors.contains("incomplete")
+    _ = expect_report("verify store", 0, [
+      "ok case/crown.stl.trp",
+      "1 done, 0 same, 0 failed, 2 ignored",
+    ])
+    _ = expect_report(copy_and_remove, 2, [
+      "removed case/crown.stl",
+      "failed case/cut.stl",
+      "removed case/order.xml",
+      "removed case/talks/notes",
+      "3 done, 0 same, 1 failed, 1 ignored",
+    ])
+    expect names_in("lab") == ["case", "case/.lock", "case/cut.stl", "case/talks"]
+    _ = expect_report("unpack-all --copy-others store lab", 0, [
+      "unpacked case/crown.stl.trp",
+      "copied case/order.xml",
+      "copied case/talks/notes",
+      "3 done, 0 same, 0 failed, 0 ignored",
+    ])
+    expect files.all(((path, contents)) => holds(path, contents))
+  })
+}
+
+test "in place, each other file is the same, and is never removed as its own copy" with scenarios {
+  (packed, to) = (archive.pack(file_of(crown(4))), each("lab", "lab/.", "link"))
+  with_files([("lab/a.stl", small), ("lab/b/c.stl.trp", packed), ("lab/d.xml", "order")], () => {
+    on_machine(() => {
+      file_details.make_symlink("lab", "link")
+      file_details.make_hard_link("lab/d.xml", "elsewhere")
+    })
+
+    command = "pack-all --copy-others lab {to}{each("", " --force")}"
+    _ = expect_report(command, 0, [
+      "packed a.stl",
+      "same b/c.stl.trp",
+      "same d.xml",
+      "1 done, 2 same, 0 failed, 0 ignored",
+    ])
+    errors = expect_report("{command} --remove", 2, [
+      "removed a.stl",
+      "failed a.stl.trp",
+      "failed b/c.stl.trp",
+      "failed d.xml",
+      "1 done, 0 same, 3 failed, 0 ignored",
+    ])
+    expect errors.count("its copy is the file itself") == 3
+    expect restores("lab/a.stl.trp", small) and holds("lab/b/c.stl.trp", packed)
+    expect holds("lab/d.xml", "order")
+  })
+}
+
+test "a hard link in another folder is a copy" with scenarios {
+  with_files([("lab/a", "order"), ("store/b", "")], () => {
+    on_machine(() => file_details.make_hard_link("lab/a", "store/a"))
+    _ = expect_report(copy_others, 0, ["same a", "0 done, 1 same, 0 failed, 0 ignored"])
+    _ = expect_report(copy_and_remove, 0, ["removed a", "1 done, 0 same, 0 failed, 0 ignored"])
+    expect names_in("lab") == [] and read_file("store/a") == "order"
+  })
+}
+
+test "another file stays if it's open for writing, or its copy can't be made to last"
+    with scenarios {
+  with_files([("lab/a", "order")], () => {
+    lines = ["failed a", "0 done, 0 same, 1 failed, 0 ignored"]
+    main_host().edit_disk(disk => { disk.can_sync_folders = false })
+    expect expect_report(copy_and_remove, 2, lines).contains("its copy's disk can't sync")
+    main_host().edit_disk(disk => { disk.can_sync_folders = true })
+    writer = on_machine(() => io.open_to_write("lab/a"))
+    expect expect_report(copy_and_remove, 2, lines).contains("open for writing")
+    expect read_file("lab/a") == "order" and on_machine(() => writer.size()) == 5
+  })
+}
+
+test "whatever fails, each other file is still there" with scenarios {
+  set_time_limit(120s)
+  force = each("", " --force")
+  with_files([("lab/a/b", "order"), ("lab/c", "notes")], () => {
+    if force != "" { write_file("store/c", "old") }
+    _ = simulate(() => run_command(copy_and_remove + force))
+    expect is_kept("a/b", "order") and is_kept("c", "notes")
+
+    // The next run may find what this one left unsynced.
+    expect run_command(copy_and_remove + force).exit_code == 0
+    sync_removals()
+    power_loss()
+    expect holds("store/a/b", "order") and holds("store/c", "notes")
+  })
+}
+
+test "nor is one lost to two runs at once" with scenarios {
+  set_time_limit(120s)
+  with_files([("lab/a/b", "order"), ("lab/c", "notes")], () => {
+    commands = [
+      copy_and_remove,
+      each("{copy_and_remove} --force", "unpack-all --copy-others --force store lab"),
+    ]
+    outcomes = simulate(only: [], () => tasks.map(commands, command => run_command(command)))
+    expect outcomes.all(outcome => outcome.exit_code is 0 | 2)
+    expect is_kept("a/b", "order") and is_kept("c", "notes")
+  })
+}
+
+test "a change to another file or its copy keeps it, until the last moment" with scenarios {
+  set_time_limit(120s)
+  (meddling, is_copied, force) = (each(Meddling.all), each(false, true), each("", " --force"))
+
+  // The comparison of a copy ends with a look past the end of each file.
+  too_late = meddling.calls_too_late + Int(meddling is :rewrite_in_the_same_tick)
+  with_files([], () => {
+    var missed = List<Int>(), last = 0
+    for operation in 1..1000 {
+      on_machine(() => io.remove_tree("store"))
+      write_file("lab/a", "shade A2")
+      if is_copied { write_file("store/a", "shade A2") }
+      (outcome, meddled) = sim.pause_at_file_operation(
+        operation,
+        1m,
+        () => run_command(copy_and_remove + force),
+        _ => {
+          if read_file_bytes("lab/a") is none { return false }
+          match meddling {
+            :rewrite => main_host().edit_disk(disk => disk.write_file("lab/a", "shade A3"))
+            :rewrite_in_the_same_tick =>
+              main_host().edit_disk(disk => { disk.files["lab/a"] = copy "shade A3".bytes })
+            :touch => on_machine(() => file_details.set_times("lab/a", long_ago, long_ago))
+            :spoil_packed => main_host().edit_disk(disk => disk.write_file("store/a", "shade A3"))
+            :remove_packed => on_machine(() => io.remove("store/a"))
+          }
+
+          true
+        },
+      )
+
+      expect (read_file_bytes("lab/a") is none) == (outcome.exit_code == 0)
+      if meddled != true { break }
+      last = operation
+      latest = if meddling is :rewrite | :rewrite_in_the_same_tick {
+        "shade A3"
+      } else {
+        "shade A2"
+      }
+
+      if not is_kept("a", latest) { missed.push(operation) }
+    }
+
+    expect missed == List.filled_by(too_late, i => last - too_late + 1 + i)
   })
 }

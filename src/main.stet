@@ -34,7 +34,7 @@ data Packing {
 data PackingAll {
   force: Bool,        // replace an output file that's different or damaged
   as_is: Bool,        // pack a file even if it's incomplete
-  remove: Bool,       // delete each original once its packed file is safely on the disk
+  remove: Bool,       // delete each original once its output is safely on the disk
   copy_others: Bool,  // copy the files with other endings too
 }
 

@@ -1,4 +1,5 @@
 // Deletes an original, once it's certain that nothing is lost with it.
+import file_details
 import io
 import system { Disk, OpenFile }
 import ./comparing
@@ -6,19 +7,23 @@ import ./damage { Damage }
 import ./places
 
 // Why an original stays.
-pub table Kept | message: LogLine {
-  changed      | "it has changed since it was read"
-  open         | "it's open for writing"
-  not_restored | "its packed file doesn't restore it now"
-  not_durable  | "its packed file's disk can't sync a folder"
+pub table Kept     | message: LogLine {
+  changed          | "it has changed since it was read"
+  open             | "it's open for writing"
+  not_restored     | "its packed file doesn't restore it now"
+  not_durable      | "its packed file's disk can't sync a folder"
+  not_copied       | "its copy doesn't have its bytes now"
+  copy_not_durable | "its copy's disk can't sync a folder"
+  own_copy         | "its copy is the file itself"
 }
 
 pub Kept is Shown {
   fn text(self) -> LogLine { "{@message}, so it wasn't removed" }
 }
 
-// An original below `from`, what it was like before it was read, and its packed file below `to`.
-pub data Pair { from: Path, original: Text, seen: io.Stat, to: Path, packed: Text }
+// An original below `from`, what it was like before it was read, and its output below `to`. That's
+// its packed file, or else its copy.
+pub data Pair { from: Path, original: Text, seen: io.Stat, to: Path, output: Text, is_copy: Bool }
 
 // This takes nothing on trust from the packing. A file that was found to be the same may never have
 // been synced, and either file may have been changed since.
@@ -33,20 +38,15 @@ pub fn remove(pair: Pair) {
   ]
   claim before io.Folder.remove(folder, name, _) { is_at(folder, name, pair.from, pair.original) }
 
-  // Its packed file has been synced with its name, and read back, and restores it.
+  // Its output has been synced with its name, and read back, and restores it or has its bytes.
   claim before io.Folder.remove(_, _, _) {
-    sync_name(pair.to, pair.packed) returned _ and any io.File.read_all(packed, _) returned bytes {
-      was_opened(packed, pair.to, pair.packed)
-        and (any io.File.sync(synced) returned _ { identical(synced, packed) })
-        and any comparing.restores_file(compared, original) returned true {
-          compared == bytes and was_opened(original, pair.from, pair.original)
-        }
-    }
+    sync_name(pair.to, pair.output, _) returned _
+      and if pair.is_copy { has_a_copy(pair) } else { has_a_packed_file(pair) }
   }
 
   // Since that comparison, it's been found to be as it was, and to have no writer.
   claim before io.Folder.remove(folder, name, _) {
-    after comparing.restores_file(_, _) returned _ {
+    after is_held_by(_, _, _) returned _ {
       (any io.Folder.stat(looked_in, looked_at) returned some(found) {
         identical(looked_in, folder) and looked_at == name and found == pair.seen
       })
@@ -57,27 +57,62 @@ pub fn remove(pair: Pair) {
   }
 
   // Both folders are held open, so that as few calls as possible follow the last look at each file.
-  ((parent, name), (packed_parent, packed_name)) =
-    (places.split(pair.original), places.split(pair.packed))
+  ((parent, name), (output_parent, output_name)) =
+    (places.split(pair.original), places.split(pair.output))
   (folder, store) =
-    (places.open_folder(pair.from, parent), places.open_folder(pair.to, packed_parent))
+    (places.open_folder(pair.from, parent), places.open_folder(pair.to, output_parent))
 
   // A writer that's there now could finish unnoticed through a mapping, after the comparison.
   if folder.is_open_for_writing(name) == true { fail Kept.open }
-  packed = store.open(packed_name)
-  before = packed.stat()
-  packed.sync()
-  sync_name(pair.to, pair.packed)
+  output = store.open(output_name)
+  before = output.stat()
+  if pair.is_copy and is_own_copy(folder, store, output, pair.seen) { fail Kept.own_copy }
+  output.sync()
+  sync_name(pair.to, pair.output, if pair.is_copy { :copy_not_durable } else { :not_durable })
 
   original = folder.open(name)
-  is_restored = comparing.restores_file(packed.read_all(), original) catch Damage(_) { false }
-  is_in_place = store.stat(packed_name) == before
+  is_held = is_held_by(output, original, pair.is_copy)
+  is_in_place = store.stat(output_name) == before
   if folder.is_open_for_writing(name) == true { fail Kept.open }
   if folder.stat(name) != pair.seen { fail Kept.changed }
-  if not (is_restored and is_in_place) { fail Kept.not_restored }
+  if not (is_held and is_in_place) {
+    fail if pair.is_copy { Kept.not_copied } else { Kept.not_restored }
+  }
 
   // If a power cut brings it back, no harm is done. A sync could only fail with it already gone.
   folder.remove(name, durable: false)
+}
+
+fn is_held_by(output: io.File, original: io.File, is_copy: Bool) -> Bool {
+  if is_copy { return comparing.have_same_bytes(output, original) }
+  comparing.restores_file(output.read_all(), original) catch Damage(_) { false }
+}
+
+// A copy has its original's name, so in one folder they're one file. They may be in two folders as
+// well, if a mount shows it twice. But a hard link is a copy that will outlast the removal.
+fn is_own_copy(folder: io.Folder, store: io.Folder, output: io.File, original: io.Stat) -> Bool {
+  file_details.metadata_of(folder).is_same_file(file_details.metadata_of(store))
+    or (output.stat().is_same_file(original) and file_details.metadata_of(output).links < 2)
+}
+
+spec fn has_a_packed_file(pair: Pair) -> Bool {
+  any io.File.read_all(packed, _) returned bytes {
+    is_synced_output(packed, pair)
+      and any comparing.restores_file(compared, original) returned true {
+        compared == bytes and was_opened(original, pair.from, pair.original)
+      }
+  }
+}
+
+spec fn has_a_copy(pair: Pair) -> Bool {
+  any comparing.have_same_bytes(output, original) returned true {
+    is_synced_output(output, pair) and was_opened(original, pair.from, pair.original)
+  }
+}
+
+spec fn is_synced_output(file: io.File, pair: Pair) -> Bool {
+  was_opened(file, pair.to, pair.output)
+    and any io.File.sync(synced) returned _ { identical(synced, file) }
 }
 
 spec fn is_at(folder: io.Folder, name: Str, top: Path, path: Str) -> Bool {
@@ -93,10 +128,10 @@ spec fn was_opened(file: io.File, top: Path, path: Str) -> Bool {
 }
 
 // Syncs each folder on the way to a file, since whoever made one may not have.
-fn sync_name(top: Path, path: Str) {
+fn sync_name(top: Path, path: Str, if_impossible: Kept) {
   for above in places.folders_above(path) {
     folder = places.open_folder(top, above)
-    if not sync(folder.handle, top) { fail Kept.not_durable }
+    if not sync(folder.handle, top) { fail if_impossible }
   }
 
   // Those above `top` may be another user's, or on another disk, and then aren't ours to sync.
