@@ -105,8 +105,15 @@ fn copy_other(original: Place, output: Output) -> Outcome {
 }
 
 fn Run.new(direction: Direction, from: Path, to: Path, copy_others: Bool) -> Run {
-  found = listing.list(from, direction.endings, copy_others)
-  Run { direction, from, to, destination: Destination.open(to, found.folders), found }
+  var found = listing.list(from, direction.endings, copy_others)
+  destination = Destination.open(to, found.folders)
+
+  // TO is only looked for now, since another run may have made it during the listing.
+  if found.whole_folder_at(:named(to)) is some(subfolder) and not subfolder.is_empty() {
+    found.ignore_others_in(subfolder, direction.endings)
+  }
+
+  Run { direction, from, to, found, destination }
 }
 
 fn Run.batches(self) -> List<Batch> { batches_of(@found.inputs, @direction) }

@@ -1161,3 +1161,62 @@ test "a change to another file or its copy keeps it, until the last moment" with
     expect missed == List.filled_by(too_late, i => last - too_late + 1 + i)
   })
 }
+
+test "the other files in TO stay ignored, however it's named" with scenarios {
+  crown_file = digits("0123456789")
+  files: [(Str, [u8])] = [
+    ("lab/crown.stl", crown_file),
+    ("lab/order.xml", "<order/>\n"),
+    ("lab/store/earlier.xml", "<order/>\n"),
+  ]
+
+  with_files(files, () => {
+    on_machine(() => file_details.make_symlink("lab/store", "link"))
+    to = each("lab/store", "lab/store/", "./lab/../lab/store", "/here/lab/store", "link")
+    _ = expect_report("pack-all --copy-others lab {to}", 0, [
+      "packed crown.stl",
+      "copied order.xml",
+      "2 done, 0 same, 0 failed, 1 ignored",
+    ])
+  })
+}
+
+test "that holds at any depth, but not for its crowns or its neighbors" with scenarios {
+  files: [(Str, [u8])] = [
+    ("lab/a/order", "new"),
+    ("lab/a/store/a/order", "old"),
+    ("lab/a/store/b.stl", small),
+    ("lab/a/store2/c", ""),
+    ("lab/store/d", ""),
+  ]
+
+  with_files(files, () => {
+    command = "pack-all --copy-others --force --remove lab lab/a/store"
+    _ = expect_report(command, 0, [
+      "removed a/order",
+      "removed a/store/b.stl",
+      "removed a/store2/c",
+      "removed store/d",
+      "4 done, 0 same, 0 failed, 1 ignored",
+    ])
+    _ = expect_report(command, 0, ["0 done, 0 same, 0 failed, 4 ignored"])
+    expect holds("lab/a/store/a/order", "new") and restores("lab/a/store/a/store/b.stl.trp", small)
+  })
+}
+
+test "and if another run makes TO meanwhile" with scenarios {
+  with_files([("lab/a", "order")], () => {
+    for operation in 1..1000 {
+      on_machine(() => io.remove_tree("lab/store"))
+      (outcome, made) = sim.pause_at_file_operation(
+        operation,
+        1m,
+        () => run_command("pack-all --copy-others lab lab/store"),
+        _ => write_file("lab/store/b", "notes"),
+      )
+
+      expect outcome.exit_code == 0 and names_in("lab/store").all(name => name is "a" | "b")
+      if made is none { break }
+    }
+  })
+}

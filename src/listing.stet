@@ -2,15 +2,18 @@
 import file_details
 import io
 import ./permissions { Withheld }
+import ./places { Place }
 import ./report { Line }
 
 // `path` is below the folder that was listed.
 pub data Input { path: Text, size: Int }
 
-// `folders` has what each folder withholds, and "" is the top one.
+// `folders` has what each folder withholds, and "" is the top one. `whole_folders` has those
+// whose other files are inputs too, by their device and inode, since a folder may have many names.
 pub data Listing {
   inputs: List<Input> = [],
   folders: Map<Text, Withheld> = Map(),
+  whole_folders: Map<(Int, Int), Text> = Map(),
   unreadable: List<Line> = [],
   ignored: Size = 0,
 }
@@ -65,10 +68,26 @@ fn Listing.add_folder(
   }
 
   @folders[folder] = permissions.lacking(own.mode)
+  if takes_others { @whole_folders[(own.device, own.inode)] = folder }
   @inputs.append(take found.inputs)
   @unreadable.append(take found.unreadable)
   @ignored += found.ignored
   subfolders
+}
+
+// If this is a folder whose other files are inputs, returns its path in the listing.
+pub fn Listing.whole_folder_at(self, place: Place) -> Text? {
+  if @whole_folders.is_empty() { return none }
+  found = try place.stat()
+  @whole_folders.get((found.device, found.inode))
+}
+
+// Leaves out the other files at any depth below a subfolder.
+pub fn Listing.ignore_others_in(edit self, subfolder: Str, endings: [Str]) {
+  (prefix, count) = ("{subfolder}/", @inputs.size)
+  @inputs.retain(input => not input.path.starts_with(prefix) or has_ending(input.path, endings))
+  @ignored += count - @inputs.size
+  @whole_folders.retain((_, path) => not "{path}/".starts_with(prefix))
 }
 
 pub fn has_ending(name: Str, endings: [Str]) -> Bool {
