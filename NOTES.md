@@ -1,7 +1,7 @@
 # Notes
 
 ## Open questions
-- **What should `--copy-others --remove` do if TO is FROM?** Each other file is then its own output, and so `same`. The ticket would have it deleted, but that's its only copy, and it may be a packed crown (rule 11). So it stays, and fails. The crowns are packed and removed as usual.
+- **What should `--copy-others --remove` do if TO is FROM?** Each other file is then its own output, and so `same`. The ticket would have it deleted, but that's its only copy, and it may be a packed crown (rule 11). So it stays, and fails. The crowns are packed and removed as usual. So `--force` replaces an outdated `a.stl.trp` beside `a.stl`, which then fails as having changed.
 - **What if FROM lies inside TO, and one input's output is another input?** With `pack-all --copy-others lab/old lab`, `old/a.xml` goes to lab/old/a.xml, which is itself the input `a.xml`. Replacing that file could give its own copy the wrong bytes (rule 13), so it isn't replaced, even with `--force`. And since `--remove` deletes it, an input that's the `same` as it stays, and fails.
 
 ## Rules that must always hold
@@ -18,7 +18,7 @@
 11. However a run with `--remove` ends, even by a kill or a power cut, each crown that it found is still there: as its original, or as a packed file that restores it exactly.
 12. A link below TO is never followed or replaced.
 13. A copy has exactly its original's bytes.
-14. However a run with `--copy-others --remove` ends, each other file that it found is still there: as its original, or as its copy.
+14. However a run with `--copy-others --remove` ends, each other file that it found is still there: as its original, or as its copy. The one exception is a crown's outdated packed file, which `--force` replaces if TO is FROM.
 15. Without `--copy-others`, no other file is read, copied or removed as an input.
 
 ## Other rules

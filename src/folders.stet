@@ -68,6 +68,8 @@ pub fn pack_all(
       :packed
     }
 
+    // An output that was there already may be about to be removed itself.
+    if remove and outcome is :same and run.is_among_inputs(path) { fail Kept.other_input }
     if remove and not force { return run.remove(path, seen) }
     Handled { line: Line { path, outcome }, seen }
   }))
@@ -130,12 +132,24 @@ fn Run.prepare(self, path: Str, force: Bool, earlier: [Handled]) -> (Place, io.S
       and place.is_same_file(:below(@to, @direction.output_for(other.line.path)))
   })
 
+  // If TO is FROM, the packed file that --force has just replaced was an input too.
+  is_replaced = earlier.any(other => {
+    other.line.outcome is :packed
+      and @direction.is_other(path)
+      and input.is_same_file(:below(@to, @direction.output_for(other.line.path)))
+  })
+
+  if is_replaced { fail input.error(:changed) }
+  may_replace = force and not is_taken and not @is_among_inputs(path)
   new_folders = @destination.new_folders_above(name)
-  (
-    input,
-    seen,
-    Output { place, may_replace: force and not is_taken, modified: seen.modified, new_folders },
-  )
+  (input, seen, Output { place, may_replace, modified: seen.modified, new_folders })
+}
+
+// Whether an input's output goes to another folder of FROM, as it can if FROM lies inside TO. With
+// --copy-others, a file that's there already is an input too.
+fn Run.is_among_inputs(self, path: Str) -> Bool {
+  folder = places.split(path).0
+  @found.whole_folder_at(:below(@to, folder)) is some(other) and other != folder
 }
 
 fn Run.remove(self, path: Str, seen: io.Stat) -> Handled {

@@ -1220,3 +1220,96 @@ test "and if another run makes TO meanwhile" with scenarios {
     }
   })
 }
+
+test "if FROM lies inside TO, no input is replaced, or trusted as another's output" with scenarios {
+  files: [(Str, [u8])] = [
+    ("lab/old/a", "outer"),
+    ("lab/old/b", "alike"),
+    ("lab/old/c.stl.trp", archive.pack(small)),
+    ("lab/old/old/a", "inner"),
+    ("lab/old/old/b", "alike"),
+    ("lab/old/old/c.stl", small),
+    ("lab/old/old/d", "free"),
+  ]
+
+  with_files(files, () => {
+    command = "pack-all --copy-others --force lab/old lab"
+    if each(false, true) {
+      _ = simulate(only: [], () => expect_report(command, 2, [
+        "copied a",
+        "copied b",
+        "copied c.stl.trp",
+        "failed old/a",
+        "same old/b",
+        "same old/c.stl",
+        "copied old/d",
+        "4 done, 2 same, 1 failed, 0 ignored",
+      ]))
+      expect files.all(((path, contents)) => holds(path, contents))
+    } else {
+      _ = simulate(only: [], () => expect_report("{command} --remove", 2, [
+        "removed a",
+        "removed b",
+        "removed c.stl.trp",
+        "failed old/a",
+        "failed old/b",
+        "failed old/c.stl",
+        "removed old/d",
+        "4 done, 0 same, 3 failed, 0 ignored",
+      ]))
+      expect names_in("lab/old") == ["d", "old", "old/a", "old/b", "old/c.stl"]
+    }
+
+    expect holds("lab/a", "outer") and holds("lab/old/d", "free")
+  })
+}
+
+test "nor does a restored crown replace one" with scenarios {
+  with_files([("lab/old/a.stl", "outer"), ("lab/old/old/a.stl.trp", archive.pack(small))], () => {
+    _ = expect_report("unpack-all --copy-others --force lab/old lab", 2, [
+      "copied a.stl",
+      "failed old/a.stl.trp",
+      "1 done, 0 same, 1 failed, 0 ignored",
+    ])
+    expect holds("lab/a.stl", "outer") and holds("lab/old/a.stl", "outer")
+  })
+}
+
+test "in place, a packed file that a crown replaces isn't called the same" with scenarios {
+  with_files([("lab/a.stl", small), ("lab/a.stl.trp", "old")], () => {
+    _ = expect_report("pack-all --copy-others --force lab lab", 2, [
+      "packed a.stl",
+      "failed a.stl.trp",
+      "1 done, 0 same, 1 failed, 0 ignored",
+    ])
+    expect restores("lab/a.stl.trp", small)
+  })
+}
+
+// Each bit of a number says something about one of these files: that it's there, or what it holds.
+const nested_files: List<Text> = ["x", "a/x", "a/a/x", "a/a/a/x"]
+
+test "however FROM and TO overlap, the report tells where each file's bytes are" (
+  present: u8,
+  contents: u8,
+  force: Bool,
+  remove: Bool,
+) with scenarios {
+  (from, to) = each(("t", "t"), ("t", "t/a"), ("t/a", "t"), ("t/a/a", "t"))
+  with_files([("t/a/a/.keep", "")], () => {
+    var before = Map<Text, Text>()
+    for bit, name in nested_files {
+      if (present >> bit) % 2 == 1 { before["t/{name}"] = "{(contents >> bit) % 2}" }
+    }
+
+    for path, held in before { write_file(path, held) }
+    options = (if force { " --force" } else { "" }) + (if remove { " --remove" } else { "" })
+    outcome = simulate(only: [], () => run_command("pack-all --copy-others {from} {to}{options}"))
+    for line in outcome.stdout.lines() {
+      (word, some(path)) = line.cut(' ') else panic("each line has a space")
+      if word.to_int() is not none { continue }
+      original = before.get("{from}/{path}") else panic("only what was there is an input")
+      expect holds("{if word == "failed" { from } else { to }}/{path}", original)
+    }
+  })
+}

@@ -15,6 +15,7 @@ pub table Kept     | message: LogLine {
   not_copied       | "its copy doesn't have its bytes now"
   copy_not_durable | "its copy's disk can't sync a folder"
   own_copy         | "its copy is the file itself"
+  other_input      | "its output is another input"
 }
 
 pub Kept is Shown {
