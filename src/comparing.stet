@@ -58,12 +58,28 @@ fn keep_if(
 }
 
 pub fn have_same_bytes(first: io.File, second: io.File) -> Bool {
+  claim never uses files except [files.read]
+  claim every one: List<u8>, other: List<u8> {
+    if succeeds and io.holds(first.name, one) and io.holds(second.name, other) {
+      result == (one == other)
+    }
+  }
+
   size = first.size()
   if second.size() != size { return false }
-  for at in 0..size by piece_size {
+  var at = 0
+  while at < size {
+    invariant 0 <= at <= size
+    invariant every one: List<u8>, other: List<u8> {
+      if io.holds(first.name, one) and io.holds(second.name, other) {
+        one.size == size and other.size == size and one[..at] == other[..at]
+      }
+    }
+
     wanted = min(piece_size, size - at)
     piece = first.read_exact(at, wanted) else return false
     if second.read_exact(at, wanted) != piece { return false }
+    at += wanted
   }
 
   // Some disks give a size that's out of date.

@@ -49,13 +49,13 @@ pub fn output_for(from: Place, to: Output, withheld: Withheld) -> Output {
   Output { ..to, withheld: withheld | withheld_by(from) }
 }
 
-spec fn may_write(output: Output, from: Place, to: Output) -> Bool {
+pub spec fn may_write(output: Output, from: Place, to: Output) -> Bool {
   output.place == to.place
     and (to.may_replace or not output.may_replace)
     and Place.is_same_file(from, output.place) returned false
 }
 
-spec fn is_as_private(output: Output, from: Place) -> Bool {
+pub spec fn is_as_private(output: Output, from: Place) -> Bool {
   withheld_by(from) returned _
     and every withheld_by(_) returned withheld { (withheld & ~output.withheld) == 0 }
 }

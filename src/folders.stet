@@ -53,6 +53,8 @@ pub fn pack_all(
     (force or not output.may_replace) and may_be_incomplete == as_is
   }
 
+  claim before copies.make(_, output) { force or not output.may_replace }
+
   // With --force, the first call of `on_all_cores` does all the packing.
   claim before removal.remove(_) { remove and (not force or on_all_cores returned _) }
 
@@ -82,6 +84,7 @@ pub fn pack_all(
 
 pub fn unpack_all(from: Path, to: Path, force: Bool, copy_others: Bool) -> Report {
   claim before crowns.unpack(_, output, _) { force or not output.may_replace }
+  claim before copies.make(_, output) { force or not output.may_replace }
   claim never uses removal.remove
 
   run = Run(:unpacking, from, to, copy_others)

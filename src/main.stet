@@ -74,6 +74,7 @@ fn run(command: Command) -> u8 {
   // Nothing is replaced, packed incomplete or removed unless the command line asks for it.
   claim before crowns.pack(_, output, _, _) { has_force(command) or not output.may_replace }
   claim before crowns.unpack(_, output, _) { has_force(command) or not output.may_replace }
+  claim before copies.make(_, output) { has_force(command) or not output.may_replace }
   claim before crowns.pack(_, _, as_is, _) {
     not as_is
       or (command is :pack(_, _, one) and one.as_is)

@@ -45,6 +45,19 @@ pub fn remove(pair: Pair) {
       and if pair.is_copy { has_a_copy(pair) } else { has_a_packed_file(pair) }
   }
 
+  // A copy lies in another folder, so what's removed is never the copy itself.
+  claim before io.Folder.remove(folder, _, _) {
+    not pair.is_copy or any io.Folder.stat(home, own) returned some(here) {
+      own == ""
+        and identical(home, folder)
+        and any io.Folder.stat(store, path) returned some(there) {
+          path == ""
+            and is_at(store, places.split(pair.output).1, pair.to, pair.output)
+            and (here.device, here.inode) != (there.device, there.inode)
+        }
+    }
+  }
+
   // Since that comparison, it's been found to be as it was, and to have no writer.
   claim before io.Folder.remove(folder, name, _) {
     after is_held_by(_, _, _) returned _ {
@@ -92,7 +105,9 @@ fn is_held_by(output: io.File, original: io.File, is_copy: Bool) -> Bool {
 // A copy has its original's name, so in one folder they're one file. They may be in two folders as
 // well, if a mount shows it twice. But a hard link is a copy that will outlast the removal.
 fn is_own_copy(folder: io.Folder, store: io.Folder, output: io.File, original: io.Stat) -> Bool {
-  file_details.metadata_of(folder).is_same_file(file_details.metadata_of(store))
+  here = folder.stat() else fail folder.error("", :missing)
+  there = store.stat() else fail store.error("", :missing)
+  here.is_same_file(there)
     or (output.stat().is_same_file(original) and file_details.metadata_of(output).links < 2)
 }
 
