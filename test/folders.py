@@ -105,16 +105,46 @@ os.truncate("store/huge.trp", 1 << 42)
 expect("verify store", 2, "ok a.stl.trp", "failed huge.trp", total(1, failed=1))
 os.remove("store/huge.trp")
 
+others = {"lab/" + "n" * 255: b"order", "lab/a/empty": b"", "lab/a/photo.jpg": os.urandom(3_000_001), "lab/b.stl.trp": b"x"}
+begin("other files come back, with their dates", others)
+for name in others:
+    os.utime(name, ns=(0, 1_000_000_000_123_456_789))
+paths = sorted(name[4:] for name in others)
+expect("pack-all --copy-others lab lab", 0, *(f"same {path}" for path in paths), total(0, same=4))
+expect("pack-all --copy-others --remove lab ./lab/", 2, *(f"failed {path}" for path in paths), total(0, failed=4))
+os.remove("lab/b.stl.trp")
+paths.remove("b.stl.trp")
+expect("pack-all --copy-others --remove lab lab/store", 0, *(f"removed {path}" for path in paths), total(3))
+expect("pack-all --copy-others --remove lab lab/store", 0, total(0, ignored=3))
+expect("unpack-all --copy-others lab/store lab", 0, *(f"copied {path}" for path in paths), total(3))
+for path in paths:
+    restored = Path("lab", path)
+    assert restored.read_bytes() == others[f"lab/{path}"] and restored.stat().st_mtime_ns == 1_000_000_000_123_456_789
+
+begin("a large file is copied and compared without being held in memory", {"lab/video": b"start"})
+with open("lab/video", "r+b") as file:
+    file.seek(500_000_000)
+    file.write(b"end")
+run = subprocess.Popen([PROGRAM, "pack-all", "--copy-others", "--remove", "lab", "store"], stdout=subprocess.DEVNULL)
+_, status, usage = os.wait4(run.pid, 0)
+assert status == 0 and usage.ru_maxrss < 200_000, (status, usage)
+with open("store/video", "rb") as file:
+    assert (file.read(5), file.seek(500_000_000), file.read()) == (b"start", 500_000_000, b"end")
+os.remove("store/video")
+
 crowns = {f"lab/{n % 7}/{n}.stl": b"%02d" % n + (SMALL, SCAN)[n % 2][2:] for n in range(40)}
-begin("no crown is lost to a kill, or to another run", {})
-for round in range(24):
-    shutil.rmtree("store", ignore_errors=True)
-    put(crowns)
-    command = [PROGRAM, "pack-all", "--remove", *["--force"][:round % 2], "lab", "store"]
-    runs = [subprocess.Popen(command, stdout=subprocess.DEVNULL, stderr=subprocess.DEVNULL) for _ in range(1 + round % 3)]
-    time.sleep(0.005 * round)
-    for run in runs:
-        run.kill()
-        run.wait()
-    subprocess.run([PROGRAM, "unpack-all", "store", "lab"], stdout=subprocess.DEVNULL, check=os.path.exists("store"))
-    assert all(Path(name).read_bytes() == crown for name, crown in crowns.items())
+cases = crowns | {f"lab/{n % 7}/{n}.jpg": b"%02d" % n + (SMALL, SCAN)[n % 2] for n in range(40)}
+for files, options in (crowns, []), (cases, ["--copy-others"]):
+    begin(f"none of {len(files)} files is lost to a kill, or to another run", {})
+    for round in range(24):
+        shutil.rmtree("store", ignore_errors=True)
+        put(files)
+        command = [PROGRAM, "pack-all", "--remove", *options, *["--force"][:round % 2], "lab", "store"]
+        runs = [subprocess.Popen(command, stdout=subprocess.DEVNULL, stderr=subprocess.DEVNULL) for _ in range(1 + round % 3)]
+        time.sleep(0.005 * round)
+        for run in runs:
+            run.kill()
+            run.wait()
+        restore = [PROGRAM, "unpack-all", *options, "store", "lab"]
+        subprocess.run(restore, stdout=subprocess.DEVNULL, check=os.path.exists("store"))
+        assert all(Path(name).read_bytes() == contents for name, contents in files.items())
