@@ -18,7 +18,7 @@
 11. However a run with `--remove` ends, even by a kill or a power cut, each crown that it found is still there: as its original, or as a packed file that restores it exactly.
 12. A link below TO is never followed or replaced.
 13. A copy has exactly its original's bytes.
-14. However a run with `--copy-others --remove` ends, each other file that it found is still there: as its original, or as its copy. The one exception is a crown's outdated packed file, which `--force` replaces if TO is FROM.
+14. However a run with `--copy-others --remove` ends, each other file that it found is still there, within README.md's limits on what can be noticed: as its original, or as its copy. The one exception is a crown's outdated packed file, which `--force` replaces if TO is FROM.
 15. Without `--copy-others`, no other file is read, copied or removed as an input.
 
 ## Other rules

@@ -20,23 +20,33 @@ A private crown stays private. The output, and the hidden file that it's first w
 
 | Command | Takes each file, at any depth, that ends in | Options |
 |-|-|-|
-| `pack-all FROM TO` | `.tri` or `.stl` | `--force`, `--as-is`, `--remove` |
-| `unpack-all FROM TO` | `.tri.trp` or `.stl.trp` | `--force` |
+| `pack-all FROM TO` | `.tri` or `.stl` | `--force`, `--as-is`, `--remove`, `--copy-others` |
+| `unpack-all FROM TO` | `.tri.trp` or `.stl.trp` | `--force`, `--copy-others` |
 | `verify FOLDER`, which decodes it and writes nothing | `.trp` | |
 
 Endings match in any case. Other files, links, pipes, devices and names that begin with a dot are ignored. Only what's there at the start counts, so TO may be FROM, or inside it. But neither may be named through a link that lies inside the other and leads out of it. Name the real folder then.
 
 The rules of `pack` and `unpack` apply to each file, and one that fails doesn't stop the rest. Each output gets its input's modification time. TO's parent has to exist. A new folder follows the umask, and loses the permissions for group and others that its counterpart lacks. A link below TO is never followed or replaced. An output that already holds the same crown is kept, even with `--force`, and only loses the permissions that its input lacks. Any other is only replaced with `--force`.
 
-The report has a line for each input, in the byte order of the paths, with `packed`, `unpacked`, `ok`, `same`, `removed` or `failed`. An unreadable subfolder gets one `failed`. A backslash, a control character or an invalid byte is shown as `\xNN`. The last line is like `2 done, 0 same, 1 failed, 3 ignored`, and the reasons go to standard error. The exit code is 0 if nothing failed, 1 if only packed inputs were refused, and otherwise 2. It's 2 with no report if FROM can't be read, or TO can't be a folder.
+The report has a line for each input, in the byte order of the paths, with `packed`, `unpacked`, `copied`, `ok`, `same`, `removed` or `failed`. An unreadable subfolder gets one `failed`. A backslash, a control character or an invalid byte is shown as `\xNN`. The last line is like `2 done, 0 same, 1 failed, 3 ignored`, and the reasons go to standard error. The exit code is 0 if nothing failed, 1 if only packed inputs were refused, and otherwise 2. It's 2 with no report if FROM can't be read, or TO can't be a folder.
 
 Each file gets one core, unless it's the only one, so four cores hold up to five files in memory at once. There, 80 cube-meshed crowns of 10 MB are packed in 3.6 s, or 4.9 s with `--remove`, and the day's 60 scans below in 0.6 s.
 
+### A case's other files
+With `--copy-others`, each plain file that has another ending is an input too, and is copied unchanged to the same path below TO. Links, pipes, devices and names that begin with a dot are still ignored, and so are the other files in TO if it's a subfolder of FROM.
+
+A copy's date, permissions and new folders follow the rules above. An output that has the same bytes is `same`, and any other is only replaced with `--force`. A file is never refused as incomplete, but it is if it changes while it's copied. An incomplete crown or a damaged packed file still fails, and isn't copied instead. `--remove` deletes a copied or `same` file as it does a crown.
+
+If TO is FROM, each other file is `same`, and with `--remove` it stays and fails, since it's its own copy. If FROM lies inside TO, one input's output may be another input. That file is never replaced, and with `--remove` an input that's the same as it stays and fails.
+
+Files are copied in pieces. One of 5 GB takes 4 to 6 s and 13 MB of memory, and 60,000 small ones take 7 to 9 s.
+
 ### What `--remove` can notice
-Before an original is deleted, its packed file and the folders on the way to it are synced. The packed file is then read again, unpacked and compared with the original. The original stays, and fails, if they differ, if it's been replaced or its size or time has changed since it was first read, or if it's open for writing. These are the limits:
+Before an original is deleted, its packed file and the folders on the way to it are synced. The packed file is then read again, unpacked and compared with the original. A copy is synced and compared likewise. The original stays, and fails, if they differ, if it's been replaced or its size or time has changed since it was first read, or if it's open for writing. These are the limits:
 - Only Linux can tell that a file is open for writing, and only on a local disk, for your own files unless you're root. So a writer on another machine, or to another user's file, is missed if it pauses. So is one that closes the file and comes back to it.
 - Looking and deleting are separate steps. A change to either file in the instant between them is missed, and what was written to the original then is lost. For a change that keeps the size and the time, that instant starts at the comparison. Don't use `--remove` on a folder that's still being filled.
-- The packed file may be read back from memory, so a drive that lies about a sync, or stores the wrong bytes, isn't noticed.
+- With `--copy-others`, two runs in opposite directions at once can each delete the other's copy in that instant. And a folder that's mounted twice is taken for two, if the system gives its files different identities, so a file there passes for its own copy. Don't use `--remove` in either way.
+- The packed file or the copy may be read back from memory, so a drive that lies about a sync, or stores the wrong bytes, isn't noticed.
 - A later run with `--force` replaces a packed file whose original is gone, if another crown has taken its name. On a disk that ignores case, `A.stl` and `a.stl` are one name.
 
 ## The files that it packs
@@ -65,9 +75,9 @@ A huge shuffled file shrinks poorly. Above about 8 million triangles, or 2 milli
 | In src/ | Job |
 |-|-|
 | main | The command line |
-| crowns, drafts, places | Read and write one file |
+| crowns, copies, drafts, places | Read and write one file |
 | folders, listing, destinations, report | Work through a folder, on all cores |
-| comparing, removal | Tell whether an output is the same crown, and delete an original |
+| comparing, removal | Tell whether an output is the same crown or has the same bytes, and delete an original |
 | permissions | Keeps an output as private as its input |
 | archive | Wraps either version in checksums |
 | recipes | The 143 recipes for normals |
@@ -101,27 +111,30 @@ A huge shuffled file shrinks poorly. Above about 8 million triangles, or 2 milli
 - A packed file is at most 14 bytes larger than its original. Nothing else is proved about its size: a recipe's correction bits are a count for choosing it, and not the bits that are written.
 - `pack` only saves bytes that have passed the check below. In version 1, it only saves once it has read the original again and found the same bytes, unless that's a pipe or a device.
 - Without `--as-is`, `pack` only saves a file that has a header and all the triangles in its count, going by the header and the size that were packed. The test for that is proved to refuse no other file.
-- Packing and unpacking never call for a file to be replaced without `--force`, or before finding that it isn't the input. That the lookup and the save take a path to mean the same file is only tested, on 288 spellings. The one kind that they're known to disagree on, with a slash at its end, is proved never to be saved as a file.
-- Packing and unpacking never ask for a hidden file with a permission for group or others that the input file lacked when it was looked at, nor for one that inherits such a permission from the file that it replaces. A mode that's set on it afterward has none either. What the system makes of those calls, and of an access list, is only tested.
+- Packing, unpacking and copying never call for a file to be replaced without `--force`, or before finding that it isn't the input. That the lookup and the save take a path to mean the same file is only tested, on 288 spellings. The one kind that they're known to disagree on, with a slash at its end, is proved never to be saved as a file.
+- Packing, unpacking and copying never ask for a hidden file with a permission for group or others that the input file lacked when it was looked at, nor for one that inherits such a permission from the file that it replaces. A mode that's set on it afterward has none either. What the system makes of those calls, and of an access list, is only tested.
 - When a scan is restored in pieces, they go to a hidden file, which is only given its name after the decoder has finished without an error and a sync has succeeded.
-- An original is only deleted with `--remove`, and with `--force` only after all the packing. By then its packed file has been synced, read again and passed a comparison with it. After that comparison, it's been found to have the size, time and identity that were noted, and no writer that the system knows of. That the right folders are synced too, and that a scan's comparison reads the original, is only tested.
+- If a file stays as it is while it's copied, each of its bytes is written at its own place in a hidden file, and no others are, before that's given its name. If two files stay as they are, they're found to have the same bytes just if they do. Which path a copy goes to is only tested.
+- An original is only deleted with `--remove`, and with `--force` only after all the packing. By then its packed file or its copy has been synced, read again and passed a comparison with it, and a copy has been found to lie in another folder. After that comparison, it's been found to have the size, time and identity that were noted, and no writer that the system knows of. That the right folders are synced too, and that a scan's comparison reads the original, is only tested.
 - A new folder is never asked for with a permission that was noted as withheld. Noting what its counterpart lacks is only tested.
 - Given what became of each input, a report's exit code is 0 just if none failed, and 2 just if one failed other than as a refused packed file. `verify` only reads.
 
 **Checked on every run**
 - `pack` unpacks its own result and compares it with the original, byte for byte, before it saves anything. A scan is opened and restored by the calls that `unpack-all` makes, checksums and all, and compared with a second reading of the original. It's proved that the recorded pieces only pass if they fill the file and none differed. Reading and recording them is only tested.
 - `unpack` tests a 32-bit checksum of the packed file, and others of all that it restored, before the output appears.
+- Before a copy appears, its original is read again, and has to give the same 64-bit checksum, size and time.
 - Before anything is written to an output file, its real mode is found to have no permission to read or write that the input withholds.
 
 **Only tested**
 - That `pack` passes its own check, including on files with holes, repeated and collapsed triangles, NaNs and stray bytes.
 - Repeated corners are found, and version 2's vector recipes give the same bits as the plain ones.
 - Damaged and forged files are refused without a crash.
-- A kill, a power cut or a failing disk leaves the old output or the new one. With `--remove`, it leaves each crown as its original or as its packed file, and so do two runs at once.
-- Which files a folder's command takes, what its report says, the outputs' dates, and that no link below TO is followed.
+- A kill, a power cut or a failing disk leaves the old output or the new one. With `--remove`, it leaves each crown as its original or as its packed file, and so do two runs at once. Each other file is likewise left as its original or its copy, within the limits above.
+- That no input is replaced, or relied on as another's output, if FROM lies inside TO.
+- Which files a folder's command takes, with and without `--copy-others`, what its report says, the outputs' dates, and that no link below TO is followed.
 - Disks that ignore modes have only been simulated, and of those that ignore case, only the taking of turns is tested.
 - An output loses no other permission, and a replaced one keeps its owner, group and attributes. A refused run leaves every mode as it was.
-- A file that changes while it's packed is refused. But if its writer pauses for as long as the packing takes, only the header's count can show that it isn't finished.
+- A file that changes while it's packed or copied is refused. But if its writer pauses for as long as the packing takes, only the header's count can show that it isn't finished.
 - Files that version 1 and version 2 packed still open, including ones with several blocks and with full ones. This has only been tried on x86-64.
 - A few meaningless normals don't spoil the packing of the others.
 - The ratios, and that a million triangles reopen within a second, in both versions. No real scan was at hand to try.
