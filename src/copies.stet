@@ -72,7 +72,6 @@ fn fill(draft: Draft, original: io.File, size: Size) -> u64 {
 
   var checksum = xxh.Xxh64.new(), at = 0
   while at < size {
-    invariant 0 <= at <= size
     invariant every position in 0..at { was_written(position) }
     invariant every contents: List<u8> {
       if io.holds(original.name, contents) { at <= contents.size }
