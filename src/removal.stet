@@ -60,14 +60,8 @@ pub fn remove(pair: Pair) {
 
   // Since that comparison, it's been found to be as it was, and to have no writer.
   claim before io.Folder.remove(folder, name, _) {
-    after is_held_by(_, _, _) returned _ {
-      (any io.Folder.stat(looked_in, looked_at) returned some(found) {
-        identical(looked_in, folder) and looked_at == name and found == pair.seen
-      })
-        and any io.Folder.is_open_for_writing(asked_in, asked_of) returned answer {
-          identical(asked_in, folder) and asked_of == name and answer != true
-        }
-    }
+    (after comparing.restores_file(_, _) returned _ { is_at_rest(folder, name, pair.seen) })
+      and after comparing.have_same_bytes(_, _) returned _ { is_at_rest(folder, name, pair.seen) }
   }
 
   // Both folders are held open, so that as few calls as possible follow the last look at each file.
@@ -129,6 +123,15 @@ spec fn has_a_copy(pair: Pair) -> Bool {
 spec fn is_synced_output(file: io.File, pair: Pair) -> Bool {
   was_opened(file, pair.to, pair.output)
     and any io.File.sync(synced) returned _ { identical(synced, file) }
+}
+
+spec fn is_at_rest(folder: io.Folder, name: Str, seen: io.Stat) -> Bool {
+  (any io.Folder.stat(looked_in, looked_at) returned some(found) {
+    identical(looked_in, folder) and looked_at == name and found == seen
+  })
+    and any io.Folder.is_open_for_writing(asked_in, asked_of) returned answer {
+      identical(asked_in, folder) and asked_of == name and answer != true
+    }
 }
 
 spec fn is_at(folder: io.Folder, name: Str, top: Path, path: Str) -> Bool {
