@@ -47,7 +47,7 @@ Before an original is deleted, its packed file and the folders on the way to it 
 - Looking and deleting are separate steps. A change to either file in the instant between them is missed, and what was written to the original then is lost. For a change that keeps the size and the time, that instant starts at the comparison. Don't use `--remove` on a folder that's still being filled.
 - With `--copy-others`, two runs in opposite directions at once can each delete the other's copy in that instant. And a folder that's mounted twice is taken for two, if the system gives its files different identities, so a file there passes for its own copy. Don't use `--remove` in either way.
 - The packed file or the copy may be read back from memory, so a drive that lies about a sync, or stores the wrong bytes, isn't noticed.
-- A later run with `--force` replaces a packed file whose original is gone, if another crown has taken its name. On a disk that ignores case, `A.stl` and `a.stl` are one name.
+- A later run with `--force` replaces a packed file whose original is gone, if another crown has taken its name. With `--copy-others`, so does an outdated `a.stl.trp` that lay beside `a.stl`, even if you only repeat the command. On a disk that ignores case, `A.stl` and `a.stl` are one name.
 
 ## The files that it packs
 An 84-byte header is followed by 50 bytes for each triangle: a normal and three corners, each as three little-endian 32-bit floats, and then a 2-byte tag. Binary STL has the same layout. Any other file is restored exactly too, but may not shrink.
@@ -101,22 +101,30 @@ A huge shuffled file shrinks poorly. Above about 8 million triangles, or 2 milli
 | rice, symbols, bits | Turn all those choices into bits |
 
 ## What's proved, checked and tested
-**Proved**
-- Any normal, however meaningless, comes back from its corrections under every recipe, given the same prediction. That covers version 2's vector loops, which only leave a run's corrections out if each normal is its prediction. Version 2's loop that restores "the same as the normal before" is only tested.
-- Any coordinate comes back from its correction. In version 2, a group of 32 vertices is placed exactly, given its corrections, its parallelograms and the earlier vertices. A parallelogram only uses earlier vertices, given that vertices are numbered from 1 and a run adds at most 12,288, which is only tested.
-- Those proofs stop at the corrections. Turning them into bits and back, and putting groups, runs and blocks together, is checked on every run.
-- A corner is only given a vertex that has its very bits. In version 1 that's proved for a whole block, and in version 2 for each lookup, which also leaves the vertices in use alone.
-- Version 2 writes the recipe that needs the fewest correction bits of all 143, including those that it rules out untried, provided that its bounds hold. They do if a family's predictions are as close together as src/v2/bounds.stet says, which rests on how floats round, and is only tested: on odd shapes, 300,000 ordinary triangles, and the worst ones known.
-- Version 1 writes the recipe that needs the fewest correction bits of all 143, over every triangle of a run, though it gives up early on most.
+**Proved**, of the packed file
+- Any normal, however meaningless, comes back from its corrections under every recipe, given the same prediction. Version 2 only leaves a run's corrections out if each normal is its prediction. Its loop that restores "the same as the normal before" is only tested.
+- Any coordinate comes back from its correction. In version 2, a group of 32 vertices is placed exactly, given its corrections, its parallelograms and the earlier vertices. A parallelogram only uses earlier vertices, if they're numbered as expected. The numbering is only tested.
+- Those proofs stop at the corrections. Turning them into bits and back, and putting the whole file together, is checked on every run.
+- Two corners only count as one if all their bits match. In version 1 that's proved for a whole block, and in version 2 for each lookup, which also leaves the earlier corners alone.
+- Each run of triangles gets the recipe that needs the fewest correction bits, of all 143. Version 2 rules some out untried, by the bounds in src/v2/bounds.stet. That those hold is only tested: on odd shapes, 300,000 ordinary triangles, and the worst ones known.
 - A packed file is at most 14 bytes larger than its original. Nothing else is proved about its size: a recipe's correction bits are a count for choosing it, and not the bits that are written.
-- `pack` only saves bytes that have passed the check below. In version 1, it only saves once it has read the original again and found the same bytes, unless that's a pipe or a device.
-- Without `--as-is`, `pack` only saves a file that has a header and all the triangles in its count, going by the header and the size that were packed. The test for that is proved to refuse no other file.
-- Packing, unpacking and copying never call for a file to be replaced without `--force`, or before finding that it isn't the input. That the lookup and the save take a path to mean the same file is only tested, on 288 spellings. The one kind that they're known to disagree on, with a slash at its end, is proved never to be saved as a file.
-- Packing, unpacking and copying never ask for a hidden file with a permission for group or others that the input file lacked when it was looked at, nor for one that inherits such a permission from the file that it replaces. A mode that's set on it afterward has none either. What the system makes of those calls, and of an access list, is only tested.
-- When a scan is restored in pieces, they go to a hidden file, which is only given its name after the decoder has finished without an error and a sync has succeeded.
-- If a file stays as it is while it's copied, each of its bytes is written at its own place in a hidden file, and no others are, before that's given its name. If two files stay as they are, they're found to have the same bytes just if they do. Which path a copy goes to is only tested.
-- An original is only deleted with `--remove`, and with `--force` only after all the packing. By then its packed file or its copy has been synced, read again and passed a comparison with it, and a copy has been found to lie in another folder. After that comparison, it's been found to have the size, time and identity that were noted, and no writer that the system knows of. That the right folders are synced too, and that a scan's comparison reads the original, is only tested.
-- A new folder is never asked for with a permission that was noted as withheld. Noting what its counterpart lacks is only tested.
+
+**Proved**, of your files
+
+These proofs say what the program asks for, and in what order. The short functions that carry it out are only tested: those that write a piece to a hidden file, and those that look up or open a file below FROM or TO. So are which path each output goes to, and what the system makes of a call.
+- `pack` only saves bytes that have passed the check below. In version 1, it also waits until a second reading of the original has given the same bytes, unless that's a pipe or a device.
+- Without `--as-is`, `pack` only saves a file that has a header and all the triangles in its count. The test for that refuses no other file.
+- No file is replaced without `--force`, or before a lookup has found that it isn't the input. A name that ends with a slash is never saved as a file. That the lookup and the save take any other name to mean the same file is only tested, on 288 spellings.
+- An output's hidden file is never created with a permission for group or others that the input was seen to lack. Nor does it take one over from the file that it replaces. Access lists are only tested.
+- A new folder is never created with a permission that its counterpart was noted to lack. The noting is only tested.
+- A scan that's restored in pieces only gets its name once it's been decoded without an error, and synced.
+- If a file stays as it is while it's copied, all its bytes and no others are written, each in its place, before the copy gets its name. A copy is only read back with `--remove`.
+- The comparison of a file with its copy passes just if they have the same bytes, if neither changes meanwhile. That the report only says `same` after a comparison has passed is only tested, for crowns too.
+- An original is only deleted with `--remove`, and with `--force` only after all the packing. By then:
+  - Its packed file or its copy has been synced, read again and passed a comparison with it. That the right folders are synced too, and that a scan's comparison reads the original, is only tested.
+  - A copy has been found to lie in another folder.
+  - Since the comparison, the original has been found to have its earlier size, time and identity, and no writer that the system knows of.
+- It isn't proved that the packed file or the copy is still there when its original is deleted, or afterward. Another run can remove or replace it, as "What `--remove` can notice" says.
 - Given what became of each input, a report's exit code is 0 just if none failed, and 2 just if one failed other than as a refused packed file. `verify` only reads.
 
 **Checked on every run**
