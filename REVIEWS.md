@@ -30,3 +30,31 @@ Each was seen. All follow the ticket, or a limit that README.md or NOTES.md give
 - Odd and long names, dates from 1901 to 2400, hard links, links, pipes and folders in an output's place, a packed file cut short, limits on file size and open files, and piping `pack` into `unpack`.
 
 Not tried: a user other than root, a real FAT drive or share, a power cut, and a real scan. The choice of recipe was only read.
+
+## 2027-01-09, second review, of 3c8b4bf
+No new bug was found. The code hasn't changed since the review above, so its bug and its six points stand.
+
+### For the owner to decide
+Each was seen. The first four follow a ticket, or a limit that README.md gives. The first two lose data.
+1. **`--remove` deletes another user's file while it's still being written.** A writer had `lab/photo.jpg` open, and paused halfway. The file was another user's, and the run lacked root's privileges. `pack-all --copy-others --remove lab store` said `removed`, with exit code 0, and the second half was lost. That's an ordinary setup if the scanner has its own account, and a copy has no header's count to protect it. Should a file stay, or get a warning, when the system can't tell whether it's open?
+2. **A regular run with `--remove --force` replaces what it archived before.** After `notes.txt` was archived, `echo tuesday >> lab/notes.txt` made a new file of that name. The next run replaced the only copy of Monday's notes with that one line. The report said `removed` both times, so nothing shows that a file was replaced. README.md only warns of this for crowns. Should the report say when it replaces one?
+3. **A crown that's private through its folder or its access list becomes readable.**
+   - lab had mode 700 and its crown 644. With store made beforehand by `mkdir`, the packed file was 644 in a folder of 755, which anyone can read.
+   - A crown's access list let in one colleague and shut out its group, which shows as mode 640. The packed file was 640 with no list, so the whole group can read it.
+4. **`verify` doesn't cover copies.** After `--copy-others --remove`, I emptied an order form in store. `verify store` exited with 0, and counted it as ignored. Nothing can check a copy once its original is gone.
+5. **Version 2 can cost more space than README.md says,** which is up to 25% for a regular grid, and three times for a flat one. Each of these has about 100,000 triangles, and is compared with the same file piped into `pack`:
+   - A smooth grid with a spacing of 1/16, and heights rounded to 1/1024, was 65% larger. It still shrank 43 times.
+   - A flat grid on whole numbers was 5.5 times as large, at 6 KB.
+   - A crown written in four passes, each of every fourth triangle, was 59% larger. It shrank 8.8 times in place of 14.
+
+### Tried, with nothing found
+- **The choice of recipe.** A separate program in C costed all 143 recipes for 8,000 runs of 2,000 files, in both versions. They had mixed recipes, normals a few floats off, and tiny, huge and flattened shapes. The stored recipe was always a cheapest one.
+- **Other processors.** 1,000 files, half with NaNs and infinities, were packed to the same bytes and restored exactly by the code for AVX-512, for AVX2 and for plain x86-64. A million triangles reopened within 0.5 s with each, and on one core. Two files don't open under valgrind, but both do natively with AVX2, and valgrind gets the sign of zero wrong in fused multiply-adds.
+- **Exporters' habits.** 31 meshes that were doubled, two-sided, flipped, sorted, rounded or colored all shrank at least 5 times.
+- **Forged files.** Of 30,000 that were damaged and given a right outer checksum, each was refused or restored exactly, with no panic. One too large for memory failed alone.
+- **Permissions,** with root's privileges dropped: read-only and unreadable files and folders, folders that can only be written to, another owner's outputs, and odd umasks.
+- **Failing calls** in the built program, in 25 ways, such as a full disk, failed syncs, and no locks, hard links or dates. Each original stayed, or was reported as `removed` and came back exactly.
+- **Interruptions.** 150 runs with `--remove` were interrupted, ended or paused, and then repeated. 100 times, three ran at once in the same direction. Nothing was lost.
+- 2,015 names with invalid bytes or private characters, folders 1,200 deep, paths of 6,000 bytes, 14 spellings of FROM and TO, pipes that stall for 40 s, and a file that another program has a lease on.
+
+Still not tried: a real second account, a real FAT drive or share, a power cut, a processor other than x86-64, and a real scan.
