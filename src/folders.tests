@@ -1313,3 +1313,62 @@ test "however FROM and TO overlap, the report tells where each file's bytes are"
     }
   })
 }
+
+test "an outdated packed file doesn't replace the crown that an earlier run archived"
+    with scenarios {
+  (outdated, revised) = (digits("0123456789"), digits("9876543210"))
+  with_files([("old.stl", outdated), ("lab/a.stl", revised), ("revised/a.stl", revised)], () => {
+    expect run_command("pack old.stl lab/a.stl.trp") == CommandResult {}
+    command = "pack-all --copy-others --remove{each(" --force", "")} lab store"
+    first = expect_report(command, 2, [
+      "removed a.stl",
+      "failed a.stl.trp",
+      "1 done, 0 same, 1 failed, 0 ignored",
+    ])
+    second = expect_report("{copy_and_remove} --force", 2, [
+      "failed a.stl.trp",
+      "0 done, 0 same, 1 failed, 0 ignored",
+    ])
+    expect first.contains("--force won't help") and second == first
+    _ = expect_report("pack-all revised store", 0, [
+      "same a.stl",
+      "0 done, 1 same, 0 failed, 0 ignored",
+    ])
+  })
+}
+
+test "--force replaces any copy but a packed crown's" with scenarios {
+  files: [(Str, [u8])] = [
+    ("lab/B.TRI.TRP", "one\n"),
+    ("store/B.TRI.TRP", "two\n"),
+    ("lab/c.stl.trp", "one\n"),
+    ("store/c.stl.trp", "one\n"),
+    ("lab/d.stl.trp", "one\n"),
+    ("lab/e.trp", "one\n"),
+    ("store/e.trp", "two\n"),
+    ("lab/order.xml", "shade A2\n"),
+    ("store/order.xml", "shade A3\n"),
+  ]
+
+  with_files(files, () => {
+    _ = expect_report("{copy_others} --force", 2, [
+      "failed B.TRI.TRP",
+      "same c.stl.trp",
+      "copied d.stl.trp",
+      "copied e.trp",
+      "copied order.xml",
+      "3 done, 1 same, 1 failed, 0 ignored",
+    ])
+    expect holds("store/B.TRI.TRP", "two\n") and holds("store/e.trp", "one\n")
+  })
+}
+
+test "in unpack-all, it replaces a crown with a copy" with scenarios {
+  with_files([("store/a.stl", digits("0123456789")), ("lab/a.stl", digits("9876543210"))], () => {
+    _ = expect_report("unpack-all --copy-others --force store lab", 0, [
+      "copied a.stl",
+      "1 done, 0 same, 0 failed, 0 ignored",
+    ])
+    expect holds("lab/a.stl", digits("0123456789"))
+  })
+}
