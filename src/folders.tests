@@ -1372,3 +1372,50 @@ test "in unpack-all, it replaces a crown with a copy" with scenarios {
     expect holds("lab/a.stl", digits("0123456789"))
   })
 }
+
+// A number's bits say which of these are there. Each has a crown of its own, packed or not.
+const rival_files: List<Text> = [
+  "a/x.stl", "a/x.stl.trp", "a/X.STL.TRP", "a/y.Tri", "a/y.Tri.trp", "a/a/x.stl", "a/a/x.stl.trp",
+  "x.stl.trp",
+]
+
+test "however pack-all is repeated, each crown that it has archived is still there" (
+  present: u8,
+  options: [Bool; 4],
+  ignores_case: Bool,
+) with scenarios {
+  set_time_limit(120s)
+  (from, to) = each(("t/a", "store"), ("t/a", "t/a"), ("t/a", "t/a/a"), ("t/a", "t"))
+  with_files([("t/a/.keep", "")], () => {
+    main_host().edit_disk(disk => { disk.ignores_case = ignores_case })
+    var originals = Map<Text, List<u8>>()
+    for bit, name in rival_files {
+      if (present >> bit) % 2 == 0 { continue }
+      original = digits("{bit}".repeat(10))
+      is_packed = name.lower_ascii().ends_with(".trp")
+      on_machine(() => io.make_folders("t/a/a"))
+      on_machine(
+        () => io.Folder.open_to_edit("t")
+          .save(name, if is_packed { archive.pack(original) } else { original })
+      )
+      if not is_packed { originals["t/{name}"] = original }
+    }
+
+    var command = "pack-all {from} {to}", archived = List<List<u8>>()
+    for index, option in ["--force", "--remove", "--copy-others", "--as-is"] {
+      if options[index] { command.add(" {option}") }
+    }
+
+    for _ in 0..3 {
+      for line in run_command(command).stdout.lines() {
+        if line.cut(' ') is ("packed" | "same" | "removed", some(path))
+            and originals.get("{from}/{path}") is some(original) {
+          archived.push(original)
+        }
+      }
+
+      names = names_in(".")
+      expect archived.all(original => names.any(name => restores(name, original)))
+    }
+  })
+}
