@@ -1,8 +1,7 @@
 # Notes
 
 ## Open questions
-- **What should `--copy-others --remove` do if TO is FROM?** Each other file is then its own output, and so `same`. The ticket would have it deleted, but that's its only copy, and it may be a packed crown (rule 11). So it stays, and fails. The crowns are packed and removed as usual. So `--force` replaces an outdated `a.stl.trp` beside `a.stl`, which then fails as having changed.
-- **What if FROM lies inside TO, and one input's output is another input?** With `pack-all --copy-others lab/old lab`, `old/a.xml` goes to lab/old/a.xml, which is itself the input `a.xml`. Replacing that file could give its own copy the wrong bytes (rule 13), so it isn't replaced, even with `--force`. And since `--remove` deletes it, an input that's the `same` as it stays, and fails.
+None.
 
 ## Rules that must always hold
 1. I get back exactly the file that I packed, with its triangles in the same order and the same corner first in each.
@@ -20,6 +19,7 @@
 13. A copy has exactly its original's bytes.
 14. However a run with `--copy-others --remove` ends, each other file that it found is still there, within README.md's limits on what can be noticed: as its original, or as its copy. The one exception is a crown's outdated packed file, which `--force` replaces if TO is FROM.
 15. Without `--copy-others`, no other file is read, copied or removed as an input.
+16. Repeating a `pack-all` command never loses a crown that its earlier run archived, unless another crown has taken its name.
 
 ## Other rules
 - The file's size says how many triangles it has. The count in its header is kept, and only used to tell whether the file is incomplete.
@@ -37,6 +37,7 @@
 - A crown or a packed file that's too large for memory fails like any other, unless it's the only input. Then the run ends as `pack` does. A copy is made and compared in pieces, so it may have any size.
 - A copy is a new file like any other output, so it doesn't get its original's permission to execute, its owner or its attributes.
 - With `--copy-others`, `pack-all` copies packed files and `unpack-all` copies unpacked crowns, unchecked, as they do any other file.
+- If TO is FROM, `--copy-others --force` replaces an outdated `a.stl.trp` beside `a.stl`, which then fails as having changed.
 - An output that's a hard link to the file that would be copied is `same`, and `--remove` deletes the name in FROM.
 - Of two inputs with one output, the first in the report gets it. The second is `same` or fails, even with `--force`. That covers `a.stl.trp` and `a.stl.TRP`, `A.stl` and `a.stl` on FAT, and with `--copy-others`, `a.stl` and `a.stl.trp`.
 - On a disk that ignores modes, if a new folder would give group or others anything that its counterpart lacks, the inputs below it fail. Making the folder by hand gets round it.

@@ -35,7 +35,7 @@ Each file gets one core, unless it's the only one, so four cores hold up to five
 ### A case's other files
 With `--copy-others`, each plain file that has another ending is an input too, and is copied unchanged to the same path below TO. Links, pipes, devices and names that begin with a dot are still ignored, and so are the other files in TO if it's a subfolder of FROM.
 
-A copy's date, permissions and new folders follow the rules above. An output that has the same bytes is `same`, and any other is only replaced with `--force`. A file is never refused as incomplete, but it is if it changes while it's copied. An incomplete crown or a damaged packed file still fails, and isn't copied instead. `--remove` deletes a copied or `same` file as it does a crown.
+A copy's date, permissions and new folders follow the rules above. An output that has the same bytes is `same`, and any other is only replaced with `--force`. But in `pack-all`, a copy that ends in `.tri.trp` or `.stl.trp` never replaces a file, since that may be all that's left of a crown. A file is never refused as incomplete, but it is if it changes while it's copied. An incomplete crown or a damaged packed file still fails, and isn't copied instead. `--remove` deletes a copied or `same` file as it does a crown.
 
 If TO is FROM, each other file is `same`, and with `--remove` it stays and fails, since it's its own copy. If FROM lies inside TO, one input's output may be another input. That file is never replaced, and with `--remove` an input that's the same as it stays and fails.
 
@@ -47,7 +47,7 @@ Before an original is deleted, its packed file and the folders on the way to it 
 - Looking and deleting are separate steps. A change to either file in the instant between them is missed, and what was written to the original then is lost. For a change that keeps the size and the time, that instant starts at the comparison. Don't use `--remove` on a folder that's still being filled.
 - With `--copy-others`, two runs in opposite directions at once can each delete the other's copy in that instant. And a folder that's mounted twice is taken for two, if the system gives its files different identities, so a file there passes for its own copy. Don't use `--remove` in either way.
 - The packed file or the copy may be read back from memory, so a drive that lies about a sync, or stores the wrong bytes, isn't noticed.
-- A later run with `--force` replaces a packed file whose original is gone, if another crown has taken its name. With `--copy-others`, so does an outdated `a.stl.trp` that lay beside `a.stl`, even if you only repeat the command. On a disk that ignores case, `A.stl` and `a.stl` are one name.
+- A later run with `--force` replaces a packed file whose original is gone, if another crown has taken its name. On a disk that ignores case, `A.stl` and `a.stl` are one name.
 
 ## The files that it packs
 An 84-byte header is followed by 50 bytes for each triangle: a normal and three corners, each as three little-endian 32-bit floats, and then a 2-byte tag. Binary STL has the same layout. Any other file is restored exactly too, but may not shrink.
@@ -138,6 +138,7 @@ These proofs say what the program asks for, and in what order. The short functio
 - Repeated corners are found, and version 2's vector recipes give the same bits as the plain ones.
 - Damaged and forged files are refused without a crash.
 - A kill, a power cut or a failing disk leaves the old output or the new one. With `--remove`, it leaves each crown as its original or as its packed file, and so do two runs at once. Each other file is likewise left as its original or its copy, within the limits above.
+- That repeating `pack-all` keeps each crown that it has archived.
 - That no input is replaced, or relied on as another's output, if FROM lies inside TO.
 - Which files a folder's command takes, with and without `--copy-others`, what its report says, the outputs' dates, and that no link below TO is followed.
 - Disks that ignore modes have only been simulated, and of those that ignore case, only the taking of turns is tested.

@@ -28,6 +28,19 @@ table Direction | endings: [Str] {
 // Such an input is only listed with --copy-others.
 fn Direction.is_other(self, input: Str) -> Bool { not listing.has_ending(input, @endings) }
 
+// A file that's in such a copy's way may be all that's left of a crown that an earlier run removed.
+fn Direction.archives_a_packed_crown(self, input: Str) -> Bool {
+  self is :packing and listing.has_ending(input, Direction.unpacking.endings)
+}
+
+data NeverReplaced { exists: io.Error }
+
+NeverReplaced is Shown {
+  fn text(self) -> LogLine {
+    "{@exists}, and --force won't help, since a copy never replaces a packed crown"
+  }
+}
+
 fn Direction.output_for(self, input: Str) -> Text {
   if @is_other(input) { return input }
   match self {
@@ -62,7 +75,13 @@ pub fn pack_all(
   var handled = on_all_cores(run.batches(), (path, earlier) => attempt(path, () => {
     (original, seen, output) = run.prepare(path, force, earlier)
     outcome: Outcome = if run.direction.is_other(path) {
-      copy_other(original, output)
+      copy_other(original, output) catch io.Error(e) {
+        if e.reason is :exists and run.direction.archives_a_packed_crown(path) {
+          fail NeverReplaced { exists: e }
+        }
+
+        fail e
+      }
     } else if comparing.keep_if_packed(original, output, as_is) {
       :same
     } else {
@@ -143,7 +162,8 @@ fn Run.prepare(self, path: Str, force: Bool, earlier: [Handled]) -> (Place, io.S
   })
 
   if is_replaced { fail input.error(:changed) }
-  may_replace = force and not is_taken and not @is_among_inputs(path)
+  may_replace =
+    force and not (is_taken or @direction.archives_a_packed_crown(path) or @is_among_inputs(path))
   new_folders = @destination.new_folders_above(name)
   (input, seen, Output { place, may_replace, modified: seen.modified, new_folders })
 }
@@ -229,7 +249,7 @@ pub fn verify(folder: Path) -> Report {
 
 fn attempt(
   path: Str,
-  work: fn() -> Handled fails Damage | Incomplete | Kept | OutputIsInput | TooOpen | io.Error,
+  work: fn() -> Handled fails Damage | Incomplete | Kept | NeverReplaced | OutputIsInput | TooOpen | io.Error,
 ) -> Handled {
   work() catch failure {
     outcome: Outcome = match failure {
