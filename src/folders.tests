@@ -1419,3 +1419,20 @@ test "however pack-all is repeated, each crown that it has archived is still the
     }
   })
 }
+
+test "two runs in opposite directions don't each remove the other's copy" with scenarios {
+  with_files([], () => {
+    for operation in 1..1000 {
+      for folder in ["lab", "store"] { write_file("{folder}/a", "order") }
+      (_, other) = sim.pause_at_file_operation(
+        operation,
+        1m,
+        () => run_command(copy_and_remove),
+        _ => run_command("pack-all --copy-others --remove store lab"),
+      )
+
+      expect is_kept("a", "order")
+      if other is none { break }
+    }
+  })
+}

@@ -148,3 +148,14 @@ for files, options in (crowns, []), (cases, ["--copy-others"]):
         restore = [PROGRAM, "unpack-all", *options, "store", "lab"]
         subprocess.run(restore, stdout=subprocess.DEVNULL, check=os.path.exists("store"))
         assert all(Path(name).read_bytes() == contents for name, contents in files.items())
+
+for operands in ["lab store", "store lab"], ["lab/a store/a", "store lab"], ["lab store", "store shelf", "shelf lab"]:
+    begin(f"no file is lost to runs that chase each other: {', '.join(operands)}", {})
+    tops = {name.split("/")[0] for pair in operands for name in pair.split()}
+    for round in range(30):
+        put({f"{top}/a/{n}": b"%d" % n for top in tops for n in range(40)})
+        commands = [[PROGRAM, "pack-all", "--copy-others", "--remove", *pair.split()] for pair in operands]
+        runs = [subprocess.Popen(command, stdout=subprocess.DEVNULL, stderr=subprocess.DEVNULL) for command in commands]
+        assert all(run.wait(timeout=60) in (0, 2) for run in runs)
+        left = {(path.name, path.read_text()) for path in Path().rglob("*") if path.is_file()}
+        assert left == {(str(n), str(n)) for n in range(40)}, left
