@@ -20,6 +20,7 @@ None.
 14. However a run with `--copy-others --remove` ends, each other file that it found is still there, within README.md's limits on what can be noticed: as its original, or as its copy. The one exception is a crown's outdated packed file, which `--force` replaces if TO is FROM.
 15. Without `--copy-others`, no other file is read, copied or removed as an input.
 16. Repeating a `pack-all` command never loses a crown that its earlier run archived, unless another crown has taken its name.
+17. Two runs at once on one machine lose no file that they'd keep if run in turn.
 
 ## Other rules
 - The file's size says how many triangles it has. The count in its header is kept, and only used to tell whether the file is incomplete.
@@ -43,7 +44,8 @@ None.
 - On a disk that ignores modes, if a new folder would give group or others anything that its counterpart lacks, the inputs below it fail. Making the folder by hand gets round it.
 - The report and the failures' reasons are printed when all the work is done.
 - With both `--force` and `--remove`, no original is deleted until every output has been written.
-- On a disk that can't sync a folder, `--remove` keeps the originals, and they fail.
+- A run never waits for another's removal. An input stays and fails if another run is removing its output just then, or is removing an original whose output it is. Both inputs may fail. Names in one folder that differ only in case, or in spaces at their ends, count as one there.
+- On a disk that can't sync a folder, or lock a part of one, `--remove` keeps the originals, and they fail.
 - An original that fails only at its removal keeps its packed file or its copy. One that was removed just before a power cut may come back.
 - An existing output that can't be read counts as different. One that's a folder, a pipe or a device is never replaced or written to by a command on a folder.
 - A `same` output keeps its own time, and is only synced with `--remove`. If it has other hard links, they lose the permissions too. If the system refuses to change its mode, it's treated as on a disk that ignores modes.

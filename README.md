@@ -45,7 +45,8 @@ Files are copied in pieces. One of 5 GB takes 4 to 6 s and 13 MB of memory, and 
 Before an original is deleted, its packed file and the folders on the way to it are synced. The packed file is then read again, unpacked and compared with the original. A copy is synced and compared likewise. The original stays, and fails, if they differ, if it's been replaced or its size or time has changed since it was first read, or if it's open for writing. These are the limits:
 - Only Linux can tell that a file is open for writing, and only on a local disk, for your own files unless you're root. So a writer on another machine, or to another user's file, is missed if it pauses. So is one that closes the file and comes back to it.
 - Looking and deleting are separate steps. A change to either file in the instant between them is missed, and what was written to the original then is lost. For a change that keeps the size and the time, that instant starts at the comparison. Don't use `--remove` on a folder that's still being filled.
-- With `--copy-others`, two runs in opposite directions at once can each delete the other's copy in that instant. And a folder that's mounted twice is taken for two, if the system gives its files different identities, so a file there passes for its own copy. Don't use `--remove` in either way.
+- Runs on one machine never delete a file while another relies on it, even if they go in opposite directions. The input fails instead. They tell each other by locks on the folders, which a run on another machine, or of an older version, doesn't see. Such runs in opposite directions can each delete the other's copy.
+- A folder that's mounted twice is taken for two, if the system gives its files different identities. A file there then passes for its own copy, and the locks don't meet. Don't use `--remove` through both mounts.
 - The packed file or the copy may be read back from memory, so a drive that lies about a sync, or stores the wrong bytes, isn't noticed.
 - A later run with `--force` replaces a packed file whose original is gone, if another crown has taken its name. On a disk that ignores case, `A.stl` and `a.stl` are one name.
 
@@ -78,6 +79,7 @@ A huge shuffled file shrinks poorly. Above about 8 million triangles, or 2 milli
 | crowns, copies, drafts, places | Read and write one file |
 | folders, listing, destinations, report | Work through a folder, on all cores |
 | comparing, removal | Tell whether an output is the same crown or has the same bytes, and delete an original |
+| marks | Keeps one run from deleting what another relies on |
 | permissions | Keeps an output as private as its input |
 | archive | Wraps either version in checksums |
 | recipes | The 143 recipes for normals |
@@ -123,8 +125,9 @@ These proofs say what the program asks for, and in what order. The short functio
 - An original is only deleted with `--remove`, and with `--force` only after all the packing. By then:
   - Its packed file or its copy has been synced, read again and passed a comparison with it. That the right folders are synced too, and that a scan's comparison reads the original, is only tested.
   - A copy has been found to lie in another folder.
+  - Both names have been reserved against other runs, and the output has been found since. That a reservation keeps those runs out, and lasts until the deletion, is only tested.
   - Since the comparison, the original has been found to have its earlier size, time and identity, and no writer that the system knows of.
-- It isn't proved that the packed file or the copy is still there when its original is deleted, or afterward. Another run can remove or replace it, as "What `--remove` can notice" says.
+- It isn't proved that the packed file or the copy is still there when its original is deleted, or afterward. Another program can remove or replace it, and so can a later run, as "What `--remove` can notice" says.
 - Given what became of each input, a report's exit code is 0 just if none failed, and 2 just if one failed other than as a refused packed file. `verify` only reads.
 
 **Checked on every run**
@@ -138,6 +141,7 @@ These proofs say what the program asks for, and in what order. The short functio
 - Repeated corners are found, and version 2's vector recipes give the same bits as the plain ones.
 - Damaged and forged files are refused without a crash.
 - A kill, a power cut or a failing disk leaves the old output or the new one. With `--remove`, it leaves each crown as its original or as its packed file, and so do two runs at once. Each other file is likewise left as its original or its copy, within the limits above.
+- That two runs at once keep each file that they'd keep in turn, whichever went first.
 - That repeating `pack-all` keeps each crown that it has archived.
 - That no input is replaced, or relied on as another's output, if FROM lies inside TO.
 - Which files a folder's command takes, with and without `--copy-others`, what its report says, the outputs' dates, and that no link below TO is followed.

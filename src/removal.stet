@@ -4,6 +4,7 @@ import io
 import system { Disk, OpenFile }
 import ./comparing
 import ./damage { Damage }
+import ./marks
 import ./places
 
 // Why an original stays.
@@ -16,6 +17,7 @@ pub table Kept     | message: LogLine {
   copy_not_durable | "its copy's disk can't sync a folder"
   own_copy         | "its copy is the file itself"
   other_input      | "its output is another input"
+  other_run        | "another run relies on it, or is removing its output"
 }
 
 pub Kept is Shown {
@@ -33,6 +35,7 @@ pub fn remove(pair: Pair) {
   claim never uses files except [
     files.read,
     places.open_folder,
+    marks.reserve,
     io.File.sync,
     sync_name,
     io.Folder.remove,
@@ -58,13 +61,26 @@ pub fn remove(pair: Pair) {
     }
   }
 
+  // Both have been reserved against other runs, and the output has been found in place since.
+  claim before io.Folder.remove(folder, name, _) {
+    (any marks.reserve(home, going, store, needed) returned true {
+      identical(home, folder) and going == name and is_at(store, needed, pair.to, pair.output)
+    })
+      and after marks.reserve(_, _, store, needed) returned _ {
+        any io.Folder.stat(looked_in, looked_at) returned some(_) {
+          identical(looked_in, store) and looked_at == needed
+        }
+      }
+  }
+
   // Since that comparison, it's been found to be as it was, and to have no writer.
   claim before io.Folder.remove(folder, name, _) {
     (after comparing.restores_file(_, _) returned _ { is_at_rest(folder, name, pair.seen) })
       and after comparing.have_same_bytes(_, _) returned _ { is_at_rest(folder, name, pair.seen) }
   }
 
-  // Both folders are held open, so that as few calls as possible follow the last look at each file.
+  // Both folders are held open, so that as few calls as possible follow the last look at each file,
+  // and their marks last until the end.
   ((parent, name), (output_parent, output_name)) =
     (places.split(pair.original), places.split(pair.output))
   (folder, store) =
@@ -75,6 +91,7 @@ pub fn remove(pair: Pair) {
   output = store.open(output_name)
   before = output.stat()
   if pair.is_copy and is_own_copy(folder, store, output, pair.seen) { fail Kept.own_copy }
+  if not marks.reserve(folder, name, store, output_name) { fail Kept.other_run }
   output.sync()
   sync_name(pair.to, pair.output, if pair.is_copy { :copy_not_durable } else { :not_durable })
 
