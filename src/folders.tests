@@ -1515,3 +1515,27 @@ fn start_with(files: [(Text, List<u8>)]) {
 
   for (path, contents) in files { write_file(path, contents) }
 }
+
+// From then on, the system can't tell whether the file is open.
+fn give_to_another_user(path: Path) {
+  on_machine(() => file_details.chown(path, 5, none))
+  main_host().edit_disk(disk => { disk.user = 7 })
+}
+
+test "another user's half-written file stays, with its copy, until it has been left alone"
+    with scenarios {
+  with_files([("lab/photo.jpg", "first half")], () => {
+    writer = on_machine(() => io.open_to_write("lab/photo.jpg"))
+    give_to_another_user("lab/photo.jpg")
+    lines = ["failed photo.jpg", "0 done, 0 same, 1 failed, 0 ignored"]
+    expect expect_report(copy_and_remove, 2, lines).contains("try again later")
+    expect holds("store/photo.jpg", "first half")
+    on_machine(() => writer.write_at(10, ", second half"))
+    scenarios.wait(11m)
+    _ = expect_report("{copy_and_remove} --force", 0, [
+      "removed photo.jpg",
+      "1 done, 0 same, 0 failed, 0 ignored",
+    ])
+    expect holds("store/photo.jpg", "first half, second half")
+  })
+}
