@@ -1539,3 +1539,29 @@ test "another user's half-written file stays, with its copy, until it has been l
     expect holds("store/photo.jpg", "first half, second half")
   })
 }
+
+test "an original is removed just if it's known to have no writer, or its time is far from now" (
+  is_open: Bool,
+  is_ours: Bool,
+  has_output: Bool,
+  force: Bool,
+) with scenarios {
+  set_time_limit(120s)
+  name = each("a.stl", "a.jpg")
+  age = each(0, 599, 601, 9_000_000_000) * each(1, -1)
+  path: Path = "lab/{name}"
+  with_files([("lab/{name}", small)], () => {
+    writer = if is_open { on_machine(() => io.open_to_write(path)) } else { none }
+    time =
+      FileTime.from_seconds(on_machine(() => FileTime.of(Clock.now())).seconds - age, 500_000_000)
+    on_machine(() => file_details.set_times(path, time, time))
+    if not is_ours { give_to_another_user(path) }
+    if has_output { expect run_command(copy_others).exit_code == 0 }
+    outcome = run_command(copy_and_remove + if force { " --force" } else { "" })
+    stays = if is_ours { is_open } else { age.abs() <= 600 }
+    expect holds("lab/{name}", small) == stays and outcome.exit_code == 2 * Int(stays)
+    expect outcome.stderr.contains("try again later") == (stays and not is_ours)
+    expect restores("store/a.stl.trp", small) or holds("store/a.jpg", small)
+    _ = take writer
+  })
+}
