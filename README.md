@@ -43,7 +43,7 @@ Files are copied in pieces. One of 5 GB takes 4 to 6 s and 13 MB of memory, and 
 
 ### What `--remove` can notice
 Before an original is deleted, its packed file and the folders on the way to it are synced. The packed file is then read again, unpacked and compared with the original. A copy is synced and compared likewise. The original stays, and fails, if they differ, if it's been replaced or its size or time has changed since it was first read, or if it's open for writing. These are the limits:
-- Only Linux can tell that a file is open for writing, and only on a local disk, for your own files unless you're root. So a writer on another machine, or to another user's file, is missed if it pauses. So is one that closes the file and comes back to it.
+- Only Linux can tell that a file is open for writing, and only on a local disk, for your own files unless you're root. Where it can't tell, an original stays and fails if its modification time is within ten minutes of now, before or after. Its output is kept, so try again later. A longer pause is missed, and so is a writer that sets an old time, or whose clock is further out. Where it can tell, a writer that closes the file and comes back to it is missed.
 - Looking and deleting are separate steps. A change to either file in the instant between them is missed, and what was written to the original then is lost. For a change that keeps the size and the time, that instant starts at the comparison. Don't use `--remove` on a folder that's still being filled.
 - Runs on one machine never delete a file while another relies on it, even if they go in opposite directions. The input fails instead. They tell each other by locks on the folders, which a run on another machine, or of an older version, doesn't see. Such runs in opposite directions can each delete the other's copy.
 - A folder that's mounted twice is taken for two, if the system gives its files different identities. A file there then passes for its own copy, and the locks don't meet. Don't use `--remove` through both mounts.
@@ -126,7 +126,7 @@ These proofs say what the program asks for, and in what order. The short functio
   - Its packed file or its copy has been synced, read again and passed a comparison with it. That the right folders are synced too, and that a scan's comparison reads the original, is only tested.
   - A copy has been found to lie in another folder.
   - Both names have been reserved against other runs, and the output has been found since. That a reservation keeps those runs out, and lasts until the deletion, is only tested.
-  - Since the comparison, the original has been found to have its earlier size, time and identity, and no writer that the system knows of.
+  - Since the comparison, the original has been found to have its earlier size, time and identity, and no writer. If the system couldn't tell, its time has been found not to be recent. That this means ten minutes is only tested.
 - It isn't proved that the packed file or the copy is still there when its original is deleted, or afterward. Another program can remove or replace it, and so can a later run, as "What `--remove` can notice" says.
 - Given what became of each input, a report's exit code is 0 just if none failed, and 2 just if one failed other than as a refused packed file. `verify` only reads.
 

@@ -1,7 +1,7 @@
 // Deletes an original, once it's certain that nothing is lost with it.
 import file_details
 import io
-import system { Disk, OpenFile }
+import system { Disk, FileTime, OpenFile }
 import ./comparing
 import ./damage { Damage }
 import ./marks
@@ -11,6 +11,7 @@ import ./places
 pub table Kept     | message: LogLine {
   changed          | "it has changed since it was read"
   open             | "it's open for writing"
+  may_be_open      | "it's recent, and the system can't tell whether it's open for writing"
   not_restored     | "its packed file doesn't restore it now"
   not_durable      | "its packed file's disk can't sync a folder"
   not_copied       | "its copy doesn't have its bytes now"
@@ -21,8 +22,14 @@ pub table Kept     | message: LogLine {
 }
 
 pub Kept is Shown {
-  fn text(self) -> LogLine { "{@message}, so it wasn't removed" }
+  fn text(self) -> LogLine {
+    if self is :may_be_open { return "{@message}, so it wasn't removed: try again later" }
+    "{@message}, so it wasn't removed"
+  }
 }
+
+// A writer that can't be seen is taken to pause for no longer than this.
+const longest_pause = 10m
 
 // An original below `from`, what it was like before it was read, and its output below `to`. That's
 // its packed file, or else its copy.
@@ -73,7 +80,8 @@ pub fn remove(pair: Pair) {
       }
   }
 
-  // Since that comparison, it's been found to be as it was, and to have no writer.
+  // Since that comparison, it's been found to be as it was, and to have no writer. If the system
+  // can't tell, it has been left alone for long enough.
   claim before io.Folder.remove(folder, name, _) {
     (after comparing.restores_file(_, _) returned _ { is_at_rest(folder, name, pair.seen) })
       and after comparing.have_same_bytes(_, _) returned _ { is_at_rest(folder, name, pair.seen) }
@@ -87,7 +95,7 @@ pub fn remove(pair: Pair) {
     (places.open_folder(pair.from, parent), places.open_folder(pair.to, output_parent))
 
   // A writer that's there now could finish unnoticed through a mapping, after the comparison.
-  if folder.is_open_for_writing(name) == true { fail Kept.open }
+  check_no_writer(folder, name, pair.seen.modified)
   output = store.open(output_name)
   before = output.stat()
   if pair.is_copy and is_own_copy(folder, store, output, pair.seen) { fail Kept.own_copy }
@@ -98,7 +106,7 @@ pub fn remove(pair: Pair) {
   original = folder.open(name)
   is_held = is_held_by(output, original, pair.is_copy)
   is_in_place = store.stat(output_name) == before
-  if folder.is_open_for_writing(name) == true { fail Kept.open }
+  check_no_writer(folder, name, pair.seen.modified)
   if folder.stat(name) != pair.seen { fail Kept.changed }
   if not (is_held and is_in_place) {
     fail if pair.is_copy { Kept.not_copied } else { Kept.not_restored }
@@ -106,6 +114,18 @@ pub fn remove(pair: Pair) {
 
   // If a power cut brings it back, no harm is done. A sync could only fail with it already gone.
   folder.remove(name, durable: false)
+}
+
+fn check_no_writer(folder: io.Folder, name: Str, modified: FileTime) {
+  match folder.is_open_for_writing(name) {
+    some(is_open) => if is_open { fail Kept.open }
+    none => if is_recent(modified, Clock.now()) { fail Kept.may_be_open }
+  }
+}
+
+// A time after now counts too, since a share's clock may be ahead.
+fn is_recent(time: FileTime, now: Moment) -> Bool {
+  FileTime.of(now - longest_pause) <= time <= FileTime.of(now + longest_pause)
 }
 
 fn is_held_by(output: io.File, original: io.File, is_copy: Bool) -> Bool {
@@ -147,7 +167,10 @@ spec fn is_at_rest(folder: io.Folder, name: Str, seen: io.Stat) -> Bool {
     identical(looked_in, folder) and looked_at == name and found == seen
   })
     and any io.Folder.is_open_for_writing(asked_in, asked_of) returned answer {
-      identical(asked_in, folder) and asked_of == name and answer != true
+      identical(asked_in, folder)
+        and asked_of == name
+        and (answer == false
+          or answer is none and any Clock.now() returned now { not is_recent(seen.modified, now) })
     }
 }
 
