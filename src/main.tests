@@ -700,3 +700,17 @@ test "two runs that replace one output leave a private crown private" with scena
     }
   })
 }
+
+fn set_group(path: Path, group: Int) { on_machine(() => file_details.chown(path, none, group)) }
+
+test "an output in another group only gets what its input gives everyone" with scenarios {
+  (given, expected) = each((0o640, 0o600), (0o664, 0o644), (0o644, 0o644), (0o604, 0o600))
+  with_tool(() => {
+    main_host().edit_disk(disk => { disk.default_umask = 0o002 })
+    command = prepare(each("pack", "unpack"), one_crown, each(Output.all), 0o664)
+    set_mode("a", given)
+    set_group("a", 1234)
+    expect run_command(command) == CommandResult {} and mode_of("b") == expected
+    expect on_machine(() => file_details.metadata("b", true))?.group == 0
+  })
+}

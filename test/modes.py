@@ -28,9 +28,9 @@ def old_output(folder="."):
     return path
 
 
-def access_list(mask, others):
+def access_list(mask, others, group=4):
     """Lets user 77 read and write, as far as the mask allows."""
-    entries = [(1, 6, -1), (2, 6, 77), (4, 4, -1), (0x10, mask, -1), (0x20, others, -1)]
+    entries = [(1, 6, -1), (2, 6, 77), (4, group, -1), (0x10, mask, -1), (0x20, others, -1)]
     return struct.pack("<I", 2) + b"".join(struct.pack("<HHi", *entry) for entry in entries)
 
 
@@ -75,6 +75,16 @@ def check_attributes(verb, given):
     assert mode("shared/output") == 0o640 and ACCESS_LIST not in os.listxattr("shared/output")
 
 
+def check_listed_input(verb, given):
+    print("  an input's access list may shut out its group", flush=True)
+    os.setxattr(given, ACCESS_LIST, access_list(4, 0, group=0))
+    assert mode(given) == 0o640
+    run(verb, given, old_output())
+    os.removexattr(given, ACCESS_LIST)
+    given.chmod(0o640)
+    assert mode("output") == 0o600
+
+
 os.umask(0o022)
 crown, packed = Path("crown"), Path("packed")
 for count in 100, 9000:
@@ -86,6 +96,7 @@ for count in 100, 9000:
         check_streams(verb, given, result.read_bytes())
         try:
             check_attributes(verb, given)
+            check_listed_input(verb, given)
         except OSError as error:
             if error.errno != errno.EOPNOTSUPP:
                 raise
