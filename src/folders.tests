@@ -8,7 +8,7 @@ import server/scenarios {
   CommandResult, main_host, power_loss, read_file, read_file_bytes, run_command, write_file,
 }
 import ./main
-import ./samples { crown, file_of }
+import ./samples { allowed, crown, file_of }
 
 fn with_files(files: [(Str, [u8])], scene: fn()) {
   scenarios.run(main.main, autostart: false, files: files, scene)
@@ -1563,5 +1563,80 @@ test "an original is removed just if it's known to have no writer, or its time i
     expect outcome.stderr.contains("try again later") == (stays and not is_ours)
     expect restores("store/a.stl.trp", small) or holds("store/a.jpg", small)
     _ = take writer
+  })
+}
+
+type Existing = nothing | different | alike
+
+fn set_access(path: Path, mode: Int, group: Int) {
+  on_machine(() => file_details.chown(path, none, group))
+  set_mode(path, mode)
+}
+
+test "at no moment can a group use what's below TO, unless it could use its counterpart" (
+  existing: Existing,
+  modes: [u8; 4],
+  in_lab: [Bool; 5],
+) with scenarios {
+  set_time_limit(120s)
+  [top, inner, file, old_mode] = modes.map(mode => Int(mode) & 0o077) else panic("there are four")
+  [top_group, inner_group, file_group, old_group, own_group] =
+    in_lab.map(is_in => 5 * Int(is_in)) else panic("there are five")
+  (packed, other) = (archive.pack(small), copy "order".bytes)
+  (verb, name, given, result, made) = each(
+    ("pack-all", "b.stl", small, "b.stl.trp", packed),
+    ("unpack-all", "b.stl.trp", packed, "b.stl", small),
+    ("pack-all", "b.xml", other, "b.xml", other),
+  )
+
+  output: Path = "store/a/{result}"
+  with_files([("lab/a/{name}", given)], () => {
+    set_access("lab", 0o700 | top, top_group)
+    set_access("lab/a", 0o700 | inner, inner_group)
+    set_access("lab/a/{name}", 0o600 | file, file_group)
+    main_host().edit_disk(disk => {
+      disk.default_umask = 0
+      disk.group = own_group
+    })
+
+    for operation in 1..1000 {
+      on_machine(() => io.remove_tree("store"))
+      if existing is not :nothing {
+        write_file("store/a/{result}", if existing is :alike { made[..] } else { "old".bytes })
+        set_access(output, 0o600 | old_mode, old_group)
+      }
+
+      (outcome, seen) = sim.pause_at_file_operation(
+        operation,
+        1m,
+        () => run_command("{verb} --copy-others --force lab store"),
+        _ => on_machine(() => io.walk(".", below => below != "lab").filter_map(entry => {
+          found = try file_details.metadata_in(io.Folder.open_to_read("."), entry.name)
+          (copy entry.name, found)
+        })),
+      )
+
+      expect outcome.exit_code == 0
+      (group, usual) = if existing is :nothing { (own_group, 0o066) } else { (old_group, old_mode) }
+      expect mode_of(output) == (0o600 | (usual & allowed(file, group == file_group)))
+      expect details_of(output)?.group == group
+      if existing is :nothing {
+        expect mode_of("store") == (0o700 | allowed(top, own_group == top_group))
+        expect mode_of("store/a") == (0o700 | allowed(inner, own_group == inner_group))
+      }
+
+      expect names_in(".")
+        == ["lab", "lab/a", "lab/a/{name}", "store", "store/a", "store/a/{result}"]
+      for (path, found) in seen else break {
+        if path == "lab" or (existing is not :nothing and not path.contains("/.")) { continue }
+        (mode, its_group) = match path {
+          "store" => (top, top_group)
+          "store/a" => (inner, inner_group)
+          else => (file, file_group)
+        }
+
+        expect (found.mode & 0o077 & ~allowed(mode, found.group == its_group)) == 0
+      }
+    }
   })
 }

@@ -9,7 +9,7 @@ import server/scenarios {
   run_command, write_file,
 }
 import ./archive
-import ./samples { crown, file_of, shuffled }
+import ./samples { allowed, crown, file_of, shuffled }
 
 // This is long enough to have a header, and what it has there is no count.
 const one_crown: Text = "one crown".pad_end(84)
@@ -712,5 +712,47 @@ test "an output in another group only gets what its input gives everyone" with s
     set_group("a", 1234)
     expect run_command(command) == CommandResult {} and mode_of("b") == expected
     expect on_machine(() => file_details.metadata("b", true))?.group == 0
+  })
+}
+
+test "at no moment can a group use an output or its draft, unless it could use the input" (
+  output: Output,
+  modes: [u8; 3],
+  in_lab: [Bool; 3],
+  is_scan: Bool,
+) with scenarios {
+  set_time_limit(120s)
+  [given, old_mode, umask] = modes.map(mode => Int(mode) & 0o077) else panic("there are three")
+  [input_group, old_group, new_group] = in_lab.map(is_in => 5 * Int(is_in)) else panic("likewise")
+  (verb, is_replaced) = (each("pack", "unpack"), output is :replaced | :linked)
+  with_tool(() => {
+    main_host().edit_disk(disk => { disk.default_umask = umask })
+    set_group(".", new_group)
+    set_mode(".", 0o2755)  // So new files get the folder's group.
+    for operation in 1..1000 {
+      command =
+        prepare(verb, if is_scan { scan } else { one_crown.bytes }, output, 0o600 | old_mode)
+      set_mode("a", 0o600 | given)
+      set_group("a", input_group)
+      if is_replaced { set_group("b", old_group) }
+      (outcome, seen) = sim.pause_at_file_operation(
+        operation,
+        1m,
+        () => run_command(command),
+        _ => file_names()
+          .filter(name => read_file(name) != "another")
+          .filter_map(name => on_machine(() => file_details.metadata("./{name}", false))),
+      )
+
+      group = if is_replaced { old_group } else { new_group }
+      usual = if is_replaced { old_mode } else { 0o066 & ~umask }
+      expect outcome == CommandResult {}
+      expect mode_of("b") == (0o600 | (usual & allowed(given, group == input_group)))
+      expect on_machine(() => file_details.metadata("b", true))?.group == group
+      files = seen else break
+      expect files.all(
+        file => (file.mode & 0o077 & ~allowed(given, file.group == input_group)) == 0
+      )
+    }
   })
 }

@@ -142,3 +142,9 @@ pub fn file_of(triangles: [Triangle]) -> List<u8> {
   header.put_le32(u32(triangles.size))
   header + records_of(triangles)
 }
+
+// What an output may give its group and others, if its input has this mode.
+pub fn allowed(mode: Int, is_same_group: Bool) -> Int {
+  (group, others) = (mode / 8 % 8, mode % 8)
+  if is_same_group { 8 * group + others } else { 9 * (group & others) }
+}
