@@ -11,7 +11,11 @@ A byte-exact compressor for files of loose triangles, such as a dental laborator
 
 An output that exists is only replaced with `--force`. The exit code is 1 if a packed file is refused, and 2 for a wrong command line or a file that can't be read or written, such as one that's incomplete or changes while it's packed.
 
-A private crown stays private. The output, and the hidden file that it's first written to, loses each permission for its group and for others that the input file lacks. Otherwise a new output follows the umask, and a replaced one keeps its mode. Only mode bits count, so the output may belong to a different group than the input. A pipe or a device as input restricts nothing, and a device as output keeps its mode. An output is refused if its disk would give it such a permission to read or write anyway, as FAT may. An extra permission to execute is let off there.
+A private crown stays private. The output, and the hidden file that it's first written to, loses each permission for its group and for others that the input file lacks. Otherwise a new output follows the umask, and a replaced one keeps its mode. A pipe or a device as input restricts nothing, and a device as output keeps its mode. An output is refused if its disk would give it such a permission to read or write anyway, as FAT may. An extra permission to execute is let off there.
+
+If an output's group differs from its input's, or the input has an access list, the input counts as giving group and others only what its mode gives both. So 640 counts as 600, 664 as 644, and 644 stays. It's the same if the output's own access list lets another group in. That goes for every command, and for new folders and `same` outputs too. No output's group is changed to suit. These are the limits:
+- A list that shuts someone out of a file that everyone else may read isn't carried over. Nor is the privacy of a folder whose counterpart already exists.
+- Only Linux's own access lists are seen, and not those of a Mac, or of NFS 4 or SMB.
 
 ## Whole folders
     tmp/main pack-all --remove lab store    # lab/a/b.stl becomes store/a/b.stl.trp
@@ -117,8 +121,8 @@ These proofs say what the program asks for, and in what order. The short functio
 - `pack` only saves bytes that have passed the check below. In version 1, it also waits until a second reading of the original has given the same bytes, unless that's a pipe or a device.
 - Without `--as-is`, `pack` only saves a file that has a header and all the triangles in its count. The test for that refuses no other file.
 - No file is replaced without `--force`, or before a lookup has found that it isn't the input. A name that ends with a slash is never saved as a file. That the lookup and the save take any other name to mean the same file is only tested, on 288 spellings.
-- An output's hidden file is never created with a permission for group or others that the input was seen to lack. Nor does it take one over from the file that it replaces. Access lists are only tested.
-- A new folder is never created with a permission that its counterpart was noted to lack. The noting is only tested.
+- An output's hidden file is never created with a permission for group or others that the input was seen to lack. Nor does it take one over from the file that it replaces. It's only created with a permission that the input doesn't give everyone once a file has been found to have the input's group. That this file is a fair sample of the output is only tested, and so are access lists.
+- The same goes for a new folder, and what its counterpart was noted to lack. The noting is only tested.
 - A scan that's restored in pieces only gets its name once it's been decoded without an error, and synced.
 - If a file stays as it is while it's copied, all its bytes and no others are written, each in its place, before the copy gets its name. A copy is only read back with `--remove`.
 - The comparison of a file with its copy passes just if they have the same bytes, if neither changes meanwhile. That the report only says `same` after a comparison has passed is only tested, for crowns too.
@@ -134,7 +138,7 @@ These proofs say what the program asks for, and in what order. The short functio
 - `pack` unpacks its own result and compares it with the original, byte for byte, before it saves anything. A scan is opened and restored by the calls that `unpack-all` makes, checksums and all, and compared with a second reading of the original. It's proved that the recorded pieces only pass if they fill the file and none differed. Reading and recording them is only tested.
 - `unpack` tests a 32-bit checksum of the packed file, and others of all that it restored, before the output appears.
 - Before a copy appears, its original is read again, and has to give the same 64-bit checksum, size and time.
-- Before anything is written to an output file, its real mode is found to have no permission to read or write that the input withholds.
+- Before anything is written to an output file, its real mode is found to have no permission to read or write that the input withholds from a file of its group.
 
 **Only tested**
 - That `pack` passes its own check, including on files with holes, repeated and collapsed triangles, NaNs and stray bytes.
@@ -146,7 +150,7 @@ These proofs say what the program asks for, and in what order. The short functio
 - That no input is replaced, or relied on as another's output, if FROM lies inside TO.
 - Which files a folder's command takes, with and without `--copy-others`, what its report says, the outputs' dates, and that no link below TO is followed.
 - Disks that ignore modes have only been simulated, and of those that ignore case, only the taking of turns is tested.
-- An output loses no other permission, and a replaced one keeps its owner, group and attributes. A refused run leaves every mode as it was.
+- A `same` output is narrowed for its own group. An output loses no other permission, and a replaced one keeps its owner, group and attributes. A refused run leaves every mode as it was.
 - A file that changes while it's packed or copied is refused. But if its writer pauses for as long as the packing takes, only the header's count can show that it isn't finished.
 - Files that version 1 and version 2 packed still open, including ones with several blocks and with full ones. This has only been tried on x86-64.
 - A few meaningless normals don't spoil the packing of the others.

@@ -4,7 +4,7 @@ import ./archive
 import ./copies { piece_size }
 import ./damage { Damage }
 import ./drafts { Output }
-import ./permissions { withheld_by }
+import ./permissions { privacy_of }
 import ./places { Place }
 import ./records { Incomplete }
 import ./v2/checking { Mismatch }
@@ -43,7 +43,7 @@ fn keep_if(
   // An output that's kept only ever loses permissions.
   claim never uses files except [files.read, Place.open_to_manage, permissions.narrow]
 
-  (before, withheld) = (input.stat(), withheld_by(input))
+  (before, privacy) = (input.stat(), privacy_of(input))
   file = {
     existing = output.place.open_to_manage()
     if not is_same(existing) { return false }
@@ -53,7 +53,10 @@ fn keep_if(
   }
 
   if input.stat() != before { fail input.error(:changed) }
-  permissions.narrow(file, withheld | withheld_by(input))
+
+  // A file that's its own copy lets nobody new in, and narrowing it would shut its users out.
+  if before is some(stat) and stat.is_same_file(file.stat()) { return true }
+  permissions.narrow(file, privacy.together_with(privacy_of(input)).withheld_from(file.handle))
   true
 }
 

@@ -3,7 +3,7 @@ import io
 import xxh
 import ./crowns { OutputIsInput }
 import ./drafts { Draft, Output }
-import ./permissions { withheld_by }
+import ./permissions { Privacy, privacy_of }
 import ./places { Place }
 
 pub const piece_size = 256 * 1024
@@ -41,12 +41,12 @@ pub fn make(from: Place, to: Output) {
   if from.is_same_file(to.place) { fail OutputIsInput {} }
   before = from.stat() else fail from.error(:missing)
   (original, size) = (from.open(), Size(before.size))
-  output = crowns.output_for(from, to, 0)
+  output = crowns.output_for(from, to, Privacy {})
   draft = drafts.begin(output, size) else fail to.place.error(:not_file)
   crowns.publish_after(draft, () => {
     written = fill(draft, original, size)
     if checksum_of(original) != written or from.stat() != before { fail from.error(:changed) }
-    draft.narrow(withheld_by(from))
+    draft.narrow(privacy_of(from))
   })
 }
 

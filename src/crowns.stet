@@ -2,7 +2,7 @@
 import io
 import ./archive
 import ./drafts { Draft, Output }
-import ./permissions { Withheld, withheld_by }
+import ./permissions { Privacy, privacy_of }
 import ./damage { Damage }
 import ./places { Place }
 import ./records
@@ -36,17 +36,17 @@ pub fn pack(from: Place, to: Output, as_is: Bool, start_cores: fn()) {
   claim before drafts.save(_, bytes) { as_is or holds_a_complete_file(bytes) }
 
   if from.is_same_file(to.place) { fail OutputIsInput {} }
-  withheld = withheld_by(from)
+  privacy = privacy_of(from)
   packed = read_and_pack(from, as_is, start_cores)
-  drafts.save(output_for(from, to, withheld), packed)
+  drafts.save(output_for(from, to, privacy), packed)
 }
 
-// `withheld` is from before the input was read. It's looked at again, since it may have been made
+// `privacy` is from before the input was read. It's looked at again, since it may have been made
 // private meanwhile, or replaced just before the reading.
-pub fn output_for(from: Place, to: Output, withheld: Withheld) -> Output {
+pub fn output_for(from: Place, to: Output, privacy: Privacy) -> Output {
   // An output is only given the input's time if that's the time of what was read.
   if to.modified is not none and from.stat()?.modified != to.modified { fail from.error(:changed) }
-  Output { ..to, withheld: withheld | withheld_by(from) }
+  Output { ..to, privacy: privacy.together_with(privacy_of(from)) }
 }
 
 pub spec fn may_write(output: Output, from: Place, to: Output) -> Bool {
@@ -56,8 +56,10 @@ pub spec fn may_write(output: Output, from: Place, to: Output) -> Bool {
 }
 
 pub spec fn is_as_private(output: Output, from: Place) -> Bool {
-  withheld_by(from) returned _
-    and every withheld_by(_) returned withheld { (withheld & ~output.withheld) == 0 }
+  privacy_of(from) returned _ and every privacy_of(_) returned seen {
+    needed = if seen.group == output.privacy.group { seen.withheld } else { seen.strictest() }
+    (needed & ~output.privacy.withheld) == 0
+  }
 }
 
 spec fn was_checked(from: Place, packed: [u8]) -> Bool {
@@ -146,10 +148,10 @@ pub fn unpack(from: Place, to: Output, complete: fn(Draft, Scan) fails Damage | 
   claim before drafts.save(output, _) { is_as_private(output, from) }
   claim before drafts.begin(output, _) { is_as_private(output, from) }
 
-  withheld = withheld_by(from)
+  privacy = privacy_of(from)
   packed = from.read()
   if from.is_same_file(to.place) { fail OutputIsInput {} }
-  output = output_for(from, to, withheld)
+  output = output_for(from, to, privacy)
   if archive.parts_of(packed) is :scan(scan)
       and drafts.begin(output, scan.original_size()) is some(draft) {
     complete(draft, scan)

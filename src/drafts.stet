@@ -7,13 +7,13 @@ import system { Disk, FileTime, OpenFile }
 import tasks
 import unix { FileInfo, Metadata }
 import ./destinations { NewFolder }
-import ./permissions { Withheld, keeps_to }
+import ./permissions { Privacy, keeps_to, was_allowed }
 import ./places { Place }
 
 pub data Output {
   place: Place,
   may_replace: Bool,
-  withheld: Withheld = 0,
+  privacy: Privacy = Privacy {},
   modified: FileTime? = none,         // the time to give it, in place of now
   new_folders: List<NewFolder> = [],  // to be made first, if it's below a folder
 }
@@ -55,11 +55,11 @@ pub fn save(output: Output, bytes: [u8]) {
 // stand for a plain file that the shell has opened.
 fn write_in_place(output: Output, bytes: [u8]) {
   claim before io.save(path, _, _) {
-    narrow(path, output.withheld) returned _
+    narrow(path, output.privacy) returned _
       or any file_details.metadata(seen, follows) returned some(found) {
         seen == path
           and follows
-          and (found.kind is not :file or keeps_to(found.mode, output.withheld))
+          and (found.kind is not :file or keeps_to(found.mode, output.privacy.strictest()))
       }
   }
 
@@ -67,73 +67,38 @@ fn write_in_place(output: Output, bytes: [u8]) {
 
   :named(path) = output.place else fail output.place.error(:not_file)
   found = file_details.metadata(path, true) else fail io.error(path, :missing)
-  if found.kind is :file and not keeps_to(found.mode, output.withheld) {
-    narrow(path, output.withheld)
+  if found.kind is :file and not keeps_to(found.mode, output.privacy.strictest()) {
+    narrow(path, output.privacy)
   }
 
   io.save(path, bytes)
 }
 
-fn narrow(path: Path, withheld: Withheld) {
-  permissions.narrow(io.open_to_write(path, create: false), withheld)
+fn narrow(path: Path, privacy: Privacy) {
+  file = io.open_to_write(path, create: false)
+  permissions.narrow(file, privacy.withheld_from(file.handle))
 }
 
 // Returns none if the output may be replaced, but isn't a plain file.
 pub fn begin(output: Output, size: Size) -> Draft? {
   claim if succeeds and result is none { output.may_replace }
-  claim before Disk.draft(_, _, overwrite, _) { output.may_replace or overwrite is :nothing }
+  claim before begin_at(begun, _) { begun == output }
+  claim if succeeds and result is not none { begin_at returned some(_) }
+  claim never uses files except [destinations.provide, begin_at]
 
-  // The draft takes the place of the very file that the path leads to, so what the caller has found
-  // out about the path is true of that file.
-  claim before Disk.draft(_, name, _, _) {
-    match output.place {
-      :named(path) => any FileInfo.open_parent(target, _) returned :ok(_) {
-        (target == path or file_details.resolve_link(path) returned target)
-          and not target.bytes.ends_with("/")
-          and (target.name() is some(last_name) and name == last_name.bytes)
-      }
-      :below(top, path) => places.open_folder(top, places.split(path).0) returned _
-        and name == system.raw_name_bytes(places.split(path).1)
-    }
+  {
+    if output.place is :below(top, _) { destinations.provide(top, output.new_folders) }
+    begin_at(output, size)
+  } catch io.Error(e) {
+    fail output.place.error(e.reason)
   }
-
-  // No call asks for a permission that's withheld, or inherits one from the file that's replaced.
-  claim before Disk.draft(_, _, overwrite, mode) {
-    mode is some(bits)
-      and keeps_to(bits, output.withheld)
-      and (overwrite is :nothing | :any_file
-        or last file_details.metadata(_, _) returned some(replaced)
-          and keeps_to(replaced.mode, output.withheld)
-        or last file_details.metadata_in(_, _) returned some(entry)
-          and keeps_to(entry.mode, output.withheld))
-  }
-
-  claim before permissions.inherit(_, _, withheld) { withheld == output.withheld }
-
-  // Whatever the disk made of that, the draft's mode is looked at before it holds anything.
-  claim if succeeds and result is not none { permissions.check(_, output.withheld) returned _ }
-
-  claim never uses files except [
-    files.read,
-    destinations.provide,
-    places.open_folder,
-    Disk.draft,
-    permissions.inherit,
-    Disk.reserve,
-    Disk.unlink,
-  ]
-
-  begin_at(output, size) catch io.Error(e) { fail output.place.error(e.reason) }
 }
 
 // Returns none if the output may be replaced, but isn't a plain file.
 fn find_spot(output: Output) -> Spot? {
   match output.place {
     :named(path) => spot_at(path, output.may_replace)
-    :below(top, path) => {
-      destinations.provide(top, output.new_folders)
-      spot_below(top, path, output.may_replace)
-    }
+    :below(top, path) => spot_below(top, path, output.may_replace)
   }
 }
 
@@ -174,12 +139,57 @@ fn spot_below(top: Path, path: Str, may_replace: Bool) -> Spot {
 }
 
 fn begin_at(output: Output, size: Size) -> Draft? {
-  Output { place, may_replace, withheld, modified, .. } = output
+  claim before Disk.draft(_, _, overwrite, _) { output.may_replace or overwrite is :nothing }
+
+  // The draft takes the place of the very file that the path leads to, so what the caller has found
+  // out about the path is true of that file.
+  claim before Disk.draft(_, name, _, _) {
+    match output.place {
+      :named(path) => any FileInfo.open_parent(target, _) returned :ok(_) {
+        (target == path or file_details.resolve_link(path) returned target)
+          and not target.bytes.ends_with("/")
+          and (target.name() is some(last_name) and name == last_name.bytes)
+      }
+      :below(top, path) => places.open_folder(top, places.split(path).0) returned _
+        and name == system.raw_name_bytes(places.split(path).1)
+    }
+  }
+
+  // No call asks for a permission that's withheld, or inherits one from the file that's replaced.
+  claim before Disk.draft(_, _, overwrite, mode) {
+    mode is some(bits)
+      and was_allowed(bits, output.privacy)
+      and (overwrite is :nothing | :any_file
+        or last file_details.metadata(_, _) returned some(replaced)
+          and keeps_to(replaced.mode, output.privacy.strictest())
+        or last file_details.metadata_in(_, _) returned some(entry)
+          and keeps_to(entry.mode, output.privacy.strictest()))
+  }
+
+  claim before permissions.inherit(_, _, privacy) { privacy == output.privacy }
+
+  // Whatever the disk made of that, the draft is looked at before it holds anything.
+  claim if succeeds and result is not none {
+    any Privacy.withheld_from(privacy, _) returned withheld {
+      privacy == output.privacy and permissions.check(_, withheld) returned _
+    }
+  }
+
+  claim never uses files except [
+    files.read,
+    places.open_folder,
+    Disk.draft,
+    permissions.inherit,
+    Disk.reserve,
+    Disk.unlink,
+  ]
+
+  Output { place, may_replace, privacy, modified, .. } = output
   Spot { target, folder, name, replaced: found } = try find_spot(output)
 
-  // Only `:writable` inherits the old file's permissions. If those are too wide, someone could open
-  // the draft before they were narrowed, and read it later. So then it starts out private.
-  is_too_open = found is some(replaced) and not keeps_to(replaced.mode, withheld)
+  // Only `:writable` inherits the old file's permissions. If those may be too wide, someone could
+  // open the draft before they were narrowed, and read it later. So then it starts out private.
+  is_too_open = found is some(replaced) and not keeps_to(replaced.mode, privacy.strictest())
   overwrite: system.Overwrite = if not may_replace {
     :nothing
   } else if found is none or is_too_open {
@@ -188,11 +198,19 @@ fn begin_at(output: Output, size: Size) -> Draft? {
     :writable
   }
 
-  mode = if is_too_open { 0o600 } else { 0o666 & ~withheld }
+  mode = if is_too_open {
+    0o600
+  } else if found is none {
+    0o666 & ~privacy.withheld_from_new(() => create(place, folder, name, overwrite, 0o600))
+  } else {
+    0o666 & ~privacy.strictest()
+  }
+
+  prove keeps_to(mode, privacy.withheld)
   file = create(place, folder, name, overwrite, mode)
   {
-    if is_too_open { permissions.inherit(file, target, withheld) }
-    permissions.check(file, withheld)
+    if is_too_open { permissions.inherit(file, target, privacy) }
+    permissions.check(file, privacy.withheld_from(file))
   } catch failure {
     _ = Disk.unlink(file)
     fail failure
@@ -227,8 +245,10 @@ pub fn Draft.write(self, at: Size, bytes: [u8]) {
 }
 
 // For an input that has been made more private while its output was being written.
-pub fn Draft.narrow(self, withheld: Withheld) {
-  permissions.narrow(@file, withheld) catch io.Error(e) { fail @place.error(e.reason) }
+pub fn Draft.narrow(self, privacy: Privacy) {
+  permissions.narrow(@file, privacy.withheld_from(@file)) catch io.Error(e) {
+    fail @place.error(e.reason)
+  }
 }
 
 // Sends what has been written so far to the disk, so that less is left for `publish` to wait for.

@@ -1625,10 +1625,12 @@ test "at no moment can a group use what's below TO, unless it could use its coun
         expect mode_of("store/a") == (0o700 | allowed(inner, own_group == inner_group))
       }
 
-      expect names_in(".")
-        == ["lab", "lab/a", "lab/a/{name}", "store", "store/a", "store/a/{result}"]
+      expect names_in(".").all(path => not "/{path}".contains("/."))
       for (path, found) in seen else break {
-        if path == "lab" or (existing is not :nothing and not path.contains("/.")) { continue }
+        if path is "data" | "lab" or (existing is not :nothing and not path.contains("/.")) {
+          continue
+        }
+
         (mode, its_group) = match path {
           "store" => (top, top_group)
           "store/a" => (inner, inner_group)

@@ -1,7 +1,7 @@
 // Finds a command's inputs, before any of them is worked on.
 import file_details
 import io
-import ./permissions { Withheld }
+import ./permissions { Privacy }
 import ./places { Place }
 import ./report { Line }
 
@@ -12,7 +12,7 @@ pub data Input { path: Text, size: Int }
 // whose other files are inputs too, by their device and inode, since a folder may have many names.
 pub data Listing {
   inputs: List<Input> = [],
-  folders: Map<Text, Withheld> = Map(),
+  folders: Map<Text, Privacy> = Map(),
   whole_folders: Map<(Int, Int), Text> = Map(),
   unreadable: List<Line> = [],
   ignored: Size = 0,
@@ -67,7 +67,14 @@ fn Listing.add_folder(
     }
   }
 
-  @folders[folder] = permissions.lacking(own.mode)
+  @folders[folder] = permissions.privacy_given(own, () => {
+    if folder.is_empty() {
+      permissions.has_list(root)
+    } else {
+      permissions.has_list(root.subfolder(folder))
+    }
+  })
+
   if takes_others { @whole_folders[(own.device, own.inode)] = folder }
   @inputs.append(take found.inputs)
   @unreadable.append(take found.unreadable)

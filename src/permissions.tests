@@ -23,7 +23,7 @@ test "an access list is only set with its group and others shut out"
   FileInfo.read_attributes.answer_next(:ok([copy access_list.bytes]))
   FileInfo.get_attribute.answer_next(:ok(list_with(6, 4)))
   FileControl.set_attribute.answer_next(:done)
-  inherit(draft.handle, :named("old"), 0o037)
+  inherit(draft.handle, :named("old"), Privacy { withheld: 0o037 })
   expect FileControl.set_attribute.calls.map(call => copy call.args.data) == [list_with(0, 0)]
   expect file_details.metadata_of(draft).mode == 0o640
 }
@@ -37,7 +37,7 @@ test "a refusal to set a mode is only overlooked on a disk that ignores modes"
   draft = io.open_to_write("draft")
   FileControl.chmod_in.answer_next(:failed(:denied))
   is_overlooked = {
-    inherit(draft.handle, :named("old"), 0o033)
+    inherit(draft.handle, :named("old"), Privacy { withheld: 0o033 })
     true
   } catch _ {
     false
