@@ -1642,3 +1642,43 @@ test "at no moment can a group use what's below TO, unless it could use its coun
     }
   })
 }
+
+// Runs a command that has to succeed, and returns how many calls it made to the disk.
+fn calls_of(command: Str) -> Int {
+  plenty = 1_000_000_000
+  main_host().edit_disk(disk => { disk.failing_calls = [plenty] })
+  expect run_command(command).exit_code == 0
+  plenty - main_host().edit_disk(disk => replace(edit disk.failing_calls, []))[0]
+}
+
+test "a file that's named like a folder, or just a space, doesn't slow the rest" with scenarios {
+  (verb, name) = (each("pack-all", "unpack-all"), each("DICOM", " "))
+  with_files([("lab/{name}", "x"), ("other/DICOMDIR", "x")], () => {
+    for number in 0..50 {
+      for top in ["lab", "other"] { write_file("{top}/dicom/{number}", "") }
+    }
+
+    expect calls_of("{verb} --copy-others lab a") == calls_of("{verb} --copy-others other b")
+  })
+}
+
+test "alike names are each copied" with scenarios {
+  files: [(Str, [u8])] = [
+    ("lab/ ", "x\n"),
+    ("lab/DICOM", "x\n"),
+    ("lab/dicom/1", ""),
+    ("lab/dicom/2", ""),
+    ("lab/dicom/a.stl", digits("0123456789")),
+  ]
+
+  with_files(files, () => {
+    _ = expect_report(copy_others, 0, [
+      "copied  ",
+      "copied DICOM",
+      "copied dicom/1",
+      "copied dicom/2",
+      "packed dicom/a.stl",
+      "5 done, 0 same, 0 failed, 0 ignored",
+    ])
+  })
+}
