@@ -1682,3 +1682,42 @@ test "alike names are each copied" with scenarios {
     ])
   })
 }
+
+// Spells one word in the 256 ways that a number's bits give, all of which a disk may take for one.
+fn spelling(number: u8) -> Text {
+  var name = " ".repeat(Int(number) / 64)
+  for bit, letter in ["d", "i", "c", "o", "m", "s"] {
+    name.add(if (number >> bit) % 2 == 1 { letter.upper_ascii() } else { letter })
+  }
+
+  name
+}
+
+test "no names make a run much more work than plain ones" (first: u8, depths: [u8; 4])
+    with scenarios {
+  set_time_limit(120s)
+  (verb, ending, contents) = each(
+    ("pack-all", "", small),
+    ("pack-all", ".stl", small),
+    ("unpack-all", ".stl.trp", archive.pack(small)),
+  )
+
+  with_files([], () => {
+    for number in 0..40 {
+      var (alike, plain) = (spelling(first +% u8(number)), "{number}")
+      for _ in 0..Int(depths[number % 4]) % 3 {
+        alike.add("/{spelling(first)}")
+        plain.add("/name")
+      }
+
+      write_file("lab/{alike}{ending}", contents)
+      write_file("other/{plain}{ending}", contents)
+    }
+
+    // The second time, the outputs are there.
+    for _ in 0..2 {
+      usual = calls_of("{verb} --copy-others --force other b")
+      expect calls_of("{verb} --copy-others --force lab a") <= usual + 10 * 40
+    }
+  })
+}
