@@ -34,7 +34,7 @@ The rules of `pack` and `unpack` apply to each file, and one that fails doesn't 
 
 The report has a line for each input, in the byte order of the paths, with `packed`, `unpacked`, `copied`, `ok`, `same`, `removed` or `failed`. An unreadable subfolder gets one `failed`. A backslash, a control character or an invalid byte is shown as `\xNN`. The last line is like `2 done, 0 same, 1 failed, 3 ignored`, and the reasons go to standard error. The exit code is 0 if nothing failed, 1 if only packed inputs were refused, and otherwise 2. It's 2 with no report if FROM can't be read, or TO can't be a folder.
 
-Each file gets one core, unless it's the only one, so four cores hold up to five files in memory at once. There, 80 cube-meshed crowns of 10 MB are packed in 3.6 s, or 4.9 s with `--remove`, and the day's 60 scans below in 0.6 s.
+Each file gets one core, unless it's the only one, so four cores hold up to five files in memory at once. There, 80 cube-meshed crowns of 10 MB are packed in 3.6 s, or 4.9 s with `--remove`, and the day's 60 scans below in 0.6 s. The time grows in step with the number of files, whatever their names. But files whose paths differ only in case take turns on one core.
 
 ### A case's other files
 With `--copy-others`, each plain file that has another ending is an input too, and is copied unchanged to the same path below TO. Links, pipes, devices and names that begin with a dot are still ignored, and so are the other files in TO if it's a subfolder of FROM.

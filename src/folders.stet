@@ -49,8 +49,9 @@ fn Direction.output_for(self, input: Str) -> Text {
   }
 }
 
-// What became of an input, and what it was like before it was read, if that went well.
-data Handled { line: Line, seen: io.Stat? = none }
+// What became of an input. If that went well, this has its output, and unless it's been removed,
+// what it was like before it was read.
+data Handled { line: Line, seen: io.Stat? = none, output: Place? = none }
 
 type Run { direction: Direction, from: Path, to: Path, found: Listing, destination: Destination }
 
@@ -72,7 +73,7 @@ pub fn pack_all(
   claim before removal.remove(_) { remove and (not force or on_all_cores returned _) }
 
   run = Run(:packing, from, to, copy_others)
-  var handled = on_all_cores(run.batches(), (path, earlier) => attempt(path, () => {
+  var handled = on_all_cores(run.rounds(), (path, earlier) => attempt(path, () => {
     (original, seen, output) = run.prepare(path, force, earlier)
     outcome: Outcome = if run.direction.is_other(path) {
       copy_other(original, output) catch io.Error(e) {
@@ -91,8 +92,11 @@ pub fn pack_all(
 
     // An output that was there already may be about to be removed itself.
     if remove and outcome is :same and run.is_among_inputs(path) { fail Kept.other_input }
-    if remove and not force { return run.remove(path, seen) }
-    Handled { line: Line { path, outcome }, seen }
+    if remove and not force {
+      return Handled { ..run.remove(path, seen), output: output.place }
+    }
+
+    Handled { line: Line { path, outcome }, seen, output: output.place }
   }))
 
   // A disk may take two names for one in ways that can't be foreseen, and then one input's output
@@ -107,7 +111,7 @@ pub fn unpack_all(from: Path, to: Path, force: Bool, copy_others: Bool) -> Repor
   claim never uses removal.remove
 
   run = Run(:unpacking, from, to, copy_others)
-  run.finish(on_all_cores(run.batches(), (path, earlier) => attempt(path, () => {
+  run.finish(on_all_cores(run.rounds(), (path, earlier) => attempt(path, () => {
     (input, seen, output) = run.prepare(path, force, earlier)
     outcome: Outcome = if run.direction.is_other(path) {
       copy_other(input, output)
@@ -118,7 +122,7 @@ pub fn unpack_all(from: Path, to: Path, force: Bool, copy_others: Bool) -> Repor
       :unpacked
     }
 
-    Handled { line: Line { path, outcome }, seen }
+    Handled { line: Line { path, outcome }, seen, output: output.place }
   })))
 }
 
@@ -140,28 +144,22 @@ fn Run.new(direction: Direction, from: Path, to: Path, copy_others: Bool) -> Run
   Run { direction, from, to, found, destination }
 }
 
-fn Run.batches(self) -> List<Batch> { batches_of(@found.inputs, @direction) }
+fn Run.rounds(self) -> List<Round> { rounds_of(@found.inputs, @direction) }
 
 // Returns an input, what it's like now, and its output. `earlier` is the rest of its batch so far.
-fn Run.prepare(self, path: Str, force: Bool, earlier: [Handled]) -> (Place, io.Stat, Output) {
+fn Run.prepare(self, path: Str, force: Bool, earlier: Earlier) -> (Place, io.Stat, Output) {
   (input, name) = (Place.below(@from, path), @direction.output_for(path))
   seen = input.stat() else fail input.error(:missing)
   place = Place.below(@to, name)
 
   // Not even --force lets an input replace another's output.
-  is_taken = earlier.any(other => {
-    other.line.outcome.reason() is none
-      and place.is_same_file(:below(@to, @direction.output_for(other.line.path)))
-  })
+  is_taken = not earlier.outputs.is_empty() and earlier.outcome_of(place.stat()) is not none
 
   // If TO is FROM, the packed file that --force has just replaced was an input too.
-  is_replaced = earlier.any(other => {
-    other.line.outcome is :packed
-      and @direction.is_other(path)
-      and input.is_same_file(:below(@to, @direction.output_for(other.line.path)))
-  })
+  if @direction.is_other(path) and earlier.outcome_of(seen) is some(:packed) {
+    fail input.error(:changed)
+  }
 
-  if is_replaced { fail input.error(:changed) }
   may_replace =
     force and not (is_taken or @direction.archives_a_packed_crown(path) or @is_among_inputs(path))
   new_folders = @destination.new_folders_above(name)
@@ -199,7 +197,7 @@ fn Run.remove_all(self, handled: [Handled]) -> List<Handled> {
     }
   }
 
-  failed + on_all_cores(batches, (path, _) => {
+  failed + on_all_cores([batches], (path, _) => {
     attempt(path, () => @remove(path, seen.get(path) else panic("it was just added")))
   })
 }
@@ -217,23 +215,49 @@ fn report_on(found: Listing, handled: [Handled]) -> Report {
 // Inputs that are worked on one after another.
 type Batch = List<Input>
 
-// Inputs share a batch if their outputs may be in each other's way, so that the first in the report
-// always wins. That's when one has another's name, on a disk that ignores case, or lies below it.
-fn batches_of(inputs: [Input], direction: Direction) -> List<Batch> {
-  var batches = List<Batch>(), batch_of = Map<Text, Size>()
+// Batches that are worked on at once, after those of the round before.
+type Round = List<Batch>
+
+// Inputs take turns if their outputs may be in each other's way, so that the first in the report
+// always wins. They share a batch if one has another's name, on a disk that ignores case. If one
+// lies below that name, it's left for a later round.
+fn rounds_of(inputs: [Input], direction: Direction) -> List<Round> {
+  var rounds = List<Round>(), batch_of = Map<Text, (Size, Size)>()
   for input in inputs.sorted_by(input => system.raw_name_bytes(input.path)) {
     output = unicode.name_key(direction.output_for(input.path))
-    rival = batch_of.get(output)
-      else places.folders_above(output).filter_map(folder => batch_of.get(folder)).first()
-    if rival is some(number) {
-      batches[number].push(input)
-    } else {
-      batch_of[output] = batches.size
-      batches.push([input])
+    if batch_of.get(output) is some((round, number)) {
+      rounds[round][number].push(input)
+      continue
     }
+
+    rivals = places.folders_above(output).filter_map(folder => batch_of.get(folder))
+    round = rivals.map(rival => rival.0 + 1).max() else 0
+    if round == rounds.size { rounds.push([]) }
+    batch_of[output] = (round, rounds[round].size)
+    rounds[round].push([input])
   }
 
-  batches
+  rounds
+}
+
+// The outputs of a batch's first `count` inputs, by device and inode, and what became of each
+// input. A batch may be of any size, so each output is only looked up once.
+data Earlier { outputs: Map<(Int, Int), Outcome> = Map(), count: Size = 0 }
+
+fn Earlier.catch_up(edit self, done: [Handled]) {
+  for input in done[@count..] {
+    if input.output is some(place) and place.stat() is some(file) {
+      _ = @outputs.get_or_insert((file.device, file.inode), input.line.outcome)
+    }
+
+    @count += 1
+  }
+}
+
+// Returns none unless the file is one of those outputs.
+fn Earlier.outcome_of(self, file: io.Stat?) -> Outcome? {
+  found = try file
+  @outputs.get((found.device, found.inode))
 }
 
 pub fn verify(folder: Path) -> Report {
@@ -241,7 +265,7 @@ pub fn verify(folder: Path) -> Report {
 
   found = listing.list(folder, [packed_ending], takes_others: false)
   batches: List<Batch> = found.inputs.map(input => [input])
-  report_on(found, on_all_cores(batches, (path, _) => attempt(path, () => {
+  report_on(found, on_all_cores([batches], (path, _) => attempt(path, () => {
     archive.verify(Place.below(folder, path).read())
     Handled { line: Line { path, outcome: :ok } }
   })))
@@ -269,23 +293,33 @@ fn Worklist.take_done(edit self) -> List<Handled> { replace(edit @done, []) }
 
 locked port Work = Worklist { next, add, take_done }
 
-// Gives each batch a core. The largest go first, so that no core is left with one at the end.
 // `work` is given an input's path, and what became of those before it in its batch.
-fn on_all_cores(batches: [Batch], work: concurrent fn(Str, [Handled]) -> Handled) -> List<Handled> {
+fn on_all_cores(rounds: [Round], work: concurrent fn(Str, Earlier) -> Handled) -> List<Handled> {
   // A single input can use them all by itself.
-  if batches is [[only]] { return [work(only.path, [])] }
+  if rounds is [[[only]]] { return [work(only.path, Earlier {})] }
+  rounds.flat_map(batches => share_out(batches, work))
+}
+
+// Gives each batch a core. The largest go first, so that no core is left with one at the end.
+fn share_out(batches: [Batch], work: concurrent fn(Str, Earlier) -> Handled) -> List<Handled> {
+  var sized = batches.map(batch => (batch.sum(input => input.size), copy batch))
+  sized.sort_by(((size, _)) => size)
 
   // There's a thread to spare, since one is often waiting for the disk.
   threads = min(batches.size, min(cores.count() + 1, 256))
-  with Work = Worklist { waiting: batches.sorted_by(batch => batch.sum(input => input.size)) } {
+  with Work = Worklist { waiting: sized.map(((_, batch)) => copy batch) } {
     cores.each(
       threads,
       _ => while Work.next() is some(batch) {
-        var done = List<Handled>()
+        var done = List<Handled>(), earlier = Earlier {}
         for input in batch {
-          // Even a file that's too large for memory mustn't stop the rest.
-          handled = tasks.isolated(() => work(input.path, done)) catch stop {
-            Handled { line: Line { path: input.path, outcome: :failed("{stop}") } }
+          handled = {
+            earlier.catch_up(done)
+
+            // Even a file that's too large for memory mustn't stop the rest.
+            tasks.isolated(() => work(input.path, earlier))
+          } catch failure {
+            Handled { line: Line { path: input.path, outcome: :failed("{failure}") } }
           }
 
           done.push(handled)

@@ -412,7 +412,26 @@ test "names that differ only in case have an output each" with scenarios {
 
 test "but they take turns, in case the disk can't tell them apart" {
   inputs = ["b/É.stl", "c.stl", "B/é.STL", "b/e\u{301}.stl"].map(path => Input { path, size: 0 })
-  expect batches_of(inputs, :packing).map(batch => batch.size) == [3, 1]
+  expect rounds_of(inputs, :packing).map(round => round.map(batch => batch.size)) == [[3, 1]]
+}
+
+test "those below such a name wait for it, but not for each other" {
+  inputs = ["a/b/c", "a/B", "a/d", "a/e", "A", "f"].map(path => Input { path, size: 0 })
+  expect rounds_of(inputs, :packing).map(round => round.map(batch => copy batch[0].path))
+    == [["A", "f"], ["a/B", "a/d", "a/e"], ["a/b/c"]]
+}
+
+test "on a disk that ignores case, --force leaves the first's output to it" with scenarios {
+  files = [("store/A.stl", small[..]), ("store/a.STL.trp", packed_scan), ("lab/a.stl", "old".bytes)]
+  with_files(files, () => {
+    main_host().edit_disk(disk => { disk.ignores_case = true })
+    _ = expect_report("unpack-all --copy-others --force store lab", 2, [
+      "copied A.stl",
+      "failed a.STL.trp",
+      "1 done, 0 same, 1 failed, 0 ignored",
+    ])
+    expect names_in("lab").size == 1 and holds("lab/{names_in("lab")[0]}", small)
+  })
 }
 
 fn restores(path: Str, original: [u8]) -> Bool {
