@@ -53,4 +53,5 @@ None.
 - An existing output that can't be read counts as different. One that's a folder, a pipe or a device is never replaced or written to by a command on a folder.
 - A `same` output keeps its own time, and is only synced with `--remove`. If it has other hard links, they lose the permissions too. But a copy that's the input itself, or a hard link to it, keeps its mode, even if it has an access list. If the system refuses to change its mode, it's treated as on a disk that ignores modes.
 - A subfolder is unreadable if it can't be listed, or its names can't be looked up.
-- FROM, TO and FOLDER may themselves be links. But if TO or FROM is named through a link that lies inside the other and leads out of it, the run is refused with exit code 2. TO's counterpart is FROM. A missing TO is made at the start, to find out whether it can be. It's removed again if it's left empty, and so is a new folder whose inputs all failed.
+- FROM, TO and FOLDER may themselves be links. But if TO or FROM is named through a link that lies inside the other and leads out of it, the run is refused with exit code 2, and the message says to name the real folder. Such a link is judged by how its target is spelled, so it's refused even if a link outside would lead back in. The runtime's own advice, to edit package.stet, can still appear if the path has `..` after a name, or reaches that link through another one outside.
+- TO's counterpart is FROM. A missing TO is made at the start, to find out whether it can be. It's removed again if it's left empty, and so is a new folder whose inputs all failed.

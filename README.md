@@ -82,6 +82,7 @@ A huge shuffled file shrinks poorly. Above about 8 million triangles, or 2 milli
 | main | The command line |
 | crowns, copies, drafts, places | Read and write one file |
 | folders, listing, destinations, report | Work through a folder, on all cores |
+| links | Refuses a folder that's named through a link out of the other |
 | comparing, removal | Tell whether an output is the same crown or has the same bytes, and delete an original |
 | marks | Keeps one run from deleting what another relies on |
 | permissions | Keeps an output as private as its input |

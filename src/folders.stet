@@ -11,6 +11,7 @@ import ./crowns { OutputIsInput }
 import ./damage { Damage }
 import ./destinations { Destination }
 import ./drafts { Output }
+import ./links
 import ./listing { Input, Listing }
 import ./permissions { TooOpen }
 import ./places { Place }
@@ -133,6 +134,7 @@ fn copy_other(original: Place, output: Output) -> Outcome {
 }
 
 fn Run.new(direction: Direction, from: Path, to: Path, copy_others: Bool) -> Run {
+  links.check(from, to)
   var found = listing.list(from, direction.endings, copy_others)
   destination = Destination.open(to, found.folders)
 

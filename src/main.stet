@@ -9,6 +9,7 @@ import ./damage { Damage }
 import ./destinations { Destination }
 import ./drafts
 import ./folders
+import ./links { LeadsOut }
 import ./permissions { TooOpen }
 import ./records { Incomplete }
 import ./removal
@@ -137,6 +138,7 @@ pub fn main() -> u8 {
         io.report(1, "tripack: {command.input()}: {system.unquoted_line(damage.message)}")
       }
       Incomplete(e) => io.report(2, "tripack: {command.input()}: {e}")
+      LeadsOut(e) => io.report(2, "tripack: {e}")
       OutputIsInput(e) => io.report(2, "tripack: {e}")
       TooOpen(e) => io.report(2, "tripack: {e}")
       io.Error(e) => io.report(2, "tripack: {e}")

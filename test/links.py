@@ -9,7 +9,8 @@ PROGRAM = os.environ["PROGRAM"]
 
 def expect_refusal(arguments, named):
     run = subprocess.run([PROGRAM, *arguments], capture_output=True, text=True)
-    advice = f'tripack: "{named}": a link leads it out of the other folder, so name the real folder\n'
+    shown = named.replace("/./", "/")
+    advice = f'tripack: "{shown}": a link leads it out of the other folder, so name the real folder\n'
     assert (run.returncode, run.stdout, run.stderr) == (2, "", advice), run
 
 
