@@ -1,7 +1,8 @@
 # Notes
 
 ## Open questions
-None.
+- **What if the output's own access list lets another group in?** It may get one from its folder, or from the file that it replaces. The ticket only names the output's group and the input's list, but rule 18 would fail. So such an output counts as being in another group. A list that only adds users changes nothing.
+- **Should a file that's its own copy be narrowed for having an access list?** If TO is FROM, or the output is a hard link to the input, it's a `same` output. Narrowing it would shut the list's users out of the input, even in a run that fails (rule 10). So it keeps its mode.
 
 ## Rules that must always hold
 1. I get back exactly the file that I packed, with its triangles in the same order and the same corner first in each.
@@ -35,7 +36,6 @@ None.
 - A run that's interrupted or killed while it writes may leave a hidden file beside the output, until the next run that saves to that name.
 - Only a file's contents are packed, and not its name, times or permissions. So a restored file's mode is limited by the packed file's, and not by the original's. `pack-all` and `unpack-all` carry a date by giving each output its input's modification time, as nearly as the disk can store it. If the disk refuses that, the input fails.
 - The input's mode, group and access list are looked at before and after it's read, and the output loses what it lacked at either time.
-- An output counts as being in another group if its own access list gives anything to a group other than the input's (rule 18). That list may come from its folder, or from the file that it replaces. A list that only adds users changes nothing.
 - If it matters which group a new output or folder will get, an empty hidden file is first made in its place and removed, to find out. A kill may leave that file, until the next run makes that name. If it can't be made for a folder, the folder counts as being in another group.
 - /dev/stdin and /dev/stdout count as files if the shell has redirected them to files. Such an output loses its permissions just before it's written in place, and doesn't get them back if the write fails.
 - A crown or a packed file that's too large for memory fails like any other, unless it's the only input. Then the run ends as `pack` does. A copy is made and compared in pieces, so it may have any size.
@@ -51,7 +51,7 @@ None.
 - On a disk that can't sync a folder, or lock a part of one, `--remove` keeps the originals, and they fail.
 - An original that fails only at its removal keeps its packed file or its copy. One that was removed just before a power cut may come back.
 - An existing output that can't be read counts as different. One that's a folder, a pipe or a device is never replaced or written to by a command on a folder.
-- A `same` output keeps its own time, and is only synced with `--remove`. If it has other hard links, they lose the permissions too. But a copy that's the input itself, or a hard link to it, keeps its mode, even if it has an access list. If the system refuses to change its mode, it's treated as on a disk that ignores modes.
+- A `same` output keeps its own time, and is only synced with `--remove`. If it has other hard links, they lose the permissions too. If the system refuses to change its mode, it's treated as on a disk that ignores modes.
 - A subfolder is unreadable if it can't be listed, or its names can't be looked up.
 - FROM, TO and FOLDER may themselves be links. But if TO or FROM is named through a link that lies inside the other and leads out of it, the run is refused with exit code 2, and the message says to name the real folder. Such a link is judged by how its target is spelled, so it's refused even if a link outside would lead back in. The runtime's own advice, to edit package.stet, can still appear if the path has `..` after a name, or reaches that link through another one outside.
 - TO's counterpart is FROM. A missing TO is made at the start, to find out whether it can be. It's removed again if it's left empty, and so is a new folder whose inputs all failed.
