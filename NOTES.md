@@ -1,28 +1,19 @@
 # Notes
 
-## Open questions
-- **What if the output's own access list lets another group in?** It may get one from its folder, or from the file that it replaces. The ticket only names the output's group and the input's list, but rule 18 would fail. So such an output counts as being in another group. A list that only adds users changes nothing.
-- **Should a file that's its own copy be narrowed for having an access list?** If TO is FROM, or the output is a hard link to the input, it's a `same` output. Narrowing it would shut the list's users out of the input, even in a run that fails (rule 10). So it keeps its mode.
-
 ## Rules that must always hold
-1. I get back exactly the file that I packed, with its triangles in the same order and the same corner first in each.
+1. I get back exactly the file that I packed, with its triangles in the same order and the same corner first in each. A copy has exactly its original's bytes.
 2. Two corners count as one only when all their bits match, so 0 and -0 stay apart.
 3. My normals are stored by the recipe that needs the fewest correction bits, and meaningless ones survive too.
 4. A damaged packed file is refused. It never gives me a wrong model.
-5. A run that fails never harms a file that I already have. The one exception is a disk that fails at the very last step, which syncs the output's folder. The exit code is then 2, although the new output is complete and in place.
+5. A run that fails never harms a file that I already have, and one that's refused leaves my files and their permissions as they were. In a command on a folder, this holds for each input separately. The one exception is a disk that fails at the very last step, which syncs the output's folder. The exit code is then 2, although the new output is complete and in place.
 6. A file that I pack today opens on any machine, and with every later version.
 7. A crown shrinks many times over, and one of up to a million triangles reopens within a second.
 8. Without `--as-is`, a file that's short of its header's count is never packed.
-9. No output's mode, even for a moment, gives group or others a permission that its input file's doesn't. The one exception is an execute permission that a disk which ignores modes gives by itself.
-10. A refused run leaves my files, and their permissions, as they were. In a command on a folder, this rule and rule 5 hold for each input separately.
-11. However a run with `--remove` ends, even by a kill or a power cut, each crown that it found is still there: as its original, or as a packed file that restores it exactly.
-12. A link below TO is never followed or replaced.
-13. A copy has exactly its original's bytes.
-14. However a run with `--copy-others --remove` ends, each other file that it found is still there, within README.md's limits on what can be noticed: as its original, or as its copy. The one exception is a crown's outdated packed file, which `--force` replaces if TO is FROM.
-15. Without `--copy-others`, no other file is read, copied or removed as an input.
-16. Repeating a `pack-all` command never loses a crown that its earlier run archived, unless another crown has taken its name.
-17. Two runs at once on one machine lose no file that they'd keep if run in turn.
-18. An output never lets another group read or write, unless its input's mode lets everyone.
+9. No output's mode, even for a moment, gives group or others a permission that its input file's doesn't. Nor does an output ever let another group read or write, unless its input's mode lets everyone. The one exception is an execute permission that a disk which ignores modes gives by itself.
+10. However a run with `--remove` ends, even by a kill or a power cut, each crown that it found is still there: as its original, or as a packed file that restores it exactly. With `--copy-others` so is each other file, as its original or its copy, within README.md's limits on what can be noticed. The one exception is a crown's outdated packed file, which `--force` replaces if TO is FROM.
+11. Repeating a `pack-all` command never loses a crown that its earlier run archived, unless another crown has taken its name.
+12. Two runs at once on one machine lose no file that they'd keep if run in turn.
+13. A link below TO is never followed or replaced.
 
 ## Other rules
 - The file's size says how many triangles it has. The count in its header is kept, and only used to tell whether the file is incomplete.
@@ -36,6 +27,8 @@
 - A run that's interrupted or killed while it writes may leave a hidden file beside the output, until the next run that saves to that name.
 - Only a file's contents are packed, and not its name, times or permissions. So a restored file's mode is limited by the packed file's, and not by the original's. `pack-all` and `unpack-all` carry a date by giving each output its input's modification time, as nearly as the disk can store it. If the disk refuses that, the input fails.
 - The input's mode, group and access list are looked at before and after it's read, and the output loses what it lacked at either time.
+- An output counts as being in another group if its own access list, which it may get from its folder or from the file that it replaces, lets another group in. A list that only adds users changes nothing.
+- A file that's its own copy, because TO is FROM or the output is a hard link to the input, keeps its mode even if it has an access list. Narrowing it would shut the list's users out of the input.
 - If it matters which group a new output or folder will get, an empty hidden file is first made in its place and removed, to find out. A kill may leave that file, until the next run makes that name. If it can't be made for a folder, the folder counts as being in another group.
 - /dev/stdin and /dev/stdout count as files if the shell has redirected them to files. Such an output loses its permissions just before it's written in place, and doesn't get them back if the write fails.
 - A crown or a packed file that's too large for memory fails like any other, unless it's the only input. Then the run ends as `pack` does. A copy is made and compared in pieces, so it may have any size.
