@@ -1,61 +1,15 @@
 // These tests run the real main on a simulated machine.
-import crc
 import file_details
 import sim
 import system { FileTime }
-import unix { Metadata }
 import server/scenarios {
   CommandResult, main_host, power_loss, read_file, read_file_bytes, run_command, write_file,
 }
-import ./main
-import ./samples { allowed, crown, file_of }
-
-fn with_files(files: [(Str, [u8])], scene: fn()) {
-  scenarios.run(main.main, autostart: false, files: files, scene)
+import ./machine {
+  copy_and_remove, copy_others, details_of, expect_report, holds, is_kept, long_ago, mode_of,
+  names_in, on_machine, pack_and_remove, restores, set_group, set_mode, stat_of, with_files,
 }
-
-fn on_machine<T>(work: fn() -> T fails io.Error) -> T {
-  main_host().run_function(() => work() catch e { panic("{e}") })
-}
-
-fn set_mode(path: Path, mode: Int) { on_machine(() => file_details.chmod(path, mode)) }
-
-fn details_of(path: Path) -> Metadata? { on_machine(() => file_details.metadata(path, false)) }
-fn mode_of(path: Path) -> Int? { details_of(path)?.mode }
-
-// Every name below a folder, hidden or not.
-fn names_in(folder: Path) -> List<Text> {
-  on_machine(() => io.walk(folder, _ => true)).map(entry => copy entry.name)
-}
-
-// Runs a command, checks its exit code and its report, and returns its standard error.
-fn expect_report(command: Str, exit_code: Int, lines: [Str]) -> Text {
-  outcome = run_command(command)
-  expect outcome.stdout == lines.join("\n") + "\n" and outcome.exit_code == exit_code
-  for line in lines {
-    if line.strip_prefix("failed ") is some(path) {
-      expect outcome.stderr.contains("tripack: {path}: ")
-    }
-  }
-
-  if exit_code == 0 { expect outcome.stderr == "" }
-  outcome.stderr
-}
-
-const small: List<u8> = file_of(crown(3))
-
-// This is just large enough to be packed as a scan.
-const scan: List<u8> = file_of(crown(45))
-
-const packed_scan: [u8] = embed "golden/version2_swept.trp"
-
-// Damages a packed file so that only decoding it can tell.
-fn forged(take packed: List<u8>) -> List<u8> {
-  end = packed.size - 4
-  packed[end - 100] ^= 1
-  packed.store_le32(end, crc.crc32c(0, packed[..end]))
-  packed
-}
+import ./samples { allowed, crown, digits, file_of, forged, packed_scan, photograph, scan, small }
 
 test "verify decodes each packed file, at any depth, and changes nothing" with scenarios {
   packed = archive.pack(small)
@@ -120,8 +74,6 @@ test "there's no report without a readable folder" with scenarios {
     expect outcome.exit_code == 2 and outcome.stdout == "" and outcome.stderr != ""
   })
 }
-
-const long_ago = FileTime.from_seconds(1_000_000_000, 123_456_789)
 
 test "a folder is packed and restored, with its dates" with scenarios {
   with_files([("lab/a.TRI", small), ("lab/b/c/d.stl", scan), ("lab/e/f.xml", "")], () => {
@@ -271,8 +223,6 @@ test "nothing below TO but a plain file is replaced, and no link is followed" wi
     expect on_machine(() => io.walk(".", _ => true)).map(entry => entry.stat) == before
   })
 }
-
-fn stat_of(path: Path) -> io.Stat? { on_machine(() => io.stat(path)) }
 
 // Packs lab/a.stl into store, and returns the input and the output of a command between the two.
 fn prepare_same(verb: Str) -> (Path, Path, Text) {
@@ -433,26 +383,6 @@ test "on a disk that ignores case, --force leaves the first's output to it" with
     expect names_in("lab").size == 1 and holds("lab/{names_in("lab")[0]}", small)
   })
 }
-
-fn restores(path: Str, original: [u8]) -> Bool {
-  read_file_bytes(path) is some(packed) and archive.restores(packed, original)
-}
-
-fn holds(path: Str, contents: [u8]) -> Bool {
-  read_file_bytes(path) is some(held) and held == contents
-}
-
-// Whether lab/PATH, or its packed file or copy in store, still holds the original.
-fn is_kept(path: Str, original: [u8]) -> Bool {
-  holds("lab/{path}", original)
-    or if path.ends_with(".stl") {
-      restores("store/{path}.trp", original)
-    } else {
-      holds("store/{path}", original)
-    }
-}
-
-const pack_and_remove = "pack-all --remove lab store"
 
 test "originals are removed if they're packed or the same, and folders stay" with scenarios {
   files = [
@@ -649,11 +579,6 @@ test "an original that's only touched after it's packed stays too" with scenario
   })
 }
 
-// Two triangles' worth of digits.
-fn digits(ten: Str) -> List<u8> {
-  concat(["crown".pad_end(80), u32(2).le_bytes(), ten.repeat(10)])
-}
-
 test "a laboratory packs, verifies, removes and restores its cases" with scenarios {
   (up, down) = (digits("0123456789"), digits("9876543210"))
   files: [(Str, [u8])] = [
@@ -772,11 +697,6 @@ test "a link that arrives at any moment isn't followed" with scenarios {
     }
   })
 }
-
-const copy_others = "pack-all --copy-others lab store"
-
-// No two of its pieces are alike.
-fn photograph(size: Size) -> List<u8> { List.filled_by(size, at => u8(at % 251)) }
 
 test "other files are copied there and back, with their bytes, dates and privacy" with scenarios {
   contents = photograph(each(0, 1, 200, 256 * 1024 - 1, 256 * 1024, 256 * 1024 + 1, 600_000))
@@ -1011,8 +931,6 @@ test "a copy follows and replaces no link below TO" with scenarios {
     expect on_machine(() => io.walk(".", _ => true)).map(entry => entry.stat) == before
   })
 }
-
-const copy_and_remove = "pack-all --copy-others --remove lab store"
 
 test "a case is archived and restored with its other files" with scenarios {
   crown_file = digits("0123456789")
@@ -1588,7 +1506,7 @@ test "an original is removed just if it's known to have no writer, or its time i
 type Existing = nothing | different | alike
 
 fn set_access(path: Path, mode: Int, group: Int) {
-  on_machine(() => file_details.chown(path, none, group))
+  set_group(path, group)
   set_mode(path, mode)
 }
 

@@ -1,5 +1,4 @@
 // These tests run the real main on a simulated machine.
-import crc
 import file_details
 import io
 import sim
@@ -9,14 +8,13 @@ import server/scenarios {
   run_command, write_file,
 }
 import ./archive
-import ./samples { allowed, crown, file_of, shuffled }
+import ./machine { details_of, mode_of, on_machine, set_group, set_mode, with_files }
+import ./samples { allowed, crown, file_of, forged, scan, shuffled, small }
 
 // This is long enough to have a header, and what it has there is no count.
 const one_crown: Text = "one crown".pad_end(84)
 
-fn with_tool(scene: fn()) {
-  scenarios.run(main, autostart: false, files: [("a", one_crown), ("b", "another")], scene)
-}
+fn with_tool(scene: fn()) { with_files([("a", one_crown), ("b", "another")], scene) }
 
 fn refusal(exit_code: Int, message: Str) -> CommandResult {
   CommandResult { exit_code, stderr: "tripack: {message}\n" }
@@ -88,9 +86,6 @@ test "info shows the sizes and the recipe" with scenarios {
   })
 }
 
-// This is just large enough to be packed as a scan.
-const scan: List<u8> = file_of(crown(45))
-
 fn with_packed_scan(scene: fn()) {
   with_tool(() => {
     write_file("scan", scan)
@@ -135,11 +130,7 @@ test "an output that ends with a slash is refused" with scenarios {
 
 test "a scan that turns out to be forged leaves the output alone, and no draft" with scenarios {
   with_packed_scan(() => {
-    var packed = read_file_bytes("packed") else panic("it was just packed")
-    end = packed.size - 4
-    packed[end - 100] ^= 1
-    packed.store_le32(end, crc.crc32c(0, packed[..end]))
-    write_file("packed", packed)
+    write_file("packed", forged(read_file_bytes("packed") else panic("it was just packed")))
     expect run_command("unpack -f packed b")
       == refusal(1, "packed: it didn't unpack to the file that was packed")
     expect read_file("b") == "another" and file_names() == ["a", "b", "packed", "scan"]
@@ -230,7 +221,7 @@ test "a text is packed, and so is a file with all its triangles or more" with sc
 test "a file is refused just if it's short of its header's count" (surplus: i8, cut: u8)
     with scenarios {
   set_time_limit(120s)
-  whole = each(scan, shuffled_scan, file_of(crown(3)))
+  whole = each(scan, shuffled_scan, small)
   var original = copy whole[..whole.size - Int(cut)]
   (found, stated) = ((original.size - 84) / 50, (whole.size - 84) / 50 - Int(surplus) % 8)
   original.store_le32(80, u32(stated))
@@ -403,7 +394,7 @@ test "a file that's written in any steps is packed as it was before or after, or
   length: u8,
 ) with scenarios {
   set_time_limit(120s)
-  before = each(scan, shuffled_scan, file_of(crown(3)))
+  before = each(scan, shuffled_scan, small)
   (after, first, steps) = (changed(before, :rewritten), Int(start) % 16, Int(length) % 24 + 1)
   with_tool(() => {
     write_file("a", before)
@@ -474,17 +465,10 @@ test "if a call to the disk fails, a scan is restored as usual or not at all" wi
   with_packed_scan(() => fail_each_call("unpack", "packed"))
 }
 
-fn on_machine<T>(work: fn() -> T fails io.Error) -> T {
-  main_host().run_function(() => work() catch e { panic("{e}") })
-}
-
-fn set_mode(path: Path, mode: Int) { on_machine(() => file_details.chmod(path, mode)) }
-fn mode_of(path: Path) -> Int? { on_machine(() => file_details.metadata(path, true))?.mode }
-
 test "a private crown stays private" with scenarios {
   (given, expected) = each((0o600, 0o600), (0o640, 0o640), (0o666, 0o644), (0o400, 0o600))
   with_tool(() => {
-    write_file("a", each(scan, file_of(crown(3))))
+    write_file("a", each(scan, small))
     set_mode("a", given)
     expect run_command("pack a packed") == CommandResult {} and mode_of("packed") == expected
     set_mode("packed", given)
@@ -525,7 +509,7 @@ test "an output has its usual mode, less what the input withholds from its group
   (old_mode, umask) = ((Int(modes[1]) & 0o777) | 0o200, Int(modes[2]) & 0o077)
   with_tool(() => {
     main_host().edit_disk(disk => { disk.default_umask = umask })
-    command = prepare(each("pack", "unpack"), each(scan, file_of(crown(3))), output, old_mode)
+    command = prepare(each("pack", "unpack"), each(scan, small), output, old_mode)
     set_mode("a", input_mode)
     expect run_command(command) == CommandResult {}
     usual = if output is :replaced | :linked { old_mode } else { 0o666 & ~umask }
@@ -535,8 +519,7 @@ test "an output has its usual mode, less what the input withholds from its group
 
 test "at no moment does an output or its draft allow more than the input" with scenarios {
   set_time_limit(120s)
-  (verb, original, output) =
-    (each("pack", "unpack"), each(scan, file_of(crown(3))), each(Output.all))
+  (verb, original, output) = (each("pack", "unpack"), each(scan, small), each(Output.all))
   with_tool(() => {
     var drafts_seen = 0
     for operation in 1..1000 {
@@ -564,7 +547,7 @@ test "at no moment does an output or its draft allow more than the input" with s
 test "an output is private if its input was, at either end of the reading" with scenarios {
   (verb, (first, second)) = (each("pack", "unpack"), each((0o600, 0o644), (0o644, 0o600)))
   with_tool(() => {
-    command = prepare(verb, file_of(crown(3)), :fresh, 0)
+    command = prepare(verb, small, :fresh, 0)
     set_mode("a", first)
     (outcome, _) =
       sim.pause_at_file_operation(5, 1m, () => run_command(command), _ => set_mode("a", second))
@@ -588,7 +571,7 @@ test "a narrowed output keeps its owner and group, and its other names their mod
     })
 
     expect run_command(command) == CommandResult {}
-    found = on_machine(() => file_details.metadata("b", false)) else panic("it was just saved")
+    found = details_of("b") else panic("it was just saved")
     expect (found.user, found.group, found.mode) == (5, 6, 0o600)
     expect read_file("twin") == "another" and mode_of("twin") == 0o644
   })
@@ -654,7 +637,7 @@ test "on such a disk, only an extra read or write permission is a reason to refu
 test "if a call to the disk fails, the output is as it was or private" with scenarios {
   set_time_limit(120s)
   with_tool(() => {
-    command = prepare_narrowing(each(scan, file_of(crown(3))))
+    command = prepare_narrowing(each(scan, small))
     for call in 0..1000 {
       write_file("b", "another")
       set_mode("b", 0o644)
@@ -701,8 +684,6 @@ test "two runs that replace one output leave a private crown private" with scena
   })
 }
 
-fn set_group(path: Path, group: Int) { on_machine(() => file_details.chown(path, none, group)) }
-
 test "an output in another group only gets what its input gives everyone" with scenarios {
   (given, expected) = each((0o640, 0o600), (0o664, 0o644), (0o644, 0o644), (0o604, 0o600))
   with_tool(() => {
@@ -711,7 +692,7 @@ test "an output in another group only gets what its input gives everyone" with s
     set_mode("a", given)
     set_group("a", 1234)
     expect run_command(command) == CommandResult {} and mode_of("b") == expected
-    expect on_machine(() => file_details.metadata("b", true))?.group == 0
+    expect details_of("b")?.group == 0
   })
 }
 
@@ -741,14 +722,14 @@ test "at no moment can a group use an output or its draft, unless it could use t
         () => run_command(command),
         _ => file_names()
           .filter(name => read_file(name) != "another")
-          .filter_map(name => on_machine(() => file_details.metadata("./{name}", false))),
+          .filter_map(name => details_of("./{name}")),
       )
 
       group = if is_replaced { old_group } else { new_group }
       usual = if is_replaced { old_mode } else { 0o066 & ~umask }
       expect outcome == CommandResult {}
       expect mode_of("b") == (0o600 | (usual & allowed(given, group == input_group)))
-      expect on_machine(() => file_details.metadata("b", true))?.group == group
+      expect details_of("b")?.group == group
       files = seen else break
       expect files.all(
         file => (file.mode & 0o077 & ~allowed(given, file.group == input_group)) == 0

@@ -1,4 +1,5 @@
-// Triangles for the other tests.
+// Triangles and files for the other tests.
+import crc
 import math { pi, tau }
 import random
 import vectors { Vec3, vec3 }
@@ -142,6 +143,29 @@ pub fn file_of(triangles: [Triangle]) -> List<u8> {
   header.put_le32(u32(triangles.size))
   header + records_of(triangles)
 }
+
+pub const small: List<u8> = file_of(crown(3))
+
+// This is just large enough to be packed as a scan.
+pub const scan: List<u8> = file_of(crown(45))
+
+pub const packed_scan: [u8] = embed "golden/version2_swept.trp"
+
+// Damages a packed file so that only decoding it can tell.
+pub fn forged(take packed: List<u8>) -> List<u8> {
+  end = packed.size - 4
+  packed[end - 100] ^= 1
+  packed.store_le32(end, crc.crc32c(0, packed[..end]))
+  packed
+}
+
+// Two triangles' worth of digits.
+pub fn digits(ten: Str) -> List<u8> {
+  concat(["crown".pad_end(80), u32(2).le_bytes(), ten.repeat(10)])
+}
+
+// No two of its pieces are alike.
+pub fn photograph(size: Size) -> List<u8> { List.filled_by(size, at => u8(at % 251)) }
 
 // What an output may give its group and others, if its input has this mode.
 pub fn allowed(mode: Int, is_same_group: Bool) -> Int {
