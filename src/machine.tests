@@ -1,9 +1,10 @@
 // Helpers for the tests that run the real main on a simulated machine.
 import file_details
 import io
+import sim
 import system { FileTime }
 import unix { Metadata }
-import server/scenarios { main_host, read_file_bytes, run_command }
+import server/scenarios { CommandResult, main_host, read_file_bytes, run_command }
 import ./archive
 import ./main
 
@@ -66,4 +67,52 @@ pub fn expect_report(command: Str, exit_code: Int, lines: [Str]) -> Text {
 
   if exit_code == 0 { expect outcome.stderr == "" }
   outcome.stderr
+}
+
+// Runs a command again and again, and pauses each run at a later file operation to call
+// `meanwhile`. Before each, `prepare` sets up the files and returns the command. After each,
+// `check` is given both results. The last run ends before its pause, so there the second is none.
+pub fn pause_at_each_operation<T>(
+  prepare: fn() -> Text,
+  meanwhile: concurrent fn() -> T,
+  check: fn(CommandResult, T?),
+  step: Size = 1,
+) {
+  pause_until(prepare, meanwhile, (outcome, seen) => {
+    check(outcome, seen)
+    seen is none
+  }, step)
+}
+
+// Likewise, but the last run is the one for which `is_last` returns true.
+pub fn pause_until<T>(
+  prepare: fn() -> Text,
+  meanwhile: concurrent fn() -> T,
+  is_last: fn(CommandResult, T?) -> Bool,
+  step: Size = 1,
+) {
+  for run in 0..1000 {
+    command = prepare()
+    (outcome, seen) =
+      sim.pause_at_file_operation(1 + run * step, 1m, () => run_command(command), _ => meanwhile())
+    if is_last(outcome, seen) { return }
+    if seen is none { panic("the run ended first") }
+  }
+
+  panic("the command never got to its end")
+}
+
+// Runs a command again and again, and fails a later call to the disk each time, even one that only
+// reads. `check` is told whether a call failed, which it does in every run but the last.
+pub fn fail_each_call(command: Str, prepare: fn(), check: fn(CommandResult, Bool)) {
+  for call in 0..1000 {
+    prepare()
+    main_host().edit_disk(disk => { disk.failing_calls = [call] })
+    outcome = run_command(command)
+    has_failed = main_host().edit_disk(disk => replace(edit disk.failing_calls, [])) == []
+    check(outcome, has_failed)
+    if not has_failed { return }
+  }
+
+  panic("the command never got to its end")
 }

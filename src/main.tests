@@ -8,7 +8,10 @@ import server/scenarios {
   run_command, write_file,
 }
 import ./archive
-import ./machine { details_of, mode_of, on_machine, set_group, set_mode, with_files }
+import ./machine {
+  details_of, fail_each_call, mode_of, on_machine, pause_at_each_operation, set_group, set_mode,
+  with_files,
+}
 import ./samples { allowed, crown, file_of, forged, scan, shuffled, small }
 
 // This is long enough to have a header, and what it has there is no count.
@@ -162,7 +165,7 @@ test "half a crown is refused, even with --force" with scenarios {
   })
 }
 
-test "so is a scan that lacks only its last byte" with scenarios {
+test "a scan that lacks only its last byte is refused" with scenarios {
   with_tool(() => {
     write_file("a", scan[..scan.size - 1])
     expect run_command("pack a packed")
@@ -275,25 +278,21 @@ test "a scan that changes is refused, unless that's before or after it's read" w
   after = changed(before, change)
   with_tool(() => {
     var fates = List<Fate>()
-    for operation in 1..=45 {
-      write_file("a", before)
-      write_file("b", "another")
-      (outcome, meddling) = sim.pause_at_file_operation(
-        operation,
-        1m,
-        () => run_command("pack --force --as-is a b"),
-        _ => main_host().edit_disk(disk => {
-          if change is :rewritten_in_the_same_tick {
-            disk.files["a"] = after
-          } else {
-            disk.write_file("a", after)
-          }
-        }),
-      )
-
-      if operation == 45 { expect meddling is none }  // So no operation was left out.
-      fates.push(fate_of(outcome, before, after))
-    }
+    pause_at_each_operation(
+      prepare: () => {
+        write_file("a", before)
+        write_file("b", "another")
+        "pack --force --as-is a b"
+      },
+      meanwhile: () => main_host().edit_disk(disk => {
+        if change is :rewritten_in_the_same_tick {
+          disk.files["a"] = after
+        } else {
+          disk.write_file("a", after)
+        }
+      }),
+      check: (outcome, _) => fates.push(fate_of(outcome, before, after)),
+    )
 
     fates.dedup()
     expect fates == [:packed_as_after, :refused, :packed_as_before]
@@ -340,7 +339,7 @@ test "a scan that's still being exported is refused" with scenarios {
   })
 }
 
-test "without --as-is, it's refused as incomplete" with scenarios {
+test "without --as-is, a scan that's still being exported is refused as incomplete" with scenarios {
   with_tool(() => {
     write_file("a", scan[..400_084])
     outcome = pack_while("", done => write_file("a", scan[..400_084 + done / 2]))
@@ -423,46 +422,43 @@ test "whatever fails, a packed scan is the old file or the new one" with scenari
   })
 }
 
-// Fails each of a command's calls to the disk in turn, even those that only read. It writes to b.
-fn fail_each_call(verb: Str, input: Str) {
+// Whichever call to the disk fails, the command writes its usual output to b, or says what failed.
+fn expect_all_or_a_refusal(verb: Str, input: Str) {
   (given, command) = (read_file_bytes(input), "{verb} --force {input} b")
   expect run_command(command) == CommandResult {}
   complete = read_file_bytes("b")
   var failed_reads = 0
-  for call in 0..1000 {
-    write_file("b", "another")
-    main_host().edit_disk(disk => { disk.failing_calls = [call] })
-    outcome = run_command(command)
-    expect read_file_bytes(input) == given
-    if outcome == refusal(2, "\"{input}\": the system reported an error") {
-      expect read_file("b") == "another"
-      failed_reads += 1
-    } else if outcome == refusal(2, "\"b\": the system reported an error") {
-      // The folder is synced after the output has its name.
-      expect read_file("b") == "another" or read_file_bytes("b") == complete
-    } else {
-      expect outcome == CommandResult {} and read_file_bytes("b") == complete
-    }
+  fail_each_call(
+    command,
+    prepare: () => write_file("b", "another"),
+    check: (outcome, has_failed) => {
+      expect read_file_bytes(input) == given
+      if has_failed and outcome == refusal(2, "\"{input}\": the system reported an error") {
+        expect read_file("b") == "another"
+        failed_reads += 1
+      } else if has_failed and outcome == refusal(2, "\"b\": the system reported an error") {
+        // The folder is synced after the output has its name.
+        expect read_file("b") == "another" or read_file_bytes("b") == complete
+      } else {
+        expect outcome == CommandResult {} and read_file_bytes("b") == complete
+      }
+    },
+  )
 
-    if main_host().edit_disk(disk => replace(edit disk.failing_calls, [])) == [] { continue }
-    expect failed_reads > 0 and outcome == CommandResult {}
-    return
-  }
-
-  panic("the command never got to its end")
+  expect failed_reads > 0
 }
 
 test "if a call to the disk fails, a scan is packed as usual or not at all" with scenarios {
   set_time_limit(120s)
   with_tool(() => {
     write_file("scan", each(scan, shuffled_scan))
-    fail_each_call("pack", "scan")
+    expect_all_or_a_refusal("pack", "scan")
   })
 }
 
 test "if a call to the disk fails, a scan is restored as usual or not at all" with scenarios {
   set_time_limit(120s)
-  with_packed_scan(() => fail_each_call("unpack", "packed"))
+  with_packed_scan(() => expect_all_or_a_refusal("unpack", "packed"))
 }
 
 test "a private crown stays private" with scenarios {
@@ -522,23 +518,23 @@ test "at no moment does an output or its draft allow more than the input" with s
   (verb, original, output) = (each("pack", "unpack"), each(scan, small), each(Output.all))
   with_tool(() => {
     var drafts_seen = 0
-    for operation in 1..1000 {
-      command = prepare(verb, original, output, 0o666)
-      set_mode("a", 0o640)
-      (outcome, seen) = sim.pause_at_file_operation(
-        operation,
-        1m,
-        () => run_command(command),
-        _ => file_names().map(name => (name, mode_of("./{name}"), read_file(name) == "another")),
-      )
-
-      expect outcome == CommandResult {} and mode_of("b") == 0o640
-      files = seen else break
-      for (name, mode, is_old_output) in files {
-        expect if is_old_output { mode == 0o666 } else { mode is 0o600 | 0o640 }
-        drafts_seen += Int(name.starts_with("."))
-      }
-    }
+    pause_at_each_operation(
+      prepare: () => {
+        command = prepare(verb, original, output, 0o666)
+        set_mode("a", 0o640)
+        command
+      },
+      meanwhile: () => {
+        file_names().map(name => (name, mode_of("./{name}"), read_file(name) == "another"))
+      },
+      check: (outcome, seen) => {
+        expect outcome == CommandResult {} and mode_of("b") == 0o640
+        for (name, mode, is_old_output) in seen else return {
+          expect if is_old_output { mode == 0o666 } else { mode is 0o600 | 0o640 }
+          drafts_seen += Int(name.starts_with("."))
+        }
+      },
+    )
 
     expect drafts_seen > 0
   })
@@ -587,7 +583,7 @@ test "an output that's read-only is refused, and keeps its mode" with scenarios 
   })
 }
 
-test "so is another user's file in a folder such as /tmp" with scenarios {
+test "another user's file in a folder such as /tmp is refused as an output" with scenarios {
   with_tool(() => {
     write_file("/tmp/planted", "another")
     set_mode("/tmp", 0o1777)
@@ -599,7 +595,7 @@ test "so is another user's file in a folder such as /tmp" with scenarios {
   })
 }
 
-test "so is an output on a disk that can't keep it private" with scenarios {
+test "an output is refused on a disk that can't keep it private" with scenarios {
   with_tool(() => {
     command = prepare(each("pack", "unpack"), one_crown, each(Output.all), 0o644)
     set_mode("a", 0o600)
@@ -611,7 +607,8 @@ test "so is an output on a disk that can't keep it private" with scenarios {
   })
 }
 
-test "on such a disk, only an extra read or write permission is a reason to refuse" with scenarios {
+test "on a disk that ignores modes, only an extra permission to read or write is refused"
+    with scenarios {
   (disk_mode, input_mode, is_saved) = each(
     (0o755, 0o644, true),
     (0o777, 0o666, true),
@@ -638,23 +635,22 @@ test "if a call to the disk fails, the output is as it was or private" with scen
   set_time_limit(120s)
   with_tool(() => {
     command = prepare_narrowing(each(scan, small))
-    for call in 0..1000 {
-      write_file("b", "another")
-      set_mode("b", 0o644)
-      main_host().edit_disk(disk => { disk.failing_calls = [call] })
-      outcome = run_command(command)
-      has_failed = main_host().edit_disk(disk => replace(edit disk.failing_calls, [])) == []
-      if read_file("b") == "another" {
-        expect outcome.exit_code == 2 and mode_of("b") == 0o644
-      } else {
-        expect mode_of("b") == 0o600
-      }
+    fail_each_call(
+      command,
+      prepare: () => {
+        write_file("b", "another")
+        set_mode("b", 0o644)
+      },
+      check: (outcome, _) => {
+        if read_file("b") == "another" {
+          expect outcome.exit_code == 2 and mode_of("b") == 0o644
+        } else {
+          expect mode_of("b") == 0o600
+        }
 
-      expect file_names().all(name => name == "b" or mode_of("./{name}") == 0o600)
-      if not has_failed { return }
-    }
-
-    panic("the command never got to its end")
+        expect file_names().all(name => name == "b" or mode_of("./{name}") == 0o600)
+      },
+    )
   })
 }
 
@@ -665,22 +661,20 @@ test "whatever fails, a narrowed output is the old file or the new one" with sce
 test "two runs that replace one output leave a private crown private" with scenarios {
   with_tool(() => {
     output = each(Output.replaced, Output.broken_link)
-    for operation in 1..1000 {
-      command = prepare("pack", one_crown, output, 0o644)
-      set_mode("a", 0o600)
-      write_file("public", file_of(crown(2)))
-      (outcome, other) = sim.pause_at_file_operation(
-        operation,
-        1m,
-        () => run_command(command),
-        _ => run_command("pack --force public b"),
-      )
-
-      expect outcome == CommandResult {}
-      if read_file_bytes("b") == archive.pack(one_crown) { expect mode_of("b") == 0o600 }
-      if other is none { break }
-      expect other == CommandResult {}
-    }
+    pause_at_each_operation(
+      prepare: () => {
+        command = prepare("pack", one_crown, output, 0o644)
+        set_mode("a", 0o600)
+        write_file("public", file_of(crown(2)))
+        command
+      },
+      meanwhile: () => run_command("pack --force public b"),
+      check: (outcome, other) => {
+        expect outcome == CommandResult {}
+        if read_file_bytes("b") == archive.pack(one_crown) { expect mode_of("b") == 0o600 }
+        if other is not none { expect other == CommandResult {} }
+      },
+    )
   })
 }
 
@@ -710,30 +704,29 @@ test "at no moment can a group use an output or its draft, unless it could use t
     main_host().edit_disk(disk => { disk.default_umask = umask })
     set_group(".", new_group)
     set_mode(".", 0o2755)  // So new files get the folder's group.
-    for operation in 1..1000 {
-      command =
-        prepare(verb, if is_scan { scan } else { one_crown.bytes }, output, 0o600 | old_mode)
-      set_mode("a", 0o600 | given)
-      set_group("a", input_group)
-      if is_replaced { set_group("b", old_group) }
-      (outcome, seen) = sim.pause_at_file_operation(
-        operation,
-        1m,
-        () => run_command(command),
-        _ => file_names()
-          .filter(name => read_file(name) != "another")
-          .filter_map(name => details_of("./{name}")),
-      )
-
-      group = if is_replaced { old_group } else { new_group }
-      usual = if is_replaced { old_mode } else { 0o066 & ~umask }
-      expect outcome == CommandResult {}
-      expect mode_of("b") == (0o600 | (usual & allowed(given, group == input_group)))
-      expect details_of("b")?.group == group
-      files = seen else break
-      expect files.all(
-        file => (file.mode & 0o077 & ~allowed(given, file.group == input_group)) == 0
-      )
-    }
+    pause_at_each_operation(
+      prepare: () => {
+        command =
+          prepare(verb, if is_scan { scan } else { one_crown.bytes }, output, 0o600 | old_mode)
+        set_mode("a", 0o600 | given)
+        set_group("a", input_group)
+        if is_replaced { set_group("b", old_group) }
+        command
+      },
+      meanwhile: () => file_names()
+        .filter(name => read_file(name) != "another")
+        .filter_map(name => details_of("./{name}")),
+      check: (outcome, seen) => {
+        group = if is_replaced { old_group } else { new_group }
+        usual = if is_replaced { old_mode } else { 0o066 & ~umask }
+        expect outcome == CommandResult {}
+        expect mode_of("b") == (0o600 | (usual & allowed(given, group == input_group)))
+        expect details_of("b")?.group == group
+        files = seen else return
+        expect files.all(
+          file => (file.mode & 0o077 & ~allowed(given, file.group == input_group)) == 0
+        )
+      },
+    )
   })
 }
