@@ -1,13 +1,13 @@
 // These tests run the real main on a simulated machine.
 import file_details
-import sim
 import system { FileTime }
 import server/scenarios {
   CommandResult, main_host, power_loss, read_file, read_file_bytes, run_command, write_file,
 }
 import ./machine {
   copy_and_remove, copy_others, details_of, expect_report, holds, is_kept, long_ago, mode_of,
-  names_in, on_machine, pack_and_remove, restores, set_group, set_mode, stat_of, with_files,
+  names_in, on_machine, pack_and_remove, fail_each_call, pause_at_each_operation, pause_until,
+  restores, set_group, set_mode, stat_of, with_files,
 }
 import ./samples { allowed, crown, digits, file_of, forged, packed_scan, photograph, scan, small }
 
@@ -460,82 +460,106 @@ test "a packed file that someone else left unsynced outlasts a power cut" (seed:
 // No system can look at a file and remove one in a single step. So a change is missed if it comes
 // before one of these last calls: the removal, and the looks that follow the one that would see it.
 table Meddling             | calls_too_late: Size {
-  touch                    | 0  // The crown itself is as it was.
+  touch                    | 0  // The bytes are as they were.
   rewrite                  | 1
-  spoil_packed             | 3
-  remove_packed            | 3
+  spoil_output             | 3
+  remove_output            | 3
   rewrite_in_the_same_tick | 5
 }
 
-test "a change to either file keeps the original, until the last moment" with scenarios {
-  set_time_limit(120s)
-  (meddling, is_packed, force) = (each(Meddling.all), each(false, true), each("", " --force"))
-  var newer = copy small
+// Meddles at each moment of a run that removes lab/NAME, and expects the latest version of that
+// file to be lost at just the last `too_late` of them.
+fn expect_kept_until_the_last_moment(name: Str, older: [u8], meddling: Meddling, too_late: Size) {
+  (has_output, force) = (each(false, true), each("", " --force"))
+  is_crown = name.ends_with(".stl")
+  (command, output_name) = if is_crown {
+    (pack_and_remove, name + ".trp")
+  } else {
+    (copy_and_remove, copy name)
+  }
+
+  var newer = copy older
   newer[0] ^= 1
+  (right, spoiled) = if is_crown {
+    (archive.pack(older), archive.pack(newer))
+  } else {
+    (copy older, newer)
+  }
+
+  latest = if meddling is :rewrite | :rewrite_in_the_same_tick { newer[..] } else { older }
   with_files([], () => {
-    var missed = List<Int>(), kept = 0, last = 0
-    for operation in 1..1000 {
-      on_machine(() => io.remove_tree("store"))
-      write_file("lab/a.stl", small)
-      if is_packed { write_file("store/a.stl.trp", archive.pack(small)) }
-      (outcome, meddled) = sim.pause_at_file_operation(
-        operation,
-        1m,
-        () => run_command(pack_and_remove + force),
-        _ => {
-          if read_file_bytes("lab/a.stl") is none { return false }
-          match meddling {
-            :rewrite => main_host().edit_disk(disk => disk.write_file("lab/a.stl", newer))
-            :rewrite_in_the_same_tick =>
-              main_host().edit_disk(disk => { disk.files["lab/a.stl"] = newer })
-            :touch => on_machine(() => file_details.set_times("lab/a.stl", long_ago, long_ago))
-            :spoil_packed =>
-              main_host().edit_disk(disk => disk.write_file("store/a.stl.trp", archive.pack(newer)))
-            :remove_packed => on_machine(() => io.remove("store/a.stl.trp"))
-          }
+    var is_lost = List<Bool>(), kept = 0
+    pause_until(
+      prepare: () => {
+        on_machine(() => io.remove_tree("store"))
+        write_file("lab/{name}", older)
+        if has_output { write_file("store/{output_name}", right) }
+        command + force
+      },
+      meanwhile: () => {
+        if read_file_bytes("lab/{name}") is none { return false }
+        match meddling {
+          :rewrite => main_host().edit_disk(disk => disk.write_file("lab/{name}", newer))
+          :rewrite_in_the_same_tick =>
+            main_host().edit_disk(disk => { disk.files["lab/{name}"] = newer })
+          :touch => on_machine(() => file_details.set_times("lab/{name}", long_ago, long_ago))
+          :spoil_output =>
+            main_host().edit_disk(disk => disk.write_file("store/{output_name}", spoiled))
+          :remove_output => on_machine(() => io.remove("store/{output_name}"))
+        }
 
-          true
-        },
-      )
-
-      is_gone = read_file_bytes("lab/a.stl") is none
-      expect is_gone == (outcome.exit_code == 0)
-      kept += Int(not is_gone)
-      if meddled != true { break }
-      last = operation
-      latest = if meddling is :rewrite | :rewrite_in_the_same_tick { newer } else { small }
-      if not is_kept("a.stl", latest) { missed.push(operation) }
-    }
+        true
+      },
+      is_last: (outcome, meddled) => {
+        is_gone = read_file_bytes("lab/{name}") is none
+        expect is_gone == (outcome.exit_code == 0)
+        kept += Int(not is_gone)
+        if meddled == true { is_lost.push(not is_kept(name, latest)) }
+        meddled != true
+      },
+    )
 
     expect kept > 0
-    expect missed
-      == List.filled_by(meddling.calls_too_late, i => last - meddling.calls_too_late + 1 + i)
+    expect is_lost == List.filled(is_lost.size - too_late, false) + List.filled(too_late, true)
   })
+}
+
+test "a change to a crown or its packed file keeps the crown, until the last moment"
+    with scenarios {
+  set_time_limit(120s)
+  meddling = each(Meddling.all)
+  expect_kept_until_the_last_moment("a.stl", small, meddling, meddling.calls_too_late)
+}
+
+test "a change to another file or its copy keeps it, until the last moment" with scenarios {
+  set_time_limit(120s)
+  meddling = each(Meddling.all)
+
+  // The comparison of a copy ends with a look past the end of each file.
+  too_late = meddling.calls_too_late + Int(meddling is :rewrite_in_the_same_tick)
+  expect_kept_until_the_last_moment("a", "shade A2", meddling, too_late)
 }
 
 test "with --force, nothing is removed while anything may yet be replaced" with scenarios {
   set_time_limit(120s)
   names = List.filled_by(7, number => "{number}.stl")
   with_files([], () => {
-    for operation in 1..10_000 by 20 {
-      for name in names {
-        write_file("lab/{name}", small)
-        write_file("store/{name}.trp", "old")
-      }
+    pause_at_each_operation(
+      prepare: () => {
+        for name in names {
+          write_file("lab/{name}", small)
+          write_file("store/{name}.trp", "old")
+        }
 
-      (outcome, is_safe) = sim.pause_at_file_operation(
-        operation,
-        1m,
-        () => run_command("{pack_and_remove} --force"),
-        _ => {
-          names.all(name => read_file_bytes("lab/{name}") is not none)
-            or names.all(name => restores("store/{name}.trp", small))
-        },
-      )
-
-      expect outcome.exit_code == 0 and is_safe != false
-      if is_safe is none { break }
-    }
+        "{pack_and_remove} --force"
+      },
+      meanwhile: () => {
+        names.all(name => read_file_bytes("lab/{name}") is not none)
+          or names.all(name => restores("store/{name}.trp", small))
+      },
+      check: (outcome, is_safe) => { expect outcome.exit_code == 0 and is_safe != false },
+      step: 20,
+    )
   })
 }
 
@@ -555,25 +579,22 @@ test "two runs at once lose nothing" with scenarios {
 
 test "an original that's only touched after it's packed stays too" with scenarios {
   with_files([("lab/a.stl", small)], () => {
-    var operation = 0, is_touched = false
-    while not is_touched {
-      operation += 1
-      on_machine(() => io.remove_tree("store"))
-      write_file("lab/a.stl", small)
-      (outcome, touched) = sim.pause_at_file_operation(
-        operation,
-        1m,
-        () => run_command(pack_and_remove),
-        _ => {
-          if read_file_bytes("store/a.stl.trp") is none { return false }
-          on_machine(() => file_details.set_times("lab/a.stl", long_ago, long_ago))
-          true
-        },
-      )
-
-      is_touched = touched else panic("the run ended first")
-      expect outcome.stderr.contains("it has changed since it was read") == is_touched
-    }
+    pause_until(
+      prepare: () => {
+        on_machine(() => io.remove_tree("store"))
+        write_file("lab/a.stl", small)
+        pack_and_remove
+      },
+      meanwhile: () => {
+        if read_file_bytes("store/a.stl.trp") is none { return false }
+        on_machine(() => file_details.set_times("lab/a.stl", long_ago, long_ago))
+        true
+      },
+      is_last: (outcome, touched) => {
+        expect outcome.stderr.contains("it has changed since it was read") == (touched == true)
+        touched == true
+      },
+    )
 
     expect read_file_bytes("lab/a.stl") == small
   })
@@ -654,47 +675,43 @@ test "a folder is packed in place, past a file that isn't a packed one" with sce
 test "if a call to the disk fails, an original is only gone if the report says so" with scenarios {
   set_time_limit(120s)
   with_files([], () => {
-    for call in 0..1000 {
-      on_machine(() => io.remove_tree("store"))
-      write_file("lab/a/b.stl", small)
-      main_host().edit_disk(disk => { disk.failing_calls = [call] })
-      outcome = run_command(pack_and_remove)
-      has_failed = main_host().edit_disk(disk => replace(edit disk.failing_calls, [])) == []
-      if read_file_bytes("lab/a/b.stl") is none {
-        expect outcome
-          == CommandResult { stdout: "removed a/b.stl\n1 done, 0 same, 0 failed, 0 ignored\n" }
-        expect restores("store/a/b.stl.trp", small)
-      } else {
-        expect outcome.exit_code == 2 and has_failed
-      }
-
-      if not has_failed { return }
-    }
-
-    panic("the command never got to its end")
+    fail_each_call(
+      pack_and_remove,
+      prepare: () => {
+        on_machine(() => io.remove_tree("store"))
+        write_file("lab/a/b.stl", small)
+      },
+      check: (outcome, has_failed) => {
+        if read_file_bytes("lab/a/b.stl") is none {
+          expect outcome
+            == CommandResult { stdout: "removed a/b.stl\n1 done, 0 same, 0 failed, 0 ignored\n" }
+          expect restores("store/a/b.stl.trp", small)
+        } else {
+          expect outcome.exit_code == 2 and has_failed
+        }
+      },
+    )
   })
 }
 
 test "a link that arrives at any moment isn't followed" with scenarios {
   set_time_limit(120s)
   with_files([("lab/a/b.stl", small), ("store/elsewhere/b.stl.trp", "old")], () => {
-    for operation in 1..1000 {
-      on_machine(() => for name in ["a", "moved"] { io.remove_tree("store/{name}") })
-      write_file("store/a/c", "")
-      (_, swap) = sim.pause_at_file_operation(
-        operation,
-        1m,
-        () => run_command("pack-all --force lab store"),
-        _ => on_machine(() => {
-          io.rename("store/a", "store/moved")
-          file_details.make_symlink("elsewhere", "store/a")
-        }),
-      )
-
-      expect names_in("store/elsewhere") == ["b.stl.trp"]
-        and read_file("store/elsewhere/b.stl.trp") == "old"
-      if swap is none { break }
-    }
+    pause_at_each_operation(
+      prepare: () => {
+        on_machine(() => for name in ["a", "moved"] { io.remove_tree("store/{name}") })
+        write_file("store/a/c", "")
+        "pack-all --force lab store"
+      },
+      meanwhile: () => on_machine(() => {
+        io.rename("store/a", "store/moved")
+        file_details.make_symlink("elsewhere", "store/a")
+      }),
+      check: (_, _) => {
+        expect names_in("store/elsewhere") == ["b.stl.trp"]
+          and read_file("store/elsewhere/b.stl.trp") == "old"
+      },
+    )
   })
 }
 
@@ -769,30 +786,28 @@ test "a file that changes while it's copied is refused, and never torn" with sce
   keeps_its_time = each(false, true)
   with_files([], () => {
     var fates = List<Text>()
-    for operation in 1..1000 {
-      write_file("lab/a", before)
-      write_file("store/a", "old")
-      (outcome, meddling) = sim.pause_at_file_operation(
-        operation,
-        1m,
-        () => run_command("{copy_others} --force"),
-        _ => main_host().edit_disk(disk => {
-          if keeps_its_time { disk.files["lab/a"] = after } else { disk.write_file("lab/a", after) }
-        }),
-      )
+    pause_at_each_operation(
+      prepare: () => {
+        write_file("lab/a", before)
+        write_file("store/a", "old")
+        "{copy_others} --force"
+      },
+      meanwhile: () => main_host().edit_disk(disk => {
+        if keeps_its_time { disk.files["lab/a"] = after } else { disk.write_file("lab/a", after) }
+      }),
+      check: (outcome, _) => {
+        held = read_file_bytes("store/a") else panic("it's never removed")
+        if outcome.exit_code == 0 {
+          expect held == before or held == after
+          fates.push(if held == before { "before" } else { "after" })
+        } else {
+          expect outcome.stderr.contains("it has changed since it was read") and held == "old".bytes
+          fates.push("refused")
+        }
 
-      held = read_file_bytes("store/a") else panic("it's never removed")
-      if outcome.exit_code == 0 {
-        expect held == before or held == after
-        fates.push(if held == before { "before" } else { "after" })
-      } else {
-        expect outcome.stderr.contains("it has changed since it was read") and held == "old".bytes
-        fates.push("refused")
-      }
-
-      expect names_in("store") == ["a"]
-      if meddling is none { break }
-    }
+        expect names_in("store") == ["a"]
+      },
+    )
 
     fates.dedup()
     expect fates == ["after", "refused", "before"]
@@ -802,27 +817,27 @@ test "a file that changes while it's copied is refused, and never torn" with sce
 test "a copy is private if its original was, at either end of the reading" with scenarios {
   (first, second) = each((0o644, 0o600), (0o600, 0o644))
   with_files([("lab/a", "notes")], () => {
-    for operation in 1..1000 {
-      on_machine(() => io.remove_tree("store"))
-      set_mode("lab/a", first)
-      (outcome, draft) = sim.pause_at_file_operation(
-        operation,
-        1m,
-        () => run_command(copy_others),
-        _ => {
-          set_mode("lab/a", second)
-          main_host().edit_disk(disk => {
-            disk.files.any((name, held) => name.starts_with("store/") and held == "notes".bytes)
-          })
-        },
-      )
+    pause_until(
+      prepare: () => {
+        on_machine(() => io.remove_tree("store"))
+        set_mode("lab/a", first)
+        copy_others
+      },
+      meanwhile: () => {
+        set_mode("lab/a", second)
+        main_host().edit_disk(disk => {
+          disk.files.any((name, held) => name.starts_with("store/") and held == "notes".bytes)
+        })
+      },
+      is_last: (outcome, is_written) => {
+        // Only the first pause after the bytes were written comes between the two looks.
+        if is_written == true {
+          expect outcome.exit_code == 0 and mode_of("store/a") == 0o600
+        }
 
-      // Only the first pause after the bytes were written comes between the two looks.
-      if draft else panic("the run ended first") {
-        expect outcome.exit_code == 0 and mode_of("store/a") == 0o600
-        return
-      }
-    }
+        is_written == true
+      },
+    )
   })
 }
 
@@ -1052,53 +1067,6 @@ test "nor is one lost to two runs at once" with scenarios {
   })
 }
 
-test "a change to another file or its copy keeps it, until the last moment" with scenarios {
-  set_time_limit(120s)
-  (meddling, is_copied, force) = (each(Meddling.all), each(false, true), each("", " --force"))
-
-  // The comparison of a copy ends with a look past the end of each file.
-  too_late = meddling.calls_too_late + Int(meddling is :rewrite_in_the_same_tick)
-  with_files([], () => {
-    var missed = List<Int>(), last = 0
-    for operation in 1..1000 {
-      on_machine(() => io.remove_tree("store"))
-      write_file("lab/a", "shade A2")
-      if is_copied { write_file("store/a", "shade A2") }
-      (outcome, meddled) = sim.pause_at_file_operation(
-        operation,
-        1m,
-        () => run_command(copy_and_remove + force),
-        _ => {
-          if read_file_bytes("lab/a") is none { return false }
-          match meddling {
-            :rewrite => main_host().edit_disk(disk => disk.write_file("lab/a", "shade A3"))
-            :rewrite_in_the_same_tick =>
-              main_host().edit_disk(disk => { disk.files["lab/a"] = copy "shade A3".bytes })
-            :touch => on_machine(() => file_details.set_times("lab/a", long_ago, long_ago))
-            :spoil_packed => main_host().edit_disk(disk => disk.write_file("store/a", "shade A3"))
-            :remove_packed => on_machine(() => io.remove("store/a"))
-          }
-
-          true
-        },
-      )
-
-      expect (read_file_bytes("lab/a") is none) == (outcome.exit_code == 0)
-      if meddled != true { break }
-      last = operation
-      latest = if meddling is :rewrite | :rewrite_in_the_same_tick {
-        "shade A3"
-      } else {
-        "shade A2"
-      }
-
-      if not is_kept("a", latest) { missed.push(operation) }
-    }
-
-    expect missed == List.filled_by(too_late, i => last - too_late + 1 + i)
-  })
-}
-
 test "the other files in TO stay ignored, however it's named" with scenarios {
   crown_file = digits("0123456789")
   files: [(Str, [u8])] = [
@@ -1143,18 +1111,16 @@ test "that holds at any depth, but not for its crowns or its neighbors" with sce
 
 test "and if another run makes TO meanwhile" with scenarios {
   with_files([("lab/a", "order")], () => {
-    for operation in 1..1000 {
-      on_machine(() => io.remove_tree("lab/store"))
-      (outcome, made) = sim.pause_at_file_operation(
-        operation,
-        1m,
-        () => run_command("pack-all --copy-others lab lab/store"),
-        _ => write_file("lab/store/b", "notes"),
-      )
-
-      expect outcome.exit_code == 0 and names_in("lab/store").all(name => name is "a" | "b")
-      if made is none { break }
-    }
+    pause_at_each_operation(
+      prepare: () => {
+        on_machine(() => io.remove_tree("lab/store"))
+        "pack-all --copy-others lab lab/store"
+      },
+      meanwhile: () => write_file("lab/store/b", "notes"),
+      check: (outcome, _) => {
+        expect outcome.exit_code == 0 and names_in("lab/store").all(name => name is "a" | "b")
+      },
+    )
   })
 }
 
@@ -1359,18 +1325,14 @@ test "however pack-all is repeated, each crown that it has archived is still the
 
 test "two runs in opposite directions don't each remove the other's copy" with scenarios {
   with_files([], () => {
-    for operation in 1..1000 {
-      for folder in ["lab", "store"] { write_file("{folder}/a", "order") }
-      (_, other) = sim.pause_at_file_operation(
-        operation,
-        1m,
-        () => run_command(copy_and_remove),
-        _ => run_command("pack-all --copy-others --remove store lab"),
-      )
-
-      expect is_kept("a", "order")
-      if other is none { break }
-    }
+    pause_at_each_operation(
+      prepare: () => {
+        for folder in ["lab", "store"] { write_file("{folder}/a", "order") }
+        copy_and_remove
+      },
+      meanwhile: () => run_command("pack-all --copy-others --remove store lab"),
+      check: (_, _) => { expect is_kept("a", "order") },
+    )
   })
 }
 
@@ -1429,18 +1391,17 @@ test "two runs at once keep each file that they'd keep in turn, and leave no oth
     start_with(files)
     for command in [second, first] { _ = run_command(command) }
     kept = in_turn.intersection(all_contents())
-    for operation in 1..1000 {
-      start_with(files)
-      (_, other) = sim.pause_at_file_operation(
-        operation,
-        1m,
-        () => run_command(first),
-        _ => run_command(second),
-      )
-      expect all_contents().has_all(kept) and not all_contents().is_empty()
-      expect names_in("t").all(name => not name.contains("/."))
-      if other is none { break }
-    }
+    pause_at_each_operation(
+      prepare: () => {
+        start_with(files)
+        first
+      },
+      meanwhile: () => run_command(second),
+      check: (_, _) => {
+        expect all_contents().has_all(kept) and not all_contents().is_empty()
+        expect names_in("t").all(name => not name.contains("/."))
+      },
+    )
   })
 }
 
@@ -1536,47 +1497,51 @@ test "at no moment can a group use what's below TO, unless it could use its coun
       disk.group = own_group
     })
 
-    for operation in 1..1000 {
-      on_machine(() => io.remove_tree("store"))
-      if existing is not :nothing {
-        write_file("store/a/{result}", if existing is :alike { made[..] } else { "old".bytes })
-        set_access(output, 0o600 | old_mode, old_group)
-      }
-
-      (outcome, seen) = sim.pause_at_file_operation(
-        operation,
-        1m,
-        () => run_command("{verb} --copy-others --force lab store"),
-        _ => on_machine(() => io.walk(".", below => below != "lab").filter_map(entry => {
-          found = try file_details.metadata_in(io.Folder.open_to_read("."), entry.name)
-          (copy entry.name, found)
-        })),
-      )
-
-      expect outcome.exit_code == 0
-      (group, usual) = if existing is :nothing { (own_group, 0o066) } else { (old_group, old_mode) }
-      expect mode_of(output) == (0o600 | (usual & allowed(file, group == file_group)))
-      expect details_of(output)?.group == group
-      if existing is :nothing {
-        expect mode_of("store") == (0o700 | allowed(top, own_group == top_group))
-        expect mode_of("store/a") == (0o700 | allowed(inner, own_group == inner_group))
-      }
-
-      expect names_in(".").all(path => not "/{path}".contains("/."))
-      for (path, found) in seen else break {
-        if path is "data" | "lab" or (existing is not :nothing and not path.contains("/.")) {
-          continue
+    pause_at_each_operation(
+      prepare: () => {
+        on_machine(() => io.remove_tree("store"))
+        if existing is not :nothing {
+          write_file("store/a/{result}", if existing is :alike { made[..] } else { "old".bytes })
+          set_access(output, 0o600 | old_mode, old_group)
         }
 
-        (mode, its_group) = match path {
-          "store" => (top, top_group)
-          "store/a" => (inner, inner_group)
-          else => (file, file_group)
+        "{verb} --copy-others --force lab store"
+      },
+      meanwhile: () => on_machine(() => io.walk(".", below => below != "lab").filter_map(entry => {
+        found = try file_details.metadata_in(io.Folder.open_to_read("."), entry.name)
+        (copy entry.name, found)
+      })),
+      check: (outcome, seen) => {
+        expect outcome.exit_code == 0
+        (group, usual) = if existing is :nothing {
+          (own_group, 0o066)
+        } else {
+          (old_group, old_mode)
         }
 
-        expect (found.mode & 0o077 & ~allowed(mode, found.group == its_group)) == 0
-      }
-    }
+        expect mode_of(output) == (0o600 | (usual & allowed(file, group == file_group)))
+        expect details_of(output)?.group == group
+        if existing is :nothing {
+          expect mode_of("store") == (0o700 | allowed(top, own_group == top_group))
+          expect mode_of("store/a") == (0o700 | allowed(inner, own_group == inner_group))
+        }
+
+        expect names_in(".").all(path => not "/{path}".contains("/."))
+        for (path, found) in seen else return {
+          if path is "data" | "lab" or (existing is not :nothing and not path.contains("/.")) {
+            continue
+          }
+
+          (mode, its_group) = match path {
+            "store" => (top, top_group)
+            "store/a" => (inner, inner_group)
+            else => (file, file_group)
+          }
+
+          expect (found.mode & 0o077 & ~allowed(mode, found.group == its_group)) == 0
+        }
+      },
+    )
   })
 }
 
