@@ -4,31 +4,28 @@ import errno
 import itertools
 import os
 import shutil
-import struct
 import subprocess
 import sys
 from pathlib import Path
 
 import make_crown
+from make_access_list import ACCESS, DEFAULT, NAMED_GROUP, NAMED_USER, access_list
 
 PROGRAM = os.environ["PROGRAM"]
-ACCESS, DEFAULT = "system.posix_acl_access", "system.posix_acl_default"
+
+# Each is a list that gives everything to all, and whether its one more entry lets another group in.
+A_USER = access_list((NAMED_USER, 7, 77))
+LISTS = [
+    (None, False),
+    (A_USER, False),
+    (access_list((NAMED_GROUP, 7, os.getegid())), False),
+    (access_list((NAMED_GROUP, 4, 77)), True),
+]
 
 
-def listing(entry):
-    """A list that gives everything to all, and has one more entry: a tag, permissions and an id."""
-    entries = sorted([(1, 7, -1), (4, 7, -1), (0x10, 7, -1), (0x20, 7, -1), entry])
-    return struct.pack("<I", 2) + b"".join(struct.pack("<HHi", *entry) for entry in entries)
-
-
-# Each is a list, and whether it lets another group in.
-A_USER = listing((2, 7, 77))
-LISTS = [(None, False), (A_USER, False), (listing((8, 7, os.getegid())), False), (listing((8, 4, 77)), True)]
-
-
-def give(path, mode, access_list):
-    if access_list:
-        os.setxattr(path, ACCESS, access_list)
+def give(path, mode, its_list):
+    if its_list:
+        os.setxattr(path, ACCESS, its_list)
     os.chmod(path, mode)
 
 

@@ -2,14 +2,13 @@
 """An output is as private as its input, in the cases that only a real system has."""
 import errno
 import os
-import struct
 import subprocess
 from pathlib import Path
 
 import make_crown
+from make_access_list import ACCESS, DEFAULT, NAMED_USER, access_list
 
 PROGRAM = os.environ["PROGRAM"]
-ACCESS_LIST = "system.posix_acl_access"
 
 
 def mode(path):
@@ -28,10 +27,9 @@ def old_output(folder="."):
     return path
 
 
-def access_list(mask, others, group=4):
+def with_a_user(mask, others, group=4):
     """Lets user 77 read and write, as far as the mask allows."""
-    entries = [(1, 6, -1), (2, 6, 77), (4, group, -1), (0x10, mask, -1), (0x20, others, -1)]
-    return struct.pack("<I", 2) + b"".join(struct.pack("<HHi", *entry) for entry in entries)
+    return access_list((NAMED_USER, 6, 77), owner=6, group=group, mask=mask, others=others)
 
 
 def check_streams(verb, given, expected):
@@ -59,28 +57,28 @@ def check_streams(verb, given, expected):
 def check_attributes(verb, given):
     print("  a narrowed output keeps its attributes and its access list", flush=True)
     os.setxattr(old_output(), "user.patient", b"1234")
-    os.setxattr("output", ACCESS_LIST, access_list(6, 4))
+    os.setxattr("output", ACCESS, with_a_user(6, 4))
     run(verb, given, "output")
     assert mode("output") == 0o640 and os.getxattr("output", "user.patient") == b"1234"
-    assert os.getxattr("output", ACCESS_LIST) == access_list(4, 0)
+    assert os.getxattr("output", ACCESS) == with_a_user(4, 0)
 
     print("  a folder's default list, which overrides the umask, doesn't widen it", flush=True)
     os.makedirs("shared", exist_ok=True)
-    os.setxattr("shared", "system.posix_acl_default", access_list(7, 7))
+    os.setxattr("shared", DEFAULT, with_a_user(7, 7))
     Path("shared/new").unlink(missing_ok=True)
     run(verb, given, "shared/new")
     assert mode("shared/new") == 0o640
-    os.removexattr(old_output("shared"), ACCESS_LIST)
+    os.removexattr(old_output("shared"), ACCESS)
     run(verb, given, "shared/output")
-    assert mode("shared/output") == 0o640 and ACCESS_LIST not in os.listxattr("shared/output")
+    assert mode("shared/output") == 0o640 and ACCESS not in os.listxattr("shared/output")
 
 
 def check_listed_input(verb, given):
     print("  an input's access list may shut out its group", flush=True)
-    os.setxattr(given, ACCESS_LIST, access_list(4, 0, group=0))
+    os.setxattr(given, ACCESS, with_a_user(4, 0, group=0))
     assert mode(given) == 0o640
     run(verb, given, old_output())
-    os.removexattr(given, ACCESS_LIST)
+    os.removexattr(given, ACCESS)
     given.chmod(0o640)
     assert mode("output") == 0o600
 

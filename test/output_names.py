@@ -1,7 +1,7 @@
 #!/usr/bin/env python3
 """However the output is spelled, the input survives, and a scan is treated as any other file is.
 
-A scan is saved by tripack's own drafts, and any other file by the standard library.
+A scan is written to its draft in pieces, and any other file all at once.
 """
 import itertools
 import os
