@@ -56,26 +56,26 @@ fn encode_shape(triangles: [u8]) -> [List<u8>; 3] {
   [topology_stream, geometry_stream, order_stream]
 }
 
-pub data Run { triangle_count: Size, normals: [u8], tags: [u8] }
+pub data RunStreams { triangle_count: Size, normals: [u8], tags: [u8] }
 
 pub data Block {
   triangle_count: Size,
   topology: [u8],
   geometry: [u8],
   order: [u8],
-  runs: List<Run>,
+  runs: List<RunStreams>,
 }
 
 // Finds a block's streams, without decoding them.
 pub fn parse(bytes: [u8]) -> Block {
-  var input = cursor.new(bytes), runs = List<Run>()
+  var input = cursor.new(bytes), runs = List<RunStreams>()
   triangle_count = input.varint_size()
   if not (1 <= triangle_count <= max_block_size) { fail Damage.malformed }
   topology_stream = input.length_prefixed()
   geometry_stream = input.length_prefixed()
   order_stream = input.length_prefixed()
   for first in 0..triangle_count by run_size {
-    runs.push(Run {
+    runs.push(RunStreams {
       triangle_count: min(run_size, triangle_count - first),
       normals: input.length_prefixed(),
       tags: input.length_prefixed(),
@@ -115,7 +115,7 @@ pub fn Block.restore(self, shape: Shape, edit triangles: [u8]) {
   })
 }
 
-fn restore_run(run: Run, shape: Shape, firsts: [u32], edit triangles: [u8]) {
+fn restore_run(run: RunStreams, shape: Shape, firsts: [u32], edit triangles: [u8]) {
   var normal_reader = normals.Reader(run.normals), tag_reader = tags.Reader(run.tags)
   for index, first in firsts {
     // In a shuffled file, each of these lookups would otherwise wait for memory.

@@ -9,6 +9,7 @@ import vectors { Vec3, vec3 }
 pub const header_size = 84
 pub const record_size = 50
 pub const corners_start = 12
+pub const corners_size = 36
 pub const tag_start = 48
 
 // The header ends with a count of the triangles. A larger number there, as in a text, is no count.
@@ -19,13 +20,14 @@ const max_count = 100_000_000
 // because arithmetic may alter a NaN.
 pub type Bits = [u32; 3]
 
-pub type Place = Int where 0 <= it < 3
+// Which of a triangle's three corners.
+pub type CornerNumber = Int where 0 <= it < 3
 
 pub data Triangle { normal: Bits, corners: [Bits; 3], tag: u16 }
 
 pub inline fn count(records: [u8]) -> Size { records.size / record_size }
 
-pub inline fn corner(records: [u8], index: Size, place: Place) -> Bits {
+pub inline fn corner(records: [u8], index: Size, place: CornerNumber) -> Bits {
   load_bits(records, index * record_size + corners_start + 12 * place)
 }
 

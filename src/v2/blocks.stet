@@ -11,7 +11,7 @@ import crc
 import cursor
 import leb128
 import ../damage { Damage }
-import ../records { record_size }
+import ../records { corners_size, record_size }
 import ./cells { Decoded }
 import ./dealing { Choices, Dealt, Depth, Tree }
 import ./normals
@@ -28,13 +28,13 @@ pub data Span { at: Size, count: Size }
 
 pub type Corners = strips(Strips) | choices(Depth, [u8])
 
-pub data Run { triangle_count: RunCount, corners: Corners, normals: [u8], tags: [u8] }
+pub data CodedRun { triangle_count: RunCount, corners: Corners, normals: [u8], tags: [u8] }
 
-pub data Block { triangle_count: Size, checksum: u32, runs: List<Run>, shares: List<Size> }
+pub data Block { triangle_count: Size, checksum: u32, runs: List<CodedRun>, shares: List<Size> }
 
 // `depth` is that of the file's cells, if it has any.
 pub fn parse(bytes: [u8], depth: Depth?) -> Block {
-  var input = cursor.new(bytes), runs = List<Run>()
+  var input = cursor.new(bytes), runs = List<CodedRun>()
   triangle_count = input.varint_size()
   if not (1 <= triangle_count <= max_block_size) { fail Damage.malformed }
   checksum = input.u32(:little)
@@ -47,13 +47,18 @@ pub fn parse(bytes: [u8], depth: Depth?) -> Block {
   Block { triangle_count, checksum, runs, shares }
 }
 
-fn parse_run(edit input: cursor.Cursor, triangle_count: RunCount, depth: Depth?) -> Run {
+fn parse_run(edit input: cursor.Cursor, triangle_count: RunCount, depth: Depth?) -> CodedRun {
   corners: Corners = match depth {
     some(bits) => :choices(bits, input.length_prefixed())
     none => :strips(shapes.parse(edit input))
   }
 
-  Run { triangle_count, corners, normals: input.length_prefixed(), tags: input.length_prefixed() }
+  CodedRun {
+    triangle_count,
+    corners,
+    normals: input.length_prefixed(),
+    tags: input.length_prefixed(),
+  }
 }
 
 pub fn new_buffer() -> List<u8> { List.filled(run_size * record_size, 0) }
@@ -102,7 +107,7 @@ pub fn deal<E>(
   })
 
   for cell in 0..1 << tree.depth {
-    leb128.put(edit block, u64(dealt.sum(run => run.of_cell(cell).size) / dealing.corners_size))
+    leb128.put(edit block, u64(dealt.sum(run => run.of_cell(cell).size) / corners_size))
   }
 
   (block, dealt)
@@ -173,7 +178,7 @@ pub fn Unpacker.unpack<E>(
 }
 
 // Puts the run's records in `restored`, from the byte that's `at`.
-fn Unpacker.restore(edit self, run: Run, decoded: [Decoded], at: Size) {
+fn Unpacker.restore(edit self, run: CodedRun, decoded: [Decoded], at: Size) {
   edit triangles = @restored[at..][..run.triangle_count * record_size]
   match run.corners {
     :strips(strips) => {

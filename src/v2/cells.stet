@@ -7,8 +7,8 @@
 import cursor
 import leb128
 import ../damage { Damage }
-import ../records { record_size }
-import ./dealing { Choices, corners_size }
+import ../records { corners_size, record_size }
+import ./dealing { Choices }
 import ./parallelograms { Offers }
 import ./shapes { Misfit, Strips }
 import ./shuffles

@@ -6,15 +6,12 @@ import masks
 import cpu/simd
 import cpu/simd512
 import ../damage { Damage }
-import ../records { Bits, corners_start, record_size }
+import ../records { Bits, corners_size, corners_start, record_size }
 import ./batches { Batch, batch_size, each_lane }
 import ./vertices { RunCount, run_size }
 
 // There are 2 to the power of this many cells.
 pub type Depth = Int where 0 <= it <= 8
-
-// A triangle's three corners take this many bytes.
-pub const corners_size = 36
 
 // Each triangle's cell, for a run.
 pub type Choices = [u8; run_size]

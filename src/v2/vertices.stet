@@ -1,5 +1,5 @@
 // The vertices of one piece of surface, and the triangles of a run as their numbers.
-import ../records { corners_start }
+import ../records { corners_size, corners_start }
 
 // A piece is coded this many triangles at a time, so that all the work on them stays in the cache.
 pub const run_size = 1 << 12
@@ -83,9 +83,9 @@ pub simd fn Welder.weld_run(edit self, triangles: [u8], edit run: Run) {
 
 // Numbers the corners of triangles that are given as nothing but those.
 pub simd fn Welder.weld_corners(edit self, corners: [u8], edit triangles: [[u16; 3]]) {
-  require corners.size == 36 * triangles.size, @has_room_for(triangles.size)
+  require corners.size == corners_size * triangles.size, @has_room_for(triangles.size)
 
-  @weld(corners, 36, 0, (t, _, numbers) => { triangles[t] = numbers })
+  @weld(corners, corners_size, 0, (t, _, numbers) => { triangles[t] = numbers })
 }
 
 // Each triangle takes `stride` bytes, and has its corners `start` bytes in. `found` is given its
@@ -106,7 +106,7 @@ inline fn Welder.weld(
 
     // The heads are fetched beforehand, or each wrong guess at a branch would wait for one.
     for t in 0..min(look_ahead, count - first) {
-      corners = part[t * stride + start..][..36]
+      corners = part[t * stride + start..][..corners_size]
       for place in 0..3 {
         hashes[3 * t + place] = hash_of(corners[12 * place..][..12])
         heads.prefetch(hashes[3 * t + place])
@@ -114,7 +114,7 @@ inline fn Welder.weld(
     }
 
     for t in 0..min(look_ahead, count - first) {
-      (corners, before) = (part[t * stride + start..][..36], unused)
+      (corners, before) = (part[t * stride + start..][..corners_size], unused)
       a = find_or_add(edit points, edit heads, edit unused, hashes[3 * t], corners[..12])
       b = find_or_add(edit points, edit heads, edit unused, hashes[3 * t + 1], corners[12..24])
       c = find_or_add(edit points, edit heads, edit unused, hashes[3 * t + 2], corners[24..])
