@@ -341,7 +341,8 @@ test "of two inputs with one output, the first has it, even with --force" with s
 }
 
 test "so it does if the other needs that name for a folder" with scenarios {
-  with_files([("lab/a.stl", small), ("lab/a.stl.trp/b.stl", file_of(crown(4)))], () => {
+  (first, second) = each((small, file_of(crown(4))), (digits("0123456789"), digits("9876543210")))
+  with_files([("lab/a.stl", first), ("lab/a.stl.trp/b.stl", second)], () => {
     _ = simulate(only: [], () => expect_report("pack-all -f lab store", 2, [
       "packed a.stl",
       "failed a.stl.trp/b.stl",
@@ -1621,5 +1622,64 @@ test "no names make a run much more work than plain ones" (first: u8, depths: [u
       usual = calls_of("{verb} --copy-others --force other b")
       expect calls_of("{verb} --copy-others --force lab a") <= usual + 10 * 40
     }
+  })
+}
+
+test "unpack-all doesn't take --remove" with scenarios {
+  with_files([("store/order.xml", "<order/>\n")], () => {
+    outcome = run_command("unpack-all --copy-others --remove store lab")
+    expect outcome.exit_code == 2 and outcome.stdout == "" and outcome.stderr.contains("--remove")
+  })
+}
+
+test "TO's parent is never made" with scenarios {
+  with_files([("lab/a.stl", digits("0123456789"))], () => {
+    outcome = run_command("pack-all lab missing/store")
+    expect outcome.exit_code == 2 and outcome.stdout == ""
+    expect outcome.stderr.contains("missing/store") and stat_of("missing") is none
+  })
+}
+
+test "a file stays if its output is another input, and the message says so" with scenarios {
+  files: [(Str, [u8])] = [
+    ("lab/old/a", "outer"),
+    ("lab/old/b", "alike"),
+    ("lab/old/old/a", "inner"),
+    ("lab/old/old/b", "alike"),
+    ("lab/old/old/d", "free"),
+  ]
+
+  with_files(files, () => {
+    errors = expect_report("pack-all --copy-others --force --remove lab/old lab", 2, [
+      "removed a",
+      "removed b",
+      "failed old/a",
+      "failed old/b",
+      "removed old/d",
+      "3 done, 0 same, 2 failed, 0 ignored",
+    ])
+    expect errors.contains("old/b: its output is another input")
+    expect holds("lab/a", "outer") and holds("lab/old/old/a", "inner")
+  })
+}
+
+test "pack-all takes --as-is, --force and --remove together, and odd names" with scenarios {
+  (up, down) = (digits("0123456789"), digits("9876543210"))
+  files: [(Str, [u8])] = [
+    ("lab/a\tb.stl", up),
+    ("lab/a\\b.tri", down),
+    ("lab/cut.stl", up[..183]),
+    ("lab/order.xml", "<order/>\n"),
+    ("store/cut.stl.trp", "not a packed file\n"),
+  ]
+
+  with_files(files, () => {
+    _ = expect_report("pack-all --as-is --force --remove lab store", 0, [
+      `removed a\x09b.stl`,
+      `removed a\x5cb.tri`,
+      "removed cut.stl",
+      "3 done, 0 same, 0 failed, 1 ignored",
+    ])
+    expect names_in("lab") == ["order.xml"] and restores("store/cut.stl.trp", up[..183])
   })
 }

@@ -9,10 +9,10 @@ import server/scenarios {
 }
 import ./archive
 import ./machine {
-  details_of, fail_each_call, mode_of, on_machine, pause_at_each_operation, set_group, set_mode,
-  with_files,
+  details_of, fail_each_call, holds, mode_of, on_machine, pause_at_each_operation, set_group,
+  set_mode, with_files,
 }
-import ./samples { allowed, crown, file_of, forged, scan, shuffled, small }
+import ./samples { allowed, crown, digits, file_of, forged, scan, shuffled, small }
 
 // This is long enough to have a header, and what it has there is no count.
 const one_crown: Text = "one crown".pad_end(84)
@@ -40,6 +40,14 @@ test "a file is only replaced with --force, and the input never is" with scenari
     expect read_file("a") == one_crown
     expect run_command("pack --force a b") == CommandResult {}
     expect read_file_bytes("b") == archive.pack(one_crown)
+  })
+}
+
+test "a crown isn't packed over itself" with scenarios {
+  with_files([("a.stl", digits("0123456789"))], () => {
+    expect run_command("pack --force a.stl ./a.stl")
+      == refusal(2, "the output is the same file as the input")
+    expect holds("a.stl", digits("0123456789"))
   })
 }
 
@@ -86,6 +94,14 @@ test "info shows the sizes and the recipe" with scenarios {
     expect run_command("info stored").stdout
       == "21 bytes, stored as it was: it didn't shrink as triangles\n"
     expect run_command("info a") == refusal(1, "a: it isn't a packed triangle file")
+  })
+}
+
+test "a short note is stored as it was" with scenarios {
+  with_files([("note.txt", "shade A2\n")], () => {
+    expect run_command("pack --as-is note.txt note.trp") == CommandResult {}
+    expect run_command("info note.trp")
+      == CommandResult { stdout: "23 bytes, stored as it was: it didn't shrink as triangles\n" }
   })
 }
 
