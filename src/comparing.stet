@@ -3,7 +3,7 @@ import io
 import ./archive
 import ./copies { piece_size }
 import ./damage { Damage }
-import ./drafts { Output }
+import ./outputs { Output }
 import ./permissions { privacy_of }
 import ./places { Place }
 import ./records { Incomplete }

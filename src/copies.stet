@@ -1,9 +1,9 @@
 // Copies a file that isn't a crown. It's read a piece at a time, since it may be of any size.
 import io
 import xxh
-import ./crowns { OutputIsInput }
-import ./drafts { Draft, Output }
-import ./permissions { Privacy, privacy_of }
+import ./drafts { Draft }
+import ./outputs { Output, OutputIsInput, is_as_private, may_write }
+import ./permissions { privacy_of }
 import ./places { Place }
 
 pub const piece_size = 256 * 1024
@@ -11,7 +11,7 @@ pub const piece_size = 256 * 1024
 // As in packing, a file that changes meanwhile is refused, and it's read twice to find that out.
 pub fn make(from: Place, to: Output) {
   // Nothing is replaced without --force, and the input never is.
-  claim before drafts.begin(output, _) { crowns.may_write(output, from, to) }
+  claim before drafts.begin(output, _) { may_write(output, from, to) }
   claim never uses files except [
     files.read,
     drafts.begin,
@@ -22,7 +22,7 @@ pub fn make(from: Place, to: Output) {
   ]
 
   // The copy lacks all that the input does.
-  claim before drafts.begin(output, _) { crowns.is_as_private(output, from) }
+  claim before drafts.begin(output, _) { is_as_private(output, from) }
 
   // It only gets its name once it's been filled from the input, at the size that it was begun with,
   // and another reading has given the same checksum.
@@ -41,11 +41,14 @@ pub fn make(from: Place, to: Output) {
   if from.is_same_file(to.place) { fail OutputIsInput {} }
   before = from.stat() else fail from.error(:missing)
   (original, size) = (from.open(), Size(before.size))
-  output = crowns.output_for(from, to, Privacy {})
-  draft = drafts.begin(output, size) else fail to.place.error(:not_file)
-  crowns.publish_after(draft, () => {
+  to.check_time_of(from)
+  draft = drafts.begin(to.as_private_as(from), size) else fail to.place.error(:not_file)
+  draft.publish_after(() => {
     written = fill(draft, original, size)
     if checksum_of(original) != written or from.stat() != before { fail from.error(:changed) }
+
+    // This second look comes too late for the draft's first mode, as a copy is written as it's
+    // read.
     draft.narrow(privacy_of(from))
   })
 }

@@ -1,20 +1,14 @@
 // Packs or restores one file.
 import io
 import ./archive
-import ./drafts { Draft, Output }
-import ./permissions { Privacy, privacy_of }
 import ./damage { Damage }
+import ./drafts { Draft }
+import ./outputs { Output, OutputIsInput, is_as_private, may_write }
 import ./places { Place }
 import ./records
 import ./v2/checking { Mismatch }
 import ./v2/scans { Scan }
 import ./v2/crew
-
-pub data OutputIsInput {}
-
-pub OutputIsInput is Shown {
-  fn text(self) -> LogLine { "the output is the same file as the input" }
-}
 
 // The output is worked out in full and then saved in one step, so a failure leaves no part of it.
 // `start_cores` is called if the file may be a scan.
@@ -36,30 +30,10 @@ pub fn pack(from: Place, to: Output, as_is: Bool, start_cores: fn()) {
   claim before drafts.save(_, bytes) { as_is or holds_a_complete_file(bytes) }
 
   if from.is_same_file(to.place) { fail OutputIsInput {} }
-  privacy = privacy_of(from)
+  at_start = to.as_private_as(from)
   packed = read_and_pack(from, as_is, start_cores)
-  drafts.save(output_for(from, to, privacy), packed)
-}
-
-// `privacy` is from before the input was read. It's looked at again, since it may have been made
-// private meanwhile, or replaced just before the reading.
-pub fn output_for(from: Place, to: Output, privacy: Privacy) -> Output {
-  // An output is only given the input's time if that's the time of what was read.
-  if to.modified is not none and from.stat()?.modified != to.modified { fail from.error(:changed) }
-  Output { ..to, privacy: privacy.together_with(privacy_of(from)) }
-}
-
-pub spec fn may_write(output: Output, from: Place, to: Output) -> Bool {
-  output.place == to.place
-    and (to.may_replace or not output.may_replace)
-    and Place.is_same_file(from, output.place) returned false
-}
-
-pub spec fn is_as_private(output: Output, from: Place) -> Bool {
-  privacy_of(from) returned _ and every privacy_of(_) returned seen {
-    needed = if seen.group == output.privacy.group { seen.withheld } else { seen.strictest() }
-    (needed & ~output.privacy.withheld) == 0
-  }
+  to.check_time_of(from)
+  drafts.save(at_start.as_private_as(from), packed)
 }
 
 spec fn was_checked(from: Place, packed: [u8]) -> Bool {
@@ -148,10 +122,11 @@ pub fn unpack(from: Place, to: Output, complete: fn(Draft, Scan) fails Damage | 
   claim before drafts.save(output, _) { is_as_private(output, from) }
   claim before drafts.begin(output, _) { is_as_private(output, from) }
 
-  privacy = privacy_of(from)
+  at_start = to.as_private_as(from)
   packed = from.read()
   if from.is_same_file(to.place) { fail OutputIsInput {} }
-  output = output_for(from, to, privacy)
+  to.check_time_of(from)
+  output = at_start.as_private_as(from)
   if archive.parts_of(packed) is :scan(scan)
       and drafts.begin(output, scan.original_size()) is some(draft) {
     complete(draft, scan)
@@ -165,7 +140,7 @@ pub fn finish(draft: Draft, scan: Scan) {
   claim before Draft.publish(_) { Scan.restore returned _ }
   claim never uses files except [Draft.write, Draft.publish, Draft.discard]
 
-  publish_after(draft, () => scan.restore((at, part) => draft.write(at, part)))
+  draft.publish_after(() => scan.restore((at, part) => draft.write(at, part)))
 }
 
 // This is quicker than `finish`, but only main's own task can call it.
@@ -174,17 +149,7 @@ pub fn finish_alone(draft: Draft, scan: Scan) {
   claim never uses files except [Draft.write, Draft.sync_so_far, Draft.publish, Draft.discard]
 
   crew.spread_out()
-  publish_after(draft, () => {
+  draft.publish_after(() => {
     scan.restore_while((at, part) => draft.write(at, part), () => draft.sync_so_far())
   })
-}
-
-pub fn publish_after<E>(draft: Draft, fill: fn() fails E) {
-  {
-    fill()
-    draft.publish()
-  } catch failure {
-    draft.discard()
-    fail failure
-  }
 }

@@ -6,17 +6,10 @@ import io
 import system { Disk, FileTime, OpenFile }
 import tasks
 import unix { FileInfo, Metadata }
-import ./destinations { NewFolder }
+import ./destinations
+import ./outputs { Output }
 import ./permissions { Privacy, keeps_to, was_allowed }
 import ./places { Place }
-
-pub data Output {
-  place: Place,
-  may_replace: Bool,
-  privacy: Privacy = Privacy {},
-  modified: FileTime? = none,         // the time to give it, in place of now
-  new_folders: List<NewFolder> = [],  // to be made first, if it's below a folder
-}
 
 // `place` is the output as the user named it, and `target` is where any link there leads.
 pub type Draft {
@@ -42,13 +35,7 @@ pub fn save(output: Output, bytes: [u8]) {
   claim never uses files except [begin, Draft.write, Draft.publish, Draft.discard, write_in_place]
 
   draft = begin(output, bytes.size) else return write_in_place(output, bytes)
-  {
-    draft.write(0, bytes)
-    draft.publish()
-  } catch failure {
-    draft.discard()
-    fail failure
-  }
+  draft.publish_after(() => draft.write(0, bytes))
 }
 
 // `io.save` writes to a device, and refuses a folder or a pipe. But a name such as /dev/stdout may
@@ -255,6 +242,17 @@ pub fn Draft.narrow(self, privacy: Privacy) {
 pub fn Draft.sync_so_far(self) {
   _ = tasks.sleep(100us)
   if Disk.sync(@file, false) is :failed(reason) { fail @place.error(reason) }
+}
+
+// If filling the draft or publishing it fails, it's discarded.
+pub fn Draft.publish_after<E>(self, fill: fn() fails E) {
+  {
+    fill()
+    @publish()
+  } catch failure {
+    @discard()
+    fail failure
+  }
 }
 
 pub fn Draft.publish(self) {

@@ -7,12 +7,12 @@ import unicode
 import ./archive
 import ./comparing
 import ./copies
-import ./crowns { OutputIsInput }
+import ./crowns
 import ./damage { Damage }
 import ./destinations { Destination }
-import ./drafts { Output }
 import ./links
 import ./listing { Input, Listing }
+import ./outputs { Output, OutputIsInput }
 import ./permissions { TooOpen }
 import ./places { Place }
 import ./records { Incomplete }

@@ -4,12 +4,12 @@ import io
 import system
 import ./comparing
 import ./copies
-import ./crowns { OutputIsInput }
+import ./crowns
 import ./damage { Damage }
 import ./destinations { Destination }
-import ./drafts
 import ./folders
 import ./links { LeadsOut }
+import ./outputs { Output, OutputIsInput }
 import ./permissions { TooOpen }
 import ./records { Incomplete }
 import ./removal
@@ -102,11 +102,11 @@ fn run(command: Command) -> u8 {
 
   match command {
     :pack(original, packed, packing) => {
-      to = drafts.Output { place: :named(packed.path()), may_replace: packing.force }
+      to = Output { place: :named(packed.path()), may_replace: packing.force }
       crowns.pack(:named(original.path()), to, packing.as_is, () => crew.spread_out())
     }
     :unpack(packed, original, saving) => {
-      to = drafts.Output { place: :named(original.path()), may_replace: saving.force }
+      to = Output { place: :named(original.path()), may_replace: saving.force }
       crowns.unpack(:named(packed.path()), to, (draft, scan) => crowns.finish_alone(draft, scan))
     }
     :info(packed) => io.write_stdout(summary.describe(io.read(packed.path())))

@@ -488,10 +488,10 @@ test "a private crown stays private" with scenarios {
   })
 }
 
-type Output = fresh | replaced | linked | broken_link
+type Target = fresh | replaced | linked | broken_link
 
 // Puts an input in a, and returns a command that writes to b, or through a link to it.
-fn prepare(verb: Str, original: [u8], output: Output, old_mode: Int) -> Text {
+fn prepare(verb: Str, original: [u8], output: Target, old_mode: Int) -> Text {
   on_machine(() => for name in file_names() + ["link"] { io.remove("./{name}") })
   write_file("a", original)
   if verb == "unpack" {
@@ -513,7 +513,7 @@ fn prepare(verb: Str, original: [u8], output: Output, old_mode: Int) -> Text {
 }
 
 test "an output has its usual mode, less what the input withholds from its group and others" (
-  output: Output,
+  output: Target,
   modes: [u16; 3],
 ) with scenarios {
   set_time_limit(120s)
@@ -531,7 +531,7 @@ test "an output has its usual mode, less what the input withholds from its group
 
 test "at no moment does an output or its draft allow more than the input" with scenarios {
   set_time_limit(120s)
-  (verb, original, output) = (each("pack", "unpack"), each(scan, small), each(Output.all))
+  (verb, original, output) = (each("pack", "unpack"), each(scan, small), each(Target.all))
   with_tool(() => {
     var drafts_seen = 0
     pause_at_each_operation(
@@ -613,7 +613,7 @@ test "another user's file in a folder such as /tmp is refused as an output" with
 
 test "an output is refused on a disk that can't keep it private" with scenarios {
   with_tool(() => {
-    command = prepare(each("pack", "unpack"), one_crown, each(Output.all), 0o644)
+    command = prepare(each("pack", "unpack"), one_crown, each(Target.all), 0o644)
     set_mode("a", 0o600)
     before = (file_names(), read_file("b"), mode_of("b"))
     main_host().edit_disk(disk => { disk.fixed_mode = 0o644 })
@@ -635,7 +635,7 @@ test "on a disk that ignores modes, only an extra permission to read or write is
 
   with_tool(() => {
     command =
-      prepare(each("pack", "unpack"), each(scan, with_count(2, 184)), each(Output.all), disk_mode)
+      prepare(each("pack", "unpack"), each(scan, with_count(2, 184)), each(Target.all), disk_mode)
     set_mode("a", input_mode)
     main_host().edit_disk(disk => { disk.fixed_mode = disk_mode })
     if is_saved {
@@ -676,7 +676,7 @@ test "whatever fails, a narrowed output is the old file or the new one" with sce
 
 test "two runs that replace one output leave a private crown private" with scenarios {
   with_tool(() => {
-    output = each(Output.replaced, Output.broken_link)
+    output = each(Target.replaced, Target.broken_link)
     pause_at_each_operation(
       prepare: () => {
         command = prepare("pack", one_crown, output, 0o644)
@@ -698,7 +698,7 @@ test "an output in another group only gets what its input gives everyone" with s
   (given, expected) = each((0o640, 0o600), (0o664, 0o644), (0o644, 0o644), (0o604, 0o600))
   with_tool(() => {
     main_host().edit_disk(disk => { disk.default_umask = 0o002 })
-    command = prepare(each("pack", "unpack"), one_crown, each(Output.all), 0o664)
+    command = prepare(each("pack", "unpack"), one_crown, each(Target.all), 0o664)
     set_mode("a", given)
     set_group("a", 1234)
     expect run_command(command) == CommandResult {} and mode_of("b") == expected
@@ -707,7 +707,7 @@ test "an output in another group only gets what its input gives everyone" with s
 }
 
 test "at no moment can a group use an output or its draft, unless it could use the input" (
-  output: Output,
+  output: Target,
   modes: [u8; 3],
   in_lab: [Bool; 3],
   is_scan: Bool,
