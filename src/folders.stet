@@ -182,7 +182,7 @@ fn Run.remove(self, path: Str, seen: io.Stat) -> Handled {
     seen,
     to: @to,
     output: @direction.output_for(path),
-    is_copy: @direction.is_other(path),
+    substitute: if @direction.is_other(path) { :plain_copy } else { :packed_file },
   })
 
   Handled { line: Line { path, outcome: :removed } }

@@ -7,33 +7,60 @@ import ./damage { Damage }
 import ./marks
 import ./places
 
-// Why an original stays.
-pub table Kept     | message: LogLine {
-  changed          | "it has changed since it was read"
-  open             | "it's open for writing"
-  may_be_open      | "it's recent, and the system can't tell whether it's open for writing"
-  not_restored     | "its packed file doesn't restore it now"
-  not_durable      | "its packed file's disk can't sync a folder"
-  not_copied       | "its copy doesn't have its bytes now"
-  copy_not_durable | "its copy's disk can't sync a folder"
-  own_copy         | "its copy is the file itself"
-  other_input      | "its output is another input"
-  other_run        | "another run relies on it, or is removing its output"
+// What's left of an original once it's removed.
+pub table Substitute | noun: LogLine | shortfall: LogLine           | has_same_name: Bool {
+  packed_file        | "packed file" | "doesn't restore it now"     | false
+  plain_copy         | "copy"        | "doesn't have its bytes now" | true
 }
+
+fn Substitute.holds(self, output: io.File, original: io.File) -> Bool {
+  match self {
+    :packed_file => comparing.restores_file(output.read_all(), original) catch Damage(_) { false }
+    :plain_copy => comparing.have_same_bytes(output, original)
+  }
+}
+
+// Why an original stays.
+pub type Kept =
+  | changed
+  | open
+  | may_be_open
+  | not_held(Substitute)
+  | not_durable(Substitute)
+  | own_copy
+  | other_input
+  | other_run
 
 pub Kept is Shown {
   fn text(self) -> LogLine {
-    if self is :may_be_open { return "{@message}, so it wasn't removed: try again later" }
-    "{@message}, so it wasn't removed"
+    reason: LogLine = match self {
+      :changed => "it has changed since it was read"
+      :open => "it's open for writing"
+      :may_be_open => "it's recent, and the system can't tell whether it's open for writing"
+      :not_held(substitute) => "its {substitute.noun} {substitute.shortfall}"
+      :not_durable(substitute) => "its {substitute.noun}'s disk can't sync a folder"
+      :own_copy => "its copy is the file itself"
+      :other_input => "its output is another input"
+      :other_run => "another run relies on it, or is removing its output"
+    }
+
+    if self is :may_be_open { return "{reason}, so it wasn't removed: try again later" }
+    "{reason}, so it wasn't removed"
   }
 }
 
 // A writer that can't be seen is taken to pause for no longer than this.
 const longest_pause = 10m
 
-// An original below `from`, what it was like before it was read, and its output below `to`. That's
-// its packed file, or else its copy.
-pub data Pair { from: Path, original: Text, seen: io.Stat, to: Path, output: Text, is_copy: Bool }
+// An original below `from`, what it was like before it was read, and its output below `to`.
+pub data Pair {
+  from: Path,
+  original: Text,
+  seen: io.Stat,
+  to: Path,
+  output: Text,
+  substitute: Substitute,
+}
 
 // This takes nothing on trust from the packing. A file that was found to be the same may never have
 // been synced, and either file may have been changed since.
@@ -52,12 +79,12 @@ pub fn remove(pair: Pair) {
   // Its output has been synced with its name, and read back, and restores it or has its bytes.
   claim before io.Folder.remove(_, _, _) {
     sync_name(pair.to, pair.output, _) returned _
-      and if pair.is_copy { has_a_copy(pair) } else { has_a_packed_file(pair) }
+      and if pair.substitute is :plain_copy { has_a_copy(pair) } else { has_a_packed_file(pair) }
   }
 
   // A copy lies in another folder, so what's removed is never the copy itself.
   claim before io.Folder.remove(folder, _, _) {
-    not pair.is_copy or any io.Folder.stat(home, own) returned some(here) {
+    pair.substitute is :packed_file or any io.Folder.stat(home, own) returned some(here) {
       own == ""
         and identical(home, folder)
         and any io.Folder.stat(store, path) returned some(there) {
@@ -98,19 +125,20 @@ pub fn remove(pair: Pair) {
   check_no_writer(folder, name, pair.seen.modified)
   output = store.open(output_name)
   before = output.stat()
-  if pair.is_copy and is_own_copy(folder, store, output, pair.seen) { fail Kept.own_copy }
+  if pair.substitute.has_same_name and is_own_copy(folder, store, output, pair.seen) {
+    fail Kept.own_copy
+  }
+
   if not marks.reserve(folder, name, store, output_name) { fail Kept.other_run }
   output.sync()
-  sync_name(pair.to, pair.output, if pair.is_copy { :copy_not_durable } else { :not_durable })
+  sync_name(pair.to, pair.output, :not_durable(pair.substitute))
 
   original = folder.open(name)
-  is_held = is_held_by(output, original, pair.is_copy)
+  is_held = pair.substitute.holds(output, original)
   is_in_place = store.stat(output_name) == before
   check_no_writer(folder, name, pair.seen.modified)
   if folder.stat(name) != pair.seen { fail Kept.changed }
-  if not (is_held and is_in_place) {
-    fail if pair.is_copy { Kept.not_copied } else { Kept.not_restored }
-  }
+  if not (is_held and is_in_place) { fail Kept.not_held(pair.substitute) }
 
   // If a power cut brings it back, no harm is done. A sync could only fail with it already gone.
   folder.remove(name, durable: false)
@@ -126,11 +154,6 @@ fn check_no_writer(folder: io.Folder, name: Str, modified: FileTime) {
 // A time after now counts too, since a share's clock may be ahead.
 fn is_recent(time: FileTime, now: Moment) -> Bool {
   FileTime.of(now - longest_pause) <= time <= FileTime.of(now + longest_pause)
-}
-
-fn is_held_by(output: io.File, original: io.File, is_copy: Bool) -> Bool {
-  if is_copy { return comparing.have_same_bytes(output, original) }
-  comparing.restores_file(output.read_all(), original) catch Damage(_) { false }
 }
 
 // A copy has its original's name, so in one folder they're one file. They may be in two folders as
