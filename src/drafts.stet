@@ -7,6 +7,7 @@ import system { Disk, FileTime, OpenFile }
 import tasks
 import unix { FileInfo, Metadata }
 import ./destinations
+import ./inheritance
 import ./outputs { Output }
 import ./permissions { Privacy, keeps_to, was_allowed }
 import ./places { Place }
@@ -153,7 +154,7 @@ fn begin_at(output: Output, size: Size) -> Draft? {
           and keeps_to(entry.mode, output.privacy.strictest()))
   }
 
-  claim before permissions.inherit(_, _, privacy) { privacy == output.privacy }
+  claim before inheritance.inherit(_, _, privacy) { privacy == output.privacy }
 
   // Whatever the disk made of that, the draft is looked at before it holds anything.
   claim if succeeds and result is not none {
@@ -166,7 +167,7 @@ fn begin_at(output: Output, size: Size) -> Draft? {
     files.read,
     places.open_folder,
     Disk.draft,
-    permissions.inherit,
+    inheritance.inherit,
     Disk.reserve,
     Disk.unlink,
   ]
@@ -196,7 +197,7 @@ fn begin_at(output: Output, size: Size) -> Draft? {
   prove keeps_to(mode, privacy.withheld)
   file = create(place, folder, name, overwrite, mode)
   {
-    if is_too_open { permissions.inherit(file, target, privacy) }
+    if is_too_open { inheritance.inherit(file, target, privacy) }
     permissions.check(file, privacy.withheld_from(file))
   } catch failure {
     _ = Disk.unlink(file)

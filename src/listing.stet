@@ -1,6 +1,7 @@
 // Finds a command's inputs, before any of them is worked on.
 import file_details
 import io
+import ./access_lists
 import ./permissions { Privacy }
 import ./places { Place }
 import ./report { Line }
@@ -69,9 +70,9 @@ fn Listing.add_folder(
 
   @folders[folder] = permissions.privacy_given(own, () => {
     if folder.is_empty() {
-      permissions.has_list(root)
+      access_lists.has_list(root)
     } else {
-      permissions.has_list(root.subfolder(folder))
+      access_lists.has_list(root.subfolder(folder))
     }
   })
 

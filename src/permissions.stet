@@ -1,8 +1,14 @@
 // Keeps an output as private as its input.
+//
+// An output loses each permission for group and others that its input lacks. But those bits only
+// mean the same for both files if they let in the same people. So if the groups differ, the input
+// has an access list, or the output's list names another group, the strictest reading applies: the
+// input counts as giving group and others only what it gives both.
 import file_details { Opened }
 import io
 import system { Disk, OpenFile }
-import unix { FileControl, FileInfo, Metadata }
+import unix { Metadata }
+import ./access_lists
 import ./places { Place }
 
 // The permissions for group and others that an output may not have, as bits of a mode.
@@ -47,7 +53,7 @@ pub fn privacy_of(input: Place) -> Privacy {
 
   found = input.metadata() else return Privacy {}
   if found.kind is not :file { return Privacy {} }
-  privacy_given(found, () => has_list(input.open()))
+  privacy_given(found, () => access_lists.has_list(input.open()))
 }
 
 // With an access list, a mode's middle bits only limit the list, and may give the group nothing.
@@ -76,11 +82,7 @@ pub fn Privacy.withheld_from(self, output: OpenFile) -> Withheld {
     return @strictest()
   }
 
-  if has_list(output) and lets_in_another(list_of(output), @group) {
-    @strictest()
-  } else {
-    @withheld
-  }
+  if access_lists.lets_in_another(output, @group) { @strictest() } else { @withheld }
 }
 
 // Likewise for one that's yet to be made. Its group and its list are up to its folder and its disk,
@@ -130,52 +132,7 @@ pub fn narrow(file: any Opened, withheld: Withheld) {
 }
 
 // Some disks that ignore modes refuse to set one, and others pretend to.
-fn is_refusal(failure: io.Error) -> Bool { failure.reason is :denied | :unsupported }
-
-// Gives a private draft what `io.save` keeps of the file at `place`, apart from what's withheld.
-// That's its owner, group, mode, access list and other attributes.
-pub fn inherit(draft: OpenFile, place: Place, privacy: Privacy) {
-  claim before file_details.copy_permissions(_, _, mask) { keeps_to(mask, privacy.strictest()) }
-  claim before file_details.set_metadata(mode: mode) {
-    if mode is some(bits) { was_allowed(bits, privacy) }
-  }
-
-  claim never uses files except [
-    files.read,
-    Place.open_to_write,
-    file_details.copy_permissions,
-    file_details.set_metadata,
-    FileControl.set_attribute,
-  ]
-
-  // Nothing is written to the old file. But this refuses what a save does: a file that's read-only,
-  // or that another user may have planted in a folder such as /tmp.
-  replaced = place.open_to_write()
-  names = file_details.attributes(replaced) catch io.Error { reason: :unsupported, .. } { [] }
-  for name in names { copy_attribute(replaced, draft, name) }
-  copy_access(replaced, draft, privacy, names.has(access_list)) catch e {
-    // A draft that didn't come out private is on a disk that ignores modes, and `check` judges it.
-    if not is_refusal(e) or keeps_to(file_details.metadata_of(draft).mode, 0o077) { fail e }
-  }
-}
-
-// The draft may not be able to keep the group, so its mode comes last.
-fn copy_access(replaced: io.File, draft: OpenFile, privacy: Privacy, has_a_list: Bool) {
-  found = file_details.metadata_of(replaced)
-  if has_a_list {
-    // `copy_permissions` would set the list as it is, which widens the mode for a moment.
-    file_details.set_metadata(draft, group: found.group)
-    file_details.set_metadata(draft, user: found.user) catch io.Error { reason: :denied, .. } {}
-    list = closed(list_of(replaced.handle))
-    if FileControl.set_attribute(draft, access_list, list) is :failed(reason) {
-      fail replaced.error(reason)
-    }
-  } else if not file_details.copy_permissions(replaced, draft, 0o777 & ~privacy.strictest()) {
-    fail replaced.error(:denied)
-  }
-
-  file_details.set_metadata(draft, mode: found.mode & 0o777 & ~privacy.withheld_from(draft))
-}
+pub fn is_refusal(failure: io.Error) -> Bool { failure.reason is :denied | :unsupported }
 
 // Whether a mode suits any group, or else the one that the output or its sample was found to have.
 pub spec fn was_allowed(mode: Int, privacy: Privacy) -> Bool {
@@ -184,51 +141,4 @@ pub spec fn was_allowed(mode: Int, privacy: Privacy) -> Bool {
       and any Privacy.withheld_from(asked, _) returned withheld {
         asked == privacy and keeps_to(mode, withheld)
       })
-}
-
-// As in `io.save`, an attribute that can't be copied is left out. So are the system's, which can
-// change the mode, and those that vouch for the old contents.
-fn copy_attribute(from: io.File, to: OpenFile, name_bytes: [u8]) {
-  name = name_bytes.utf8() else return
-  if name.starts_with("system.")
-      or name is "security.capability" | "security.evm" | "security.ima" {
-    return
-  }
-
-  if FileInfo.get_attribute(from.handle, name) is :ok(value) {
-    _ = FileControl.set_attribute(to, name, value)
-  }
-}
-
-// Linux keeps an access list as a 4-byte version, and then 8 bytes for each entry: a 2-byte tag, 2
-// bytes of permissions and an id. The tags 0x10 and 0x20 hold the mode's bits for group and others.
-const access_list = "system.posix_acl_access"
-
-pub fn has_list(file: any Opened) -> Bool {
-  file_details.attributes(file).has(access_list) catch io.Error { reason: :unsupported, .. } {
-    false
-  }
-}
-
-fn list_of(file: OpenFile) -> List<u8> {
-  match FileInfo.get_attribute(file, access_list) {
-    :ok(list) => list
-    :failed(reason) => fail io.Error { path: access_list, reason }
-  }
-}
-
-// Whether a list gives anything to a group other than this one. The tag 8 names a group.
-fn lets_in_another(list: [u8], group: Int) -> Bool {
-  list[4..].chunks(8).any(entry => {
-    entry.load_le16(0) == 8 and entry.load_le16(2) != 0 and Int(entry.load_le32(4)) != group
-  })
-}
-
-// Returns an access list that lets only the owner in, until the file's mode is set.
-fn closed(take list: List<u8>) -> List<u8> {
-  for at in 4..list.size by 8 {
-    if list.load_le16(at) is 0x10 | 0x20 { list.store_le16(at + 2, 0) }
-  }
-
-  list
 }
