@@ -16,7 +16,7 @@ pub fn make(from: Place, to: Output) {
     files.read,
     drafts.begin,
     fill,
-    Draft.narrow,
+    Draft.withhold,
     Draft.publish,
     Draft.discard,
   ]
@@ -49,7 +49,7 @@ pub fn make(from: Place, to: Output) {
 
     // This second look comes too late for the draft's first mode, as a copy is written as it's
     // read.
-    draft.narrow(privacy_of(from))
+    draft.withhold(privacy_of(from))
   })
 }
 

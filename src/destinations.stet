@@ -66,7 +66,7 @@ fn make(top: Path, folder: NewFolder) {
   }
 
   // If there's no sample, the folder has just been made, or making it will say what's wrong.
-  withheld = withheld_from_new(top, folder) catch _ { folder.privacy.strictest() }
+  withheld = withheld_from_folder(top, folder) catch _ { folder.privacy.strictest() }
   allowed = 0o777 & ~withheld
   if not folder.path.is_empty() {
     return io.Folder.open_to_edit(top).make_folders(folder.path, allowed)
@@ -79,7 +79,7 @@ fn make(top: Path, folder: NewFolder) {
 }
 
 // A new folder gets the group and the access list that a file would get in its place.
-fn withheld_from_new(top: Path, folder: NewFolder) -> Withheld {
+fn withheld_from_folder(top: Path, folder: NewFolder) -> Withheld {
   (parent, name) = if folder.path.is_empty() {
     :ok(above) = FileInfo.open_parent(top, :manage) else fail io.error(top, :denied)
     (above, (top.name() else fail io.error(top, :invalid)).bytes)

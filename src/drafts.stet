@@ -43,7 +43,7 @@ pub fn save(output: Output, bytes: [u8]) {
 // stand for a plain file that the shell has opened.
 fn write_in_place(output: Output, bytes: [u8]) {
   claim before io.save(path, _, _) {
-    narrow(path, output.privacy) returned _
+    open_and_narrow(path, output.privacy) returned _
       or any file_details.metadata(seen, follows) returned some(found) {
         seen == path
           and follows
@@ -51,18 +51,18 @@ fn write_in_place(output: Output, bytes: [u8]) {
       }
   }
 
-  claim never uses files except [files.read, narrow, io.save]
+  claim never uses files except [files.read, open_and_narrow, io.save]
 
   :named(path) = output.place else fail output.place.error(:not_file)
   found = file_details.metadata(path, true) else fail io.error(path, :missing)
   if found.kind is :file and not keeps_to(found.mode, output.privacy.strictest()) {
-    narrow(path, output.privacy)
+    open_and_narrow(path, output.privacy)
   }
 
   io.save(path, bytes)
 }
 
-fn narrow(path: Path, privacy: Privacy) {
+fn open_and_narrow(path: Path, privacy: Privacy) {
   file = io.open_to_write(path, create: false)
   permissions.narrow(file, privacy.withheld_from(file.handle))
 }
@@ -174,39 +174,38 @@ fn begin_at(output: Output, size: Size) -> Draft? {
 
   Output { place, may_replace, privacy, modified, .. } = output
   Spot { target, folder, name, replaced: found } = try find_spot(output)
+  file = match found {
+    none => {
+      overwrite: system.Overwrite = if may_replace { :any_file } else { :nothing }
+      withheld = privacy.withheld_from_new(() => create(place, folder, name, overwrite, 0o600))
+      create(place, folder, name, overwrite, 0o666 & ~withheld)
+    }
 
-  // Only `:writable` inherits the old file's permissions. If those may be too wide, someone could
-  // open the draft before they were narrowed, and read it later. So then it starts out private.
-  is_too_open = found is some(replaced) and not keeps_to(replaced.mode, privacy.strictest())
-  overwrite: system.Overwrite = if not may_replace {
-    :nothing
-  } else if found is none or is_too_open {
-    :any_file
-  } else {
-    :writable
+    // With `:writable`, the system passes on the old file's permissions.
+    some(replaced) if keeps_to(replaced.mode, privacy.strictest()) =>
+      create(place, folder, name, :writable, 0o666 & ~privacy.strictest())
+
+    // Those may be too wide, and someone could open the draft before they were narrowed, and read
+    // it later. So it starts out private.
+    some(_) => {
+      private = create(place, folder, name, :any_file, 0o600)
+      unlink_on_failure(private, () => inheritance.inherit(private, target, privacy))
+      private
+    }
   }
 
-  mode = if is_too_open {
-    0o600
-  } else if found is none {
-    0o666 & ~privacy.withheld_from_new(() => create(place, folder, name, overwrite, 0o600))
-  } else {
-    0o666 & ~privacy.strictest()
-  }
-
-  prove keeps_to(mode, privacy.withheld)
-  file = create(place, folder, name, overwrite, mode)
-  {
-    if is_too_open { inheritance.inherit(file, target, privacy) }
-    permissions.check(file, privacy.withheld_from(file))
-  } catch failure {
-    _ = Disk.unlink(file)
-    fail failure
-  }
+  unlink_on_failure(file, () => permissions.check(file, privacy.withheld_from(file)))
 
   // This only makes the writes quicker. If the disk is full, they'll say so.
   if size > 0 { _ = Disk.reserve(file, 0, size) }
   Draft { place, target, modified, folder, file }
+}
+
+fn unlink_on_failure<E>(file: OpenFile, work: fn() fails E) {
+  work() catch failure {
+    _ = Disk.unlink(file)
+    fail failure
+  }
 }
 
 // Like `io.save_new`, this waits for another run that's saving to a name that has to be new.
@@ -233,7 +232,7 @@ pub fn Draft.write(self, at: Size, bytes: [u8]) {
 }
 
 // For an input that has been made more private while its output was being written.
-pub fn Draft.narrow(self, privacy: Privacy) {
+pub fn Draft.withhold(self, privacy: Privacy) {
   permissions.narrow(@file, privacy.withheld_from(@file)) catch io.Error(e) {
     fail @place.error(e.reason)
   }
