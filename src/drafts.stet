@@ -178,7 +178,9 @@ fn begin_at(output: Output, size: Size) -> Draft? {
     none => {
       overwrite: system.Overwrite = if may_replace { :any_file } else { :nothing }
       withheld = privacy.withheld_from_new(() => create(place, folder, name, overwrite, 0o600))
-      create(place, folder, name, overwrite, 0o666 & ~withheld)
+      mode = 0o666 & ~withheld
+      prove keeps_to(mode, privacy.withheld)
+      create(place, folder, name, overwrite, mode)
     }
 
     // With `:writable`, the system passes on the old file's permissions.

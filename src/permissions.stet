@@ -65,6 +65,15 @@ pub fn privacy_given(found: Metadata, has_a_list: fn() -> Bool fails io.Error) -
 
 // For an input that has been looked at twice.
 pub fn Privacy.together_with(self, later: Privacy) -> Privacy {
+  claim result.group == later.group and (later.withheld & ~result.withheld) == 0
+
+  // Nothing that an earlier look withheld is given back.
+  claim every seen: Withheld {
+    if (seen & ~@withheld) == 0 {
+      ((if @group == later.group { seen } else { evened(seen) }) & ~result.withheld) == 0
+    }
+  }
+
   earlier = if @group == later.group { @withheld } else { @strictest() }
   Privacy { ..later, withheld: earlier | later.withheld }
 }
