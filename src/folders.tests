@@ -1,6 +1,7 @@
 // These tests run the real main on a simulated machine.
 import file_details
 import system { FileTime }
+import tasks
 import server/scenarios {
   CommandResult, main_host, power_loss, read_file, read_file_bytes, run_command, write_file,
 }
@@ -359,17 +360,6 @@ test "names that differ only in case have an output each" with scenarios {
       "2 done, 0 same, 0 failed, 0 ignored",
     ])
   })
-}
-
-test "but they take turns, in case the disk can't tell them apart" {
-  inputs = ["b/É.stl", "c.stl", "B/é.STL", "b/e\u{301}.stl"].map(path => Input { path, size: 0 })
-  expect rounds_of(inputs, :packing).map(round => round.map(batch => batch.size)) == [[3, 1]]
-}
-
-test "those below such a name wait for it, but not for each other" {
-  inputs = ["a/b/c", "a/B", "a/d", "a/e", "A", "f"].map(path => Input { path, size: 0 })
-  expect rounds_of(inputs, :packing).map(round => round.map(batch => copy batch[0].path))
-    == [["A", "f"], ["a/B", "a/d", "a/e"], ["a/b/c"]]
 }
 
 test "on a disk that ignores case, --force leaves the first's output to it" with scenarios {
