@@ -8,6 +8,7 @@ import ./crowns
 import ./damage { Damage }
 import ./destinations { Destination }
 import ./folders
+import ./jobs { Job }
 import ./links { LeadsOut }
 import ./outputs { Output, OutputIsInput }
 import ./permissions { TooOpen }
@@ -112,11 +113,22 @@ fn run(command: Command) -> u8 {
     :info(packed) => io.write_stdout(summary.describe(io.read(packed.path())))
     :pack_all(from, to, packing) => {
       PackingAll { force, as_is, remove, copy_others } = packing
-      return print(folders.pack_all(from.path(), to.path(), force, as_is, remove, copy_others))
+      job = Job {
+        direction: :packing,
+        from: from.path(),
+        to: to.path(),
+        force,
+        copy_others,
+        as_is,
+        remove,
+      }
+
+      return print(folders.transfer_all(job))
     }
     :unpack_all(from, to, unpacking) => {
       UnpackingAll { force, copy_others } = unpacking
-      return print(folders.unpack_all(from.path(), to.path(), force, copy_others))
+      job = Job { direction: :unpacking, from: from.path(), to: to.path(), force, copy_others }
+      return print(folders.transfer_all(job))
     }
     :verify(folder) => return print(folders.verify(folder.path()))
   }

@@ -3,7 +3,7 @@ import io
 import system
 import tasks
 import unicode
-import ./directions { Direction }
+import ./jobs { Direction }
 import ./handling { Handled }
 import ./listing { Input }
 import ./places
