@@ -15,21 +15,9 @@ import ./permissions { TooOpen }
 import ./places { Place }
 import ./records { Incomplete }
 import ./removal { Kept, Pair }
+import ./replacing { NeverReplaced }
 import ./report { Line, Outcome, Report }
 import ./turns { Earlier }
-
-// A file that's in such a copy's way may be all that's left of a crown that an earlier run removed.
-fn archives_a_packed_crown(direction: Direction, input: Str) -> Bool {
-  direction is :packing and listing.has_ending(input, Direction.unpacking.endings)
-}
-
-data NeverReplaced { exists: io.Error }
-
-NeverReplaced is Shown {
-  fn text(self) -> LogLine {
-    "{@exists}, and --force won't help, since a copy never replaces a packed crown"
-  }
-}
 
 // A job that's under way.
 type Transfer { job: Job, found: Listing, destination: Destination }
@@ -79,26 +67,13 @@ fn Transfer.save(self, path: Str, earlier: Earlier) -> Saved {
   (input, name) = (Place.below(@job.from, path), @job.direction.output_for(path))
   seen = input.stat() else fail input.error(:missing)
   (action, place) = (@job.direction.action_on(path), Place.below(@job.to, name))
+  protection = replacing.protection_of(@job, @found, path, place, earlier)
+  if action is :make_copy { replacing.check_not_replaced(input, seen, earlier) }
 
-  // Not even --force lets an input replace another's output.
-  is_taken = earlier.has_outputs() and earlier.outcome_of(place.stat()) is not none
-
-  // If TO is FROM, the packed file that --force has just replaced was an input too.
-  if action is :make_copy and earlier.outcome_of(seen) is some(:packed) {
-    fail input.error(:changed)
-  }
-
-  is_packed_crown = archives_a_packed_crown(@job.direction, path)
-  may_replace = @job.force and not (is_taken or is_packed_crown or @is_among_inputs(path))
   new_folders = @destination.new_folders_above(name)
-  output = Output { place, may_replace, modified: seen.modified, new_folders }
-  outcome = keep_or_make(action, input, output, @job.as_is) catch io.Error(e) {
-    if e.reason is :exists and is_packed_crown { fail NeverReplaced { exists: e } }
-    fail e
-  }
-
-  // An output that was there already may be about to be removed itself.
-  if @job.remove and outcome is :same and @is_among_inputs(path) { fail Kept.other_input }
+  output = Output { place, may_replace: protection is none, modified: seen.modified, new_folders }
+  outcome = replacing.explaining(protection, () => keep_or_make(action, input, output, @job.as_is))
+  if @job.remove and outcome is :same { replacing.check_will_stay(@job, @found, path) }
   Saved { path, outcome, seen, output: place }
 }
 
@@ -120,13 +95,6 @@ fn keep_or_make(action: Action, input: Place, output: Output, as_is: Bool) -> Ou
       :copied
     }
   }
-}
-
-// Whether an input's output goes to another folder of FROM, as it can if FROM lies inside TO. With
-// --copy-others, a file that's there already is an input too.
-fn Transfer.is_among_inputs(self, path: Str) -> Bool {
-  folder = places.split(path).0
-  @found.whole_folder_at(:below(@job.to, folder)) is some(other) and other != folder
 }
 
 fn Transfer.remove(self, saved: Saved) -> Handled {
