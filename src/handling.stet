@@ -1,7 +1,14 @@
 // What became of one of a folder's inputs.
 import io
+import ./damage { Damage }
+import ./listing { Listing }
+import ./outputs { OutputIsInput }
+import ./permissions { TooOpen }
 import ./places { Place }
-import ./report { Line, Outcome }
+import ./records { Incomplete }
+import ./removal { Kept }
+import ./replacing { NeverReplaced }
+import ./report { Line, Outcome, Report }
 
 pub type Handled =
   | saved(Saved)
@@ -28,4 +35,23 @@ pub fn Handled.output(self) -> Place? {
     :removed(_, output) => output
     :verified(_) | :failed(_) => none
   }
+}
+
+// One input's failure doesn't stop the rest.
+pub fn attempt(
+  path: Str,
+  work: fn() -> Handled fails Damage | Incomplete | Kept | NeverReplaced | OutputIsInput | TooOpen | io.Error,
+) -> Handled {
+  work() catch failure {
+    outcome: Outcome = match failure {
+      Damage(damage) => :refused(damage.message)
+      else => :failed("{failure}")
+    }
+
+    :failed(Line { path, outcome })
+  }
+}
+
+pub fn report_on(found: Listing, handled: [Handled]) -> Report {
+  Report(handled.map(input => input.line()) + found.unreadable, found.ignored)
 }

@@ -7,7 +7,6 @@ import ./copies
 import ./crowns
 import ./damage { Damage }
 import ./destinations { Destination }
-import ./folders
 import ./jobs { Job }
 import ./links { LeadsOut }
 import ./outputs { Output, OutputIsInput }
@@ -16,7 +15,9 @@ import ./records { Incomplete }
 import ./removal
 import ./report { Report }
 import ./summary
+import ./transfers
 import ./v2/crew
+import ./verifying
 
 // Packs files of loose triangles, and restores them byte for byte.
 type Command =
@@ -123,14 +124,14 @@ fn run(command: Command) -> u8 {
         remove,
       }
 
-      return print(folders.transfer_all(job))
+      return print(transfers.run(job))
     }
     :unpack_all(from, to, unpacking) => {
       UnpackingAll { force, copy_others } = unpacking
       job = Job { direction: :unpacking, from: from.path(), to: to.path(), force, copy_others }
-      return print(folders.transfer_all(job))
+      return print(transfers.run(job))
     }
-    :verify(folder) => return print(folders.verify(folder.path()))
+    :verify(folder) => return print(verifying.run(folder.path()))
   }
 
   0

@@ -1,29 +1,23 @@
-// The commands that work on each file below a folder.
-import io
-import ./archive
+// The commands pack-all and unpack-all, which give each input below FROM an output below TO.
 import ./comparing
 import ./copies
 import ./crowns
-import ./damage { Damage }
 import ./destinations { Destination }
-import ./jobs { Action, Direction, Job, packed_ending }
-import ./handling { Handled, Saved }
+import ./handling { Handled, Saved, attempt }
+import ./jobs { Action, Job }
 import ./links
 import ./listing { Input, Listing }
-import ./outputs { Output, OutputIsInput }
-import ./permissions { TooOpen }
+import ./outputs { Output }
 import ./places { Place }
-import ./records { Incomplete }
-import ./removal { Kept, Pair }
-import ./replacing { NeverReplaced }
-import ./report { Line, Outcome, Report }
+import ./removal { Pair }
+import ./replacing
+import ./report { Outcome, Report }
 import ./turns { Earlier }
 
 // A job that's under way.
 type Transfer { job: Job, found: Listing, destination: Destination }
 
-// Carries out pack-all or unpack-all.
-pub fn transfer_all(job: Job) -> Report {
+pub fn run(job: Job) -> Report {
   claim before crowns.pack(_, output, as_is, _) {
     (job.force or not output.may_replace) and as_is == job.as_is
   }
@@ -130,36 +124,5 @@ fn Transfer.remove_all(self, handled: [Handled]) -> List<Handled> {
 fn Transfer.finish(self, handled: [Handled]) -> Report {
   failed = handled.filter(input => input is :failed(_))
   @destination.tidy(failed.map(input => @job.direction.output_for(input.line().path)))
-  report_on(@found, handled)
-}
-
-fn report_on(found: Listing, handled: [Handled]) -> Report {
-  Report(handled.map(input => input.line()) + found.unreadable, found.ignored)
-}
-
-pub fn verify(folder: Path) -> Report {
-  claim never uses files except [files.read]
-
-  found = listing.list(folder, [packed_ending], takes_others: false)
-  report_on(
-    found,
-    turns.work_through(turns.all_at_once(found.inputs), (path, _) => attempt(path, () => {
-      archive.verify(Place.below(folder, path).read())
-      :verified(path)
-    })),
-  )
-}
-
-fn attempt(
-  path: Str,
-  work: fn() -> Handled fails Damage | Incomplete | Kept | NeverReplaced | OutputIsInput | TooOpen | io.Error,
-) -> Handled {
-  work() catch failure {
-    outcome: Outcome = match failure {
-      Damage(damage) => :refused(damage.message)
-      else => :failed("{failure}")
-    }
-
-    :failed(Line { path, outcome })
-  }
+  handling.report_on(@found, handled)
 }

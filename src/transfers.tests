@@ -1,39 +1,18 @@
 // These tests run the real main on a simulated machine.
 import file_details
+import io
 import system { FileTime }
 import tasks
 import server/scenarios {
   CommandResult, main_host, power_loss, read_file, read_file_bytes, run_command, write_file,
 }
+import ./archive
 import ./machine {
-  copy_and_remove, copy_others, details_of, expect_report, holds, is_kept, long_ago, mode_of,
-  names_in, on_machine, pack_and_remove, fail_each_call, pause_at_each_operation, pause_until,
-  restores, set_group, set_mode, stat_of, with_files,
+  copy_and_remove, copy_others, details_of, expect_report, fail_each_call, holds, is_kept, long_ago,
+  mode_of, names_in, on_machine, pack_and_remove, pause_at_each_operation, pause_until, restores,
+  set_group, set_mode, stat_of, with_files,
 }
 import ./samples { allowed, crown, digits, file_of, forged, packed_scan, photograph, scan, small }
-
-test "verify decodes each packed file, at any depth, and changes nothing" with scenarios {
-  packed = archive.pack(small)
-  with_files([("lab/a.trp", packed), ("lab/b.trp/c/d.TRP", packed_scan)], () => {
-    changes = main_host().edit_disk(disk => disk.changes_tried)
-    _ = expect_report("verify lab", 0, [
-      "ok a.trp",
-      "ok b.trp/c/d.TRP",
-      "2 done, 0 same, 0 failed, 0 ignored",
-    ])
-    expect main_host().edit_disk(disk => disk.changes_tried) == changes
-
-    write_file(
-      "lab/b.trp/c/d.TRP",
-      each(forged(packed), forged(copy packed_scan), copy packed[..50], small),
-    )
-    _ = expect_report("verify lab", 1, [
-      "ok a.trp",
-      "failed b.trp/c/d.TRP",
-      "1 done, 0 same, 1 failed, 0 ignored",
-    ])
-  })
-}
 
 test "other files, links, pipes and hidden names are ignored" with scenarios {
   names = [
@@ -51,28 +30,6 @@ test "other files, links, pipes and hidden names are ignored" with scenarios {
     _ = expect_report("verify lab", 0, ["ok a.trp", "1 done, 0 same, 0 failed, 7 ignored"])
     _ = expect_report("verify lab/empty", 0, ["0 done, 0 same, 0 failed, 0 ignored"])
     _ = expect_report("verify lab/folder", 0, ["ok h.trp", "1 done, 0 same, 0 failed, 0 ignored"])
-  })
-}
-
-test "an unreadable subfolder gets one line, and outranks a damaged file" with scenarios {
-  with_files(
-    [("lab/a/.b", ""), ("lab/a/c.trp", ""), ("lab/a/d.trp", ""), ("lab/a.trp", "")],
-    () => {
-      set_mode("lab/a", each(0o000, 0o300, 0o600))
-      _ = expect_report("verify lab", 2, [
-        "failed a",
-        "failed a.trp",
-        "0 done, 0 same, 2 failed, 0 ignored",
-      ])
-    },
-  )
-}
-
-test "there's no report without a readable folder" with scenarios {
-  with_files([("lab/a.trp", packed_scan), ("file", "")], () => {
-    set_mode("lab", each(0o300, 0o600))
-    outcome = run_command("verify {each("lab", "file", "missing")}")
-    expect outcome.exit_code == 2 and outcome.stdout == "" and outcome.stderr != ""
   })
 }
 
