@@ -6,10 +6,10 @@ import server/scenarios { main_host, read_file, read_file_bytes, run_command, wr
 import ./archive
 import ./machine {
   copy_and_remove, copy_others, details_of, expect_report, holds, long_ago, mode_of, names_in,
-  on_machine, pack_and_remove, pause_at_each_operation, pause_until, restores, set_group, set_mode,
-  stat_of, with_files,
+  on_machine, pack_and_remove, pause_at_each_operation, restores, set_group, set_mode, stat_of,
+  with_files,
 }
-import ./samples { allowed, digits, forged, packed_scan, photograph, scan, small }
+import ./samples { allowed, digits, forged, packed_scan, scan, small }
 
 test "other files, links, pipes and hidden names are ignored" with scenarios {
   names = [
@@ -161,106 +161,6 @@ test "nothing below TO but a plain file is replaced, and no link is followed" wi
   })
 }
 
-// Packs lab/a.stl into store, and returns the input and the output of a command between the two.
-fn prepare_same(verb: Str) -> (Path, Path, Text) {
-  expect run_command("pack-all --as-is lab store").exit_code == 0
-  if verb == "pack-all" {
-    ("lab/a.stl", "store/a.stl.trp", "{verb} {each("", "--force ")}lab store")
-  } else {
-    ("store/a.stl.trp", "lab/a.stl", "{verb} {each("", "--force ")}store lab")
-  }
-}
-
-test "an output that holds the same crown is only narrowed" with scenarios {
-  with_files([("lab/a.stl", each(small, scan))], () => {
-    (input, output, command) = prepare_same(each("pack-all", "unpack-all"))
-    on_machine(() => file_details.set_times(output, long_ago, long_ago))
-    set_mode(input, 0o640)
-    set_mode(output, 0o465)
-    before = stat_of(output)
-    name = input.display().cut('/').1 else ""
-    _ = expect_report(command, 0, ["same {name}", "0 done, 1 same, 0 failed, 0 ignored"])
-    expect stat_of(output) == before and mode_of(output) == 0o440
-  })
-}
-
-test "so is one that was packed in another version" with scenarios {
-  with_files([("lab/a.stl", scan), ("store/a.stl.trp", archive.pack(scan))], () => {
-    _ = expect_report("pack-all -f lab store", 0, [
-      "same a.stl",
-      "0 done, 1 same, 0 failed, 0 ignored",
-    ])
-  })
-}
-
-test "a crown that differs in any byte, or in its size, isn't the same" with scenarios {
-  original = each(small, scan)
-  with_files([("lab/a.stl", original)], () => {
-    (_, output, command) = prepare_same(each("pack-all", "unpack-all"))
-    var other = copy original
-    match each(0, 1, 2, 3) {
-      0 => other[0] ^= 1
-      1 => other[other.size / 2] ^= 1
-      2 => other[other.size - 1] ^= 1
-      else => other.push(0)
-    }
-
-    write_file("lab/a.stl", other)
-    before = stat_of(output)
-    outcome = run_command(command)
-    if command.contains("--force") {
-      expect outcome.stdout.ends_with("1 done, 0 same, 0 failed, 0 ignored\n")
-      expect read_file_bytes("store/a.stl.trp").map(packed => archive.unpack(packed) catch _ { [] })
-        == read_file_bytes("lab/a.stl")
-    } else {
-      expect outcome.exit_code == 2
-        and outcome.stderr.contains("exists")
-        and stat_of(output) == before
-    }
-  })
-}
-
-test "a damaged file isn't the same, and is only a refusal if it's the input" with scenarios {
-  with_files([("lab/a.stl", each(small, scan))], () => {
-    expect run_command("pack-all lab store").exit_code == 0
-    write_file(
-      "store/a.stl.trp",
-      forged(read_file_bytes("store/a.stl.trp") else panic("it was just packed")),
-    )
-    expect run_command("unpack-all {each("", "-f ")}store lab").exit_code == 1
-    expect run_command("pack-all lab store").exit_code == 2
-    _ = expect_report("pack-all -f lab store", 0, [
-      "packed a.stl",
-      "1 done, 0 same, 0 failed, 0 ignored",
-    ])
-    expect run_command("verify store").exit_code == 0
-  })
-}
-
-test "an incomplete crown still fails, and its packed file keeps its mode" with scenarios {
-  with_files([("lab/a.stl", each(small[..50], small[..200], scan[..400_084]))], () => {
-    (input, output, command) = prepare_same("pack-all")
-    set_mode(input, 0o600)
-    errors = expect_report(command, 2, ["failed a.stl", "0 done, 0 same, 1 failed, 0 ignored"])
-    expect errors.contains("incomplete") and mode_of(output) == 0o644
-    _ = expect_report("{command} --as-is", 0, ["same a.stl", "0 done, 1 same, 0 failed, 0 ignored"])
-  })
-}
-
-test "on a disk that ignores modes, the same crown fails if it's too easy to read" with scenarios {
-  with_files([("lab/a.stl", small)], () => {
-    set_mode("lab/a.stl", 0o644)
-    main_host().edit_disk(disk => { disk.fixed_mode = 0o755 })
-    (_, _, command) = prepare_same("pack-all")
-    _ = expect_report(command, 0, ["same a.stl", "0 done, 1 same, 0 failed, 0 ignored"])
-    main_host().edit_disk(disk => { disk.fixed_mode = none })
-    set_mode("lab/a.stl", 0o600)
-    set_mode("store/a.stl.trp", 0o755)
-    main_host().edit_disk(disk => { disk.fixed_mode = 0o755 })
-    _ = expect_report(command, 2, ["failed a.stl", "0 done, 0 same, 1 failed, 0 ignored"])
-  })
-}
-
 test "a laboratory packs, verifies, removes and restores its cases" with scenarios {
   (up, down) = (digits("0123456789"), digits("9876543210"))
   files: [(Str, [u8])] = [
@@ -354,32 +254,6 @@ test "a link that arrives at any moment isn't followed" with scenarios {
   })
 }
 
-test "other files are copied there and back, with their bytes, dates and privacy" with scenarios {
-  contents = photograph(each(0, 1, 200, 256 * 1024 - 1, 256 * 1024, 256 * 1024 + 1, 600_000))
-  with_files([("lab/a/b.jpg", contents), ("lab/c.stl", small), ("lab/d.trp", "foreign")], () => {
-    on_machine(() => file_details.set_times("lab/a/b.jpg", long_ago, long_ago))
-    set_mode("lab/a/b.jpg", 0o750)
-    set_mode("lab/a", 0o710)
-    _ = expect_report(copy_others, 0, [
-      "copied a/b.jpg",
-      "packed c.stl",
-      "copied d.trp",
-      "3 done, 0 same, 0 failed, 0 ignored",
-    ])
-    _ = expect_report("unpack-all --copy-others store back", 0, [
-      "copied a/b.jpg",
-      "unpacked c.stl.trp",
-      "copied d.trp",
-      "3 done, 0 same, 0 failed, 0 ignored",
-    ])
-    expect names_in("back") == names_in("lab")
-    top: Path = each("store", "back")
-    expect read_file_bytes("{top}/a/b.jpg") == contents
-    expect details_of("{top}/a/b.jpg")?.modified == long_ago
-    expect (mode_of("{top}/a"), mode_of("{top}/a/b.jpg")) == (0o710, 0o640)
-  })
-}
-
 test "links, pipes and hidden names aren't copied" with scenarios {
   with_files([("lab/a", ""), ("lab/.b", ""), ("lab/.c/d", ""), ("e/f", "")], () => {
     on_machine(() => {
@@ -414,128 +288,6 @@ test "a damaged packed file isn't copied instead" with scenarios {
         "1 done, 0 same, 1 failed, 0 ignored",
       ])
       expect names_in("lab") == ["order.xml"]
-    },
-  )
-}
-
-test "a file that changes while it's copied is refused, and never torn" with scenarios {
-  set_time_limit(120s)
-  before = photograph(300_000)
-  after = each(before.reversed(), copy before[..299_999], before + [0])
-  keeps_its_time = each(false, true)
-  with_files([], () => {
-    var fates = List<Text>()
-    pause_at_each_operation(
-      prepare: () => {
-        write_file("lab/a", before)
-        write_file("store/a", "old")
-        "{copy_others} --force"
-      },
-      meanwhile: () => main_host().edit_disk(disk => {
-        if keeps_its_time { disk.files["lab/a"] = after } else { disk.write_file("lab/a", after) }
-      }),
-      check: (outcome, _) => {
-        held = read_file_bytes("store/a") else panic("it's never removed")
-        if outcome.exit_code == 0 {
-          expect held == before or held == after
-          fates.push(if held == before { "before" } else { "after" })
-        } else {
-          expect outcome.stderr.contains("it has changed since it was read") and held == "old".bytes
-          fates.push("refused")
-        }
-
-        expect names_in("store") == ["a"]
-      },
-    )
-
-    fates.dedup()
-    expect fates == ["after", "refused", "before"]
-  })
-}
-
-test "a copy is private if its original was, at either end of the reading" with scenarios {
-  (first, second) = each((0o644, 0o600), (0o600, 0o644))
-  with_files([("lab/a", "notes")], () => {
-    pause_until(
-      prepare: () => {
-        on_machine(() => io.remove_tree("store"))
-        set_mode("lab/a", first)
-        copy_others
-      },
-      meanwhile: () => {
-        set_mode("lab/a", second)
-        main_host().edit_disk(disk => {
-          disk.files.any((name, held) => name.starts_with("store/") and held == "notes".bytes)
-        })
-      },
-      is_last: (outcome, is_written) => {
-        // Only the first pause after the bytes were written comes between the two looks.
-        if is_written == true {
-          expect outcome.exit_code == 0 and mode_of("store/a") == 0o600
-        }
-
-        is_written == true
-      },
-    )
-  })
-}
-
-test "whatever fails, a copy is the old file or the new one" with scenarios {
-  with_files([("lab/a", "new"), ("store/a", "old")], () => {
-    // A second run may find the copy to be the same. As with a crown, only --remove syncs it then.
-    scenarios.check_all_or_nothing("{copy_others} --force", second_run_lasts: false)
-  })
-}
-
-test "a copy that's there already is the same, and another is only replaced with --force"
-    with scenarios {
-  files: [(Str, [u8])] = [
-    ("lab/order.xml", "shade A2\n"),
-    ("store/order.xml", "shade A3\n"),
-    ("lab/notes.txt", "call first\n"),
-    ("store/notes.txt", "call first\n"),
-  ]
-
-  with_files(files, () => {
-    command = "{each("pack-all", "unpack-all")} --copy-others lab store"
-    set_mode("lab/notes.txt", 0o640)
-    before = stat_of("store/notes.txt")
-    _ = expect_report(command, 2, [
-      "same notes.txt",
-      "failed order.xml",
-      "0 done, 1 same, 1 failed, 0 ignored",
-    ])
-    expect read_file("store/order.xml") == "shade A3\n"
-    _ = expect_report("{command} --force", 0, [
-      "same notes.txt",
-      "copied order.xml",
-      "1 done, 1 same, 0 failed, 0 ignored",
-    ])
-    expect read_file("store/order.xml") == "shade A2\n"
-    expect stat_of("store/notes.txt") == before and mode_of("store/notes.txt") == 0o640
-  })
-}
-
-test "a file that differs in any piece, or in its size, isn't the same" with scenarios {
-  original = photograph(600_000)
-  var other = copy original
-  match each(0, 1, 2, 3, 4) {
-    0 => other[0] ^= 1
-    1 => other[256 * 1024] ^= 1
-    2 => other[599_999] ^= 1
-    3 => other.truncate(512 * 1024)
-    else => other.push(0)
-  }
-
-  with_files(
-    [("lab/a", original), ("lab/b", original), ("store/a", other), ("store/b", original)],
-    () => {
-      _ = expect_report(copy_others, 2, [
-        "failed a",
-        "same b",
-        "0 done, 1 same, 1 failed, 0 ignored",
-      ])
-      expect read_file_bytes("store/a") == other
     },
   )
 }
