@@ -149,7 +149,8 @@ test "a reservation only keeps out one that clashes with it, and ends with its f
   expect reserve(store, "é.stl.trp", lab, "é.stl.trp")
 }
 
-test "there's none on a disk without locks" with Fs, Disk, FileInfo, FileControl = FakeDisk.new() {
+test "no reservation is made on a disk without locks"
+    with Fs, Disk, FileInfo, FileControl = FakeDisk.new() {
   (lab, store) = open_both()
   Disk.lock.answer_next(:failed(:unsupported))
   expect reserve(lab, "a", store, "a") fails io.Error { reason: :unsupported, .. }
