@@ -110,14 +110,20 @@ fn Transfer.remove(self, saved: Saved) -> Handled {
 }
 
 fn Transfer.remove_all(self, handled: [Handled]) -> List<Handled> {
-  var others = List<Handled>(), waiting = Map<Text, Saved>()
-  for input in handled {
-    if input is :saved(saved) { waiting[saved.path] = saved } else { others.push(input) }
+  var others = List<Handled>(), inputs = List<Input>(), position_of = Map<Text, Size>()
+  for position, input in handled {
+    if input is :saved(saved) {
+      inputs.push(Input { path: saved.path, size: saved.seen.size })
+      position_of[saved.path] = position
+    } else {
+      others.push(input)
+    }
   }
 
-  inputs = waiting.map((path, saved) => Input { path, size: saved.seen.size })
   others + turns.work_through(turns.all_at_once(inputs), (path, _) => {
-    attempt(path, () => @remove(waiting.get(path) else panic("it was just added")))
+    position = position_of.get(path) else panic("it was just added")
+    :saved(saved) = handled[position] else panic("only those were added")
+    attempt(path, () => @remove(saved))
   })
 }
 
