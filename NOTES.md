@@ -16,35 +16,51 @@
 13. A link below TO is never followed or replaced.
 
 ## Other rules
-- The file's size says how many triangles it has. The count in its header is kept, and only used to tell whether the file is incomplete.
+### Packing
+- A file has an 84-byte header, and then 50 bytes for each triangle: a normal and three corners, each as three little-endian 32-bit floats, and a 2-byte tag. Its size says how many triangles it has.
+- The count in bytes 80 to 83 is kept, and only used to tell whether a file or a pipe is incomplete. That's one with fewer than 84 bytes, or fewer whole triangles than the count. A number above 100,000,000, as a text file has, is no count. Extra triangles and stray bytes are fine.
 - Corners and edges are only found to be shared within a block. In version 1, a file of more than 2,097,152 triangles is cut into blocks of equal size. In version 2, a block, or a cell of a shuffled file, has at most 65,536.
 - In version 2, a corner is only compared with the latest 24 that have its hash. A repeat that's missed costs space, and nothing else.
-- A file that doesn't suit version 2 is packed in version 1, without a message. That includes a shuffled one of more than about 8 million triangles.
+- A shuffled file of more than about 8 million triangles is packed in version 1. A program from before version 2 refuses that version's files.
+- A recipe is chosen for each run of triangles, over all of them and not from a sample. A run has 32,768 in version 1, and 4,096 in version 2. If recipes tie, any of them may be chosen.
+- A normal's correction bits are the binary digits of its three differences from the recipe's prediction, counted in floats, with the sign folded in. They're a count for choosing a recipe, and not the bits that are written.
 - A file counts as having changed while it's packed or copied if it's replaced, if its size or time changes, or if a second reading differs from the first. A pipe is only read once.
-- A recipe is chosen for each run of triangles, over all of them and not from a sample. A run has 32,768 in version 1, and 4,096 in version 2.
-- A normal's correction bits are the binary digits of its three differences from the recipe's prediction, counted in floats, with the sign folded in. If recipes tie, any of them may be chosen.
+- Only a file's contents are packed, and not its name, times or permissions. So a restored file's mode is limited by the packed file's, and not by the original's.
+
+### Outputs and their permissions
 - An output that ends with a slash is refused. So is a named pipe or a shell's `>(…)`, and /dev/stdout needs `--force`.
-- A run that's interrupted or killed while it writes may leave a hidden file beside the output, until the next run that saves to that name.
-- Only a file's contents are packed, and not its name, times or permissions. So a restored file's mode is limited by the packed file's, and not by the original's. `pack-all` and `unpack-all` carry a date by giving each output its input's modification time, as nearly as the disk can store it. If the disk refuses that, the input fails.
-- The input's mode, group and access list are looked at before and after it's read, and the output loses what it lacked at either time.
-- An output counts as being in another group if its own access list, which it may get from its folder or from the file that it replaces, lets another group in. A list that only adds users changes nothing.
-- A file that's its own copy, because TO is FROM or the output is a hard link to the input, keeps its mode even if it has an access list. Narrowing it would shut the list's users out of the input.
-- If it matters which group a new output or folder will get, an empty hidden file is first made in its place and removed, to find out. A kill may leave that file, until the next run makes that name. If it can't be made for a folder, the folder counts as being in another group.
+- Restoring version 1 takes memory of about twice the file's size. A scan is only restored in memory if the output is a device or /dev/stdout.
 - /dev/stdin and /dev/stdout count as files if the shell has redirected them to files. Such an output loses its permissions just before it's written in place, and doesn't get them back if the write fails.
-- A crown or a packed file that's too large for memory fails like any other, unless it's the only input. Then the run ends as `pack` does. A copy is made and compared in pieces, so it may have any size.
-- A copy is a new file like any other output, so it doesn't get its original's permission to execute, its owner or its attributes.
-- With `--copy-others`, `pack-all` copies packed files and `unpack-all` copies unpacked crowns, unchecked, as they do any other file.
-- If TO is FROM, `--copy-others --force` replaces an outdated `a.stl.trp` beside `a.stl`, which then fails as having changed.
-- An output that's a hard link to the file that would be copied is `same`, and `--remove` deletes the name in FROM.
-- Of two inputs with one output, the first in the report gets it. The second is `same` or fails, even with `--force`. That covers `a.stl.trp` and `a.stl.TRP`, `A.stl` and `a.stl` on FAT, and with `--copy-others`, `a.stl` and `a.stl.trp`.
-- On a disk that ignores modes, if a new folder would give group or others anything that its counterpart lacks, the inputs below it fail. Making the folder by hand gets round it.
-- The report and the failures' reasons are printed when all the work is done.
-- With both `--force` and `--remove`, no original is deleted until every output has been written.
-- A run never waits for another's removal. An input stays and fails if another run is removing its output just then, or is removing an original whose output it is. Both inputs may fail. Names in one folder that differ only in case, or in spaces at their ends, count as one there.
-- On a disk that can't sync a folder, or lock a part of one, `--remove` keeps the originals, and they fail.
-- An original that fails only at its removal keeps its packed file or its copy. One that was removed just before a power cut may come back.
-- An existing output that can't be read counts as different. One that's a folder, a pipe or a device is never replaced or written to by a command on a folder.
-- A `same` output keeps its own time, and is only synced with `--remove`. If it has other hard links, they lose the permissions too. If the system refuses to change its mode, it's treated as on a disk that ignores modes.
-- A subfolder is unreadable if it can't be listed, or its names can't be looked up.
+- The input's mode, group and access list are looked at before and after it's read, and the output loses what it lacked at either time.
+- What an input gives everyone is what its mode gives both group and others. So for another group, 640 counts as 600, 664 as 644, and 644 stays.
+- An output may get an access list from its folder, or from the file that it replaces. One that only adds users narrows nothing.
+- A run that's interrupted or killed may leave a hidden file beside an output or a new folder, until the next run that makes that name. An empty one is made and removed first if it matters which group that name will get. If it can't be made for a folder, the folder counts as being in another group.
+
+### FROM and TO
+- Only what's in FROM at the start counts, so TO may be FROM, or inside it. The other files in a TO that's a subfolder of FROM are ignored, even with `--copy-others`.
 - FROM, TO and FOLDER may themselves be links. But if TO or FROM is named through a link that lies inside the other and leads out of it, the run is refused with exit code 2, and the message says to name the real folder. Such a link is judged by how its target is spelled, so it's refused even if a link outside would lead back in. The runtime's own advice, to edit package.stet, can still appear if the path has `..` after a name, or reaches that link through another one outside.
-- TO's counterpart is FROM. A missing TO is made at the start, to find out whether it can be. It's removed again if it's left empty, and so is a new folder whose inputs all failed.
+- A new folder follows the umask, and loses the permissions for group and others that its counterpart lacks. TO's counterpart is FROM. On a disk that ignores modes, if a new folder would give any of those, the inputs below it fail. Making the folder by hand gets round it.
+- A missing TO is made at the start, to find out whether it can be. It's removed again if it's left empty, and so is a new folder whose inputs all failed.
+- The rules of `pack` and `unpack` apply to each file. An output gets its input's modification time as nearly as the disk can store it. If the disk refuses that, the input fails.
+- With `--copy-others`, `pack-all` copies packed files and `unpack-all` copies unpacked crowns, unchecked. An incomplete crown or a damaged packed file fails, and isn't copied instead.
+- Each input gets one core, unless it's the only one, so four cores hold up to five in memory at once. The time grows in step with the number of files, whatever their names, though those whose paths differ only in case take turns on one core.
+- A crown or a packed file that's too large for memory fails like any other, unless it's the only input. Then the run ends as `pack` does. A copy is made and compared in pieces, so it may have any size.
+
+### An output that's there already
+- A `same` output holds the same crown, or for a copy the same bytes, and is kept even with `--force`. It keeps its own time, and is only synced with `--remove`. If it's narrowed, so are its other hard links. If the system refuses to change its mode, it's treated as on a disk that ignores modes.
+- One that can't be read counts as different. One that's a folder, a pipe or a device is never replaced or written to by a command on a folder.
+- Of two inputs with one output, the first in the report gets it. The second is `same` or fails, even with `--force`. That covers `a.stl.trp` and `a.stl.TRP`, `A.stl` and `a.stl` on FAT, and with `--copy-others`, `a.stl` and `a.stl.trp`.
+- A file is its own copy if TO is FROM, or if its output is a hard link to it. It's `same`, and keeps its mode even if it has an access list. With `--remove` it stays and fails if TO is FROM, while a hard link's name in FROM is deleted.
+- If TO is FROM, `--copy-others --force` replaces an outdated `a.stl.trp` beside `a.stl`, which then fails as having changed.
+- If FROM lies inside TO, with `--copy-others` one input's output may be another input. That file is never replaced, and with `--remove` an input that's the same as it stays and fails.
+
+### Removal
+- The folders on the way to an output are synced with it. On a disk that can't sync a folder, or lock a part of one, the originals stay, and fail.
+- An original counts as having changed if it's been replaced, if its size or time has changed, or if it no longer matches its output.
+- A run never waits for another's removal. An input stays and fails if another run is removing its output just then, or is removing an original whose output it is. Both inputs may fail. Names in one folder that differ only in case, or in spaces at their ends, count as one there.
+- An original that fails only at its removal keeps its packed file or its copy. One that was removed just before a power cut may come back.
+
+### The report
+- It's printed when all the work is done, and so are the failures' reasons. There's none, and the exit code is 2, if FROM can't be read or TO can't be a folder.
+- It has a line for each input, in the byte order of the paths, with `packed`, `unpacked`, `copied`, `ok`, `same`, `removed` or `failed`. A backslash, a control character or an invalid byte is shown as `\xNN`.
+- A subfolder gets one `failed` if it can't be listed, or its names can't be looked up.

@@ -1,65 +1,93 @@
 # tripack
 
-A byte-exact compressor for files of loose triangles, such as a dental laboratory's crown models. It finds the corners that triangles share, predicts each new one by completing a parallelogram, and recomputes the normals the way the exporting program did.
+tripack saves space in a dental laboratory's archive. It packs a crown model to about a tenth of its size, and gives back exactly the same bytes within a second. It can also archive a whole folder of cases, with their order forms and photographs.
 
-    stet build                                  # writes tmp/main
-    python3 test/make_crown.py tmp/crown.tri    # a made-up crown, if you have none
-    tmp/main pack tmp/crown.tri tmp/crown.trp
-    tmp/main info tmp/crown.trp                 # where the bytes went, and the normals' recipe
-    tmp/main unpack tmp/crown.trp tmp/restored.tri
-    cmp tmp/crown.tri tmp/restored.tri
+It's made for binary STL files, and others that list triangles in the same way. Such a file repeats each corner many times, and stores a facing direction, or normal, that the corners already imply. tripack keeps each corner once, and works the normals out again as the exporting program did. Any other file comes back exactly too, but may not shrink.
 
-An output that exists is only replaced with `--force`. The exit code is 1 if a packed file is refused, and 2 for a wrong command line or a file that can't be read or written, such as one that's incomplete or changes while it's packed.
+## Pack a crown
+Run these commands from the top of the project. They build the program as tmp/main, make up a crown, pack it and restore it.
 
-A private crown stays private. The output, and the hidden file that it's first written to, loses each permission for its group and for others that the input file lacks. Otherwise a new output follows the umask, and a replaced one keeps its mode. A pipe or a device as input restricts nothing, and a device as output keeps its mode. An output is refused if its disk would give it such a permission to read or write anyway, as FAT may. An extra permission to execute is let off there.
+    stet build
+    cd tmp
+    python3 ../test/make_crown.py crown.stl
+    ./main pack crown.stl crown.stl.trp
+    ./main unpack crown.stl.trp restored.stl
+    cmp crown.stl restored.stl
 
-If an output's group differs from its input's, or the input has an access list, the input counts as giving group and others only what its mode gives both. So 640 counts as 600, 664 as 644, and 644 stays. It's the same if the output's own access list lets another group in. That goes for every command, and for new folders and `same` outputs too. No output's group is changed to suit. These are the limits:
-- A list that shuts someone out of a file that everyone else may read isn't carried over. Nor is the privacy of a folder whose counterpart already exists.
-- Only Linux's own access lists are seen, and not those of a Mac, or of NFS 4 or SMB.
+`cmp` prints nothing, since the two files are identical. To see where the packed bytes went, run `./main info crown.stl.trp`.
 
-## Whole folders
-    tmp/main pack-all --remove lab store    # lab/a/b.stl becomes store/a/b.stl.trp
-    tmp/main verify store
-    tmp/main unpack-all store lab
+An output that exists is only replaced if you add `--force`. A crown that has fewer triangles than its header says, such as one that's still arriving, is refused unless you add `--as-is`.
 
-| Command | Takes each file, at any depth, that ends in | Options |
-|-|-|-|
-| `pack-all FROM TO` | `.tri` or `.stl` | `--force`, `--as-is`, `--remove`, `--copy-others` |
-| `unpack-all FROM TO` | `.tri.trp` or `.stl.trp` | `--force`, `--copy-others` |
-| `verify FOLDER`, which decodes it and writes nothing | `.trp` | |
+## Archive a folder of cases
+In the same place, make a folder with one case in it. Then archive it, verify the archive, and restore it to a new folder.
 
-Endings match in any case. Other files, links, pipes, devices and names that begin with a dot are ignored. Only what's there at the start counts, so TO may be FROM, or inside it. But neither may be named through a link that lies inside the other and leads out of it. Name the real folder then.
+    mkdir -p lab/case-1
+    cp crown.stl lab/case-1/crown.stl
+    echo "shade A2" > lab/case-1/order.txt
+    ./main pack-all --copy-others lab store
+    ./main verify store
+    ./main unpack-all --copy-others store back
+    diff -r lab back
 
-The rules of `pack` and `unpack` apply to each file, and one that fails doesn't stop the rest. Each output gets its input's modification time. TO's parent has to exist. A new folder follows the umask, and loses the permissions for group and others that its counterpart lacks. A link below TO is never followed or replaced. An output that already holds the same crown is kept, even with `--force`, and only loses the permissions that its input lacks. Any other is only replaced with `--force`.
+The archive now holds store/case-1/crown.stl.trp and store/case-1/order.txt, with their originals' dates. Each command prints a report. This is the first:
 
-The report has a line for each input, in the byte order of the paths, with `packed`, `unpacked`, `copied`, `ok`, `same`, `removed` or `failed`. An unreadable subfolder gets one `failed`. A backslash, a control character or an invalid byte is shown as `\xNN`. The last line is like `2 done, 0 same, 1 failed, 3 ignored`, and the reasons go to standard error. The exit code is 0 if nothing failed, 1 if only packed inputs were refused, and otherwise 2. It's 2 with no report if FROM can't be read, or TO can't be a folder.
+    packed case-1/crown.stl
+    copied case-1/order.txt
+    2 done, 0 same, 0 failed, 0 ignored
 
-Each file gets one core, unless it's the only one, so four cores hold up to five files in memory at once. There, 80 cube-meshed crowns of 10 MB are packed in 3.6 s, or 4.9 s with `--remove`, and the day's 60 scans below in 0.6 s. The time grows in step with the number of files, whatever their names. But files whose paths differ only in case take turns on one core.
+You can repeat these commands as the folder grows. An output that's already right is kept, and reported as `same`. A file that fails doesn't stop the rest, and the reason goes to standard error.
 
-### A case's other files
-With `--copy-others`, each plain file that has another ending is an input too, and is copied unchanged to the same path below TO. Links, pipes, devices and names that begin with a dot are still ignored, and so are the other files in TO if it's a subfolder of FROM.
+To free the space, add `--remove`. Each original is then deleted once its output is on the disk, and has been read back and compared with it. Before you use it on real cases, read [How a file can be lost](#how-a-file-can-be-lost).
 
-A copy's date, permissions and new folders follow the rules above. An output that has the same bytes is `same`, and any other is only replaced with `--force`. But in `pack-all`, a copy that ends in `.tri.trp` or `.stl.trp` never replaces a file, since that may be all that's left of a crown. A file is never refused as incomplete, but it is if it changes while it's copied. An incomplete crown or a damaged packed file still fails, and isn't copied instead. `--remove` deletes a copied or `same` file as it does a crown.
+    ./main pack-all --copy-others --remove lab store
 
-If TO is FROM, each other file is `same`, and with `--remove` it stays and fails, since it's its own copy. If FROM lies inside TO, one input's output may be another input. That file is never replaced, and with `--remove` an input that's the same as it stays and fails.
+| Command | What it does, at any depth |
+|-|-|
+| `pack-all FROM TO` | It packs each file that ends in `.tri` or `.stl`, and adds `.trp` to the name. |
+| `unpack-all FROM TO` | It restores each file that ends in `.tri.trp` or `.stl.trp`. |
+| `verify FOLDER` | It decodes each file that ends in `.trp`, and writes nothing. |
 
-Files are copied in pieces. One of 5 GB takes 4 to 6 s and 13 MB of memory, and 60,000 small ones take 7 to 9 s.
+| Option | What it does |
+|-|-|
+| `--copy-others` | It copies the files with other endings, unchanged. Without it, they're ignored. |
+| `--force` | It replaces an output that's different or damaged. |
+| `--remove` | In `pack-all`, it deletes each original that's safely archived. |
+| `--as-is` | In `pack-all`, it packs incomplete crowns too. |
 
-### What `--remove` can notice
-Before an original is deleted, its packed file and the folders on the way to it are synced. The packed file is then read again, unpacked and compared with the original. A copy is synced and compared likewise. The original stays, and fails, if they differ, if it's been replaced or its size or time has changed since it was first read, or if it's open for writing. These are the limits:
-- Only Linux can tell that a file is open for writing, and only on a local disk, for your own files unless you're root. Where it can't tell, an original stays and fails if its modification time is within ten minutes of now, before or after. Its output is kept, so try again later. A longer pause is missed, and so is a writer that sets an old time, or whose clock is further out. Where it can tell, a writer that closes the file and comes back to it is missed.
-- Looking and deleting are separate steps. A change to either file in the instant between them is missed, and what was written to the original then is lost. For a change that keeps the size and the time, that instant starts at the comparison. Don't use `--remove` on a folder that's still being filled.
-- Runs on one machine never delete a file while another relies on it, even if they go in opposite directions. The input fails instead. They tell each other by locks on the folders, which a run on another machine, or of an older version, doesn't see. Such runs in opposite directions can each delete the other's copy.
-- A folder that's mounted twice is taken for two, if the system gives its files different identities. A file there then passes for its own copy, and the locks don't meet. Don't use `--remove` through both mounts.
-- The packed file or the copy may be read back from memory, so a drive that lies about a sync, or stores the wrong bytes, isn't noticed.
-- A later run with `--force` replaces a packed file whose original is gone, if another crown has taken its name. On a disk that ignores case, `A.stl` and `a.stl` are one name.
+Endings match in any case. Links, pipes, devices and names that begin with a dot are always ignored, so they aren't archived. TO is made if it's missing, but its parent has to exist.
 
-## The files that it packs
-An 84-byte header is followed by 50 bytes for each triangle: a normal and three corners, each as three little-endian 32-bit floats, and then a 2-byte tag. Binary STL has the same layout. Any other file is restored exactly too, but may not shrink.
+Every command exits with 0 if all went well, and with 1 if the only trouble was a packed file that's damaged or isn't tripack's. It exits with 2 for anything else, such as a wrong command line, an incomplete crown or a file that can't be read or written.
 
-`pack` refuses an incomplete file or pipe, such as a copy that's still arriving, unless you give it `--as-is`. That's one with fewer than 84 bytes, or with fewer whole triangles than the count in bytes 80 to 83. A number there above 100,000,000, as a text file has, is no count, and extra triangles or stray bytes are fine. This misses a writer that reserves the full size first, or writes the count last.
+## How a file can be lost
+**`--force` replaces what you archived before.** If a new crown or another file has taken an old one's name, its output replaces the old packed file or copy, even if that's all that's left. The report doesn't say that anything was replaced. On a disk that ignores case, `A.stl` and `a.stl` are one name. The one safeguard is that `pack-all` never replaces a file with a copy that ends in `.tri.trp` or `.stl.trp`.
 
-These are made-up crowns of a million triangles (50 MB), on four cores. `xz -9` makes the first 3.1 times smaller.
+**`verify` doesn't check copies,** unless they end in `.trp`, and then it takes them for packed files. So once an original is gone, nothing notices if its copy is damaged. A copy doesn't keep its original's owner, attributes or permission to execute, either.
+
+**Don't use `--remove` on a folder that's still being filled.** An original stays, and is reported as failed, if it has changed since it was first read or is open for writing. But some writers are missed:
+- Only Linux can tell that a file is open for writing, and only on a local disk, for your own files unless you're root. Even there, it misses a writer that closes the file and comes back to it.
+- Where the system can't tell, an original stays if it's dated within ten minutes of now, before or after, so try again later. That misses a longer pause, and a writer that sets an old date or whose clock is further out.
+- A half-written crown passes for complete if its writer reserves the full size first, or writes the header's count last. A copy is never refused as incomplete.
+- Looking and deleting are separate steps. A change to either file in the instant between them is missed, and what was written to the original then is lost. For a change that keeps the size and the date, that instant starts at the comparison.
+
+**`--remove` has to trust the disks.**
+- Runs on one machine never delete a file that another relies on. But a run on another machine, or of an older version, doesn't see their locks. Two such runs in opposite directions can each delete the other's copy.
+- A folder that's mounted twice may be taken for two. A file there then passes for its own copy, and the locks don't meet. Don't use `--remove` through both mounts.
+- An output may be read back from memory. So a drive that lies about having saved it, or stores the wrong bytes, isn't noticed.
+
+## Who can read an output
+A private crown stays private. An output never gets a permission for its group or for others that its input lacks, and nor does a new folder or the hidden file that an output is first written to. An output that's `same` loses those permissions too. Otherwise a new output follows the umask, and a replaced one keeps its mode.
+
+If an output is in another group than its input, it only gets what the input gives to everyone. tripack never changes an output's group to suit. So **a laboratory's crown of mode 660 comes back as 600** if new files get your own group, and your colleagues can't open it. To keep their access, give the archive's folders and those that you restore to the laboratory's group, and run `chmod g+s` on them. That works as far as the umask allows: with 002 the crown stays 660, and with 022 it becomes 640.
+
+An output counts as being in another group if its input has an access list, or if its own list lets another group in. These are the limits on privacy:
+- A crown that's only private because of its folder isn't protected if the matching folder in TO already exists.
+- A list that shuts someone out of a file that everyone else may read isn't carried over.
+- Only Linux's own access lists are seen, and not those of a Mac, NFS 4 or SMB.
+- A pipe or a device as input restricts nothing, and a device as output keeps its mode.
+- A disk that ignores modes, as FAT does, may let more people read or write an output. Then the output is refused. An extra permission to execute is let off there.
+
+## Size and speed
+These are made-up crowns of a million triangles (50 MB), on four cores. For comparison, `xz -9` makes the first 3.1 times smaller.
 
 | Normals | Order | Times smaller | Pack | Unpack | Memory to pack | To unpack |
 |-|-|-:|-:|-:|-:|-:|
@@ -68,91 +96,62 @@ These are made-up crowns of a million triangles (50 MB), on four cores. `xz -9` 
 | computed before the corners were rounded | along the surface | 8.1 | 45 ms | 33 ms | 20 MB | 13 MB |
 | random bits | along the surface | 3.1 | 224 ms | 37 ms | 39 MB | 23 MB |
 
-A laboratory's day of 60 crowns and 895 MB is packed in 1.0 s, and unpacked in 0.8 s. bench/time_day.py says how to make and time one.
+`pack-all` takes 0.6 s for a day's 60 crowns (895 MB), which bench/time_day.py says how to make. Copying a 5 GB file takes 4 to 6 s and 13 MB of memory, and copying 60,000 small ones takes 7 to 9 s.
 
-Those are all scans: files of at least 400 KB whose triangles either come in strips or are shuffled throughout. A scan is packed in version 2 of the format. It's read and written in pieces, except that it's restored in memory if the output is a device or /dev/stdout. Any other file, such as a crown that's meshed cube by cube, and any pipe, is packed in version 1, which takes about ten times as long and holds the file in memory: three times its size or more to pack, and about twice to unpack.
+Those crowns are all *scans*: files of at least 400 KB whose triangles come in strips, or are shuffled throughout. A scan is packed in version 2 of the format, a piece at a time. Any other file, and any pipe, is packed in version 1. That takes about ten times as long, and needs memory of three times the file's size or more. You don't have to choose, and `unpack` opens both.
 
-Version 2's speed costs some space. A day's crowns are 5% larger than in version 1, a mesh on a regular grid up to 25%, and a flat one three times as large. A program from before version 2 refuses its files.
+Version 2's speed costs space. A day's crowns are 5% larger than in version 1, but a regular mesh can lose much more. With 100,000 triangles, a smooth grid with rounded heights took 86% more, and a flat one 5.5 times as much.
 
-A huge shuffled file shrinks poorly. Above about 8 million triangles, or 2 million from a pipe, it's cut into blocks that share few corners. With 8 million it shrinks 8 times, and with 9 million, 2.6 times.
+A huge shuffled file shrinks poorly. One of 8 million triangles shrinks 8 times, but one of 9 million only 2.6 times. From a pipe, that drop comes at about 2 million.
 
-## How it works
-| In src/ | Job |
-|-|-|
-| main | The command line |
-| crowns, copies, drafts, places | Read and write one file |
-| folders, listing, destinations, report | Work through a folder, on all cores |
-| links | Refuses a folder that's named through a link out of the other |
-| comparing, removal | Tell whether an output is the same crown or has the same bytes, and delete an original |
-| marks | Keeps one run from deleting what another relies on |
-| permissions | Keeps an output as private as its input |
-| archive | Wraps either version in checksums |
-| recipes | The 143 recipes for normals |
-| **Version 1** | |
-| layout, blocks | The format, from the outside in |
-| mesh | Hashes corners to find repeats, and pairs shared edges |
-| surface, topology | Grow the surface in a spiral, whatever order the file has |
-| geometry | Predicts each new corner across a shared edge |
-| order | Puts the triangles back in order, each with its own first corner |
-| normals | Chooses a recipe, and keeps the last-bit differences |
-| range_coder, models | Turn all those choices into bits |
-| **Version 2, in v2/** | |
-| scans, blocks, crew | The format, from the outside in, and a block for each core |
-| checking | Restores a packed scan, and compares it with the original |
-| vertices | Hashes corners to find repeats, a run of 4,096 triangles at a time |
-| shapes, patterns | Say which vertices the triangles of a strip use |
-| parallelograms, positions | Predict each new corner across a shared edge |
-| dealing, cells, spirals, shuffles | Deal a shuffled file into cells of space, put each in strips, and keep the way back |
-| normals, batches, rivals, bounds | Work out recipes in vectors, and rule out whole families of them |
-| tags | Keeps the tags, which may be colors |
-| rice, symbols, bits | Turn all those choices into bits |
+## What's proved, and what's only tested
+It isn't proved that a whole crown comes back. That's checked each time that you pack one, and several of the steps are proved.
 
-## What's proved, checked and tested
-**Proved**, of the packed file
-- Any normal, however meaningless, comes back from its corrections under every recipe, given the same prediction. Version 2 only leaves a run's corrections out if each normal is its prediction. Its loop that restores "the same as the normal before" is only tested.
-- Any coordinate comes back from its correction. In version 2, a group of 32 vertices is placed exactly, given its corrections, its parallelograms and the earlier vertices. A parallelogram only uses earlier vertices, if they're numbered as expected. The numbering is only tested.
-- Those proofs stop at the corrections. Turning them into bits and back, and putting the whole file together, is checked on every run.
-- Two corners only count as one if all their bits match. In version 1 that's proved for a whole block, and in version 2 for each lookup, which also leaves the earlier corners alone.
-- Each run of triangles gets the recipe that needs the fewest correction bits, of all 143. Version 2 rules some out untried, by the bounds in src/v2/bounds.stet. That those hold is only tested: on odd shapes, 300,000 ordinary triangles, and the worst ones known.
-- A packed file is at most 14 bytes larger than its original. Nothing else is proved about its size: a recipe's correction bits are a count for choosing it, and not the bits that are written.
+### Checked on every run
+- `pack` unpacks its own result and compares it with the original, byte for byte, before it saves anything.
+- `unpack` tests 32-bit checksums of the packed file and of all that it restored, before the output appears.
+- Before a copy appears, its original is read again, and has to give the same 64-bit checksum, size and date.
+- Before anything is written to an output file, its real mode is found to let nobody read or write whom the input shuts out of a file in that group.
 
-**Proved**, of your files
+### Proved about packing
+tripack predicts each corner and each normal, and stores a correction to the prediction. These proofs stop at the corrections, and don't cover turning them into bits.
+- Any normal, however meaningless, comes back from its correction, given the same prediction. Version 2 only leaves corrections out where each normal is its prediction. Restoring "the same as the normal before" there is only tested.
+- So does any coordinate. Version 2 predicts only from earlier corners, if they're numbered as expected. The numbering is only tested.
+- Two corners only count as one if all their bits match. That's proved for a whole block in version 1, and for each lookup in version 2.
+- Each run of triangles gets the recipe for normals that needs the fewest correction bits, of all 143. Version 2 rules some out by bounds, and it's only tested that those hold.
+- A packed file is at most 14 bytes larger than its original. Nothing else is proved about its size.
 
-These proofs say what the program asks for, and in what order. The short functions that carry it out are only tested: those that write a piece to a hidden file, and those that look up or open a file below FROM or TO. So are which path each output goes to, and what the system makes of a call.
-- `pack` only saves bytes that have passed the check below. In version 1, it also waits until a second reading of the original has given the same bytes, unless that's a pipe or a device.
-- Without `--as-is`, `pack` only saves a file that has a header and all the triangles in its count. The test for that refuses no other file.
-- No file is replaced without `--force`, or before a lookup has found that it isn't the input. A name that ends with a slash is never saved as a file. That the lookup and the save take any other name to mean the same file is only tested, on 288 spellings.
-- An output's hidden file is never created with a permission for group or others that the input was seen to lack. Nor does it take one over from the file that it replaces. It's only created with a permission that the input doesn't give everyone once a file has been found to have the input's group. That this file is a fair sample of the output is only tested, and so are access lists.
-- The same goes for a new folder, and what its counterpart was noted to lack. The noting is only tested.
-- A scan that's restored in pieces only gets its name once it's been decoded without an error, and synced.
-- If a file stays as it is while it's copied, all its bytes and no others are written, each in its place, before the copy gets its name. A copy is only read back with `--remove`.
-- The comparison of a file with its copy passes just if they have the same bytes, if neither changes meanwhile. That the report only says `same` after a comparison has passed is only tested, for crowns too.
-- An original is only deleted with `--remove`, and with `--force` only after all the packing. By then:
-  - Its packed file or its copy has been synced, read again and passed a comparison with it. That the right folders are synced too, and that a scan's comparison reads the original, is only tested.
+### Proved about your files
+These proofs say what the program asks the system to do, and in what order. The short functions that open, look up and write a file are only tested. So are which path each output goes to, and what the system makes of a call.
+- `pack` only saves bytes that have passed its check. In version 1, a second reading of the original must also have given the same bytes, unless it's a pipe or a device. A scan is compared in pieces, which only pass if they fill the file and none differed. Reading and recording them is only tested.
+- Without `--as-is`, `pack` only saves a file that has a header and all the triangles in its count. No other file is called incomplete.
+- No file is replaced without `--force`, or before a lookup has found that it isn't the input. A name that ends with a slash is never saved as a file. It's only tested that the lookup and the save take any other name to mean the same file.
+- An output's hidden file never starts with a permission for group or others that the input was seen to lack, or takes one over from the file that it replaces. It only gets more than the input gives everyone once a file has been found to have the input's group. The same goes for a new folder. It's only tested that this file is a fair sample, that a folder's permissions are noted rightly, and that access lists are heeded.
+- A scan that's restored in pieces only gets its name once it's been decoded without an error, and synced to the disk.
+- If a file stays as it is, its copy is given exactly its bytes before it gets its name. If neither changes, comparing the two passes just if they have the same bytes. A copy is only read back with `--remove`.
+- An original is only deleted with `--remove`, and with `--force` only after all the packing. By then, all of these have happened:
+  - Its output has been synced and read again, and has passed a comparison with it. It's only tested that the right folders are synced too, and that a scan's comparison reads the original.
   - A copy has been found to lie in another folder.
-  - Both names have been reserved against other runs, and the output has been found since. That a reservation keeps those runs out, and lasts until the deletion, is only tested.
-  - Since the comparison, the original has been found to have its earlier size, time and identity, and no writer. If the system couldn't tell, its time has been found not to be recent. That this means ten minutes is only tested.
-- It isn't proved that the packed file or the copy is still there when its original is deleted, or afterward. Another program can remove or replace it, and so can a later run, as "What `--remove` can notice" says.
-- Given what became of each input, a report's exit code is 0 just if none failed, and 2 just if one failed other than as a refused packed file. `verify` only reads.
+  - Both names have been reserved against other runs, and the output has been found since. It's only tested that a reservation keeps those runs out until the deletion.
+  - Since the comparison, the original has been found to have its earlier size, date and identity, and no writer. If the system couldn't tell, its date has been found not to be recent. It's only tested that this means ten minutes.
+- Given what became of each input, a report's exit code is as described above. `verify` only reads.
 
-**Checked on every run**
-- `pack` unpacks its own result and compares it with the original, byte for byte, before it saves anything. A scan is opened and restored by the calls that `unpack-all` makes, checksums and all, and compared with a second reading of the original. It's proved that the recorded pieces only pass if they fill the file and none differed. Reading and recording them is only tested.
-- `unpack` tests a 32-bit checksum of the packed file, and others of all that it restored, before the output appears.
-- Before a copy appears, its original is read again, and has to give the same 64-bit checksum, size and time.
-- Before anything is written to an output file, its real mode is found to have no permission to read or write that the input withholds from a file of its group.
+It isn't proved that an output is still there when its original is deleted, or afterward. Another program or a later run can remove or replace it.
 
-**Only tested**
-- That `pack` passes its own check, including on files with holes, repeated and collapsed triangles, NaNs and stray bytes.
-- Repeated corners are found, and version 2's vector recipes give the same bits as the plain ones.
+### Only tested
+- `pack` passes its own check, even on meshes with holes, collapsed triangles or invalid numbers.
 - Damaged and forged files are refused without a crash.
-- A kill, a power cut or a failing disk leaves the old output or the new one. With `--remove`, it leaves each crown as its original or as its packed file, and so do two runs at once. Each other file is likewise left as its original or its copy, within the limits above.
-- That two runs at once keep each file that they'd keep in turn, whichever went first.
-- That repeating `pack-all` keeps each crown that it has archived.
-- That no input is replaced, or relied on as another's output, if FROM lies inside TO.
-- Which files a folder's command takes, with and without `--copy-others`, what its report says, the outputs' dates, and that no link below TO is followed.
-- Disks that ignore modes have only been simulated, and of those that ignore case, only the taking of turns is tested.
-- A `same` output is narrowed for its own group. An output loses no other permission, and a replaced one keeps its owner, group and attributes. A refused run leaves every mode as it was.
-- A file that changes while it's packed or copied is refused. But if its writer pauses for as long as the packing takes, only the header's count can show that it isn't finished.
-- Files that version 1 and version 2 packed still open, including ones with several blocks and with full ones. This has only been tried on x86-64.
-- A few meaningless normals don't spoil the packing of the others.
-- The ratios, and that a million triangles reopen within a second, in both versions. No real scan was at hand to try.
+- A kill, a power cut or a failing disk leaves the old output or the new one. With `--remove`, it leaves each file as its original or its output, within the limits above.
+- Two runs at once keep each file that they'd keep in turn, and repeating `pack-all` keeps each crown that it has archived.
+- If FROM lies inside TO, no input is replaced, or relied on as another's output. No link below TO is followed.
+- The commands on folders take the right files, keep their dates and report them rightly, with `same` only after a comparison.
+- A file that changes while it's packed or copied is refused, unless its writer pauses for all that time.
+- A `same` output is narrowed for its own group, and no output loses any other permission. A replaced one keeps its owner, group and attributes, and a refused run changes no mode.
+- Files that earlier versions packed still open. This has only been tried on x86-64.
+- Repeated corners are found, version 2's fast recipes give the same bits as the plain ones, and a few meaningless normals don't spoil the packing of the others.
+- Crowns shrink many times over, and a million triangles reopen within a second. No real scan was at hand to try.
+
+Disks that ignore modes or case have only been simulated, and for case, only in a few tests of rival names.
+
+## More
+[NOTES.md](NOTES.md) has the rules that must always hold, and the finer ones that this page leaves out. [AGENTS.md](AGENTS.md) has a map of the code.
